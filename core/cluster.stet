@@ -1,0 +1,167 @@
+// The books: which machines are up, which replicas they hold, and how much space that takes.
+
+import ./problem { Problem }
+import ./shard { ByteCount, MachineId, Positive, RackId, Replica, ReplicaState, Shard, ShardId }
+
+pub data Machine { rack: RackId, capacity: Positive, is_retiring: Bool = false, used: Int = 0 }
+
+// What the controller found when it looked for a shard on a machine.
+pub type Condition = missing | partial | complete
+pub data Holding { shard: ShardId, condition: Condition }
+
+fn Condition.state(self) -> ReplicaState? {
+  match self {
+    :missing => none
+    :partial => :partial
+    :complete => :complete
+  }
+}
+
+pub type Cluster {
+  pub readonly machines: Map<MachineId, Machine> = Map(),
+  pub readonly shards: Map<ShardId, Shard> = Map(),
+}
+  // Every replica is on a machine that's up, and is listed in that machine's rack.
+  claim every _, shard in @shards { is_placed(shard, @machines) }
+  // A machine's used space is the full size of every replica on it, including the incoming ones.
+  claim every id, machine in @machines {
+    machine.used == @shards.values().sum(shard => shard.bytes_on(id))
+  }
+
+pub spec fn is_placed(shard: Shard, machines: Map<MachineId, Machine>) -> Bool {
+  every replica in shard.replicas {
+    machines.has(replica.machine) and machines[replica.machine].rack == replica.rack
+  }
+}
+
+pub fn Cluster.new() -> Cluster { Cluster {} }
+
+// Adds a machine along with what it already holds, so that it's never mistaken for an empty one.
+pub fn Cluster.add_machine(edit self, id: MachineId, machine: Machine, holdings: [Holding]) {
+  claim if fails { identical(self, old self) }
+
+  if @machines.has(id) { fail Problem.machine_exists }
+  var total = 0
+  for holding in holdings {
+    shard = @shards.get(holding.shard) else fail Problem.unknown_shard
+    total = total.checked_add(shard.size) else fail Problem.too_many_bytes
+  }
+
+  @machines[id] = Machine { ..machine, used: 0 }
+  for holding in holdings { @set_state(holding.shard, id, holding.condition.state()) }
+}
+
+pub fn Cluster.set_capacity(edit self, id: MachineId, capacity: Positive) {
+  claim if fails { identical(self, old self) }
+
+  if not @machines.has(id) { fail Problem.unknown_machine }
+  @machines[id].capacity = capacity
+}
+
+pub fn Cluster.set_retiring(edit self, id: MachineId, is_retiring: Bool) {
+  claim if fails { identical(self, old self) }
+
+  if not @machines.has(id) { fail Problem.unknown_machine }
+  @machines[id].is_retiring = is_retiring
+}
+
+// Adds a shard that has no replicas yet, or changes one and keeps its replicas.
+pub fn Cluster.set_shard(edit self, id: ShardId, size: ByteCount, required: Positive) {
+  claim if fails { identical(self, old self) }
+
+  var shard = Shard { size, required }
+  if @shards.get(id) is some(previous) {
+    for replica in previous.replicas { @check_total(replica.machine, size - previous.size) }
+    shard.replicas = previous.replicas
+  }
+
+  @put_shard(id, shard)
+}
+
+pub fn Cluster.set_holding(edit self, machine: MachineId, holding: Holding) {
+  claim if fails { identical(self, old self) }
+
+  if not @machines.has(machine) { fail Problem.unknown_machine }
+  shard = @shards.get(holding.shard) else fail Problem.unknown_shard
+  if shard.state_on(machine) is none and holding.condition != :missing {
+    @check_total(machine, shard.size)
+  }
+
+  @set_state(holding.shard, machine, holding.condition.state())
+}
+
+fn Cluster.check_total(self, machine: MachineId, growth: Int) {
+  if @machines[machine].used.checked_add(growth) is none { fail Problem.too_many_bytes }
+}
+
+// Adds or changes a shard's replica on a machine, or removes it if the state is none.
+pub fn Cluster.set_state(edit self, id: ShardId, machine: MachineId, state: ReplicaState?) {
+  require @shards.has(id) and @machines.has(machine)
+
+  var shard = @shards[id].without(machine)
+  if state is some(new_state) {
+    shard.replicas.push(Replica { machine, rack: @machines[machine].rack, state: new_state })
+  }
+
+  @put_shard(id, shard)
+}
+
+// Forgets a machine, and every replica on it.
+pub fn Cluster.remove_machine(edit self, id: MachineId) {
+  claim if fails { identical(self, old self) } else { not @machines.has(id) }
+
+  if not @machines.has(id) { fail Problem.unknown_machine }
+  affected = @shards.keys()
+  for done, shard_id in affected {
+    invariant every other, shard in @shards {
+      shard.is_absent_from(id) or affected[done..].has(other)
+    }
+
+    if @shards[shard_id].state_on(id) is none { continue }
+    @set_state(shard_id, id, none)
+  }
+
+  @machines.swap_remove(id)
+}
+
+// Adds or replaces a shard. Every change to one comes through here, to keep the totals right.
+fn Cluster.put_shard(edit self, id: ShardId, take shard: Shard) {
+  proved require is_placed(shard, @machines)
+  claim @shards.get(id) == old shard
+  claim every other: ShardId {
+    other == id or @shards.get(other) == (old @shards).get(other)
+  }
+
+  if @shards.get(id) is some(previous) { charge(edit @machines, previous, -previous.size) }
+  charge(edit @machines, shard, shard.size)
+  @shards[id] = shard
+}
+
+// Adds `bytes` to a machine's used space for each replica of the shard that it has.
+fn charge(edit machines: Map<MachineId, Machine>, shard: Shard, bytes: Int) {
+  claim is_charged(old machines, machines, shard.replicas, bytes)
+
+  for done, replica in shard.replicas {
+    invariant is_charged(old machines, machines, shard.replicas[..done], bytes)
+
+    machines[replica.machine].used += bytes
+  }
+}
+
+spec fn is_charged(
+  was: Map<MachineId, Machine>,
+  now: Map<MachineId, Machine>,
+  replicas: [Replica],
+  bytes: Int,
+) -> Bool {
+  every id: MachineId {
+    now.has(id) == was.has(id)
+      and if was.has(id) {
+        now[id].rack == was[id].rack
+          and now[id].capacity == was[id].capacity
+          and now[id].is_retiring == was[id].is_retiring
+          and now[id].used
+            == was[id].used + bytes * replicas.count(replica => replica.machine == id)
+      }
+  }
+}

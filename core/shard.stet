@@ -1,0 +1,39 @@
+// One shard and its copies. In the code a copy is a "replica", as `copy` is a reserved word.
+
+pub type ShardId = distinct u64
+pub type MachineId = distinct u64
+pub type RackId = distinct u64
+
+pub type ByteCount = Int where it >= 0
+pub type Positive = Int where it >= 1
+
+// Only a complete replica counts toward what its shard requires. All of them take up space.
+pub type ReplicaState =
+  | copying  // Its data is on the way.
+  | copied   // Its data has arrived, and it's waiting to be promoted.
+  | promoting
+  | complete
+  | dropping  // It was complete when its drop was ordered.
+  | partial   // It's unfinished or damaged.
+  | clearing  // It wasn't complete when its drop was ordered.
+
+pub data Replica { machine: MachineId, rack: RackId, state: ReplicaState }
+
+pub data Shard { size: ByteCount, required: Positive, replicas: List<Replica> = [] }
+
+// The space that this shard takes on a machine. A replica counts in full, whatever its state.
+pub spec fn Shard.bytes_on(self, machine: MachineId) -> Int {
+  @size * @replicas.count(replica => replica.machine == machine)
+}
+
+pub spec fn Shard.is_absent_from(self, machine: MachineId) -> Bool {
+  every replica in @replicas { replica.machine != machine }
+}
+
+pub fn Shard.state_on(self, machine: MachineId) -> ReplicaState? {
+  @replicas.first_where(replica => replica.machine == machine)?.state
+}
+
+pub fn Shard.without(self, machine: MachineId) -> Shard {
+  Shard { ..self, replicas: @replicas.filter(replica => replica.machine != machine) }
+}
