@@ -9,7 +9,7 @@
    the machine down and let its copies be repaired.
 2. **May a partial or damaged copy be dropped while its shard is short of complete ones?** We say
    yes, since it leaves as many complete copies as before, and its rack or space may be what the
-   repair needs. It's kept while the shard has no complete copy at all, as it may be all that's left.
+   repair needs. It's kept while no other machine has all of the data, as it may be all that's left.
 
 ## Rules that must always hold
 1. A complete copy is never dropped if that would leave my shard with fewer than it requires.

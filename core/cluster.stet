@@ -5,6 +5,11 @@ import ./shard { ByteCount, MachineId, Positive, RackId, Replica, ReplicaState, 
 
 pub data Machine { rack: RackId, capacity: Positive, is_retiring: Bool = false, used: Int = 0 }
 
+// The size of the largest shard that a machine can receive. It's negative if it can receive none.
+pub fn Machine.room(self) -> Int {
+  if @is_retiring { -1 } else { @capacity - @used }
+}
+
 // What the controller found when it looked for a shard on a machine.
 pub type Condition = missing | partial | complete
 pub data Holding { shard: ShardId, condition: Condition }

@@ -5,3 +5,5 @@ pub type Problem =
   | unknown_machine
   | unknown_shard
   | machine_exists
+  | unknown_step  // It was never ordered, or its outcome has been reported already.
+  | step_running  // A step has to be finished first.

@@ -13,9 +13,8 @@ pub type ReplicaState =
   | copied   // Its data has arrived, and it's waiting to be promoted.
   | promoting
   | complete
-  | dropping  // It was complete when its drop was ordered.
-  | partial   // It's unfinished or damaged.
-  | clearing  // It wasn't complete when its drop was ordered.
+  | partial  // It's unfinished or damaged.
+  | dropping
 
 pub data Replica { machine: MachineId, rack: RackId, state: ReplicaState }
 
@@ -36,4 +35,22 @@ pub fn Shard.state_on(self, machine: MachineId) -> ReplicaState? {
 
 pub fn Shard.without(self, machine: MachineId) -> Shard {
   Shard { ..self, replicas: @replicas.filter(replica => replica.machine != machine) }
+}
+
+pub fn Shard.complete_count(self) -> Int { @replicas.count(replica => replica.state == :complete) }
+
+pub fn Shard.is_in_rack(self, rack: RackId) -> Bool {
+  @replicas.any(replica => replica.rack == rack)
+}
+
+// Whether another machine in the rack has a replica.
+pub fn Shard.has_rack_mate(self, machine: MachineId, rack: RackId) -> Bool {
+  @replicas.any(other => other.rack == rack and other.machine != machine)
+}
+
+// Whether another machine has all of the data, promoted or not, and is keeping it.
+pub fn Shard.is_whole_elsewhere(self, machine: MachineId) -> Bool {
+  @replicas.any(
+    other => other.machine != machine and other.state is :copied | :promoting | :complete
+  )
 }

@@ -1,0 +1,115 @@
+// Takes the controller's reports, and keeps track of the steps that are running. Every step starts
+// here, so the safety rules hold whatever the planner proposes.
+
+import ./cluster { Cluster, Holding, Machine }
+import ./problem { Problem }
+import ./shard { ByteCount, MachineId, Positive, RackId, ShardId }
+import ./step { Job, Outcome, Step, StepId, state_during }
+
+pub data Settings {
+  // The most steps that may be running at once.
+  max_steps: Int,
+  // The most copies that one machine may be sending and receiving at once.
+  max_copies_per_machine: Int,
+}
+
+pub type Coordinator {
+  pub readonly settings: Settings,
+  pub readonly cluster: Cluster,
+  pub readonly jobs: List<Job> = [],  // Oldest first.
+  next_id: Int = 1,
+}
+  claim @jobs.size <= @settings.max_steps
+  claim every machine: MachineId {
+    @jobs.count(job => job.step.is_copy_on(machine)) <= @settings.max_copies_per_machine
+  }
+
+export fn Coordinator.new(settings: Settings) -> Coordinator fails Problem {
+  if settings.max_steps < 1 or settings.max_copies_per_machine < 1 { fail :out_of_range }
+  Coordinator { settings, cluster: Cluster.new() }
+}
+
+// Adds a shard, or changes its size or how many complete copies it requires.
+export fn Coordinator.set_shard(edit self, id: ShardId, size: Int, required: Int) fails Problem {
+  bytes = ByteCount.of(size) else fail :out_of_range
+  count = Positive.of(required) else fail :out_of_range
+  @cluster.set_shard(id, bytes, count)
+}
+
+pub data NewMachine { id: MachineId, rack: RackId, capacity: Int, is_retiring: Bool = false }
+
+// Adds a machine that's new or has come back up, along with the copies that it holds.
+export fn Coordinator.add_machine(edit self, new: NewMachine, holdings: [Holding]) fails Problem {
+  capacity = Positive.of(new.capacity) else fail :out_of_range
+  machine = Machine { rack: new.rack, capacity, is_retiring: new.is_retiring }
+  @cluster.add_machine(new.id, machine, holdings)
+}
+
+export fn Coordinator.set_capacity(edit self, id: MachineId, capacity: Int) fails Problem {
+  @cluster.set_capacity(id, Positive.of(capacity) else fail :out_of_range)
+}
+
+// A machine that's retiring receives nothing, and its copies are moved away.
+export fn Coordinator.set_retiring(edit self, id: MachineId, is_retiring: Bool) fails Problem {
+  @cluster.set_retiring(id, is_retiring)
+}
+
+// Reports a copy that was made, damaged or lost other than by a step.
+export fn Coordinator.report_copy(edit self, machine: MachineId, holding: Holding) fails Problem {
+  if @is_working_on(holding.shard, machine) { fail :step_running }
+  @cluster.set_holding(machine, holding)
+}
+
+// Records how far a copy has come. It takes its full space regardless, and ends only by `finish`.
+export fn Coordinator.report_progress(edit self, id: StepId, bytes_copied: Int) fails Problem {
+  at = @jobs.find_where(job => job.id == id) else fail :unknown_step
+  if bytes_copied < 0 { fail :out_of_range }
+  @jobs[at].bytes_copied = bytes_copied
+}
+
+// Reports how a step ended. The controller has to report this once for every step.
+export fn Coordinator.finish(edit self, id: StepId, outcome: Outcome) fails Problem {
+  at = @jobs.find_where(job => job.id == id) else fail :unknown_step
+  job = @jobs.remove(at)
+  @cluster.set_state(job.step.shard, job.step.machine, job.state_after(outcome))
+}
+
+// Orders a step if it's safe and within the limits, and says whether it did.
+pub fn Coordinator.start(edit self, step: Step) -> Bool {
+  if not @is_ready_for(step) or not step.is_allowed(@cluster) { return false }
+
+  previous = @cluster.shards[step.shard].state_on(step.machine)
+  @cluster.set_state(step.shard, step.machine, state_during(step.action))
+  @jobs.push(Job { id: StepId(@next_id), step, previous })
+  @next_id += 1
+  true
+}
+
+pub fn Coordinator.has_free_slot(self) -> Bool { @jobs.size < @settings.max_steps }
+
+// The number of copies that a machine is sending or receiving.
+pub fn Coordinator.copies_on(self, machine: MachineId) -> Int {
+  @jobs.count(job => job.step.is_copy_on(machine))
+}
+
+pub fn Coordinator.is_busy(self, machine: MachineId) -> Bool {
+  @copies_on(machine) >= @settings.max_copies_per_machine
+}
+
+// Whether the running steps leave room for this one.
+fn Coordinator.is_ready_for(self, step: Step) -> Bool {
+  if not @has_free_slot() or @is_working_on(step.shard, step.machine) { return false }
+  match step.action {
+    :copy_from(source) => not @is_busy(source) and not @is_busy(step.machine)
+    :promote => true
+    :drop => not @is_reading(step.shard, step.machine)
+  }
+}
+
+fn Coordinator.is_working_on(self, shard: ShardId, machine: MachineId) -> Bool {
+  @jobs.any(job => job.step.shard == shard and job.step.machine == machine)
+}
+
+fn Coordinator.is_reading(self, shard: ShardId, machine: MachineId) -> Bool {
+  @jobs.any(job => job.step.shard == shard and job.step.action == :copy_from(machine))
+}

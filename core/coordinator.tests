@@ -1,0 +1,92 @@
+import ./fixtures { add_shard, copy_step, drop_step, finish_all, promote_step, used, with_machines }
+
+test "a move's old copy can't be dropped until the new one is promoted" {
+  var coordinator = with_machines([11, 21, 31])
+  add_shard(edit coordinator, 1, 30, 2, [11, 21])
+  for step in [copy_step(1, 11, 31), promote_step(1, 31)] {
+    expect not coordinator.start(drop_step(1, 21))
+    expect coordinator.start(step)
+    expect not coordinator.start(drop_step(1, 21))
+    finish_all(edit coordinator)
+  }
+
+  expect coordinator.start(drop_step(1, 21))
+  expect not coordinator.start(drop_step(1, 11))
+  expect used(coordinator, 21) == 30
+  finish_all(edit coordinator)
+  expect used(coordinator, 21) == 0
+}
+
+test "a copy takes its rack and its space as soon as it's ordered" {
+  var coordinator = with_machines([11, 12, 21, 22, 31])
+  add_shard(edit coordinator, 1, 60, 1, [11])
+  add_shard(edit coordinator, 2, 41, 1, [31])
+  add_shard(edit coordinator, 3, 40, 1, [31])
+  expect not coordinator.start(copy_step(1, 11, 12))
+  expect coordinator.start(copy_step(1, 11, 21))
+  expect not coordinator.start(copy_step(1, 11, 22))
+  expect not coordinator.start(copy_step(2, 31, 21))
+  expect coordinator.start(copy_step(3, 31, 21))
+  expect used(coordinator, 21) == 100
+}
+
+test "a copy that failed keeps its space until it's dropped, and one that was skipped doesn't" {
+  var coordinator = with_machines([11, 21])
+  add_shard(edit coordinator, 1, 30, 2, [11])
+  expect coordinator.start(copy_step(1, 11, 21))
+  finish_all(edit coordinator, :skipped)
+  expect used(coordinator, 21) == 0
+
+  expect coordinator.start(copy_step(1, 11, 21))
+  finish_all(edit coordinator, :failed)
+  expect used(coordinator, 21) == 30
+  expect not coordinator.start(promote_step(1, 21))
+  expect coordinator.start(drop_step(1, 21))
+}
+
+test "a copy isn't dropped while it's being read" {
+  var coordinator = with_machines([11, 21, 31])
+  add_shard(edit coordinator, 1, 30, 1, [11, 21])
+  expect coordinator.start(copy_step(1, 11, 31))
+  expect not coordinator.start(drop_step(1, 11))
+}
+
+test "steps are limited in all, and copies on each machine" {
+  var coordinator =
+    with_machines([11, 21, 31, 41, 51, 61], Settings { max_steps: 2, max_copies_per_machine: 1 })
+  add_shard(edit coordinator, 1, 1, 6, [11, 21, 31])
+  add_shard(edit coordinator, 2, 1, 6, [21])
+  expect coordinator.start(copy_step(1, 11, 41))
+  expect not coordinator.start(copy_step(1, 11, 51))
+  expect not coordinator.start(copy_step(2, 21, 41))
+  expect coordinator.start(copy_step(1, 21, 51))
+  expect not coordinator.start(copy_step(1, 31, 61))
+}
+
+test "a step reports its progress until it's finished, which happens once" {
+  var coordinator = with_machines([11, 21])
+  add_shard(edit coordinator, 1, 30, 2, [11])
+  expect coordinator.start(copy_step(1, 11, 21))
+  id = coordinator.jobs[0].id
+  coordinator.report_progress(id, 30)
+  expect coordinator.jobs[0].bytes_copied == 30
+  expect coordinator.report_progress(id, -1) fails :out_of_range
+
+  holding = Holding { shard: ShardId(1), condition: :complete }
+  expect coordinator.report_copy(MachineId(21), holding) fails :step_running
+  coordinator.finish(id, :done)
+  expect coordinator.finish(id, :done) fails :unknown_step
+  expect coordinator.report_progress(id, 30) fails :unknown_step
+}
+
+test "numbers that make no sense are refused" {
+  expect Coordinator.new(Settings { max_steps: 0, max_copies_per_machine: 1 }) fails :out_of_range
+  expect Coordinator.new(Settings { max_steps: 1, max_copies_per_machine: 0 }) fails :out_of_range
+
+  var coordinator = with_machines([11])
+  expect coordinator.set_shard(ShardId(1), -1, 1) fails :out_of_range
+  expect coordinator.set_shard(ShardId(1), 1, 0) fails :out_of_range
+  expect coordinator.set_capacity(MachineId(11), 0) fails :out_of_range
+  empty = NewMachine { id: MachineId(21), rack: RackId(2), capacity: 0 }
+  expect coordinator.add_machine(empty, []) fails :out_of_range
+}

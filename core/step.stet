@@ -1,0 +1,62 @@
+// The instructions that the controller carries out, and the rules for when each one is safe.
+
+import ./cluster { Cluster }
+import ./shard { MachineId, ReplicaState, ShardId }
+
+pub type StepId = distinct Int
+pub type Action = copy_from(MachineId) | promote | drop
+
+// `machine` is the one that receives, promotes or drops the copy.
+pub data Step { action: Action, shard: ShardId, machine: MachineId }
+
+// A step that's `skipped` has touched nothing. One that `failed` may have been partly carried out.
+pub type Outcome = done | failed | skipped
+
+// A step that has been ordered, and whose outcome hasn't been reported.
+pub data Job {
+  id: StepId,
+  step: Step,
+  previous: ReplicaState?,  // What the machine had of the shard when the step was ordered.
+  bytes_copied: Int = 0,
+}
+
+pub table state_during(action: Action) -> ReplicaState {
+  :copy_from(_) => :copying
+  :promote      => :promoting
+  :drop         => :dropping
+}
+
+// What the machine has of the shard once the step has ended.
+pub fn Job.state_after(self, outcome: Outcome) -> ReplicaState? {
+  match (outcome, @step.action) {
+    (:done, :copy_from(_)) => :copied
+    (:done, :promote) => :complete
+    (:done, :drop) => none
+    (:failed, _) => :partial
+    (:skipped, _) => @previous
+  }
+}
+
+// Whether this is a copy that's sent or received by the machine.
+pub fn Step.is_copy_on(self, machine: MachineId) -> Bool {
+  @action is :copy_from(source) and (source == machine or @machine == machine)
+}
+
+// Whether it's safe to order this step, as the books stand before it.
+pub fn Step.is_allowed(self, cluster: Cluster) -> Bool {
+  shard = cluster.shards.get(@shard) else return false
+  machine = cluster.machines.get(@machine) else return false
+  state = shard.state_on(@machine)
+  match @action {
+    :copy_from(source) => shard.state_on(source) == :complete
+      and not shard.is_in_rack(machine.rack)
+      and machine.room() >= shard.size
+    :promote => state == :copied and not shard.has_rack_mate(@machine, machine.rack)
+    :drop => match state {
+      some(:complete) => shard.complete_count() > shard.required
+      // Even a partial replica is kept if it may be all that's left to salvage.
+      some(:partial) | some(:copied) => shard.is_whole_elsewhere(@machine)
+      else => false
+    }
+  }
+}
