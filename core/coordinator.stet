@@ -19,6 +19,7 @@ pub type Coordinator {
   pub readonly jobs: List<Job> = [],  // Oldest first.
   next_id: Int = 1,
 }
+  tested claim every job in @jobs { job.is_canceled or job.is_safe(@cluster) }
   claim @jobs.size <= @settings.max_steps
   claim every machine: MachineId {
     @jobs.count(job => job.step.is_copy_on(machine)) <= @settings.max_copies_per_machine
@@ -34,6 +35,7 @@ export fn Coordinator.set_shard(edit self, id: ShardId, size: Int, required: Int
   bytes = ByteCount.of(size) else fail :out_of_range
   count = Positive.of(required) else fail :out_of_range
   @cluster.set_shard(id, bytes, count)
+  cancel_unsafe(edit @jobs, @cluster)
 }
 
 pub data NewMachine { id: MachineId, rack: RackId, capacity: Int, is_retiring: Bool = false }
@@ -41,23 +43,38 @@ pub data NewMachine { id: MachineId, rack: RackId, capacity: Int, is_retiring: B
 // Adds a machine that's new or has come back up, along with the copies that it holds.
 export fn Coordinator.add_machine(edit self, new: NewMachine, holdings: [Holding]) fails Problem {
   capacity = Positive.of(new.capacity) else fail :out_of_range
+  if @cluster.machines.has(new.id) { fail :machine_exists }
+
+  // A step from before the machine went down could still change what it holds.
+  if @jobs.any(job => job.step.machine == new.id) { fail :step_running }
+
   machine = Machine { rack: new.rack, capacity, is_retiring: new.is_retiring }
   @cluster.add_machine(new.id, machine, holdings)
+  cancel_unsafe(edit @jobs, @cluster)
+}
+
+// Forgets a machine that's down or has been taken away. Its copies no longer count.
+export fn Coordinator.remove_machine(edit self, id: MachineId) fails Problem {
+  @cluster.remove_machine(id)
+  cancel_unsafe(edit @jobs, @cluster)
 }
 
 export fn Coordinator.set_capacity(edit self, id: MachineId, capacity: Int) fails Problem {
   @cluster.set_capacity(id, Positive.of(capacity) else fail :out_of_range)
+  cancel_unsafe(edit @jobs, @cluster)
 }
 
 // A machine that's retiring receives nothing, and its copies are moved away.
 export fn Coordinator.set_retiring(edit self, id: MachineId, is_retiring: Bool) fails Problem {
   @cluster.set_retiring(id, is_retiring)
+  cancel_unsafe(edit @jobs, @cluster)
 }
 
 // Reports a copy that was made, damaged or lost other than by a step.
 export fn Coordinator.report_copy(edit self, machine: MachineId, holding: Holding) fails Problem {
   if @is_working_on(holding.shard, machine) { fail :step_running }
   @cluster.set_holding(machine, holding)
+  cancel_unsafe(edit @jobs, @cluster)
 }
 
 // Records how far a copy has come. It takes its full space regardless, and ends only by `finish`.
@@ -71,7 +88,16 @@ export fn Coordinator.report_progress(edit self, id: StepId, bytes_copied: Int) 
 export fn Coordinator.finish(edit self, id: StepId, outcome: Outcome) fails Problem {
   at = @jobs.find_where(job => job.id == id) else fail :unknown_step
   job = @jobs.remove(at)
+  if not @cluster.machines.has(job.step.machine) { return }  // Its replica was forgotten with it.
   @cluster.set_state(job.step.shard, job.step.machine, job.state_after(outcome))
+  cancel_unsafe(edit @jobs, @cluster)
+}
+
+// Every report ends with this, since any of them can undo the reason that a step was ordered for.
+fn cancel_unsafe(edit jobs: List<Job>, cluster: Cluster) {
+  for edit job in jobs {
+    if not job.is_safe(cluster) { job.is_canceled = true }
+  }
 }
 
 // Orders a step if it's safe and within the limits, and says whether it did.

@@ -1,4 +1,6 @@
-import ./fixtures { add_shard, copy_step, drop_step, finish_all, promote_step, used, with_machines }
+import ./fixtures {
+  add_machine, add_shard, copy_step, drop_step, finish_all, promote_step, used, with_machines,
+}
 
 test "a move's old copy can't be dropped until the new one is promoted" {
   var coordinator = with_machines([11, 21, 31])
@@ -89,4 +91,68 @@ test "numbers that make no sense are refused" {
   expect coordinator.set_capacity(MachineId(11), 0) fails :out_of_range
   empty = NewMachine { id: MachineId(21), rack: RackId(2), capacity: 0 }
   expect coordinator.add_machine(empty, []) fails :out_of_range
+}
+
+// Shard 1 is on 11 and 21, and is being copied from 11 to 31.
+fn while_copying() -> Coordinator {
+  var coordinator = with_machines([11, 21, 31])
+  add_shard(edit coordinator, 1, 30, 2, [11, 21])
+  if not coordinator.start(copy_step(1, 11, 31)) { panic("the copy is allowed") }
+  coordinator
+}
+
+type Upset =
+  | source_down
+  | source_damaged
+  | target_down
+  | target_retires
+  | target_shrinks
+  | shard_grows
+  | rack_taken
+
+test "a copy is canceled once it can't be finished safely" {
+  var coordinator = while_copying()
+  damaged = Holding { shard: ShardId(1), condition: :partial }
+  match each(Upset.all) {
+    :source_down => coordinator.remove_machine(MachineId(11))
+    :source_damaged => coordinator.report_copy(MachineId(11), damaged)
+    :target_down => coordinator.remove_machine(MachineId(31))
+    :target_retires => coordinator.set_retiring(MachineId(31), true)
+    :target_shrinks => coordinator.set_capacity(MachineId(31), 29)
+    :shard_grows => coordinator.set_shard(ShardId(1), 101, 2)
+    :rack_taken => add_machine(edit coordinator, 32, [1])
+  }
+
+  expect coordinator.jobs[0].is_canceled
+}
+
+test "a copy carries on through changes that don't harm it" {
+  var coordinator = while_copying()
+  coordinator.remove_machine(MachineId(21))
+  coordinator.set_retiring(MachineId(11), true)
+  coordinator.set_shard(ShardId(1), 100, 2)
+  expect not coordinator.jobs[0].is_canceled
+}
+
+test "a drop is canceled if the copy that replaced it is lost" {
+  var coordinator = with_machines([11, 21])
+  add_shard(edit coordinator, 1, 30, 1, [11, 21])
+  expect coordinator.start(drop_step(1, 11))
+  coordinator.remove_machine(MachineId(21))
+  expect coordinator.jobs[0].is_canceled
+
+  // Only the controller knows whether it stopped in time.
+  (outcome, complete) = each((Outcome.skipped, 1), (Outcome.failed, 0), (Outcome.done, 0))
+  finish_all(edit coordinator, outcome)
+  expect coordinator.cluster.shards[ShardId(1)].complete_count() == complete
+}
+
+test "a machine can't come back until its old steps are finished" {
+  var coordinator = while_copying()
+  coordinator.remove_machine(MachineId(31))
+  expect add_machine(edit coordinator, 31) fails :step_running
+
+  finish_all(edit coordinator, each(Outcome.all))
+  add_machine(edit coordinator, 31)
+  expect used(coordinator, 31) == 0
 }

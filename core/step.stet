@@ -18,6 +18,7 @@ pub data Job {
   step: Step,
   previous: ReplicaState?,  // What the machine had of the shard when the step was ordered.
   bytes_copied: Int = 0,
+  is_canceled: Bool = false,  // It's no longer safe, and the controller has to stop it.
 }
 
 pub table state_during(action: Action) -> ReplicaState {
@@ -58,5 +59,21 @@ pub fn Step.is_allowed(self, cluster: Cluster) -> Bool {
       some(:partial) | some(:copied) => shard.is_whole_elsewhere(@machine)
       else => false
     }
+  }
+}
+
+// Whether it's still safe to carry out a step that has been ordered.
+pub fn Job.is_safe(self, cluster: Cluster) -> Bool {
+  shard = cluster.shards.get(@step.shard) else return false
+  machine = cluster.machines.get(@step.machine) else return false
+  if shard.state_on(@step.machine) != state_during(@step.action) { return false }
+
+  match @step.action {
+    :copy_from(source) => shard.state_on(source) == :complete
+      and not shard.has_rack_mate(@step.machine, machine.rack)
+      and machine.room() >= 0
+    :promote => not shard.has_rack_mate(@step.machine, machine.rack)
+    :drop if @previous == :complete => shard.complete_count() >= shard.required
+    :drop => shard.is_whole_elsewhere(@step.machine)
   }
 }
