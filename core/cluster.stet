@@ -25,6 +25,8 @@ fn Condition.state(self) -> ReplicaState? {
 pub type Cluster {
   pub readonly machines: Map<MachineId, Machine> = Map(),
   pub readonly shards: Map<ShardId, Shard> = Map(),
+  // The shards that aren't `is_settled`, so that a plan needn't look at all the others.
+  pub readonly unsettled: Set<ShardId> = Set(),
 }
   // Every replica is on a machine that's up, and is listed in that machine's rack.
   claim every _, shard in @shards { is_placed(shard, @machines) }
@@ -139,6 +141,7 @@ fn Cluster.put_shard(edit self, id: ShardId, take shard: Shard) {
 
   if @shards.get(id) is some(previous) { charge(edit @machines, previous, -previous.size) }
   charge(edit @machines, shard, shard.size)
+  if shard.is_settled() { @unsettled.swap_remove(id) } else { @unsettled.add(id) }
   @shards[id] = shard
 }
 

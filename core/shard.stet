@@ -54,3 +54,20 @@ pub fn Shard.is_whole_elsewhere(self, machine: MachineId) -> Bool {
     other => other.machine != machine and other.state is :copied | :promoting | :complete
   )
 }
+
+// How many complete replicas there will be, if all that are on the way arrive.
+pub fn Shard.expected_count(self) -> Int {
+  @replicas.count(replica => replica.state is :copying | :copied | :promoting | :complete)
+}
+
+pub fn Shard.is_short(self) -> Bool { @complete_count() < @required }
+
+// Whether it has just the replicas that it requires, and they're all complete.
+pub fn Shard.is_exact(self) -> Bool { @replicas.size == @required and not @is_short() }
+
+// Whether two replicas share a rack. No step brings that about, but a machine that comes back may.
+pub fn Shard.is_crowded(self) -> Bool {
+  @replicas.any(replica => @has_rack_mate(replica.machine, replica.rack))
+}
+
+pub fn Shard.is_settled(self) -> Bool { @is_exact() and not @is_crowded() }

@@ -1,0 +1,45 @@
+// Replaces missing copies, starting with the shards that have the fewest left.
+
+import /core/coordinator { Coordinator }
+import /core/shard { Shard, ShardId }
+import ./targets { Targets, hosts, start_copy }
+
+type Need { shard: ShardId, expected_count: Int, size: Int }
+
+// Large shards go before small ones, as they're the hardest to find room for.
+fn is_more_urgent(a: Need, b: Need) -> Bool {
+  (a.expected_count, -a.size, a.shard) < (b.expected_count, -b.size, b.shard)
+}
+
+fn need_of(id: ShardId, shard: Shard) -> Need? {
+  expected_count = shard.expected_count()
+  if expected_count >= shard.required or shard.complete_count() == 0 { return none }
+  Need { shard: id, expected_count, size: shard.size }
+}
+
+// The shards that lack a copy, and have both a source and a place for one.
+fn repairable(coordinator: Coordinator) -> List<Need> {
+  targets = Targets.new(hosts(coordinator))
+  coordinator.cluster.unsettled.filter_map(id => {
+    shard = coordinator.cluster.shards[id]
+    if targets.can_take(shard) { need_of(id, shard) } else { none }
+  })
+}
+
+// A repair shouldn't wait for the best machine while another one is free.
+fn idle_targets(coordinator: Coordinator) -> Targets {
+  Targets.new(hosts(coordinator).filter(host => not coordinator.is_busy(host.id)))
+}
+
+pub fn start_repairs(edit coordinator: Coordinator) {
+  var queue = Heap.of(repairable(coordinator), is_more_urgent), targets = idle_targets(coordinator)
+  while coordinator.has_free_slot() {
+    need = queue.pop(is_more_urgent) else return
+    if not start_copy(edit coordinator, need.shard, targets) { continue }
+
+    targets = idle_targets(coordinator)
+    if need_of(need.shard, coordinator.cluster.shards[need.shard]) is some(next) {
+      queue.push(next, is_more_urgent)
+    }
+  }
+}

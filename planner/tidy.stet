@@ -1,0 +1,67 @@
+// Promotes the copies that have arrived, and drops the ones that aren't wanted.
+
+import /core/coordinator { Coordinator }
+import /core/shard { MachineId, Replica, Shard, ShardId }
+import /core/step { Action, Step }
+import ./targets { full }
+
+// Orders the promotes and drops of the shards that `is_chosen` picks.
+pub fn tidy_shards(edit coordinator: Coordinator, is_chosen: fn(Shard) -> Bool) {
+  untidy = coordinator.cluster.unsettled.filter_map(id => {
+    shard = coordinator.cluster.shards[id]
+    if is_chosen(shard) and is_untidy(shard) { id } else { none }
+  })
+
+  for id in untidy {
+    if not coordinator.has_free_slot() { return }
+    tidy_shard(edit coordinator, id)
+  }
+}
+
+fn is_untidy(shard: Shard) -> Bool {
+  shard.complete_count() > shard.required
+    or shard.replicas.any(replica => replica.state is :copied | :partial)
+}
+
+// A step that can't start yet is proposed again by a later plan.
+fn tidy_shard(edit coordinator: Coordinator, id: ShardId) {
+  shard = copy coordinator.cluster.shards[id]
+  for replica in shard.replicas {
+    action = next_action(shard, replica) else continue
+    _ = coordinator.start(Step { action, shard: id, machine: replica.machine })
+  }
+
+  while spare_replica(coordinator, id) is some(machine) {
+    if not coordinator.start(Step { action: :drop, shard: id, machine }) { return }
+  }
+}
+
+fn next_action(shard: Shard, replica: Replica) -> Action? {
+  match replica.state {
+    :copied => if has_complete_rack_mate(shard, replica) { :drop } else { :promote }
+    :partial => :drop
+    :copying | :promoting | :complete | :dropping => none
+  }
+}
+
+fn has_complete_rack_mate(shard: Shard, replica: Replica) -> Bool {
+  shard.replicas.any(other => {
+    other.rack == replica.rack and other.machine != replica.machine and other.state == :complete
+  })
+}
+
+// If the shard has more complete replicas than it requires, the one that's best dropped.
+fn spare_replica(coordinator: Coordinator, id: ShardId) -> MachineId? {
+  shard = coordinator.cluster.shards[id]
+  complete = shard.replicas.filter(replica => replica.state == :complete)
+  if complete.size <= shard.required { return none }
+
+  complete.max_by(replica => {
+    machine = coordinator.cluster.machines[replica.machine]
+    (
+      has_complete_rack_mate(shard, replica),
+      machine.is_retiring,
+      i128(machine.used) * full / machine.capacity,
+    )
+  })?.machine
+}

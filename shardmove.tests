@@ -1,0 +1,99 @@
+import ./core/coordinator { Settings }
+import ./core/fixtures {
+  add_machine, add_shard, copy_step, drop_step, finish_all, promote_step, with_machines,
+}
+import ./core/cluster { Holding }
+import ./core/shard { MachineId, ShardId }
+import ./core/step { Step }
+
+const one_at_a_time = Settings { max_steps: 1, max_copies_per_machine: 1 }
+
+fn next_steps(edit coordinator: Coordinator) -> List<Step> {
+  plan(edit coordinator).start.map(job => job.step)
+}
+
+// Carries out every step until there are no more, and returns them in order.
+fn settle(edit coordinator: Coordinator) -> List<Step> {
+  var steps = List<Step>()
+  loop {
+    steps.append(next_steps(edit coordinator))
+    if coordinator.jobs.is_empty() { return steps }
+    finish_all(edit coordinator)
+  }
+}
+
+test "a missing copy goes to the emptiest machine in a rack that the shard isn't in" {
+  var coordinator = with_machines([11, 12, 21, 31])
+  add_shard(edit coordinator, 1, 30, 2, [11])
+  add_shard(edit coordinator, 2, 10, 1, [21])
+  expect settle(edit coordinator) == [copy_step(1, 11, 31), promote_step(1, 31)]
+}
+
+test "the shard with the fewest copies is repaired first" {
+  var coordinator = with_machines([11, 21, 31], one_at_a_time)
+  add_shard(edit coordinator, 1, 30, 3, [11, 21])
+  add_shard(edit coordinator, 2, 10, 2, [11])
+  expect next_steps(edit coordinator) == [copy_step(2, 11, 31)]
+  expect next_steps(edit coordinator).is_empty()
+}
+
+test "a repair uses a free machine when the best one is busy" {
+  var coordinator = with_machines([11, 12, 21, 22], Settings { ..one_at_a_time, max_steps: 2 })
+  add_shard(edit coordinator, 1, 10, 2, [11])
+  add_shard(edit coordinator, 2, 10, 2, [12])
+  add_shard(edit coordinator, 3, 50, 1, [22])
+  expect next_steps(edit coordinator) == [copy_step(1, 11, 21), copy_step(2, 12, 22)]
+}
+
+test "a copy whose source fails is canceled, cleared away and made from another source" {
+  var coordinator = with_machines([11, 21, 31])
+  add_shard(edit coordinator, 1, 30, 3, [11, 21])
+  expect next_steps(edit coordinator) == [copy_step(1, 11, 31)]
+
+  coordinator.remove_machine(MachineId(11))
+  expect plan(edit coordinator) == Plan { cancel: [coordinator.jobs[0].id], start: [] }
+  finish_all(edit coordinator, :failed)
+  expect settle(edit coordinator) == [drop_step(1, 31), copy_step(1, 21, 31), promote_step(1, 31)]
+}
+
+test "a copy whose target fails is made somewhere else at once" {
+  var coordinator = with_machines([11, 21, 22])
+  add_shard(edit coordinator, 1, 30, 2, [11])
+  expect next_steps(edit coordinator) == [copy_step(1, 11, 21)]
+  coordinator.remove_machine(MachineId(21))
+  expect next_steps(edit coordinator) == [copy_step(1, 11, 22)]
+}
+
+test "a copy that arrived just before its only source failed is promoted" {
+  var coordinator = with_machines([11, 21])
+  add_shard(edit coordinator, 1, 30, 2, [11])
+  _ = plan(edit coordinator)
+  coordinator.remove_machine(MachineId(11))
+  finish_all(edit coordinator)
+  expect settle(edit coordinator) == [promote_step(1, 21)]
+}
+
+test "a copy that has arrived is dropped if a machine comes back with one in its rack" {
+  var coordinator = with_machines([11, 21])
+  add_shard(edit coordinator, 1, 30, 2, [11])
+  _ = plan(edit coordinator)
+  finish_all(edit coordinator)
+  add_machine(edit coordinator, 22, [1])
+  expect settle(edit coordinator) == [drop_step(1, 21)]
+}
+
+test "spare copies are dropped from a shared rack, a retiring machine, and then the fullest" {
+  var coordinator = with_machines([11, 12, 21, 31, 41])
+  add_shard(edit coordinator, 1, 10, 2, [11, 12, 21, 31, 41])
+  add_shard(edit coordinator, 2, 1, 1, [12])
+  add_shard(edit coordinator, 3, 2, 1, [41])
+  coordinator.set_retiring(MachineId(21), true)
+  expect settle(edit coordinator) == [drop_step(1, 12), drop_step(1, 21), drop_step(1, 41)]
+}
+
+test "a damaged copy is kept if it's all that's left" {
+  var coordinator = with_machines([11, 21])
+  add_shard(edit coordinator, 1, 30, 1, [11])
+  coordinator.report_copy(MachineId(11), Holding { shard: ShardId(1), condition: :partial })
+  expect settle(edit coordinator).is_empty()
+}
