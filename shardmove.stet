@@ -2,8 +2,12 @@
 // then asks `plan` what to do.
 
 import ./core/coordinator { Coordinator }
+import ./core/problem { Problem }
+import ./core/shard { MachineId, Replica, ShardId }
 import ./core/step { Job, StepId }
-import ./planner/repair { start_repairs }
+import ./planner/moves { start_moves }
+import ./planner/repair { is_repairing, start_repairs }
+import ./planner/stuck { Stuck, find_stuck }
 import ./planner/tidy { tidy_shards }
 
 pub data Plan {
@@ -19,6 +23,7 @@ export fn plan(edit coordinator: Coordinator) -> Plan {
   if coordinator.has_free_slot() { tidy_shards(edit coordinator, shard => shard.is_short()) }
   if coordinator.has_free_slot() { start_repairs(edit coordinator) }
   if coordinator.has_free_slot() { tidy_shards(edit coordinator, shard => not shard.is_short()) }
+  if coordinator.has_free_slot() and not is_repairing(coordinator) { start_moves(edit coordinator) }
 
   Plan {
     cancel: coordinator.jobs.filter(job => job.is_canceled).map(job => job.id),
@@ -28,3 +33,25 @@ export fn plan(edit coordinator: Coordinator) -> Plan {
 
 // The steps whose outcome hasn't been reported, oldest first.
 export fn running(coordinator: Coordinator) -> List<Job> { coordinator.jobs }
+
+// The shards that need another copy, and can't be given one as things stand, in order of their ids.
+export fn stuck_shards(coordinator: Coordinator) -> List<Stuck> { find_stuck(coordinator) }
+
+// Where a shard's copies are, and what state each is in.
+export fn copies_of(coordinator: Coordinator, id: ShardId) -> List<Replica> fails Problem {
+  shard = coordinator.cluster.shards.get(id) else fail :unknown_shard
+  shard.replicas.sorted_by(replica => replica.machine)
+}
+
+// `used` and `copies` include the copies that are still arriving or being dropped.
+pub data Usage { capacity: Int, used: Int, copies: Int }
+
+// A retiring machine may be taken away once it has no copies.
+export fn usage_of(coordinator: Coordinator, id: MachineId) -> Usage fails Problem {
+  machine = coordinator.cluster.machines.get(id) else fail :unknown_machine
+  Usage {
+    capacity: machine.capacity,
+    used: machine.used,
+    copies: coordinator.cluster.contents[id].size,
+  }
+}

@@ -5,6 +5,7 @@ import ./core/fixtures {
 import ./core/cluster { Holding }
 import ./core/shard { MachineId, ShardId }
 import ./core/step { Step }
+import ./planner/stuck { Stuck }
 
 const one_at_a_time = Settings { max_steps: 1, max_copies_per_machine: 1 }
 
@@ -96,4 +97,74 @@ test "a damaged copy is kept if it's all that's left" {
   add_shard(edit coordinator, 1, 30, 1, [11])
   coordinator.report_copy(MachineId(11), Holding { shard: ShardId(1), condition: :partial })
   expect settle(edit coordinator).is_empty()
+}
+
+test "a retiring machine is emptied by copy, promote and drop, largest shard first" {
+  var coordinator = with_machines([11, 21, 31], one_at_a_time)
+  add_shard(edit coordinator, 1, 10, 2, [11, 21])
+  add_shard(edit coordinator, 2, 20, 2, [11, 31])
+  coordinator.set_retiring(MachineId(11), true)
+  expect settle(edit coordinator) == [
+    copy_step(2, 11, 21),
+    promote_step(2, 21),
+    drop_step(2, 11),
+    copy_step(1, 11, 31),
+    promote_step(1, 31),
+    drop_step(1, 11),
+  ]
+  expect usage_of(coordinator, MachineId(11)) == Usage { capacity: 100, used: 0, copies: 0 }
+  expect copies_of(coordinator, ShardId(1)).map(replica => u64(replica.machine)) == [21, 31]
+}
+
+test "two copies that were found in one rack are spread out" {
+  var coordinator = with_machines([11, 12, 21])
+  add_shard(edit coordinator, 1, 10, 2, [11, 12])
+  add_shard(edit coordinator, 2, 10, 1, [12])
+  expect settle(edit coordinator) == [copy_step(1, 11, 21), promote_step(1, 21), drop_step(1, 12)]
+}
+
+test "nothing is moved until the repairs are done, apart from those that can't be" {
+  var coordinator = with_machines([11, 21, 31])
+  add_shard(edit coordinator, 1, 10, 1, [11])
+  add_shard(edit coordinator, 2, 10, 2, [21])
+  add_shard(edit coordinator, 3, 10, 2, [])
+  coordinator.set_retiring(MachineId(11), true)
+  expect settle(edit coordinator)[..3]
+    == [copy_step(2, 21, 31), promote_step(2, 31), copy_step(1, 11, 21)]
+}
+
+test "a move whose target fails keeps the old copy, and starts again" {
+  var coordinator = with_machines([11, 21, 31])
+  add_shard(edit coordinator, 1, 10, 1, [11])
+  coordinator.set_retiring(MachineId(11), true)
+
+  // The target fails during the copy, the promote or the drop.
+  for _ in 0..each(0..3) {
+    _ = plan(edit coordinator)
+    finish_all(edit coordinator)
+  }
+
+  id = plan(edit coordinator).start[0].id
+  coordinator.remove_machine(MachineId(21))
+  replanned = plan(edit coordinator)
+  expect replanned.cancel == [id]
+  coordinator.finish(id, :skipped)
+  expect replanned.start.map(job => job.step) + settle(edit coordinator)
+    == [copy_step(1, 11, 31), promote_step(1, 31), drop_step(1, 11)]
+}
+
+test "the shards that can't be put right are listed, each with its reason" {
+  var coordinator = with_machines([11, 12, 21, 22])
+  add_shard(edit coordinator, 1, 10, 2, [])
+  add_shard(edit coordinator, 2, 10, 3, [12, 21])
+  add_shard(edit coordinator, 3, 101, 2, [12])
+  add_shard(edit coordinator, 4, 10, 2, [11, 22])
+  add_shard(edit coordinator, 5, 10, 1, [11])
+  coordinator.set_retiring(MachineId(11), true)
+  expect stuck_shards(coordinator) == [
+    Stuck { shard: ShardId(1), reason: :no_complete_copy },
+    Stuck { shard: ShardId(2), reason: :no_free_rack },
+    Stuck { shard: ShardId(3), reason: :no_room },
+    Stuck { shard: ShardId(4), reason: :no_free_rack },
+  ]
 }

@@ -27,6 +27,8 @@ pub type Cluster {
   pub readonly shards: Map<ShardId, Shard> = Map(),
   // The shards that aren't `is_settled`, so that a plan needn't look at all the others.
   pub readonly unsettled: Set<ShardId> = Set(),
+  // The shards that each machine has a replica of.
+  pub readonly contents: Map<MachineId, Set<ShardId>> = Map(),
 }
   // Every replica is on a machine that's up, and is listed in that machine's rack.
   claim every _, shard in @shards { is_placed(shard, @machines) }
@@ -55,6 +57,7 @@ pub fn Cluster.add_machine(edit self, id: MachineId, machine: Machine, holdings:
   }
 
   @machines[id] = Machine { ..machine, used: 0 }
+  @contents[id] = Set()
   for holding in holdings { @set_state(holding.shard, id, holding.condition.state()) }
 }
 
@@ -108,6 +111,9 @@ pub fn Cluster.set_state(edit self, id: ShardId, machine: MachineId, state: Repl
   var shard = @shards[id].without(machine)
   if state is some(new_state) {
     shard.replicas.push(Replica { machine, rack: @machines[machine].rack, state: new_state })
+    @contents[machine].add(id)
+  } else {
+    @contents[machine].swap_remove(id)
   }
 
   @put_shard(id, shard)
@@ -129,6 +135,7 @@ pub fn Cluster.remove_machine(edit self, id: MachineId) {
   }
 
   @machines.swap_remove(id)
+  @contents.swap_remove(id)
 }
 
 // Adds or replaces a shard. Every change to one comes through here, to keep the totals right.

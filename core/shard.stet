@@ -62,6 +62,9 @@ pub fn Shard.expected_count(self) -> Int {
 
 pub fn Shard.is_short(self) -> Bool { @complete_count() < @required }
 
+// Whether it would still be short once those have arrived.
+pub fn Shard.lacks_replica(self) -> Bool { @expected_count() < @required }
+
 // Whether it has just the replicas that it requires, and they're all complete.
 pub fn Shard.is_exact(self) -> Bool { @replicas.size == @required and not @is_short() }
 

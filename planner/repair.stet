@@ -12,9 +12,8 @@ fn is_more_urgent(a: Need, b: Need) -> Bool {
 }
 
 fn need_of(id: ShardId, shard: Shard) -> Need? {
-  expected_count = shard.expected_count()
-  if expected_count >= shard.required or shard.complete_count() == 0 { return none }
-  Need { shard: id, expected_count, size: shard.size }
+  if not shard.lacks_replica() or shard.complete_count() == 0 { return none }
+  Need { shard: id, expected_count: shard.expected_count(), size: shard.size }
 }
 
 // The shards that lack a copy, and have both a source and a place for one.
@@ -42,4 +41,10 @@ pub fn start_repairs(edit coordinator: Coordinator) {
       queue.push(next, is_more_urgent)
     }
   }
+}
+
+// Whether any repair is running or waiting its turn. One that has no source or no place isn't.
+pub fn is_repairing(coordinator: Coordinator) -> Bool {
+  coordinator.jobs.any(job => coordinator.cluster.shards[job.step.shard].is_short())
+    or not repairable(coordinator).is_empty()
 }
