@@ -5,7 +5,8 @@ import ./core/coordinator { Coordinator }
 import ./core/problem { Problem }
 import ./core/shard { MachineId, Replica, ShardId }
 import ./core/step { Job, StepId }
-import ./planner/moves { start_moves }
+import ./planner/balance { forget_ended_moves, relieve_fullest }
+import ./planner/evacuate { evacuate }
 import ./planner/repair { is_repairing, start_repairs }
 import ./planner/stuck { Stuck, find_stuck }
 import ./planner/tidy { tidy_shards }
@@ -20,15 +21,21 @@ pub data Plan {
 // Orders as many steps as the limits allow, the most urgent first.
 export fn plan(edit coordinator: Coordinator) -> Plan {
   first_new = coordinator.jobs.size
-  if coordinator.has_free_slot() { tidy_shards(edit coordinator, shard => shard.is_short()) }
-  if coordinator.has_free_slot() { start_repairs(edit coordinator) }
-  if coordinator.has_free_slot() { tidy_shards(edit coordinator, shard => not shard.is_short()) }
-  if coordinator.has_free_slot() and not is_repairing(coordinator) { start_moves(edit coordinator) }
+  start_steps(edit coordinator)
 
   Plan {
     cancel: coordinator.jobs.filter(job => job.is_canceled).map(job => job.id),
     start: copy coordinator.jobs[first_new..],
   }
+}
+
+fn start_steps(edit coordinator: Coordinator) {
+  forget_ended_moves(edit coordinator)
+  if coordinator.has_free_slot() { tidy_shards(edit coordinator, shard => shard.is_short()) }
+  if coordinator.has_free_slot() { start_repairs(edit coordinator) }
+  if coordinator.has_free_slot() { tidy_shards(edit coordinator, shard => not shard.is_short()) }
+  if not coordinator.has_free_slot() or is_repairing(coordinator) { return }
+  if evacuate(edit coordinator) { relieve_fullest(edit coordinator) }
 }
 
 // The steps whose outcome hasn't been reported, oldest first.

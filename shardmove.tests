@@ -1,6 +1,7 @@
 import ./core/coordinator { Settings }
 import ./core/fixtures {
-  add_machine, add_shard, copy_step, drop_step, finish_all, promote_step, with_machines,
+  add_machine, add_shard, copy_step, drop_step, finish_all, promote_step, roomy, used,
+  with_machines,
 }
 import ./core/cluster { Holding }
 import ./core/shard { MachineId, ShardId }
@@ -167,4 +168,57 @@ test "the shards that can't be put right are listed, each with its reason" {
     Stuck { shard: ShardId(3), reason: :no_room },
     Stuck { shard: ShardId(4), reason: :no_free_rack },
   ]
+}
+
+test "a new machine is filled from the fullest, with no more moves than it takes" {
+  var coordinator = with_machines([11, 21, 31], each(roomy, one_at_a_time))
+  for id in 1..=7 { add_shard(edit coordinator, u64(id), 10, 1, [11]) }
+  for id in 8..=12 { add_shard(edit coordinator, u64(id), 10, 1, [21]) }
+  steps = settle(edit coordinator)
+  expect steps[0] == copy_step(1, 11, 31)
+  expect steps.size == 4 * 3
+  expect [11, 21, 31].all(machine => used(coordinator, u64(machine)) == 40)
+}
+
+test "fullness is a share of each machine's own capacity" {
+  var coordinator = with_machines([11, 21])
+  coordinator.set_capacity(MachineId(21), 300)
+  for id in 1..=8 { add_shard(edit coordinator, u64(id), 10, 1, [11]) }
+  _ = settle(edit coordinator)
+  expect used(coordinator, 11) == 20 and used(coordinator, 21) == 60
+}
+
+test "a move has to gain more than the tolerance" {
+  (tolerance_percent, step_count) = each((9, 3), (10, 0))
+  var coordinator = with_machines([11, 21], Settings { ..roomy, tolerance_percent })
+  for id in 1..=2 { add_shard(edit coordinator, u64(id), 10, 1, [11]) }
+  expect settle(edit coordinator).size == step_count
+}
+
+test "an overfilled machine is relieved whatever the tolerance" {
+  var coordinator = with_machines([11, 21], Settings { ..roomy, tolerance_percent: 100 })
+  for id in 1..=3 { add_shard(edit coordinator, u64(id), 40, 1, [11]) }
+  _ = settle(edit coordinator)
+  expect used(coordinator, 11) == 80 and used(coordinator, 21) == 40
+}
+
+test "a machine whose shards can't move doesn't hold up the next fullest" {
+  var coordinator = with_machines([11, 21, 31])
+  add_shard(edit coordinator, 1, 90, 1, [11])
+  for id in 2..=3 { add_shard(edit coordinator, u64(id), 20, 1, [21]) }
+  expect settle(edit coordinator) == [copy_step(2, 21, 31), promote_step(2, 31), drop_step(2, 21)]
+}
+
+test "the largest sizes and capacities are evened out too" {
+  var coordinator = with_machines([11, 21])
+  for id in [11, 21] {
+    coordinator.set_capacity(MachineId(u64(id)), Int.max_value())
+  }
+
+  for id in 1..=2 {
+    add_shard(edit coordinator, u64(id), Int.max_value() / 2, 1, [11])
+  }
+
+  _ = settle(edit coordinator)
+  expect used(coordinator, 11) == used(coordinator, 21)
 }

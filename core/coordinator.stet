@@ -11,6 +11,9 @@ pub data Settings {
   max_steps: Int,
   // The most copies that one machine may be sending and receiving at once.
   max_copies_per_machine: Int,
+  // A move to even out machines has to leave its target less full than the other machine was, by
+  // more than this many percentage points. It's from 0 to 100.
+  tolerance_percent: Int = 0,
 }
 
 pub type Coordinator {
@@ -18,6 +21,8 @@ pub type Coordinator {
   pub readonly cluster: Cluster,
   pub readonly jobs: List<Job> = [],  // Oldest first.
   next_id: Int = 1,
+  // The machine that each move under way is meant to relieve. No safety rule depends on it.
+  pub donors: Map<ShardId, MachineId> = Map(),
 }
   tested claim every job in @jobs { job.is_canceled or job.is_safe(@cluster) }
   claim @jobs.size <= @settings.max_steps
@@ -27,6 +32,7 @@ pub type Coordinator {
 
 export fn Coordinator.new(settings: Settings) -> Coordinator fails Problem {
   if settings.max_steps < 1 or settings.max_copies_per_machine < 1 { fail :out_of_range }
+  if not 0 <= settings.tolerance_percent <= 100 { fail :out_of_range }
   Coordinator { settings, cluster: Cluster.new() }
 }
 

@@ -1,5 +1,6 @@
 import ./fixtures {
-  add_machine, add_shard, copy_step, drop_step, finish_all, promote_step, used, with_machines,
+  add_machine, add_shard, copy_step, drop_step, finish_all, promote_step, roomy, used,
+  with_machines,
 }
 
 test "a move's old copy can't be dropped until the new one is promoted" {
@@ -84,6 +85,7 @@ test "a step reports its progress until it's finished, which happens once" {
 test "numbers that make no sense are refused" {
   expect Coordinator.new(Settings { max_steps: 0, max_copies_per_machine: 1 }) fails :out_of_range
   expect Coordinator.new(Settings { max_steps: 1, max_copies_per_machine: 0 }) fails :out_of_range
+  expect Coordinator.new(Settings { ..roomy, tolerance_percent: each(-1, 101) }) fails :out_of_range
 
   var coordinator = with_machines([11])
   expect coordinator.set_shard(ShardId(1), -1, 1) fails :out_of_range

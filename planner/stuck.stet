@@ -2,7 +2,7 @@
 
 import /core/coordinator { Coordinator }
 import /core/shard { RackId, Shard, ShardId }
-import ./moves { misplaced_shards }
+import ./evacuate { misplaced_shards }
 import ./targets { Targets, hosts }
 
 pub type Obstacle =

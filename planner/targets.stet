@@ -39,6 +39,11 @@ fn outgoing_bytes(coordinator: Coordinator) -> Map<MachineId, Int> {
     }
   }
 
+  for id, donor in coordinator.donors {
+    shard = coordinator.cluster.shards[id]
+    if shard.state_on(donor) == :complete { outgoing.get_or_insert(donor, 0) += shard.size }
+  }
+
   outgoing
 }
 

@@ -61,6 +61,7 @@ fn spare_replica(coordinator: Coordinator, id: ShardId) -> MachineId? {
     (
       has_complete_rack_mate(shard, replica),
       machine.is_retiring,
+      coordinator.donors.get(id) == replica.machine,
       i128(machine.used) * full / machine.capacity,
     )
   })?.machine

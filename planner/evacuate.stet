@@ -6,10 +6,6 @@ import /core/coordinator { Coordinator }
 import /core/shard { ShardId }
 import ./targets { Targets, hosts, start_copy }
 
-// Moves start strictly in order, and each waits for its best target. A worse one that happened to
-// be free would often have to pass the data on again later.
-pub fn start_moves(edit coordinator: Coordinator) { _ = evacuate(edit coordinator) }
-
 // The shards that have all of their replicas, but have one on a retiring machine or two in a rack.
 pub fn misplaced_shards(cluster: Cluster) -> List<ShardId> {
   var ids = copy cluster.unsettled
@@ -21,7 +17,7 @@ pub fn misplaced_shards(cluster: Cluster) -> List<ShardId> {
 }
 
 // Gives each misplaced shard another replica. Returns false if some of them have to wait.
-fn evacuate(edit coordinator: Coordinator) -> Bool {
+pub fn evacuate(edit coordinator: Coordinator) -> Bool {
   var ids = misplaced_shards(coordinator.cluster), targets = Targets.new(hosts(coordinator))
 
   // The largest go first, as they're the hardest to find room for.
