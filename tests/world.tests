@@ -1,0 +1,271 @@
+// Plays a controller whose machines fail, return, shrink and retire at random. It keeps its own
+// record of the disks, and judges every plan by that and by SPEC.md, and not by the library's
+// books.
+
+import random
+import /core/cluster { Condition, Holding }
+import /core/coordinator { Coordinator, NewMachine, Settings }
+import /core/shard { MachineId, RackId, ShardId }
+import /core/step { Job, Outcome, Step }
+import /shardmove { plan, stuck_shards, usage_of }
+
+type Data = partial | arrived | complete
+
+type Disk {
+  id: MachineId,
+  rack: RackId,
+  capacity: Int,
+  is_up: Bool = false,
+  is_retiring: Bool = false,
+  files: Map<ShardId, Data> = Map(),
+}
+
+type Wanted { size: Int, required: Int }
+
+type World {
+  rng: random.Rng,
+  settings: Settings,
+  coordinator: Coordinator,
+  disks: List<Disk> = [],
+  shards: Map<ShardId, Wanted> = Map(),
+  orders: List<Job> = [],
+}
+
+fn World.new(seed: u64) -> World {
+  var rng = random.new(seed)
+  settings = Settings {
+    max_steps: 1 + rng.below(5),
+    max_copies_per_machine: 1 + rng.below(3),
+    tolerance_percent: 5 * rng.below(3),
+  }
+
+  var world = World { rng, settings, coordinator: Coordinator.new(settings) }
+  for id in 0..1 + world.rng.below(10) { world.change_shard(ShardId(u64(id))) }
+
+  rack_count = 2 + world.rng.below(4)
+  for at in 0..3 + world.rng.below(6) {
+    rack = RackId(u64(world.rng.below(rack_count)))
+    var disk = Disk { id: MachineId(u64(at)), rack, capacity: 20 + world.rng.below(130) }
+    for id, _ in world.shards {
+      if world.rng.below(3) == 0 { disk.files[id] = :complete }
+    }
+
+    world.disks.push(disk)
+    if world.rng.below(4) > 0 { world.bring_up(at) }
+  }
+
+  world
+}
+
+fn World.disk(self, id: MachineId) -> edit Disk { @disks[Int(u64(id))] }
+
+fn World.change_shard(edit self, id: ShardId) {
+  wanted = Wanted { size: @rng.below(40), required: 1 + @rng.below(3) }
+  @shards[id] = wanted
+  @coordinator.set_shard(id, wanted.size, wanted.required)
+}
+
+fn World.bring_up(edit self, at: Int) {
+  Disk { id, rack, capacity, is_retiring, .. } = copy @disks[at]
+  if @orders.any(order => order.step.machine == id) { return }
+
+  for _, edit file in @disks[at].files {
+    if file == :arrived { file = :partial }
+  }
+
+  holdings = @disks[at].files.map((shard, file) => {
+    Holding { shard, condition: if file == :complete { :complete } else { :partial } }
+  })
+
+  @coordinator.add_machine(NewMachine { id, rack, capacity, is_retiring }, holdings)
+  @disks[at].is_up = true
+}
+
+fn World.upset(edit self) {
+  at = @rng.below(@disks.size)
+  machine = @disks[at].id
+  shard = ShardId(u64(@rng.below(@shards.size)))
+  if not @disks[at].is_up { return @bring_up(at) }
+
+  match @rng.below(6) {
+    0 | 1 => {
+      @disks[at].is_up = false
+      @coordinator.remove_machine(machine)
+    }
+    2 => {
+      @disks[at].is_retiring = @rng.below(2) == 0
+      @coordinator.set_retiring(machine, @disks[at].is_retiring)
+    }
+    3 => {
+      @disks[at].capacity = 20 + @rng.below(130)
+      @coordinator.set_capacity(machine, @disks[at].capacity)
+    }
+    4 => @change_shard(shard)
+    else => @change_file(machine, shard)
+  }
+}
+
+fn World.change_file(edit self, machine: MachineId, shard: ShardId) {
+  if @orders.any(order => order.step.machine == machine and order.step.shard == shard) { return }
+
+  condition = Condition.all[@rng.below(3)]
+  match condition {
+    :missing => @disk(machine).files.swap_remove(shard)
+    :partial => @disk(machine).files[shard] = :partial
+    :complete => @disk(machine).files[shard] = :complete
+  }
+
+  @coordinator.report_copy(machine, Holding { shard, condition })
+}
+
+// Ends one running step. A canceled one may be done anyway, since a cancel can come too late.
+fn World.end_step(edit self, may_fail: Bool) {
+  order = @orders.remove(@rng.below(@orders.size))
+  Step { action, shard, machine } = order.step
+  is_unsure = order.is_canceled or (may_fail and @rng.below(4) == 0)
+  outcome = if is_unsure { Outcome.all[@rng.below(3)] } else { :done }
+  match (outcome, action) {
+    (:skipped, _) => {}
+    (:failed, _) => @disk(machine).files[shard] = :partial
+    (:done, :copy_from(_)) => @disk(machine).files[shard] = :arrived
+    (:done, :promote) => @disk(machine).files[shard] = :complete
+    (:done, :drop) => @disk(machine).files.swap_remove(shard)
+  }
+
+  @coordinator.finish(order.id, outcome)
+}
+
+fn World.takes_space(self, shard: ShardId, disk: Disk) -> Bool {
+  disk.is_up
+    and (disk.files.has(shard)
+      or @orders.any(order => order.step.shard == shard and order.step.machine == disk.id))
+}
+
+fn World.used(self, disk: Disk) -> Int {
+  @shards.map((id, wanted) => if @takes_space(id, disk) { wanted.size } else { 0 }).sum()
+}
+
+fn World.copies_in_rack(self, shard: ShardId, rack: RackId) -> Int {
+  @disks.count(disk => disk.rack == rack and @takes_space(shard, disk))
+}
+
+// Whether the disk will have a complete copy if every drop that was ordered is carried out.
+fn World.keeps(self, shard: ShardId, disk: Disk) -> Bool {
+  disk.is_up
+    and disk.files.get(shard) == :complete
+    and not @orders.any(order => order.step == Step { action: :drop, shard, machine: disk.id })
+}
+
+fn World.kept_count(self, shard: ShardId) -> Int { @disks.count(disk => @keeps(shard, disk)) }
+
+fn World.could_take(self, shard: ShardId, disk: Disk) -> Bool {
+  disk.is_up
+    and not disk.is_retiring
+    and @copies_in_rack(shard, disk.rack) == 0
+    and @used(disk) + @shards[shard].size <= disk.capacity
+}
+
+fn World.could_copy(self, shard: ShardId) -> Bool {
+  @kept_count(shard) > 0 and @disks.any(disk => @could_take(shard, disk))
+}
+
+fn World.is_short(self, shard: ShardId) -> Bool { @kept_count(shard) < @shards[shard].required }
+
+// Asks for a plan, and checks every step that's then running.
+fn World.replan(edit self) {
+  next = plan(edit @coordinator)
+  @orders.extend(next.start)
+  for edit order in @orders { order.is_canceled = next.cancel.has(order.id) }
+
+  expect @orders.size <= @settings.max_steps
+  for disk in @disks {
+    copies = @orders.count(order => {
+      order.step.action is :copy_from(source) and [source, order.step.machine].has(disk.id)
+    })
+
+    expect copies <= @settings.max_copies_per_machine
+    if disk.is_up { expect usage_of(@coordinator, disk.id).used == @used(disk) }
+  }
+
+  for order in @orders {
+    if not order.is_canceled { @expect_harmless(order.step) }
+  }
+
+  if next.start.any(
+    order => order.step.action is :copy_from(_) and not @is_short(order.step.shard)
+  ) {
+    expect not @shards.any((id, _) => @is_short(id) and @could_copy(id))
+  }
+}
+
+fn World.expect_harmless(self, step: Step) {
+  disk = @disk(step.machine)
+  file = disk.files.get(step.shard)
+  expect disk.is_up
+  match step.action {
+    :copy_from(source) => {
+      expect file is none and @keeps(step.shard, @disk(source))
+      expect @copies_in_rack(step.shard, disk.rack) == 1
+      expect @used(disk) <= disk.capacity and not disk.is_retiring
+    }
+    :promote => expect file == :arrived and @copies_in_rack(step.shard, disk.rack) == 1
+    :drop if file == :complete => expect not @is_short(step.shard)
+    :drop => expect @disks.any(other => {
+      other.id != disk.id
+        and other.is_up
+        and other.files.get(step.shard) is some(:arrived | :complete)
+    })
+  }
+}
+
+// With nothing left to do, each shard is either right, or can't be helped and is listed as stuck.
+fn World.expect_shards_settled(self) {
+  stuck = stuck_shards(@coordinator).map(each => each.shard)
+  for id, wanted in @shards {
+    holders = @disks.filter(disk => @takes_space(id, disk))
+    is_right = @kept_count(id) == wanted.required
+      and holders.all(disk => not disk.is_retiring and @copies_in_rack(id, disk.rack) == 1)
+    expect stuck.has(id) == not is_right
+    expect is_right or not @could_copy(id)
+    expect @kept_count(id) <= wanted.required
+    expect @kept_count(id) == 0 or holders.size == @kept_count(id)
+  }
+}
+
+// No move is left that would relieve an overfilled machine, or gain more than the tolerance.
+fn World.expect_even(self) {
+  for id, wanted in @shards {
+    if wanted.size == 0 { continue }
+    for donor in @disks.filter(disk => @keeps(id, disk)) {
+      for target in @disks.filter(disk => @could_take(id, disk)) {
+        expect @used(donor) <= donor.capacity
+        gain = @used(donor) * target.capacity - (@used(target) + wanted.size) * donor.capacity
+        expect 100 * gain <= @settings.tolerance_percent * donor.capacity * target.capacity
+      }
+    }
+  }
+}
+
+test "no step does harm, and the work ends with the cluster as good as it can be" (seed: u64) {
+  var world = World.new(seed)
+  for _ in 0..world.rng.below(60) {
+    if world.rng.below(3) > 0 { world.replan() }
+    if world.orders.is_empty() or world.rng.below(3) == 0 {
+      world.upset()
+    } else {
+      world.end_step(may_fail: true)
+    }
+  }
+
+  var step_count = 0
+  world.replan()
+  while not world.orders.is_empty() {
+    step_count += 1
+    expect step_count < 500
+    world.end_step(may_fail: false)
+    world.replan()
+  }
+
+  world.expect_shards_settled()
+  world.expect_even()
+}
