@@ -222,3 +222,22 @@ test "the largest sizes and capacities are evened out too" {
   _ = settle(edit coordinator)
   expect used(coordinator, 11) == used(coordinator, 21)
 }
+
+test "a move drops the copy that it set out to, even if another holder has become fuller" {
+  var coordinator = with_machines([11, 21, 31], one_at_a_time)
+  add_shard(edit coordinator, 1, 10, 2, [11, 21])
+  add_shard(edit coordinator, 2, 60, 1, [11])
+  coordinator.set_capacity(MachineId(31), 50)
+  expect next_steps(edit coordinator) == [copy_step(1, 11, 31)]
+
+  coordinator.set_capacity(MachineId(21), 10)
+  finish_all(edit coordinator)
+  expect settle(edit coordinator) == [
+    promote_step(1, 31),
+    drop_step(1, 11),
+    // 21 then gets its own move.
+    copy_step(1, 21, 11),
+    promote_step(1, 11),
+    drop_step(1, 21),
+  ]
+}
