@@ -1,0 +1,125 @@
+package shardmove
+
+import (
+	"errors"
+	"math"
+	"reflect"
+	"testing"
+)
+
+func must(err error) {
+	if err != nil {
+		panic(err)
+	}
+}
+
+func get[T any](value T, err error) T {
+	must(err)
+	return value
+}
+
+func expect[T any](t *testing.T, got, want T) {
+	t.Helper()
+	if !reflect.DeepEqual(got, want) {
+		t.Fatalf("got %+v, want %+v", got, want)
+	}
+}
+
+// Shard 7 requires one copy, which is on machine 1. That's retiring, and machine 2 is empty.
+func retiringCluster(t *testing.T) *Coordinator {
+	c := get(New(Settings{MaxSteps: 4, MaxCopiesPerMachine: 2}))
+	t.Cleanup(c.Close)
+	must(c.SetShard(Shard{ID: 7, Size: 30, Required: 1}))
+	must(c.AddMachine(Machine{ID: 1, Rack: 10, Capacity: 100, Retiring: true}, Holding{7, Complete}))
+	must(c.AddMachine(Machine{ID: 2, Rack: 20, Capacity: 100}))
+	return c
+}
+
+func TestMove(t *testing.T) {
+	c := retiringCluster(t)
+	step := Step{ID: 1, Action: Copy, Shard: 7, Machine: 2, Source: 1}
+	expect(t, get(c.Plan()), Plan{Start: []Step{step}})
+	expect(t, get(c.Usage(2)), Usage{Capacity: 100, Used: 30, Copies: 1})
+	must(c.ReportProgress(1, 12))
+	expect(t, get(c.Running()), []Progress{{Step: step, BytesCopied: 12}})
+	expect(t, get(c.Copies(7)), []Replica{{1, 10, Complete}, {2, 20, Copying}})
+
+	must(c.Finish(1, Done))
+	expect(t, get(c.Copies(7))[1].State, Copied)
+	expect(t, get(c.Plan()).Start, []Step{{ID: 2, Action: Promote, Shard: 7, Machine: 2}})
+	expect(t, get(c.Copies(7))[1].State, Promoting)
+
+	must(c.Finish(2, Done))
+	expect(t, get(c.Plan()).Start, []Step{{ID: 3, Action: Drop, Shard: 7, Machine: 1}})
+	expect(t, get(c.Copies(7)), []Replica{{1, 10, Dropping}, {2, 20, Complete}})
+
+	must(c.Finish(3, Done))
+	expect(t, get(c.Plan()), Plan{})
+	expect(t, get(c.Usage(1)), Usage{Capacity: 100})
+}
+
+func TestCancel(t *testing.T) {
+	for outcome, left := range map[Outcome][]Replica{Failed: {{2, 20, Partial}}, Skipped: nil} {
+		c := retiringCluster(t)
+		get(c.Plan())
+		must(c.RemoveMachine(1))
+		expect(t, get(c.Plan()), Plan{Cancel: []StepID{1}})
+		expect(t, get(c.Running())[0].Canceled, true)
+		must(c.Finish(1, outcome))
+		expect(t, get(c.Copies(7)), left)
+	}
+}
+
+func TestStuck(t *testing.T) {
+	c := retiringCluster(t)
+	must(c.SetCapacity(2, 29))
+	expect(t, get(c.Stuck()), []Stuck{{7, NoRoom}})
+	must(c.SetRetiring(2, true))
+	expect(t, get(c.Stuck()), []Stuck{{7, NoFreeRack}})
+	must(c.ReportCopy(1, Holding{7, Partial}))
+	expect(t, get(c.Stuck()), []Stuck{{7, NoCompleteCopy}})
+	must(c.ReportCopy(1, Holding{7, Missing}))
+	expect(t, get(c.Copies(7)), nil)
+}
+
+func errorOf[T any](_ T, err error) error { return err }
+
+func TestRefusals(t *testing.T) {
+	c := retiringCluster(t)
+	get(c.Plan())
+	must(c.SetShard(Shard{ID: 8, Size: math.MaxInt64, Required: 1}))
+	for i, each := range []struct{ got, want error }{
+		{errorOf(New(Settings{})), ErrOutOfRange},
+		{errorOf(New(Settings{1, 1, 101})), ErrOutOfRange},
+		{c.SetShard(Shard{ID: 7, Size: 30}), ErrOutOfRange},
+		{c.Finish(1, ""), ErrOutOfRange},
+		{c.ReportCopy(1, Holding{Shard: 7}), ErrOutOfRange},
+		{c.AddMachine(Machine{ID: 3, Capacity: 1}, Holding{7, Copying}), ErrOutOfRange},
+		{c.ReportCopy(1, Holding{8, Complete}), ErrTooManyBytes},
+		{c.RemoveMachine(3), ErrUnknownMachine},
+		{errorOf(c.Usage(3)), ErrUnknownMachine},
+		{errorOf(c.Copies(9)), ErrUnknownShard},
+		{c.AddMachine(Machine{ID: 1, Capacity: 1}), ErrMachineExists},
+		{c.Finish(2, Done), ErrUnknownStep},
+		{c.ReportCopy(2, Holding{7, Complete}), ErrStepRunning},
+	} {
+		if !errors.Is(each.got, each.want) {
+			t.Errorf("case %d: got %v, want %v", i, each.got, each.want)
+		}
+	}
+	expect(t, get(c.Copies(7)), []Replica{{1, 10, Complete}, {2, 20, Copying}})
+
+	c.Close()
+	expect(t, errorOf(c.Plan()), ErrClosed)
+}
+
+func TestRunningOutOfMemoryClosesTheCoordinator(t *testing.T) {
+	c := retiringCluster(t)
+	c.heap.limit = 1
+	var err error
+	for id := ShardID(100); id < 100_000 && err == nil; id++ {
+		err = c.SetShard(Shard{ID: id, Required: 1})
+	}
+	expect(t, errors.Is(err, ErrAborted), true)
+	expect(t, errorOf(c.Plan()), ErrClosed)
+}

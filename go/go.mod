@@ -1,0 +1,3 @@
+module shardmove
+
+go 1.22

@@ -1,0 +1,2 @@
+#include "lib/shardmove_rt.c"
+#include "lib/shardmove_try.c"
