@@ -1,0 +1,149 @@
+package shardmove
+
+import (
+	"flag"
+	"math/rand"
+	"sync"
+	"testing"
+	"time"
+)
+
+var shardCount = flag.Int("shards", 50_000, "how many shards the large clusters have")
+
+const gigabyte = 1 << 30
+
+// build makes a cluster that's about half full, with three copies of each shard. A machine's rack
+// is its id modulo the number of racks.
+func build(t *testing.T, settings Settings, racks, machines, shards int) *Coordinator {
+	c := get(New(settings))
+	t.Cleanup(c.Close)
+	random := rand.New(rand.NewSource(1))
+	holdings := make([][]Holding, machines)
+	for id := range shards {
+		must(c.SetShard(Shard{ShardID(id), gigabyte/2 + random.Int63n(gigabyte), 3}))
+		for _, rack := range random.Perm(racks)[:3] {
+			machine := rack + racks*random.Intn(machines/racks)
+			holdings[machine] = append(holdings[machine], Holding{ShardID(id), Complete})
+		}
+	}
+	capacity := int64(shards) * 6 * gigabyte / int64(machines)
+	for id := range machines {
+		must(c.AddMachine(Machine{MachineID(id), RackID(id % racks), capacity, false}, holdings[id]...))
+	}
+	return c
+}
+
+func expectThreeRacksEach(t *testing.T, c *Coordinator, shards int) {
+	t.Helper()
+	for id := range shards {
+		replicas := get(c.Copies(ShardID(id)))
+		racks := map[RackID]bool{}
+		for _, replica := range replicas {
+			racks[replica.Rack] = true
+			expect(t, replica.State, Complete)
+		}
+		expect(t, [2]int{len(replicas), len(racks)}, [2]int{3, 3})
+	}
+}
+
+// work finishes every step of each plan, for at most this many plans. It returns the steps' count.
+func work(t *testing.T, c *Coordinator, what string, maxPlans int) (steps int) {
+	t.Helper()
+	start, plans := time.Now(), 0
+	for plans < maxPlans {
+		plan := get(c.Plan())
+		plans++
+		if len(plan.Start) == 0 {
+			break
+		}
+		for _, step := range plan.Start {
+			must(c.Finish(step.ID, Done))
+		}
+		steps += len(plan.Start)
+	}
+	t.Logf("%s: %d steps, %d plans, %v each", what, steps, plans, time.Since(start)/time.Duration(plans))
+	return steps
+}
+
+const toTheEnd = 1_000_000
+
+func TestLargeCluster(t *testing.T) {
+	c := build(t, Settings{16, 4, 5}, 25, 1000, *shardCount)
+	work(t, c, "even out", toTheEnd)
+	expect(t, work(t, c, "idle", 1), 0)
+
+	neighbor := get(c.Usage(0))
+	must(c.AddMachine(Machine{ID: 1000, Capacity: neighbor.Capacity}))
+	steps := work(t, c, "add a machine", toTheEnd)
+	added := get(c.Usage(1000))
+	expect(t, steps, 3*added.Copies)
+	expect(t, added.Used > added.Capacity*45/100, true)
+
+	lost := get(c.Usage(1)).Copies
+	must(c.RemoveMachine(1))
+	expect(t, work(t, c, "lose a machine", toTheEnd), 2*lost)
+
+	must(c.SetRetiring(2, true))
+	work(t, c, "retire a machine", toTheEnd)
+	expect(t, get(c.Usage(2)).Copies, 0)
+	expectThreeRacksEach(t, c, *shardCount)
+
+	for id := MachineID(3); id < 1000; id += 25 {
+		must(c.RemoveMachine(id))
+	}
+	expect(t, work(t, c, "lose a rack", 20), 20*16)
+}
+
+// With a copy in every rack nothing can move, so a plan has to search everything.
+func TestLargeClusterWithNoFreeRack(t *testing.T) {
+	c := build(t, Settings{16, 4, 0}, 3, 999, *shardCount)
+	expect(t, work(t, c, "nothing can move", 1), 0)
+	for id := MachineID(0); id < 999; id += 3 {
+		must(c.RemoveMachine(id))
+	}
+	expect(t, work(t, c, "nothing can be repaired", 1), 0)
+	expect(t, len(get(c.Stuck())), *shardCount)
+}
+
+// Each step reports from a goroutine of its own, while others retire and remove machines.
+func TestConcurrentReports(t *testing.T) {
+	const shards = 300
+	c := build(t, Settings{8, 2, 2}, 6, 18, shards)
+	var workers sync.WaitGroup
+	spawn := func(run func()) {
+		workers.Add(1)
+		go func() { defer workers.Done(); run() }()
+	}
+
+	var upsets sync.WaitGroup
+	upsets.Add(2)
+	upset := func() {
+		go func() { defer upsets.Done(); must(c.RemoveMachine(0)) }()
+		go func() { defer upsets.Done(); must(c.SetRetiring(1, true)) }()
+	}
+	dispatch := func() bool {
+		plan := get(c.Plan())
+		for _, step := range plan.Start {
+			spawn(func() {
+				must(c.ReportProgress(step.ID, 1))
+				if running := get(c.Running()); len(running) > 8 {
+					t.Errorf("%d steps are running", len(running))
+				}
+				must(c.Finish(step.ID, Done))
+			})
+		}
+		return len(plan.Start) > 0
+	}
+
+	dispatch()
+	upset()
+	for range 100 {
+		dispatch()
+	}
+	upsets.Wait()
+	for workers.Wait(); dispatch(); workers.Wait() {
+	}
+
+	expectThreeRacksEach(t, c, shards)
+	expect(t, get(c.Usage(1)).Copies, 0)
+}
