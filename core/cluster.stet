@@ -32,6 +32,8 @@ pub type Cluster {
 }
   // Every replica is on a machine that's up, and is listed in that machine's rack.
   claim every _, shard in @shards { is_placed(shard, @machines) }
+  // No machine has two replicas of one shard, so counting replicas counts machines.
+  claim every _, shard in @shards { shard.has_distinct_machines() }
   // A machine's used space is the full size of every replica on it, including the incoming ones.
   claim every id, machine in @machines {
     machine.used == @shards.values().sum(shard => shard.bytes_on(id))
@@ -107,16 +109,37 @@ fn Cluster.check_total(self, machine: MachineId, growth: Int) {
 // Adds or changes a shard's replica on a machine, or removes it if the state is none.
 pub fn Cluster.set_state(edit self, id: ShardId, machine: MachineId, state: ReplicaState?) {
   require @shards.has(id) and @machines.has(machine)
+  claim @is_update_of(old self, id, machine, state)
 
-  var shard = @shards[id].without(machine)
-  if state is some(new_state) {
-    shard.replicas.push(Replica { machine, rack: @machines[machine].rack, state: new_state })
-    @contents[machine].add(id)
-  } else {
-    @contents[machine].swap_remove(id)
+  @put_shard(id, @shards[id].with_state(machine, @machines[machine].rack, state))
+  if state is none { @contents[machine].swap_remove(id) } else { @contents[machine].add(id) }
+}
+
+// Whether this is `was`, with nothing changed but one replica and the space that it takes.
+pub spec fn Cluster.is_update_of(
+  self,
+  was: Cluster,
+  id: ShardId,
+  machine: MachineId,
+  state: ReplicaState?,
+) -> Bool {
+  was.shards.has(id)
+    and @shards.has(id)
+    and @shards[id].is_update_of(was.shards[id], machine, state)
+    and (every other: ShardId { other == id or @shards.get(other) == was.shards.get(other) })
+    and is_same_hardware(was.machines, @machines)
+    and every other, now in @machines {
+      now.used
+        == was.machines[other].used + @shards[id].bytes_on(other) - was.shards[id].bytes_on(other)
+    }
+}
+
+// Whether the machines are the same, apart from the space that's used on them.
+spec fn is_same_hardware(was: Map<MachineId, Machine>, now: Map<MachineId, Machine>) -> Bool {
+  every id: MachineId {
+    now.has(id) == was.has(id)
+      and if was.has(id) { now[id] == Machine { ..was[id], used: now[id].used } }
   }
-
-  @put_shard(id, shard)
 }
 
 // Forgets a machine, and every replica on it.
@@ -140,8 +163,9 @@ pub fn Cluster.remove_machine(edit self, id: MachineId) {
 
 // Adds or replaces a shard. Every change to one comes through here, to keep the totals right.
 fn Cluster.put_shard(edit self, id: ShardId, take shard: Shard) {
-  proved require is_placed(shard, @machines)
+  proved require is_placed(shard, @machines) and shard.has_distinct_machines()
   claim @shards.get(id) == old shard
+  claim is_same_hardware(old @machines, @machines)
   claim every other: ShardId {
     other == id or @shards.get(other) == (old @shards).get(other)
   }
@@ -169,14 +193,7 @@ spec fn is_charged(
   replicas: [Replica],
   bytes: Int,
 ) -> Bool {
-  every id: MachineId {
-    now.has(id) == was.has(id)
-      and if was.has(id) {
-        now[id].rack == was[id].rack
-          and now[id].capacity == was[id].capacity
-          and now[id].is_retiring == was[id].is_retiring
-          and now[id].used
-            == was[id].used + bytes * replicas.count(replica => replica.machine == id)
-      }
+  is_same_hardware(was, now) and every id, machine in now {
+    machine.used == was[id].used + bytes * replicas.count(replica => replica.machine == id)
   }
 }

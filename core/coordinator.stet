@@ -4,7 +4,7 @@
 import ./cluster { Cluster, Holding, Machine }
 import ./problem { Problem }
 import ./shard { ByteCount, MachineId, Positive, RackId, ShardId }
-import ./step { Job, Outcome, Step, StepId, state_during }
+import ./step { Job, Outcome, Step, StepId, starts_safe, state_during, stays_safe }
 
 pub data Settings {
   // The most steps that may be running at once.
@@ -24,7 +24,7 @@ pub type Coordinator {
   // The machine that each move under way is meant to relieve. No safety rule depends on it.
   pub donors: Map<ShardId, MachineId> = Map(),
 }
-  tested claim every job in @jobs { job.is_canceled or job.is_safe(@cluster) }
+  claim every job in @jobs { job.is_canceled or job.is_safe(@cluster) }
   claim @jobs.size <= @settings.max_steps
   claim every machine: MachineId {
     @jobs.count(job => job.step.is_copy_on(machine)) <= @settings.max_copies_per_machine
@@ -110,9 +110,16 @@ fn cancel_unsafe(edit jobs: List<Job>, cluster: Cluster) {
 pub fn Coordinator.start(edit self, step: Step) -> Bool {
   if not @is_ready_for(step) or not step.is_allowed(@cluster) { return false }
 
+  spec was = @cluster
   previous = @cluster.shards[step.shard].state_on(step.machine)
   @cluster.set_state(step.shard, step.machine, state_during(step.action))
-  @jobs.push(Job { id: StepId(@next_id), step, previous })
+  prove every job in @jobs { job.is_canceled or job.is_safe(@cluster) } by {
+    stays_safe(was, @cluster, step, job)
+  }
+
+  ordered = Job { id: StepId(@next_id), step, previous }
+  proof starts_safe(was, @cluster, ordered)
+  @jobs.push(ordered)
   @next_id += 1
   true
 }

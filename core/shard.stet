@@ -33,8 +33,28 @@ pub fn Shard.state_on(self, machine: MachineId) -> ReplicaState? {
   @replicas.first_where(replica => replica.machine == machine)?.state
 }
 
-pub fn Shard.without(self, machine: MachineId) -> Shard {
-  Shard { ..self, replicas: @replicas.filter(replica => replica.machine != machine) }
+// Returns the shard with one machine's replica added or changed, or removed if the state is none.
+pub fn Shard.with_state(self, machine: MachineId, rack: RackId, state: ReplicaState?) -> Shard {
+  proved require @has_distinct_machines()
+  claim result.has_distinct_machines() and result.is_update_of(self, machine, state)
+  claim every replica in result.replicas { replica.machine != machine or replica.rack == rack }
+
+  var shard = copy self
+  if @replicas.find_where(replica => replica.machine == machine) is some(at) {
+    _ = shard.replicas.remove(at)
+    prove shard.replicas.count(replica => replica.machine == machine) == 0
+  }
+
+  prove shard.is_absent_from(machine)
+
+  if state is some(new_state) {
+    shard.replicas.push(Replica { machine, rack, state: new_state })
+  }
+
+  proof each_has_its_state(self)
+  proof each_has_its_state(shard)
+
+  shard
 }
 
 pub fn Shard.complete_count(self) -> Int { @replicas.count(replica => replica.state == :complete) }
@@ -74,3 +94,44 @@ pub fn Shard.is_crowded(self) -> Bool {
 }
 
 pub fn Shard.is_settled(self) -> Bool { @is_exact() and not @is_crowded() }
+
+pub spec fn Shard.has_distinct_machines(self) -> Bool {
+  every machine: MachineId { @replicas.count(replica => replica.machine == machine) <= 1 }
+}
+
+// Whether this is `was`, with nothing changed but the state of one machine's replica.
+pub spec fn Shard.is_update_of(self, was: Shard, machine: MachineId, state: ReplicaState?) -> Bool {
+  @size == was.size
+    and @required == was.required
+    and @state_on(machine) == state
+    and (every other: MachineId { other == machine or @state_on(other) == was.state_on(other) })
+    and (every replica in @replicas { replica.machine == machine or was.replicas.has(replica) })
+    and (every replica in was.replicas { replica.machine == machine or @replicas.has(replica) })
+    and (every other: MachineId { other == machine or @bytes_on(other) == was.bytes_on(other) })
+    and @bytes_on(machine) == (if state is none { 0 } else { @size })
+    and @complete_count() - (if state == :complete { 1 } else { 0 })
+      == was.complete_count() - (if was.state_on(machine) == :complete { 1 } else { 0 })
+}
+
+// With one replica on each machine, `state_on` finds every one of them.
+pub proof fn each_has_its_state(shard: Shard) {
+  require shard.has_distinct_machines()
+  claim every replica in shard.replicas { shard.state_on(replica.machine) == replica.state }
+
+  prove every i in 0..shard.replicas.size {
+    every j in 0..i { shard.replicas[i].machine != shard.replicas[j].machine }
+  } by {
+    differ(shard.replicas, i, j)
+  }
+}
+
+proof fn differ(replicas: [Replica], i: Int, j: Int) {
+  require 0 <= j < i < replicas.size
+  claim if replicas.count(replica => replica.machine == replicas[i].machine) <= 1 {
+    replicas[i].machine != replicas[j].machine
+  }
+
+  prove replicas == replicas[..i] + replicas[i..]
+
+  count_join(replicas[..i], replicas[i..], replica => replica.machine == replicas[i].machine)
+}

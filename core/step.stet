@@ -1,7 +1,7 @@
 // The instructions that the controller carries out, and the rules for when each one is safe.
 
 import ./cluster { Cluster }
-import ./shard { MachineId, ReplicaState, ShardId }
+import ./shard { MachineId, ReplicaState, ShardId, each_has_its_state }
 
 pub type StepId = distinct Int
 pub type Action = copy_from(MachineId) | promote | drop
@@ -76,4 +76,30 @@ pub fn Job.is_safe(self, cluster: Cluster) -> Bool {
     :drop if @previous == :complete => shard.complete_count() >= shard.required
     :drop => shard.is_whole_elsewhere(@step.machine)
   }
+}
+
+// A step that was allowed is safe once it has been ordered.
+pub proof fn starts_safe(was: Cluster, now: Cluster, job: Job) {
+  require job.step.is_allowed(was)
+  require now.is_update_of(was, job.step.shard, job.step.machine, state_during(job.step.action))
+  require job.previous == was.shards[job.step.shard].state_on(job.step.machine)
+  claim job.is_safe(now)
+
+  each_has_its_state(was.shards[job.step.shard])
+  each_has_its_state(now.shards[job.step.shard])
+}
+
+// Ordering a step that's allowed doesn't endanger a job that's already running.
+pub proof fn stays_safe(was: Cluster, now: Cluster, step: Step, job: Job) {
+  require step.is_allowed(was)
+  require now.is_update_of(was, step.shard, step.machine, state_during(step.action))
+  claim if job.is_safe(was)
+      and not (step.action == :drop
+        and job.step.shard == step.shard
+        and job.step.action == :copy_from(step.machine)) {
+    job.is_safe(now)
+  }
+
+  each_has_its_state(was.shards[step.shard])
+  each_has_its_state(now.shards[step.shard])
 }
