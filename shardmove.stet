@@ -3,6 +3,7 @@
 
 import ./core/coordinator { Coordinator }
 import ./core/problem { Problem }
+import ./core/safety { does_no_harm, safe_is_harmless }
 import ./core/shard { MachineId, Replica, ShardId }
 import ./core/step { Job, StepId }
 import ./planner/balance { forget_ended_moves, relieve_fullest }
@@ -20,8 +21,18 @@ pub data Plan {
 
 // Orders as many steps as the limits allow, the most urgent first.
 export fn plan(edit coordinator: Coordinator) -> Plan {
+  claim every job in result.start { coordinator.jobs.has(job) }
+  claim every job in coordinator.jobs {
+    result.cancel.has(job.id) or does_no_harm(job, coordinator.cluster)
+  }
+
   first_new = coordinator.jobs.size
   start_steps(edit coordinator)
+  prove every job in coordinator.jobs {
+    job.is_canceled or does_no_harm(job, coordinator.cluster)
+  } by {
+    safe_is_harmless(job, coordinator.cluster)
+  }
 
   Plan {
     cancel: coordinator.jobs.filter(job => job.is_canceled).map(job => job.id),

@@ -27,7 +27,9 @@ pub type Coordinator {
   claim every job in @jobs { job.is_canceled or job.is_safe(@cluster) }
   claim @jobs.size <= @settings.max_steps
   claim every machine: MachineId {
-    @jobs.count(job => job.step.is_copy_on(machine)) <= @settings.max_copies_per_machine
+    @settings.max_copies_per_machine >= @jobs.count(job => {
+      job.step.action is :copy_from(source) and (source == machine or job.step.machine == machine)
+    })
   }
 
 export fn Coordinator.new(settings: Settings) -> Coordinator fails Problem {
@@ -108,6 +110,20 @@ fn cancel_unsafe(edit jobs: List<Job>, cluster: Cluster) {
 
 // Orders a step if it's safe and within the limits, and says whether it did.
 pub fn Coordinator.start(edit self, step: Step) -> Bool {
+  claim result or identical(self, old self)
+  claim if result {
+    @jobs.last() is some(job)
+      and job.step == step
+      and job.previous == (old @cluster).shards[step.shard].state_on(step.machine)
+      and not job.is_canceled
+  }
+
+  // Whatever the step is, it takes no shard below what it requires, or further below.
+  claim every id, shard in (old @cluster).shards {
+    @cluster.shards.has(id)
+      and @cluster.shards[id].complete_count() >= min(shard.complete_count(), shard.required)
+  }
+
   if not @is_ready_for(step) or not step.is_allowed(@cluster) { return false }
 
   spec was = @cluster
