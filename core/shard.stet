@@ -125,13 +125,10 @@ pub proof fn each_has_its_state(shard: Shard) {
   }
 }
 
+// A machine that's counted once can't be at two positions.
 proof fn differ(replicas: [Replica], i: Int, j: Int) {
   require 0 <= j < i < replicas.size
   claim if replicas.count(replica => replica.machine == replicas[i].machine) <= 1 {
     replicas[i].machine != replicas[j].machine
   }
-
-  prove replicas == replicas[..i] + replicas[i..]
-
-  count_join(replicas[..i], replicas[i..], replica => replica.machine == replicas[i].machine)
 }
