@@ -8,6 +8,7 @@ import (
 	"time"
 )
 
+// The exact counts of steps assume that a shard is small beside a machine, so only raise this.
 var shardCount = flag.Int("shards", 50_000, "how many shards the large clusters have")
 
 const gigabyte = 1 << 30
