@@ -20,3 +20,24 @@
 5. I never have more steps running than I allowed, in all or on one machine.
 6. Missing copies are repaired before anything is moved just to relieve a machine.
 7. If nothing more goes wrong, the work ends, and I'm told of any shard that couldn't be put right.
+
+## Other rules
+- A machine that's down is forgotten, so its rack is free for a repair. If it returns with a copy in
+  a rack that has one, the spare is dropped, after a copy to another rack if the shard needs that.
+- A copy counts as complete only once its promote is done. Progress reports change no decision.
+- A running copy is canceled if its source is down or damaged, if its target is down, retiring or
+  overfilled, or if another copy turns up in its rack. A move isn't canceled to make way for a repair.
+- A step that fails leaves a partial copy, which is dropped. The copy then starts from the beginning,
+  perhaps by the same route, until the controller reports the source damaged or a machine down.
+- Shards with the fewest copies, counting those on the way, are repaired first, and the largest
+  among those. A repair that has no source or no place doesn't hold up moves. No move is made just
+  to clear room for one.
+- A retiring machine receives nothing, not even a repair that has nowhere else to go.
+- Fullness is a share of each machine's own capacity. A move has to leave its target less full than
+  the machine that it relieves was, by more than the tolerance. A machine that's overfilled, because
+  a shard grew or its capacity shrank, is relieved by any that has room.
+- Moves start in order, so they all wait while the next one's source or best target is busy.
+- A spare copy is dropped from a shared rack first, then a retiring machine, then the machine that
+  the move was meant to relieve, and then the fullest. It isn't dropped while it's being copied from.
+- A shard can change its size or required count, but can't be deleted. To change a machine's rack,
+  remove it and add it again.
