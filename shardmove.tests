@@ -39,6 +39,39 @@ test "the shard with the fewest copies is repaired first" {
   expect next_steps(edit coordinator).is_empty()
 }
 
+test "of the shards with equally few copies, the largest is repaired first" {
+  var coordinator = with_machines([11, 21], one_at_a_time)
+  for (id, size) in [(1, 10), (2, 30), (3, 20)] {
+    add_shard(edit coordinator, u64(id), size, 2, [11])
+  }
+
+  expect settle(edit coordinator) == [
+    copy_step(2, 11, 21),
+    promote_step(2, 21),
+    copy_step(3, 11, 21),
+    promote_step(3, 21),
+    copy_step(1, 11, 21),
+    promote_step(1, 21),
+  ]
+}
+
+test "a repair gets the last free slot ahead of a healthy shard's promote or drop" {
+  var coordinator = with_machines([11, 21], one_at_a_time)
+  add_shard(edit coordinator, 1, 10, 1, [11])
+  coordinator.set_retiring(MachineId(11), true)
+  add_machine(edit coordinator, 31)
+
+  // Shard 1's move gets as far as its promote or its drop.
+  (steps_done, waiting) = each((1, promote_step(1, 21)), (2, drop_step(1, 11)))
+  for _ in 0..steps_done {
+    _ = plan(edit coordinator)
+    finish_all(edit coordinator)
+  }
+
+  add_shard(edit coordinator, 2, 10, 2, [21])
+  expect settle(edit coordinator)[..3] == [copy_step(2, 21, 31), promote_step(2, 31), waiting]
+}
+
 test "a repair uses a free machine when the best one is busy" {
   var coordinator = with_machines([11, 12, 21, 22], Settings { ..one_at_a_time, max_steps: 2 })
   add_shard(edit coordinator, 1, 10, 2, [11])
@@ -132,6 +165,18 @@ test "nothing is moved until the repairs are done, apart from those that can't b
   coordinator.set_retiring(MachineId(11), true)
   expect settle(edit coordinator)[..3]
     == [copy_step(2, 21, 31), promote_step(2, 31), copy_step(1, 11, 21)]
+}
+
+test "machines aren't evened out while a retiring machine's shard waits its turn" {
+  var coordinator = with_machines([11, 21, 31, 41], Settings { ..one_at_a_time, max_steps: 4 })
+  for id in 1..=2 { add_shard(edit coordinator, u64(id), 10, 1, [11]) }
+  for id in 3..=4 { add_shard(edit coordinator, u64(id), 30, 1, [21]) }
+  coordinator.set_retiring(MachineId(11), true)
+
+  // Shard 2 waits because 11 is busy. Both 21 and 41 are free, but no move starts between them.
+  expect next_steps(edit coordinator) == [copy_step(1, 11, 31)]
+  expect settle(edit coordinator).has(copy_step(2, 11, 41))
+  expect used(coordinator, 21) == 30
 }
 
 test "a move whose target fails keeps the old copy, and starts again" {

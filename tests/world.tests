@@ -171,30 +171,86 @@ fn World.could_copy(self, shard: ShardId) -> Bool {
 
 fn World.is_short(self, shard: ShardId) -> Bool { @kept_count(shard) < @shards[shard].required }
 
+fn World.copies_on(self, disk: Disk) -> Int {
+  @orders.count(order => {
+    order.step.action is :copy_from(source) and [source, order.step.machine].has(disk.id)
+  })
+}
+
+fn World.is_idle(self, disk: Disk) -> Bool { @copies_on(disk) < @settings.max_copies_per_machine }
+
+// The complete copies that a shard will have, if every step succeeds and all that arrive are kept.
+fn World.expected_count(self, shard: ShardId) -> Int {
+  @disks.count(disk => {
+    @takes_space(shard, disk)
+      and disk.files.get(shard) != :partial
+      and not @orders.any(order => order.step == Step { action: :drop, shard, machine: disk.id })
+  })
+}
+
+// The shards whose repair needs nothing but a free slot.
+fn World.ready_repairs(self) -> List<ShardId> {
+  @shards.keys().filter(id => {
+    @expected_count(id) < @shards[id].required
+      and @disks.any(disk => @keeps(id, disk) and @is_idle(disk))
+      and @disks.any(disk => @could_take(id, disk) and @is_idle(disk))
+  })
+}
+
+// The shards that could start to move off a retiring machine or out of a shared rack.
+fn World.waiting_evacuations(self) -> List<ShardId> {
+  @shards.keys().filter(id => {
+    holders = @disks.filter(disk => @takes_space(id, disk))
+    holders.size == @shards[id].required
+      and not @is_short(id)
+      and holders.any(disk => disk.is_retiring or @copies_in_rack(id, disk.rack) > 1)
+      and @could_copy(id)
+  })
+}
+
+// Nothing more urgent could have been ordered in this step's place.
+fn World.expect_in_turn(self, step: Step) {
+  is_copy = step.action is :copy_from(_)
+  size = @shards[step.shard].size
+  if @is_short(step.shard) {
+    if not is_copy { return }
+    expect @ready_repairs().has(step.shard)
+    for id in @ready_repairs() {
+      expect (@expected_count(step.shard), -size) <= (@expected_count(id), -@shards[id].size)
+    }
+
+    return
+  }
+
+  expect @ready_repairs().is_empty()
+  if not is_copy { return }
+
+  expect not @orders.any(order => @is_short(order.step.shard))
+  expect not @shards.any((id, _) => @is_short(id) and @could_copy(id))
+  waiting = @waiting_evacuations()
+  expect waiting.is_empty() or waiting.has(step.shard)
+  for id in waiting { expect size >= @shards[id].size }
+}
+
 // Asks for a plan, and checks every step that's then running.
 fn World.replan(edit self) {
   next = plan(edit @coordinator)
-  @orders.extend(next.start)
+  for order in next.start {
+    @expect_in_turn(order.step)
+    @orders.push(order)
+  }
+
   for edit order in @orders { order.is_canceled = next.cancel.has(order.id) }
 
   expect @orders.size <= @settings.max_steps
+  expect @orders.size == @settings.max_steps or @ready_repairs().is_empty()
   for disk in @disks {
-    copies = @orders.count(order => {
-      order.step.action is :copy_from(source) and [source, order.step.machine].has(disk.id)
-    })
-
-    expect copies <= @settings.max_copies_per_machine
+    expect @copies_on(disk) <= @settings.max_copies_per_machine
     if disk.is_up { expect usage_of(@coordinator, disk.id).used == @used(disk) }
   }
 
   for order in @orders {
     if not order.is_canceled { @expect_harmless(order.step) }
-  }
-
-  if next.start.any(
-    order => order.step.action is :copy_from(_) and not @is_short(order.step.shard)
-  ) {
-    expect not @shards.any((id, _) => @is_short(id) and @could_copy(id))
   }
 }
 
