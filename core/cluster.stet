@@ -38,11 +38,26 @@ pub type Cluster {
   claim every id, machine in @machines {
     machine.used == @shards.values().sum(shard => shard.bytes_on(id))
   }
+  // `unsettled` has every shard that's short, has a spare or unfinished replica, or has two in a
+  // rack, and no others.
+  claim every id: ShardId {
+    @unsettled.has(id) == (@shards.has(id) and not @shards[id].is_in_order())
+  }
+  // `contents` has each machine that's up, with just the shards that have a replica there.
+  claim every id: MachineId { @contents.has(id) == @machines.has(id) }
+  claim every machine, held in @contents {
+    every id: ShardId { held.has(id) == (@state_of(id, machine) is not none) }
+  }
 
 pub spec fn is_placed(shard: Shard, machines: Map<MachineId, Machine>) -> Bool {
   every replica in shard.replicas {
     machines.has(replica.machine) and machines[replica.machine].rack == replica.rack
   }
+}
+
+// What the books say that a machine has of a shard.
+pub spec fn Cluster.state_of(self, id: ShardId, machine: MachineId) -> ReplicaState? {
+  if @shards.has(id) { @shards[id].state_on(machine) } else { none }
 }
 
 pub fn Cluster.new() -> Cluster { Cluster {} }
@@ -87,7 +102,7 @@ pub fn Cluster.set_shard(edit self, id: ShardId, size: ByteCount, required: Posi
     shard.replicas = previous.replicas
   }
 
-  @put_shard(id, shard)
+  put_shard(edit @shards, edit @machines, edit @unsettled, id, shard)
 }
 
 pub fn Cluster.set_holding(edit self, machine: MachineId, holding: Holding) {
@@ -111,7 +126,8 @@ pub fn Cluster.set_state(edit self, id: ShardId, machine: MachineId, state: Repl
   require @shards.has(id) and @machines.has(machine)
   claim @is_update_of(old self, id, machine, state)
 
-  @put_shard(id, @shards[id].with_state(machine, @machines[machine].rack, state))
+  shard = @shards[id].with_state(machine, @machines[machine].rack, state)
+  put_shard(edit @shards, edit @machines, edit @unsettled, id, shard)
   if state is none { @contents[machine].swap_remove(id) } else { @contents[machine].add(id) }
 }
 
@@ -162,18 +178,18 @@ pub fn Cluster.remove_machine(edit self, id: MachineId) {
 }
 
 // Adds or replaces a shard. Every change to one comes through here, to keep the totals right.
-fn Cluster.put_shard(edit self, id: ShardId, take shard: Shard) {
-  proved require is_placed(shard, @machines) and shard.has_distinct_machines()
-  claim @shards.get(id) == old shard
-  claim is_same_hardware(old @machines, @machines)
-  claim every other: ShardId {
-    other == id or @shards.get(other) == (old @shards).get(other)
-  }
-
-  if @shards.get(id) is some(previous) { charge(edit @machines, previous, -previous.size) }
-  charge(edit @machines, shard, shard.size)
-  if shard.is_settled() { @unsettled.swap_remove(id) } else { @unsettled.add(id) }
-  @shards[id] = shard
+// It takes the fields and not the Cluster, whose `contents` the caller may still have to update.
+fn put_shard(
+  edit shards: Map<ShardId, Shard>,
+  edit machines: Map<MachineId, Machine>,
+  edit unsettled: Set<ShardId>,
+  id: ShardId,
+  take shard: Shard,
+) {
+  if shards.get(id) is some(previous) { charge(edit machines, previous, -previous.size) }
+  charge(edit machines, shard, shard.size)
+  if shard.is_settled() { unsettled.swap_remove(id) } else { unsettled.add(id) }
+  shards[id] = shard
 }
 
 // Adds `bytes` to a machine's used space for each replica of the shard that it has.

@@ -93,7 +93,20 @@ pub fn Shard.is_crowded(self) -> Bool {
   @replicas.any(replica => @has_rack_mate(replica.machine, replica.rack))
 }
 
-pub fn Shard.is_settled(self) -> Bool { @is_exact() and not @is_crowded() }
+pub fn Shard.is_settled(self) -> Bool {
+  claim result == @is_in_order()
+
+  @is_exact() and not @is_crowded()
+}
+
+// Whether it has as many replicas as it requires, all complete, and each in a rack of its own.
+pub spec fn Shard.is_in_order(self) -> Bool {
+  @replicas.size == @required and every replica in @replicas {
+    replica.state == :complete and every other in @replicas {
+      other.rack != replica.rack or other.machine == replica.machine
+    }
+  }
+}
 
 pub spec fn Shard.has_distinct_machines(self) -> Bool {
   every machine: MachineId { @replicas.count(replica => replica.machine == machine) <= 1 }
