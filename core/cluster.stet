@@ -1,5 +1,6 @@
 // The books: which machines are up, which replicas they hold, and how much space that takes.
 
+import ./changes { only_machine_changed }
 import ./problem { Problem }
 import ./shard { ByteCount, MachineId, Positive, RackId, Replica, ReplicaState, Shard, ShardId }
 
@@ -65,6 +66,7 @@ pub fn Cluster.new() -> Cluster { Cluster {} }
 // Adds a machine along with what it already holds, so that it's never mistaken for an empty one.
 pub fn Cluster.add_machine(edit self, id: MachineId, machine: Machine, holdings: [Holding]) {
   claim if fails { identical(self, old self) }
+  claim only_machine_changed(old self, self, id)
 
   if @machines.has(id) { fail Problem.machine_exists }
   var total = 0
@@ -75,7 +77,11 @@ pub fn Cluster.add_machine(edit self, id: MachineId, machine: Machine, holdings:
 
   @machines[id] = Machine { ..machine, used: 0 }
   @contents[id] = Set()
-  for holding in holdings { @set_state(holding.shard, id, holding.condition.state()) }
+  for holding in holdings {
+    invariant only_machine_changed(old self, self, id)
+
+    @set_state(holding.shard, id, holding.condition.state())
+  }
 }
 
 pub fn Cluster.set_capacity(edit self, id: MachineId, capacity: Positive) {
@@ -161,6 +167,7 @@ spec fn is_same_hardware(was: Map<MachineId, Machine>, now: Map<MachineId, Machi
 // Forgets a machine, and every replica on it.
 pub fn Cluster.remove_machine(edit self, id: MachineId) {
   claim if fails { identical(self, old self) } else { not @machines.has(id) }
+  claim only_machine_changed(old self, self, id)
 
   if not @machines.has(id) { fail Problem.unknown_machine }
   affected = @shards.keys()
@@ -168,6 +175,8 @@ pub fn Cluster.remove_machine(edit self, id: MachineId) {
     invariant every other, shard in @shards {
       shard.is_absent_from(id) or affected[done..].has(other)
     }
+
+    invariant only_machine_changed(old self, self, id)
 
     if @shards[shard_id].state_on(id) is none { continue }
     @set_state(shard_id, id, none)

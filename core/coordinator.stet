@@ -3,6 +3,7 @@
 
 import ./cluster { Cluster, Holding, Machine }
 import ./problem { Problem }
+import ./safety { is_booked }
 import ./shard { ByteCount, MachineId, Positive, RackId, ShardId }
 import ./step { Job, Outcome, Step, StepId, starts_safe, state_during, stays_safe }
 
@@ -25,6 +26,16 @@ pub type Coordinator {
   pub donors: Map<ShardId, MachineId> = Map(),
 }
   claim every job in @jobs { job.is_canceled or job.is_safe(@cluster) }
+  claim every job in @jobs { is_booked(job, @cluster) }
+  // No two steps share an id, or work on one replica.
+  claim every job in @jobs { Int(job.id) < @next_id }
+  claim every j in 0..@jobs.size {
+    every i in 0..j {
+      Int(@jobs[i].id) < Int(@jobs[j].id)
+        and (@jobs[i].step.shard != @jobs[j].step.shard
+          or @jobs[i].step.machine != @jobs[j].step.machine)
+    }
+  }
   claim @jobs.size <= @settings.max_steps
   claim every machine: MachineId {
     @settings.max_copies_per_machine >= @jobs.count(job => {

@@ -2,17 +2,29 @@
 // none of the tests that the code decides by, so that one slip can't change both.
 
 import ./cluster { Cluster }
-import ./shard { each_has_its_state }
+import ./shard { MachineId, each_has_its_state }
 import ./step { Job, Step }
 
 pub spec fn does_no_harm(job: Job, cluster: Cluster) -> Bool {
   cluster.shards.has(job.step.shard)
     and cluster.machines.has(job.step.machine)
     and match job.step.action {
-      :copy_from(_) => is_alone_in_rack(job.step, cluster) and fits(job.step, cluster)
-      :promote => is_alone_in_rack(job.step, cluster)
-      :drop => job.previous != :complete or leaves_enough(job.step, cluster)
+      :copy_from(source) => is_good_source(source, job.step, cluster)
+        and job.previous is none
+        and not cluster.machines[job.step.machine].is_retiring
+        and is_alone_in_rack(job.step, cluster)
+        and fits(job.step, cluster)
+      :promote => job.previous == :copied and is_alone_in_rack(job.step, cluster)
+      :drop => keeps_the_data(job.step, cluster)
+        and (job.previous != :complete or leaves_enough(job.step, cluster))
     }
+}
+
+// The source is up, and has a complete replica that isn't being dropped.
+spec fn is_good_source(source: MachineId, step: Step, cluster: Cluster) -> Bool {
+  cluster.machines.has(source) and any replica in cluster.shards[step.shard].replicas {
+    replica.machine == source and replica.state == :complete
+  }
 }
 
 // No other machine in the rack has any of the shard, even if that's still arriving or being
@@ -38,8 +50,30 @@ spec fn leaves_enough(step: Step, cluster: Cluster) -> Bool {
     and every own in shard.replicas { own.machine != step.machine or own.state != :complete }
 }
 
-pub proof fn safe_is_harmless(job: Job, cluster: Cluster) {
-  claim if job.is_safe(cluster) { does_no_harm(job, cluster) }
+// Another machine has all of the data, promoted or not, and isn't dropping it.
+spec fn keeps_the_data(step: Step, cluster: Cluster) -> Bool {
+  any other in cluster.shards[step.shard].replicas {
+    other.machine != step.machine and other.state is :copied | :promoting | :complete
+  }
+}
 
-  if cluster.shards.has(job.step.shard) { each_has_its_state(cluster.shards[job.step.shard]) }
+// The step began on the right kind of replica, and the books show it under way unless its machine
+// is down. This stays true if it's canceled.
+pub spec fn is_booked(job: Job, cluster: Cluster) -> Bool {
+  state = cluster.state_of(job.step.shard, job.step.machine)
+  is_down = not cluster.machines.has(job.step.machine)
+  cluster.shards.has(job.step.shard) and match job.step.action {
+    :copy_from(_) => job.previous is none and (is_down or state == :copying)
+    :promote => job.previous == :copied and (is_down or state == :promoting)
+    :drop =>
+      job.previous is some(:complete | :copied | :partial) and (is_down or state == :dropping)
+  }
+}
+
+// The code's test passes every step that does no harm, and no other.
+pub proof fn safe_is_harmless(job: Job, cluster: Cluster) {
+  require is_booked(job, cluster)
+  claim job.is_safe(cluster) == does_no_harm(job, cluster)
+
+  each_has_its_state(cluster.shards[job.step.shard])
 }
