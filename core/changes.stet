@@ -1,7 +1,9 @@
 // Terms for the claims that say what a report changes in the books, and what it leaves alone.
 
-import ./cluster { Cluster, Machine }
-import ./shard { MachineId, ShardId }
+import ./cluster { Cluster, Condition, Holding, Machine }
+import ./safety { does_no_harm }
+import ./shard { MachineId, ReplicaState, ShardId }
+import ./step { Job, Outcome }
 
 // The same shards are known, each with the same size and required count.
 pub spec fn same_shards(was: Cluster, now: Cluster) -> Bool {
@@ -37,4 +39,70 @@ pub spec fn only_machine_changed(was: Cluster, now: Cluster, machine: MachineId)
         other == machine or now.state_of(id, other) == was.state_of(id, other)
       }
     }
+}
+
+// Each machine has the same replicas, in the same states.
+pub spec fn same_replicas(was: Cluster, now: Cluster) -> Bool {
+  every id: ShardId {
+    every machine: MachineId { now.state_of(id, machine) == was.state_of(id, machine) }
+  }
+}
+
+// Nothing differs but one shard's size and required count.
+pub spec fn only_shard_changed(was: Cluster, now: Cluster, id: ShardId) -> Bool {
+  same_machines(was, now)
+    and same_replicas(was, now)
+    and every other: ShardId { other == id or same_shard(was, now, other) }
+}
+
+// Nothing differs but what one machine has of one shard.
+pub spec fn only_replica_changed(
+  was: Cluster,
+  now: Cluster,
+  id: ShardId,
+  machine: MachineId,
+) -> Bool {
+  same_machines(was, now) and only_machine_changed(was, now, machine) and every other: ShardId {
+    other == id or now.state_of(other, machine) == was.state_of(other, machine)
+  }
+}
+
+// Whether a replica's state is what the controller said that it found.
+pub spec fn is_as_found(state: ReplicaState?, condition: Condition) -> Bool {
+  match condition {
+    :missing => state is none
+    :partial => state == :partial
+    :complete => state == :complete
+  }
+}
+
+// The machine has what the holdings say, and nothing else. A shard's last mention counts.
+pub spec fn holds_just(cluster: Cluster, machine: MachineId, holdings: [Holding]) -> Bool {
+  (every id: ShardId {
+    cluster.state_of(id, machine) is none or any holding in holdings { holding.shard == id }
+  })
+    and every i, holding in holdings {
+      is_as_found(cluster.state_of(holding.shard, machine), holding.condition)
+        or any later in i + 1..holdings.size { holdings[later].shard == holding.shard }
+    }
+}
+
+// Whether a replica's state is what a step left, by its outcome.
+pub spec fn is_as_left(state: ReplicaState?, job: Job, outcome: Outcome) -> Bool {
+  match outcome {
+    :skipped => state == job.previous
+    :failed => state == :partial
+    :done => match job.step.action {
+      :copy_from(_) => state == :copied
+      :promote => state == :complete
+      :drop => state is none
+    }
+  }
+}
+
+// The same steps are running. Those that would now do harm are canceled, and no others are.
+pub spec fn is_reviewed(was: [Job], now: [Job], cluster: Cluster) -> Bool {
+  now.size == was.size and every i, job in was {
+    now[i] == Job { ..job, is_canceled: job.is_canceled or not does_no_harm(job, cluster) }
+  }
 }

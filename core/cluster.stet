@@ -1,6 +1,6 @@
 // The books: which machines are up, which replicas they hold, and how much space that takes.
 
-import ./changes { only_machine_changed }
+import ./changes { holds_just, only_machine_changed }
 import ./problem { Problem }
 import ./shard { ByteCount, MachineId, Positive, RackId, Replica, ReplicaState, Shard, ShardId }
 
@@ -67,21 +67,48 @@ pub fn Cluster.new() -> Cluster { Cluster {} }
 pub fn Cluster.add_machine(edit self, id: MachineId, machine: Machine, holdings: [Holding]) {
   claim if fails { identical(self, old self) }
   claim only_machine_changed(old self, self, id)
+  claim if succeeds {
+    @machines.has(id)
+      and @machines[id] == Machine { ..machine, used: @machines[id].used }
+      and holds_just(self, id, holdings)
+  }
+
+  claim succeeds == (old self).can_add(id, holdings)
 
   if @machines.has(id) { fail Problem.machine_exists }
   var total = 0
-  for holding in holdings {
+  for done, holding in holdings {
+    invariant total == holdings[..done].sum(each => @size_of(each.shard))
+    invariant every each in holdings[..done] { @shards.has(each.shard) }
+
     shard = @shards.get(holding.shard) else fail Problem.unknown_shard
     total = total.checked_add(shard.size) else fail Problem.too_many_bytes
   }
 
   @machines[id] = Machine { ..machine, used: 0 }
   @contents[id] = Set()
-  for holding in holdings {
-    invariant only_machine_changed(old self, self, id)
+  for done, holding in holdings {
+    invariant only_machine_changed(old self, self, id) and holds_just(self, id, holdings[..done])
+    invariant @machines.has(id) and @machines[id] == Machine { ..machine, used: @machines[id].used }
 
     @set_state(holding.shard, id, holding.condition.state())
   }
+}
+
+// The machine isn't up, its shards are known, and their total fits in 64 bits.
+pub spec fn Cluster.can_add(self, id: MachineId, holdings: [Holding]) -> Bool {
+  not @machines.has(id)
+    and (every holding in holdings { @shards.has(holding.shard) })
+    and holdings.sum(holding => @size_of(holding.shard)) <= Int.max_value()
+}
+
+spec fn Cluster.size_of(self, id: ShardId) -> Int {
+  if @shards.has(id) { @shards[id].size } else { 0 }
+}
+
+// Whether a machine's total would still fit in 64 bits if it grew by this much.
+pub spec fn Cluster.can_count(self, machine: MachineId, growth: Int) -> Bool {
+  @machines.has(machine) and @machines[machine].used + growth <= Int.max_value()
 }
 
 pub fn Cluster.set_capacity(edit self, id: MachineId, capacity: Positive) {
@@ -167,6 +194,7 @@ spec fn is_same_hardware(was: Map<MachineId, Machine>, now: Map<MachineId, Machi
 // Forgets a machine, and every replica on it.
 pub fn Cluster.remove_machine(edit self, id: MachineId) {
   claim if fails { identical(self, old self) } else { not @machines.has(id) }
+  claim succeeds == (old @machines).has(id)
   claim only_machine_changed(old self, self, id)
 
   if not @machines.has(id) { fail Problem.unknown_machine }

@@ -1,9 +1,13 @@
 // Takes the controller's reports, and keeps track of the steps that are running. Every step starts
 // here, so the safety rules hold whatever the planner proposes.
 
+import ./changes {
+  holds_just, is_as_found, is_as_left, is_reviewed, only_machine_changed, only_replica_changed,
+  only_shard_changed, same_replicas,
+}
 import ./cluster { Cluster, Holding, Machine }
 import ./problem { Problem }
-import ./safety { is_booked }
+import ./safety { does_no_harm, is_booked, safe_is_harmless }
 import ./shard { ByteCount, MachineId, Positive, RackId, ShardId }
 import ./step { Job, Outcome, Step, StepId, starts_safe, state_during, stays_safe }
 
@@ -36,6 +40,8 @@ pub type Coordinator {
           or @jobs[i].step.machine != @jobs[j].step.machine)
     }
   }
+  // Nothing changes the limits, and an id is never used again.
+  claim every method { @settings == old @settings and @next_id >= old @next_id }
   claim @jobs.size <= @settings.max_steps
   claim every machine: MachineId {
     @settings.max_copies_per_machine >= @jobs.count(job => {
@@ -44,6 +50,17 @@ pub type Coordinator {
   }
 
 export fn Coordinator.new(settings: Settings) -> Coordinator fails Problem {
+  claim succeeds
+    == (settings.max_steps >= 1
+      and settings.max_copies_per_machine >= 1
+      and 0 <= settings.tolerance_percent <= 100)
+  claim if succeeds {
+    result.settings == settings
+      and result.jobs.is_empty()
+      and result.cluster.machines.is_empty()
+      and result.cluster.shards.is_empty()
+  }
+
   if settings.max_steps < 1 or settings.max_copies_per_machine < 1 { fail :out_of_range }
   if not 0 <= settings.tolerance_percent <= 100 { fail :out_of_range }
   Coordinator { settings, cluster: Cluster.new() }
@@ -51,6 +68,26 @@ export fn Coordinator.new(settings: Settings) -> Coordinator fails Problem {
 
 // Adds a shard, or changes its size or how many complete copies it requires.
 export fn Coordinator.set_shard(edit self, id: ShardId, size: Int, required: Int) fails Problem {
+  spec was = old @cluster
+
+  claim succeeds
+    == (size >= 0
+      and required >= 1
+      and if was.shards.has(id) {
+        every replica in was.shards[id].replicas {
+          was.can_count(replica.machine, size - was.shards[id].size)
+        }
+      })
+
+  claim if fails { identical(self, old self) }
+  claim if succeeds {
+    @cluster.shards.has(id)
+      and @cluster.shards[id].size == size
+      and @cluster.shards[id].required == required
+      and only_shard_changed(was, @cluster, id)
+      and is_reviewed(old @jobs, @jobs, @cluster)
+  }
+
   bytes = ByteCount.of(size) else fail :out_of_range
   count = Positive.of(required) else fail :out_of_range
   @cluster.set_shard(id, bytes, count)
@@ -61,6 +98,21 @@ pub data NewMachine { id: MachineId, rack: RackId, capacity: Int, is_retiring: B
 
 // Adds a machine that's new or has come back up, along with the copies that it holds.
 export fn Coordinator.add_machine(edit self, new: NewMachine, holdings: [Holding]) fails Problem {
+  claim succeeds
+    == (new.capacity >= 1
+      and (old @cluster).can_add(new.id, holdings)
+      and every job in old @jobs { job.step.machine != new.id })
+  claim if fails { identical(self, old self) }
+  claim if succeeds {
+    @cluster.machines.get(new.id) is some(added)
+      and added.rack == new.rack
+      and added.capacity == new.capacity
+      and added.is_retiring == new.is_retiring
+      and holds_just(@cluster, new.id, holdings)
+      and only_machine_changed(old @cluster, @cluster, new.id)
+      and is_reviewed(old @jobs, @jobs, @cluster)
+  }
+
   capacity = Positive.of(new.capacity) else fail :out_of_range
   if @cluster.machines.has(new.id) { fail :machine_exists }
 
@@ -74,23 +126,68 @@ export fn Coordinator.add_machine(edit self, new: NewMachine, holdings: [Holding
 
 // Forgets a machine that's down or has been taken away. Its copies no longer count.
 export fn Coordinator.remove_machine(edit self, id: MachineId) fails Problem {
+  claim succeeds == (old @cluster).machines.has(id)
+  claim if fails { identical(self, old self) }
+  claim if succeeds {
+    not @cluster.machines.has(id)
+      and only_machine_changed(old @cluster, @cluster, id)
+      and is_reviewed(old @jobs, @jobs, @cluster)
+  }
+
   @cluster.remove_machine(id)
   cancel_unsafe(edit @jobs, @cluster)
 }
 
 export fn Coordinator.set_capacity(edit self, id: MachineId, capacity: Int) fails Problem {
+  claim succeeds == (capacity >= 1 and (old @cluster).machines.has(id))
+  claim if fails { identical(self, old self) }
+  claim if succeeds {
+    @cluster.machines.get(id) == Machine { ..(old @cluster).machines[id], capacity }
+      and only_machine_changed(old @cluster, @cluster, id)
+      and same_replicas(old @cluster, @cluster)
+      and is_reviewed(old @jobs, @jobs, @cluster)
+  }
+
   @cluster.set_capacity(id, Positive.of(capacity) else fail :out_of_range)
   cancel_unsafe(edit @jobs, @cluster)
 }
 
 // A machine that's retiring receives nothing, and its copies are moved away.
 export fn Coordinator.set_retiring(edit self, id: MachineId, is_retiring: Bool) fails Problem {
+  claim succeeds == (old @cluster).machines.has(id)
+  claim if fails { identical(self, old self) }
+  claim if succeeds {
+    @cluster.machines.get(id) == Machine { ..(old @cluster).machines[id], is_retiring }
+      and only_machine_changed(old @cluster, @cluster, id)
+      and same_replicas(old @cluster, @cluster)
+      and is_reviewed(old @jobs, @jobs, @cluster)
+  }
+
   @cluster.set_retiring(id, is_retiring)
   cancel_unsafe(edit @jobs, @cluster)
 }
 
 // Reports a copy that was made, damaged or lost other than by a step.
 export fn Coordinator.report_copy(edit self, machine: MachineId, holding: Holding) fails Problem {
+  spec was = old @cluster
+
+  claim succeeds
+    == (was.machines.has(machine)
+      and was.shards.has(holding.shard)
+      and (every job in old @jobs {
+        job.step.shard != holding.shard or job.step.machine != machine
+      })
+      and if was.state_of(holding.shard, machine) is none and holding.condition != :missing {
+        was.can_count(machine, was.shards[holding.shard].size)
+      })
+
+  claim if fails { identical(self, old self) }
+  claim if succeeds {
+    is_as_found(@cluster.state_of(holding.shard, machine), holding.condition)
+      and only_replica_changed(was, @cluster, holding.shard, machine)
+      and is_reviewed(old @jobs, @jobs, @cluster)
+  }
+
   if @is_working_on(holding.shard, machine) { fail :step_running }
   @cluster.set_holding(machine, holding)
   cancel_unsafe(edit @jobs, @cluster)
@@ -98,6 +195,16 @@ export fn Coordinator.report_copy(edit self, machine: MachineId, holding: Holdin
 
 // Records how far a copy has come. It takes its full space regardless, and ends only by `finish`.
 export fn Coordinator.report_progress(edit self, id: StepId, bytes_copied: Int) fails Problem {
+  claim succeeds == (bytes_copied >= 0 and (old @jobs).any(job => job.id == id))
+  claim if fails { identical(self, old self) }
+  claim if succeeds {
+    identical(@cluster, old @cluster)
+      and @jobs.size == old @jobs.size
+      and every i, job in old @jobs {
+        @jobs[i] == if job.id == id { Job { ..job, bytes_copied } } else { job }
+      }
+  }
+
   at = @jobs.find_where(job => job.id == id) else fail :unknown_step
   if bytes_copied < 0 { fail :out_of_range }
   @jobs[at].bytes_copied = bytes_copied
@@ -105,15 +212,38 @@ export fn Coordinator.report_progress(edit self, id: StepId, bytes_copied: Int) 
 
 // Reports how a step ended. The controller has to report this once for every step.
 export fn Coordinator.finish(edit self, id: StepId, outcome: Outcome) fails Problem {
+  claim succeeds == (old @jobs).any(job => job.id == id)
+  claim if fails { identical(self, old self) }
+  claim every i, job in old @jobs {
+    if job.id == id {
+      is_reviewed((old @jobs).without(i), @jobs, @cluster)
+        and only_replica_changed(old @cluster, @cluster, job.step.shard, job.step.machine)
+        and if @cluster.machines.has(job.step.machine) {
+          is_as_left(@cluster.state_of(job.step.shard, job.step.machine), job, outcome)
+        }
+    }
+  }
+
   at = @jobs.find_where(job => job.id == id) else fail :unknown_step
   job = @jobs.remove(at)
-  if not @cluster.machines.has(job.step.machine) { return }  // Its replica was forgotten with it.
-  @cluster.set_state(job.step.shard, job.step.machine, job.state_after(outcome))
+
+  // If its machine is down, its replica was forgotten then.
+  if @cluster.machines.has(job.step.machine) {
+    @cluster.set_state(job.step.shard, job.step.machine, job.state_after(outcome))
+  }
+
   cancel_unsafe(edit @jobs, @cluster)
 }
 
 // Every report ends with this, since any of them can undo the reason that a step was ordered for.
 fn cancel_unsafe(edit jobs: List<Job>, cluster: Cluster) {
+  proved require every job in jobs { is_booked(job, cluster) }
+  claim is_reviewed(old jobs, jobs, cluster)
+
+  prove every job in jobs { job.is_safe(cluster) == does_no_harm(job, cluster) } by {
+    safe_is_harmless(job, cluster)
+  }
+
   for edit job in jobs {
     if not job.is_safe(cluster) { job.is_canceled = true }
   }
