@@ -1,7 +1,7 @@
 // Evens out data across storage machines. The controller reports what it sees to a Coordinator, and
 // then asks `plan` what to do.
 
-import ./core/coordinator { Coordinator }
+import ./core/coordinator { Coordinator, only_ordered }
 import ./core/problem { Problem }
 import ./core/safety { does_no_harm, safe_is_harmless }
 import ./core/shard { MachineId, Replica, ShardId }
@@ -21,9 +21,18 @@ pub data Plan {
 
 // Orders as many steps as the limits allow, the most urgent first.
 export fn plan(edit coordinator: Coordinator) -> Plan {
-  claim every job in result.start { coordinator.jobs.has(job) }
+  // `start` has every step that was ordered, and the books change by nothing else.
+  claim coordinator.jobs == old coordinator.jobs + result.start
+  claim only_ordered(old coordinator, coordinator)
+
   claim every job in coordinator.jobs {
     result.cancel.has(job.id) or does_no_harm(job, coordinator.cluster)
+  }
+
+  // It cancels only the steps that a report made harmful, and none that it has just ordered.
+  claim every job in coordinator.jobs { result.cancel.has(job.id) == job.is_canceled }
+  claim every id in result.cancel {
+    any job in old coordinator.jobs { job.id == id }
   }
 
   first_new = coordinator.jobs.size
@@ -41,6 +50,8 @@ export fn plan(edit coordinator: Coordinator) -> Plan {
 }
 
 fn start_steps(edit coordinator: Coordinator) {
+  claim only_ordered(old coordinator, coordinator)
+
   forget_ended_moves(edit coordinator)
   if coordinator.has_free_slot() { tidy_shards(edit coordinator, shard => shard.is_short()) }
   if coordinator.has_free_slot() { start_repairs(edit coordinator) }
@@ -57,6 +68,11 @@ export fn stuck_shards(coordinator: Coordinator) -> List<Stuck> { find_stuck(coo
 
 // Where a shard's copies are, and what state each is in.
 export fn copies_of(coordinator: Coordinator, id: ShardId) -> List<Replica> fails Problem {
+  claim succeeds == coordinator.cluster.shards.has(id)
+  claim if succeeds {
+    is_permutation(result, coordinator.cluster.shards[id].replicas)
+  }
+
   shard = coordinator.cluster.shards.get(id) else fail :unknown_shard
   shard.replicas.sorted_by(replica => replica.machine)
 }
@@ -66,6 +82,19 @@ pub data Usage { capacity: Int, used: Int, copies: Int }
 
 // A retiring machine may be taken away once it has no copies.
 export fn usage_of(coordinator: Coordinator, id: MachineId) -> Usage fails Problem {
+  spec cluster = coordinator.cluster
+
+  claim succeeds == cluster.machines.has(id)
+  claim if succeeds {
+    result.capacity == cluster.machines[id].capacity
+      and result.used == cluster.shards.values().sum(shard => shard.bytes_on(id))
+  }
+
+  // A machine is never said to be empty while it has any part of a shard.
+  claim if succeeds {
+    (result.copies == 0) == every shard: ShardId { cluster.state_of(shard, id) is none }
+  }
+
   machine = coordinator.cluster.machines.get(id) else fail :unknown_machine
   Usage {
     capacity: machine.capacity,

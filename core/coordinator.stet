@@ -3,7 +3,7 @@
 
 import ./changes {
   holds_just, is_as_found, is_as_left, is_reviewed, only_machine_changed, only_replica_changed,
-  only_shard_changed, same_replicas,
+  only_shard_changed, same_machines, same_replicas, same_shards,
 }
 import ./cluster { Cluster, Holding, Machine }
 import ./problem { Problem }
@@ -249,9 +249,35 @@ fn cancel_unsafe(edit jobs: List<Job>, cluster: Cluster) {
   }
 }
 
+// Nothing has happened but that steps were ordered, each from the state that its replica was in.
+pub spec fn only_ordered(was: Coordinator, now: Coordinator) -> Bool {
+  now.settings == was.settings
+    and was.jobs.is_prefix_of(now.jobs)
+    and same_shards(was.cluster, now.cluster)
+    and same_machines(was.cluster, now.cluster)
+    and (every i in was.jobs.size..now.jobs.size {
+      job = now.jobs[i]
+      not job.is_canceled and job.previous == was.cluster.state_of(job.step.shard, job.step.machine)
+    })
+    and every id: ShardId {
+      every machine: MachineId {
+        now.cluster.state_of(id, machine) == was.cluster.state_of(id, machine)
+          or any i in was.jobs.size..now.jobs.size {
+            now.jobs[i].step.shard == id and now.jobs[i].step.machine == machine
+          }
+      }
+    }
+}
+
+pub proof fn still_only_ordered(first: Coordinator, was: Coordinator, now: Coordinator) {
+  about only_ordered(first, was), only_ordered(was, now)
+  claim if only_ordered(first, was) and only_ordered(was, now) { only_ordered(first, now) }
+}
+
 // Orders a step if it's safe and within the limits, and says whether it did.
 pub fn Coordinator.start(edit self, step: Step) -> Bool {
   claim result or identical(self, old self)
+  claim only_ordered(old self, self)
   claim if result {
     @jobs.last() is some(job)
       and job.step == step

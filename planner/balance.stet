@@ -4,15 +4,19 @@
 // of the two always improves, no shard goes back and forth, and the moves come to an end.
 
 import /core/cluster { Cluster }
-import /core/coordinator { Coordinator }
+import /core/coordinator { Coordinator, only_ordered }
 import /core/shard { MachineId, ShardId }
 import ./targets { Host, Targets, full, hosts, start_copy }
 
 // Moves start strictly in order, and each waits for its best target. A worse one that happened to
 // be free would often have to pass the data on again later.
 pub fn relieve_fullest(edit coordinator: Coordinator) {
+  claim only_ordered(old coordinator, coordinator)
+
   var exhausted = Set<MachineId>()  // The machines that have nothing that can be moved.
   while coordinator.has_free_slot() {
+    invariant only_ordered(old coordinator, coordinator)
+
     (shard, donor, targets) = next_move(coordinator, edit exhausted) else return
     if not start_copy(edit coordinator, shard, targets) { return }
     coordinator.donors[shard] = donor

@@ -2,7 +2,7 @@
 // Once that has arrived, tidy.stet promotes it and drops the one that's then spare.
 
 import /core/cluster { Cluster }
-import /core/coordinator { Coordinator }
+import /core/coordinator { Coordinator, only_ordered }
 import /core/shard { ShardId }
 import ./targets { Targets, hosts, start_copy }
 
@@ -18,11 +18,15 @@ pub fn misplaced_shards(cluster: Cluster) -> List<ShardId> {
 
 // Gives each misplaced shard another replica. Returns false if some of them have to wait.
 pub fn evacuate(edit coordinator: Coordinator) -> Bool {
+  claim only_ordered(old coordinator, coordinator)
+
   var ids = misplaced_shards(coordinator.cluster), targets = Targets.new(hosts(coordinator))
 
   // The largest go first, as they're the hardest to find room for.
   ids.sort_by_int(id => -coordinator.cluster.shards[id].size)
   for id in ids {
+    invariant only_ordered(old coordinator, coordinator)
+
     if not targets.can_take(coordinator.cluster.shards[id]) { continue }
     if not start_copy(edit coordinator, id, targets) { return false }
     targets = Targets.new(hosts(coordinator))

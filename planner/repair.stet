@@ -1,6 +1,6 @@
 // Replaces missing copies, starting with the shards that have the fewest left.
 
-import /core/coordinator { Coordinator }
+import /core/coordinator { Coordinator, only_ordered }
 import /core/shard { Shard, ShardId }
 import ./targets { Targets, hosts, start_copy }
 
@@ -31,8 +31,12 @@ fn idle_targets(coordinator: Coordinator) -> Targets {
 }
 
 pub fn start_repairs(edit coordinator: Coordinator) {
+  claim only_ordered(old coordinator, coordinator)
+
   var queue = Heap.of(repairable(coordinator), is_more_urgent), targets = idle_targets(coordinator)
   while coordinator.has_free_slot() {
+    invariant only_ordered(old coordinator, coordinator)
+
     need = queue.pop(is_more_urgent) else return
     if not start_copy(edit coordinator, need.shard, targets) { continue }
 

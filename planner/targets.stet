@@ -1,6 +1,6 @@
 // Chooses the two ends of a copy.
 
-import /core/coordinator { Coordinator }
+import /core/coordinator { Coordinator, only_ordered }
 import /core/shard { MachineId, Positive, RackId, Shard, ShardId }
 import /core/step { Step }
 
@@ -88,6 +88,8 @@ fn Targets.best_for(self, shard: Shard) -> MachineId? {
 
 // Orders a copy from the least busy source to the best target, and says whether it could.
 pub fn start_copy(edit coordinator: Coordinator, id: ShardId, targets: Targets) -> Bool {
+  claim only_ordered(old coordinator, coordinator)
+
   shard = coordinator.cluster.shards[id]
   source = shard.replicas
       .filter_map(replica => if replica.state == :complete { replica.machine } else { none })

@@ -1,18 +1,22 @@
 // Promotes the copies that have arrived, and drops the ones that aren't wanted.
 
-import /core/coordinator { Coordinator }
+import /core/coordinator { Coordinator, only_ordered }
 import /core/shard { MachineId, Replica, Shard, ShardId }
 import /core/step { Action, Step }
 import ./targets { full }
 
 // Orders the promotes and drops of the shards that `is_chosen` picks.
 pub fn tidy_shards(edit coordinator: Coordinator, is_chosen: fn(Shard) -> Bool) {
+  claim only_ordered(old coordinator, coordinator)
+
   untidy = coordinator.cluster.unsettled.filter_map(id => {
     shard = coordinator.cluster.shards[id]
     if is_chosen(shard) and is_untidy(shard) { id } else { none }
   })
 
   for id in untidy {
+    invariant only_ordered(old coordinator, coordinator)
+
     if not coordinator.has_free_slot() { return }
     tidy_shard(edit coordinator, id)
   }
@@ -25,13 +29,19 @@ fn is_untidy(shard: Shard) -> Bool {
 
 // A step that can't start yet is proposed again by a later plan.
 fn tidy_shard(edit coordinator: Coordinator, id: ShardId) {
+  claim only_ordered(old coordinator, coordinator)
+
   shard = copy coordinator.cluster.shards[id]
   for replica in shard.replicas {
+    invariant only_ordered(old coordinator, coordinator)
+
     action = next_action(shard, replica) else continue
     _ = coordinator.start(Step { action, shard: id, machine: replica.machine })
   }
 
   while spare_replica(coordinator, id) is some(machine) {
+    invariant only_ordered(old coordinator, coordinator)
+
     if not coordinator.start(Step { action: :drop, shard: id, machine }) { return }
   }
 }
