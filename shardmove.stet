@@ -9,7 +9,7 @@ import ./core/step { Job, StepId }
 import ./planner/balance { forget_ended_moves, relieve_fullest }
 import ./planner/evacuate { evacuate }
 import ./planner/repair { is_repairing, start_repairs }
-import ./planner/stuck { Stuck, find_stuck }
+import ./planner/stuck { Stuck, find_stuck, lists_the_stuck }
 import ./planner/tidy { tidy_shards }
 
 pub data Plan {
@@ -64,7 +64,11 @@ fn start_steps(edit coordinator: Coordinator) {
 export fn running(coordinator: Coordinator) -> List<Job> { coordinator.jobs }
 
 // The shards that need another copy, and can't be given one as things stand, in order of their ids.
-export fn stuck_shards(coordinator: Coordinator) -> List<Stuck> { find_stuck(coordinator) }
+export fn stuck_shards(coordinator: Coordinator) -> List<Stuck> {
+  claim lists_the_stuck(result, coordinator.cluster)
+
+  find_stuck(coordinator)
+}
 
 // Where a shard's copies are, and what state each is in.
 export fn copies_of(coordinator: Coordinator, id: ShardId) -> List<Replica> fails Problem {

@@ -3,14 +3,33 @@
 
 import /core/cluster { Cluster }
 import /core/coordinator { Coordinator, only_ordered }
-import /core/shard { ShardId }
-import ./targets { Targets, hosts, start_copy }
+import /core/shard { ShardId, each_has_its_state }
+import ./needs { is_on_retiring, needs_move }
+import ./targets { all_targets, start_copy }
 
 // The shards that have all of their replicas, but have one on a retiring machine or two in a rack.
 pub fn misplaced_shards(cluster: Cluster) -> List<ShardId> {
+  claim every id: ShardId {
+    result.has(id) == (cluster.shards.has(id) and needs_move(cluster.shards[id], cluster))
+  }
+
   var ids = copy cluster.unsettled
   for id, machine in cluster.machines {
+    invariant every shard: ShardId {
+      ids.has(shard)
+        == (cluster.unsettled.has(shard) or any other, each in cluster.machines {
+          not _rest.has(other) and each.is_retiring and cluster.contents[other].has(shard)
+        })
+    }
+
     if machine.is_retiring { ids.add_all(cluster.contents[id]) }
+  }
+
+  prove every id in ids { cluster.shards.has(id) }
+  prove every id, shard in cluster.shards {
+    ids.has(id) == (not shard.is_in_order() or is_on_retiring(shard, cluster))
+  } by {
+    each_has_its_state(shard)
   }
 
   ids.keys().filter(id => cluster.shards[id].is_exact())
@@ -20,7 +39,7 @@ pub fn misplaced_shards(cluster: Cluster) -> List<ShardId> {
 pub fn evacuate(edit coordinator: Coordinator) -> Bool {
   claim only_ordered(old coordinator, coordinator)
 
-  var ids = misplaced_shards(coordinator.cluster), targets = Targets.new(hosts(coordinator))
+  var ids = misplaced_shards(coordinator.cluster), targets = all_targets(coordinator)
 
   // The largest go first, as they're the hardest to find room for.
   ids.sort_by_int(id => -coordinator.cluster.shards[id].size)
@@ -29,7 +48,7 @@ pub fn evacuate(edit coordinator: Coordinator) -> Bool {
 
     if not targets.can_take(coordinator.cluster.shards[id]) { continue }
     if not start_copy(edit coordinator, id, targets) { return false }
-    targets = Targets.new(hosts(coordinator))
+    targets = all_targets(coordinator)
   }
 
   true

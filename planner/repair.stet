@@ -2,7 +2,7 @@
 
 import /core/coordinator { Coordinator, only_ordered }
 import /core/shard { Shard, ShardId }
-import ./targets { Targets, hosts, start_copy }
+import ./targets { Targets, all_targets, hosts, start_copy }
 
 type Need { shard: ShardId, expected_count: Int, size: Int }
 
@@ -18,7 +18,7 @@ fn need_of(id: ShardId, shard: Shard) -> Need? {
 
 // The shards that lack a copy, and have both a source and a place for one.
 fn repairable(coordinator: Coordinator) -> List<Need> {
-  targets = Targets.new(hosts(coordinator))
+  targets = all_targets(coordinator)
   coordinator.cluster.unsettled.filter_map(id => {
     shard = coordinator.cluster.shards[id]
     if targets.can_take(shard) { need_of(id, shard) } else { none }

@@ -1,8 +1,10 @@
 // Chooses the two ends of a copy.
 
+import /core/cluster { Cluster }
 import /core/coordinator { Coordinator, only_ordered }
 import /core/shard { MachineId, Positive, RackId, Shard, ShardId }
 import /core/step { Step }
+import ./needs { has_place }
 
 // Fullness is measured in millionths of a machine's capacity.
 pub const full = 1_000_000
@@ -18,7 +20,19 @@ pub data Host {
 
 pub fn Host.fullness(self, extra: Int = 0) -> i128 { (i128(@load) + extra) * full / @capacity }
 
+// Whether the host is one of the machines, and is allowed all the room that it has.
+pub spec fn Host.is_current(self, cluster: Cluster) -> Bool {
+  cluster.machines.get(@id) is some(machine)
+    and @rack == machine.rack
+    and @allowance == if machine.is_retiring { -1 } else { machine.capacity - machine.used }
+}
+
 pub fn hosts(coordinator: Coordinator) -> List<Host> {
+  claim every host in result { host.is_current(coordinator.cluster) }
+  claim every id, _ in coordinator.cluster.machines {
+    any host in result { host.id == id }
+  }
+
   outgoing = outgoing_bytes(coordinator)
   coordinator.cluster.machines.map((id, machine) => Host {
     id,
@@ -49,16 +63,36 @@ fn outgoing_bytes(coordinator: Coordinator) -> Map<MachineId, Int> {
 
 // The machines that may receive a copy.
 pub type Targets {
-  hosts: List<Host>,
+  pub readonly hosts: List<Host>,
   // Each rack's largest allowance, largest first. This rules a shard out without trying every host.
   racks: List<(RackId, Int)>,
 }
+  claim every host in @hosts {
+    any rack in @racks { rack.0 == host.rack and rack.1 >= host.allowance }
+  }
+  claim every rack in @racks {
+    any host in @hosts { rack.0 == host.rack and rack.1 == host.allowance }
+  }
+  claim every j in 0..@racks.size {
+    every i in 0..j { @racks[i].1 >= @racks[j].1 }
+  }
 
 pub fn Targets.new(take hosts: List<Host>) -> Targets {
+  claim every host in result.hosts { (old hosts).has(host) }
+  claim every host in old hosts { host.allowance < 0 or result.hosts.has(host) }
+
   hosts.retain(host => host.allowance >= 0)
 
   var largest = Map<RackId, Int>()
-  for host in hosts {
+  for done, host in hosts {
+    invariant every each in hosts[..done] {
+      largest.has(each.rack) and largest[each.rack] >= each.allowance
+    }
+
+    invariant every rack, most in largest {
+      any each in hosts { each.rack == rack and each.allowance == most }
+    }
+
     edit allowance = largest.get_or_insert(host.rack, 0)
     allowance = max(allowance, host.allowance)
   }
@@ -68,12 +102,34 @@ pub fn Targets.new(take hosts: List<Host>) -> Targets {
   Targets { hosts, racks }
 }
 
+// Every machine, with all the room that it has.
+pub fn all_targets(coordinator: Coordinator) -> Targets {
+  claim result.is_complete(coordinator.cluster)
+
+  Targets.new(hosts(coordinator))
+}
+
+pub spec fn Targets.is_complete(self, cluster: Cluster) -> Bool {
+  (every host in @hosts { host.is_current(cluster) }) and every id, machine in cluster.machines {
+    machine.is_retiring or machine.used > machine.capacity or any host in @hosts { host.id == id }
+  }
+}
+
+pub proof fn finds_every_place(targets: Targets, shard: Shard, cluster: Cluster) {
+  require targets.is_complete(cluster)
+  claim targets.can_take(shard) == has_place(shard, cluster)
+}
+
 // The largest allowance in any rack that the shard isn't in.
 pub fn Targets.allowance_for(self, shard: Shard) -> Int? {
   @racks.first_where(((rack, _)) => not shard.is_in_rack(rack))?.1
 }
 
 pub fn Targets.can_take(self, shard: Shard) -> Bool {
+  claim result == any host in @hosts {
+    shard.size <= host.allowance and not shard.is_in_rack(host.rack)
+  }
+
   @allowance_for(shard) is some(allowance) and shard.size <= allowance
 }
 
