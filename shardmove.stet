@@ -8,6 +8,10 @@ import ./core/shard { MachineId, Replica, ShardId }
 import ./core/step { Job, StepId }
 import ./planner/balance { forget_ended_moves, relieve_fullest }
 import ./planner/evacuate { evacuate }
+import ./planner/needs {
+  blocks_no_repair, found_no_repairs, frees_no_repairs, gives_repairs_the_slots, is_short,
+  moves_after_repairs, only_repaired, repaired_nothing,
+}
 import ./planner/repair { is_repairing, start_repairs }
 import ./planner/stuck { Stuck, find_stuck, lists_the_stuck }
 import ./planner/tidy { tidy_shards }
@@ -35,6 +39,10 @@ export fn plan(edit coordinator: Coordinator) -> Plan {
     any job in old coordinator.jobs { job.id == id }
   }
 
+  // Repairs come first.
+  claim gives_repairs_the_slots(old coordinator, coordinator)
+  claim moves_after_repairs(old coordinator, coordinator)
+
   first_new = coordinator.jobs.size
   start_steps(edit coordinator)
   prove every job in coordinator.jobs {
@@ -51,13 +59,31 @@ export fn plan(edit coordinator: Coordinator) -> Plan {
 
 fn start_steps(edit coordinator: Coordinator) {
   claim only_ordered(old coordinator, coordinator)
+  claim gives_repairs_the_slots(old coordinator, coordinator)
+  claim moves_after_repairs(old coordinator, coordinator)
 
   forget_ended_moves(edit coordinator)
   if coordinator.has_free_slot() { tidy_shards(edit coordinator, shard => shard.is_short()) }
+  prove only_repaired(old coordinator, coordinator)
   if coordinator.has_free_slot() { start_repairs(edit coordinator) }
-  if coordinator.has_free_slot() { tidy_shards(edit coordinator, shard => not shard.is_short()) }
+  spec repaired = coordinator
+  prove only_repaired(old coordinator, repaired)
+  if not coordinator.has_free_slot() { return }
+
+  tidy_shards(edit coordinator, shard => not shard.is_short())
+  prove repaired_nothing(repaired, coordinator)
+  proof frees_no_repairs(repaired, coordinator)
   if not coordinator.has_free_slot() or is_repairing(coordinator) { return }
+
+  proof found_no_repairs(old coordinator, coordinator)
+  spec tidied = coordinator
+  proof blocks_no_repair(old coordinator, coordinator)
   if evacuate(edit coordinator) { relieve_fullest(edit coordinator) }
+  prove repaired_nothing(tidied, coordinator)
+  prove repaired_nothing(repaired, coordinator)
+  prove repaired_nothing(old coordinator, coordinator)
+  prove every job in coordinator.jobs { not is_short(job.step.shard, old coordinator.cluster) }
+  proof frees_no_repairs(repaired, coordinator)
 }
 
 // The steps whose outcome hasn't been reported, oldest first.

@@ -267,6 +267,16 @@ pub spec fn only_ordered(was: Coordinator, now: Coordinator) -> Bool {
           }
       }
     }
+    and (every id, shard in was.cluster.shards {
+      now.cluster.shards[id].is_short() == shard.is_short()
+        and (now.cluster.shards[id] == shard
+          or any i in was.jobs.size..now.jobs.size { now.jobs[i].step.shard == id })
+    })
+    and every id, machine in was.cluster.machines {
+      now.cluster.machines[id].used == machine.used
+        or (now.cluster.machines[id].used > machine.used
+          and any i in was.jobs.size..now.jobs.size { now.jobs[i].step.action is :copy_from(_) })
+    }
 }
 
 pub proof fn still_only_ordered(first: Coordinator, was: Coordinator, now: Coordinator) {
@@ -277,7 +287,9 @@ pub proof fn still_only_ordered(first: Coordinator, was: Coordinator, now: Coord
 // Orders a step if it's safe and within the limits, and says whether it did.
 pub fn Coordinator.start(edit self, step: Step) -> Bool {
   claim result or identical(self, old self)
+  claim result == ((old self).is_ready_for(step) and step.is_allowed(old @cluster))
   claim only_ordered(old self, self)
+  claim if result { @jobs.size == old @jobs.size + 1 }
   claim if result {
     @jobs.last() is some(job)
       and job.step == step

@@ -4,18 +4,19 @@
 // of the two always improves, no shard goes back and forth, and the moves come to an end.
 
 import /core/cluster { Cluster }
-import /core/coordinator { Coordinator, only_ordered }
+import /core/coordinator { Coordinator }
 import /core/shard { MachineId, ShardId }
+import ./needs { is_short, repaired_nothing }
 import ./targets { Host, Targets, full, hosts, start_copy }
 
 // Moves start strictly in order, and each waits for its best target. A worse one that happened to
 // be free would often have to pass the data on again later.
 pub fn relieve_fullest(edit coordinator: Coordinator) {
-  claim only_ordered(old coordinator, coordinator)
+  claim repaired_nothing(old coordinator, coordinator)
 
   var exhausted = Set<MachineId>()  // The machines that have nothing that can be moved.
   while coordinator.has_free_slot() {
-    invariant only_ordered(old coordinator, coordinator)
+    invariant repaired_nothing(old coordinator, coordinator)
 
     (shard, donor, targets) = next_move(coordinator, edit exhausted) else return
     if not start_copy(edit coordinator, shard, targets) { return }
@@ -35,6 +36,8 @@ fn next_move(
   coordinator: Coordinator,
   edit exhausted: Set<MachineId>,
 ) -> (ShardId, MachineId, Targets)? {
+  claim if result is some(move) { not is_short(move.0, coordinator.cluster) }
+
   ranked =
     hosts(coordinator).sorted_by(host => (not is_overfilled(host), -host.fullness(), host.id))
   receivers = ranked.filter(host => host.allowance > 0)
@@ -74,6 +77,8 @@ fn held_below(host: Host, ceiling: i128) -> Host {
 
 // The shard that comes closest to half of what its target may take, as that splits the difference.
 fn best_shard(cluster: Cluster, donor: MachineId, targets: Targets) -> ShardId? {
+  claim if result is some(id) { not is_short(id, cluster) }
+
   cluster.contents[donor]
     .filter_map(id => {
       shard = cluster.shards[id]

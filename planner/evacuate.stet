@@ -2,9 +2,9 @@
 // Once that has arrived, tidy.stet promotes it and drops the one that's then spare.
 
 import /core/cluster { Cluster }
-import /core/coordinator { Coordinator, only_ordered }
+import /core/coordinator { Coordinator }
 import /core/shard { ShardId, each_has_its_state }
-import ./needs { is_on_retiring, needs_move }
+import ./needs { is_on_retiring, needs_move, repaired_nothing }
 import ./targets { all_targets, start_copy }
 
 // The shards that have all of their replicas, but have one on a retiring machine or two in a rack.
@@ -37,14 +37,14 @@ pub fn misplaced_shards(cluster: Cluster) -> List<ShardId> {
 
 // Gives each misplaced shard another replica. Returns false if some of them have to wait.
 pub fn evacuate(edit coordinator: Coordinator) -> Bool {
-  claim only_ordered(old coordinator, coordinator)
+  claim repaired_nothing(old coordinator, coordinator)
 
   var ids = misplaced_shards(coordinator.cluster), targets = all_targets(coordinator)
 
   // The largest go first, as they're the hardest to find room for.
   ids.sort_by_int(id => -coordinator.cluster.shards[id].size)
   for id in ids {
-    invariant only_ordered(old coordinator, coordinator)
+    invariant repaired_nothing(old coordinator, coordinator)
 
     if not targets.can_take(coordinator.cluster.shards[id]) { continue }
     if not start_copy(edit coordinator, id, targets) { return false }

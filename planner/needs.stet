@@ -1,8 +1,12 @@
-// What a shard needs, and whether it can be given that, for the claims on `plan` and
-// `stuck_shards`. These read the books directly, and call nothing that the planner decides by.
+// What a shard needs, whether it can be given that, and what has to come first, for the claims on
+// `plan` and `stuck_shards`. These read the books directly, and call nothing that the planner
+// decides by.
+
+part lemmas/needs
 
 import /core/cluster { Cluster, Machine }
-import /core/shard { Shard }
+import /core/coordinator { Coordinator, only_ordered }
+import /core/shard { MachineId, Shard, ShardId }
 
 // It has too few copies, even counting those on the way.
 pub spec fn needs_repair(shard: Shard) -> Bool {
@@ -48,15 +52,75 @@ pub spec fn is_stuck(shard: Shard, cluster: Cluster) -> Bool {
   (needs_repair(shard) or needs_move(shard, cluster)) and not can_be_copied(shard, cluster)
 }
 
-// The planner's tests of a shard agree with these.
-pub proof fn tests_agree(shard: Shard) {
-  claim shard.lacks_replica() == needs_repair(shard)
-  claim (shard.complete_count() > 0) == has_source(shard)
-  claim if needs_repair(shard) { shard.is_short() and not shard.is_in_order() }
+pub spec fn has_possible_repair(cluster: Cluster) -> Bool {
+  any _, shard in cluster.shards { needs_repair(shard) and can_be_copied(shard, cluster) }
+}
 
-  count_same(
-    shard.replicas,
-    replica => replica.state is not :partial | :dropping,
-    replica => replica.state is :copying | :copied | :promoting | :complete,
-  )
+// The machine may take part in another copy.
+pub spec fn is_idle(machine: MachineId, coordinator: Coordinator) -> Bool {
+  coordinator.settings.max_copies_per_machine > coordinator.jobs.count(job => {
+    job.step.action is :copy_from(source) and (source == machine or job.step.machine == machine)
+  })
+}
+
+pub spec fn has_idle_source(shard: Shard, coordinator: Coordinator) -> Bool {
+  any replica in shard.replicas {
+    replica.state == :complete and is_idle(replica.machine, coordinator)
+  }
+}
+
+pub spec fn has_idle_place(shard: Shard, coordinator: Coordinator) -> Bool {
+  any id, machine in coordinator.cluster.machines {
+    can_receive(machine, shard) and is_idle(id, coordinator)
+  }
+}
+
+// The shard needs a repair, which would need nothing but a free slot to start.
+pub spec fn is_ready_for_repair(id: ShardId, coordinator: Coordinator) -> Bool {
+  coordinator.cluster.shards.get(id) is some(shard)
+    and needs_repair(shard)
+    and has_idle_source(shard, coordinator)
+    and has_idle_place(shard, coordinator)
+}
+
+pub spec fn has_ready_repair(coordinator: Coordinator) -> Bool {
+  any id: ShardId { is_ready_for_repair(id, coordinator) }
+}
+
+// It has fewer complete copies than it requires.
+pub spec fn is_short(id: ShardId, cluster: Cluster) -> Bool {
+  cluster.shards.get(id) is some(shard)
+    and shard.replicas.count(replica => replica.state == :complete) < shard.required
+}
+
+// Steps were ordered, and only for shards that are short.
+pub spec fn only_repaired(was: Coordinator, now: Coordinator) -> Bool {
+  only_ordered(was, now)
+    and every i in was.jobs.size..now.jobs.size { is_short(now.jobs[i].step.shard, was.cluster) }
+}
+
+// Steps were ordered, and none for a shard that's short.
+pub spec fn repaired_nothing(was: Coordinator, now: Coordinator) -> Bool {
+  only_ordered(was, now) and every i in was.jobs.size..now.jobs.size {
+    not is_short(now.jobs[i].step.shard, was.cluster)
+  }
+}
+
+// While a repair is ready to start, every slot is taken, and none has just gone to a healthy shard.
+pub spec fn gives_repairs_the_slots(was: Coordinator, now: Coordinator) -> Bool {
+  if has_ready_repair(now) {
+    now.jobs.size == now.settings.max_steps and only_repaired(was, now)
+  }
+}
+
+// A move only begins if no step is running for a shard that's short, and no repair is possible,
+// even by waiting for a busy machine.
+pub spec fn moves_after_repairs(was: Coordinator, now: Coordinator) -> Bool {
+  every i in was.jobs.size..now.jobs.size {
+    if now.jobs[i].step.action is :copy_from(_)
+        and not is_short(now.jobs[i].step.shard, was.cluster) {
+      not has_possible_repair(was.cluster)
+        and every job in now.jobs { not is_short(job.step.shard, was.cluster) }
+    }
+  }
 }

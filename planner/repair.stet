@@ -2,7 +2,11 @@
 
 import /core/coordinator { Coordinator, only_ordered }
 import /core/shard { Shard, ShardId }
-import ./targets { Targets, all_targets, hosts, start_copy }
+import ./needs {
+  can_be_copied, frees_no_repair, has_possible_repair, has_ready_repair, is_short, only_repaired,
+  is_idle, is_ready_for_repair, needs_repair, tests_agree,
+}
+import ./targets { Targets, all_targets, finds_every_place, hosts, start_copy }
 
 type Need { shard: ShardId, expected_count: Int, size: Int }
 
@@ -18,7 +22,29 @@ fn need_of(id: ShardId, shard: Shard) -> Need? {
 
 // The shards that lack a copy, and have both a source and a place for one.
 fn repairable(coordinator: Coordinator) -> List<Need> {
+  spec cluster = coordinator.cluster
+
+  claim every need in result {
+    cluster.shards.get(need.shard) is some(shard)
+      and needs_repair(shard)
+      and can_be_copied(shard, cluster)
+  }
+
+  claim every id, shard in cluster.shards {
+    if needs_repair(shard) and can_be_copied(shard, cluster) {
+      any need in result { need.shard == id }
+    }
+  }
+
   targets = all_targets(coordinator)
+  prove every id, shard in cluster.shards {
+    (cluster.unsettled.has(id) and targets.can_take(shard) and need_of(id, shard) is not none)
+      == (needs_repair(shard) and can_be_copied(shard, cluster))
+  } by {
+    tests_agree(shard)
+    finds_every_place(targets, shard, cluster)
+  }
+
   coordinator.cluster.unsettled.filter_map(id => {
     shard = coordinator.cluster.shards[id]
     if targets.can_take(shard) { need_of(id, shard) } else { none }
@@ -27,28 +53,78 @@ fn repairable(coordinator: Coordinator) -> List<Need> {
 
 // A repair shouldn't wait for the best machine while another one is free.
 fn idle_targets(coordinator: Coordinator) -> Targets {
+  claim are_idle(result, coordinator)
+
   Targets.new(hosts(coordinator).filter(host => not coordinator.is_busy(host.id)))
 }
 
+// The targets are just the idle machines that may receive anything.
+spec fn are_idle(idle: Targets, coordinator: Coordinator) -> Bool {
+  (every host in idle.hosts {
+    host.is_current(coordinator.cluster) and is_idle(host.id, coordinator)
+  })
+    and every id, machine in coordinator.cluster.machines {
+      if is_idle(id, coordinator) and not machine.is_retiring and machine.used <= machine.capacity {
+        any host in idle.hosts { host.id == id }
+      }
+    }
+}
+
+// Every shard that's ready for repair is in the queue.
+spec fn has_all_ready(queue: [Need], coordinator: Coordinator) -> Bool {
+  every id: ShardId {
+    if is_ready_for_repair(id, coordinator) {
+      any need in queue { need.shard == id }
+    }
+  }
+}
+
 pub fn start_repairs(edit coordinator: Coordinator) {
-  claim only_ordered(old coordinator, coordinator)
+  claim only_repaired(old coordinator, coordinator)
+  claim not (coordinator.has_free_slot() and has_ready_repair(coordinator))
 
   var queue = Heap.of(repairable(coordinator), is_more_urgent), targets = idle_targets(coordinator)
   while coordinator.has_free_slot() {
-    invariant only_ordered(old coordinator, coordinator)
+    invariant only_repaired(old coordinator, coordinator) and are_idle(targets, coordinator)
+    invariant every need in queue.items() { is_short(need.shard, old coordinator.cluster) }
+    invariant has_all_ready(queue.items(), coordinator)
 
+    spec was = coordinator
+    spec queued = queue.items()
     need = queue.pop(is_more_urgent) else return
+    prove queued.has(need) and every other in queued { other == need or queue.items().has(other) }
+    prove if is_ready_for_repair(need.shard, was) {
+      targets.can_take(was.cluster.shards[need.shard])
+    }
+
     if not start_copy(edit coordinator, need.shard, targets) { continue }
+
+    prove only_ordered(old coordinator, coordinator)
+    prove every id: ShardId {
+      if id != need.shard and is_ready_for_repair(id, coordinator) {
+        queue.items().any(other => other.shard == id)
+      }
+    } by {
+      frees_no_repair(was, coordinator, id)
+    }
+
+    proof tests_agree(coordinator.cluster.shards[need.shard])
+    spec rest = queue.items()
 
     targets = idle_targets(coordinator)
     if need_of(need.shard, coordinator.cluster.shards[need.shard]) is some(next) {
       queue.push(next, is_more_urgent)
+      prove queue.items().has(next) and every other in rest { queue.items().has(other) }
     }
   }
 }
 
 // Whether any repair is running or waiting its turn. One that has no source or no place isn't.
 pub fn is_repairing(coordinator: Coordinator) -> Bool {
+  claim result
+    == ((any job in coordinator.jobs { is_short(job.step.shard, coordinator.cluster) })
+      or has_possible_repair(coordinator.cluster))
+
   coordinator.jobs.any(job => coordinator.cluster.shards[job.step.shard].is_short())
     or not repairable(coordinator).is_empty()
 }

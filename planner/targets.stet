@@ -2,9 +2,9 @@
 
 import /core/cluster { Cluster }
 import /core/coordinator { Coordinator, only_ordered }
-import /core/shard { MachineId, Positive, RackId, Shard, ShardId }
+import /core/shard { MachineId, Positive, RackId, Shard, ShardId, each_has_its_state }
 import /core/step { Step }
-import ./needs { has_place }
+import ./needs { has_idle_source, has_place, is_idle }
 
 // Fullness is measured in millionths of a machine's capacity.
 pub const full = 1_000_000
@@ -135,6 +135,13 @@ pub fn Targets.can_take(self, shard: Shard) -> Bool {
 
 // Of the machines that may receive the shard, the one that would then be least full.
 fn Targets.best_for(self, shard: Shard) -> MachineId? {
+  claim (result is not none) == @can_take(shard)
+  claim if result is some(id) {
+    any host in @hosts {
+      host.id == id and shard.size <= host.allowance and not shard.is_in_rack(host.rack)
+    }
+  }
+
   if not @can_take(shard) { return none }
 
   @hosts
@@ -144,15 +151,42 @@ fn Targets.best_for(self, shard: Shard) -> MachineId? {
 
 // Orders a copy from the least busy source to the best target, and says whether it could.
 pub fn start_copy(edit coordinator: Coordinator, id: ShardId, targets: Targets) -> Bool {
-  claim only_ordered(old coordinator, coordinator)
+  spec was = old coordinator
+
+  claim only_ordered(was, coordinator)
+  claim result or identical(coordinator, was)
+  claim if result {
+    coordinator.jobs.size == was.jobs.size + 1
+      and coordinator.jobs[was.jobs.size].step.shard == id
+      and coordinator.jobs[was.jobs.size].step.action is :copy_from(_)
+      and every other: ShardId {
+        other == id or coordinator.cluster.shards.get(other) == was.cluster.shards.get(other)
+      }
+  }
+
+  // It only gives up for want of a slot, a source or a target.
+  claim if was.has_free_slot()
+      and has_idle_source(was.cluster.shards[id], was)
+      and targets.can_take(was.cluster.shards[id])
+      and every host in targets.hosts { host.is_current(was.cluster) and is_idle(host.id, was) } {
+    result
+  }
 
   shard = coordinator.cluster.shards[id]
   source = shard.replicas
       .filter_map(replica => if replica.state == :complete { replica.machine } else { none })
       .min_by(machine => (coordinator.copies_on(machine), machine))
     else return false
+  proof each_has_its_state(shard)
   if coordinator.is_busy(source) { return false }  // This saves the search for a target.
 
   target = targets.best_for(shard) else return false
+  prove if every host in targets.hosts { host.is_current(was.cluster) and is_idle(host.id, was) } {
+    was.cluster.machines.has(target)
+      and was.cluster.state_of(id, target) is none
+      and not was.is_busy(target)
+      and every job in was.jobs { job.step.shard != id or job.step.machine != target }
+  }
+
   coordinator.start(Step { action: :copy_from(source), shard: id, machine: target })
 }

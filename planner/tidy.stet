@@ -8,6 +8,12 @@ import ./targets { full }
 // Orders the promotes and drops of the shards that `is_chosen` picks.
 pub fn tidy_shards(edit coordinator: Coordinator, is_chosen: fn(Shard) -> Bool) {
   claim only_ordered(old coordinator, coordinator)
+  claim every i in old coordinator.jobs.size..coordinator.jobs.size {
+    step = coordinator.jobs[i].step
+    step.action is not :copy_from(_)
+      and (old coordinator.cluster).shards.get(step.shard) is some(shard)
+      and is_chosen(shard)
+  }
 
   untidy = coordinator.cluster.unsettled.filter_map(id => {
     shard = coordinator.cluster.shards[id]
@@ -15,10 +21,17 @@ pub fn tidy_shards(edit coordinator: Coordinator, is_chosen: fn(Shard) -> Bool) 
   })
 
   for id in untidy {
-    invariant only_ordered(old coordinator, coordinator)
+    invariant only_tidied(old coordinator, coordinator, untidy)
 
     if not coordinator.has_free_slot() { return }
     tidy_shard(edit coordinator, id)
+  }
+}
+
+// Promotes and drops were ordered, and only for these shards.
+spec fn only_tidied(was: Coordinator, now: Coordinator, ids: [ShardId]) -> Bool {
+  only_ordered(was, now) and every i in was.jobs.size..now.jobs.size {
+    now.jobs[i].step.action is not :copy_from(_) and ids.has(now.jobs[i].step.shard)
   }
 }
 
@@ -29,18 +42,18 @@ fn is_untidy(shard: Shard) -> Bool {
 
 // A step that can't start yet is proposed again by a later plan.
 fn tidy_shard(edit coordinator: Coordinator, id: ShardId) {
-  claim only_ordered(old coordinator, coordinator)
+  claim only_tidied(old coordinator, coordinator, [id])
 
   shard = copy coordinator.cluster.shards[id]
   for replica in shard.replicas {
-    invariant only_ordered(old coordinator, coordinator)
+    invariant only_tidied(old coordinator, coordinator, [id])
 
     action = next_action(shard, replica) else continue
     _ = coordinator.start(Step { action, shard: id, machine: replica.machine })
   }
 
   while spare_replica(coordinator, id) is some(machine) {
-    invariant only_ordered(old coordinator, coordinator)
+    invariant only_tidied(old coordinator, coordinator, [id])
 
     if not coordinator.start(Step { action: :drop, shard: id, machine }) { return }
   }

@@ -1,0 +1,81 @@
+// Lemmas about the terms in needs.stet.
+
+part of needs
+
+// No step makes a shard short, or ends that, by being ordered.
+pub proof fn stays_short(was: Coordinator, now: Coordinator) {
+  require only_ordered(was, now)
+  claim every id: ShardId { is_short(id, now.cluster) == is_short(id, was.cluster) }
+}
+
+pub proof fn still_repaired_nothing(first: Coordinator, was: Coordinator, now: Coordinator) {
+  about repaired_nothing(first, was), repaired_nothing(was, now)
+  claim if repaired_nothing(first, was) and repaired_nothing(was, now) {
+    repaired_nothing(first, now)
+  }
+
+  if only_ordered(first, was) { stays_short(first, was) }
+}
+
+// If no step is running for a short shard, none was ordered for one.
+pub proof fn found_no_repairs(was: Coordinator, now: Coordinator) {
+  require only_ordered(was, now)
+    and every job in now.jobs { not is_short(job.step.shard, now.cluster) }
+  claim repaired_nothing(was, now)
+    and every job in now.jobs { not is_short(job.step.shard, was.cluster) }
+
+  stays_short(was, now)
+}
+
+// Steps only use up room and idle machines, so they make no other shard ready for repair.
+pub proof fn frees_no_repair(was: Coordinator, now: Coordinator, id: ShardId) {
+  require only_ordered(was, now)
+  claim if now.cluster.shards.get(id) == was.cluster.shards.get(id)
+      and is_ready_for_repair(id, now) {
+    is_ready_for_repair(id, was)
+  }
+
+  prove now.jobs == was.jobs + now.jobs[was.jobs.size..]
+  prove every machine: MachineId {
+    if is_idle(machine, now) { is_idle(machine, was) }
+  }
+}
+
+pub proof fn frees_no_repairs(was: Coordinator, now: Coordinator) {
+  require repaired_nothing(was, now)
+  claim if has_ready_repair(now) { has_ready_repair(was) }
+
+  prove every id, shard in now.cluster.shards {
+    if is_ready_for_repair(id, now) { is_ready_for_repair(id, was) }
+  } by {
+    tests_agree(shard)
+    frees_no_repair(was, now, id)
+  }
+}
+
+// Promotes and drops of healthy shards don't change which repairs are possible.
+pub proof fn blocks_no_repair(was: Coordinator, now: Coordinator) {
+  require repaired_nothing(was, now)
+  require every i in was.jobs.size..now.jobs.size { now.jobs[i].step.action is not :copy_from(_) }
+  claim if has_possible_repair(was.cluster) { has_possible_repair(now.cluster) }
+
+  prove every id, machine in was.cluster.machines { now.cluster.machines.get(id) == machine }
+  prove every id, shard in was.cluster.shards {
+    if needs_repair(shard) { now.cluster.shards.get(id) == shard }
+  } by {
+    tests_agree(shard)
+  }
+}
+
+// The planner's tests of a shard agree with these.
+pub proof fn tests_agree(shard: Shard) {
+  claim shard.lacks_replica() == needs_repair(shard)
+  claim (shard.complete_count() > 0) == has_source(shard)
+  claim if needs_repair(shard) { shard.is_short() and not shard.is_in_order() }
+
+  count_same(
+    shard.replicas,
+    replica => replica.state is not :partial | :dropping,
+    replica => replica.state is :copying | :copied | :promoting | :complete,
+  )
+}
