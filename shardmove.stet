@@ -9,7 +9,8 @@ import ./core/step { Job, StepId }
 import ./planner/balance { forget_ended_moves, relieve_fullest }
 import ./planner/evacuate { evacuate }
 import ./planner/needs {
-  blocks_no_repair, found_no_repairs, frees_no_repairs, gives_repairs_the_slots, is_short,
+  blocks_no_repair, evacuation_is_not_evening, evened_nothing, evens_out_last, found_no_repairs,
+  frees_no_evacuation, has_possible_evacuation, frees_no_repairs, gives_repairs_the_slots, is_short,
   moves_after_repairs, only_repaired, repaired_nothing,
 }
 import ./planner/repair { is_repairing, start_repairs }
@@ -39,9 +40,10 @@ export fn plan(edit coordinator: Coordinator) -> Plan {
     any job in old coordinator.jobs { job.id == id }
   }
 
-  // Repairs come first.
+  // Repairs come first, and evening out comes last.
   claim gives_repairs_the_slots(old coordinator, coordinator)
   claim moves_after_repairs(old coordinator, coordinator)
+  claim evens_out_last(old coordinator, coordinator)
 
   first_new = coordinator.jobs.size
   start_steps(edit coordinator)
@@ -61,6 +63,7 @@ fn start_steps(edit coordinator: Coordinator) {
   claim only_ordered(old coordinator, coordinator)
   claim gives_repairs_the_slots(old coordinator, coordinator)
   claim moves_after_repairs(old coordinator, coordinator)
+  claim evens_out_last(old coordinator, coordinator)
 
   forget_ended_moves(edit coordinator)
   if coordinator.has_free_slot() { tidy_shards(edit coordinator, shard => shard.is_short()) }
@@ -68,17 +71,28 @@ fn start_steps(edit coordinator: Coordinator) {
   if coordinator.has_free_slot() { start_repairs(edit coordinator) }
   spec repaired = coordinator
   prove only_repaired(old coordinator, repaired)
+  prove evened_nothing(old coordinator, coordinator)
   if not coordinator.has_free_slot() { return }
 
   tidy_shards(edit coordinator, shard => not shard.is_short())
   prove repaired_nothing(repaired, coordinator)
   proof frees_no_repairs(repaired, coordinator)
+  prove evened_nothing(old coordinator, coordinator)
   if not coordinator.has_free_slot() or is_repairing(coordinator) { return }
 
   proof found_no_repairs(old coordinator, coordinator)
   spec tidied = coordinator
   proof blocks_no_repair(old coordinator, coordinator)
-  if evacuate(edit coordinator) { relieve_fullest(edit coordinator) }
+  if evacuate(edit coordinator) {
+    spec evacuated = coordinator
+    relieve_fullest(edit coordinator)
+    proof frees_no_evacuation(evacuated, coordinator)
+    prove not has_possible_evacuation(coordinator.cluster)
+  } else {
+    proof evacuation_is_not_evening(old coordinator, tidied)
+    prove evened_nothing(old coordinator, coordinator)
+  }
+
   prove repaired_nothing(tidied, coordinator)
   prove repaired_nothing(repaired, coordinator)
   prove repaired_nothing(old coordinator, coordinator)

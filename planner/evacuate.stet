@@ -4,8 +4,11 @@
 import /core/cluster { Cluster }
 import /core/coordinator { Coordinator }
 import /core/shard { ShardId, each_has_its_state }
-import ./needs { is_on_retiring, needs_move, repaired_nothing }
-import ./targets { all_targets, start_copy }
+import ./needs {
+  can_evacuate, frees_no_evacuation, has_possible_evacuation, is_on_retiring, needs_move,
+  repaired_nothing,
+}
+import ./targets { all_targets, finds_every_place, start_copy }
 
 // The shards that have all of their replicas, but have one on a retiring machine or two in a rack.
 pub fn misplaced_shards(cluster: Cluster) -> List<ShardId> {
@@ -38,16 +41,37 @@ pub fn misplaced_shards(cluster: Cluster) -> List<ShardId> {
 // Gives each misplaced shard another replica. Returns false if some of them have to wait.
 pub fn evacuate(edit coordinator: Coordinator) -> Bool {
   claim repaired_nothing(old coordinator, coordinator)
+  claim every i in old coordinator.jobs.size..coordinator.jobs.size {
+    (old coordinator.cluster).shards.get(coordinator.jobs[i].step.shard) is some(shard)
+      and needs_move(shard, old coordinator.cluster)
+  }
+
+  claim if result { not has_possible_evacuation(coordinator.cluster) }
 
   var ids = misplaced_shards(coordinator.cluster), targets = all_targets(coordinator)
 
   // The largest go first, as they're the hardest to find room for.
   ids.sort_by_int(id => -coordinator.cluster.shards[id].size)
-  for id in ids {
-    invariant repaired_nothing(old coordinator, coordinator)
+  prove every id in ids {
+    coordinator.cluster.shards.get(id) is some(shard) and needs_move(shard, coordinator.cluster)
+  }
 
+  for done, id in ids {
+    invariant repaired_nothing(old coordinator, coordinator)
+      and targets.is_complete(coordinator.cluster)
+    invariant every i in old coordinator.jobs.size..coordinator.jobs.size {
+      ids.has(coordinator.jobs[i].step.shard)
+    }
+
+    invariant every other: ShardId {
+      if can_evacuate(other, coordinator.cluster) { ids[done..].has(other) }
+    }
+
+    spec was = coordinator
+    proof finds_every_place(targets, was.cluster.shards[id], was.cluster)
     if not targets.can_take(coordinator.cluster.shards[id]) { continue }
     if not start_copy(edit coordinator, id, targets) { return false }
+    proof frees_no_evacuation(was, coordinator)
     targets = all_targets(coordinator)
   }
 

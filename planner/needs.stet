@@ -7,6 +7,7 @@ part lemmas/needs
 import /core/cluster { Cluster, Machine }
 import /core/coordinator { Coordinator, only_ordered }
 import /core/shard { MachineId, Shard, ShardId }
+import /core/step { Job }
 
 // It has too few copies, even counting those on the way.
 pub spec fn needs_repair(shard: Shard) -> Bool {
@@ -123,4 +124,35 @@ pub spec fn moves_after_repairs(was: Coordinator, now: Coordinator) -> Bool {
         and every job in now.jobs { not is_short(job.step.shard, was.cluster) }
     }
   }
+}
+
+// A shard could start to leave a retiring machine or a shared rack, if only by waiting its turn.
+pub spec fn can_evacuate(id: ShardId, cluster: Cluster) -> Bool {
+  cluster.shards.get(id) is some(shard)
+    and needs_move(shard, cluster)
+    and can_be_copied(shard, cluster)
+}
+
+pub spec fn has_possible_evacuation(cluster: Cluster) -> Bool {
+  any id: ShardId { can_evacuate(id, cluster) }
+}
+
+// The step copies a shard that has all of its copies, and has none out of place.
+pub spec fn is_evening_out(job: Job, cluster: Cluster) -> Bool {
+  job.step.action is :copy_from(_)
+    and cluster.shards.get(job.step.shard) is some(shard)
+    and shard.is_in_order()
+    and not is_on_retiring(shard, cluster)
+}
+
+// A move to even out machines only begins if the plan leaves no evacuation waiting.
+pub spec fn evens_out_last(was: Coordinator, now: Coordinator) -> Bool {
+  every i in was.jobs.size..now.jobs.size {
+    if is_evening_out(now.jobs[i], was.cluster) { not has_possible_evacuation(now.cluster) }
+  }
+}
+
+// No step was ordered to even out machines.
+pub spec fn evened_nothing(was: Coordinator, now: Coordinator) -> Bool {
+  every i in was.jobs.size..now.jobs.size { not is_evening_out(now.jobs[i], was.cluster) }
 }

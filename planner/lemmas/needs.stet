@@ -79,3 +79,38 @@ pub proof fn tests_agree(shard: Shard) {
     replica => replica.state is :copying | :copied | :promoting | :complete,
   )
 }
+
+// A shard that a step was ordered for has a replica under way, and the others only lose room.
+pub proof fn frees_no_evacuation(was: Coordinator, now: Coordinator) {
+  require only_ordered(was, now)
+  claim every id: ShardId {
+    if can_evacuate(id, now.cluster) { can_evacuate(id, was.cluster) }
+  }
+
+  claim every i in was.jobs.size..now.jobs.size {
+    not can_evacuate(now.jobs[i].step.shard, now.cluster)
+  }
+
+  unsettles(was, now)
+}
+
+proof fn unsettles(was: Coordinator, now: Coordinator) {
+  require only_ordered(was, now)
+  claim every i in was.jobs.size..now.jobs.size {
+    step = now.jobs[i].step
+    now.cluster.shards.get(step.shard) is some(shard)
+      and any replica in shard.replicas { replica.state != :complete }
+  }
+}
+
+// A shard that needs a move after some steps were ordered needed one before.
+pub proof fn evacuation_is_not_evening(was: Coordinator, now: Coordinator) {
+  require only_ordered(was, now)
+  claim every id, shard in now.cluster.shards {
+    if needs_move(shard, now.cluster) {
+      was.cluster.shards.get(id) == shard and needs_move(shard, was.cluster)
+    }
+  }
+
+  unsettles(was, now)
+}
