@@ -10,7 +10,8 @@ import ./planner/balance { forget_ended_moves, relieve_fullest }
 import ./planner/evacuate { evacuate }
 import ./planner/needs {
   blocks_no_repair, evacuation_is_not_evening, evened_nothing, evens_out_last, found_no_repairs,
-  frees_no_evacuation, has_possible_evacuation, frees_no_repairs, gives_repairs_the_slots, is_short,
+  frees_no_evacuation, has_possible_evacuation, frees_no_promotes, frees_no_repairs,
+  has_ready_promote, has_ready_repair, stays_short, gives_repairs_the_slots, is_short,
   moves_after_repairs, only_repaired, repaired_nothing,
 }
 import ./planner/repair { is_repairing, start_repairs }
@@ -67,16 +68,24 @@ fn start_steps(edit coordinator: Coordinator) {
 
   forget_ended_moves(edit coordinator)
   if coordinator.has_free_slot() { tidy_shards(edit coordinator, shard => shard.is_short()) }
-  prove only_repaired(old coordinator, coordinator)
+  spec promoted = coordinator
+  prove only_repaired(old coordinator, promoted)
+  prove if promoted.has_free_slot() { not has_ready_promote(promoted.cluster) } by {
+    stays_short(old coordinator, promoted)
+  }
+
   if coordinator.has_free_slot() { start_repairs(edit coordinator) }
   spec repaired = coordinator
   prove only_repaired(old coordinator, repaired)
   prove evened_nothing(old coordinator, coordinator)
   if not coordinator.has_free_slot() { return }
+  proof frees_no_promotes(promoted, repaired)
+  prove not has_ready_promote(repaired.cluster) and not has_ready_repair(repaired)
 
   tidy_shards(edit coordinator, shard => not shard.is_short())
   prove repaired_nothing(repaired, coordinator)
   proof frees_no_repairs(repaired, coordinator)
+  proof frees_no_promotes(repaired, coordinator)
   prove evened_nothing(old coordinator, coordinator)
   if not coordinator.has_free_slot() or is_repairing(coordinator) { return }
 
@@ -98,6 +107,7 @@ fn start_steps(edit coordinator: Coordinator) {
   prove repaired_nothing(old coordinator, coordinator)
   prove every job in coordinator.jobs { not is_short(job.step.shard, old coordinator.cluster) }
   proof frees_no_repairs(repaired, coordinator)
+  proof frees_no_promotes(repaired, coordinator)
 }
 
 // The steps whose outcome hasn't been reported, oldest first.

@@ -291,6 +291,10 @@ pub fn Coordinator.start(edit self, step: Step) -> Bool {
   claim only_ordered(old self, self)
   claim if result { @jobs.size == old @jobs.size + 1 }
   claim if result {
+    @cluster.is_update_of(old @cluster, step.shard, step.machine, state_during(step.action))
+  }
+
+  claim if result {
     @jobs.last() is some(job)
       and job.step == step
       and job.previous == (old @cluster).shards[step.shard].state_on(step.machine)

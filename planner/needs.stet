@@ -6,7 +6,7 @@ part lemmas/needs
 
 import /core/cluster { Cluster, Machine }
 import /core/coordinator { Coordinator, only_ordered }
-import /core/shard { MachineId, Shard, ShardId }
+import /core/shard { MachineId, Replica, Shard, ShardId, each_has_its_state }
 import /core/step { Job }
 
 // It has too few copies, even counting those on the way.
@@ -88,6 +88,22 @@ pub spec fn has_ready_repair(coordinator: Coordinator) -> Bool {
   any id: ShardId { is_ready_for_repair(id, coordinator) }
 }
 
+// A copy has arrived, and has its rack to itself.
+pub spec fn awaits_promote(shard: Shard) -> Bool {
+  any replica in shard.replicas { can_promote(replica, shard) }
+}
+
+pub spec fn can_promote(replica: Replica, shard: Shard) -> Bool {
+  replica.state == :copied and every other in shard.replicas {
+    other.rack != replica.rack or other.machine == replica.machine
+  }
+}
+
+// A repair's copy has arrived, and its promote would need nothing but a free slot to start.
+pub spec fn has_ready_promote(cluster: Cluster) -> Bool {
+  any id, shard in cluster.shards { is_short(id, cluster) and awaits_promote(shard) }
+}
+
 // It has fewer complete copies than it requires.
 pub spec fn is_short(id: ShardId, cluster: Cluster) -> Bool {
   cluster.shards.get(id) is some(shard)
@@ -107,9 +123,10 @@ pub spec fn repaired_nothing(was: Coordinator, now: Coordinator) -> Bool {
   }
 }
 
-// While a repair is ready to start, every slot is taken, and none has just gone to a healthy shard.
+// While a repair's copy or promote is ready to start, every slot is taken, and none has just gone
+// to a healthy shard.
 pub spec fn gives_repairs_the_slots(was: Coordinator, now: Coordinator) -> Bool {
-  if has_ready_repair(now) {
+  if has_ready_repair(now) or has_ready_promote(now.cluster) {
     now.jobs.size == now.settings.max_steps and only_repaired(was, now)
   }
 }

@@ -1,8 +1,9 @@
 // Promotes the copies that have arrived, and drops the ones that aren't wanted.
 
 import /core/coordinator { Coordinator, only_ordered }
-import /core/shard { MachineId, Replica, Shard, ShardId }
+import /core/shard { MachineId, Replica, Shard, ShardId, each_has_its_state }
 import /core/step { Action, Step }
+import ./needs { awaits_promote, can_promote, frees_no_promotes, no_new_promotes }
 import ./targets { full }
 
 // Orders the promotes and drops of the shards that `is_chosen` picks.
@@ -15,16 +16,36 @@ pub fn tidy_shards(edit coordinator: Coordinator, is_chosen: fn(Shard) -> Bool) 
       and is_chosen(shard)
   }
 
+  claim if coordinator.has_free_slot() {
+    every id, shard in (old coordinator.cluster).shards {
+      if is_chosen(shard) { not awaits_promote(coordinator.cluster.shards[id]) }
+    }
+  }
+
   untidy = coordinator.cluster.unsettled.filter_map(id => {
     shard = coordinator.cluster.shards[id]
     if is_chosen(shard) and is_untidy(shard) { id } else { none }
   })
 
-  for id in untidy {
+  prove every id, shard in coordinator.cluster.shards {
+    if is_chosen(shard) and awaits_promote(shard) { untidy.has(id) }
+  }
+
+  for done, id in untidy {
     invariant only_tidied(old coordinator, coordinator, untidy)
+    invariant if coordinator.has_free_slot() {
+      every other, shard in (old coordinator.cluster).shards {
+        if is_chosen(shard) and awaits_promote(coordinator.cluster.shards[other]) {
+          untidy[done..].has(other)
+        }
+      }
+    }
 
     if not coordinator.has_free_slot() { return }
+    spec was = coordinator
     tidy_shard(edit coordinator, id)
+    proof frees_no_promotes(was, coordinator)
+    prove untidy[done..] == [id] + untidy[done + 1..]
   }
 }
 
@@ -43,19 +64,49 @@ fn is_untidy(shard: Shard) -> Bool {
 // A step that can't start yet is proposed again by a later plan.
 fn tidy_shard(edit coordinator: Coordinator, id: ShardId) {
   claim only_tidied(old coordinator, coordinator, [id])
+  claim if coordinator.has_free_slot() { not awaits_promote(coordinator.cluster.shards[id]) }
 
   shard = copy coordinator.cluster.shards[id]
-  for replica in shard.replicas {
+  proof each_has_its_state(shard)
+  for done, replica in shard.replicas {
     invariant only_tidied(old coordinator, coordinator, [id])
+    invariant if coordinator.has_free_slot() {
+      now = coordinator.cluster.shards[id]
+      every waiting in now.replicas {
+        if can_promote(waiting, now) {
+          can_promote(waiting, shard) and shard.replicas[done..].has(waiting)
+        }
+      }
+    }
+
+    spec was = coordinator
+    proof each_has_its_state(was.cluster.shards[id])
 
     action = next_action(shard, replica) else continue
     _ = coordinator.start(Step { action, shard: id, machine: replica.machine })
+    proof no_new_promotes(was, coordinator, id)
+    proof each_has_its_state(coordinator.cluster.shards[id])
+    prove if was.has_free_slot()
+        and was.cluster.shards[id].replicas.has(replica)
+        and can_promote(replica, was.cluster.shards[id]) {
+      coordinator.cluster.state_of(id, replica.machine) == :promoting
+    } by {
+      prove action == :promote
+      prove was.cluster.machines.has(replica.machine)
+        and was.cluster.state_of(id, replica.machine) == :copied
+      prove every job in was.jobs { job.step.shard != id or job.step.machine != replica.machine }
+    }
+
+    prove shard.replicas[done..] == [replica] + shard.replicas[done + 1..]
   }
 
   while spare_replica(coordinator, id) is some(machine) {
     invariant only_tidied(old coordinator, coordinator, [id])
+    invariant if coordinator.has_free_slot() { not awaits_promote(coordinator.cluster.shards[id]) }
 
+    spec was = coordinator
     if not coordinator.start(Step { action: :drop, shard: id, machine }) { return }
+    proof no_new_promotes(was, coordinator, id)
   }
 }
 

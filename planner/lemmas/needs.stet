@@ -114,3 +114,37 @@ pub proof fn evacuation_is_not_evening(was: Coordinator, now: Coordinator) {
 
   unsettles(was, now)
 }
+
+// A replica keeps its rack until its drop is done, so no step clears the way for a promote at once.
+pub proof fn no_new_promotes(was: Coordinator, now: Coordinator, id: ShardId) {
+  require only_ordered(was, now) and was.cluster.shards.has(id)
+  claim every replica in now.cluster.shards[id].replicas {
+    if can_promote(replica, now.cluster.shards[id]) {
+      was.cluster.shards[id].replicas.has(replica) and can_promote(replica, was.cluster.shards[id])
+    }
+  }
+
+  each_has_its_state(was.cluster.shards[id])
+  each_has_its_state(now.cluster.shards[id])
+  prove every machine: MachineId {
+    state = now.cluster.state_of(id, machine)
+    state == was.cluster.state_of(id, machine) or state is some(:copying | :promoting | :dropping)
+  }
+}
+
+pub proof fn frees_no_promotes(was: Coordinator, now: Coordinator) {
+  require only_ordered(was, now)
+  claim every id, shard in was.cluster.shards {
+    if awaits_promote(now.cluster.shards[id]) { awaits_promote(shard) }
+  }
+
+  claim if has_ready_promote(now.cluster) { has_ready_promote(was.cluster) }
+
+  prove every id, shard in was.cluster.shards {
+    if awaits_promote(now.cluster.shards[id]) { awaits_promote(shard) }
+  } by {
+    no_new_promotes(was, now, id)
+  }
+
+  stays_short(was, now)
+}
