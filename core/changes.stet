@@ -87,6 +87,16 @@ pub spec fn holds_just(cluster: Cluster, machine: MachineId, holdings: [Holding]
     }
 }
 
+// A machine that has just been added has no replica that a step is making or has made.
+pub proof fn holds_no_work(cluster: Cluster, machine: MachineId, holdings: [Holding], id: ShardId) {
+  require holds_just(cluster, machine, holdings)
+  claim cluster.state_of(id, machine) is none | some(:partial | :complete)
+
+  if holdings.find_last_where(holding => holding.shard == id) is some(at) {
+    prove is_as_found(cluster.state_of(id, machine), holdings[at].condition)
+  }
+}
+
 // Whether a replica's state is what a step left, by its outcome.
 pub spec fn is_as_left(state: ReplicaState?, job: Job, outcome: Outcome) -> Bool {
   match outcome {

@@ -2,12 +2,14 @@
 // here, so the safety rules hold whatever the planner proposes.
 
 import ./changes {
-  holds_just, is_as_found, is_as_left, is_reviewed, only_machine_changed, only_replica_changed,
-  only_shard_changed, same_machines, same_replicas, same_shards,
+  holds_just, holds_no_work, is_as_found, is_as_left, is_reviewed, only_machine_changed,
+  only_replica_changed, only_shard_changed, same_machines, same_replicas, same_shards,
 }
 import ./cluster { Cluster, Holding, Machine }
 import ./problem { Problem }
-import ./safety { does_no_harm, is_booked, safe_is_harmless }
+import ./safety {
+  arrivals_are_apart, does_no_harm, is_attended, is_booked, no_new_arrivals, safe_is_harmless,
+}
 import ./shard { ByteCount, MachineId, Positive, RackId, ShardId }
 import ./step { Job, Outcome, Step, StepId, starts_safe, state_during, stays_safe }
 
@@ -31,6 +33,8 @@ pub type Coordinator {
 }
   claim every job in @jobs { job.is_canceled or job.is_safe(@cluster) }
   claim every job in @jobs { is_booked(job, @cluster) }
+  claim is_attended(@jobs, @cluster) and arrivals_are_apart(@jobs, @cluster)
+  claim @settings.max_steps >= 1 and @settings.max_copies_per_machine >= 1
   // No two steps share an id, or work on one replica.
   claim every job in @jobs { Int(job.id) < @next_id }
   claim every j in 0..@jobs.size {
@@ -121,6 +125,14 @@ export fn Coordinator.add_machine(edit self, new: NewMachine, holdings: [Holding
 
   machine = Machine { rack: new.rack, capacity, is_retiring: new.is_retiring }
   @cluster.add_machine(new.id, machine, holdings)
+  prove every id: ShardId {
+    state = @cluster.state_of(id, new.id)
+    state is none or state is some(:partial | :complete)
+  } by {
+    holds_no_work(@cluster, new.id, holdings, id)
+  }
+
+  proof no_new_arrivals(old @jobs, old @cluster, @jobs, @cluster)
   cancel_unsafe(edit @jobs, @cluster)
 }
 
@@ -232,13 +244,19 @@ export fn Coordinator.finish(edit self, id: StepId, outcome: Outcome) fails Prob
     @cluster.set_state(job.step.shard, job.step.machine, job.state_after(outcome))
   }
 
+  prove every other in old @jobs { other == job or @jobs.has(other) }
+  prove every other in @jobs { (old @jobs).has(other) }
+  proof no_new_arrivals(old @jobs, old @cluster, @jobs, @cluster)
   cancel_unsafe(edit @jobs, @cluster)
 }
 
 // Every report ends with this, since any of them can undo the reason that a step was ordered for.
 fn cancel_unsafe(edit jobs: List<Job>, cluster: Cluster) {
   proved require every job in jobs { is_booked(job, cluster) }
+  proved require is_attended(jobs, cluster) and arrivals_are_apart(jobs, cluster)
   claim is_reviewed(old jobs, jobs, cluster)
+  claim every job in jobs { job.is_canceled or job.is_safe(cluster) }
+  claim is_attended(jobs, cluster) and arrivals_are_apart(jobs, cluster)
 
   prove every job in jobs { job.is_safe(cluster) == does_no_harm(job, cluster) } by {
     safe_is_harmless(job, cluster)

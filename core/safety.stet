@@ -2,7 +2,7 @@
 // none of the tests that the code decides by, so that one slip can't change both.
 
 import ./cluster { Cluster }
-import ./shard { MachineId, each_has_its_state }
+import ./shard { MachineId, ShardId, each_has_its_state }
 import ./step { Job, Step }
 
 pub spec fn does_no_harm(job: Job, cluster: Cluster) -> Bool {
@@ -70,10 +70,58 @@ pub spec fn is_booked(job: Job, cluster: Cluster) -> Bool {
   }
 }
 
+// A replica is only shown as under way while a step is running on it, so none is left in limbo.
+pub spec fn is_attended(jobs: [Job], cluster: Cluster) -> Bool {
+  every id: ShardId {
+    every machine: MachineId {
+      if cluster.state_of(id, machine) is some(:copying | :promoting | :dropping) {
+        any job in jobs { job.step.shard == id and job.step.machine == machine }
+      }
+    }
+  }
+}
+
+// No rack has two replicas of a shard that steps have made and not yet promoted, even if some of
+// those steps were canceled. Each would wait for the other to go.
+pub spec fn arrivals_are_apart(jobs: [Job], cluster: Cluster) -> Bool {
+  every id: ShardId {
+    every one, first in cluster.machines {
+      every other, second in cluster.machines {
+        if is_arrival(id, one, jobs, cluster) and is_arrival(id, other, jobs, cluster) {
+          one == other or first.rack != second.rack
+        }
+      }
+    }
+  }
+}
+
+pub spec fn is_arrival(id: ShardId, machine: MachineId, jobs: [Job], cluster: Cluster) -> Bool {
+  cluster.state_of(id, machine) == :copied or any job in jobs {
+    job.step.shard == id
+      and job.step.machine == machine
+      and (job.previous is none or job.previous == :copied)
+  }
+}
+
 // The code's test passes every step that does no harm, and no other.
 pub proof fn safe_is_harmless(job: Job, cluster: Cluster) {
   require is_booked(job, cluster)
   claim job.is_safe(cluster) == does_no_harm(job, cluster)
 
   each_has_its_state(cluster.shards[job.step.shard])
+}
+
+pub proof fn no_new_arrivals(jobs_before: [Job], was: Cluster, jobs: [Job], now: Cluster) {
+  require arrivals_are_apart(jobs_before, was)
+  require every id: ShardId {
+    every machine, up in now.machines {
+      if is_arrival(id, machine, jobs, now) {
+        is_arrival(id, machine, jobs_before, was)
+          and was.machines.has(machine)
+          and was.machines[machine].rack == up.rack
+      }
+    }
+  }
+
+  claim arrivals_are_apart(jobs, now)
 }
