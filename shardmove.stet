@@ -10,9 +10,10 @@ import ./planner/balance { forget_ended_moves, relieve_fullest }
 import ./planner/evacuate { evacuate }
 import ./planner/needs {
   blocks_no_repair, evacuation_is_not_evening, evened_nothing, evens_out_last, found_no_repairs,
-  frees_no_evacuation, has_possible_evacuation, frees_no_promotes, frees_no_repairs,
-  has_ready_promote, has_ready_repair, stays_short, gives_repairs_the_slots, is_short,
-  moves_after_repairs, only_repaired, repaired_nothing,
+  frees_no_evacuation, has_possible_evacuation, frees_no_promotes, has_possible_repair, is_all_done,
+  is_tidy, nothing_is_left, possible_is_ready, frees_no_repairs, has_ready_promote,
+  has_ready_repair, stays_short, gives_repairs_the_slots, is_short, moves_after_repairs,
+  only_repaired, repaired_nothing,
 }
 import ./planner/repair { is_repairing, start_repairs }
 import ./planner/stuck { Stuck, find_stuck, lists_the_stuck }
@@ -46,6 +47,9 @@ export fn plan(edit coordinator: Coordinator) -> Plan {
   claim moves_after_repairs(old coordinator, coordinator)
   claim evens_out_last(old coordinator, coordinator)
 
+  // It only leaves nothing running when every shard is right, or `stuck_shards` lists it.
+  claim if coordinator.jobs.is_empty() { is_all_done(coordinator.cluster) }
+
   first_new = coordinator.jobs.size
   start_steps(edit coordinator)
   prove every job in coordinator.jobs {
@@ -65,6 +69,7 @@ fn start_steps(edit coordinator: Coordinator) {
   claim gives_repairs_the_slots(old coordinator, coordinator)
   claim moves_after_repairs(old coordinator, coordinator)
   claim evens_out_last(old coordinator, coordinator)
+  claim if coordinator.jobs.is_empty() { is_all_done(coordinator.cluster) }
 
   forget_ended_moves(edit coordinator)
   if coordinator.has_free_slot() { tidy_shards(edit coordinator, shard => shard.is_short()) }
@@ -87,6 +92,14 @@ fn start_steps(edit coordinator: Coordinator) {
   proof frees_no_repairs(repaired, coordinator)
   proof frees_no_promotes(repaired, coordinator)
   prove evened_nothing(old coordinator, coordinator)
+  prove if coordinator.jobs.is_empty() {
+    every _, shard in coordinator.cluster.shards { is_tidy(shard) }
+  }
+
+  prove if coordinator.jobs.is_empty() { not has_possible_repair(coordinator.cluster) } by {
+    possible_is_ready(coordinator)
+  }
+
   if not coordinator.has_free_slot() or is_repairing(coordinator) { return }
 
   proof found_no_repairs(old coordinator, coordinator)
@@ -108,6 +121,9 @@ fn start_steps(edit coordinator: Coordinator) {
   prove every job in coordinator.jobs { not is_short(job.step.shard, old coordinator.cluster) }
   proof frees_no_repairs(repaired, coordinator)
   proof frees_no_promotes(repaired, coordinator)
+  prove if coordinator.jobs.is_empty() { is_all_done(coordinator.cluster) } by {
+    nothing_is_left(coordinator)
+  }
 }
 
 // The steps whose outcome hasn't been reported, oldest first.

@@ -271,6 +271,7 @@ fn cancel_unsafe(edit jobs: List<Job>, cluster: Cluster) {
 pub spec fn only_ordered(was: Coordinator, now: Coordinator) -> Bool {
   now.settings == was.settings
     and was.jobs.is_prefix_of(now.jobs)
+    and (now.jobs.size > was.jobs.size or identical(now.cluster, was.cluster))
     and same_shards(was.cluster, now.cluster)
     and same_machines(was.cluster, now.cluster)
     and (every i in was.jobs.size..now.jobs.size {

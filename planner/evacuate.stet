@@ -46,6 +46,7 @@ pub fn evacuate(edit coordinator: Coordinator) -> Bool {
       and needs_move(shard, old coordinator.cluster)
   }
 
+  claim result or not coordinator.jobs.is_empty()
   claim if result { not has_possible_evacuation(coordinator.cluster) }
 
   var ids = misplaced_shards(coordinator.cluster), targets = all_targets(coordinator)

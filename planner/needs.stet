@@ -6,6 +6,7 @@ part lemmas/needs
 
 import /core/cluster { Cluster, Machine }
 import /core/coordinator { Coordinator, only_ordered }
+import /core/safety { is_arrival }
 import /core/shard { MachineId, Replica, Shard, ShardId, each_has_its_state }
 import /core/step { Job }
 
@@ -173,3 +174,32 @@ pub spec fn evens_out_last(was: Coordinator, now: Coordinator) -> Bool {
 pub spec fn evened_nothing(was: Coordinator, now: Coordinator) -> Bool {
   every i in was.jobs.size..now.jobs.size { not is_evening_out(now.jobs[i], was.cluster) }
 }
+
+// It has a spare complete replica, a partial one that isn't all that's left, or one that has
+// arrived in the rack of a complete one.
+pub spec fn awaits_drop(shard: Shard) -> Bool {
+  shard.replicas.count(replica => replica.state == :complete) > shard.required
+    or any replica in shard.replicas { is_unwanted(replica, shard) }
+}
+
+pub spec fn is_unwanted(replica: Replica, shard: Shard) -> Bool {
+  any other in shard.replicas {
+    other.machine != replica.machine and match replica.state {
+      :partial => other.state is :copied | :complete
+      :copied => other.state == :complete and other.rack == replica.rack
+      else => false
+    }
+  }
+}
+
+// Each shard has just its required copies, complete, in different racks and on machines that
+// aren't retiring, or else it's stuck.
+pub spec fn is_all_done(cluster: Cluster) -> Bool {
+  every _, shard in cluster.shards { is_done(shard, cluster) }
+}
+
+spec fn is_done(shard: Shard, cluster: Cluster) -> Bool {
+  (shard.is_in_order() and not is_on_retiring(shard, cluster)) or is_stuck(shard, cluster)
+}
+
+pub spec fn is_tidy(shard: Shard) -> Bool { not awaits_promote(shard) and not awaits_drop(shard) }

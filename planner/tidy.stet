@@ -3,7 +3,10 @@
 import /core/coordinator { Coordinator, only_ordered }
 import /core/shard { MachineId, Replica, Shard, ShardId, each_has_its_state }
 import /core/step { Action, Step }
-import ./needs { awaits_promote, can_promote, frees_no_promotes, no_new_promotes }
+import ./needs {
+  awaits_drop, awaits_promote, can_promote, is_tidy, is_unwanted, frees_no_promotes,
+  no_new_promotes,
+}
 import ./targets { full }
 
 // Orders the promotes and drops of the shards that `is_chosen` picks.
@@ -22,17 +25,32 @@ pub fn tidy_shards(edit coordinator: Coordinator, is_chosen: fn(Shard) -> Bool) 
     }
   }
 
+  claim if coordinator.jobs.is_empty() {
+    every _, shard in coordinator.cluster.shards {
+      if is_chosen(shard) { not awaits_drop(shard) }
+    }
+  }
+
   untidy = coordinator.cluster.unsettled.filter_map(id => {
     shard = coordinator.cluster.shards[id]
     if is_chosen(shard) and is_untidy(shard) { id } else { none }
   })
 
   prove every id, shard in coordinator.cluster.shards {
-    if is_chosen(shard) and awaits_promote(shard) { untidy.has(id) }
+    if is_chosen(shard) and not is_tidy(shard) { untidy.has(id) }
+  } by {
+    is_noticed(shard)
+    prove coordinator.cluster.unsettled.has(id) and is_untidy(shard)
   }
 
   for done, id in untidy {
     invariant only_tidied(old coordinator, coordinator, untidy)
+    invariant if coordinator.jobs.is_empty() {
+      every other, shard in coordinator.cluster.shards {
+        if is_chosen(shard) and awaits_drop(shard) { untidy[done..].has(other) }
+      }
+    }
+
     invariant if coordinator.has_free_slot() {
       every other, shard in (old coordinator.cluster).shards {
         if is_chosen(shard) and awaits_promote(coordinator.cluster.shards[other]) {
@@ -61,15 +79,24 @@ fn is_untidy(shard: Shard) -> Bool {
     or shard.replicas.any(replica => replica.state is :copied | :partial)
 }
 
+proof fn is_noticed(shard: Shard) {
+  claim if not is_tidy(shard) { is_untidy(shard) and not shard.is_in_order() }
+}
+
 // A step that can't start yet is proposed again by a later plan.
 fn tidy_shard(edit coordinator: Coordinator, id: ShardId) {
   claim only_tidied(old coordinator, coordinator, [id])
+  claim if coordinator.jobs.is_empty() { not awaits_drop(coordinator.cluster.shards[id]) }
   claim if coordinator.has_free_slot() { not awaits_promote(coordinator.cluster.shards[id]) }
 
   shard = copy coordinator.cluster.shards[id]
   proof each_has_its_state(shard)
   for done, replica in shard.replicas {
     invariant only_tidied(old coordinator, coordinator, [id])
+    invariant if coordinator.jobs.is_empty() {
+      every each in shard.replicas[..done] { not is_unwanted(each, shard) }
+    }
+
     invariant if coordinator.has_free_slot() {
       now = coordinator.cluster.shards[id]
       every waiting in now.replicas {
@@ -126,6 +153,13 @@ fn has_complete_rack_mate(shard: Shard, replica: Replica) -> Bool {
 
 // If the shard has more complete replicas than it requires, the one that's best dropped.
 fn spare_replica(coordinator: Coordinator, id: ShardId) -> MachineId? {
+  spec shard_now = coordinator.cluster.shards[id]
+
+  claim (result is not none) == (shard_now.complete_count() > shard_now.required)
+  claim if result is some(spare) {
+    any replica in shard_now.replicas { replica.machine == spare and replica.state == :complete }
+  }
+
   shard = coordinator.cluster.shards[id]
   complete = shard.replicas.filter(replica => replica.state == :complete)
   if complete.size <= shard.required { return none }

@@ -130,6 +130,14 @@ pub proof fn no_new_promotes(was: Coordinator, now: Coordinator, id: ShardId) {
     state = now.cluster.state_of(id, machine)
     state == was.cluster.state_of(id, machine) or state is some(:copying | :promoting | :dropping)
   }
+
+  prove every other in was.cluster.shards[id].replicas {
+    any kept in now.cluster.shards[id].replicas {
+      kept.machine == other.machine and kept.rack == other.rack
+    }
+  } by {
+    prove now.cluster.state_of(id, other.machine) is not none
+  }
 }
 
 pub proof fn frees_no_promotes(was: Coordinator, now: Coordinator) {
@@ -147,4 +155,67 @@ pub proof fn frees_no_promotes(was: Coordinator, now: Coordinator) {
   }
 
   stays_short(was, now)
+}
+
+// With no step running, and none that any part of the planner would order, the work is done.
+pub proof fn nothing_is_left(coordinator: Coordinator) {
+  require coordinator.jobs.is_empty()
+    and every _, shard in coordinator.cluster.shards { is_tidy(shard) }
+  require not has_possible_repair(coordinator.cluster)
+    and not has_possible_evacuation(coordinator.cluster)
+  claim is_all_done(coordinator.cluster)
+
+  prove every id, shard in coordinator.cluster.shards { is_done(shard, coordinator.cluster) } by {
+    is_at_rest(coordinator, id)
+    tests_agree(shard)
+    prove not can_evacuate(id, coordinator.cluster)
+    prove if has_source(shard) {
+      every replica in shard.replicas { replica.state == :complete }
+    }
+
+    prove if not has_source(shard) { needs_repair(shard) }
+  }
+}
+
+// A tidy shard with no step running has only complete and partial replicas.
+proof fn is_at_rest(coordinator: Coordinator, id: ShardId) {
+  spec shard = coordinator.cluster.shards[id]
+
+  require coordinator.jobs.is_empty()
+    and coordinator.cluster.shards.has(id)
+    and is_tidy(coordinator.cluster.shards[id])
+
+  claim every replica in shard.replicas { replica.state is :complete | :partial }
+
+  each_has_its_state(shard)
+  prove every replica in shard.replicas {
+    coordinator.cluster.state_of(id, replica.machine) == replica.state
+      and replica.state is :complete | :partial | :copied
+  }
+
+  prove every replica in shard.replicas {
+    every other in shard.replicas {
+      if replica.state == :copied and other.rack == replica.rack {
+        other.machine == replica.machine
+      }
+    }
+  } by {
+    prove not is_unwanted(replica, shard) and not is_unwanted(other, shard)
+    prove is_arrival(id, replica.machine, coordinator.jobs, coordinator.cluster)
+    prove if other.state == :copied {
+      is_arrival(id, other.machine, coordinator.jobs, coordinator.cluster)
+    }
+  }
+}
+
+// With no step running, every machine is idle.
+pub proof fn possible_is_ready(coordinator: Coordinator) {
+  require coordinator.jobs.is_empty()
+  claim if has_possible_repair(coordinator.cluster) { has_ready_repair(coordinator) }
+
+  prove every id, shard in coordinator.cluster.shards {
+    if needs_repair(shard) and can_be_copied(shard, coordinator.cluster) {
+      is_ready_for_repair(id, coordinator)
+    }
+  }
 }
