@@ -6,18 +6,9 @@ import ./core/problem { Problem }
 import ./core/safety { does_no_harm, safe_is_harmless }
 import ./core/shard { MachineId, Replica, ShardId }
 import ./core/step { Job, StepId }
-import ./planner/balance { forget_ended_moves, relieve_fullest }
-import ./planner/evacuate { evacuate }
-import ./planner/needs {
-  blocks_no_repair, evacuation_is_not_evening, evened_nothing, evens_out_last, found_no_repairs,
-  frees_no_evacuation, has_possible_evacuation, frees_no_promotes, has_possible_repair, is_all_done,
-  is_tidy, nothing_is_left, possible_is_ready, frees_no_repairs, has_ready_promote,
-  has_ready_repair, stays_short, gives_repairs_the_slots, is_short, moves_after_repairs,
-  only_repaired, repaired_nothing,
-}
-import ./planner/repair { is_repairing, start_repairs }
+import ./planner/needs { evens_out_last, gives_repairs_the_slots, is_all_done, moves_after_repairs }
+import ./planner/schedule { start_steps }
 import ./planner/stuck { Stuck, find_stuck, lists_the_stuck }
-import ./planner/tidy { tidy_shards }
 
 pub data Plan {
   // Running steps that are no longer safe. Each is listed until its outcome is reported.
@@ -61,68 +52,6 @@ export fn plan(edit coordinator: Coordinator) -> Plan {
   Plan {
     cancel: coordinator.jobs.filter(job => job.is_canceled).map(job => job.id),
     start: copy coordinator.jobs[first_new..],
-  }
-}
-
-fn start_steps(edit coordinator: Coordinator) {
-  claim only_ordered(old coordinator, coordinator)
-  claim gives_repairs_the_slots(old coordinator, coordinator)
-  claim moves_after_repairs(old coordinator, coordinator)
-  claim evens_out_last(old coordinator, coordinator)
-  claim if coordinator.jobs.is_empty() { is_all_done(coordinator.cluster) }
-
-  forget_ended_moves(edit coordinator)
-  if coordinator.has_free_slot() { tidy_shards(edit coordinator, shard => shard.is_short()) }
-  spec promoted = coordinator
-  prove only_repaired(old coordinator, promoted)
-  prove if promoted.has_free_slot() { not has_ready_promote(promoted.cluster) } by {
-    stays_short(old coordinator, promoted)
-  }
-
-  if coordinator.has_free_slot() { start_repairs(edit coordinator) }
-  spec repaired = coordinator
-  prove only_repaired(old coordinator, repaired)
-  prove evened_nothing(old coordinator, coordinator)
-  if not coordinator.has_free_slot() { return }
-  proof frees_no_promotes(promoted, repaired)
-  prove not has_ready_promote(repaired.cluster) and not has_ready_repair(repaired)
-
-  tidy_shards(edit coordinator, shard => not shard.is_short())
-  prove repaired_nothing(repaired, coordinator)
-  proof frees_no_repairs(repaired, coordinator)
-  proof frees_no_promotes(repaired, coordinator)
-  prove evened_nothing(old coordinator, coordinator)
-  prove if coordinator.jobs.is_empty() {
-    every _, shard in coordinator.cluster.shards { is_tidy(shard) }
-  }
-
-  prove if coordinator.jobs.is_empty() { not has_possible_repair(coordinator.cluster) } by {
-    possible_is_ready(coordinator)
-  }
-
-  if not coordinator.has_free_slot() or is_repairing(coordinator) { return }
-
-  proof found_no_repairs(old coordinator, coordinator)
-  spec tidied = coordinator
-  proof blocks_no_repair(old coordinator, coordinator)
-  if evacuate(edit coordinator) {
-    spec evacuated = coordinator
-    relieve_fullest(edit coordinator)
-    proof frees_no_evacuation(evacuated, coordinator)
-    prove not has_possible_evacuation(coordinator.cluster)
-  } else {
-    proof evacuation_is_not_evening(old coordinator, tidied)
-    prove evened_nothing(old coordinator, coordinator)
-  }
-
-  prove repaired_nothing(tidied, coordinator)
-  prove repaired_nothing(repaired, coordinator)
-  prove repaired_nothing(old coordinator, coordinator)
-  prove every job in coordinator.jobs { not is_short(job.step.shard, old coordinator.cluster) }
-  proof frees_no_repairs(repaired, coordinator)
-  proof frees_no_promotes(repaired, coordinator)
-  prove if coordinator.jobs.is_empty() { is_all_done(coordinator.cluster) } by {
-    nothing_is_left(coordinator)
   }
 }
 

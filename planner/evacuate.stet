@@ -6,7 +6,7 @@ import /core/coordinator { Coordinator }
 import /core/shard { ShardId, each_has_its_state }
 import ./needs {
   can_evacuate, frees_no_evacuation, has_possible_evacuation, is_on_retiring, needs_move,
-  repaired_nothing,
+  only_evacuated, repaired_nothing,
 }
 import ./targets { all_targets, finds_every_place, start_copy }
 
@@ -41,11 +41,7 @@ pub fn misplaced_shards(cluster: Cluster) -> List<ShardId> {
 // Gives each misplaced shard another replica. Returns false if some of them have to wait.
 pub fn evacuate(edit coordinator: Coordinator) -> Bool {
   claim repaired_nothing(old coordinator, coordinator)
-  claim every i in old coordinator.jobs.size..coordinator.jobs.size {
-    (old coordinator.cluster).shards.get(coordinator.jobs[i].step.shard) is some(shard)
-      and needs_move(shard, old coordinator.cluster)
-  }
-
+  claim only_evacuated(old coordinator, coordinator)
   claim result or not coordinator.jobs.is_empty()
   claim if result { not has_possible_evacuation(coordinator.cluster) }
 

@@ -170,6 +170,13 @@ pub spec fn evens_out_last(was: Coordinator, now: Coordinator) -> Bool {
   }
 }
 
+// Each step that was ordered is for a shard that has to leave a machine or a rack.
+pub spec fn only_evacuated(was: Coordinator, now: Coordinator) -> Bool {
+  every i in was.jobs.size..now.jobs.size {
+    was.cluster.shards.get(now.jobs[i].step.shard) is some(shard) and needs_move(shard, was.cluster)
+  }
+}
+
 // No step was ordered to even out machines.
 pub spec fn evened_nothing(was: Coordinator, now: Coordinator) -> Bool {
   every i in was.jobs.size..now.jobs.size { not is_evening_out(now.jobs[i], was.cluster) }

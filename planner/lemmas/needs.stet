@@ -18,7 +18,7 @@ pub proof fn still_repaired_nothing(first: Coordinator, was: Coordinator, now: C
 }
 
 // If no step is running for a short shard, none was ordered for one.
-pub proof fn found_no_repairs(was: Coordinator, now: Coordinator) {
+proof fn found_no_repairs(was: Coordinator, now: Coordinator) {
   require only_ordered(was, now)
     and every job in now.jobs { not is_short(job.step.shard, now.cluster) }
   claim repaired_nothing(was, now)
@@ -54,7 +54,7 @@ pub proof fn frees_no_repairs(was: Coordinator, now: Coordinator) {
 }
 
 // Promotes and drops of healthy shards don't change which repairs are possible.
-pub proof fn blocks_no_repair(was: Coordinator, now: Coordinator) {
+proof fn blocks_no_repair(was: Coordinator, now: Coordinator) {
   require repaired_nothing(was, now)
   require every i in was.jobs.size..now.jobs.size { now.jobs[i].step.action is not :copy_from(_) }
   claim if has_possible_repair(was.cluster) { has_possible_repair(now.cluster) }
@@ -104,7 +104,7 @@ proof fn unsettles(was: Coordinator, now: Coordinator) {
 }
 
 // A shard that needs a move after some steps were ordered needed one before.
-pub proof fn evacuation_is_not_evening(was: Coordinator, now: Coordinator) {
+proof fn evacuation_is_not_evening(was: Coordinator, now: Coordinator) {
   require only_ordered(was, now)
   claim every id, shard in now.cluster.shards {
     if needs_move(shard, now.cluster) {
@@ -218,4 +218,24 @@ pub proof fn possible_is_ready(coordinator: Coordinator) {
       is_ready_for_repair(id, coordinator)
     }
   }
+}
+
+// Moves that begin once no repair is running or possible are in turn for the plan as a whole.
+pub proof fn moved_in_turn(first: Coordinator, was: Coordinator, now: Coordinator) {
+  require only_ordered(first, was) and repaired_nothing(was, now)
+  require every i in first.jobs.size..was.jobs.size {
+    was.jobs[i].step.action is not :copy_from(_) or is_short(was.jobs[i].step.shard, first.cluster)
+  }
+
+  require every job in was.jobs { not is_short(job.step.shard, was.cluster) }
+  require not has_possible_repair(was.cluster)
+  require only_evacuated(was, now) or not has_possible_evacuation(now.cluster)
+  claim moves_after_repairs(first, now) and evens_out_last(first, now)
+
+  found_no_repairs(first, was)
+  blocks_no_repair(first, was)
+  evacuation_is_not_evening(first, was)
+  prove repaired_nothing(first, now)
+  prove every job in now.jobs { not is_short(job.step.shard, first.cluster) }
+  prove if only_evacuated(was, now) { evened_nothing(first, now) }
 }
