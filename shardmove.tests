@@ -31,6 +31,20 @@ test "a missing copy goes to the emptiest machine in a rack that the shard isn't
   expect settle(edit coordinator) == [copy_step(1, 11, 31), promote_step(1, 31)]
 }
 
+test "a copy goes to the machine that's least full once it has the copy" {
+  var coordinator = with_machines([11, 21, 31], one_at_a_time)
+  coordinator.set_capacity(MachineId(21), 30)
+  add_shard(edit coordinator, 1, 30, 2, [11])
+  add_shard(edit coordinator, 2, 10, 1, [31])
+  expect next_steps(edit coordinator) == [copy_step(1, 11, 31)]
+}
+
+test "a copy is made from the least busy source" {
+  var coordinator = with_machines([11, 21, 31])
+  for id in 1..=2 { add_shard(edit coordinator, u64(id), 10, 3, [11, 21]) }
+  expect next_steps(edit coordinator) == [copy_step(1, 11, 31), copy_step(2, 21, 31)]
+}
+
 test "the shard with the fewest copies is repaired first" {
   var coordinator = with_machines([11, 21, 31], one_at_a_time)
   add_shard(edit coordinator, 1, 30, 3, [11, 21])
@@ -124,6 +138,24 @@ test "spare copies are dropped from a shared rack, a retiring machine, and then 
   add_shard(edit coordinator, 3, 2, 1, [41])
   coordinator.set_retiring(MachineId(21), true)
   expect settle(edit coordinator) == [drop_step(1, 12), drop_step(1, 21), drop_step(1, 41)]
+}
+
+test "the fullest holder of a spare copy is judged by its own capacity" {
+  var coordinator = with_machines([11, 21], one_at_a_time)
+  coordinator.set_capacity(MachineId(11), 20)
+  add_shard(edit coordinator, 1, 10, 1, [11, 21])
+  add_shard(edit coordinator, 2, 20, 1, [21])
+  expect next_steps(edit coordinator) == [drop_step(1, 11)]
+}
+
+test "a damaged source isn't dropped until the copy that was reading it has stopped" {
+  var coordinator = with_machines([11, 21, 31])
+  add_shard(edit coordinator, 1, 30, 3, [11, 21])
+  expect next_steps(edit coordinator) == [copy_step(1, 11, 31)]
+  coordinator.report_copy(MachineId(11), Holding { shard: ShardId(1), condition: :partial })
+  expect next_steps(edit coordinator).is_empty()
+  finish_all(edit coordinator, :skipped)
+  expect next_steps(edit coordinator) == [drop_step(1, 11), copy_step(1, 21, 31)]
 }
 
 test "a damaged copy is kept if it's all that's left" {
@@ -247,6 +279,48 @@ test "an overfilled machine is relieved whatever the tolerance" {
   expect used(coordinator, 11) == 80 and used(coordinator, 21) == 40
 }
 
+test "a machine is only overfilled past its capacity, and its relief may fill another exactly" {
+  (capacity, step_count) = each((100, 0), (99, 3))
+  var coordinator = with_machines([11, 21], Settings { ..roomy, tolerance_percent: 100 })
+  for id in 1..=2 { add_shard(edit coordinator, u64(id), 50, 1, [11]) }
+  coordinator.set_capacity(MachineId(11), capacity)
+  coordinator.set_capacity(MachineId(21), 50)
+  expect settle(edit coordinator).size == step_count
+}
+
+test "a machine that's overfilled by one byte is relieved, though another looks as full" {
+  terabyte = 1 << 40
+  var coordinator = with_machines([11, 21, 31], Settings { ..roomy, tolerance_percent: 100 })
+  for id in [11, 21] {
+    coordinator.set_capacity(MachineId(u64(id)), terabyte)
+    add_shard(edit coordinator, u64(id), terabyte, 1, [u64(id)])
+  }
+
+  add_shard(edit coordinator, 1, 1, 1, [21])
+  expect settle(edit coordinator) == [copy_step(1, 21, 31), promote_step(1, 31), drop_step(1, 21)]
+}
+
+test "the shard that's moved is the one that best splits the difference" {
+  var coordinator = with_machines([11, 21], one_at_a_time)
+  for id, size in [5, 40, 55] { add_shard(edit coordinator, u64(id), size, 1, [11]) }
+  add_shard(edit coordinator, 3, 20, 1, [21])
+  expect next_steps(edit coordinator) == [copy_step(1, 11, 21)]
+}
+
+test "an empty shard isn't moved to even out machines" {
+  var coordinator = with_machines([11, 21])
+  add_shard(edit coordinator, 1, 90, 1, [11])
+  add_shard(edit coordinator, 2, 0, 1, [11])
+  expect next_steps(edit coordinator).is_empty()
+}
+
+test "moves all wait while the next one's source is busy" {
+  var coordinator = with_machines([11, 21, 31, 41], Settings { ..one_at_a_time, max_steps: 4 })
+  for id in 1..=9 { add_shard(edit coordinator, u64(id), 10, 1, [11]) }
+  for id in 10..=13 { add_shard(edit coordinator, u64(id), 10, 1, [21]) }
+  expect next_steps(edit coordinator) == [copy_step(1, 11, 31)]
+}
+
 test "a machine whose shards can't move doesn't hold up the next fullest" {
   var coordinator = with_machines([11, 21, 31])
   add_shard(edit coordinator, 1, 90, 1, [11])
@@ -285,4 +359,16 @@ test "a move drops the copy that it set out to, even if another holder has becom
     promote_step(1, 11),
     drop_step(1, 21),
   ]
+}
+
+test "a move drops the copy on a holder that has since begun to retire" {
+  var coordinator = with_machines([11, 21, 31], one_at_a_time)
+  add_shard(edit coordinator, 1, 10, 2, [11, 21])
+  add_shard(edit coordinator, 2, 60, 1, [11])
+  coordinator.set_capacity(MachineId(31), 50)
+  expect next_steps(edit coordinator) == [copy_step(1, 11, 31)]
+
+  coordinator.set_retiring(MachineId(21), true)
+  finish_all(edit coordinator)
+  expect settle(edit coordinator) == [promote_step(1, 31), drop_step(1, 21)]
 }
