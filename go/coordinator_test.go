@@ -84,10 +84,19 @@ func TestStuck(t *testing.T) {
 
 func errorOf[T any](_ T, err error) error { return err }
 
+// snapshot is all that the queries show of the cluster in TestRefusals.
+func snapshot(c *Coordinator) []any {
+	return []any{
+		get(c.Running()), get(c.Stuck()), get(c.Copies(7)), get(c.Copies(8)),
+		get(c.Usage(1)), get(c.Usage(2)), errorOf(c.Usage(3)),
+	}
+}
+
 func TestRefusals(t *testing.T) {
 	c := retiringCluster(t)
 	get(c.Plan())
 	must(c.SetShard(Shard{ID: 8, Size: math.MaxInt64, Required: 1}))
+	before := snapshot(c)
 	for i, each := range []struct{ got, want error }{
 		{errorOf(New(Settings{})), ErrOutOfRange},
 		{errorOf(New(Settings{1, 1, 101})), ErrOutOfRange},
@@ -100,6 +109,10 @@ func TestRefusals(t *testing.T) {
 		{errorOf(c.Usage(3)), ErrUnknownMachine},
 		{errorOf(c.Copies(9)), ErrUnknownShard},
 		{c.AddMachine(Machine{ID: 1, Capacity: 1}), ErrMachineExists},
+		{c.AddMachine(Machine{ID: 3, Capacity: 1}, Holding{7, Complete}, Holding{9, Complete}), ErrUnknownShard},
+		{c.SetCapacity(1, 0), ErrOutOfRange},
+		{c.SetRetiring(3, true), ErrUnknownMachine},
+		{c.ReportProgress(1, -1), ErrOutOfRange},
 		{c.Finish(2, Done), ErrUnknownStep},
 		{c.ReportCopy(2, Holding{7, Complete}), ErrStepRunning},
 	} {
@@ -108,6 +121,7 @@ func TestRefusals(t *testing.T) {
 		}
 	}
 	expect(t, get(c.Copies(7)), []Replica{{1, 10, Complete}, {2, 20, Copying}})
+	expect(t, snapshot(c), before)
 
 	c.Close()
 	expect(t, errorOf(c.Plan()), ErrClosed)
@@ -122,4 +136,53 @@ func TestRunningOutOfMemoryClosesTheCoordinator(t *testing.T) {
 	}
 	expect(t, errors.Is(err, ErrAborted), true)
 	expect(t, errorOf(c.Plan()), ErrClosed)
+}
+
+// Every number is different and needs more than 32 bits, so none can be swapped or cut short.
+func TestLargeNumbersCrossIntact(t *testing.T) {
+	const (
+		shard, from, to    = math.MaxUint64, math.MaxUint64 - 1, math.MaxUint64 - 2
+		fromRack, toRack   = math.MaxUint64 - 3, math.MaxUint64 - 4
+		capacity, size, at = math.MaxInt64, math.MaxInt64 - 1, math.MaxInt64 - 2
+	)
+	c := get(New(Settings{MaxSteps: 1, MaxCopiesPerMachine: 1}))
+	t.Cleanup(c.Close)
+	must(c.SetShard(Shard{ID: shard, Size: size, Required: 2}))
+	must(c.AddMachine(Machine{ID: from, Rack: fromRack, Capacity: capacity}))
+	must(c.AddMachine(Machine{ID: to, Rack: toRack, Capacity: 1}))
+	must(c.ReportCopy(from, Holding{shard, Complete}))
+	expect(t, get(c.Stuck()), []Stuck{{shard, NoRoom}})
+
+	must(c.SetCapacity(to, capacity))
+	step := Step{ID: 1, Action: Copy, Shard: shard, Machine: to, Source: from}
+	expect(t, get(c.Plan()), Plan{Start: []Step{step}})
+	must(c.ReportProgress(1, at))
+	expect(t, get(c.Running()), []Progress{{Step: step, BytesCopied: at}})
+	expect(t, get(c.Usage(from)), Usage{Capacity: capacity, Used: size, Copies: 1})
+	expect(t, get(c.Copies(shard)), []Replica{{to, toRack, Copying}, {from, fromRack, Complete}})
+
+	must(c.SetRetiring(to, true))
+	must(c.RemoveMachine(from))
+	expect(t, get(c.Plan()), Plan{Cancel: []StepID{1}})
+}
+
+// Machine 0 is full, with ten shards, and machines 1 and 2 are empty.
+func TestEachSettingReachesTheLibrary(t *testing.T) {
+	for settings, steps := range map[Settings]int{
+		{MaxSteps: 1, MaxCopiesPerMachine: 4}:                       1,
+		{MaxSteps: 4, MaxCopiesPerMachine: 2}:                       2,
+		{MaxSteps: 3, MaxCopiesPerMachine: 4}:                       3,
+		{MaxSteps: 4, MaxCopiesPerMachine: 4, TolerancePercent: 90}: 0,
+	} {
+		c := get(New(settings))
+		t.Cleanup(c.Close)
+		for id := range 3 {
+			must(c.AddMachine(Machine{ID: MachineID(id), Rack: RackID(id), Capacity: 100}))
+		}
+		for id := range ShardID(10) {
+			must(c.SetShard(Shard{ID: id, Size: 10, Required: 1}))
+			must(c.ReportCopy(0, Holding{id, Complete}))
+		}
+		expect(t, len(get(c.Plan()).Start), steps)
+	}
 }

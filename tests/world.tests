@@ -7,7 +7,7 @@ import /core/cluster { Condition, Holding }
 import /core/coordinator { Coordinator, NewMachine, Settings }
 import /core/shard { MachineId, RackId, ShardId }
 import /core/step { Job, Outcome, Step }
-import /shardmove { plan, stuck_shards, usage_of }
+import /shardmove { Usage, copies_of, plan, running, stuck_shards, usage_of }
 
 type Data = partial | arrived | complete
 
@@ -25,13 +25,14 @@ type Wanted { size: Int, required: Int }
 type World {
   rng: random.Rng,
   settings: Settings,
+  unit: Int,  // The library is told every size and capacity multiplied by this.
   coordinator: Coordinator,
   disks: List<Disk> = [],
   shards: Map<ShardId, Wanted> = Map(),
   orders: List<Job> = [],
 }
 
-fn World.new(seed: u64) -> World {
+fn World.new(seed: u64, unit: Int) -> World {
   var rng = random.new(seed)
   settings = Settings {
     max_steps: 1 + rng.below(5),
@@ -39,7 +40,7 @@ fn World.new(seed: u64) -> World {
     tolerance_percent: 5 * rng.below(3),
   }
 
-  var world = World { rng, settings, coordinator: Coordinator.new(settings) }
+  var world = World { rng, settings, unit, coordinator: Coordinator.new(settings) }
   for id in 0..1 + world.rng.below(10) { world.change_shard(ShardId(u64(id))) }
 
   rack_count = 2 + world.rng.below(4)
@@ -62,7 +63,7 @@ fn World.disk(self, id: MachineId) -> edit Disk { @disks[Int(u64(id))] }
 fn World.change_shard(edit self, id: ShardId) {
   wanted = Wanted { size: @rng.below(40), required: 1 + @rng.below(3) }
   @shards[id] = wanted
-  @coordinator.set_shard(id, wanted.size, wanted.required)
+  @coordinator.set_shard(id, wanted.size * @unit, wanted.required)
 }
 
 fn World.bring_up(edit self, at: Int) {
@@ -77,7 +78,10 @@ fn World.bring_up(edit self, at: Int) {
     Holding { shard, condition: if file == :complete { :complete } else { :partial } }
   })
 
-  @coordinator.add_machine(NewMachine { id, rack, capacity, is_retiring }, holdings)
+  @coordinator.add_machine(
+    NewMachine { id, rack, capacity: capacity * @unit, is_retiring },
+    holdings,
+  )
   @disks[at].is_up = true
 }
 
@@ -98,7 +102,7 @@ fn World.upset(edit self) {
     }
     3 => {
       @disks[at].capacity = 20 + @rng.below(130)
-      @coordinator.set_capacity(machine, @disks[at].capacity)
+      @coordinator.set_capacity(machine, @disks[at].capacity * @unit)
     }
     4 => @change_shard(shard)
     else => @change_file(machine, shard)
@@ -244,13 +248,30 @@ fn World.replan(edit self) {
 
   expect @orders.size <= @settings.max_steps
   expect @orders.size == @settings.max_steps or @ready_repairs().is_empty()
-  for disk in @disks {
-    expect @copies_on(disk) <= @settings.max_copies_per_machine
-    if disk.is_up { expect usage_of(@coordinator, disk.id).used == @used(disk) }
-  }
+  @expect_queries_right()
+  for disk in @disks { expect @copies_on(disk) <= @settings.max_copies_per_machine }
 
   for order in @orders {
     if not order.is_canceled { @expect_harmless(order.step) }
+  }
+}
+
+fn World.expect_queries_right(self) {
+  expect running(@coordinator) == @orders
+  expect stuck_shards(@coordinator).map(each => each.shard).is_sorted()
+  for disk in @disks.filter(disk => disk.is_up) {
+    expect usage_of(@coordinator, disk.id) == Usage {
+      capacity: disk.capacity * @unit,
+      used: @used(disk) * @unit,
+      copies: @shards.count((id, _) => @takes_space(id, disk)),
+    }
+  }
+
+  for id, _ in @shards {
+    listed =
+      copies_of(@coordinator, id).map(each => (each.machine, each.rack, each.state == :complete))
+    holders = @disks.filter(disk => @takes_space(id, disk))
+    expect listed == holders.map(disk => (disk.id, disk.rack, @keeps(id, disk)))
   }
 }
 
@@ -303,7 +324,8 @@ fn World.expect_even(self) {
 }
 
 test "no step does harm, and the work ends with the cluster as good as it can be" (seed: u64) {
-  var world = World.new(seed)
+  // With the larger unit, a machine's total can come close to the most that 64 bits hold.
+  var world = World.new(seed, each(1, Int.max_value() / 400))
   for _ in 0..world.rng.below(60) {
     if world.rng.below(3) > 0 { world.replan() }
     if world.orders.is_empty() or world.rng.below(3) == 0 {
