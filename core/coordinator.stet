@@ -8,10 +8,13 @@ import ./changes {
 import ./cluster { Cluster, Holding, Machine }
 import ./problem { Problem }
 import ./safety {
-  arrivals_are_apart, does_no_harm, is_attended, is_booked, no_new_arrivals, safe_is_harmless,
+  arrivals_are_apart, arrives_apart, does_no_harm, is_attended, is_booked, no_new_arrivals,
+  safe_is_harmless,
 }
 import ./shard { ByteCount, MachineId, Positive, RackId, ShardId }
-import ./step { Job, Outcome, Step, StepId, starts_safe, state_during, stays_safe }
+import ./step {
+  Job, Outcome, Step, StepId, only_copies_take_room, starts_safe, state_during, stays_safe,
+}
 
 pub data Settings {
   // The most steps that may be running at once.
@@ -315,6 +318,7 @@ pub fn Coordinator.start(edit self, step: Step) -> Bool {
 
   claim if result {
     @jobs.last() is some(job)
+      and Int(job.id) == old @next_id
       and job.step == step
       and job.previous == (old @cluster).shards[step.shard].state_on(step.machine)
       and not job.is_canceled
@@ -337,6 +341,10 @@ pub fn Coordinator.start(edit self, step: Step) -> Bool {
 
   ordered = Job { id: StepId(@next_id), step, previous }
   proof starts_safe(was, @cluster, ordered)
+
+  // These two steps keep the proof well within the prover's limits.
+  proof arrives_apart(@jobs, was, @cluster, ordered)
+  proof only_copies_take_room(was, @cluster, step)
   @jobs.push(ordered)
   @next_id += 1
   true

@@ -3,7 +3,7 @@
 
 import ./cluster { Cluster }
 import ./shard { MachineId, ShardId, each_has_its_state }
-import ./step { Job, Step }
+import ./step { Job, Step, state_during }
 
 pub spec fn does_no_harm(job: Job, cluster: Cluster) -> Bool {
   cluster.shards.has(job.step.shard)
@@ -124,4 +124,31 @@ pub proof fn no_new_arrivals(jobs_before: [Job], was: Cluster, jobs: [Job], now:
   }
 
   claim arrivals_are_apart(jobs, now)
+}
+
+// Only a copy makes a new arrival, and it goes to a rack that has none of the shard.
+pub proof fn arrives_apart(jobs: [Job], was: Cluster, now: Cluster, job: Job) {
+  require job.step.is_allowed(was)
+    and job.previous == was.state_of(job.step.shard, job.step.machine)
+  require now.is_update_of(was, job.step.shard, job.step.machine, state_during(job.step.action))
+  require arrivals_are_apart(jobs, was) and every other in jobs { is_booked(other, was) }
+  claim arrivals_are_apart(jobs + [job], now)
+
+  step = job.step
+  prove every id: ShardId {
+    every machine, _ in now.machines {
+      if is_arrival(id, machine, jobs + [job], now) {
+        is_arrival(id, machine, jobs, was)
+          or (id == step.shard and machine == step.machine and step.action is :copy_from(_))
+      }
+    }
+  }
+
+  prove every machine, other in was.machines {
+    if step.action is :copy_from(_) and is_arrival(step.shard, machine, jobs, was) {
+      other.rack != was.machines[step.machine].rack
+    }
+  } by {
+    prove was.state_of(step.shard, machine) is not none
+  }
 }

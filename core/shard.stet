@@ -126,6 +126,14 @@ pub spec fn Shard.is_update_of(self, was: Shard, machine: MachineId, state: Repl
       == was.complete_count() - (if was.state_on(machine) == :complete { 1 } else { 0 })
 }
 
+// Claims read the books through `state_on`, as the code does, so this shows that it invents
+// nothing.
+pub proof fn each_state_is_real(shard: Shard, machine: MachineId) {
+  claim if shard.state_on(machine) is some(state) {
+    any replica in shard.replicas { replica.machine == machine and replica.state == state }
+  }
+}
+
 // With one replica on each machine, `state_on` finds every one of them.
 pub proof fn each_has_its_state(shard: Shard) {
   require shard.has_distinct_machines()

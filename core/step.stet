@@ -103,3 +103,20 @@ pub proof fn stays_safe(was: Cluster, now: Cluster, step: Step, job: Job) {
   each_has_its_state(was.shards[step.shard])
   each_has_its_state(now.shards[step.shard])
 }
+
+// Ordering a step frees no space, and only a copy takes any.
+pub proof fn only_copies_take_room(was: Cluster, now: Cluster, step: Step) {
+  require step.is_allowed(was)
+  require now.is_update_of(was, step.shard, step.machine, state_during(step.action))
+  claim every id, machine in was.machines {
+    now.machines[id].used == machine.used
+      or (now.machines[id].used > machine.used and step.action is :copy_from(_))
+  }
+
+  shard = was.shards[step.shard]
+  prove shard.bytes_on(step.machine)
+      == if step.action is :copy_from(_) { 0 } else { shard.size } by {
+    prove shard.replicas.count(replica => replica.machine == step.machine)
+      == if step.action is :copy_from(_) { 0 } else { 1 }
+  }
+}
