@@ -85,6 +85,7 @@ pub fn start_repairs(edit coordinator: Coordinator) {
 
   var queue = Heap.of(repairable(coordinator), is_more_urgent), targets = idle_targets(coordinator)
   while coordinator.has_free_slot() {
+    // The targets are made again after each copy, so a repair is never refused for a stale one.
     invariant only_repaired(old coordinator, coordinator) and are_idle(targets, coordinator)
     invariant every need in queue.items() { is_short(need.shard, old coordinator.cluster) }
     invariant has_all_ready(queue.items(), coordinator)
@@ -99,7 +100,6 @@ pub fn start_repairs(edit coordinator: Coordinator) {
 
     if not start_copy(edit coordinator, need.shard, targets) { continue }
 
-    prove only_ordered(old coordinator, coordinator)
     prove every id: ShardId {
       if id != need.shard and is_ready_for_repair(id, coordinator) {
         queue.items().any(other => other.shard == id)
@@ -109,12 +109,10 @@ pub fn start_repairs(edit coordinator: Coordinator) {
     }
 
     proof tests_agree(coordinator.cluster.shards[need.shard])
-    spec rest = queue.items()
 
     targets = idle_targets(coordinator)
     if need_of(need.shard, coordinator.cluster.shards[need.shard]) is some(next) {
       queue.push(next, is_more_urgent)
-      prove queue.items().has(next) and every other in rest { queue.items().has(other) }
     }
   }
 }

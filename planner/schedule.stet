@@ -22,7 +22,6 @@ pub fn start_steps(edit coordinator: Coordinator) {
   spec repaired = coordinator
   tidy_shards(edit coordinator, shard => not shard.is_short())
   spec tidied = coordinator
-  prove needs.repaired_nothing(repaired, tidied) and needs.evened_nothing(old coordinator, tidied)
   prove if tidied.jobs.is_empty() { not needs.has_possible_repair(tidied.cluster) } by {
     needs.possible_is_ready(repaired)
   }
@@ -35,7 +34,6 @@ pub fn start_steps(edit coordinator: Coordinator) {
     }
   }
 
-  prove needs.repaired_nothing(repaired, coordinator)
   proof needs.frees_no_repairs(repaired, coordinator)
   proof needs.frees_no_promotes(repaired, coordinator)
 }

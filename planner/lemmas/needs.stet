@@ -72,12 +72,6 @@ pub proof fn tests_agree(shard: Shard) {
   claim shard.lacks_replica() == needs_repair(shard)
   claim (shard.complete_count() > 0) == has_source(shard)
   claim if needs_repair(shard) { shard.is_short() and not shard.is_in_order() }
-
-  count_same(
-    shard.replicas,
-    replica => replica.state is not :partial | :dropping,
-    replica => replica.state is :copying | :copied | :promoting | :complete,
-  )
 }
 
 // A shard that a step was ordered for has a replica under way, and the others only lose room.
@@ -188,10 +182,6 @@ proof fn is_at_rest(coordinator: Coordinator, id: ShardId) {
   claim every replica in shard.replicas { replica.state is :complete | :partial }
 
   each_has_its_state(shard)
-  prove every replica in shard.replicas {
-    coordinator.cluster.state_of(id, replica.machine) == replica.state
-      and replica.state is :complete | :partial | :copied
-  }
 
   prove every replica in shard.replicas {
     every other in shard.replicas {
@@ -202,9 +192,6 @@ proof fn is_at_rest(coordinator: Coordinator, id: ShardId) {
   } by {
     prove not is_unwanted(replica, shard) and not is_unwanted(other, shard)
     prove is_arrival(id, replica.machine, coordinator.jobs, coordinator.cluster)
-    prove if other.state == :copied {
-      is_arrival(id, other.machine, coordinator.jobs, coordinator.cluster)
-    }
   }
 }
 
@@ -236,6 +223,4 @@ pub proof fn moved_in_turn(first: Coordinator, was: Coordinator, now: Coordinato
   blocks_no_repair(first, was)
   evacuation_is_not_evening(first, was)
   prove repaired_nothing(first, now)
-  prove every job in now.jobs { not is_short(job.step.shard, first.cluster) }
-  prove if only_evacuated(was, now) { evened_nothing(first, now) }
 }
