@@ -102,6 +102,14 @@ pub proof fn stays_safe(was: Cluster, now: Cluster, step: Step, job: Job) {
 
   each_has_its_state(was.shards[step.shard])
   each_has_its_state(now.shards[step.shard])
+
+  // The search is much shorter once it knows what happens to the room and to the other shards.
+  only_copies_take_room(was, now, step)
+  prove every id, machine in was.machines {
+    if machine.room() >= 0 { now.machines[id].room() >= 0 }
+  }
+
+  prove if job.is_safe(was) and job.step.shard != step.shard { job.is_safe(now) }
 }
 
 // Ordering a step frees no space, and only a copy takes any.

@@ -149,6 +149,18 @@ fn Targets.best_for(self, shard: Shard) -> MachineId? {
     .min_by(host => (host.fullness(shard.size), host.id))?.id
 }
 
+fn least_busy_source(shard: Shard, coordinator: Coordinator) -> MachineId? {
+  claim (result is some(source) and is_idle(source, coordinator))
+    == has_idle_source(shard, coordinator)
+  claim if result is some(source) {
+    any replica in shard.replicas { replica.machine == source and replica.state == :complete }
+  }
+
+  shard.replicas
+    .filter_map(replica => if replica.state == :complete { replica.machine } else { none })
+    .min_by(machine => (coordinator.copies_on(machine), machine))
+}
+
 // Orders a copy from the least busy source to the best target, and says whether it could.
 pub fn start_copy(edit coordinator: Coordinator, id: ShardId, targets: Targets) -> Bool {
   spec was = old coordinator
@@ -173,10 +185,7 @@ pub fn start_copy(edit coordinator: Coordinator, id: ShardId, targets: Targets) 
   }
 
   shard = coordinator.cluster.shards[id]
-  source = shard.replicas
-      .filter_map(replica => if replica.state == :complete { replica.machine } else { none })
-      .min_by(machine => (coordinator.copies_on(machine), machine))
-    else return false
+  source = least_busy_source(shard, coordinator) else return false
   proof each_has_its_state(shard)
   if coordinator.is_busy(source) { return false }  // This saves the search for a target.
 
