@@ -41,6 +41,9 @@ export fn plan(edit coordinator: Coordinator) -> Plan {
   // It only leaves nothing running when every shard is right, or `stuck_shards` lists it.
   claim if coordinator.jobs.is_empty() { is_all_done(coordinator.cluster) }
 
+  // Go holds a lock during the call, so a plan that went on forever would block every report.
+  claim terminates
+
   first_new = coordinator.jobs.size
   start_steps(edit coordinator)
   prove every job in coordinator.jobs {
