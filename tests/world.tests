@@ -7,7 +7,7 @@ import /core/cluster { Condition, Holding }
 import /core/coordinator { Coordinator, NewMachine, Settings }
 import /core/shard { MachineId, RackId, ShardId }
 import /core/step { Job, Outcome, Step }
-import /shardmove { Usage, copies_of, plan, running, stuck_shards, usage_of }
+import /shardmove { Plan, Usage, copies_of, plan, running, stuck_shards, usage_of }
 
 type Data = partial | arrived | complete
 
@@ -236,9 +236,22 @@ fn World.expect_in_turn(self, step: Step) {
   for id in waiting { expect size >= @shards[id].size }
 }
 
+// The plan that would come next, if each running step first reported half or all of its bytes.
+fn World.plan_after_progress(edit self) -> Plan {
+  var twin = copy @coordinator
+  for order in @orders {
+    twin.report_progress(order.id, @shards[order.step.shard].size * @unit / (1 + @rng.below(2)))
+  }
+
+  plan(edit twin)
+}
+
 // Asks for a plan, and checks every step that's then running.
 fn World.replan(edit self) {
+  after_progress = @plan_after_progress()
   next = plan(edit @coordinator)
+  expect next == after_progress
+
   for order in next.start {
     @expect_in_turn(order.step)
     @orders.push(order)
