@@ -86,6 +86,18 @@ test "a repair gets the last free slot ahead of a healthy shard's promote or dro
   expect settle(edit coordinator)[..3] == [copy_step(2, 21, 31), promote_step(2, 31), waiting]
 }
 
+test "the drop that clears a repair's way gets the last free slot ahead of a healthy shard's" {
+  var coordinator = with_machines([11, 21], Settings { ..roomy, max_steps: 2 })
+  add_shard(edit coordinator, 1, 10, 1, [11, 21])
+  expect next_steps(edit coordinator).size == 1
+
+  // Shard 2 has a spare copy, and shard 3 has a damaged one in the only rack that it could use.
+  add_shard(edit coordinator, 2, 10, 1, [11, 21])
+  add_shard(edit coordinator, 3, 10, 2, [11])
+  coordinator.report_copy(MachineId(21), Holding { shard: ShardId(3), condition: :partial })
+  expect next_steps(edit coordinator) == [drop_step(3, 21)]
+}
+
 test "a repair uses a free machine when the best one is busy" {
   var coordinator = with_machines([11, 12, 21, 22], Settings { ..one_at_a_time, max_steps: 2 })
   add_shard(edit coordinator, 1, 10, 2, [11])
