@@ -20,13 +20,18 @@
 5. I never have more steps running than I allowed, in all or on one machine.
 6. Missing copies are repaired before anything is moved just to relieve a machine.
 7. If nothing more goes wrong, the work ends, and I'm told of any shard that couldn't be put right.
+8. A copy is only made from a complete one, and is only promoted once all of it has arrived.
+9. A drop never takes the last of my shard's data.
+10. A report of mine that's refused changes nothing.
 
 ## Other rules
 - A machine that's down is forgotten, so its rack is free for a repair. If it returns with a copy in
   a rack that has one, the spare is dropped, after a copy to another rack if the shard needs that.
+- If a machine is added with one shard listed twice, the last entry counts.
 - A copy counts as complete only once its promote is done. Progress reports change no decision.
 - A running copy is canceled if its source is down or damaged, if its target is down, retiring or
   overfilled, or if another copy turns up in its rack. A move isn't canceled to make way for a repair.
+- A step that's canceled stays canceled, even if a later report would have made it safe again.
 - A step that fails leaves a partial copy, which is dropped. The copy then starts from the beginning,
   perhaps by the same route, until the controller reports the source damaged or a machine down.
 - Shards with the fewest copies, counting those on the way, are repaired first, and the largest

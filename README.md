@@ -75,22 +75,55 @@ It prints `copy 7 on 2`, `promote 7 on 2` and `drop 7 on 1`. The controller's du
 `Running`, `Usage`, `Copies` and `Stuck` show how the work is going.
 
 ## What's proved, and what's tested
-These are proved of the library's books, for every step that a plan leaves running and doesn't
-cancel (core/safety.stet):
+The proofs are about the library's books. They can't show that the controller's reports are true, or
+that it stops a canceled step in time.
+
+**No step does harm.** This is proved of every step that a plan leaves running and doesn't cancel
+(core/safety.stet):
 - A drop of a complete copy leaves at least the required number of complete copies, on different
-  machines, and not counting any that are also being dropped.
+  machines, and not counting any that are also being dropped. Any drop leaves another machine with
+  all of the shard's data.
 - A copy or a promote is on a machine whose rack has no other copy of that shard, in any state.
-- A copy's machine has room for the full size of all that it holds, is receiving or is dropping.
+- A copy's machine isn't retiring, and has room for the full size of all that it holds, is receiving
+  or is dropping. Its source is up and complete.
+- Only a copy that has arrived is promoted.
 
-It's also proved that the running steps never exceed `MaxSteps`, nor a machine's copies
-`MaxCopiesPerMachine`.
+It's also proved that the running steps, canceled or not, never exceed `MaxSteps`, nor a machine's
+copies `MaxCopiesPerMachine`, and that no two share an id or change the same copy.
 
-The rest is only tested: that the books follow the controller's reports, that repairs come first,
-that the work ends with the cluster even or the stuck shards listed, that a partial copy is kept if
-it's all that's left, and the Go package. tests/world.tests plays random failures against its own
-record of the disks. Indexes and sums are checked at run time, and a failed check, like a lack of
-memory, closes the Coordinator with `ErrAborted`.
+**The books follow the reports.** For each report, it's proved when it's refused, and that a refusal
+changes nothing. One that's accepted records what it says, leaves the other machines, shards and
+copies alone, and cancels just the steps that would now do harm (core/coordinator.stet). So a step
+that failed never leaves a copy that counts as complete.
 
+**A plan does the urgent work first.** These are proved of `Plan` (shardmove.stet):
+- It lists just the steps that it ordered, and cancels just those that a report made harmful.
+- If it leaves a repair's copy or promote waiting for nothing but a slot, then every slot is taken,
+  and it gave none to a shard that has enough complete copies.
+- It begins a move only if no repair is running or possible. It begins one to even out machines only
+  if it leaves no move waiting that could start off a retiring machine or out of a shared rack.
+- If it leaves nothing running, each shard is either listed by `Stuck`, or has just its required
+  copies, complete, in different racks and on machines that aren't retiring.
+- The call never loops forever.
+
+**The queries show the books.** It's proved that `Stuck` lists just the stuck shards, each with its
+true reason, and that `Copies` lists just a shard's copies. `Usage` is proved to give the right
+bytes, and to show no copies just when the machine has none.
+
+**Only tested:**
+- That the work as a whole ends, that machines are evened out at all, and that the tolerance is kept.
+- Which shard, source, target or spare copy is chosen. That includes the order among repairs, and
+  that the drop that clears a repair's way comes first.
+- That progress reports change no plan.
+- Which error a refusal gives, the order of the lists, `Running`, and the exact count in `Usage`.
+- The Go package, including calls from several goroutines at once.
+
+tests/world.tests plays random failures against its own record of the disks.
+
+**Checked at run time:** indexes, lookups and sums. A failed check, like a lack of memory, closes the
+Coordinator with `ErrAborted`. The proofs of what a call does cover only the calls that don't end so.
+
+## Speed
 With 1,000 machines and a million shards, it took about 700 MB. A plan of 16 steps took 1 to 10 ms,
 or 50 ms after a rack was lost. The slowest, at about a second, searches a cluster where nothing can
 move. To measure it, run `go test -v -run Large -shards 1000000` in go/.
