@@ -91,9 +91,7 @@ pub fn start_repairs(edit coordinator: Coordinator) {
     invariant has_all_ready(queue.items(), coordinator)
 
     spec was = coordinator
-    spec queued = queue.items()
     need = queue.pop(is_more_urgent) else return
-    prove queued.has(need) and every other in queued { other == need or queue.items().has(other) }
     prove if is_ready_for_repair(need.shard, was) {
       targets.can_take(was.cluster.shards[need.shard])
     }

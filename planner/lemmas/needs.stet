@@ -190,7 +190,6 @@ proof fn is_at_rest(coordinator: Coordinator, id: ShardId) {
       }
     }
   } by {
-    prove not is_unwanted(replica, shard) and not is_unwanted(other, shard)
     prove is_arrival(id, replica.machine, coordinator.jobs, coordinator.cluster)
   }
 }
