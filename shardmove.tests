@@ -134,6 +134,21 @@ test "a copy that arrived just before its only source failed is promoted" {
   expect settle(edit coordinator) == [promote_step(1, 21)]
 }
 
+test "a copy of a damaged source doesn't take the place of a good one" {
+  var coordinator = with_machines([11, 21])
+  add_shard(edit coordinator, 1, 30, 1, [11])
+  coordinator.set_retiring(MachineId(11), true)
+  expect next_steps(edit coordinator) == [copy_step(1, 11, 21)]
+
+  // The copy ends before any plan can list its cancel.
+  coordinator.report_copy(MachineId(11), Holding { shard: ShardId(1), condition: :partial })
+  finish_all(edit coordinator)
+
+  add_machine(edit coordinator, 31, [1])
+  coordinator.set_capacity(MachineId(31), 50)
+  expect next_steps(edit coordinator) == [drop_step(1, 11), drop_step(1, 21)]
+}
+
 test "a copy that has arrived is dropped if a machine comes back with one in its rack" {
   var coordinator = with_machines([11, 21])
   add_shard(edit coordinator, 1, 30, 2, [11])
