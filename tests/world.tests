@@ -6,7 +6,7 @@ import random
 import /core/cluster { Condition, Holding }
 import /core/coordinator { Coordinator, NewMachine, Settings }
 import /core/shard { MachineId, RackId, ShardId }
-import /core/step { Job, Outcome, Step }
+import /core/step { Job, Outcome, Step, StepId }
 import /shardmove { Plan, Usage, copies_of, plan, running, stuck_shards, usage_of }
 
 type Data = partial | arrived | complete
@@ -30,6 +30,7 @@ type World {
   disks: List<Disk> = [],
   shards: Map<ShardId, Wanted> = Map(),
   orders: List<Job> = [],
+  spoiled: Set<StepId> = Set(),  // The copies that have read a damaged file.
 }
 
 fn World.new(seed: u64, unit: Int) -> World {
@@ -91,7 +92,7 @@ fn World.upset(edit self) {
   shard = ShardId(u64(@rng.below(@shards.size)))
   if not @disks[at].is_up { return @bring_up(at) }
 
-  match @rng.below(6) {
+  match @rng.below(7) {
     0 | 1 => {
       @disks[at].is_up = false
       @coordinator.remove_machine(machine)
@@ -105,8 +106,17 @@ fn World.upset(edit self) {
       @coordinator.set_capacity(machine, @disks[at].capacity * @unit)
     }
     4 => @change_shard(shard)
+    5 => @change_source()
     else => @change_file(machine, shard)
   }
+}
+
+// Changes a file that a copy is reading, which a change at random would seldom hit.
+fn World.change_source(edit self) {
+  if @orders.is_empty() { return }
+
+  step = @orders[@rng.below(@orders.size)].step
+  if step.action is :copy_from(source) and @disk(source).is_up { @change_file(source, step.shard) }
 }
 
 fn World.change_file(edit self, machine: MachineId, shard: ShardId) {
@@ -122,6 +132,16 @@ fn World.change_file(edit self, machine: MachineId, shard: ShardId) {
   @coordinator.report_copy(machine, Holding { shard, condition })
 }
 
+// Each running copy reads some more of its source, and passes on any damage that's there.
+fn World.read_sources(edit self) {
+  for order in @orders {
+    :copy_from(source) = order.step.action else continue
+    if @disk(source).is_up and @disk(source).files.get(order.step.shard) == :partial {
+      @spoiled.add(order.id)
+    }
+  }
+}
+
 // Ends one running step. A canceled one may be done anyway, since a cancel can come too late.
 fn World.end_step(edit self, may_fail: Bool) {
   order = @orders.remove(@rng.below(@orders.size))
@@ -131,6 +151,7 @@ fn World.end_step(edit self, may_fail: Bool) {
   match (outcome, action) {
     (:skipped, _) => {}
     (:failed, _) => @disk(machine).files[shard] = :partial
+    (:done, _) if @spoiled.has(order.id) => @disk(machine).files[shard] = :partial
     (:done, :copy_from(_)) => @disk(machine).files[shard] = :arrived
     (:done, :promote) => @disk(machine).files[shard] = :complete
     (:done, :drop) => @disk(machine).files.swap_remove(shard)
@@ -346,6 +367,8 @@ test "no step does harm, and the work ends with the cluster as good as it can be
     } else {
       world.end_step(may_fail: true)
     }
+
+    world.read_sources()
   }
 
   var step_count = 0
