@@ -31,6 +31,8 @@
 - A copy counts as complete only once its promote is done. Progress reports change no decision.
 - A running copy is canceled if its source is down or damaged, if its target is down, retiring or
   overfilled, or if another copy turns up in its rack. A move isn't canceled to make way for a repair.
+- If a source is reported damaged while it's being copied, the new copy counts as partial, even if
+  its step is done. If the source is only down or missing, a copy that's done is promoted.
 - A step that's canceled stays canceled, even if a later report would have made it safe again.
 - A step that fails leaves a partial copy, which is dropped. The copy then starts from the beginning,
   perhaps by the same route, until the controller reports the source damaged or a machine down.

@@ -70,6 +70,8 @@ It prints `copy 7 on 2`, `promote 7 on 2` and `drop 7 on 1`. The controller's du
   that copy, and only the controller can keep it from going ahead.
 - **`Finish` every step once,** even a canceled one, as `Done`, `Failed` or `Skipped` (untouched).
   It counts against the limits until then.
+- **Report a damaged copy with `ReportCopy`,** and any that had already been made from it. The
+  library forgets a copy's source once its step is finished.
 - **Call `RemoveMachine` when a machine is down,** and `AddMachine` with its copies if it returns.
 
 `Running`, `Usage`, `Copies` and `Stuck` show how the work is going.
@@ -94,7 +96,8 @@ copies `MaxCopiesPerMachine`, and that no two share an id or change the same cop
 **The books follow the reports.** For each report, it's proved when it's refused, and that a refusal
 changes nothing. One that's accepted records what it says, leaves the other machines, shards and
 copies alone, and cancels just the steps that would now do harm (core/coordinator.stet). So a step
-that failed never leaves a copy that counts as complete.
+that failed leaves only a partial copy, and so does a copy whose source was reported damaged while
+it ran.
 
 **A plan does the urgent work first.** These are proved of `Plan` (shardmove.stet):
 - It lists just the steps that it ordered, and cancels just those that a report made harmful.

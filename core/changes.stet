@@ -103,16 +103,23 @@ pub spec fn is_as_left(state: ReplicaState?, job: Job, outcome: Outcome) -> Bool
     :skipped => state == job.previous
     :failed => state == :partial
     :done => match job.step.action {
-      :copy_from(_) => state == :copied
+      :copy_from(_) => if job.has_read_damage { state == :partial } else { state == :copied }
       :promote => state == :complete
       :drop => state is none
     }
   }
 }
 
-// The same steps are running. Those that would now do harm are canceled, and no others are.
+// The same steps are running. Those that would now do harm are canceled, and no others are. A
+// copy whose source is now damaged is marked for good.
 pub spec fn is_reviewed(was: [Job], now: [Job], cluster: Cluster) -> Bool {
   now.size == was.size and every i, job in was {
-    now[i] == Job { ..job, is_canceled: job.is_canceled or not does_no_harm(job, cluster) }
+    now[i] == Job {
+      ..job,
+      is_canceled: job.is_canceled or not does_no_harm(job, cluster),
+      has_read_damage: job.has_read_damage
+        or (job.step.action is :copy_from(source)
+          and cluster.state_of(job.step.shard, source) == :partial),
+    }
   }
 }

@@ -35,6 +35,7 @@ pub type Coordinator {
   pub donors: Map<ShardId, MachineId> = Map(),
 }
   claim every job in @jobs { job.is_canceled or job.is_safe(@cluster) }
+  claim every job in @jobs { job.is_canceled or not job.has_read_damage }
   claim every job in @jobs { is_booked(job, @cluster) }
   claim is_attended(@jobs, @cluster) and arrivals_are_apart(@jobs, @cluster)
   claim @settings.max_steps >= 1 and @settings.max_copies_per_machine >= 1
@@ -267,6 +268,9 @@ fn cancel_unsafe(edit jobs: List<Job>, cluster: Cluster) {
 
   for edit job in jobs {
     if not job.is_safe(cluster) { job.is_canceled = true }
+
+    // A cancel may come too late, and the source may be gone or mended by the time the copy ends.
+    if job.step.has_damaged_source(cluster) { job.has_read_damage = true }
   }
 }
 

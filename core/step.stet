@@ -18,7 +18,8 @@ pub data Job {
   step: Step,
   previous: ReplicaState?,  // What the machine had of the shard when the step was ordered.
   bytes_copied: Int = 0,
-  is_canceled: Bool = false,  // It's no longer safe, and the controller has to stop it.
+  is_canceled: Bool = false,      // It's no longer safe, and the controller has to stop it.
+  has_read_damage: Bool = false,  // It's a copy, and its source was found damaged while it ran.
 }
 
 pub table state_during(action: Action) -> ReplicaState {
@@ -30,7 +31,7 @@ pub table state_during(action: Action) -> ReplicaState {
 // What the machine has of the shard once the step has ended.
 pub fn Job.state_after(self, outcome: Outcome) -> ReplicaState? {
   match (outcome, @step.action) {
-    (:done, :copy_from(_)) => :copied
+    (:done, :copy_from(_)) => if @has_read_damage { :partial } else { :copied }
     (:done, :promote) => :complete
     (:done, :drop) => none
     (:failed, _) => :partial
@@ -41,6 +42,10 @@ pub fn Job.state_after(self, outcome: Outcome) -> ReplicaState? {
 // Whether this is a copy that's sent or received by the machine.
 pub fn Step.is_copy_on(self, machine: MachineId) -> Bool {
   @action is :copy_from(source) and (source == machine or @machine == machine)
+}
+
+pub fn Step.has_damaged_source(self, cluster: Cluster) -> Bool {
+  @action is :copy_from(source) and cluster.shards[@shard].state_on(source) == :partial
 }
 
 // Whether it's safe to order this step, as the books stand before it.

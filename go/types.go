@@ -85,7 +85,7 @@ type Plan struct {
 type Outcome string
 
 const (
-	Done    Outcome = "done"
+	Done    Outcome = "done"    // A Copy still counts as Partial if its source was reported so meanwhile.
 	Failed  Outcome = "failed"  // It may have been partly carried out, so its copy counts as Partial.
 	Skipped Outcome = "skipped" // It touched nothing.
 )

@@ -6,7 +6,7 @@ import random
 import /core/cluster { Condition, Holding }
 import /core/coordinator { Coordinator, NewMachine, Settings }
 import /core/shard { MachineId, RackId, ShardId }
-import /core/step { Job, Outcome, Step, StepId }
+import /core/step { Job, Outcome, Step }
 import /shardmove { Plan, Usage, copies_of, plan, running, stuck_shards, usage_of }
 
 type Data = partial | arrived | complete
@@ -30,7 +30,6 @@ type World {
   disks: List<Disk> = [],
   shards: Map<ShardId, Wanted> = Map(),
   orders: List<Job> = [],
-  spoiled: Set<StepId> = Set(),  // The copies that have read a damaged file.
 }
 
 fn World.new(seed: u64, unit: Int) -> World {
@@ -134,10 +133,11 @@ fn World.change_file(edit self, machine: MachineId, shard: ShardId) {
 
 // Each running copy reads some more of its source, and passes on any damage that's there.
 fn World.read_sources(edit self) {
-  for order in @orders {
-    :copy_from(source) = order.step.action else continue
-    if @disk(source).is_up and @disk(source).files.get(order.step.shard) == :partial {
-      @spoiled.add(order.id)
+  for at in 0..@orders.size {
+    step = @orders[at].step
+    :copy_from(source) = step.action else continue
+    if @disk(source).is_up and @disk(source).files.get(step.shard) == :partial {
+      @orders[at].has_read_damage = true
     }
   }
 }
@@ -151,7 +151,7 @@ fn World.end_step(edit self, may_fail: Bool) {
   match (outcome, action) {
     (:skipped, _) => {}
     (:failed, _) => @disk(machine).files[shard] = :partial
-    (:done, _) if @spoiled.has(order.id) => @disk(machine).files[shard] = :partial
+    (:done, _) if order.has_read_damage => @disk(machine).files[shard] = :partial
     (:done, :copy_from(_)) => @disk(machine).files[shard] = :arrived
     (:done, :promote) => @disk(machine).files[shard] = :complete
     (:done, :drop) => @disk(machine).files.swap_remove(shard)
