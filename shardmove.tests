@@ -226,6 +226,38 @@ test "nothing is moved until the repairs are done, apart from those that can't b
     == [copy_step(2, 21, 31), promote_step(2, 31), copy_step(1, 11, 21)]
 }
 
+test "a move doesn't take the room that a drop is clearing for a repair" {
+  var coordinator = with_machines([11, 12, 21])
+  add_shard(edit coordinator, 1, 80, 2, [11])
+  add_shard(edit coordinator, 2, 60, 1, [12])
+  add_shard(edit coordinator, 3, 30, 1, [12])
+  coordinator.report_copy(MachineId(21), Holding { shard: ShardId(2), condition: :partial })
+  coordinator.set_retiring(MachineId(12), each(false, true))
+
+  // Shard 3 fits on 21 at once, and shard 1 only after the drop. They don't both fit.
+  expect settle(edit coordinator) == [drop_step(2, 21), copy_step(1, 11, 21), promote_step(1, 21)]
+}
+
+test "evening out doesn't take the room that a drop is clearing for a retiring machine's shard" {
+  var coordinator = with_machines([11, 12, 21])
+  add_shard(edit coordinator, 1, 80, 1, [11])
+  add_shard(edit coordinator, 2, 60, 1, [12])
+  add_shard(edit coordinator, 3, 30, 1, [12])
+  coordinator.report_copy(MachineId(21), Holding { shard: ShardId(2), condition: :partial })
+  coordinator.set_retiring(MachineId(11), true)
+  _ = settle(edit coordinator)
+  expect used(coordinator, 11) == 0
+}
+
+test "evening out doesn't take the room that a shard needs to leave a second retiring machine" {
+  var coordinator = with_machines([11, 21, 31, 41, 51])
+  add_shard(edit coordinator, 1, 80, 2, [11, 21])
+  for id in 2..=3 { add_shard(edit coordinator, u64(id), 30, 1, [51]) }
+  for id in [11, 21] { coordinator.set_retiring(MachineId(u64(id)), true) }
+  _ = settle(edit coordinator)
+  expect used(coordinator, 11) == 0 and used(coordinator, 21) == 0
+}
+
 test "machines aren't evened out while a retiring machine's shard waits its turn" {
   var coordinator = with_machines([11, 21, 31, 41], Settings { ..one_at_a_time, max_steps: 4 })
   for id in 1..=2 { add_shard(edit coordinator, u64(id), 10, 1, [11]) }
