@@ -7,6 +7,7 @@ import /core/cluster { Condition, Holding }
 import /core/coordinator { Coordinator, NewMachine, Settings }
 import /core/shard { MachineId, RackId, ShardId }
 import /core/step { Job, Outcome, Step }
+import /planner/tidy { tidy_shards }
 import /shardmove { Plan, Usage, copies_of, plan, running, stuck_shards, usage_of }
 
 type Data = partial | arrived | complete
@@ -255,6 +256,32 @@ fn World.expect_in_turn(self, step: Step) {
   waiting = @waiting_evacuations()
   expect waiting.is_empty() or waiting.has(step.shard)
   for id in waiting { expect size >= @shards[id].size }
+  @expect_room_left(step, is_evening_out: waiting.is_empty())
+}
+
+// Had this move waited for the work under way, no more urgent shard would have needed its room.
+fn World.expect_room_left(self, move: Step, is_evening_out: Bool) {
+  later = @after_work_under_way()
+  target = later.disk(move.machine)
+  for id, wanted in @shards {
+    is_more_urgent = later.is_short(id) or (is_evening_out and later.waiting_evacuations().has(id))
+    if is_more_urgent and later.kept_count(id) > 0 and later.could_take(id, target) {
+      expect later.used(target) + @shards[move.shard].size + wanted.size <= target.capacity
+    }
+  }
+}
+
+// How things would end if the orders so far led to their promotes and drops, and to no new copy.
+fn World.after_work_under_way(self) -> World {
+  var later = copy self
+  for job in running(@coordinator)[@orders.size..] { later.coordinator.finish(job.id, :skipped) }
+  while not later.orders.is_empty() {
+    later.end_step(may_fail: false)
+    tidy_shards(edit later.coordinator, _ => true)
+    later.orders = running(later.coordinator)
+  }
+
+  later
 }
 
 // The plan that would come next, if each running step first reported half or all of its bytes.
