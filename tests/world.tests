@@ -404,6 +404,7 @@ test "no step does harm, and the work ends with the cluster as good as it can be
     step_count += 1
     expect step_count < 500
     world.end_step(may_fail: false)
+    world.read_sources()
     world.replan()
   }
 
