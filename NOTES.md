@@ -37,8 +37,12 @@
 - A step that fails leaves a partial copy, which is dropped. The copy then starts from the beginning,
   perhaps by the same route, until the controller reports the source damaged or a machine down.
 - Shards with the fewest copies, counting those on the way, are repaired first, and the largest
-  among those. A repair that has no source or no place doesn't hold up moves. No move is made just
-  to clear room for one.
+  among those. No move is made just to clear room for one.
+- A stuck shard doesn't hold up moves, unless the steps under way might clear room for it on a
+  move's target. Any move then waits for a repair, and evening out also waits for a shard that has
+  to leave a retiring machine or a shared rack.
+- Evening out doesn't begin while a step is running for a shard that's on a retiring machine, or
+  twice in a rack.
 - A retiring machine receives nothing, not even a repair that has nowhere else to go.
 - Fullness is a share of each machine's own capacity. A move has to leave its target less full than
   the machine that it relieves was, by more than the tolerance. A machine that's overfilled, because

@@ -116,7 +116,9 @@ bytes, and to show no copies just when the machine has none.
 **Only tested:**
 - That the work as a whole ends, that machines are evened out at all, and that the tolerance is kept.
 - Which shard, source, target or spare copy is chosen. That includes the order among repairs, and
-  that the drop that clears a repair's way comes first.
+  that a short shard's own drops come first. Another shard's drop waits its turn, even if a repair
+  needs the room.
+- That a move doesn't take room that the steps under way are clearing for a more urgent shard.
 - That progress reports change no plan.
 - Which error a refusal gives, the order of the lists, `Running`, and the exact count in `Usage`.
 - The Go package, including calls from several goroutines at once.

@@ -258,6 +258,15 @@ test "evening out doesn't take the room that a shard needs to leave a second ret
   expect used(coordinator, 11) == 0 and used(coordinator, 21) == 0
 }
 
+test "a repair that no running step could make room for doesn't slow the moves" {
+  var coordinator = with_machines([11, 12, 21])
+  add_shard(edit coordinator, 1, 95, 2, [11])
+  add_shard(edit coordinator, 2, 10, 1, [21])
+  for id in 3..=9 { add_shard(edit coordinator, u64(id), 10, 1, [12]) }
+  expect next_steps(edit coordinator)
+    == [copy_step(3, 12, 21), copy_step(4, 12, 21), copy_step(5, 12, 21)]
+}
+
 test "machines aren't evened out while a retiring machine's shard waits its turn" {
   var coordinator = with_machines([11, 21, 31, 41], Settings { ..one_at_a_time, max_steps: 4 })
   for id in 1..=2 { add_shard(edit coordinator, u64(id), 10, 1, [11]) }

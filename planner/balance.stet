@@ -7,11 +7,13 @@ import /core/cluster { Cluster }
 import /core/coordinator { Coordinator }
 import /core/shard { MachineId, ShardId }
 import ./needs { is_short, repaired_nothing }
+import ./room { must_give_way }
 import ./targets { Host, Targets, full, hosts, start_copy }
 
 // Moves start strictly in order, and each waits for its best target. A worse one that happened to
 // be free would often have to pass the data on again later.
-pub fn relieve_fullest(edit coordinator: Coordinator) {
+// `urgent` has the repairs and evacuations that are waiting for room.
+pub fn relieve_fullest(edit coordinator: Coordinator, urgent: [ShardId]) {
   claim repaired_nothing(old coordinator, coordinator)
 
   var exhausted = Set<MachineId>()  // The machines that have nothing that can be moved.
@@ -19,6 +21,7 @@ pub fn relieve_fullest(edit coordinator: Coordinator) {
     invariant repaired_nothing(old coordinator, coordinator)
 
     (shard, donor, targets) = next_move(coordinator, edit exhausted) else return
+    if must_give_way(coordinator, shard, targets, urgent) { return }
     if not start_copy(edit coordinator, shard, targets) { return }
     coordinator.donors[shard] = donor
   }

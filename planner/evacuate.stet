@@ -8,6 +8,7 @@ import ./needs {
   can_evacuate, frees_no_evacuation, has_possible_evacuation, is_on_retiring, needs_move,
   only_evacuated, repaired_nothing,
 }
+import ./room { must_give_way }
 import ./targets { all_targets, finds_every_place, start_copy }
 
 // The shards that have all of their replicas, but have one on a retiring machine or two in a rack.
@@ -39,7 +40,8 @@ pub fn misplaced_shards(cluster: Cluster) -> List<ShardId> {
 }
 
 // Gives each misplaced shard another replica. Returns false if some of them have to wait.
-pub fn evacuate(edit coordinator: Coordinator) -> Bool {
+// `urgent` has the repairs that are waiting for room.
+pub fn evacuate(edit coordinator: Coordinator, urgent: [ShardId]) -> Bool {
   claim repaired_nothing(old coordinator, coordinator)
   claim only_evacuated(old coordinator, coordinator)
   claim result or not coordinator.jobs.is_empty()
@@ -67,10 +69,20 @@ pub fn evacuate(edit coordinator: Coordinator) -> Bool {
     spec was = coordinator
     proof finds_every_place(targets, was.cluster.shards[id], was.cluster)
     if not targets.can_take(coordinator.cluster.shards[id]) { continue }
+    if must_give_way(coordinator, id, targets, urgent) { return false }
     if not start_copy(edit coordinator, id, targets) { return false }
     proof frees_no_evacuation(was, coordinator)
     targets = all_targets(coordinator)
   }
 
   true
+}
+
+// Whether a step is running for a shard that's still on a retiring machine, or twice in a rack.
+pub fn is_evacuating(coordinator: Coordinator) -> Bool {
+  coordinator.jobs.any(job => {
+    shard = coordinator.cluster.shards[job.step.shard]
+    shard.is_crowded()
+      or shard.replicas.any(replica => coordinator.cluster.machines[replica.machine].is_retiring)
+  })
 }

@@ -3,9 +3,10 @@
 
 import /core/coordinator { Coordinator, only_ordered }
 import ./balance { forget_ended_moves, relieve_fullest }
-import ./evacuate { evacuate }
+import ./evacuate { evacuate, is_evacuating }
 import ./needs
 import ./repair { is_repairing, start_repairs }
+import ./stuck { find_stuck }
 import ./tidy { tidy_shards }
 
 pub fn start_steps(edit coordinator: Coordinator) {
@@ -66,9 +67,14 @@ fn start_moves(edit coordinator: Coordinator) {
     or not needs.has_possible_evacuation(coordinator.cluster)
   claim if coordinator.jobs.is_empty() { not needs.has_possible_evacuation(coordinator.cluster) }
 
-  if not evacuate(edit coordinator) { return }
+  cramped = find_stuck(coordinator).filter(each => each.reason == :no_room).map(each => each.shard)
+  cramped_repairs = cramped.filter(id => coordinator.cluster.shards[id].is_short())
+  if not evacuate(edit coordinator, cramped_repairs) { return }
+
+  // A shard that's on the move may need room for another move after that one.
+  if is_evacuating(coordinator) { return }
 
   spec evacuated = coordinator
-  relieve_fullest(edit coordinator)
+  relieve_fullest(edit coordinator, cramped)
   proof needs.frees_no_evacuation(evacuated, coordinator)
 }

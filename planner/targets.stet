@@ -134,7 +134,7 @@ pub fn Targets.can_take(self, shard: Shard) -> Bool {
 }
 
 // Of the machines that may receive the shard, the one that would then be least full.
-fn Targets.best_for(self, shard: Shard) -> MachineId? {
+pub fn Targets.best_for(self, shard: Shard) -> MachineId? {
   claim (result is not none) == @can_take(shard)
   claim if result is some(id) {
     any host in @hosts {

@@ -1,0 +1,36 @@
+// Keeps a move out of room that the work under way may yet clear for a more urgent shard.
+
+import /core/coordinator { Coordinator }
+import /core/shard { MachineId, ShardId }
+import ./targets { Targets }
+
+// Whether the shard's move has to wait, because one of the `urgent` shards may soon fit on its best
+// target. Those are shards that have no room as things stand.
+pub fn must_give_way(
+  coordinator: Coordinator,
+  id: ShardId,
+  targets: Targets,
+  urgent: [ShardId],
+) -> Bool {
+  // A move only waits for steps that are running, so the work never stalls.
+  claim if result { not coordinator.jobs.is_empty() }
+
+  if urgent.is_empty() or coordinator.jobs.is_empty() { return false }
+
+  target = targets.best_for(coordinator.cluster.shards[id]) else return false
+  machine = coordinator.cluster.machines[target]
+  most_room = machine.room() + bytes_in_flux(coordinator, target)
+  urgent.any(other => {
+    shard = coordinator.cluster.shards[other]
+    shard.size <= most_room and not shard.is_in_rack(machine.rack)
+  })
+}
+
+// The most that the work under way could free on a machine. Moves come after every drop that can
+// start, so a replica that's still to be dropped belongs to a shard that has a step running.
+fn bytes_in_flux(coordinator: Coordinator, machine: MachineId) -> Int {
+  Set.of(coordinator.jobs.map(job => job.step.shard)).keys().sum(id => {
+    shard = coordinator.cluster.shards[id]
+    if shard.state_on(machine) is none { 0 } else { shard.size }
+  })
+}
