@@ -64,3 +64,20 @@ test "a total that doesn't fit in 64 bits is refused" {
   cluster.set_holding(first, huge)
   expect cluster.set_shard(huge.shard, Int.max_value(), 1) fails :too_many_bytes
 }
+
+test "a new machine's total leaves out what's missing, and all but a shard's last entry" {
+  var cluster = small_cluster()
+  huge = Holding { shard: ShardId(8), condition: :complete }
+  gone = Holding { ..huge, condition: :missing }
+  small = Holding { shard: photos, condition: :complete }
+  cluster.set_shard(huge.shard, Int.max_value(), 1)
+
+  (holdings, used) = each(
+    ([gone, small, small], 30),
+    ([huge, small, gone], 30),
+    ([huge, gone, huge], Int.max_value()),
+  )
+
+  cluster.add_machine(MachineId(3), Machine { rack: RackId(3), capacity: 100 }, holdings)
+  expect cluster.machines[MachineId(3)].used == used
+}
