@@ -95,11 +95,24 @@ pub fn Cluster.add_machine(edit self, id: MachineId, machine: Machine, holdings:
   }
 }
 
-// The machine isn't up, its shards are known, and their total fits in 64 bits.
+// The machine isn't up, its shards are known, and the total that it holds fits in 64 bits.
 pub spec fn Cluster.can_add(self, id: MachineId, holdings: [Holding]) -> Bool {
   not @machines.has(id)
     and (every holding in holdings { @shards.has(holding.shard) })
-    and holdings.sum(holding => @size_of(holding.shard)) <= Int.max_value()
+    and range_list(0, holdings.size).sum(at => @bytes_held(holdings, at)) <= Int.max_value()
+}
+
+// An entry takes no space if it says that the shard is missing, or a later one replaces it.
+spec fn Cluster.bytes_held(self, holdings: [Holding], at: Int) -> Int {
+  if holdings[at].condition != :missing and is_last_entry(holdings, at) {
+    @size_of(holdings[at].shard)
+  } else {
+    0
+  }
+}
+
+spec fn is_last_entry(holdings: [Holding], at: Int) -> Bool {
+  every later in at + 1..holdings.size { holdings[later].shard != holdings[at].shard }
 }
 
 spec fn Cluster.size_of(self, id: ShardId) -> Int {
