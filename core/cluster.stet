@@ -76,23 +76,52 @@ pub fn Cluster.add_machine(edit self, id: MachineId, machine: Machine, holdings:
   claim succeeds == (old self).can_add(id, holdings)
 
   if @machines.has(id) { fail Problem.machine_exists }
+  last = last_entries(holdings)
   var total = 0
   for done, holding in holdings {
-    invariant total == holdings[..done].sum(each => @size_of(each.shard))
+    invariant total == range_list(0, done).sum(at => @bytes_held(holdings, at))
     invariant every each in holdings[..done] { @shards.has(each.shard) }
 
     shard = @shards.get(holding.shard) else fail Problem.unknown_shard
+    if holding.condition == :missing or last[holding.shard] != done { continue }
     total = total.checked_add(shard.size) else fail Problem.too_many_bytes
   }
 
   @machines[id] = Machine { ..machine, used: 0 }
   @contents[id] = Set()
   for done, holding in holdings {
-    invariant only_machine_changed(old self, self, id) and holds_just(self, id, holdings[..done])
+    invariant only_machine_changed(old self, self, id)
     invariant @machines.has(id) and @machines[id] == Machine { ..machine, used: @machines[id].used }
+    invariant every shard: ShardId {
+      @state_of(shard, id)
+        == if last.get(shard) is some(at) and at < done {
+          holdings[at].condition.state()
+        } else {
+          none
+        }
+    }
 
-    @set_state(holding.shard, id, holding.condition.state())
+    if last[holding.shard] == done { @set_state(holding.shard, id, holding.condition.state()) }
   }
+}
+
+// The position of each shard's last entry.
+fn last_entries(holdings: [Holding]) -> Map<ShardId, Int> {
+  claim are_last_entries(result, holdings)
+
+  var last = Map<ShardId, Int>()
+  for at, holding in holdings {
+    invariant are_last_entries(last, holdings[..at])
+
+    last[holding.shard] = at
+  }
+
+  last
+}
+
+spec fn are_last_entries(last: Map<ShardId, Int>, holdings: [Holding]) -> Bool {
+  (every at, holding in holdings { last.has(holding.shard) and last[holding.shard] >= at })
+    and every id, at in last { 0 <= at < holdings.size and holdings[at].shard == id }
 }
 
 // The machine isn't up, its shards are known, and the total that it holds fits in 64 bits.
