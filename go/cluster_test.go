@@ -106,6 +106,29 @@ func TestLargeClusterWithNoFreeRack(t *testing.T) {
 	expect(t, len(get(c.Stuck())), *shardCount)
 }
 
+// A report costs what its machine holds, and not what the whole cluster does. So making one for
+// every machine takes no longer than building the cluster did, give or take a wide margin.
+func TestLargeClusterTakesReportsQuickly(t *testing.T) {
+	const machines = 10_000
+	start := time.Now()
+	c := build(t, Settings{16, 4, 5}, 25, machines, *shardCount)
+	limit := 10 * time.Since(start)
+
+	forEachMachine := func(what string, report func(MachineID) error) {
+		start := time.Now()
+		for id := range MachineID(machines) {
+			must(report(id))
+		}
+		if took := time.Since(start); took > limit {
+			t.Errorf("%s took %v, and the limit is %v", what, took, limit)
+		}
+	}
+	forEachMachine("SetCapacity", func(id MachineID) error { return c.SetCapacity(id, gigabyte) })
+	forEachMachine("SetRetiring", func(id MachineID) error { return c.SetRetiring(id, true) })
+	forEachMachine("ReportCopy", func(id MachineID) error { return c.ReportCopy(id, Holding{0, Missing}) })
+	forEachMachine("RemoveMachine", c.RemoveMachine)
+}
+
 // Each step reports from a goroutine of its own, while others retire and remove machines.
 func TestConcurrentReports(t *testing.T) {
 	const shards = 300
