@@ -240,7 +240,7 @@ pub fn Cluster.remove_machine(edit self, id: MachineId) {
   claim only_machine_changed(old self, self, id)
 
   if not @machines.has(id) { fail Problem.unknown_machine }
-  affected = @shards.keys()
+  affected = @contents[id].keys()
   for done, shard_id in affected {
     invariant every other, shard in @shards {
       shard.is_absent_from(id) or affected[done..].has(other)
@@ -248,7 +248,6 @@ pub fn Cluster.remove_machine(edit self, id: MachineId) {
 
     invariant only_machine_changed(old self, self, id)
 
-    if @shards[shard_id].state_on(id) is none { continue }
     @set_state(shard_id, id, none)
   }
 
