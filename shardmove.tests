@@ -267,6 +267,16 @@ test "a repair that no running step could make room for doesn't slow the moves" 
     == [copy_step(3, 12, 21), copy_step(4, 12, 21), copy_step(5, 12, 21)]
 }
 
+test "a move only waits if the repair could use its target once the drop is done" {
+  (size, holder, must_wait) = each((100, 11, true), (101, 11, false), (100, 22, false))
+  var coordinator = with_machines([u64(holder), 12, 21])
+  add_shard(edit coordinator, 1, size, 2, [u64(holder)])
+  add_shard(edit coordinator, 2, 60, 1, [12])
+  add_shard(edit coordinator, 3, 30, 1, [12])
+  coordinator.report_copy(MachineId(21), Holding { shard: ShardId(2), condition: :partial })
+  expect next_steps(edit coordinator).has(copy_step(3, 12, 21)) != must_wait
+}
+
 test "machines aren't evened out while a retiring machine's shard waits its turn" {
   var coordinator = with_machines([11, 21, 31, 41], Settings { ..one_at_a_time, max_steps: 4 })
   for id in 1..=2 { add_shard(edit coordinator, u64(id), 10, 1, [11]) }
@@ -364,6 +374,7 @@ test "a machine that's overfilled by one byte is relieved, though another looks 
     add_shard(edit coordinator, u64(id), terabyte, 1, [u64(id)])
   }
 
+  coordinator.set_capacity(MachineId(31), each(100, 1))
   add_shard(edit coordinator, 1, 1, 1, [21])
   expect settle(edit coordinator) == [copy_step(1, 21, 31), promote_step(1, 31), drop_step(1, 21)]
 }
