@@ -10,6 +10,10 @@
 2. **May a partial or damaged copy be dropped while its shard is short of complete ones?** We say
    yes, since it leaves as many complete copies as before, and its rack or space may be what the
    repair needs. It's kept while no other machine has all of the data, as it may be all that's left.
+3. **Should a copy that keeps failing be tried somewhere else?** We say no, as the controller decides
+   when a machine is down. The cost is that a target that fails every copy is chosen again and again.
+   That can take every slot from the other repairs, and `Stuck` lists nothing, until the controller
+   reports the machine down or retiring. The alternative is to avoid a route that has just failed.
 
 ## Rules that must always hold
 1. A complete copy is never dropped if that would leave my shard with fewer than it requires.
