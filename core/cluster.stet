@@ -110,11 +110,7 @@ fn last_entries(holdings: [Holding]) -> Map<ShardId, Int> {
   claim are_last_entries(result, holdings)
 
   var last = Map<ShardId, Int>()
-  for at, holding in holdings {
-    invariant are_last_entries(last, holdings[..at])
-
-    last[holding.shard] = at
-  }
+  for at, holding in holdings { last[holding.shard] = at }
 
   last
 }

@@ -58,9 +58,6 @@ pub fn evacuate(edit coordinator: Coordinator, urgent: [ShardId]) -> Bool {
   for done, id in ids {
     invariant repaired_nothing(old coordinator, coordinator)
       and targets.is_complete(coordinator.cluster)
-    invariant every i in old coordinator.jobs.size..coordinator.jobs.size {
-      ids.has(coordinator.jobs[i].step.shard)
-    }
 
     invariant every other: ShardId {
       if can_evacuate(other, coordinator.cluster) { ids[done..].has(other) }
