@@ -131,5 +131,6 @@ Coordinator with `ErrAborted`. The proofs of what a call does cover only the cal
 ## Speed
 With 1,000 machines and a million shards, it took about 700 MB. A plan of 16 steps took 1 to 10 ms,
 or 50 ms after a rack was lost. The slowest, at about a second, searches a cluster where nothing can
-move. A plan of repairs slows with the square of `MaxSteps`, to about 2 s for 2,000 steps. To measure
-it, run `go test -v -run Large -shards 1000000` in go/.
+move. To measure it, run `go test -v -run Large -shards 1000000` in go/.
+
+Keep `MaxSteps` small: a plan of repairs slows with its square, to about 2 s for 2,000 steps.
