@@ -57,6 +57,9 @@ fn help_short_shards(edit coordinator: Coordinator) {
   spec tidied = coordinator
   prove needs.only_repaired(old coordinator, tidied)
   proof needs.stays_short(old coordinator, tidied)
+
+  // This step keeps the proof well within the prover's limits.
+  prove if tidied.has_free_slot() { not needs.has_ready_promote(tidied.cluster) }
   if coordinator.has_free_slot() { start_repairs(edit coordinator) }
   proof needs.frees_no_promotes(tidied, coordinator)
 }
