@@ -7,22 +7,7 @@ import ./core/cluster { Holding }
 import ./core/shard { MachineId, ShardId }
 import ./core/step { Step }
 import ./planner/stuck { Stuck }
-
-const one_at_a_time = Settings { max_steps: 1, max_copies_per_machine: 1 }
-
-fn next_steps(edit coordinator: Coordinator) -> List<Step> {
-  plan(edit coordinator).start.map(job => job.step)
-}
-
-// Carries out every step until there are no more, and returns them in order.
-fn settle(edit coordinator: Coordinator) -> List<Step> {
-  var steps = List<Step>()
-  loop {
-    steps.append(next_steps(edit coordinator))
-    if coordinator.jobs.is_empty() { return steps }
-    finish_all(edit coordinator)
-  }
-}
+import ./tests/controller { next_steps, one_at_a_time, settle }
 
 test "a missing copy goes to the emptiest machine in a rack that the shard isn't in" {
   var coordinator = with_machines([11, 12, 21, 31])

@@ -1,0 +1,31 @@
+// Short ways for tests to ask for plans and carry them out.
+
+import /core/coordinator { Coordinator, Settings }
+import /core/step { Step }
+import /shardmove { plan }
+
+pub const one_at_a_time = Settings { max_steps: 1, max_copies_per_machine: 1 }
+pub const usual = Settings { max_steps: 4, max_copies_per_machine: 2, tolerance_percent: 5 }
+
+pub fn next_steps(edit coordinator: Coordinator) -> List<Step> {
+  plan(edit coordinator).start.map(job => job.step)
+}
+
+// Carries out every step until there are no more, and returns them in order.
+pub fn settle(edit coordinator: Coordinator) -> List<Step> {
+  settle_failing(edit coordinator, _ => false)
+}
+
+// The same, but the steps that `must_fail` picks end as failed.
+pub fn settle_failing(edit coordinator: Coordinator, must_fail: fn(Step) -> Bool) -> List<Step> {
+  var steps = List<Step>()
+  while steps.size < 1000 {
+    steps.append(next_steps(edit coordinator))
+    if coordinator.jobs.is_empty() { return steps }
+    for job in copy coordinator.jobs {
+      coordinator.finish(job.id, if must_fail(job.step) { :failed } else { :done })
+    }
+  }
+
+  panic("the work doesn't end")
+}
