@@ -23,6 +23,14 @@ type Disk {
 
 type Wanted { size: Int, required: Int }
 
+// Something that makes copies or promotes fail, and is never reported or mended.
+type Fault =
+  | target(MachineId)
+  | source(MachineId)
+  | promotes(MachineId)
+  | shard(ShardId)
+  | one_in(Int)
+
 type World {
   rng: random.Rng,
   settings: Settings,
@@ -31,6 +39,7 @@ type World {
   disks: List<Disk> = [],
   shards: Map<ShardId, Wanted> = Map(),
   orders: List<Job> = [],
+  faults: List<Fault> = [],
 }
 
 fn World.new(seed: u64, unit: Int) -> World {
@@ -143,12 +152,43 @@ fn World.read_sources(edit self) {
   }
 }
 
+fn World.add_fault(edit self) {
+  machine = @disks[@rng.below(@disks.size)].id
+  fault: Fault = match @rng.below(6) {
+    0 | 1 => :target(machine)
+    2 => :source(machine)
+    3 => :promotes(machine)
+    4 => :shard(ShardId(u64(@rng.below(@shards.size))))
+    else => :one_in(1 + @rng.below(4))
+  }
+
+  @faults.push(fault)
+}
+
+fn World.meets_fault(edit self, step: Step) -> Bool {
+  luck = @rng.below(12)
+  step.action != :drop and @faults.any(fault => match fault {
+    :target(machine) => step.machine == machine
+    :source(machine) => step.action == :copy_from(machine)
+    :promotes(machine) => step.action == :promote and step.machine == machine
+    :shard(id) => step.shard == id
+    :one_in(count) => luck % count == 0
+  })
+}
+
 // Ends one running step. A canceled one may be done anyway, since a cancel can come too late.
 fn World.end_step(edit self, may_fail: Bool) {
   order = @orders.remove(@rng.below(@orders.size))
   Step { action, shard, machine } = order.step
   is_unsure = order.is_canceled or (may_fail and @rng.below(4) == 0)
-  outcome = if is_unsure { Outcome.all[@rng.below(3)] } else { :done }
+  outcome: Outcome = if is_unsure {
+    Outcome.all[@rng.below(3)]
+  } else if @meets_fault(order.step) {
+    :failed
+  } else {
+    :done
+  }
+
   match (outcome, action) {
     (:skipped, _) => {}
     (:failed, _) => @disk(machine).files[shard] = :partial
@@ -274,6 +314,7 @@ fn World.expect_room_left(self, move: Step, is_evening_out: Bool) {
 // How things would end if the orders so far led to their promotes and drops, and to no new copy.
 fn World.after_work_under_way(self) -> World {
   var later = copy self
+  later.faults = []
   for job in running(@coordinator)[@orders.size..] { later.coordinator.finish(job.id, :skipped) }
   while not later.orders.is_empty() {
     later.end_step(may_fail: false)
@@ -384,30 +425,39 @@ fn World.expect_even(self) {
   }
 }
 
+fn World.play_upsets(edit self) {
+  for _ in 0..@rng.below(60) {
+    if @rng.below(3) > 0 { @replan() }
+    if @orders.is_empty() or @rng.below(3) == 0 { @upset() } else { @end_step(may_fail: true) }
+    @read_sources()
+  }
+}
+
+fn World.play_to_the_end(edit self, max_steps: Int) {
+  var step_count = 0
+  @replan()
+  while not @orders.is_empty() {
+    step_count += 1
+    expect step_count < max_steps
+    @end_step(may_fail: false)
+    @read_sources()
+    @replan()
+  }
+}
+
 test "no step does harm, and the work ends with the cluster as good as it can be" (seed: u64) {
   // With the larger unit, a machine's total can come close to the most that 64 bits hold.
   var world = World.new(seed, each(1, Int.max_value() / 400))
-  for _ in 0..world.rng.below(60) {
-    if world.rng.below(3) > 0 { world.replan() }
-    if world.orders.is_empty() or world.rng.below(3) == 0 {
-      world.upset()
-    } else {
-      world.end_step(may_fail: true)
-    }
-
-    world.read_sources()
-  }
-
-  var step_count = 0
-  world.replan()
-  while not world.orders.is_empty() {
-    step_count += 1
-    expect step_count < 500
-    world.end_step(may_fail: false)
-    world.read_sources()
-    world.replan()
-  }
-
+  world.play_upsets()
+  world.play_to_the_end(500)
   world.expect_shards_settled()
   world.expect_even()
+}
+
+test "however many copies fail, the work ends, and each shard is right or listed" (seed: u64) {
+  var world = World.new(seed, 1)
+  for _ in 0..1 + world.rng.below(3) { world.add_fault() }
+  world.play_upsets()
+  world.play_to_the_end(2000)
+  world.expect_shards_settled()
 }
