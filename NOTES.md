@@ -7,13 +7,6 @@
    every rack (three copies on three racks, say) can be repaired, but can't be evened out or moved
    off a retiring machine. To retire a machine there, the controller has to add a rack, or report
    the machine down and let its copies be repaired.
-2. **May a partial or damaged copy be dropped while its shard is short of complete ones?** We say
-   yes, since it leaves as many complete copies as before, and its rack or space may be what the
-   repair needs. It's kept while no other machine has all of the data, as it may be all that's left.
-3. **Should a copy that keeps failing be tried somewhere else?** We say no, as the controller decides
-   when a machine is down. The cost is that a target that fails every copy is chosen again and again.
-   That can take every slot from the other repairs, and `Stuck` lists nothing, until the controller
-   reports the machine down or retiring. The alternative is to avoid a route that has just failed.
 
 ## Rules that must always hold
 1. A complete copy is never dropped if that would leave my shard with fewer than it requires.
@@ -23,7 +16,7 @@
 4. When a machine fails, any step that's no longer safe is canceled, and the work is planned again.
 5. I never have more steps running than I allowed, in all or on one machine.
 6. Missing copies are repaired before anything is moved just to relieve a machine.
-7. If nothing more goes wrong, the work ends, and I'm told of any shard that couldn't be put right.
+7. However many copies fail, the work ends, and each shard is put right or listed by `Stuck`.
 8. A copy is only made from a complete one, and is only promoted once all of it has arrived.
 9. A drop never takes the last of my shard's data.
 10. A report of mine that's refused changes nothing.
@@ -38,8 +31,11 @@
 - If a source is reported damaged while it's being copied, the new copy counts as partial, even if
   its step is done. If the source is only down or missing, a copy that's done is promoted.
 - A step that's canceled stays canceled, even if a later report would have made it safe again.
-- A step that fails leaves a partial copy, which is dropped. The copy then starts from the beginning,
-  perhaps by the same route, until the controller reports the source damaged or a machine down.
+- A step that fails leaves a partial copy, which is dropped. The copy then starts from the beginning.
+- A partial copy may be dropped while its shard is short, but is kept while no other machine has all
+  of the data.
+- A shard has one count of failures for each machine, whichever end of the copy that was. It's kept
+  while the machine is down.
 - Shards with the fewest copies, counting those on the way, are repaired first, and the largest
   among those. No move is made just to clear room for one.
 - A stuck shard doesn't hold up moves, unless the steps under way might clear room for it on a

@@ -76,6 +76,24 @@ It prints `copy 7 on 2`, `promote 7 on 2` and `drop 7 on 1`. The controller's du
 
 `Running`, `Usage`, `Copies` and `Stuck` show how the work is going.
 
+## When copies fail
+A copy or promote that ends `Failed`, and wasn't canceled, is one failure of its shard. The library
+can't know which end is to blame, so the shard remembers it against the target and a copy's source.
+
+- A shard uses a target and a source that have failed least for it. It waits if those are busy, and
+  other repairs go ahead. Evening out never sends it to a target that has failed for it.
+- After five failures it gets no new copy, and holds up no other work. Its promotes and drops go on.
+  If it needs a copy, `Stuck` lists it, as `KeepsFailing` unless there's another reason.
+- Its failures are forgotten when one of its promotes is `Done`, or a complete copy of it is reported
+  damaged, missing or down.
+
+These rules have limits:
+- Each shard learns for itself, so a broken machine may be tried by every shard, and again after each
+  is moved. To stop that, report the machine down or retiring.
+- A good machine shares the blame for a bad one. A shard can use up its five tries before it reaches
+  a route that works, and a passing outage can use them up too. Time alone forgets nothing.
+- A step that's `Skipped` and a drop that fails aren't counted, and are ordered again without limit.
+
 ## What's proved, and what's tested
 The proofs are about the library's books. They can't show that the controller's reports are true, or
 that it stops a canceled step in time.

@@ -39,7 +39,7 @@ export fn plan(edit coordinator: Coordinator) -> Plan {
   claim evens_out_last(old coordinator, coordinator)
 
   // It only leaves nothing running when every shard is right, or `stuck_shards` lists it.
-  claim if coordinator.jobs.is_empty() { is_all_done(coordinator.cluster) }
+  claim if coordinator.jobs.is_empty() { is_all_done(coordinator) }
 
   // Go holds a lock during the call, so a plan that went on forever would block every report.
   claim terminates
@@ -63,7 +63,7 @@ export fn running(coordinator: Coordinator) -> List<Job> { coordinator.jobs }
 
 // The shards that need another copy, and can't be given one as things stand, in order of their ids.
 export fn stuck_shards(coordinator: Coordinator) -> List<Stuck> {
-  claim lists_the_stuck(result, coordinator.cluster)
+  claim lists_the_stuck(result, coordinator)
 
   find_stuck(coordinator)
 }

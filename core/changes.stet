@@ -1,6 +1,7 @@
 // Terms for the claims that say what a report changes in the books, and what it leaves alone.
 
 import ./cluster { Cluster, Condition, Holding, Machine }
+import ./failures { Failures }
 import ./safety { does_no_harm }
 import ./shard { MachineId, ReplicaState, ShardId }
 import ./step { Job, Outcome }
@@ -122,4 +123,36 @@ pub spec fn is_reviewed(was: [Job], now: [Job], cluster: Cluster) -> Bool {
           and cluster.state_of(job.step.shard, source) == :partial),
     }
   }
+}
+
+// A failed copy or promote that wasn't canceled is added to its shard's failures, and a promote
+// that's done clears them. The other shards' stay as they were.
+pub spec fn counts_outcome(was: Failures, now: Failures, job: Job, outcome: Outcome) -> Bool {
+  id = job.step.shard
+  (every other: ShardId { other == id or now.steps.get(other) == was.steps.get(other) })
+    and match (outcome, job.step.action) {
+      (:done, :promote) => not now.steps.has(id)
+      (:failed, :copy_from(_) | :promote) if not job.is_canceled => now.steps.has(id)
+        and now.steps[id] == if was.steps.has(id) { was.steps[id] + [job.step] } else { [job.step] }
+      else => now.steps.get(id) == was.steps.get(id)
+    }
+}
+
+// The machine's replica has been lost, so the shard's failures are forgotten if that was complete.
+pub spec fn forgets_lost(
+  was: Failures,
+  now: Failures,
+  cluster: Cluster,
+  id: ShardId,
+  machine: MachineId,
+) -> Bool {
+  if cluster.state_of(id, machine) == :complete {
+    not now.steps.has(id)
+  } else {
+    now.steps.get(id) == was.steps.get(id)
+  }
+}
+
+pub spec fn has_hit_limit(id: ShardId, failures: Failures) -> Bool {
+  failures.steps.has(id) and failures.steps[id].size >= 5
 }

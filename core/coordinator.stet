@@ -2,10 +2,12 @@
 // here, so the safety rules hold whatever the planner proposes.
 
 import ./changes {
-  holds_just, holds_no_work, is_as_found, is_as_left, is_reviewed, only_machine_changed,
-  only_replica_changed, only_shard_changed, same_machines, same_replicas, same_shards,
+  counts_outcome, forgets_lost, has_hit_limit, holds_just, holds_no_work, is_as_found, is_as_left,
+  is_reviewed, only_machine_changed, only_replica_changed, only_shard_changed, same_machines,
+  same_replicas, same_shards,
 }
 import ./cluster { Cluster, Holding, Machine }
+import ./failures { Failures }
 import ./problem { Problem }
 import ./safety {
   arrivals_are_apart, arrives_apart, does_no_harm, is_attended, is_booked, no_new_arrivals,
@@ -31,6 +33,7 @@ pub type Coordinator {
   pub readonly cluster: Cluster,
   pub readonly jobs: List<Job> = [],  // Oldest first.
   next_id: Int = 1,
+  pub readonly failures: Failures = Failures {},
   // The machine that each move under way is meant to relieve. No safety rule depends on it.
   pub donors: Map<ShardId, MachineId> = Map(),
 }
@@ -50,6 +53,9 @@ pub type Coordinator {
   }
   // Nothing changes the limits, and an id is never used again.
   claim every method { @settings == old @settings and @next_id >= old @next_id }
+  claim every method except [finish, report_copy, remove_machine] {
+    identical(@failures, old @failures)
+  }
   claim @jobs.size <= @settings.max_steps
   claim every machine: MachineId {
     @settings.max_copies_per_machine >= @jobs.count(job => {
@@ -65,6 +71,7 @@ export fn Coordinator.new(settings: Settings) -> Coordinator fails Problem {
   claim if succeeds {
     result.settings == settings
       and result.jobs.is_empty()
+      and result.failures.steps.is_empty()
       and result.cluster.machines.is_empty()
       and result.cluster.shards.is_empty()
   }
@@ -150,6 +157,15 @@ export fn Coordinator.remove_machine(edit self, id: MachineId) fails Problem {
       and is_reviewed(old @jobs, @jobs, @cluster)
   }
 
+  claim every shard: ShardId {
+    forgets_lost(old @failures, @failures, old @cluster, shard, id)
+  }
+
+  held = @cluster.contents.get(id) else fail :unknown_machine
+  for shard in held {
+    if @cluster.shards[shard].state_on(id) == :complete { @failures.forget(shard) }
+  }
+
   @cluster.remove_machine(id)
   cancel_unsafe(edit @jobs, @cluster)
 }
@@ -204,8 +220,18 @@ export fn Coordinator.report_copy(edit self, machine: MachineId, holding: Holdin
       and is_reviewed(old @jobs, @jobs, @cluster)
   }
 
+  claim every id: ShardId {
+    if succeeds and id == holding.shard and holding.condition != :complete {
+      forgets_lost(old @failures, @failures, was, id, machine)
+    } else {
+      @failures.steps.get(id) == (old @failures).steps.get(id)
+    }
+  }
+
   if @is_working_on(holding.shard, machine) { fail :step_running }
+  was_complete = @cluster.shards.get(holding.shard)?.state_on(machine) == :complete
   @cluster.set_holding(machine, holding)
+  if was_complete and holding.condition != :complete { @failures.forget(holding.shard) }
   cancel_unsafe(edit @jobs, @cluster)
 }
 
@@ -233,6 +259,7 @@ export fn Coordinator.finish(edit self, id: StepId, outcome: Outcome) fails Prob
   claim every i, job in old @jobs {
     if job.id == id {
       is_reviewed((old @jobs).without(i), @jobs, @cluster)
+        and counts_outcome(old @failures, @failures, job, outcome)
         and only_replica_changed(old @cluster, @cluster, job.step.shard, job.step.machine)
         and if @cluster.machines.has(job.step.machine) {
           is_as_left(@cluster.state_of(job.step.shard, job.step.machine), job, outcome)
@@ -242,6 +269,8 @@ export fn Coordinator.finish(edit self, id: StepId, outcome: Outcome) fails Prob
 
   at = @jobs.find_where(job => job.id == id) else fail :unknown_step
   job = @jobs.remove(at)
+
+  @failures.note(job, outcome)
 
   // If its machine is down, its replica was forgotten then.
   if @cluster.machines.has(job.step.machine) {
@@ -277,13 +306,16 @@ fn cancel_unsafe(edit jobs: List<Job>, cluster: Cluster) {
 // Nothing has happened but that steps were ordered, each from the state that its replica was in.
 pub spec fn only_ordered(was: Coordinator, now: Coordinator) -> Bool {
   now.settings == was.settings
+    and identical(now.failures, was.failures)
     and was.jobs.is_prefix_of(now.jobs)
     and (now.jobs.size > was.jobs.size or identical(now.cluster, was.cluster))
     and same_shards(was.cluster, now.cluster)
     and same_machines(was.cluster, now.cluster)
     and (every i in was.jobs.size..now.jobs.size {
       job = now.jobs[i]
-      not job.is_canceled and job.previous == was.cluster.state_of(job.step.shard, job.step.machine)
+      not job.is_canceled
+        and job.previous == was.cluster.state_of(job.step.shard, job.step.machine)
+        and if job.step.action is :copy_from(_) { not has_hit_limit(job.step.shard, was.failures) }
     })
     and every id: ShardId {
       every machine: MachineId {
@@ -365,11 +397,12 @@ pub fn Coordinator.is_busy(self, machine: MachineId) -> Bool {
   @copies_on(machine) >= @settings.max_copies_per_machine
 }
 
-// Whether the running steps leave room for this one.
+// Whether the running steps leave room for this one, and its shard's failures don't rule it out.
 fn Coordinator.is_ready_for(self, step: Step) -> Bool {
   if not @has_free_slot() or @is_working_on(step.shard, step.machine) { return false }
   match step.action {
-    :copy_from(source) => not @is_busy(source) and not @is_busy(step.machine)
+    :copy_from(source) =>
+      not @is_busy(source) and not @is_busy(step.machine) and not @failures.is_at_limit(step.shard)
     :promote => true
     :drop => not @is_reading(step.shard, step.machine)
   }

@@ -46,6 +46,7 @@ var obstacles = map[C.shardmove_Obstacle]Obstacle{
 	C.shardmove_Obstacle_no_complete_copy: NoCompleteCopy,
 	C.shardmove_Obstacle_no_free_rack:     NoFreeRack,
 	C.shardmove_Obstacle_no_room:          NoRoom,
+	C.shardmove_Obstacle_keeps_failing:    KeepsFailing,
 }
 
 // member reads one member of a C union, which cgo shows as an array of bytes.

@@ -116,6 +116,7 @@ const (
 	NoCompleteCopy Obstacle = "no complete copy"
 	NoFreeRack     Obstacle = "no free rack"
 	NoRoom         Obstacle = "no room"
+	KeepsFailing   Obstacle = "keeps failing"
 )
 
 // Stuck is a shard that needs another copy, and can't be given one as things stand.

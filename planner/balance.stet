@@ -3,9 +3,9 @@
 // A move has to leave its target less full than the machine that it relieves was. So the fullest
 // of the two always improves, no shard goes back and forth, and the moves come to an end.
 
-import /core/cluster { Cluster }
 import /core/coordinator { Coordinator }
-import /core/shard { MachineId, ShardId }
+import /core/failures { Failures }
+import /core/shard { MachineId, Shard, ShardId }
 import ./needs { is_short, repaired_nothing }
 import ./room { must_give_way }
 import ./targets { Host, Targets, full, hosts, start_copy }
@@ -53,7 +53,7 @@ fn next_move(
     if emptiest.fullness() >= ceiling { return none }
 
     targets = Targets.new(receivers.map(host => held_below(host, ceiling)))
-    if best_shard(coordinator.cluster, donor.id, targets) is some(shard) {
+    if best_shard(coordinator, donor.id, targets) is some(shard) {
       return (shard, donor.id, targets)
     }
 
@@ -79,15 +79,27 @@ fn held_below(host: Host, ceiling: i128) -> Host {
 }
 
 // The shard that comes closest to half of what its target may take, as that splits the difference.
-fn best_shard(cluster: Cluster, donor: MachineId, targets: Targets) -> ShardId? {
-  claim if result is some(id) { not is_short(id, cluster) }
+fn best_shard(coordinator: Coordinator, donor: MachineId, targets: Targets) -> ShardId? {
+  claim if result is some(id) { not is_short(id, coordinator.cluster) }
 
-  cluster.contents[donor]
+  coordinator.cluster.contents[donor]
     .filter_map(id => {
-      shard = cluster.shards[id]
-      allowance = try targets.allowance_for(shard)
+      shard = coordinator.cluster.shards[id]
+      allowance = try unfailed_allowance(id, shard, targets, coordinator.failures)
       if not shard.is_exact() or not 0 < shard.size <= allowance { return none }
       ((shard.size - allowance / 2).abs(), id)
     })
     .min()?.1
+}
+
+// The largest allowance that the shard could use. Evening out is never worth another try of a
+// target that has failed for it.
+fn unfailed_allowance(id: ShardId, shard: Shard, offered: Targets, failures: Failures) -> Int? {
+  largest = try offered.allowance_for(shard)
+  if largest < shard.size or not failures.has_any(id) { return largest }
+  if failures.is_at_limit(id) { return none }
+
+  offered.hosts
+    .filter(host => host.can_take(shard) and failures.count_on(id, host.id) == 0)
+    .max_by(host => host.allowance)?.allowance
 }

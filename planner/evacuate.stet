@@ -45,7 +45,7 @@ pub fn evacuate(edit coordinator: Coordinator, urgent: [ShardId]) -> Bool {
   claim repaired_nothing(old coordinator, coordinator)
   claim only_evacuated(old coordinator, coordinator)
   claim result or not coordinator.jobs.is_empty()
-  claim if result { not has_possible_evacuation(coordinator.cluster) }
+  claim if result { not has_possible_evacuation(coordinator) }
 
   var ids = misplaced_shards(coordinator.cluster), targets = all_targets(coordinator)
 
@@ -60,11 +60,12 @@ pub fn evacuate(edit coordinator: Coordinator, urgent: [ShardId]) -> Bool {
       and targets.is_complete(coordinator.cluster)
 
     invariant every other: ShardId {
-      if can_evacuate(other, coordinator.cluster) { ids[done..].has(other) }
+      if can_evacuate(other, coordinator) { ids[done..].has(other) }
     }
 
     spec was = coordinator
     proof finds_every_place(targets, was.cluster.shards[id], was.cluster)
+    if coordinator.failures.is_at_limit(id) { continue }
     if not targets.can_take(coordinator.cluster.shards[id]) { continue }
     if must_give_way(coordinator, id, targets, urgent) { return false }
     if not start_copy(edit coordinator, id, targets) { return false }
@@ -76,8 +77,11 @@ pub fn evacuate(edit coordinator: Coordinator, urgent: [ShardId]) -> Bool {
 }
 
 // Whether a step is running for a shard that's still on a retiring machine, or twice in a rack.
+// One that keeps failing doesn't count.
 pub fn is_evacuating(coordinator: Coordinator) -> Bool {
   coordinator.jobs.any(job => {
+    if coordinator.failures.is_at_limit(job.step.shard) { return false }
+
     shard = coordinator.cluster.shards[job.step.shard]
     shard.is_crowded()
       or shard.replicas.any(replica => coordinator.cluster.machines[replica.machine].is_retiring)

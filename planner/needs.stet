@@ -4,8 +4,10 @@
 
 part lemmas/needs
 
+import /core/changes { has_hit_limit }
 import /core/cluster { Cluster, Machine }
 import /core/coordinator { Coordinator, only_ordered }
+import /core/failures { Failures }
 import /core/safety { is_arrival }
 import /core/shard { MachineId, Replica, Shard, ShardId, each_has_its_state }
 import /core/step { Job }
@@ -49,13 +51,30 @@ pub spec fn can_be_copied(shard: Shard, cluster: Cluster) -> Bool {
   has_source(shard) and has_place(shard, cluster)
 }
 
-// It needs another copy, and has no source or no place for one.
-pub spec fn is_stuck(shard: Shard, cluster: Cluster) -> Bool {
-  (needs_repair(shard) or needs_move(shard, cluster)) and not can_be_copied(shard, cluster)
+// It could be copied, and hasn't failed too often for that.
+pub spec fn may_be_copied(id: ShardId, coordinator: Coordinator) -> Bool {
+  coordinator.cluster.shards.get(id) is some(shard)
+    and can_be_copied(shard, coordinator.cluster)
+    and not has_hit_limit(id, coordinator.failures)
 }
 
-pub spec fn has_possible_repair(cluster: Cluster) -> Bool {
-  any _, shard in cluster.shards { needs_repair(shard) and can_be_copied(shard, cluster) }
+// It needs another copy, and has no source or no place for one, or keeps failing.
+pub spec fn is_stuck(id: ShardId, coordinator: Coordinator) -> Bool {
+  coordinator.cluster.shards.get(id) is some(shard)
+    and (needs_repair(shard) or needs_move(shard, coordinator.cluster))
+    and not may_be_copied(id, coordinator)
+}
+
+pub spec fn has_possible_repair(coordinator: Coordinator) -> Bool {
+  any id, shard in coordinator.cluster.shards {
+    needs_repair(shard) and may_be_copied(id, coordinator)
+  }
+}
+
+// How many of the shard's failures the machine took part in.
+pub spec fn blame(machine: MachineId, id: ShardId, failures: Failures) -> Int {
+  if not failures.steps.has(id) { return 0 }
+  failures.steps[id].count(step => step.action == :copy_from(machine) or step.machine == machine)
 }
 
 // The machine may take part in another copy.
@@ -65,15 +84,35 @@ pub spec fn is_idle(machine: MachineId, coordinator: Coordinator) -> Bool {
   })
 }
 
-pub spec fn has_idle_source(shard: Shard, coordinator: Coordinator) -> Bool {
-  any replica in shard.replicas {
-    replica.state == :complete and is_idle(replica.machine, coordinator)
+// One of the sources that have failed least for the shard is idle.
+pub spec fn has_idle_source(id: ShardId, coordinator: Coordinator) -> Bool {
+  coordinator.cluster.shards.get(id) is some(shard) and any replica in shard.replicas {
+    replica.state == :complete
+      and is_idle(replica.machine, coordinator)
+      and every other in shard.replicas {
+        other.state != :complete
+          or blame(replica.machine, id, coordinator.failures)
+            <= blame(other.machine, id, coordinator.failures)
+      }
   }
 }
 
-pub spec fn has_idle_place(shard: Shard, coordinator: Coordinator) -> Bool {
-  any id, machine in coordinator.cluster.machines {
-    can_receive(machine, shard) and is_idle(id, coordinator)
+// The machine can receive the shard, and no other that can has failed less for it.
+pub spec fn is_best_place(machine: MachineId, id: ShardId, coordinator: Coordinator) -> Bool {
+  cluster = coordinator.cluster
+  cluster.shards.get(id) is some(shard)
+    and cluster.machines.has(machine)
+    and can_receive(cluster.machines[machine], shard)
+    and every other, each in cluster.machines {
+      if can_receive(each, shard) {
+        blame(machine, id, coordinator.failures) <= blame(other, id, coordinator.failures)
+      }
+    }
+}
+
+pub spec fn has_idle_place(id: ShardId, coordinator: Coordinator) -> Bool {
+  any machine, _ in coordinator.cluster.machines {
+    is_best_place(machine, id, coordinator) and is_idle(machine, coordinator)
   }
 }
 
@@ -81,8 +120,9 @@ pub spec fn has_idle_place(shard: Shard, coordinator: Coordinator) -> Bool {
 pub spec fn is_ready_for_repair(id: ShardId, coordinator: Coordinator) -> Bool {
   coordinator.cluster.shards.get(id) is some(shard)
     and needs_repair(shard)
-    and has_idle_source(shard, coordinator)
-    and has_idle_place(shard, coordinator)
+    and not has_hit_limit(id, coordinator.failures)
+    and has_idle_source(id, coordinator)
+    and has_idle_place(id, coordinator)
 }
 
 pub spec fn has_ready_repair(coordinator: Coordinator) -> Bool {
@@ -111,6 +151,14 @@ pub spec fn is_short(id: ShardId, cluster: Cluster) -> Bool {
     and shard.replicas.count(replica => replica.state == :complete) < shard.required
 }
 
+// A step is running for a shard that's short, and that hasn't failed too often.
+pub spec fn has_running_repair(coordinator: Coordinator) -> Bool {
+  any job in coordinator.jobs {
+    is_short(job.step.shard, coordinator.cluster)
+      and not has_hit_limit(job.step.shard, coordinator.failures)
+  }
+}
+
 // Steps were ordered, and only for shards that are short.
 pub spec fn only_repaired(was: Coordinator, now: Coordinator) -> Bool {
   only_ordered(was, now)
@@ -132,27 +180,25 @@ pub spec fn gives_repairs_the_slots(was: Coordinator, now: Coordinator) -> Bool 
   }
 }
 
-// A move only begins if no step is running for a shard that's short, and no repair is possible,
-// even by waiting for a busy machine.
+// A move only begins if no repair is running or possible, even by waiting for a busy machine.
 pub spec fn moves_after_repairs(was: Coordinator, now: Coordinator) -> Bool {
   every i in was.jobs.size..now.jobs.size {
     if now.jobs[i].step.action is :copy_from(_)
         and not is_short(now.jobs[i].step.shard, was.cluster) {
-      not has_possible_repair(was.cluster)
-        and every job in now.jobs { not is_short(job.step.shard, was.cluster) }
+      not has_possible_repair(was) and not has_running_repair(now)
     }
   }
 }
 
 // A shard could start to leave a retiring machine or a shared rack, if only by waiting its turn.
-pub spec fn can_evacuate(id: ShardId, cluster: Cluster) -> Bool {
-  cluster.shards.get(id) is some(shard)
-    and needs_move(shard, cluster)
-    and can_be_copied(shard, cluster)
+pub spec fn can_evacuate(id: ShardId, coordinator: Coordinator) -> Bool {
+  coordinator.cluster.shards.get(id) is some(shard)
+    and needs_move(shard, coordinator.cluster)
+    and may_be_copied(id, coordinator)
 }
 
-pub spec fn has_possible_evacuation(cluster: Cluster) -> Bool {
-  any id: ShardId { can_evacuate(id, cluster) }
+pub spec fn has_possible_evacuation(coordinator: Coordinator) -> Bool {
+  any id: ShardId { can_evacuate(id, coordinator) }
 }
 
 // The step copies a shard that has all of its copies, and has none out of place.
@@ -166,7 +212,7 @@ pub spec fn is_evening_out(job: Job, cluster: Cluster) -> Bool {
 // A move to even out machines only begins if the plan leaves no evacuation waiting.
 pub spec fn evens_out_last(was: Coordinator, now: Coordinator) -> Bool {
   every i in was.jobs.size..now.jobs.size {
-    if is_evening_out(now.jobs[i], was.cluster) { not has_possible_evacuation(now.cluster) }
+    if is_evening_out(now.jobs[i], was.cluster) { not has_possible_evacuation(now) }
   }
 }
 
@@ -201,12 +247,14 @@ pub spec fn is_unwanted(replica: Replica, shard: Shard) -> Bool {
 
 // Each shard has just its required copies, complete, in different racks and on machines that
 // aren't retiring, or else it's stuck.
-pub spec fn is_all_done(cluster: Cluster) -> Bool {
-  every _, shard in cluster.shards { is_done(shard, cluster) }
+pub spec fn is_all_done(coordinator: Coordinator) -> Bool {
+  every id, shard in coordinator.cluster.shards {
+    is_right(shard, coordinator.cluster) or is_stuck(id, coordinator)
+  }
 }
 
-spec fn is_done(shard: Shard, cluster: Cluster) -> Bool {
-  (shard.is_in_order() and not is_on_retiring(shard, cluster)) or is_stuck(shard, cluster)
+spec fn is_right(shard: Shard, cluster: Cluster) -> Bool {
+  shard.is_in_order() and not is_on_retiring(shard, cluster)
 }
 
 pub spec fn is_tidy(shard: Shard) -> Bool { not awaits_promote(shard) and not awaits_drop(shard) }

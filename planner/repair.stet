@@ -3,8 +3,9 @@
 import /core/coordinator { Coordinator, only_ordered }
 import /core/shard { Shard, ShardId }
 import ./needs {
-  can_be_copied, frees_no_repair, has_possible_repair, has_ready_repair, is_short, only_repaired,
-  is_idle, is_ready_for_repair, needs_repair, tests_agree,
+  can_be_copied, frees_no_repair, has_running_repair, may_be_copied, has_possible_repair,
+  has_ready_repair, is_short, only_repaired, is_idle, is_ready_for_repair, needs_repair,
+  tests_agree,
 }
 import ./targets { Targets, all_targets, finds_every_place, hosts, start_copy }
 
@@ -20,18 +21,18 @@ fn need_of(id: ShardId, shard: Shard) -> Need? {
   Need { shard: id, expected_count: shard.expected_count(), size: shard.size }
 }
 
-// The shards that lack a copy, and have both a source and a place for one.
+// The shards that lack a copy, have both a source and a place for one, and don't keep failing.
 fn repairable(coordinator: Coordinator) -> List<Need> {
   spec cluster = coordinator.cluster
 
   claim every need in result {
     cluster.shards.get(need.shard) is some(shard)
       and needs_repair(shard)
-      and can_be_copied(shard, cluster)
+      and may_be_copied(need.shard, coordinator)
   }
 
   claim every id, shard in cluster.shards {
-    if needs_repair(shard) and can_be_copied(shard, cluster) {
+    if needs_repair(shard) and may_be_copied(id, coordinator) {
       any need in result { need.shard == id }
     }
   }
@@ -47,7 +48,8 @@ fn repairable(coordinator: Coordinator) -> List<Need> {
 
   coordinator.cluster.unsettled.filter_map(id => {
     shard = coordinator.cluster.shards[id]
-    if targets.can_take(shard) { need_of(id, shard) } else { none }
+    if coordinator.failures.is_at_limit(id) or not targets.can_take(shard) { return none }
+    need_of(id, shard)
   })
 }
 
@@ -68,6 +70,18 @@ spec fn are_idle(idle: Targets, coordinator: Coordinator) -> Bool {
         any host in idle.hosts { host.id == id }
       }
     }
+}
+
+// Whether a busy machine could take the shard, and has failed less for it than the idle ones have.
+fn waits_for_target(coordinator: Coordinator, id: ShardId, idle: Targets) -> Bool {
+  failures = coordinator.failures
+  if not failures.has_any(id) { return false }
+
+  shard = coordinator.cluster.shards[id]
+  target = idle.best_for(id, shard, failures) else return false
+  hosts(coordinator).any(host => {
+    host.can_take(shard) and failures.count_on(id, host.id) < failures.count_on(id, target)
+  })
 }
 
 // Every shard that's ready for repair is in the queue.
@@ -96,6 +110,7 @@ pub fn start_repairs(edit coordinator: Coordinator) {
       targets.can_take(was.cluster.shards[need.shard])
     }
 
+    if waits_for_target(coordinator, need.shard, targets) { continue }
     if not start_copy(edit coordinator, need.shard, targets) { continue }
 
     prove every id: ShardId {
@@ -115,12 +130,15 @@ pub fn start_repairs(edit coordinator: Coordinator) {
   }
 }
 
-// Whether any repair is running or waiting its turn. One that has no source or no place isn't.
+// Whether any repair is running or waiting its turn. One that has no source or no place isn't, and
+// nor is one that keeps failing.
 pub fn is_repairing(coordinator: Coordinator) -> Bool {
-  claim result
-    == ((any job in coordinator.jobs { is_short(job.step.shard, coordinator.cluster) })
-      or has_possible_repair(coordinator.cluster))
+  claim result == (has_running_repair(coordinator) or has_possible_repair(coordinator))
 
-  coordinator.jobs.any(job => coordinator.cluster.shards[job.step.shard].is_short())
-    or not repairable(coordinator).is_empty()
+  is_running = coordinator.jobs.any(job => {
+    id = job.step.shard
+    coordinator.cluster.shards[id].is_short() and not coordinator.failures.is_at_limit(id)
+  })
+
+  is_running or not repairable(coordinator).is_empty()
 }

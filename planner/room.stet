@@ -17,7 +17,8 @@ pub fn must_give_way(
 
   if urgent.is_empty() or coordinator.jobs.is_empty() { return false }
 
-  target = targets.best_for(coordinator.cluster.shards[id]) else return false
+  target =
+    targets.best_for(id, coordinator.cluster.shards[id], coordinator.failures) else return false
   machine = coordinator.cluster.machines[target]
   most_room = machine.room() + bytes_in_flux(coordinator, target)
   urgent.any(other => {

@@ -14,7 +14,7 @@ pub fn start_steps(edit coordinator: Coordinator) {
   claim needs.gives_repairs_the_slots(old coordinator, coordinator)
   claim needs.moves_after_repairs(old coordinator, coordinator)
   claim needs.evens_out_last(old coordinator, coordinator)
-  claim if coordinator.jobs.is_empty() { needs.is_all_done(coordinator.cluster) }
+  claim if coordinator.jobs.is_empty() { needs.is_all_done(coordinator) }
 
   forget_ended_moves(edit coordinator)
   help_short_shards(edit coordinator)
@@ -23,14 +23,14 @@ pub fn start_steps(edit coordinator: Coordinator) {
   spec repaired = coordinator
   tidy_shards(edit coordinator, shard => not shard.is_short())
   spec tidied = coordinator
-  prove if tidied.jobs.is_empty() { not needs.has_possible_repair(tidied.cluster) } by {
+  prove if tidied.jobs.is_empty() { not needs.has_possible_repair(tidied) } by {
     needs.possible_is_ready(repaired)
   }
 
   if coordinator.has_free_slot() and not is_repairing(coordinator) {
     start_moves(edit coordinator)
     proof needs.moved_in_turn(old coordinator, tidied, coordinator)
-    prove if coordinator.jobs.is_empty() { needs.is_all_done(coordinator.cluster) } by {
+    prove if coordinator.jobs.is_empty() { needs.is_all_done(coordinator) } by {
       needs.nothing_is_left(coordinator)
     }
   }
@@ -67,10 +67,12 @@ fn help_short_shards(edit coordinator: Coordinator) {
 fn start_moves(edit coordinator: Coordinator) {
   claim needs.repaired_nothing(old coordinator, coordinator)
   claim needs.only_evacuated(old coordinator, coordinator)
-    or not needs.has_possible_evacuation(coordinator.cluster)
-  claim if coordinator.jobs.is_empty() { not needs.has_possible_evacuation(coordinator.cluster) }
+    or not needs.has_possible_evacuation(coordinator)
+  claim if coordinator.jobs.is_empty() { not needs.has_possible_evacuation(coordinator) }
 
-  cramped = find_stuck(coordinator).filter(each => each.reason == :no_room).map(each => each.shard)
+  cramped = find_stuck(coordinator)
+    .filter(each => each.reason == :no_room and not coordinator.failures.is_at_limit(each.shard))
+    .map(each => each.shard)
   cramped_repairs = cramped.filter(id => coordinator.cluster.shards[id].is_short())
   if not evacuate(edit coordinator, cramped_repairs) { return }
 

@@ -1,4 +1,4 @@
-// Finds the shards that no plan can help until the cluster changes.
+// Finds the shards that no plan can help until the cluster changes, or the controller retries them.
 
 import /core/cluster { Cluster }
 import /core/coordinator { Coordinator }
@@ -13,20 +13,21 @@ pub type Obstacle =
   | no_complete_copy  // There's nothing to copy from.
   | no_free_rack      // It's already in every rack that has a machine that isn't retiring.
   | no_room           // No machine in a free rack has the space.
+  | keeps_failing     // It has a source and a place, but has failed too often.
 
 pub data Stuck { shard: ShardId, reason: Obstacle }
 
 // The list has every shard that's stuck and no other, each with its true reason.
-pub spec fn lists_the_stuck(list: [Stuck], cluster: Cluster) -> Bool {
-  (every id, shard in cluster.shards {
-    if is_stuck(shard, cluster) {
+pub spec fn lists_the_stuck(list: [Stuck], coordinator: Coordinator) -> Bool {
+  (every id, _ in coordinator.cluster.shards {
+    if is_stuck(id, coordinator) {
       any stuck in list { stuck.shard == id }
     }
   })
     and every stuck in list {
-      cluster.shards.get(stuck.shard) is some(shard)
-        and is_stuck(shard, cluster)
-        and stuck.reason == obstacle_in(cluster, shard)
+      coordinator.cluster.shards.get(stuck.shard) is some(shard)
+        and is_stuck(stuck.shard, coordinator)
+        and stuck.reason == (obstacle_in(coordinator.cluster, shard) else :keeps_failing)
     }
 }
 
@@ -41,7 +42,7 @@ spec fn obstacle_in(cluster: Cluster, shard: Shard) -> Obstacle? {
 }
 
 pub fn find_stuck(coordinator: Coordinator) -> List<Stuck> {
-  claim lists_the_stuck(result, coordinator.cluster)
+  claim lists_the_stuck(result, coordinator)
 
   cluster = coordinator.cluster
   lacking = cluster.unsettled.keys().filter(id => cluster.shards[id].lacks_replica())
@@ -78,7 +79,9 @@ pub fn find_stuck(coordinator: Coordinator) -> List<Stuck> {
   }
 
   needy.filter_map(id => {
-    Stuck { shard: id, reason: try obstacle(cluster.shards[id], racks, targets) }
+    reason = obstacle(cluster.shards[id], racks, targets)
+    if reason is none and not coordinator.failures.is_at_limit(id) { return none }
+    Stuck { shard: id, reason: reason else :keeps_failing }
   })
 }
 

@@ -1,10 +1,12 @@
 // Chooses the two ends of a copy.
 
+import /core/changes { has_hit_limit }
 import /core/cluster { Cluster }
 import /core/coordinator { Coordinator, only_ordered }
+import /core/failures { Failures }
 import /core/shard { MachineId, Positive, RackId, Shard, ShardId, each_has_its_state }
 import /core/step { Step }
-import ./needs { has_idle_source, has_place, is_idle }
+import ./needs { blame, has_idle_source, has_place, is_idle }
 
 // Fullness is measured in millionths of a machine's capacity.
 pub const full = 1_000_000
@@ -19,6 +21,10 @@ pub data Host {
 }
 
 pub fn Host.fullness(self, extra: Int = 0) -> i128 { (i128(@load) + extra) * full / @capacity }
+
+pub fn Host.can_take(self, shard: Shard) -> Bool {
+  shard.size <= @allowance and not shard.is_in_rack(@rack)
+}
 
 // Whether the host is one of the machines, and is allowed all the room that it has.
 pub spec fn Host.is_current(self, cluster: Cluster) -> Bool {
@@ -126,42 +132,50 @@ pub fn Targets.allowance_for(self, shard: Shard) -> Int? {
 }
 
 pub fn Targets.can_take(self, shard: Shard) -> Bool {
-  claim result == any host in @hosts {
-    shard.size <= host.allowance and not shard.is_in_rack(host.rack)
-  }
+  claim result == any host in @hosts { host.can_take(shard) }
 
   @allowance_for(shard) is some(allowance) and shard.size <= allowance
 }
 
-// Of the machines that may receive the shard, the one that would then be least full.
-pub fn Targets.best_for(self, shard: Shard) -> MachineId? {
+// Of the machines that may receive the shard and have failed least for it, the one that would then
+// be least full.
+pub fn Targets.best_for(self, id: ShardId, shard: Shard, failures: Failures) -> MachineId? {
   claim (result is not none) == @can_take(shard)
-  claim if result is some(id) {
-    any host in @hosts {
-      host.id == id and shard.size <= host.allowance and not shard.is_in_rack(host.rack)
+  claim if result is some(best) {
+    (any host in @hosts { host.id == best and host.can_take(shard) }) and every host in @hosts {
+      if host.can_take(shard) { blame(best, id, failures) <= blame(host.id, id, failures) }
     }
   }
 
   if not @can_take(shard) { return none }
 
   @hosts
-    .filter(host => shard.size <= host.allowance and not shard.is_in_rack(host.rack))
-    .min_by(host => (host.fullness(shard.size), host.id))?.id
+    .filter(host => host.can_take(shard))
+    .min_by(host => (failures.count_on(id, host.id), host.fullness(shard.size), host.id))?.id
 }
 
-fn least_busy_source(shard: Shard, coordinator: Coordinator) -> MachineId? {
+// Of the sources that have failed least for the shard, the least busy.
+fn best_source(id: ShardId, coordinator: Coordinator) -> MachineId? {
   claim (result is some(source) and is_idle(source, coordinator))
-    == has_idle_source(shard, coordinator)
+    == has_idle_source(id, coordinator)
   claim if result is some(source) {
-    any replica in shard.replicas { replica.machine == source and replica.state == :complete }
+    any replica in coordinator.cluster.shards[id].replicas {
+      replica.machine == source and replica.state == :complete
+    }
   }
 
-  shard.replicas
+  coordinator.cluster.shards[id].replicas
     .filter_map(replica => if replica.state == :complete { replica.machine } else { none })
-    .min_by(machine => (coordinator.copies_on(machine), machine))
+    .min_by(
+      machine => (
+        coordinator.failures.count_on(id, machine),
+        coordinator.copies_on(machine),
+        machine,
+      )
+    )
 }
 
-// Orders a copy from the least busy source to the best target, and says whether it could.
+// Orders a copy from the best source to the best target, and says whether it could.
 pub fn start_copy(edit coordinator: Coordinator, id: ShardId, targets: Targets) -> Bool {
   spec was = old coordinator
 
@@ -176,20 +190,21 @@ pub fn start_copy(edit coordinator: Coordinator, id: ShardId, targets: Targets) 
       }
   }
 
-  // It only gives up for want of a slot, a source or a target.
+  // It only gives up for want of a slot, a source or a target, or if the shard keeps failing.
   claim if was.has_free_slot()
-      and has_idle_source(was.cluster.shards[id], was)
+      and not has_hit_limit(id, was.failures)
+      and has_idle_source(id, was)
       and targets.can_take(was.cluster.shards[id])
       and every host in targets.hosts { host.is_current(was.cluster) and is_idle(host.id, was) } {
     result
   }
 
   shard = coordinator.cluster.shards[id]
-  source = least_busy_source(shard, coordinator) else return false
+  source = best_source(id, coordinator) else return false
   proof each_has_its_state(shard)
   if coordinator.is_busy(source) { return false }  // This saves the search for a target.
 
-  target = targets.best_for(shard) else return false
+  target = targets.best_for(id, shard, coordinator.failures) else return false
   prove if every host in targets.hosts { host.is_current(was.cluster) and is_idle(host.id, was) } {
     was.cluster.machines.has(target)
       and was.cluster.state_of(id, target) is none

@@ -1,11 +1,17 @@
 // What happens when copies and promotes fail.
 
+import /core/cluster { Holding }
 import /core/coordinator { Coordinator, Settings }
-import /core/fixtures { add_shard, copy_step, drop_step, promote_step, with_machines }
-import /core/shard { MachineId }
+import /core/fixtures {
+  add_machine, add_shard, copy_step, drop_step, finish_all, promote_step, with_machines,
+}
+import /core/shard { MachineId, ShardId }
 import /core/step { Step }
+import /planner/stuck { Stuck }
 import /shardmove { stuck_shards }
-import ./controller { settle_failing, usual }
+import ./controller { next_steps, settle, settle_failing, usual }
+
+const keeps_failing = Stuck { shard: ShardId(1), reason: :keeps_failing }
 
 fn is_copy_to(step: Step, machine: u64) -> Bool {
   step.action is :copy_from(_) and step.machine == MachineId(machine)
@@ -37,4 +43,86 @@ test "a machine that fails every copy doesn't stop the repairs" {
     drop_step(1, 21),
   ]
   expect stuck_shards(coordinator).is_empty()
+}
+
+test "a copy that failed is made from another source" {
+  var coordinator = with_machines([11, 21, 31], usual)
+  add_shard(edit coordinator, 7, 10, 3, [11, 21])
+  expect settle_failing(edit coordinator, step => step.action == :copy_from(MachineId(11)))
+    == [copy_step(7, 11, 31), drop_step(7, 31), copy_step(7, 21, 31), promote_step(7, 31)]
+}
+
+test "a repair waits for a busy target that has failed less, and others go ahead" {
+  var coordinator =
+    with_machines([11, 12, 13, 21, 22], Settings { ..usual, max_copies_per_machine: 1 })
+  add_shard(edit coordinator, 1, 20, 2, [11])
+  expect next_steps(edit coordinator) == [copy_step(1, 11, 21)]
+  finish_all(edit coordinator, :failed)
+
+  coordinator.set_capacity(MachineId(21), 40)
+  add_shard(edit coordinator, 2, 30, 2, [12])
+  expect next_steps(edit coordinator) == [drop_step(1, 21), copy_step(2, 12, 22)]
+  coordinator.finish(coordinator.jobs[0].id, :done)
+  add_shard(edit coordinator, 3, 10, 2, [13])
+  expect next_steps(edit coordinator) == [copy_step(3, 13, 21)]
+}
+
+test "a shard that has failed five times is listed, and lets the next one be repaired" {
+  var coordinator = two_repairs([11, 21])
+  steps = settle_failing(edit coordinator, step => step == copy_step(1, 11, 21))
+  tries = List.filled(5, copy_step(1, 11, 21)).flat_map(step => [step, drop_step(1, 21)])
+  expect steps == tries + [copy_step(2, 11, 21), promote_step(2, 21)]
+  expect stuck_shards(coordinator) == [keeps_failing]
+
+  coordinator.set_capacity(MachineId(21), 29)
+  expect stuck_shards(coordinator) == [Stuck { shard: ShardId(1), reason: :no_room }]
+}
+
+test "a copy that's skipped or canceled isn't a failure" {
+  var coordinator = two_repairs([11, 21])
+  is_canceled = each(false, true)
+  for _ in 0..6 {
+    expect next_steps(edit coordinator) == [copy_step(1, 11, 21)]
+    for is_retiring in [is_canceled, false] { coordinator.set_retiring(MachineId(21), is_retiring) }
+    finish_all(edit coordinator, if is_canceled { :failed } else { :skipped })
+    if is_canceled {
+      expect next_steps(edit coordinator) == [drop_step(1, 21)]
+      finish_all(edit coordinator)
+    }
+  }
+}
+
+// Shard 1 is on 11 and 21. Its fifth copy to 31 has just failed, and hasn't been dropped yet.
+fn after_five_failures(required: Int) -> Coordinator {
+  var coordinator = with_machines([11, 21, 31], usual)
+  add_shard(edit coordinator, 1, 10, required, [11, 21])
+  coordinator.set_retiring(MachineId(21), true)
+  for turn in 0..9 {
+    _ = next_steps(edit coordinator)
+    finish_all(edit coordinator, if turn % 2 == 0 { :failed } else { :done })
+  }
+
+  coordinator
+}
+
+test "the drop of a shard that keeps failing doesn't hold up a move" {
+  var coordinator = after_five_failures(each(2, 3))
+  for id in 2..=3 { add_shard(edit coordinator, u64(id), 30, 1, [11]) }
+  expect next_steps(edit coordinator) == [drop_step(1, 31), copy_step(2, 11, 31)]
+}
+
+type Loss = damaged | missing | down
+
+test "a shard gets new tries when it loses a complete copy, but not a partial one" {
+  var coordinator = after_five_failures(3)
+  (machine, is_retried) = each((MachineId(21), true), (MachineId(31), false))
+  match each(Loss.all) {
+    :damaged => coordinator.report_copy(machine, Holding { shard: ShardId(1), condition: :partial })
+    :missing => coordinator.report_copy(machine, Holding { shard: ShardId(1), condition: :missing })
+    :down => coordinator.remove_machine(machine)
+  }
+
+  add_machine(edit coordinator, 41)
+  expect settle(edit coordinator).has(promote_step(1, 41)) == is_retried
+  expect stuck_shards(coordinator).has(keeps_failing) != is_retried
 }

@@ -23,6 +23,9 @@ type Disk {
 
 type Wanted { size: Int, required: Int }
 
+// The machines that one failure of a shard counts against.
+type Failure { shard: ShardId, machines: List<MachineId> }
+
 // Something that makes copies or promotes fail, and is never reported or mended.
 type Fault =
   | target(MachineId)
@@ -40,6 +43,7 @@ type World {
   shards: Map<ShardId, Wanted> = Map(),
   orders: List<Job> = [],
   faults: List<Fault> = [],
+  failures: List<Failure> = [],
 }
 
 fn World.new(seed: u64, unit: Int) -> World {
@@ -103,6 +107,10 @@ fn World.upset(edit self) {
 
   match @rng.below(7) {
     0 | 1 => {
+      for id in @shards.keys() {
+        if @keeps(id, @disks[at]) { @forget_failures(id) }
+      }
+
       @disks[at].is_up = false
       @coordinator.remove_machine(machine)
     }
@@ -132,6 +140,7 @@ fn World.change_file(edit self, machine: MachineId, shard: ShardId) {
   if @orders.any(order => order.step.machine == machine and order.step.shard == shard) { return }
 
   condition = Condition.all[@rng.below(3)]
+  if condition != :complete and @keeps(shard, @disk(machine)) { @forget_failures(shard) }
   match condition {
     :missing => @disk(machine).files.swap_remove(shard)
     :partial => @disk(machine).files[shard] = :partial
@@ -179,6 +188,9 @@ fn World.meets_fault(edit self, step: Step) -> Bool {
 // Ends one running step. A canceled one may be done anyway, since a cancel can come too late.
 fn World.end_step(edit self, may_fail: Bool) {
   order = @orders.remove(@rng.below(@orders.size))
+
+  // A report may have canceled it since the last plan.
+  is_canceled = running(@coordinator).any(job => job.id == order.id and job.is_canceled)
   Step { action, shard, machine } = order.step
   is_unsure = order.is_canceled or (may_fail and @rng.below(4) == 0)
   outcome: Outcome = if is_unsure {
@@ -198,7 +210,39 @@ fn World.end_step(edit self, may_fail: Bool) {
     (:done, :drop) => @disk(machine).files.swap_remove(shard)
   }
 
+  match (outcome, action) {
+    (:done, :promote) => @forget_failures(shard)
+    _ if outcome != :failed or is_canceled => {}
+    (_, :copy_from(source)) => @failures.push(Failure { shard, machines: [source, machine] })
+    (_, :promote) => @failures.push(Failure { shard, machines: [machine] })
+    (_, :drop) => {}
+  }
+
   @coordinator.finish(order.id, outcome)
+}
+
+fn World.forget_failures(edit self, shard: ShardId) {
+  @failures.retain(failure => failure.shard != shard)
+}
+
+fn World.keeps_failing(self, shard: ShardId) -> Bool {
+  @failures.count(failure => failure.shard == shard) >= 5
+}
+
+fn World.blame(self, shard: ShardId, disk: Disk) -> Int {
+  @failures.count(failure => failure.shard == shard and failure.machines.has(disk.id))
+}
+
+fn World.least_failed(self, shard: ShardId, disks: [Disk]) -> List<Disk> {
+  disks.filter(disk => disks.all(other => @blame(shard, disk) <= @blame(shard, other)))
+}
+
+fn World.best_sources(self, shard: ShardId) -> List<Disk> {
+  @least_failed(shard, @disks.filter(disk => @keeps(shard, disk)))
+}
+
+fn World.best_targets(self, shard: ShardId) -> List<Disk> {
+  @least_failed(shard, @disks.filter(disk => @could_take(shard, disk)))
 }
 
 fn World.takes_space(self, shard: ShardId, disk: Disk) -> Bool {
@@ -235,6 +279,8 @@ fn World.could_copy(self, shard: ShardId) -> Bool {
   @kept_count(shard) > 0 and @disks.any(disk => @could_take(shard, disk))
 }
 
+fn World.may_copy(self, shard: ShardId) -> Bool { @could_copy(shard) and not @keeps_failing(shard) }
+
 fn World.is_short(self, shard: ShardId) -> Bool { @kept_count(shard) < @shards[shard].required }
 
 fn World.copies_on(self, disk: Disk) -> Int {
@@ -258,8 +304,9 @@ fn World.expected_count(self, shard: ShardId) -> Int {
 fn World.ready_repairs(self) -> List<ShardId> {
   @shards.keys().filter(id => {
     @expected_count(id) < @shards[id].required
-      and @disks.any(disk => @keeps(id, disk) and @is_idle(disk))
-      and @disks.any(disk => @could_take(id, disk) and @is_idle(disk))
+      and not @keeps_failing(id)
+      and @best_sources(id).any(disk => @is_idle(disk))
+      and @best_targets(id).any(disk => @is_idle(disk))
   })
 }
 
@@ -270,7 +317,7 @@ fn World.waiting_evacuations(self) -> List<ShardId> {
     holders.size == @shards[id].required
       and not @is_short(id)
       and holders.any(disk => disk.is_retiring or @copies_in_rack(id, disk.rack) > 1)
-      and @could_copy(id)
+      and @may_copy(id)
   })
 }
 
@@ -291,12 +338,23 @@ fn World.expect_in_turn(self, step: Step) {
   expect @ready_repairs().is_empty()
   if not is_copy { return }
 
-  expect not @orders.any(order => @is_short(order.step.shard))
-  expect not @shards.any((id, _) => @is_short(id) and @could_copy(id))
+  expect @orders.all(order => not @is_short(order.step.shard) or @keeps_failing(order.step.shard))
+  expect not @shards.any((id, _) => @is_short(id) and @may_copy(id))
   waiting = @waiting_evacuations()
   expect waiting.is_empty() or waiting.has(step.shard)
   for id in waiting { expect size >= @shards[id].size }
   @expect_room_left(step, is_evening_out: waiting.is_empty())
+}
+
+// A copy is between machines that have failed least for its shard.
+fn World.expect_best_route(self, step: Step) {
+  :copy_from(source) = step.action else return
+  expect not @keeps_failing(step.shard)
+  expect @best_sources(step.shard).any(disk => disk.id == source)
+  expect @best_targets(step.shard).any(disk => disk.id == step.machine)
+  if not @is_short(step.shard) and not @waiting_evacuations().has(step.shard) {
+    expect @blame(step.shard, @disk(step.machine)) == 0
+  }
 }
 
 // Had this move waited for the work under way, no more urgent shard would have needed its room.
@@ -304,6 +362,7 @@ fn World.expect_room_left(self, move: Step, is_evening_out: Bool) {
   later = @after_work_under_way()
   target = later.disk(move.machine)
   for id, wanted in @shards {
+    if @keeps_failing(id) { continue }
     is_more_urgent = later.is_short(id) or (is_evening_out and later.waiting_evacuations().has(id))
     if is_more_urgent and later.kept_count(id) > 0 and later.could_take(id, target) {
       expect later.used(target) + @shards[move.shard].size + wanted.size <= target.capacity
@@ -343,6 +402,7 @@ fn World.replan(edit self) {
 
   for order in next.start {
     @expect_in_turn(order.step)
+    @expect_best_route(order.step)
     @orders.push(order)
   }
 
@@ -399,13 +459,14 @@ fn World.expect_harmless(self, step: Step) {
 
 // With nothing left to do, each shard is either right, or can't be helped and is listed as stuck.
 fn World.expect_shards_settled(self) {
-  stuck = stuck_shards(@coordinator).map(each => each.shard)
+  stuck = Map.of(stuck_shards(@coordinator), each => (each.shard, each.reason))
   for id, wanted in @shards {
     holders = @disks.filter(disk => @takes_space(id, disk))
     is_right = @kept_count(id) == wanted.required
       and holders.all(disk => not disk.is_retiring and @copies_in_rack(id, disk.rack) == 1)
     expect stuck.has(id) == not is_right
-    expect is_right or not @could_copy(id)
+    expect is_right or not @may_copy(id)
+    expect is_right or (stuck[id] == :keeps_failing) == @could_copy(id)
     expect @kept_count(id) <= wanted.required
     expect @kept_count(id) == 0 or holders.size == @kept_count(id)
   }
@@ -414,9 +475,9 @@ fn World.expect_shards_settled(self) {
 // No move is left that would relieve an overfilled machine, or gain more than the tolerance.
 fn World.expect_even(self) {
   for id, wanted in @shards {
-    if wanted.size == 0 { continue }
+    if wanted.size == 0 or @keeps_failing(id) { continue }
     for donor in @disks.filter(disk => @keeps(id, disk)) {
-      for target in @disks.filter(disk => @could_take(id, disk)) {
+      for target in @disks.filter(disk => @could_take(id, disk) and @blame(id, disk) == 0) {
         expect @used(donor) <= donor.capacity
         gain = @used(donor) * target.capacity - (@used(target) + wanted.size) * donor.capacity
         expect 100 * gain <= @settings.tolerance_percent * donor.capacity * target.capacity
@@ -460,4 +521,5 @@ test "however many copies fail, the work ends, and each shard is right or listed
   world.play_upsets()
   world.play_to_the_end(2000)
   world.expect_shards_settled()
+  world.expect_even()
 }

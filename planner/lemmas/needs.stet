@@ -17,16 +17,6 @@ pub proof fn still_repaired_nothing(first: Coordinator, was: Coordinator, now: C
   if only_ordered(first, was) { stays_short(first, was) }
 }
 
-// If no step is running for a short shard, none was ordered for one.
-proof fn found_no_repairs(was: Coordinator, now: Coordinator) {
-  require only_ordered(was, now)
-    and every job in now.jobs { not is_short(job.step.shard, now.cluster) }
-  claim repaired_nothing(was, now)
-    and every job in now.jobs { not is_short(job.step.shard, was.cluster) }
-
-  stays_short(was, now)
-}
-
 // Steps only use up room and idle machines, so they make no other shard ready for repair.
 pub proof fn frees_no_repair(was: Coordinator, now: Coordinator, id: ShardId) {
   require only_ordered(was, now)
@@ -53,15 +43,18 @@ pub proof fn frees_no_repairs(was: Coordinator, now: Coordinator) {
   }
 }
 
-// Promotes and drops of healthy shards don't change which repairs are possible.
+// Steps that leave no repair running don't change which repairs are possible, if none is a copy.
 proof fn blocks_no_repair(was: Coordinator, now: Coordinator) {
-  require repaired_nothing(was, now)
+  require only_ordered(was, now) and not has_running_repair(now)
   require every i in was.jobs.size..now.jobs.size { now.jobs[i].step.action is not :copy_from(_) }
-  claim if has_possible_repair(was.cluster) { has_possible_repair(now.cluster) }
+  claim if has_possible_repair(was) { has_possible_repair(now) }
 
+  stays_short(was, now)
   prove every id, machine in was.cluster.machines { now.cluster.machines.get(id) == machine }
   prove every id, shard in was.cluster.shards {
-    if needs_repair(shard) { now.cluster.shards.get(id) == shard }
+    if needs_repair(shard) and not has_hit_limit(id, was.failures) {
+      now.cluster.shards.get(id) == shard
+    }
   } by {
     tests_agree(shard)
   }
@@ -78,12 +71,10 @@ pub proof fn tests_agree(shard: Shard) {
 pub proof fn frees_no_evacuation(was: Coordinator, now: Coordinator) {
   require only_ordered(was, now)
   claim every id: ShardId {
-    if can_evacuate(id, now.cluster) { can_evacuate(id, was.cluster) }
+    if can_evacuate(id, now) { can_evacuate(id, was) }
   }
 
-  claim every i in was.jobs.size..now.jobs.size {
-    not can_evacuate(now.jobs[i].step.shard, now.cluster)
-  }
+  claim every i in was.jobs.size..now.jobs.size { not can_evacuate(now.jobs[i].step.shard, now) }
 
   unsettles(was, now)
 }
@@ -155,14 +146,15 @@ pub proof fn frees_no_promotes(was: Coordinator, now: Coordinator) {
 pub proof fn nothing_is_left(coordinator: Coordinator) {
   require coordinator.jobs.is_empty()
     and every _, shard in coordinator.cluster.shards { is_tidy(shard) }
-  require not has_possible_repair(coordinator.cluster)
-    and not has_possible_evacuation(coordinator.cluster)
-  claim is_all_done(coordinator.cluster)
+  require not has_possible_repair(coordinator) and not has_possible_evacuation(coordinator)
+  claim is_all_done(coordinator)
 
-  prove every id, shard in coordinator.cluster.shards { is_done(shard, coordinator.cluster) } by {
+  prove every id, shard in coordinator.cluster.shards {
+    is_right(shard, coordinator.cluster) or is_stuck(id, coordinator)
+  } by {
     is_at_rest(coordinator, id)
     tests_agree(shard)
-    prove not can_evacuate(id, coordinator.cluster)
+    prove not can_evacuate(id, coordinator)
     prove if has_source(shard) {
       every replica in shard.replicas { replica.state == :complete }
     }
@@ -197,10 +189,10 @@ proof fn is_at_rest(coordinator: Coordinator, id: ShardId) {
 // With no step running, every machine is idle.
 pub proof fn possible_is_ready(coordinator: Coordinator) {
   require coordinator.jobs.is_empty()
-  claim if has_possible_repair(coordinator.cluster) { has_ready_repair(coordinator) }
+  claim if has_possible_repair(coordinator) { has_ready_repair(coordinator) }
 
   prove every id, shard in coordinator.cluster.shards {
-    if needs_repair(shard) and can_be_copied(shard, coordinator.cluster) {
+    if needs_repair(shard) and may_be_copied(id, coordinator) {
       is_ready_for_repair(id, coordinator)
     }
   }
@@ -213,13 +205,13 @@ pub proof fn moved_in_turn(first: Coordinator, was: Coordinator, now: Coordinato
     was.jobs[i].step.action is not :copy_from(_) or is_short(was.jobs[i].step.shard, first.cluster)
   }
 
-  require every job in was.jobs { not is_short(job.step.shard, was.cluster) }
-  require not has_possible_repair(was.cluster)
-  require only_evacuated(was, now) or not has_possible_evacuation(now.cluster)
+  require not has_running_repair(was) and not has_possible_repair(was)
+  require only_evacuated(was, now) or not has_possible_evacuation(now)
   claim moves_after_repairs(first, now) and evens_out_last(first, now)
 
-  found_no_repairs(first, was)
+  stays_short(first, was)
+  stays_short(was, now)
   blocks_no_repair(first, was)
   evacuation_is_not_evening(first, was)
-  prove repaired_nothing(first, now)
+  prove not has_running_repair(now)
 }
