@@ -85,13 +85,14 @@ can't know which end is to blame, so the shard remembers it against the target a
 - After five failures it gets no new copy, and holds up no other work. Its promotes and drops go on.
   If it needs a copy, `Stuck` lists it, as `KeepsFailing` unless there's another reason.
 - Its failures are forgotten when one of its promotes is `Done`, or a complete copy of it is reported
-  damaged, missing or down.
+  damaged, missing or down. `RetryFailed` forgets every shard's failures, and changes nothing else.
 
 These rules have limits:
 - Each shard learns for itself, so a broken machine may be tried by every shard, and again after each
   is moved. To stop that, report the machine down or retiring.
 - A good machine shares the blame for a bad one. A shard can use up its five tries before it reaches
-  a route that works, and a passing outage can use them up too. Time alone forgets nothing.
+  a route that works, and a passing outage can use them up too. Time alone forgets nothing, so
+  call `RetryFailed` once the cause is mended.
 - A step that's `Skipped` and a drop that fails aren't counted, and are ordered again without limit.
 
 ## What's proved, and what's tested

@@ -53,7 +53,7 @@ pub type Coordinator {
   }
   // Nothing changes the limits, and an id is never used again.
   claim every method { @settings == old @settings and @next_id >= old @next_id }
-  claim every method except [finish, report_copy, remove_machine] {
+  claim every method except [finish, report_copy, remove_machine, retry_failed] {
     identical(@failures, old @failures)
   }
   claim @jobs.size <= @settings.max_steps
@@ -281,6 +281,14 @@ export fn Coordinator.finish(edit self, id: StepId, outcome: Outcome) fails Prob
   prove every other in @jobs { (old @jobs).has(other) }
   proof no_new_arrivals(old @jobs, old @cluster, @jobs, @cluster)
   cancel_unsafe(edit @jobs, @cluster)
+}
+
+// Forgets every shard's failures, so that each may be tried again.
+export fn Coordinator.retry_failed(edit self) {
+  claim @failures.steps.is_empty()
+  claim identical(self, Coordinator { ..old self, failures: @failures })
+
+  @failures = Failures {}
 }
 
 // Every report ends with this, since any of them can undo the reason that a step was ordered for.

@@ -188,6 +188,12 @@ func (c *Coordinator) Finish(id StepID, outcome Outcome) error {
 	})
 }
 
+// RetryFailed forgets every shard's failures, and changes nothing else. Call it once whatever made
+// copies fail has been mended.
+func (c *Coordinator) RetryFailed() error {
+	return c.call(func() status { return C.shardmove_try_Coordinator_retry_failed(c.heap, c.handle) })
+}
+
 // Plan orders as many steps as the limits allow, the most urgent first, and lists those to cancel.
 // Call it after each report or batch of reports, other than of progress.
 func (c *Coordinator) Plan() (plan Plan, err error) {

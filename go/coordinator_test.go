@@ -82,6 +82,23 @@ func TestStuck(t *testing.T) {
 	expect(t, get(c.Copies(7)), nil)
 }
 
+func TestRetryFailed(t *testing.T) {
+	c := retiringCluster(t)
+	for range 5 {
+		must(c.Finish(get(c.Plan()).Start[0].ID, Failed))
+		must(c.Finish(get(c.Plan()).Start[0].ID, Done))
+	}
+	expect(t, get(c.Plan()), Plan{})
+	expect(t, get(c.Stuck()), []Stuck{{7, "keeps failing"}})
+
+	must(c.RetryFailed())
+	expect(t, get(c.Stuck()), nil)
+	expect(t, get(c.Plan()).Start, []Step{{ID: 11, Action: Copy, Shard: 7, Machine: 2, Source: 1}})
+
+	c.Close()
+	expect(t, c.RetryFailed(), ErrClosed)
+}
+
 func errorOf[T any](_ T, err error) error { return err }
 
 // snapshot is all that the queries show of the cluster in TestRefusals.

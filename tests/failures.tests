@@ -76,6 +76,11 @@ test "a shard that has failed five times is listed, and lets the next one be rep
 
   coordinator.set_capacity(MachineId(21), 29)
   expect stuck_shards(coordinator) == [Stuck { shard: ShardId(1), reason: :no_room }]
+
+  coordinator.set_capacity(MachineId(21), 100)
+  coordinator.retry_failed()
+  expect stuck_shards(coordinator).is_empty()
+  expect next_steps(edit coordinator) == [copy_step(1, 11, 21)]
 }
 
 test "a copy that's skipped or canceled isn't a failure" {

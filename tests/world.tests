@@ -105,7 +105,7 @@ fn World.upset(edit self) {
   shard = ShardId(u64(@rng.below(@shards.size)))
   if not @disks[at].is_up { return @bring_up(at) }
 
-  match @rng.below(7) {
+  match @rng.below(8) {
     0 | 1 => {
       for id in @shards.keys() {
         if @keeps(id, @disks[at]) { @forget_failures(id) }
@@ -124,6 +124,10 @@ fn World.upset(edit self) {
     }
     4 => @change_shard(shard)
     5 => @change_source()
+    6 if @rng.below(3) == 0 => {
+      @failures = []
+      @coordinator.retry_failed()
+    }
     else => @change_file(machine, shard)
   }
 }
