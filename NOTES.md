@@ -1,16 +1,12 @@
 # Notes
 
 ## Open questions
-1. **May a shard have two copies in one rack for the length of a move?** SPEC.md says that no move
-   puts two there, and that a copy isn't dropped before its replacement is complete. We keep both
-   to the letter, so a copy never moves within its rack. The cost is that a shard with a copy in
-   every rack (three copies on three racks, say) can be repaired, but can't be evened out or moved
-   off a retiring machine. To retire a machine there, the controller has to add a rack, or report
-   the machine down and let its copies be repaired.
+None.
 
 ## Rules that must always hold
 1. A complete copy is never dropped if that would leave my shard with fewer than it requires.
-2. No move puts two copies of my shard in one rack.
+2. A step never adds a copy of my shard to a rack that has one, except to replace that very copy.
+   The pair never lets a copy in another rack be dropped.
 3. No move overfills my machine. A copy takes its full space from the moment that it's ordered
    until I confirm that it's gone.
 4. When a machine fails, any step that's no longer safe is canceled, and the work is planned again.
@@ -26,6 +22,15 @@
   a rack that has one, the spare is dropped, after a copy to another rack if the shard needs that.
 - If a machine is added with one shard listed twice, the last entry counts.
 - A copy counts as complete only once its promote is done. Progress reports change no decision.
+- A move may replace a complete copy with one on another machine in its rack, if that rack has no
+  other copy of the shard in any state. It does so to empty a retiring machine or to even out, and
+  never as a repair. Among targets that have failed equally, one in a free rack is preferred.
+- Until the new copy is promoted, the pair counts as one. If the old copy is lost, the new one carries
+  on. Once either is gone, there's no pair: an old copy that then comes back is just another copy.
+- If a loss elsewhere leaves the shard needing both copies of a promoted pair, they're a shared rack
+  until it can be copied to a free one. A shard has one pair at a time, which is the latest.
+- A shard that could move within its rack, but for space, is stuck with `NoRoom`.
+- To even out, a machine gives up a shard that can go to a free rack before one that can't.
 - A running copy is canceled if its source is down or damaged, if its target is down, retiring or
   overfilled, or if another copy turns up in its rack. A move isn't canceled to make way for a repair.
 - If a source is reported damaged while it's being copied, the new copy counts as partial, even if
@@ -42,13 +47,14 @@
   move's target. Any move then waits for a repair, and evening out also waits for a shard that has
   to leave a retiring machine or a shared rack.
 - Evening out doesn't begin while a step is running for a shard that's on a retiring machine, or
-  twice in a rack.
+  twice in a rack other than as a move's pair.
 - A retiring machine receives nothing, not even a repair that has nowhere else to go.
 - Fullness is a share of each machine's own capacity. A move has to leave its target less full than
   the machine that it relieves was, by more than the tolerance. A machine that's overfilled, because
   a shard grew or its capacity shrank, is relieved by any that has room.
 - Moves start in order, so they all wait while the next one's source or best target is busy.
-- A spare copy is dropped from a shared rack first, then a retiring machine, then the machine that
-  the move was meant to relieve, and then the fullest. It isn't dropped while it's being copied from.
+- A copy that's been replaced within its rack is dropped first, even if the new one's machine has
+  begun to retire. Other spares go from a shared rack, then a retiring machine, then the machine that
+  the move was meant to relieve, and then the fullest. None is dropped while it's being copied from.
 - A shard can change its size or required count, but can't be deleted. To change a machine's rack,
   remove it and add it again.
