@@ -31,9 +31,21 @@ pub spec fn same_machine(was: Cluster, now: Cluster, id: MachineId) -> Bool {
     }
 }
 
+// Each shard has the pair that it had, unless one of those two replicas is gone.
+pub spec fn keeps_pairs(was: Cluster, now: Cluster) -> Bool {
+  every id, shard in was.shards {
+    now.shards.has(id)
+      and (now.shards[id].pair == shard.pair
+        or (now.shards[id].pair is none
+          and shard.pair is some(pair)
+          and (now.state_of(id, pair.from) is none or now.state_of(id, pair.to) is none)))
+  }
+}
+
 // Nothing differs but one machine and its replicas.
 pub spec fn only_machine_changed(was: Cluster, now: Cluster, machine: MachineId) -> Bool {
   same_shards(was, now)
+    and keeps_pairs(was, now)
     and (every other: MachineId { other == machine or same_machine(was, now, other) })
     and every id: ShardId {
       every other: MachineId {
@@ -53,6 +65,7 @@ pub spec fn same_replicas(was: Cluster, now: Cluster) -> Bool {
 pub spec fn only_shard_changed(was: Cluster, now: Cluster, id: ShardId) -> Bool {
   same_machines(was, now)
     and same_replicas(was, now)
+    and keeps_pairs(was, now)
     and every other: ShardId { other == id or same_shard(was, now, other) }
 }
 

@@ -35,6 +35,8 @@ pub type Cluster {
   claim every _, shard in @shards { is_placed(shard, @machines) }
   // No machine has two replicas of one shard, so counting replicas counts machines.
   claim every _, shard in @shards { shard.has_distinct_machines() }
+  // A pair doesn't outlast either of its replicas.
+  claim every _, shard in @shards { shard.has_whole_pair() }
   // A machine's used space is the full size of every replica on it, including the incoming ones.
   claim every id, machine in @machines {
     machine.used == @shards.values().sum(shard => shard.bytes_on(id))
@@ -171,6 +173,7 @@ pub fn Cluster.set_shard(edit self, id: ShardId, size: ByteCount, required: Posi
   if @shards.get(id) is some(previous) {
     for replica in previous.replicas { @check_total(replica.machine, size - previous.size) }
     shard.replicas = previous.replicas
+    shard.pair = previous.pair
   }
 
   put_shard(edit @shards, edit @machines, edit @unsettled, id, shard)
@@ -212,7 +215,8 @@ pub spec fn Cluster.is_update_of(
 ) -> Bool {
   was.shards.has(id)
     and @shards.has(id)
-    and @shards[id].is_update_of(was.shards[id], machine, state)
+    and was.machines.has(machine)
+    and @shards[id].is_update_of(was.shards[id], machine, was.machines[machine].rack, state)
     and (every other: ShardId { other == id or @shards.get(other) == was.shards.get(other) })
     and is_same_hardware(was.machines, @machines)
     and every other, now in @machines {

@@ -11,7 +11,7 @@ import ./failures { Failures }
 import ./problem { Problem }
 import ./safety {
   arrivals_are_apart, arrives_apart, does_no_harm, is_attended, is_booked, no_new_arrivals,
-  safe_is_harmless,
+  only_replaces, safe_is_harmless,
 }
 import ./shard { ByteCount, MachineId, Positive, RackId, ShardId }
 import ./step {
@@ -367,6 +367,8 @@ pub fn Coordinator.start(edit self, step: Step) -> Bool {
       and job.previous == (old @cluster).shards[step.shard].state_on(step.machine)
       and not job.is_canceled
   }
+
+  claim if result { only_replaces(step, old @cluster, @cluster) }
 
   // Whatever the step is, it takes no shard below what it requires, or further below.
   claim every id, shard in (old @cluster).shards {

@@ -1,3 +1,4 @@
+import ./cluster { Condition }
 import ./fixtures {
   add_machine, add_shard, copy_step, drop_step, finish_all, promote_step, roomy, used,
   with_machines,
@@ -21,11 +22,10 @@ test "a move's old copy can't be dropped until the new one is promoted" {
 }
 
 test "a copy takes its rack and its space as soon as it's ordered" {
-  var coordinator = with_machines([11, 12, 21, 22, 31])
+  var coordinator = with_machines([11, 21, 22, 31])
   add_shard(edit coordinator, 1, 60, 1, [11])
   add_shard(edit coordinator, 2, 41, 1, [31])
   add_shard(edit coordinator, 3, 40, 1, [31])
-  expect not coordinator.start(copy_step(1, 11, 12))
   expect coordinator.start(copy_step(1, 11, 21))
   expect not coordinator.start(copy_step(1, 11, 22))
   expect not coordinator.start(copy_step(2, 31, 21))
@@ -157,4 +157,60 @@ test "a machine can't come back until its old steps are finished" {
   finish_all(edit coordinator, each(Outcome.all))
   add_machine(edit coordinator, 31)
   expect used(coordinator, 31) == 0
+}
+
+test "a copy only goes to a rack that has one to replace it, and never as a repair" {
+  var coordinator = with_machines([11, 12, 13, 14, 21])
+  add_shard(edit coordinator, 1, 30, 3, [11, 21])
+  add_shard(edit coordinator, 2, 30, 3, [11, 13, 21])
+  add_shard(edit coordinator, 3, 30, 2, [11, 21])
+  expect not coordinator.start(copy_step(1, 21, 12))
+  expect not coordinator.start(copy_step(2, 21, 12))
+  expect not coordinator.start(copy_step(3, 21, 11))
+  expect coordinator.start(copy_step(3, 21, 12))
+  expect not coordinator.start(copy_step(3, 21, 14))
+}
+
+// Shard 1 is on 11 and 21, and is being copied from 21 to 12, to replace the copy on 11.
+fn while_replacing() -> Coordinator {
+  var coordinator = with_machines([11, 12, 21, 31])
+  add_shard(edit coordinator, 1, 30, 2, [11, 21])
+  if not coordinator.start(copy_step(1, 21, 12)) { panic("the copy is allowed") }
+  coordinator
+}
+
+test "a replacement's copy or promote is canceled by a third copy, and not by the old one's loss" {
+  var coordinator = while_replacing()
+  if each(false, true) {
+    finish_all(edit coordinator)
+    expect coordinator.start(promote_step(1, 12))
+  }
+
+  match each(Condition.all) {
+    :complete => coordinator.set_shard(ShardId(1), 40, 2)
+    :missing => coordinator.remove_machine(MachineId(11))
+    :partial =>
+      coordinator.report_copy(MachineId(11), Holding { shard: ShardId(1), condition: :partial })
+  }
+
+  expect not coordinator.jobs[0].is_canceled
+  add_machine(edit coordinator, 13, [1])
+  expect coordinator.jobs[0].is_canceled
+}
+
+test "a pair doesn't let a copy in another rack be dropped" {
+  var coordinator = while_replacing()
+  finish_all(edit coordinator)
+  expect coordinator.start(promote_step(1, 12))
+  finish_all(edit coordinator)
+  expect not coordinator.start(drop_step(1, 21))
+
+  // Nor does it let such a drop carry on.
+  add_machine(edit coordinator, 41, [1])
+  expect coordinator.start(drop_step(1, 21))
+  coordinator.remove_machine(MachineId(41))
+  expect coordinator.jobs[0].is_canceled
+
+  finish_all(edit coordinator, :skipped)
+  expect coordinator.start(drop_step(1, 11))
 }

@@ -2,7 +2,7 @@
 // none of the tests that the code decides by, so that one slip can't change both.
 
 import ./cluster { Cluster }
-import ./shard { MachineId, ShardId, each_has_its_state }
+import ./shard { MachineId, Pair, Shard, ShardId, each_has_its_state }
 import ./step { Job, Step, state_during }
 
 pub spec fn does_no_harm(job: Job, cluster: Cluster) -> Bool {
@@ -28,11 +28,30 @@ spec fn is_good_source(source: MachineId, step: Step, cluster: Cluster) -> Bool 
 }
 
 // No other machine in the rack has any of the shard, even if that's still arriving or being
-// dropped.
+// dropped, apart from the one whose replica this step replaces.
 spec fn is_alone_in_rack(step: Step, cluster: Cluster) -> Bool {
   every other in cluster.shards[step.shard].replicas {
     other.machine == step.machine
       or cluster.machines[other.machine].rack != cluster.machines[step.machine].rack
+      or cluster.shards[step.shard].pair == Pair { from: other.machine, to: step.machine }
+  }
+}
+
+// A copy is only ordered into a rack that has a replica if that's complete, the shard isn't short,
+// and the two are then the shard's pair. No other step makes a pair.
+pub spec fn only_replaces(step: Step, was: Cluster, now: Cluster) -> Bool {
+  shard = was.shards[step.shard]
+  pair = now.shards[step.shard].pair
+  rack = was.machines[step.machine].rack
+  if step.action is :copy_from(_) and any other in shard.replicas { other.rack == rack } {
+    shard.replicas.count(other => other.state == :complete) >= shard.required
+      and every other in shard.replicas {
+        if other.rack == rack {
+          other.state == :complete and pair == Pair { from: other.machine, to: step.machine }
+        }
+      }
+  } else {
+    pair == shard.pair
   }
 }
 
@@ -43,11 +62,19 @@ spec fn fits(step: Step, cluster: Cluster) -> Bool {
       <= cluster.machines[step.machine].capacity
 }
 
-// There are enough complete replicas without this one, or any other that's being dropped.
+// There are enough complete replicas without this one, or any other that's being dropped. Both of
+// a pair count as one.
 spec fn leaves_enough(step: Step, cluster: Cluster) -> Bool {
   shard = cluster.shards[step.shard]
-  shard.replicas.count(other => other.state == :complete) >= shard.required
+  doubled =
+    shard.pair is some(pair) and is_complete_on(pair.from, shard) and is_complete_on(pair.to, shard)
+  shard.replicas.count(other => other.state == :complete)
+      >= shard.required + (if doubled { 1 } else { 0 })
     and every own in shard.replicas { own.machine != step.machine or own.state != :complete }
+}
+
+spec fn is_complete_on(machine: MachineId, shard: Shard) -> Bool {
+  any replica in shard.replicas { replica.machine == machine and replica.state == :complete }
 }
 
 // Another machine has all of the data, promoted or not, and isn't dropping it.
@@ -126,7 +153,7 @@ pub proof fn no_new_arrivals(jobs_before: [Job], was: Cluster, jobs: [Job], now:
   claim arrivals_are_apart(jobs, now)
 }
 
-// Only a copy makes a new arrival, and it goes to a rack that has none of the shard.
+// Only a copy makes a new arrival, and it goes to a rack that has no other.
 pub proof fn arrives_apart(jobs: [Job], was: Cluster, now: Cluster, job: Job) {
   require job.step.is_allowed(was)
     and job.previous == was.state_of(job.step.shard, job.step.machine)

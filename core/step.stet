@@ -55,11 +55,13 @@ pub fn Step.is_allowed(self, cluster: Cluster) -> Bool {
   state = shard.state_on(@machine)
   match @action {
     :copy_from(source) => shard.state_on(source) == :complete
-      and not shard.is_in_rack(machine.rack)
+      and state is none
+      and (not shard.is_in_rack(machine.rack) or shard.is_replaceable_in(machine.rack))
       and machine.room() >= shard.size
-    :promote => state == :copied and not shard.has_rack_mate(@machine, machine.rack)
+    :promote => state == :copied and not shard.has_rival(@machine, machine.rack)
     :drop => match state {
-      some(:complete) => shard.complete_count() > shard.required
+      some(:complete) if shard.is_paired(@machine) => shard.complete_count() > shard.required
+      some(:complete) => shard.lasting_count() > shard.required
       // Even a partial replica is kept if it may be all that's left to salvage.
       some(:partial) | some(:copied) => shard.is_whole_elsewhere(@machine)
       else => false
@@ -75,10 +77,10 @@ pub fn Job.is_safe(self, cluster: Cluster) -> Bool {
 
   match @step.action {
     :copy_from(source) => shard.state_on(source) == :complete
-      and not shard.has_rack_mate(@step.machine, machine.rack)
+      and not shard.has_rival(@step.machine, machine.rack)
       and machine.room() >= 0
-    :promote => not shard.has_rack_mate(@step.machine, machine.rack)
-    :drop if @previous == :complete => shard.complete_count() >= shard.required
+    :promote => not shard.has_rival(@step.machine, machine.rack)
+    :drop if @previous == :complete => shard.lasting_count() >= shard.required
     :drop => shard.is_whole_elsewhere(@step.machine)
   }
 }
