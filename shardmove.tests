@@ -306,7 +306,7 @@ test "the shards that can't be put right are listed, each with its reason" {
     Stuck { shard: ShardId(1), reason: :no_complete_copy },
     Stuck { shard: ShardId(2), reason: :no_free_rack },
     Stuck { shard: ShardId(3), reason: :no_room },
-    Stuck { shard: ShardId(4), reason: :no_free_rack },
+    Stuck { shard: ShardId(4), reason: :no_room },  // It could move to 12, but that's full.
   ]
 }
 

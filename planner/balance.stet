@@ -21,8 +21,10 @@ pub fn relieve_fullest(edit coordinator: Coordinator, urgent: [ShardId]) {
     invariant repaired_nothing(old coordinator, coordinator)
 
     (shard, donor, targets) = next_move(coordinator, edit exhausted) else return
-    if must_give_way(coordinator, shard, targets, urgent) { return }
-    if not start_copy(edit coordinator, shard, targets) { return }
+    target = targets.best_for(shard, coordinator.cluster.shards[shard], [], coordinator.failures)
+      else return
+    if must_give_way(coordinator, target.id, urgent) { return }
+    if not start_copy(edit coordinator, shard, target.id) { return }
     coordinator.donors[shard] = donor
   }
 }
@@ -95,11 +97,11 @@ fn best_shard(coordinator: Coordinator, donor: MachineId, targets: Targets) -> S
 // The largest allowance that the shard could use. Evening out is never worth another try of a
 // target that has failed for it.
 fn unfailed_allowance(id: ShardId, shard: Shard, offered: Targets, failures: Failures) -> Int? {
-  largest = try offered.allowance_for(shard)
+  largest = try offered.allowance_for(shard, [])
   if largest < shard.size or not failures.has_any(id) { return largest }
   if failures.is_at_limit(id) { return none }
 
   offered.hosts
-    .filter(host => host.can_take(shard) and failures.count_on(id, host.id) == 0)
+    .filter(host => host.can_take(shard, []) and failures.count_on(id, host.id) == 0)
     .max_by(host => host.allowance)?.allowance
 }

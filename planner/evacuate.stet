@@ -9,7 +9,7 @@ import ./needs {
   only_evacuated, repaired_nothing,
 }
 import ./room { must_give_way }
-import ./targets { all_targets, finds_every_place, start_copy }
+import ./targets { all_targets, finds_every_place, retiring_racks, start_copy }
 
 // The shards that have all of their replicas, but have one on a retiring machine or two in a rack.
 pub fn misplaced_shards(cluster: Cluster) -> List<ShardId> {
@@ -64,11 +64,14 @@ pub fn evacuate(edit coordinator: Coordinator, urgent: [ShardId]) -> Bool {
     }
 
     spec was = coordinator
-    proof finds_every_place(targets, was.cluster.shards[id], was.cluster)
     if coordinator.failures.is_at_limit(id) { continue }
-    if not targets.can_take(coordinator.cluster.shards[id]) { continue }
-    if must_give_way(coordinator, id, targets, urgent) { return false }
-    if not start_copy(edit coordinator, id, targets) { return false }
+
+    shard = coordinator.cluster.shards[id]
+    leaving = retiring_racks(shard, coordinator.cluster)
+    proof finds_every_place(targets, shard, leaving, was.cluster)
+    target = targets.best_for(id, shard, leaving, coordinator.failures)?.id else continue
+    if must_give_way(coordinator, target, urgent) { return false }
+    if not start_copy(edit coordinator, id, target) { return false }
     proof frees_no_evacuation(was, coordinator)
     targets = all_targets(coordinator)
   }

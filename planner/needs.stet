@@ -9,12 +9,19 @@ import /core/cluster { Cluster, Machine }
 import /core/coordinator { Coordinator, only_ordered }
 import /core/failures { Failures }
 import /core/safety { is_arrival }
-import /core/shard { MachineId, Replica, Shard, ShardId, each_has_its_state }
+import /core/shard { MachineId, Pair, RackId, Replica, Shard, ShardId, each_has_its_state }
 import /core/step { Job }
 
-// It has too few copies, even counting those on the way.
+// It has too few copies, even counting those on the way. One that's to replace a complete copy
+// in its rack adds nothing until it's promoted.
 pub spec fn needs_repair(shard: Shard) -> Bool {
-  shard.replicas.count(replica => replica.state is not :partial | :dropping) < shard.required
+  is_doubled = shard.pair is some(pair)
+    and shard.state_on(pair.from) == :complete
+    and shard.state_on(pair.to) is some(state)
+    and state is not :complete | :partial | :dropping
+
+  shard.replicas.count(replica => replica.state is not :partial | :dropping)
+    < shard.required + (if is_doubled { 1 } else { 0 })
 }
 
 // It has just the copies that it requires, but one is on a retiring machine, or two share a rack.
@@ -43,8 +50,27 @@ pub spec fn can_receive(machine: Machine, shard: Shard) -> Bool {
   is_open_to(machine, shard) and machine.used + shard.size <= machine.capacity
 }
 
+// The shard has to leave a retiring machine, whose replica is the only one in this rack.
+pub spec fn may_replace_in(rack: RackId, shard: Shard, cluster: Cluster) -> Bool {
+  needs_move(shard, cluster)
+    and shard.replicas.count(replica => replica.rack == rack) == 1
+    and any replica in shard.replicas {
+      replica.rack == rack
+        and cluster.machines.has(replica.machine)
+        and cluster.machines[replica.machine].is_retiring
+    }
+}
+
+// The machine could be given the copy that the shard needs, if it had the space.
+pub spec fn is_candidate(machine: Machine, shard: Shard, cluster: Cluster) -> Bool {
+  is_open_to(machine, shard)
+    or (not machine.is_retiring and may_replace_in(machine.rack, shard, cluster))
+}
+
 pub spec fn has_place(shard: Shard, cluster: Cluster) -> Bool {
-  any _, machine in cluster.machines { can_receive(machine, shard) }
+  any _, machine in cluster.machines {
+    is_candidate(machine, shard, cluster) and machine.used + shard.size <= machine.capacity
+  }
 }
 
 pub spec fn can_be_copied(shard: Shard, cluster: Cluster) -> Bool {
@@ -129,15 +155,21 @@ pub spec fn has_ready_repair(coordinator: Coordinator) -> Bool {
   any id: ShardId { is_ready_for_repair(id, coordinator) }
 }
 
-// A copy has arrived, and has its rack to itself.
+// A copy has arrived, and has its rack to itself, apart from any that it replaces.
 pub spec fn awaits_promote(shard: Shard) -> Bool {
   any replica in shard.replicas { can_promote(replica, shard) }
 }
 
 pub spec fn can_promote(replica: Replica, shard: Shard) -> Bool {
   replica.state == :copied and every other in shard.replicas {
-    other.rack != replica.rack or other.machine == replica.machine
+    other.rack != replica.rack
+      or other.machine == replica.machine
+      or replaces(replica, other, shard)
   }
+}
+
+spec fn replaces(replica: Replica, other: Replica, shard: Shard) -> Bool {
+  shard.pair == Pair { from: other.machine, to: replica.machine }
 }
 
 // A repair's copy has arrived, and its promote would need nothing but a free slot to start.
@@ -229,7 +261,7 @@ pub spec fn evened_nothing(was: Coordinator, now: Coordinator) -> Bool {
 }
 
 // It has a spare complete replica, a partial one that isn't all that's left, or one that has
-// arrived in the rack of a complete one.
+// arrived in the rack of a complete one that it doesn't replace.
 pub spec fn awaits_drop(shard: Shard) -> Bool {
   shard.replicas.count(replica => replica.state == :complete) > shard.required
     or any replica in shard.replicas { is_unwanted(replica, shard) }
@@ -239,7 +271,9 @@ pub spec fn is_unwanted(replica: Replica, shard: Shard) -> Bool {
   any other in shard.replicas {
     other.machine != replica.machine and match replica.state {
       :partial => other.state is :copied | :complete
-      :copied => other.state == :complete and other.rack == replica.rack
+      :copied => other.state == :complete
+        and other.rack == replica.rack
+        and not replaces(replica, other, shard)
       else => false
     }
   }

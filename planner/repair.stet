@@ -1,13 +1,13 @@
 // Replaces missing copies, starting with the shards that have the fewest left.
 
 import /core/coordinator { Coordinator, only_ordered }
-import /core/shard { Shard, ShardId }
+import /core/shard { MachineId, Shard, ShardId }
 import ./needs {
-  can_be_copied, frees_no_repair, has_running_repair, may_be_copied, has_possible_repair,
-  has_ready_repair, is_short, only_repaired, is_idle, is_ready_for_repair, needs_repair,
-  tests_agree,
+  can_be_copied, has_idle_place, is_best_place, frees_no_repair, has_running_repair, may_be_copied,
+  has_possible_repair, has_ready_repair, is_short, only_repaired, is_idle, is_ready_for_repair,
+  needs_repair, tests_agree,
 }
-import ./targets { Targets, all_targets, finds_every_place, hosts, start_copy }
+import ./targets { Targets, all_targets, finds_every_place, has_free_source, hosts, start_copy }
 
 type Need { shard: ShardId, expected_count: Int, size: Int }
 
@@ -39,16 +39,16 @@ fn repairable(coordinator: Coordinator) -> List<Need> {
 
   targets = all_targets(coordinator)
   prove every id, shard in cluster.shards {
-    (cluster.unsettled.has(id) and targets.can_take(shard) and need_of(id, shard) is not none)
+    (cluster.unsettled.has(id) and targets.can_take(shard, []) and need_of(id, shard) is not none)
       == (needs_repair(shard) and can_be_copied(shard, cluster))
   } by {
     tests_agree(shard)
-    finds_every_place(targets, shard, cluster)
+    if needs_repair(shard) { finds_every_place(targets, shard, [], cluster) }
   }
 
   coordinator.cluster.unsettled.filter_map(id => {
     shard = coordinator.cluster.shards[id]
-    if coordinator.failures.is_at_limit(id) or not targets.can_take(shard) { return none }
+    if coordinator.failures.is_at_limit(id) or not targets.can_take(shard, []) { return none }
     need_of(id, shard)
   })
 }
@@ -72,16 +72,24 @@ spec fn are_idle(idle: Targets, coordinator: Coordinator) -> Bool {
     }
 }
 
-// Whether a busy machine could take the shard, and has failed less for it than the idle ones have.
-fn waits_for_target(coordinator: Coordinator, id: ShardId, idle: Targets) -> Bool {
-  failures = coordinator.failures
-  if not failures.has_any(id) { return false }
+// The best of the idle targets, unless a busy one has failed less for the shard.
+fn idle_target_for(id: ShardId, coordinator: Coordinator, idle: Targets) -> MachineId? {
+  proved require are_idle(idle, coordinator)
+  claim if has_idle_place(id, coordinator) {
+    result is some(target)
+      and is_best_place(target, id, coordinator)
+      and is_idle(target, coordinator)
+  }
 
   shard = coordinator.cluster.shards[id]
-  target = idle.best_for(id, shard, failures) else return false
-  hosts(coordinator).any(host => {
-    host.can_take(shard) and failures.count_on(id, host.id) < failures.count_on(id, target)
+  failures = coordinator.failures
+  target = try idle.best_for(id, shard, [], failures)
+  count = failures.count_on(id, target.id)
+  must_wait = count > 0 and hosts(coordinator).any(host => {
+    host.can_take(shard, []) and failures.count_on(id, host.id) < count
   })
+
+  if must_wait { none } else { target.id }
 }
 
 // Every shard that's ready for repair is in the queue.
@@ -106,12 +114,12 @@ pub fn start_repairs(edit coordinator: Coordinator) {
 
     spec was = coordinator
     need = queue.pop(is_more_urgent) else return
-    prove if is_ready_for_repair(need.shard, was) {
-      targets.can_take(was.cluster.shards[need.shard])
-    }
 
-    if waits_for_target(coordinator, need.shard, targets) { continue }
-    if not start_copy(edit coordinator, need.shard, targets) { continue }
+    // This saves the search for a target.
+    if not has_free_source(need.shard, coordinator) { continue }
+
+    target = idle_target_for(need.shard, coordinator, targets) else continue
+    if not start_copy(edit coordinator, need.shard, target) { continue }
 
     prove every id: ShardId {
       if id != need.shard and is_ready_for_repair(id, coordinator) {

@@ -2,28 +2,22 @@
 
 import /core/coordinator { Coordinator }
 import /core/shard { MachineId, ShardId }
-import ./targets { Targets }
+import ./targets { is_open, retiring_racks }
 
-// Whether the shard's move has to wait, because one of the `urgent` shards may soon fit on its best
-// target. Those are shards that have no room as things stand.
-pub fn must_give_way(
-  coordinator: Coordinator,
-  id: ShardId,
-  targets: Targets,
-  urgent: [ShardId],
-) -> Bool {
+// Whether a move has to wait, because one of the `urgent` shards may soon fit on its target. Those
+// are shards that have no room as things stand.
+pub fn must_give_way(coordinator: Coordinator, target: MachineId, urgent: [ShardId]) -> Bool {
   // A move only waits for steps that are running, so the work never stalls.
   claim if result { not coordinator.jobs.is_empty() }
 
   if urgent.is_empty() or coordinator.jobs.is_empty() { return false }
 
-  target =
-    targets.best_for(id, coordinator.cluster.shards[id], coordinator.failures) else return false
   machine = coordinator.cluster.machines[target]
   most_room = machine.room() + bytes_in_flux(coordinator, target)
   urgent.any(other => {
     shard = coordinator.cluster.shards[other]
-    shard.size <= most_room and not shard.is_in_rack(machine.rack)
+    shard.size <= most_room
+      and is_open(machine.rack, shard, retiring_racks(shard, coordinator.cluster))
   })
 }
 

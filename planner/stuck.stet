@@ -1,18 +1,18 @@
 // Finds the shards that no plan can help until the cluster changes, or the controller retries them.
 
-import /core/cluster { Cluster }
+import /core/cluster { Cluster, is_placed }
 import /core/coordinator { Coordinator }
 import /core/shard { RackId, Shard, ShardId }
 import ./evacuate { misplaced_shards }
 import ./needs {
-  can_be_copied, has_source, is_open_to, is_stuck, needs_move, needs_repair, tests_agree,
+  can_be_copied, has_source, is_candidate, is_stuck, needs_move, needs_repair, tests_agree,
 }
-import ./targets { Targets, all_targets, finds_every_place }
+import ./targets { Targets, all_targets, finds_every_place, is_open, retiring_racks }
 
 pub type Obstacle =
   | no_complete_copy  // There's nothing to copy from.
-  | no_free_rack      // It's already in every rack that has a machine that isn't retiring.
-  | no_room           // No machine in a free rack has the space.
+  | no_free_rack      // No rack that it may use has a machine that isn't retiring.
+  | no_room           // No machine that it may use has the space.
   | keeps_failing     // It has a source and a place, but has failed too often.
 
 pub data Stuck { shard: ShardId, reason: Obstacle }
@@ -34,7 +34,7 @@ pub spec fn lists_the_stuck(list: [Stuck], coordinator: Coordinator) -> Bool {
 spec fn obstacle_in(cluster: Cluster, shard: Shard) -> Obstacle? {
   if can_be_copied(shard, cluster) { return none }
   if not has_source(shard) { return :no_complete_copy }
-  if any _, machine in cluster.machines { is_open_to(machine, shard) } {
+  if any _, machine in cluster.machines { is_candidate(machine, shard, cluster) } {
     :no_room
   } else {
     :no_free_rack
@@ -55,12 +55,6 @@ pub fn find_stuck(coordinator: Coordinator) -> List<Stuck> {
 
   prove are_open_racks(racks, cluster)
   prove every _, shard in cluster.shards {
-    obstacle(shard, racks, targets) == obstacle_in(cluster, shard)
-  } by {
-    finds_the_obstacle(shard, racks, targets, cluster)
-  }
-
-  prove every _, shard in cluster.shards {
     shard.lacks_replica() == needs_repair(shard)
       and if needs_repair(shard) { not shard.is_in_order() }
   } by {
@@ -79,30 +73,30 @@ pub fn find_stuck(coordinator: Coordinator) -> List<Stuck> {
   }
 
   needy.filter_map(id => {
-    reason = obstacle(cluster.shards[id], racks, targets)
+    reason = obstacle(cluster.shards[id], racks, targets, cluster)
     if reason is none and not coordinator.failures.is_at_limit(id) { return none }
     Stuck { shard: id, reason: reason else :keeps_failing }
   })
 }
 
-fn obstacle(shard: Shard, racks: Set<RackId>, targets: Targets) -> Obstacle? {
+fn obstacle(shard: Shard, racks: Set<RackId>, targets: Targets, cluster: Cluster) -> Obstacle? {
+  proved require targets.is_complete(cluster) and are_open_racks(racks, cluster)
+  proved require is_placed(shard, cluster.machines)
+  claim result == obstacle_in(cluster, shard)
+
+  leaving = retiring_racks(shard, cluster)
+  proof finds_every_place(targets, shard, leaving, cluster)
+  proof tests_agree(shard)
+  prove racks.any(rack => is_open(rack, shard, leaving))
+    == any _, machine in cluster.machines { is_candidate(machine, shard, cluster) }
+
   if shard.complete_count() == 0 { return :no_complete_copy }
-  if racks.all(rack => shard.is_in_rack(rack)) { return :no_free_rack }
-  if targets.can_take(shard) { none } else { :no_room }
+  if not racks.any(rack => is_open(rack, shard, leaving)) { return :no_free_rack }
+  if targets.can_take(shard, leaving) { none } else { :no_room }
 }
 
 spec fn are_open_racks(racks: Set<RackId>, cluster: Cluster) -> Bool {
   (every rack in racks {
     any _, machine in cluster.machines { machine.rack == rack and not machine.is_retiring }
   }) and every _, machine in cluster.machines { machine.is_retiring or racks.has(machine.rack) }
-}
-
-proof fn finds_the_obstacle(shard: Shard, racks: Set<RackId>, targets: Targets, cluster: Cluster) {
-  require targets.is_complete(cluster) and are_open_racks(racks, cluster)
-  claim obstacle(shard, racks, targets) == obstacle_in(cluster, shard)
-
-  finds_every_place(targets, shard, cluster)
-  tests_agree(shard)
-  prove racks.all(rack => shard.is_in_rack(rack))
-    != any _, machine in cluster.machines { is_open_to(machine, shard) }
 }

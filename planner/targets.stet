@@ -1,12 +1,12 @@
 // Chooses the two ends of a copy.
 
 import /core/changes { has_hit_limit }
-import /core/cluster { Cluster }
+import /core/cluster { Cluster, is_placed }
 import /core/coordinator { Coordinator, only_ordered }
 import /core/failures { Failures }
 import /core/shard { MachineId, Positive, RackId, Shard, ShardId, each_has_its_state }
 import /core/step { Step }
-import ./needs { blame, has_idle_source, has_place, is_idle }
+import ./needs { blame, can_receive, has_idle_source, has_place, is_idle, may_replace_in }
 
 // Fullness is measured in millionths of a machine's capacity.
 pub const full = 1_000_000
@@ -22,8 +22,14 @@ pub data Host {
 
 pub fn Host.fullness(self, extra: Int = 0) -> i128 { (i128(@load) + extra) * full / @capacity }
 
-pub fn Host.can_take(self, shard: Shard) -> Bool {
-  shard.size <= @allowance and not shard.is_in_rack(@rack)
+// Whether a copy may go to the rack. Here and below, `leaving` has the racks in which the shard's
+// replica is to be replaced, so it's empty for a repair.
+pub fn is_open(rack: RackId, shard: Shard, leaving: [RackId]) -> Bool {
+  not shard.is_in_rack(rack) or leaving.has(rack)
+}
+
+pub fn Host.can_take(self, shard: Shard, leaving: [RackId]) -> Bool {
+  shard.size <= @allowance and is_open(@rack, shard, leaving)
 }
 
 // Whether the host is one of the machines, and is allowed all the room that it has.
@@ -121,37 +127,73 @@ pub spec fn Targets.is_complete(self, cluster: Cluster) -> Bool {
   }
 }
 
-pub proof fn finds_every_place(targets: Targets, shard: Shard, cluster: Cluster) {
-  require targets.is_complete(cluster)
-  claim targets.can_take(shard) == has_place(shard, cluster)
+// The racks in which the shard's only replica is on a retiring machine, and may be replaced.
+pub fn retiring_racks(shard: Shard, cluster: Cluster) -> List<RackId> {
+  proved require is_placed(shard, cluster.machines)
+  claim are_retiring_racks(result, shard, cluster)
+
+  shard.replicas.filter_map(replica => {
+    is_leaving =
+      shard.is_replaceable_in(replica.rack) and cluster.machines[replica.machine].is_retiring
+    if is_leaving { replica.rack } else { none }
+  })
 }
 
-// The largest allowance in any rack that the shard isn't in.
-pub fn Targets.allowance_for(self, shard: Shard) -> Int? {
-  @racks.first_where(((rack, _)) => not shard.is_in_rack(rack))?.1
+pub spec fn are_retiring_racks(racks: [RackId], shard: Shard, cluster: Cluster) -> Bool {
+  every rack: RackId { racks.has(rack) == may_replace_in(rack, shard, cluster) }
 }
 
-pub fn Targets.can_take(self, shard: Shard) -> Bool {
-  claim result == any host in @hosts { host.can_take(shard) }
-
-  @allowance_for(shard) is some(allowance) and shard.size <= allowance
+pub proof fn finds_every_place(
+  targets: Targets,
+  shard: Shard,
+  leaving: [RackId],
+  cluster: Cluster,
+) {
+  require targets.is_complete(cluster) and are_retiring_racks(leaving, shard, cluster)
+  claim targets.can_take(shard, leaving) == has_place(shard, cluster)
 }
 
-// Of the machines that may receive the shard and have failed least for it, the one that would then
-// be least full.
-pub fn Targets.best_for(self, id: ShardId, shard: Shard, failures: Failures) -> MachineId? {
-  claim (result is not none) == @can_take(shard)
+// The largest allowance in any rack that's open to the shard.
+pub fn Targets.allowance_for(self, shard: Shard, leaving: [RackId]) -> Int? {
+  @racks.first_where(((rack, _)) => is_open(rack, shard, leaving))?.1
+}
+
+pub fn Targets.can_take(self, shard: Shard, leaving: [RackId]) -> Bool {
+  claim result == any host in @hosts { host.can_take(shard, leaving) }
+
+  @allowance_for(shard, leaving) is some(allowance) and shard.size <= allowance
+}
+
+// Of the machines that may receive the shard, the one that has failed least for it. A tie goes to a
+// free rack, and then to the machine that would be least full.
+pub fn Targets.best_for(
+  self,
+  id: ShardId,
+  shard: Shard,
+  leaving: [RackId],
+  failures: Failures,
+) -> Host? {
+  claim (result is not none) == @can_take(shard, leaving)
   claim if result is some(best) {
-    (any host in @hosts { host.id == best and host.can_take(shard) }) and every host in @hosts {
-      if host.can_take(shard) { blame(best, id, failures) <= blame(host.id, id, failures) }
+    @hosts.has(best) and best.can_take(shard, leaving) and every host in @hosts {
+      if host.can_take(shard, leaving) {
+        blame(best.id, id, failures) <= blame(host.id, id, failures)
+      }
     }
   }
 
-  if not @can_take(shard) { return none }
+  if not @can_take(shard, leaving) { return none }
 
   @hosts
-    .filter(host => host.can_take(shard))
-    .min_by(host => (failures.count_on(id, host.id), host.fullness(shard.size), host.id))?.id
+    .filter(host => host.can_take(shard, leaving))
+    .min_by(
+      host => (
+        failures.count_on(id, host.id),
+        leaving.has(host.rack),
+        host.fullness(shard.size),
+        host.id,
+      )
+    )
 }
 
 // Of the sources that have failed least for the shard, the least busy.
@@ -175,8 +217,15 @@ fn best_source(id: ShardId, coordinator: Coordinator) -> MachineId? {
     )
 }
 
-// Orders a copy from the best source to the best target, and says whether it could.
-pub fn start_copy(edit coordinator: Coordinator, id: ShardId, targets: Targets) -> Bool {
+// Whether a copy of the shard could start without waiting for its source.
+pub fn has_free_source(id: ShardId, coordinator: Coordinator) -> Bool {
+  claim result == has_idle_source(id, coordinator)
+
+  best_source(id, coordinator) is some(source) and not coordinator.is_busy(source)
+}
+
+// Orders a copy from the best source, and says whether it could.
+pub fn start_copy(edit coordinator: Coordinator, id: ShardId, target: MachineId) -> Bool {
   spec was = old coordinator
 
   claim only_ordered(was, coordinator)
@@ -190,25 +239,21 @@ pub fn start_copy(edit coordinator: Coordinator, id: ShardId, targets: Targets) 
       }
   }
 
-  // It only gives up for want of a slot, a source or a target, or if the shard keeps failing.
+  // A repair is only refused for want of a slot, a source or a target, or if it keeps failing.
   claim if was.has_free_slot()
       and not has_hit_limit(id, was.failures)
       and has_idle_source(id, was)
-      and targets.can_take(was.cluster.shards[id])
-      and every host in targets.hosts { host.is_current(was.cluster) and is_idle(host.id, was) } {
+      and was.cluster.machines.has(target)
+      and can_receive(was.cluster.machines[target], was.cluster.shards[id])
+      and is_idle(target, was) {
     result
   }
 
-  shard = coordinator.cluster.shards[id]
   source = best_source(id, coordinator) else return false
-  proof each_has_its_state(shard)
-  if coordinator.is_busy(source) { return false }  // This saves the search for a target.
-
-  target = targets.best_for(id, shard, coordinator.failures) else return false
-  prove if every host in targets.hosts { host.is_current(was.cluster) and is_idle(host.id, was) } {
-    was.cluster.machines.has(target)
-      and was.cluster.state_of(id, target) is none
-      and not was.is_busy(target)
+  proof each_has_its_state(was.cluster.shards[id])
+  prove if was.cluster.machines.has(target)
+      and can_receive(was.cluster.machines[target], was.cluster.shards[id]) {
+    was.cluster.state_of(id, target) is none
       and every job in was.jobs { job.step.shard != id or job.step.machine != target }
   }
 

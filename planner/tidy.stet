@@ -139,15 +139,15 @@ fn tidy_shard(edit coordinator: Coordinator, id: ShardId) {
 
 fn next_action(shard: Shard, replica: Replica) -> Action? {
   match replica.state {
-    :copied => if has_complete_rack_mate(shard, replica) { :drop } else { :promote }
+    :copied => if has_complete_rival(shard, replica) { :drop } else { :promote }
     :partial => :drop
     :copying | :promoting | :complete | :dropping => none
   }
 }
 
-fn has_complete_rack_mate(shard: Shard, replica: Replica) -> Bool {
+fn has_complete_rival(shard: Shard, replica: Replica) -> Bool {
   shard.replicas.any(other => {
-    other.rack == replica.rack and other.machine != replica.machine and other.state == :complete
+    other.state == :complete and shard.is_rival(other, replica.machine, replica.rack)
   })
 }
 
@@ -156,6 +156,7 @@ fn spare_replica(coordinator: Coordinator, id: ShardId) -> MachineId? {
   spec shard_now = coordinator.cluster.shards[id]
 
   claim (result is not none) == (shard_now.complete_count() > shard_now.required)
+  claim if shard_now.replaced() is some(machine) { result is none or result == machine }
   claim if result is some(spare) {
     any replica in shard_now.replicas { replica.machine == spare and replica.state == :complete }
   }
@@ -164,10 +165,12 @@ fn spare_replica(coordinator: Coordinator, id: ShardId) -> MachineId? {
   complete = shard.replicas.filter(replica => replica.state == :complete)
   if complete.size <= shard.required { return none }
 
+  if shard.replaced() is some(machine) { return machine }
+
   complete.max_by(replica => {
     machine = coordinator.cluster.machines[replica.machine]
     (
-      has_complete_rack_mate(shard, replica),
+      has_complete_rival(shard, replica),
       machine.is_retiring,
       coordinator.donors.get(id) == replica.machine,
       i128(machine.used) * full / machine.capacity,

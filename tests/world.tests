@@ -26,6 +26,9 @@ type Wanted { size: Int, required: Int }
 // The machines that one failure of a shard counts against.
 type Failure { shard: ShardId, machines: List<MachineId> }
 
+// A move within a rack, from its order until one of its two copies is gone.
+type Swap { from: MachineId, to: MachineId }
+
 // Something that makes copies or promotes fail, and is never reported or mended.
 type Fault =
   | target(MachineId)
@@ -44,6 +47,7 @@ type World {
   orders: List<Job> = [],
   faults: List<Fault> = [],
   failures: List<Failure> = [],
+  swaps: Map<ShardId, Swap> = Map(),
 }
 
 fn World.new(seed: u64, unit: Int) -> World {
@@ -113,6 +117,7 @@ fn World.upset(edit self) {
 
       @disks[at].is_up = false
       @coordinator.remove_machine(machine)
+      @forget_ended_swaps()
     }
     2 => {
       @disks[at].is_retiring = @rng.below(2) == 0
@@ -152,6 +157,12 @@ fn World.change_file(edit self, machine: MachineId, shard: ShardId) {
   }
 
   @coordinator.report_copy(machine, Holding { shard, condition })
+  @forget_ended_swaps()
+}
+
+fn World.forget_ended_swaps(edit self) {
+  @swaps =
+    @swaps.filter((id, swap) => [swap.from, swap.to].all(end => @takes_space(id, @disk(end))))
 }
 
 // Each running copy reads some more of its source, and passes on any damage that's there.
@@ -223,6 +234,7 @@ fn World.end_step(edit self, may_fail: Bool) {
   }
 
   @coordinator.finish(order.id, outcome)
+  @forget_ended_swaps()
 }
 
 fn World.forget_failures(edit self, shard: ShardId) {
@@ -272,11 +284,28 @@ fn World.keeps(self, shard: ShardId, disk: Disk) -> Bool {
 
 fn World.kept_count(self, shard: ShardId) -> Int { @disks.count(disk => @keeps(shard, disk)) }
 
+fn World.holders(self, shard: ShardId) -> List<Disk> {
+  @disks.filter(disk => @takes_space(shard, disk))
+}
+
+fn World.is_exact(self, shard: ShardId) -> Bool {
+  @holders(shard).size == @shards[shard].required and not @is_short(shard)
+}
+
+fn World.has_room(self, shard: ShardId, disk: Disk) -> Bool {
+  disk.is_up and not disk.is_retiring and @used(disk) + @shards[shard].size <= disk.capacity
+}
+
+// The copy that a move to this disk would replace, if it may replace one.
+fn World.replaceable(self, shard: ShardId, disk: Disk) -> Disk? {
+  [mate] = @holders(shard).filter(holder => holder.rack == disk.rack) else return none
+  if mate.id != disk.id and @is_exact(shard) { mate } else { none }
+}
+
+// Whether the disk could take a repair, or a move off a retiring machine.
 fn World.could_take(self, shard: ShardId, disk: Disk) -> Bool {
-  disk.is_up
-    and not disk.is_retiring
-    and @copies_in_rack(shard, disk.rack) == 0
-    and @used(disk) + @shards[shard].size <= disk.capacity
+  @has_room(shard, disk)
+    and (@copies_in_rack(shard, disk.rack) == 0 or @replaceable(shard, disk)?.is_retiring == true)
 }
 
 fn World.could_copy(self, shard: ShardId) -> Bool {
@@ -298,7 +327,13 @@ fn World.is_idle(self, disk: Disk) -> Bool { @copies_on(disk) < @settings.max_co
 // The complete copies that a shard will have, if every step succeeds and all that arrive are kept.
 fn World.expected_count(self, shard: ShardId) -> Int {
   @disks.count(disk => {
+    is_stand_in = @swaps.get(shard) is some(swap)
+      and swap.to == disk.id
+      and @keeps(shard, @disk(swap.from))
+      and not @keeps(shard, disk)
+
     @takes_space(shard, disk)
+      and not is_stand_in
       and disk.files.get(shard) != :partial
       and not @orders.any(order => order.step == Step { action: :drop, shard, machine: disk.id })
   })
@@ -317,10 +352,8 @@ fn World.ready_repairs(self) -> List<ShardId> {
 // The shards that could start to move off a retiring machine or out of a shared rack.
 fn World.waiting_evacuations(self) -> List<ShardId> {
   @shards.keys().filter(id => {
-    holders = @disks.filter(disk => @takes_space(id, disk))
-    holders.size == @shards[id].required
-      and not @is_short(id)
-      and holders.any(disk => disk.is_retiring or @copies_in_rack(id, disk.rack) > 1)
+    @is_exact(id)
+      and @holders(id).any(disk => disk.is_retiring or @copies_in_rack(id, disk.rack) > 1)
       and @may_copy(id)
   })
 }
@@ -355,10 +388,38 @@ fn World.expect_best_route(self, step: Step) {
   :copy_from(source) = step.action else return
   expect not @keeps_failing(step.shard)
   expect @best_sources(step.shard).any(disk => disk.id == source)
-  expect @best_targets(step.shard).any(disk => disk.id == step.machine)
+  target = @disk(step.machine)
   if not @is_short(step.shard) and not @waiting_evacuations().has(step.shard) {
-    expect @blame(step.shard, @disk(step.machine)) == 0
+    expect @blame(step.shard, target) == 0
+    return
   }
+
+  best = @best_targets(step.shard)
+  expect best.any(disk => disk.id == target.id)
+  if best.any(disk => @copies_in_rack(step.shard, disk.rack) == 0) {
+    expect @copies_in_rack(step.shard, target.rack) == 0
+  }
+}
+
+fn World.take_order(edit self, order: Job) {
+  Step { action, shard, machine } = order.step
+  if action is :copy_from(_) and @copies_in_rack(shard, @disk(machine).rack) > 0 {
+    replaced = @replaceable(shard, @disk(machine)) else panic("this copy replaces nothing")
+    @swaps[shard] = Swap { from: replaced.id, to: machine }
+  }
+
+  // Once a replacement is complete, the old copy is the first to go.
+  if action == :drop and @keeps(shard, @disk(machine)) and @swapped(shard) is some(swap) {
+    expect machine == swap.from
+  }
+
+  @orders.push(order)
+}
+
+// The shard's move within a rack, if both of its copies are complete.
+fn World.swapped(self, shard: ShardId) -> Swap? {
+  swap = try @swaps.get(shard)
+  if @keeps(shard, @disk(swap.from)) and @keeps(shard, @disk(swap.to)) { swap } else { none }
 }
 
 // Had this move waited for the work under way, no more urgent shard would have needed its room.
@@ -407,7 +468,7 @@ fn World.replan(edit self) {
   for order in next.start {
     @expect_in_turn(order.step)
     @expect_best_route(order.step)
-    @orders.push(order)
+    @take_order(order)
   }
 
   for edit order in @orders { order.is_canceled = next.cancel.has(order.id) }
@@ -436,7 +497,7 @@ fn World.expect_queries_right(self) {
   for id, _ in @shards {
     listed =
       copies_of(@coordinator, id).map(each => (each.machine, each.rack, each.state == :complete))
-    holders = @disks.filter(disk => @takes_space(id, disk))
+    holders = @holders(id)
     expect listed == holders.map(disk => (disk.id, disk.rack, @keeps(id, disk)))
   }
 }
@@ -445,14 +506,18 @@ fn World.expect_harmless(self, step: Step) {
   disk = @disk(step.machine)
   file = disk.files.get(step.shard)
   expect disk.is_up
+  in_rack = if @swaps.get(step.shard)?.to == disk.id { 2 } else { 1 }
   match step.action {
     :copy_from(source) => {
       expect file is none and @keeps(step.shard, @disk(source))
-      expect @copies_in_rack(step.shard, disk.rack) == 1
+      expect @copies_in_rack(step.shard, disk.rack) == in_rack
       expect @used(disk) <= disk.capacity and not disk.is_retiring
     }
-    :promote => expect file == :arrived and @copies_in_rack(step.shard, disk.rack) == 1
-    :drop if file == :complete => expect not @is_short(step.shard)
+    :promote => expect file == :arrived and @copies_in_rack(step.shard, disk.rack) == in_rack
+    :drop if file == :complete => {
+      doubled = if @swapped(step.shard) is none { 0 } else { 1 }
+      expect @kept_count(step.shard) - doubled >= @shards[step.shard].required
+    }
     :drop => expect @disks.any(other => {
       other.id != disk.id
         and other.is_up
@@ -465,7 +530,7 @@ fn World.expect_harmless(self, step: Step) {
 fn World.expect_shards_settled(self) {
   stuck = Map.of(stuck_shards(@coordinator), each => (each.shard, each.reason))
   for id, wanted in @shards {
-    holders = @disks.filter(disk => @takes_space(id, disk))
+    holders = @holders(id)
     is_right = @kept_count(id) == wanted.required
       and holders.all(disk => not disk.is_retiring and @copies_in_rack(id, disk.rack) == 1)
     expect stuck.has(id) == not is_right

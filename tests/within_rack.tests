@@ -1,0 +1,102 @@
+// Moves that replace a copy with one in the same rack.
+
+import /core/cluster { Holding }
+import /core/coordinator { Coordinator }
+import /core/fixtures {
+  add_machine, add_shard, copy_step, drop_step, finish_all, promote_step, with_machines,
+}
+import /core/shard { MachineId, ShardId }
+import /planner/stuck { Stuck }
+import /shardmove { copies_of, plan, stuck_shards }
+import ./controller { next_steps, settle, settle_failing, usual }
+
+// Shard 7 is on 11, 21 and 31. Machine 11 is retiring, and 12 is empty.
+fn retiring() -> Coordinator {
+  var coordinator = with_machines([11, 21, 31, 12], usual)
+  add_shard(edit coordinator, 7, 30, 3, [11, 21, 31])
+  coordinator.set_retiring(MachineId(11), true)
+  coordinator
+}
+
+fn holders(coordinator: Coordinator, shard: u64) -> List<u64> {
+  copies_of(coordinator, ShardId(shard)).map(replica => u64(replica.machine))
+}
+
+test "a retiring machine is emptied within its rack, and its shard is never stuck" {
+  var coordinator = retiring()
+  for step in [copy_step(7, 11, 12), promote_step(7, 12), drop_step(7, 11)] {
+    expect stuck_shards(coordinator).is_empty()
+    expect next_steps(edit coordinator) == [step]
+    expect stuck_shards(coordinator).is_empty()
+    finish_all(edit coordinator)
+  }
+
+  expect settle(edit coordinator).is_empty() and stuck_shards(coordinator).is_empty()
+}
+
+test "a shard that only lacks the space to move within its rack is stuck for want of room" {
+  var coordinator = retiring()
+  coordinator.set_capacity(MachineId(12), 20)
+  expect next_steps(edit coordinator).is_empty()
+  expect stuck_shards(coordinator) == [Stuck { shard: ShardId(7), reason: :no_room }]
+}
+
+test "a free rack is preferred, until it has failed more" {
+  var coordinator = retiring()
+  add_machine(edit coordinator, 41)
+  coordinator.set_capacity(MachineId(41), 50)
+  expect settle_failing(edit coordinator, step => step == copy_step(7, 11, 41))[..3]
+    == [copy_step(7, 11, 41), drop_step(7, 41), copy_step(7, 21, 12)]
+}
+
+test "a loss elsewhere is repaired during the move, and the old copy waits for both" {
+  var coordinator = retiring()
+  add_machine(edit coordinator, 32)
+  expect next_steps(edit coordinator) == [copy_step(7, 11, 12)]
+  coordinator.remove_machine(MachineId(31))
+  replanned = plan(edit coordinator)
+  expect replanned.cancel.is_empty()
+  expect replanned.start.map(job => job.step) == [copy_step(7, 21, 32)]
+
+  // Either copy may arrive and be promoted first.
+  (at, first, second) = each((0, u64(12), u64(32)), (1, u64(32), u64(12)))
+  coordinator.finish(coordinator.jobs[at].id, :done)
+  expect next_steps(edit coordinator) == [promote_step(7, first)]
+  coordinator.finish(coordinator.jobs[1].id, :done)
+  expect next_steps(edit coordinator).is_empty()
+  finish_all(edit coordinator)
+  expect settle(edit coordinator) == [promote_step(7, second), drop_step(7, 11)]
+  expect holders(coordinator, 7) == [12, 21, 32]
+}
+
+test "if the copy fails, the old one stays, and the move is made from another source" {
+  var coordinator = retiring()
+  expect settle_failing(edit coordinator, step => step == copy_step(7, 11, 12)) == [
+    copy_step(7, 11, 12),
+    drop_step(7, 12),
+    copy_step(7, 21, 12),
+    promote_step(7, 12),
+    drop_step(7, 11),
+  ]
+  expect holders(coordinator, 7) == [12, 21, 31]
+}
+
+test "if the old copy is damaged, the new one is still promoted" {
+  var coordinator = retiring()
+  _ = plan(edit coordinator)
+  finish_all(edit coordinator)
+  coordinator.report_copy(MachineId(11), Holding { shard: ShardId(7), condition: :partial })
+  expect settle(edit coordinator).sorted_by(step => step.machine)
+    == [drop_step(7, 11), promote_step(7, 12)]
+}
+
+test "the copy that's dropped is the one replaced, even if another rack is shared" {
+  var coordinator = with_machines([11, 12, 21, 22], usual)
+  add_shard(edit coordinator, 7, 30, 3, [11, 21, 22])
+  coordinator.set_retiring(MachineId(11), true)
+  expect next_steps(edit coordinator) == [copy_step(7, 11, 12)]
+  coordinator.set_retiring(MachineId(11), false)
+  coordinator.set_retiring(MachineId(21), true)
+  expect settle(edit coordinator) == [promote_step(7, 12), drop_step(7, 11)]
+  expect stuck_shards(coordinator) == [Stuck { shard: ShardId(7), reason: :no_free_rack }]
+}
