@@ -95,15 +95,75 @@ func TestLargeCluster(t *testing.T) {
 	expect(t, work(t, c, "lose a rack", 20), 20*16)
 }
 
-// With a copy in every rack nothing can move, so a plan has to search everything.
+// With a copy in every rack, a shard can only move within one.
 func TestLargeClusterWithNoFreeRack(t *testing.T) {
-	c := build(t, Settings{16, 4, 0}, 3, 999, *shardCount)
+	c := build(t, Settings{16, 4, 5}, 3, 999, *shardCount)
+	work(t, c, "even out", toTheEnd)
+
+	capacity := get(c.Usage(0)).Capacity
+	must(c.AddMachine(Machine{ID: 999, Capacity: capacity}))
+	steps := work(t, c, "add a machine", toTheEnd)
+	added := get(c.Usage(999))
+	expect(t, steps, 3*added.Copies)
+	expect(t, added.Used > added.Capacity*45/100, true)
+
+	must(c.SetRetiring(999, true))
+	expect(t, work(t, c, "retire a machine", toTheEnd), steps)
+	must(c.RemoveMachine(999))
+	work(t, c, "even out again", toTheEnd)
+	expectThreeRacksEach(t, c, *shardCount)
+
+	// One rack becomes the emptiest by far, and no shard can use it. So a plan has to search the rest.
+	for id := MachineID(0); id < 999; id += 3 {
+		must(c.SetCapacity(id, 2*capacity))
+	}
 	expect(t, work(t, c, "nothing can move", 1), 0)
 	for id := MachineID(0); id < 999; id += 3 {
 		must(c.RemoveMachine(id))
 	}
 	expect(t, work(t, c, "nothing can be repaired", 1), 0)
 	expect(t, len(get(c.Stuck())), *shardCount)
+}
+
+// Each rack gets a new machine, and an old one retires. The new one beside it fails every copy.
+func TestLargeClusterWithAFailingMachine(t *testing.T) {
+	const shards, capacity, retiring, failing = 2000, 3600, 0, 24
+	c := get(New(Settings{16, 2, 5}))
+	t.Cleanup(c.Close)
+	for id := range 27 {
+		must(c.AddMachine(Machine{ID: MachineID(id), Rack: RackID(id % 3), Capacity: capacity}))
+	}
+	for id := range shards {
+		must(c.SetShard(Shard{ShardID(id), 10, 3}))
+		for rack := range 3 {
+			must(c.ReportCopy(MachineID(id%8*3+rack), Holding{ShardID(id), Complete}))
+		}
+	}
+	must(c.SetRetiring(retiring, true))
+
+	for plans := 0; ; plans++ {
+		steps := get(c.Plan()).Start
+		if len(steps) == 0 {
+			break
+		}
+		expect(t, plans < 100_000, true)
+		for _, step := range steps {
+			outcome := Done
+			if step.Action == Copy && step.Machine == failing {
+				outcome = Failed
+			}
+			must(c.Finish(step.ID, outcome))
+		}
+	}
+
+	expect(t, get(c.Usage(retiring)).Copies, 0)
+	expect(t, get(c.Stuck()), nil)
+	expectThreeRacksEach(t, c, shards)
+	for _, added := range []MachineID{25, 26} {
+		for id := added % 3; id < added; id += 3 {
+			expect(t, get(c.Usage(id)).Used-get(c.Usage(added)).Used <= capacity*6/100, true)
+		}
+	}
 }
 
 // A report costs what its machine holds, and not what the whole cluster does. So making one for

@@ -5,10 +5,12 @@
 
 import /core/coordinator { Coordinator }
 import /core/failures { Failures }
-import /core/shard { MachineId, Shard, ShardId }
+import /core/shard { MachineId, RackId, Shard, ShardId }
 import ./needs { is_short, repaired_nothing }
 import ./room { must_give_way }
 import ./targets { Host, Targets, full, hosts, start_copy }
+
+type Move { shard: ShardId, donor: Host, target: Host }
 
 // Moves start strictly in order, and each waits for its best target. A worse one that happened to
 // be free would often have to pass the data on again later.
@@ -20,12 +22,10 @@ pub fn relieve_fullest(edit coordinator: Coordinator, urgent: [ShardId]) {
   while coordinator.has_free_slot() {
     invariant repaired_nothing(old coordinator, coordinator)
 
-    (shard, donor, targets) = next_move(coordinator, edit exhausted) else return
-    target = targets.best_for(shard, coordinator.cluster.shards[shard], [], coordinator.failures)
-      else return
+    Move { shard, donor, target } = next_move(coordinator, edit exhausted) else return
     if must_give_way(coordinator, target.id, urgent) { return }
     if not start_copy(edit coordinator, shard, target.id) { return }
-    coordinator.donors[shard] = donor
+    coordinator.donors[shard] = donor.id
   }
 }
 
@@ -33,15 +33,12 @@ pub fn relieve_fullest(edit coordinator: Coordinator, urgent: [ShardId]) {
 pub fn forget_ended_moves(edit coordinator: Coordinator) {
   coordinator.donors = coordinator.donors.filter((id, _) => {
     shard = coordinator.cluster.shards[id]
-    shard.expected_count() > shard.required
+    shard.expected_count() > shard.required or shard.is_replacing()
   })
 }
 
-fn next_move(
-  coordinator: Coordinator,
-  edit exhausted: Set<MachineId>,
-) -> (ShardId, MachineId, Targets)? {
-  claim if result is some(move) { not is_short(move.0, coordinator.cluster) }
+fn next_move(coordinator: Coordinator, edit exhausted: Set<MachineId>) -> Move? {
+  claim if result is some(move) { not is_short(move.shard, coordinator.cluster) }
 
   ranked =
     hosts(coordinator).sorted_by(host => (not is_overfilled(host), -host.fullness(), host.id))
@@ -55,8 +52,12 @@ fn next_move(
     if emptiest.fullness() >= ceiling { return none }
 
     targets = Targets.new(receivers.map(host => held_below(host, ceiling)))
-    if best_shard(coordinator, donor.id, targets) is some(shard) {
-      return (shard, donor.id, targets)
+    if best_shard(coordinator, donor, targets) is some(id) {
+      shard = coordinator.cluster.shards[id]
+      leaving: List<RackId> = if shard.is_replaceable_in(donor.rack) { [donor.rack] } else { [] }
+      target = targets.best_for(id, shard, leaving, coordinator.failures)
+        else panic("the shard was chosen because a target can take it")
+      return Move { shard: id, donor, target }
     }
 
     exhausted.add(donor.id)
@@ -81,27 +82,41 @@ fn held_below(host: Host, ceiling: i128) -> Host {
 }
 
 // The shard that comes closest to half of what its target may take, as that splits the difference.
-fn best_shard(coordinator: Coordinator, donor: MachineId, targets: Targets) -> ShardId? {
+// One that can go to a free rack comes before any that would stay in the donor's.
+fn best_shard(coordinator: Coordinator, donor: Host, targets: Targets) -> ShardId? {
   claim if result is some(id) { not is_short(id, coordinator.cluster) }
 
-  coordinator.cluster.contents[donor]
+  failures = coordinator.failures
+  coordinator.cluster.contents[donor.id]
     .filter_map(id => {
       shard = coordinator.cluster.shards[id]
-      allowance = try unfailed_allowance(id, shard, targets, coordinator.failures)
-      if not shard.is_exact() or not 0 < shard.size <= allowance { return none }
-      ((shard.size - allowance / 2).abs(), id)
+      if not targets.can_take(shard, [donor.rack]) { return none }
+      if not shard.is_exact() or shard.size == 0 or failures.is_at_limit(id) { return none }
+
+      elsewhere = unfailed_allowance(id, shard, [], targets, failures)
+      if elsewhere is none and not shard.is_replaceable_in(donor.rack) { return none }
+
+      allowance =
+        try (elsewhere else unfailed_allowance(id, shard, [donor.rack], targets, failures))
+      (elsewhere is none, (shard.size - allowance / 2).abs(), id)
     })
-    .min()?.1
+    .min()?.2
 }
 
-// The largest allowance that the shard could use. Evening out is never worth another try of a
-// target that has failed for it.
-fn unfailed_allowance(id: ShardId, shard: Shard, offered: Targets, failures: Failures) -> Int? {
-  largest = try offered.allowance_for(shard, [])
-  if largest < shard.size or not failures.has_any(id) { return largest }
-  if failures.is_at_limit(id) { return none }
+// The largest allowance that the shard fits in. Evening out is never worth another try of a target
+// that has failed for it.
+fn unfailed_allowance(
+  id: ShardId,
+  shard: Shard,
+  leaving: [RackId],
+  offered: Targets,
+  failures: Failures,
+) -> Int? {
+  largest = try offered.allowance_for(shard, leaving)
+  if largest < shard.size { return none }
+  if not failures.has_any(id) { return largest }
 
   offered.hosts
-    .filter(host => host.can_take(shard, []) and failures.count_on(id, host.id) == 0)
+    .filter(host => host.can_take(shard, leaving) and failures.count_on(id, host.id) == 0)
     .max_by(host => host.allowance)?.allowance
 }

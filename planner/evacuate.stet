@@ -3,7 +3,7 @@
 
 import /core/cluster { Cluster }
 import /core/coordinator { Coordinator }
-import /core/shard { ShardId, each_has_its_state }
+import /core/shard { Shard, ShardId, each_has_its_state }
 import ./needs {
   can_evacuate, frees_no_evacuation, has_possible_evacuation, is_on_retiring, needs_move,
   only_evacuated, repaired_nothing,
@@ -86,7 +86,15 @@ pub fn is_evacuating(coordinator: Coordinator) -> Bool {
     if coordinator.failures.is_at_limit(job.step.shard) { return false }
 
     shard = coordinator.cluster.shards[job.step.shard]
-    shard.is_crowded()
+    shares_a_rack(shard)
       or shard.replicas.any(replica => coordinator.cluster.machines[replica.machine].is_retiring)
   })
+}
+
+// A move's pair doesn't count, unless a loss elsewhere has left the shard needing both.
+fn shares_a_rack(shard: Shard) -> Bool {
+  (shard.replaced() is not none and shard.expected_count() <= shard.required)
+    or shard.replicas.any(replica => {
+      shard.pair?.from != replica.machine and shard.has_rival(replica.machine, replica.rack)
+    })
 }

@@ -3,7 +3,7 @@
 import /core/cluster { Holding }
 import /core/coordinator { Coordinator }
 import /core/fixtures {
-  add_machine, add_shard, copy_step, drop_step, finish_all, promote_step, with_machines,
+  add_machine, add_shard, copy_step, drop_step, finish_all, promote_step, used, with_machines,
 }
 import /core/shard { MachineId, ShardId }
 import /planner/stuck { Stuck }
@@ -99,4 +99,38 @@ test "the copy that's dropped is the one replaced, even if another rack is share
   coordinator.set_retiring(MachineId(21), true)
   expect settle(edit coordinator) == [promote_step(7, 12), drop_step(7, 11)]
   expect stuck_shards(coordinator) == [Stuck { shard: ShardId(7), reason: :no_free_rack }]
+}
+
+test "new machines are filled within their racks, by several moves at once" {
+  machines: List<u64> = [11, 21, 31, 12, 22, 32]
+  var coordinator = with_machines(machines, usual)
+  for id in 1..=4 { add_shard(edit coordinator, u64(id), 20, 3, [11, 21, 31]) }
+  first = next_steps(edit coordinator)
+  expect first.size == 4
+  expect (first + settle(edit coordinator)).count(step => step.action is :copy_from(_)) == 6
+  expect machines.all(machine => used(coordinator, machine) == 40)
+  for id in 1..=4 {
+    expect holders(coordinator, u64(id)).map(machine => machine / 10) == [1, 2, 3]
+  }
+}
+
+test "evening out prefers a free rack, though a machine in the same rack is emptier" {
+  var coordinator = with_machines([11, 12, 21], usual)
+  for id in 1..=2 { add_shard(edit coordinator, u64(id), 30, 1, [11]) }
+  add_shard(edit coordinator, 3, 10, 1, [21])
+  expect next_steps(edit coordinator)[0] == copy_step(1, 11, 21)
+}
+
+test "a pair doesn't hold up evening out, at any stage of its move" {
+  var coordinator = with_machines([11, 12, 21, 22], usual)
+  for id in 1..=2 { add_shard(edit coordinator, u64(id), 30, 2, [11, 21]) }
+  coordinator.set_capacity(MachineId(22), 1)
+  for _ in 0..each(0..3) {
+    _ = plan(edit coordinator)
+    finish_all(edit coordinator)
+  }
+
+  expect next_steps(edit coordinator).size == 1
+  coordinator.set_capacity(MachineId(22), 100)
+  expect next_steps(edit coordinator).map(step => u64(step.machine)) == [22]
 }

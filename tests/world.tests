@@ -546,7 +546,10 @@ fn World.expect_even(self) {
   for id, wanted in @shards {
     if wanted.size == 0 or @keeps_failing(id) { continue }
     for donor in @disks.filter(disk => @keeps(id, disk)) {
-      for target in @disks.filter(disk => @could_take(id, disk) and @blame(id, disk) == 0) {
+      for target in @disks.filter(disk => @has_room(id, disk) and @blame(id, disk) == 0) {
+        is_free = @copies_in_rack(id, target.rack) == 0
+        if not is_free and @replaceable(id, target)?.id != donor.id { continue }
+
         expect @used(donor) <= donor.capacity
         gain = @used(donor) * target.capacity - (@used(target) + wanted.size) * donor.capacity
         expect 100 * gain <= @settings.tolerance_percent * donor.capacity * target.capacity
