@@ -131,3 +131,14 @@ test "a shard gets new tries when it loses a complete copy, but not a partial on
   expect settle(edit coordinator).has(promote_step(1, 41)) == is_retried
   expect stuck_shards(coordinator).has(keeps_failing) != is_retried
 }
+
+test "shards don't go back and forth between good machines while moves to a bad one fail" {
+  var coordinator =
+    with_machines([11, 21, 31], Settings { max_steps: 7, max_copies_per_machine: 4 })
+  add_shard(edit coordinator, 0, 10, 2, [11, 21])
+  add_shard(edit coordinator, 1, 30, 1, [21])
+  add_shard(edit coordinator, 2, 10, 1, [11])
+  add_shard(edit coordinator, 3, 15, 1, [21])
+  _ = settle_failing(edit coordinator, step => is_copy_to(step, 31))
+  expect stuck_shards(coordinator).is_empty()
+}
