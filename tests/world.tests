@@ -5,10 +5,12 @@
 import random
 import /core/cluster { Condition, Holding }
 import /core/coordinator { Coordinator, NewMachine, Settings }
+import /core/fixtures { add_shard, with_machines }
 import /core/shard { MachineId, RackId, ShardId }
 import /core/step { Job, Outcome, Step }
 import /planner/tidy { tidy_shards }
 import /shardmove { Plan, Usage, copies_of, plan, running, stuck_shards, usage_of }
+import ./controller { settle_failing }
 
 type Data = partial | arrived | complete
 
@@ -594,4 +596,28 @@ test "however many copies fail, the work ends, and each shard is right or listed
   world.play_to_the_end(2000)
   world.expect_shards_settled()
   world.expect_even()
+}
+
+// Luck would get the tests above out of a cycle, so here each plan's steps all end before the next.
+test "evening out ends while a new machine fails every copy, however regular the timing" (
+  seed: u64,
+) {
+  var rng = random.new(seed)
+  for _ in 0..20 {
+    settings = Settings { max_steps: 4 + rng.below(5), max_copies_per_machine: 2 + rng.below(3) }
+    rack_size = 1 + rng.below(2)
+    old_count = 2 + rng.below(4)
+    machines = List.filled_by(old_count + 1, at => u64(at / rack_size * 10 + at % rack_size))
+    var coordinator = with_machines(machines, settings)
+    for id in 0..4 + rng.below(6) {
+      var holders = copy machines[..old_count]
+      rng.shuffle(edit holders)
+      required = 1 + rng.below(2)
+      add_shard(edit coordinator, u64(id), 5 + rng.below(25), required, holders[..required])
+    }
+
+    _ = settle_failing(edit coordinator, step => {
+      step.action != :drop and step.machine == MachineId(machines[old_count])
+    })
+  }
 }
