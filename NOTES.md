@@ -52,6 +52,8 @@ None.
 - Fullness is a share of each machine's own capacity. A move has to leave its target less full than
   the machine that it relieves was, by more than the tolerance. A machine that's overfilled, because
   a shard grew or its capacity shrank, is relieved by any that has room.
+- Once any shard has had a failure, and until `RetryFailed`, a move to even out waits if it wouldn't
+  be worth making should the moves under way fail. Otherwise data could go back and forth for ever.
 - Moves start in order, so they all wait while the next one's source or best target is busy.
 - A copy that's been replaced within its rack is dropped first, even if the new one's machine has
   begun to retire. Other spares go from a shared rack, then a retiring machine, then the machine that

@@ -5,13 +5,17 @@ import ./step { Job, Outcome, Step }
 
 const failure_limit = 5
 
-pub data Failures { steps: Map<ShardId, List<Step>> = Map() }
+pub data Failures {
+  steps: Map<ShardId, List<Step>> = Map(),
+  has_had_any: Bool = false,  // It stays set when the shard that failed forgets that.
+}
 
 // Takes note of how a step ended.
 pub fn Failures.note(edit self, job: Job, outcome: Outcome) {
   step = job.step
   if outcome == :failed and step.action != :drop and not job.is_canceled {
     @steps.get_or_insert(step.shard, []).push(step)
+    @has_had_any = true
   } else if outcome == :done and step.action == :promote {
     @forget(step.shard)
   }

@@ -1,7 +1,8 @@
 // Evens out the machines, by moving shards from the fullest to the emptiest.
 //
 // A move has to leave its target less full than the machine that it relieves was. So the fullest
-// of the two always improves, no shard goes back and forth, and the moves come to an end.
+// of the two always improves, no shard goes back and forth, and the moves come to an end. Once
+// copies fail, that has to hold however the other moves under way end.
 
 import /core/coordinator { Coordinator }
 import /core/failures { Failures }
@@ -22,11 +23,33 @@ pub fn relieve_fullest(edit coordinator: Coordinator, urgent: [ShardId]) {
   while coordinator.has_free_slot() {
     invariant repaired_nothing(old coordinator, coordinator)
 
-    Move { shard, donor, target } = next_move(coordinator, edit exhausted) else return
-    if must_give_way(coordinator, target.id, urgent) { return }
-    if not start_copy(edit coordinator, shard, target.id) { return }
-    coordinator.donors[shard] = donor.id
+    move = next_move(coordinator, edit exhausted) else return
+    if must_give_way(coordinator, move.target.id, urgent) { return }
+    if coordinator.failures.has_had_any and counts_on_others(move, coordinator) { return }
+    if not start_copy(edit coordinator, move.shard, move.target.id) { return }
+    coordinator.donors[move.shard] = move.donor.id
   }
+}
+
+// Whether the move wouldn't be worth making if the moves onto its donor and off its target failed.
+// It might then be undone, and as each promote clears its shard's failures, that could go on
+// forever.
+fn counts_on_others(move: Move, coordinator: Coordinator) -> Bool {
+  shards = coordinator.cluster.shards
+  var donor = move.donor, target = move.target
+  for job in coordinator.jobs {
+    step = job.step
+    if step.machine == donor.id and step.action != :drop { donor.load -= shards[step.shard].size }
+  }
+
+  for id, machine in coordinator.donors {
+    if machine == target.id and shards[id].state_on(machine) == :complete {
+      target.load += shards[id].size
+    }
+  }
+
+  target.fullness(shards[move.shard].size)
+    >= ceiling_for(donor, coordinator.settings.tolerance_percent)
 }
 
 // A move has ended once its copy has failed, or its drop has been ordered.
