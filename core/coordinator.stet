@@ -15,7 +15,8 @@ import ./safety {
 }
 import ./shard { ByteCount, MachineId, Positive, RackId, ShardId }
 import ./step {
-  Job, Outcome, Step, StepId, only_copies_take_room, starts_safe, state_during, stays_safe,
+  Job, Outcome, Step, StepId, only_copies_pair, only_copies_take_room, starts_safe, state_during,
+  stays_safe,
 }
 
 pub data Settings {
@@ -337,11 +338,15 @@ pub spec fn only_ordered(was: Coordinator, now: Coordinator) -> Bool {
       now.cluster.shards[id].is_short() == shard.is_short()
         and (now.cluster.shards[id] == shard
           or any i in was.jobs.size..now.jobs.size { now.jobs[i].step.shard == id })
+        and (now.cluster.shards[id].pair == shard.pair
+          or (not shard.is_short()
+            and any i in was.jobs.size..now.jobs.size { now.jobs[i].step.action is :copy_from(_) }))
     })
     and every id, machine in was.cluster.machines {
       now.cluster.machines[id].used == machine.used
-        or (now.cluster.machines[id].used > machine.used
-          and any i in was.jobs.size..now.jobs.size { now.jobs[i].step.action is :copy_from(_) })
+        or (now.cluster.machines[id].used > machine.used and any i in was.jobs.size..now.jobs.size {
+          now.jobs[i].step.action is :copy_from(_) and now.jobs[i].step.machine == id
+        })
     }
 }
 
@@ -388,9 +393,10 @@ pub fn Coordinator.start(edit self, step: Step) -> Bool {
   ordered = Job { id: StepId(@next_id), step, previous }
   proof starts_safe(was, @cluster, ordered)
 
-  // These two steps keep the proof well within the prover's limits.
+  // These steps keep the proof well within the prover's limits.
   proof arrives_apart(@jobs, was, @cluster, ordered)
   proof only_copies_take_room(was, @cluster, step)
+  proof only_copies_pair(was, @cluster, step)
   @jobs.push(ordered)
   @next_id += 1
   true

@@ -232,3 +232,31 @@ proof fn differ(replicas: [Replica], i: Int, j: Int) {
     replicas[i].machine != replicas[j].machine
   }
 }
+
+// A replica that may be replaced has its rack to itself, and the shard's others are complete too.
+pub proof fn is_only_one_in(rack: RackId, shard: Shard) {
+  claim if shard.is_replaceable_in(rack) {
+    every one in shard.replicas {
+      one.state == :complete and every other in shard.replicas {
+        if one.rack == rack and other.rack == rack { one == other }
+      }
+    }
+  }
+
+  prove every i in 0..shard.replicas.size {
+    every j in 0..i {
+      if shard.replicas.count(replica => replica.rack == rack) == 1 {
+        shard.replicas[i].rack != rack or shard.replicas[j].rack != rack
+      }
+    }
+  } by {
+    are_apart(shard.replicas, rack, i, j)
+  }
+}
+
+proof fn are_apart(replicas: [Replica], rack: RackId, i: Int, j: Int) {
+  require 0 <= j < i < replicas.size
+  claim if replicas.count(replica => replica.rack == rack) <= 1 {
+    replicas[i].rack != rack or replicas[j].rack != rack
+  }
+}

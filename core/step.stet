@@ -1,7 +1,7 @@
 // The instructions that the controller carries out, and the rules for when each one is safe.
 
 import ./cluster { Cluster }
-import ./shard { MachineId, ReplicaState, ShardId, each_has_its_state }
+import ./shard { MachineId, Pair, ReplicaState, ShardId, each_has_its_state, is_only_one_in }
 
 pub type StepId = distinct Int
 pub type Action = copy_from(MachineId) | promote | drop
@@ -92,6 +92,7 @@ pub proof fn starts_safe(was: Cluster, now: Cluster, job: Job) {
   require job.previous == was.shards[job.step.shard].state_on(job.step.machine)
   claim job.is_safe(now)
 
+  only_copies_pair(was, now, job.step)
   each_has_its_state(was.shards[job.step.shard])
   each_has_its_state(now.shards[job.step.shard])
 }
@@ -117,6 +118,35 @@ pub proof fn stays_safe(was: Cluster, now: Cluster, step: Step, job: Job) {
   }
 
   prove if job.is_safe(was) and job.step.shard != step.shard { job.is_safe(now) }
+  only_copies_pair(was, now, step)
+  prove if job.is_safe(was) and job.step.shard == step.shard {
+    now.shards[step.shard].pair == was.shards[step.shard].pair
+  }
+
+  prove now.shards[step.shard].lasting_count()
+    >= min(was.shards[step.shard].lasting_count(), was.shards[step.shard].required)
+}
+
+// A copy into a rack that has a replica pairs up with it, and no step is under way for that shard.
+pub proof fn only_copies_pair(was: Cluster, now: Cluster, step: Step) {
+  spec shard = was.shards[step.shard]
+  spec rack = was.machines[step.machine].rack
+
+  require step.is_allowed(was)
+  require now.is_update_of(was, step.shard, step.machine, state_during(step.action))
+
+  claim if step.action is :copy_from(_) and shard.is_in_rack(rack) {
+    every other in shard.replicas {
+      other.state == :complete
+        and if other.rack == rack {
+          now.shards[step.shard].pair == Pair { from: other.machine, to: step.machine }
+        }
+    }
+  } else {
+    now.shards[step.shard].pair == shard.pair
+  }
+
+  is_only_one_in(rack, shard)
 }
 
 // Ordering a step frees no space, and only a copy takes any.
@@ -125,7 +155,9 @@ pub proof fn only_copies_take_room(was: Cluster, now: Cluster, step: Step) {
   require now.is_update_of(was, step.shard, step.machine, state_during(step.action))
   claim every id, machine in was.machines {
     now.machines[id].used == machine.used
-      or (now.machines[id].used > machine.used and step.action is :copy_from(_))
+      or (now.machines[id].used > machine.used
+        and step.action is :copy_from(_)
+        and id == step.machine)
   }
 
   shard = was.shards[step.shard]

@@ -5,8 +5,8 @@ import /core/cluster { Cluster }
 import /core/coordinator { Coordinator }
 import /core/shard { Shard, ShardId, each_has_its_state }
 import ./needs {
-  can_evacuate, frees_no_evacuation, has_possible_evacuation, is_on_retiring, needs_move,
-  only_evacuated, repaired_nothing,
+  can_evacuate, finds_least_failed, has_source, is_candidate, frees_no_evacuation,
+  has_possible_evacuation, is_on_retiring, needs_move, only_evacuated, repaired_nothing,
 }
 import ./room { must_give_way }
 import ./targets { all_targets, finds_every_place, retiring_racks, start_copy }
@@ -71,6 +71,11 @@ pub fn evacuate(edit coordinator: Coordinator, urgent: [ShardId]) -> Bool {
     proof finds_every_place(targets, shard, leaving, was.cluster)
     target = targets.best_for(id, shard, leaving, coordinator.failures)?.id else continue
     if must_give_way(coordinator, target, urgent) { return false }
+    proof finds_least_failed(id, was)
+    prove was.cluster.machines.get(target) is some(machine)
+      and is_candidate(machine, shard, was.cluster)
+      and machine.used + shard.size <= machine.capacity
+    prove if was.jobs.is_empty() { has_source(shard) }
     if not start_copy(edit coordinator, id, target) { return false }
     proof frees_no_evacuation(was, coordinator)
     targets = all_targets(coordinator)

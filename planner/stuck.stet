@@ -5,7 +5,8 @@ import /core/coordinator { Coordinator }
 import /core/shard { RackId, Shard, ShardId }
 import ./evacuate { misplaced_shards }
 import ./needs {
-  can_be_copied, has_source, is_candidate, is_stuck, needs_move, needs_repair, tests_agree,
+  can_be_copied, has_source, is_candidate, is_stuck, may_be_copied, needs_move, needs_repair,
+  tests_agree,
 }
 import ./targets { Targets, all_targets, finds_every_place, is_open, retiring_racks }
 
@@ -23,12 +24,13 @@ pub spec fn lists_the_stuck(list: [Stuck], coordinator: Coordinator) -> Bool {
     if is_stuck(id, coordinator) {
       any stuck in list { stuck.shard == id }
     }
-  })
-    and every stuck in list {
-      coordinator.cluster.shards.get(stuck.shard) is some(shard)
-        and is_stuck(stuck.shard, coordinator)
-        and stuck.reason == (obstacle_in(coordinator.cluster, shard) else :keeps_failing)
-    }
+  }) and every stuck in list { is_rightly_listed(stuck, coordinator) }
+}
+
+spec fn is_rightly_listed(stuck: Stuck, coordinator: Coordinator) -> Bool {
+  coordinator.cluster.shards.get(stuck.shard) is some(shard)
+    and is_stuck(stuck.shard, coordinator)
+    and stuck.reason == (obstacle_in(coordinator.cluster, shard) else :keeps_failing)
 }
 
 spec fn obstacle_in(cluster: Cluster, shard: Shard) -> Obstacle? {
@@ -72,11 +74,21 @@ pub fn find_stuck(coordinator: Coordinator) -> List<Stuck> {
         and (needs_repair(shard) or needs_move(shard, cluster)))
   }
 
-  needy.filter_map(id => {
-    reason = obstacle(cluster.shards[id], racks, targets, cluster)
-    if reason is none and not coordinator.failures.is_at_limit(id) { return none }
-    Stuck { shard: id, reason: reason else :keeps_failing }
-  })
+  var found = List<Stuck>()
+  for done, id in needy {
+    invariant every stuck in found { is_rightly_listed(stuck, coordinator) }
+    invariant every other in needy[..done] {
+      may_be_copied(other, coordinator) or any stuck in found { stuck.shard == other }
+    }
+
+    if obstacle(cluster.shards[id], racks, targets, cluster) is some(reason) {
+      found.push(Stuck { shard: id, reason })
+    } else if coordinator.failures.is_at_limit(id) {
+      found.push(Stuck { shard: id, reason: :keeps_failing })
+    }
+  }
+
+  found
 }
 
 fn obstacle(shard: Shard, racks: Set<RackId>, targets: Targets, cluster: Cluster) -> Obstacle? {

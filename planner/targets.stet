@@ -4,9 +4,11 @@ import /core/changes { has_hit_limit }
 import /core/cluster { Cluster, is_placed }
 import /core/coordinator { Coordinator, only_ordered }
 import /core/failures { Failures }
-import /core/shard { MachineId, Positive, RackId, Shard, ShardId, each_has_its_state }
+import /core/shard {
+  MachineId, Positive, RackId, Shard, ShardId, each_has_its_state, is_only_one_in,
+}
 import /core/step { Step }
-import ./needs { blame, can_receive, has_idle_source, has_place, is_idle, may_replace_in }
+import ./needs { blame, is_candidate, has_idle_source, has_place, is_idle, may_replace_in }
 
 // Fullness is measured in millionths of a machine's capacity.
 pub const full = 1_000_000
@@ -206,6 +208,11 @@ fn best_source(id: ShardId, coordinator: Coordinator) -> MachineId? {
     }
   }
 
+  prove every machine: MachineId {
+    coordinator.failures.count_on(id, machine) == blame(machine, id, coordinator.failures)
+      and coordinator.is_busy(machine) != is_idle(machine, coordinator)
+  }
+
   coordinator.cluster.shards[id].replicas
     .filter_map(replica => if replica.state == :complete { replica.machine } else { none })
     .min_by(
@@ -239,22 +246,27 @@ pub fn start_copy(edit coordinator: Coordinator, id: ShardId, target: MachineId)
       }
   }
 
-  // A repair is only refused for want of a slot, a source or a target, or if it keeps failing.
+  // It only gives up for want of a slot, a source or a target, or if the shard keeps failing.
   claim if was.has_free_slot()
       and not has_hit_limit(id, was.failures)
       and has_idle_source(id, was)
-      and was.cluster.machines.has(target)
-      and can_receive(was.cluster.machines[target], was.cluster.shards[id])
+      and was.cluster.machines.get(target) is some(machine)
+      and is_candidate(machine, was.cluster.shards[id], was.cluster)
+      and machine.used + was.cluster.shards[id].size <= machine.capacity
       and is_idle(target, was) {
     result
   }
 
   source = best_source(id, coordinator) else return false
   proof each_has_its_state(was.cluster.shards[id])
-  prove if was.cluster.machines.has(target)
-      and can_receive(was.cluster.machines[target], was.cluster.shards[id]) {
-    was.cluster.state_of(id, target) is none
+  prove if was.cluster.machines.get(target) is some(machine)
+      and is_candidate(machine, was.cluster.shards[id], was.cluster) {
+    (not was.cluster.shards[id].is_in_rack(machine.rack)
+        or was.cluster.shards[id].is_replaceable_in(machine.rack))
+      and was.cluster.state_of(id, target) is none
       and every job in was.jobs { job.step.shard != id or job.step.machine != target }
+  } by {
+    is_only_one_in(was.cluster.machines[target].rack, was.cluster.shards[id])
   }
 
   coordinator.start(Step { action: :copy_from(source), shard: id, machine: target })

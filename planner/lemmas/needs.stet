@@ -17,7 +17,52 @@ pub proof fn still_repaired_nothing(first: Coordinator, was: Coordinator, now: C
   if only_ordered(first, was) { stays_short(first, was) }
 }
 
-// Steps only use up room and idle machines, so they make no other shard ready for repair.
+// If a shard has a source, one has failed least, and likewise a place.
+pub proof fn finds_least_failed(id: ShardId, coordinator: Coordinator) {
+  spec shard = coordinator.cluster.shards[id]
+  spec machines = coordinator.cluster.machines
+
+  require coordinator.cluster.shards.has(id)
+
+  claim if has_source(shard) and coordinator.jobs.is_empty() { has_idle_source(id, coordinator) }
+  claim if any _, machine in machines { can_receive(machine, shard) } {
+    any machine, _ in machines { is_best_place(machine, id, coordinator) }
+  }
+
+  sources = shard.replicas.filter(replica => replica.state == :complete)
+  if sources.min_by(replica => blame(replica.machine, id, coordinator.failures)) is some(best) {
+    prove shard.replicas.has(best) and best.state == :complete
+    prove every other in shard.replicas {
+      other.state != :complete
+        or blame(best.machine, id, coordinator.failures)
+          <= blame(other.machine, id, coordinator.failures)
+    }
+  }
+
+  places = machines.keys().filter(machine => can_receive(machines[machine], shard))
+  prove every machine, each in machines { places.has(machine) == can_receive(each, shard) }
+  if places.min_by(machine => blame(machine, id, coordinator.failures)) is some(best) {
+    prove is_best_place(best, id, coordinator)
+  }
+}
+
+// Steps make no machine idle, and only take room on one that was.
+proof fn only_fills_the_idle(was: Coordinator, now: Coordinator, machine: MachineId) {
+  require only_ordered(was, now)
+  claim if is_idle(machine, now) { is_idle(machine, was) }
+  claim now.cluster.machines.get(machine) == was.cluster.machines.get(machine)
+    or is_idle(machine, was)
+
+  added = now.jobs[was.jobs.size..]
+  prove now.jobs == was.jobs + added
+  prove now.cluster.machines.get(machine) == was.cluster.machines.get(machine)
+    or added.count(job => {
+      job.step.action is :copy_from(source) and (source == machine or job.step.machine == machine)
+    }) >= 1
+}
+
+// Steps only use up room and idle machines, so they make no other shard ready for repair. A shard
+// that waits for a busy target still does, as nothing can take that target's room.
 pub proof fn frees_no_repair(was: Coordinator, now: Coordinator, id: ShardId) {
   require only_ordered(was, now)
   claim if now.cluster.shards.get(id) == was.cluster.shards.get(id)
@@ -25,9 +70,33 @@ pub proof fn frees_no_repair(was: Coordinator, now: Coordinator, id: ShardId) {
     is_ready_for_repair(id, was)
   }
 
-  prove now.jobs == was.jobs + now.jobs[was.jobs.size..]
   prove every machine: MachineId {
-    if is_idle(machine, now) { is_idle(machine, was) }
+    (if is_idle(machine, now) { is_idle(machine, was) })
+      and (now.cluster.machines.get(machine) == was.cluster.machines.get(machine)
+        or is_idle(machine, was))
+  } by {
+    only_fills_the_idle(was, now, machine)
+  }
+
+  if now.cluster.shards.get(id) == was.cluster.shards.get(id) and is_ready_for_repair(id, now) {
+    shard = was.cluster.shards[id]
+    prove has_idle_source(id, was)
+    prove every machine, each in now.cluster.machines {
+      if can_receive(each, shard) {
+        was.cluster.machines.has(machine) and can_receive(was.cluster.machines[machine], shard)
+      }
+    }
+
+    finds_least_failed(id, was)
+    prove every best, _ in was.cluster.machines {
+      every machine, _ in now.cluster.machines {
+        if is_best_place(best, id, was) and is_best_place(machine, id, now) {
+          is_idle(best, was) or is_best_place(machine, id, was)
+        }
+      }
+    }
+
+    prove has_idle_place(id, was)
   }
 }
 
@@ -103,6 +172,7 @@ proof fn evacuation_is_not_evening(was: Coordinator, now: Coordinator) {
 // A replica keeps its rack until its drop is done, so no step clears the way for a promote at once.
 pub proof fn no_new_promotes(was: Coordinator, now: Coordinator, id: ShardId) {
   require only_ordered(was, now) and was.cluster.shards.has(id)
+  require now.cluster.shards[id].pair == was.cluster.shards[id].pair
   claim every replica in now.cluster.shards[id].replicas {
     if can_promote(replica, now.cluster.shards[id]) {
       was.cluster.shards[id].replicas.has(replica) and can_promote(replica, was.cluster.shards[id])
@@ -128,13 +198,17 @@ pub proof fn no_new_promotes(was: Coordinator, now: Coordinator, id: ShardId) {
 pub proof fn frees_no_promotes(was: Coordinator, now: Coordinator) {
   require only_ordered(was, now)
   claim every id, shard in was.cluster.shards {
-    if awaits_promote(now.cluster.shards[id]) { awaits_promote(shard) }
+    if now.cluster.shards[id].pair == shard.pair and awaits_promote(now.cluster.shards[id]) {
+      awaits_promote(shard)
+    }
   }
 
   claim if has_ready_promote(now.cluster) { has_ready_promote(was.cluster) }
 
   prove every id, shard in was.cluster.shards {
-    if awaits_promote(now.cluster.shards[id]) { awaits_promote(shard) }
+    if now.cluster.shards[id].pair == shard.pair and awaits_promote(now.cluster.shards[id]) {
+      awaits_promote(shard)
+    }
   } by {
     no_new_promotes(was, now, id)
   }
@@ -155,10 +229,6 @@ pub proof fn nothing_is_left(coordinator: Coordinator) {
     is_at_rest(coordinator, id)
     tests_agree(shard)
     prove not can_evacuate(id, coordinator)
-    prove if has_source(shard) {
-      every replica in shard.replicas { replica.state == :complete }
-    }
-
     prove if not has_source(shard) { needs_repair(shard) }
   }
 }
@@ -172,6 +242,9 @@ proof fn is_at_rest(coordinator: Coordinator, id: ShardId) {
     and is_tidy(coordinator.cluster.shards[id])
 
   claim every replica in shard.replicas { replica.state is :complete | :partial }
+  claim if has_source(shard) {
+    every replica in shard.replicas { replica.state == :complete }
+  }
 
   each_has_its_state(shard)
 
@@ -195,6 +268,9 @@ pub proof fn possible_is_ready(coordinator: Coordinator) {
     if needs_repair(shard) and may_be_copied(id, coordinator) {
       is_ready_for_repair(id, coordinator)
     }
+  } by {
+    tests_agree(shard)
+    finds_least_failed(id, coordinator)
   }
 }
 
