@@ -110,18 +110,18 @@ fn best_shard(coordinator: Coordinator, donor: Host, targets: Targets) -> ShardI
   claim if result is some(id) { not is_short(id, coordinator.cluster) }
 
   failures = coordinator.failures
+  in_rack = targets.largest_in(donor.rack)
   coordinator.cluster.contents[donor.id]
     .filter_map(id => {
       shard = coordinator.cluster.shards[id]
-      if not targets.can_take(shard, [donor.rack]) { return none }
-      if not shard.is_exact() or shard.size == 0 or failures.is_at_limit(id) { return none }
+      if not shard.is_exact() or shard.size == 0 { return none }
+      if unfailed_allowance(id, shard, [], targets, failures) is some(allowance) {
+        return (false, (shard.size - allowance / 2).abs(), id)
+      }
 
-      elsewhere = unfailed_allowance(id, shard, [], targets, failures)
-      if elsewhere is none and not shard.is_replaceable_in(donor.rack) { return none }
-
-      allowance =
-        try (elsewhere else unfailed_allowance(id, shard, [donor.rack], targets, failures))
-      (elsewhere is none, (shard.size - allowance / 2).abs(), id)
+      if shard.size > in_rack or not shard.is_replaceable_in(donor.rack) { return none }
+      allowance = try unfailed_allowance(id, shard, [donor.rack], targets, failures)
+      (true, (shard.size - allowance / 2).abs(), id)
     })
     .min()?.2
 }
@@ -138,6 +138,7 @@ fn unfailed_allowance(
   largest = try offered.allowance_for(shard, leaving)
   if largest < shard.size { return none }
   if not failures.has_any(id) { return largest }
+  if failures.is_at_limit(id) { return none }
 
   offered.hosts
     .filter(host => host.can_take(shard, leaving) and failures.count_on(id, host.id) == 0)

@@ -155,6 +155,11 @@ pub proof fn finds_every_place(
   claim targets.can_take(shard, leaving) == has_place(shard, cluster)
 }
 
+// The largest allowance in one rack. It's negative if no machine there may receive anything.
+pub fn Targets.largest_in(self, rack: RackId) -> Int {
+  @racks.first_where(each => each.0 == rack)?.1 else -1
+}
+
 // The largest allowance in any rack that's open to the shard.
 pub fn Targets.allowance_for(self, shard: Shard, leaving: [RackId]) -> Int? {
   @racks.first_where(((rack, _)) => is_open(rack, shard, leaving))?.1
