@@ -116,6 +116,18 @@ test "the drop of a shard that keeps failing doesn't hold up a move" {
   expect next_steps(edit coordinator) == [drop_step(1, 31), copy_step(2, 11, 31)]
 }
 
+test "a move doesn't keep clear of the room that a shard that keeps failing could use" {
+  var coordinator = after_five_failures(3)
+  _ = settle(edit coordinator)
+  coordinator.set_shard(ShardId(1), 80, 3)
+  add_machine(edit coordinator, 12)
+  add_shard(edit coordinator, 2, 60, 1, [12])
+  add_shard(edit coordinator, 3, 30, 1, [12])
+  coordinator.report_copy(MachineId(31), Holding { shard: ShardId(2), condition: :partial })
+  expect stuck_shards(coordinator) == [Stuck { shard: ShardId(1), reason: :no_room }]
+  expect next_steps(edit coordinator) == [drop_step(2, 31), copy_step(3, 12, 31)]
+}
+
 type Loss = damaged | missing | down
 
 test "a shard gets new tries when it loses a complete copy, but not a partial one" {

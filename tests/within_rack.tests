@@ -134,3 +134,29 @@ test "a pair doesn't hold up evening out, at any stage of its move" {
   coordinator.set_capacity(MachineId(22), 100)
   expect next_steps(edit coordinator).map(step => u64(step.machine)) == [22]
 }
+
+test "evening out doesn't take the room that a drop is clearing for a move within a rack" {
+  var coordinator = with_machines([11, 12, 21], usual)
+  add_shard(edit coordinator, 1, 80, 1, [11])
+  add_shard(edit coordinator, 2, 60, 1, [21])
+  add_shard(edit coordinator, 3, 30, 1, [21])
+  coordinator.report_copy(MachineId(12), Holding { shard: ShardId(2), condition: :partial })
+  coordinator.set_retiring(MachineId(11), true)
+  _ = settle(edit coordinator)
+  expect used(coordinator, 11) == 0
+}
+
+test "a pair that's needed after a loss holds up evening out, as it may have to be spread out" {
+  var coordinator = retiring()
+  for _ in 0..2 {
+    _ = plan(edit coordinator)
+    finish_all(edit coordinator)
+  }
+
+  coordinator.set_retiring(MachineId(11), false)
+  coordinator.report_copy(MachineId(31), Holding { shard: ShardId(7), condition: :partial })
+  for id in 1..=2 { add_shard(edit coordinator, u64(id), 30, 1, [21]) }
+  expect next_steps(edit coordinator) == [drop_step(7, 31)]
+  expect settle(edit coordinator).filter(step => step.shard == ShardId(7))[..3]
+    == [copy_step(7, 11, 31), promote_step(7, 31), drop_step(7, 11)]
+}
