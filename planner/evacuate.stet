@@ -58,6 +58,7 @@ pub fn evacuate(edit coordinator: Coordinator, urgent: [ShardId]) -> Bool {
   for done, id in ids {
     invariant repaired_nothing(old coordinator, coordinator)
       and targets.is_complete(coordinator.cluster)
+      and only_evacuated(old coordinator, coordinator)
 
     invariant every other: ShardId {
       if can_evacuate(other, coordinator) { ids[done..].has(other) }
@@ -72,6 +73,7 @@ pub fn evacuate(edit coordinator: Coordinator, urgent: [ShardId]) -> Bool {
     target = targets.best_for(id, shard, leaving, coordinator.failures)?.id else continue
     if must_give_way(coordinator, target, urgent) { return false }
     proof finds_least_failed(id, was)
+    proof frees_no_evacuation(old coordinator, was)
     prove was.cluster.machines.get(target) is some(machine)
       and is_candidate(machine, shard, was.cluster)
       and machine.used + shard.size <= machine.capacity

@@ -233,31 +233,28 @@ pub spec fn has_possible_evacuation(coordinator: Coordinator) -> Bool {
   any id: ShardId { can_evacuate(id, coordinator) }
 }
 
-// The step copies a shard that has all of its copies, and has none out of place.
-pub spec fn is_evening_out(job: Job, cluster: Cluster) -> Bool {
+// The step is a copy that's neither a repair nor an evacuation.
+pub spec fn is_evening_out(job: Job, coordinator: Coordinator) -> Bool {
   job.step.action is :copy_from(_)
-    and cluster.shards.get(job.step.shard) is some(shard)
-    and shard.is_in_order()
-    and not is_on_retiring(shard, cluster)
+    and not is_short(job.step.shard, coordinator.cluster)
+    and not can_evacuate(job.step.shard, coordinator)
 }
 
 // A move to even out machines only begins if the plan leaves no evacuation waiting.
 pub spec fn evens_out_last(was: Coordinator, now: Coordinator) -> Bool {
   every i in was.jobs.size..now.jobs.size {
-    if is_evening_out(now.jobs[i], was.cluster) { not has_possible_evacuation(now) }
+    if is_evening_out(now.jobs[i], was) { not has_possible_evacuation(now) }
   }
 }
 
-// Each step that was ordered is for a shard that has to leave a machine or a rack.
+// Each step that was ordered is for a shard that has to leave a machine or a rack, and can.
 pub spec fn only_evacuated(was: Coordinator, now: Coordinator) -> Bool {
-  every i in was.jobs.size..now.jobs.size {
-    was.cluster.shards.get(now.jobs[i].step.shard) is some(shard) and needs_move(shard, was.cluster)
-  }
+  every i in was.jobs.size..now.jobs.size { can_evacuate(now.jobs[i].step.shard, was) }
 }
 
 // No step was ordered to even out machines.
 pub spec fn evened_nothing(was: Coordinator, now: Coordinator) -> Bool {
-  every i in was.jobs.size..now.jobs.size { not is_evening_out(now.jobs[i], was.cluster) }
+  every i in was.jobs.size..now.jobs.size { not is_evening_out(now.jobs[i], was) }
 }
 
 // It has a spare complete replica, a partial one that isn't all that's left, or one that has

@@ -157,18 +157,6 @@ proof fn unsettles(was: Coordinator, now: Coordinator) {
   }
 }
 
-// A shard that needs a move after some steps were ordered needed one before.
-proof fn evacuation_is_not_evening(was: Coordinator, now: Coordinator) {
-  require only_ordered(was, now)
-  claim every id, shard in now.cluster.shards {
-    if needs_move(shard, now.cluster) {
-      was.cluster.shards.get(id) == shard and needs_move(shard, was.cluster)
-    }
-  }
-
-  unsettles(was, now)
-}
-
 // A replica keeps its rack until its drop is done, so no step clears the way for a promote at once.
 pub proof fn no_new_promotes(was: Coordinator, now: Coordinator, id: ShardId) {
   require only_ordered(was, now) and was.cluster.shards.has(id)
@@ -288,6 +276,6 @@ pub proof fn moved_in_turn(first: Coordinator, was: Coordinator, now: Coordinato
   stays_short(first, was)
   stays_short(was, now)
   blocks_no_repair(first, was)
-  evacuation_is_not_evening(first, was)
+  frees_no_evacuation(first, was)
   prove not has_running_repair(now)
 }
