@@ -1,7 +1,10 @@
 # Notes
 
 ## Open questions
-None.
+1. **May evening out wait longer once copies have failed?** The rules for failures alone let data go
+   back and forth for ever, because each promote clears its shard's failures. So that the work ends,
+   we make a move wait if it's only worth making provided that the moves under way succeed. That
+   holds from the first failure until `RetryFailed`. The cost is fewer moves at once, near the end.
 
 ## Rules that must always hold
 1. A complete copy is never dropped if that would leave my shard with fewer than it requires.
@@ -25,18 +28,21 @@ None.
 - A move may replace a complete copy with one on another machine in its rack, if that rack has no
   other copy of the shard in any state. It does so to empty a retiring machine or to even out, and
   never as a repair. Among targets that have failed equally, one in a free rack is preferred.
-- Until the new copy is promoted, the pair counts as one. If the old copy is lost, the new one carries
-  on. Once either is gone, there's no pair: an old copy that then comes back is just another copy.
+- Until the new copy is promoted, the pair counts as one. If the old copy is lost, the new one
+  carries on. Once either is gone, there's no pair: an old copy that then comes back is just another
+  copy.
 - If a loss elsewhere leaves the shard needing both copies of a promoted pair, they're a shared rack
   until it can be copied to a free one. A shard has one pair at a time, which is the latest.
 - A shard that could move within its rack, but for space, is stuck with `NoRoom`.
 - To even out, a machine gives up a shard that can go to a free rack before one that can't.
 - A running copy is canceled if its source is down or damaged, if its target is down, retiring or
-  overfilled, or if another copy turns up in its rack. A move isn't canceled to make way for a repair.
+  overfilled, or if another copy turns up in its rack. A move isn't canceled to make way for a
+  repair.
 - If a source is reported damaged while it's being copied, the new copy counts as partial, even if
   its step is done. If the source is only down or missing, a copy that's done is promoted.
 - A step that's canceled stays canceled, even if a later report would have made it safe again.
-- A step that fails leaves a partial copy, which is dropped. The copy then starts from the beginning.
+- A step that fails leaves a partial copy, which is dropped. The copy then starts from the
+  beginning.
 - A partial copy may be dropped while its shard is short, but is kept while no other machine has all
   of the data.
 - A shard has one count of failures for each machine, whichever end of the copy that was. It's kept
@@ -45,18 +51,20 @@ None.
   among those. No move is made just to clear room for one.
 - A stuck shard doesn't hold up moves, unless the steps under way might clear room for it on a
   move's target. Any move then waits for a repair, and evening out also waits for a shard that has
-  to leave a retiring machine or a shared rack.
+  to leave a retiring machine or a shared rack. A shard with five failures holds up no move at all,
+  even while its own steps are running.
 - Evening out doesn't begin while a step is running for a shard that's on a retiring machine, or
   twice in a rack other than as a move's pair.
 - A retiring machine receives nothing, not even a repair that has nowhere else to go.
 - Fullness is a share of each machine's own capacity. A move has to leave its target less full than
   the machine that it relieves was, by more than the tolerance. A machine that's overfilled, because
   a shard grew or its capacity shrank, is relieved by any that has room.
-- Once any shard has had a failure, and until `RetryFailed`, a move to even out waits if it wouldn't
-  be worth making should the moves under way fail. Otherwise data could go back and forth for ever.
+- From the first failure until `RetryFailed`, a move to even out waits if it wouldn't be worth
+  making should the moves under way fail.
 - Moves start in order, so they all wait while the next one's source or best target is busy.
 - A copy that's been replaced within its rack is dropped first, even if the new one's machine has
-  begun to retire. Other spares go from a shared rack, then a retiring machine, then the machine that
-  the move was meant to relieve, and then the fullest. None is dropped while it's being copied from.
+  begun to retire. Other spares go from a shared rack, then a retiring machine, then the machine
+  that the move was meant to relieve, and then the fullest. None is dropped while it's being copied
+  from.
 - A shard can change its size or required count, but can't be deleted. To change a machine's rack,
   remove it and add it again.

@@ -5,8 +5,9 @@ machines, racks, shards and progress. The library answers with a few copy, promo
 a time: first to repair missing copies, then to empty retiring machines, and then to relieve the
 fullest. When a machine fails, it cancels the steps that are no longer safe, and plans again.
 
-A copy never moves within its rack, so **moving a shard takes a rack that it isn't in yet.** With
-three copies on three racks, only repairs are possible. NOTES.md has that and the other details.
+A move goes to a rack that has none of the shard, or else **replaces a copy within its rack,** so
+three copies on three racks can be moved too. That rack has two copies until the old one is dropped.
+A repair always goes to a rack that has none. NOTES.md has the details.
 
 ## Build it and run the demo
 You need Stet, Go 1.22 or later, and a C compiler.
@@ -84,15 +85,18 @@ can't know which end is to blame, so the shard remembers it against the target a
   other repairs go ahead. Evening out never sends it to a target that has failed for it.
 - After five failures it gets no new copy, and holds up no other work. Its promotes and drops go on.
   If it needs a copy, `Stuck` lists it, as `KeepsFailing` unless there's another reason.
-- Its failures are forgotten when one of its promotes is `Done`, or a complete copy of it is reported
-  damaged, missing or down. `RetryFailed` forgets every shard's failures, and changes nothing else.
+- Its failures are forgotten when one of its promotes is `Done`, or a complete copy of it is
+  reported damaged, missing or down. `RetryFailed` forgets every shard's failures, and changes
+  nothing else.
 
 These rules have limits:
-- Each shard learns for itself, so a broken machine may be tried by every shard, and again after each
-  is moved. To stop that, report the machine down or retiring.
+- Each shard learns for itself, so a broken machine may be tried by every shard, and again after
+  each is moved. To stop that, report the machine down or retiring.
 - A good machine shares the blame for a bad one. A shard can use up its five tries before it reaches
   a route that works, and a passing outage can use them up too. Time alone forgets nothing, so
   call `RetryFailed` once the cause is mended.
+- Failures while evening out count too, so they can leave a shard with no tries for a later move off
+  a retiring machine.
 - A step that's `Skipped` and a drop that fails aren't counted, and are ordered again without limit.
 
 ## What's proved, and what's tested
@@ -102,28 +106,34 @@ that it stops a canceled step in time.
 **No step does harm.** This is proved of every step that a plan leaves running and doesn't cancel
 (core/safety.stet):
 - A drop of a complete copy leaves at least the required number of complete copies, on different
-  machines, and not counting any that are also being dropped. Any drop leaves another machine with
-  all of the shard's data.
-- A copy or a promote is on a machine whose rack has no other copy of that shard, in any state.
+  machines, and not counting any that are also being dropped. The two copies of the shard's latest
+  move within a rack count as one. Any drop leaves another machine with all of the shard's data.
+- A copy or a promote is on a machine whose rack has no other copy of that shard, in any state,
+  apart from the one that it replaces. A replacement is only ordered for a complete copy, of a shard
+  that has all that it requires.
 - A copy's machine isn't retiring, and has room for the full size of all that it holds, is receiving
   or is dropping. Its source is up and complete.
 - Only a copy that has arrived is promoted.
 
-It's also proved that the running steps, canceled or not, never exceed `MaxSteps`, nor a machine's
-copies `MaxCopiesPerMachine`, and that no two share an id or change the same copy.
+It's also proved that a shard gets no new copy while it has five failures, that the running steps,
+canceled or not, never exceed `MaxSteps`, nor a machine's copies `MaxCopiesPerMachine`, and that no
+two share an id or change the same copy.
 
 **The books follow the reports.** For each report, it's proved when it's refused, and that a refusal
 changes nothing. One that's accepted records what it says, leaves the other machines, shards and
 copies alone, and cancels just the steps that would now do harm (core/coordinator.stet). So a step
 that failed leaves only a partial copy, and so does a copy whose source was reported damaged while
-it ran.
+it ran. It's proved which outcomes count as failures, which reports forget them, and that
+`RetryFailed` changes nothing else.
 
 **A plan does the urgent work first.** These are proved of `Plan` (shardmove.stet):
 - It lists just the steps that it ordered, and cancels just those that a report made harmful.
 - If it leaves a repair's copy or promote waiting for nothing but a slot, then every slot is taken,
-  and it gave none to a shard that has enough complete copies.
+  and it gave none to a shard that has enough complete copies. A repair may wait for the sources or
+  targets that have failed least for it.
 - It begins a move only if no repair is running or possible. It begins one to even out machines only
   if it leaves no move waiting that could start off a retiring machine or out of a shared rack.
+  Shards that have five failures don't count in either.
 - If it leaves nothing running, each shard is either listed by `Stuck`, or has just its required
   copies, complete, in different racks and on machines that aren't retiring.
 - The call never loops forever.
@@ -133,23 +143,31 @@ true reason, and that `Copies` lists just a shard's copies. `Usage` is proved to
 bytes, and to show no copies just when the machine has none.
 
 **Only tested:**
-- That the work as a whole ends, that machines are evened out at all, and that the tolerance is kept.
-- Which shard, source, target or spare copy is chosen. That includes the order among repairs, and
-  that a short shard's own drops come first. Another shard's drop waits its turn, even if a repair
-  needs the room.
+- That the work as a whole ends, however many copies fail, that machines are evened out at all, and
+  that the tolerance is kept.
+- Which shard, source, target or spare copy is chosen. That includes the order among repairs, the
+  preference for machines that have failed least and for a free rack, and that a short shard's own
+  drops come first. Another shard's drop waits its turn, even if a repair needs the room.
+- That evening out avoids a target that has failed, and that neither a move within a rack nor a
+  shard that keeps failing holds it up.
 - That a move doesn't take room that the steps under way are clearing for a more urgent shard.
 - That progress reports change no plan.
 - Which error a refusal gives, the order of the lists, `Running`, and the exact count in `Usage`.
 - The Go package, including calls from several goroutines at once.
 
-tests/world.tests plays random failures against its own record of the disks.
+tests/world.tests plays random failures, both passing and lasting, against its own record of the
+disks.
 
-**Checked at run time:** indexes, lookups and sums. A failed check, like a lack of memory, closes the
-Coordinator with `ErrAborted`. The proofs of what a call does cover only the calls that don't end so.
+**Checked at run time:** indexes, lookups and sums. A failed check, like a lack of memory, closes
+the Coordinator with `ErrAborted`. The proofs of what a call does cover only the calls that don't
+end so.
 
 ## Speed
-With 1,000 machines and a million shards, it took about 700 MB. A plan of 16 steps took 1 to 10 ms,
-or 50 ms after a rack was lost. The slowest, at about a second, searches a cluster where nothing can
-move. To measure it, run `go test -v -run Large -shards 1000000` in go/.
+With 1,000 machines and a million shards, it took 500 to 800 MB. A plan of 16 steps took 1 to 10 ms,
+or 30 ms after a rack was lost. With just three racks, it took 80 ms while a new machine was filled,
+as it searches the fuller machines in the other racks first. The slowest, at about a second,
+searches a cluster where nothing can move. To measure it, run this in go/:
+
+    go test -v -run Large -shards 1000000
 
 Keep `MaxSteps` small: a plan of repairs slows with its square, to about 2 s for 2,000 steps.

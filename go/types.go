@@ -82,6 +82,8 @@ type Plan struct {
 	Start []Step
 }
 
+// Outcome says how a step ended. A Copy or Promote that Failed, and wasn't canceled, counts against
+// its machines. After five of those, its shard gets no new copy. README.md has the rules.
 type Outcome string
 
 const (
