@@ -310,6 +310,9 @@ fn cancel_unsafe(edit jobs: List<Job>, cluster: Cluster) {
     // A cancel may come too late, and the source may be gone or mended by the time the copy ends.
     if job.step.has_damaged_source(cluster) { job.has_read_damage = true }
   }
+
+  // This step keeps the proof well within the prover's limits.
+  proof no_new_arrivals(old jobs, cluster, jobs, cluster)
 }
 
 // Nothing has happened but that steps were ordered, each from the state that its replica was in.

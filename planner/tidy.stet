@@ -128,6 +128,7 @@ fn tidy_shard(edit coordinator: Coordinator, id: ShardId) {
   }
 
   while spare_replica(coordinator, id) is some(machine) {
+    decreases coordinator.settings.max_steps - coordinator.jobs.size  // Each pass takes a slot.
     invariant only_tidied(old coordinator, coordinator, [id])
     invariant if coordinator.has_free_slot() { not awaits_promote(coordinator.cluster.shards[id]) }
 
