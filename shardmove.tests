@@ -5,7 +5,6 @@ import ./core/fixtures {
 }
 import ./core/cluster { Holding }
 import ./core/shard { MachineId, ShardId }
-import ./core/step { Step }
 import ./planner/stuck { Stuck }
 import ./tests/controller { next_steps, one_at_a_time, settle }
 

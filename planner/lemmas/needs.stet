@@ -46,21 +46,6 @@ pub proof fn finds_least_failed(id: ShardId, coordinator: Coordinator) {
   }
 }
 
-// Steps make no machine idle, and only take room on one that was.
-proof fn only_fills_the_idle(was: Coordinator, now: Coordinator, machine: MachineId) {
-  require only_ordered(was, now)
-  claim if is_idle(machine, now) { is_idle(machine, was) }
-  claim now.cluster.machines.get(machine) == was.cluster.machines.get(machine)
-    or is_idle(machine, was)
-
-  added = now.jobs[was.jobs.size..]
-  prove now.jobs == was.jobs + added
-  prove now.cluster.machines.get(machine) == was.cluster.machines.get(machine)
-    or added.count(job => {
-      job.step.action is :copy_from(source) and (source == machine or job.step.machine == machine)
-    }) >= 1
-}
-
 // Steps only use up room and idle machines, so they make no other shard ready for repair. A shard
 // that waits for a busy target still does, as nothing can take that target's room.
 pub proof fn frees_no_repair(was: Coordinator, now: Coordinator, id: ShardId) {
@@ -74,13 +59,10 @@ pub proof fn frees_no_repair(was: Coordinator, now: Coordinator, id: ShardId) {
     (if is_idle(machine, now) { is_idle(machine, was) })
       and (now.cluster.machines.get(machine) == was.cluster.machines.get(machine)
         or is_idle(machine, was))
-  } by {
-    only_fills_the_idle(was, now, machine)
   }
 
   if now.cluster.shards.get(id) == was.cluster.shards.get(id) and is_ready_for_repair(id, now) {
     shard = was.cluster.shards[id]
-    prove has_idle_source(id, was)
     prove every machine, each in now.cluster.machines {
       if can_receive(each, shard) {
         was.cluster.machines.has(machine) and can_receive(was.cluster.machines[machine], shard)
@@ -215,9 +197,6 @@ pub proof fn nothing_is_left(coordinator: Coordinator) {
     is_right(shard, coordinator.cluster) or is_stuck(id, coordinator)
   } by {
     is_at_rest(coordinator, id)
-    tests_agree(shard)
-    prove not can_evacuate(id, coordinator)
-    prove if not has_source(shard) { needs_repair(shard) }
   }
 }
 
@@ -257,7 +236,6 @@ pub proof fn possible_is_ready(coordinator: Coordinator) {
       is_ready_for_repair(id, coordinator)
     }
   } by {
-    tests_agree(shard)
     finds_least_failed(id, coordinator)
   }
 }
@@ -277,5 +255,4 @@ pub proof fn moved_in_turn(first: Coordinator, was: Coordinator, now: Coordinato
   stays_short(was, now)
   blocks_no_repair(first, was)
   frees_no_evacuation(first, was)
-  prove not has_running_repair(now)
 }
