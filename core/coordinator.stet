@@ -168,6 +168,9 @@ export fn Coordinator.remove_machine(edit self, id: MachineId) fails Problem {
   }
 
   @cluster.remove_machine(id)
+
+  // This step keeps the proof well within the prover's limits.
+  proof no_new_arrivals(old @jobs, old @cluster, @jobs, @cluster)
   cancel_unsafe(edit @jobs, @cluster)
 }
 
@@ -233,6 +236,9 @@ export fn Coordinator.report_copy(edit self, machine: MachineId, holding: Holdin
   was_complete = @cluster.shards.get(holding.shard)?.state_on(machine) == :complete
   @cluster.set_holding(machine, holding)
   if was_complete and holding.condition != :complete { @failures.forget(holding.shard) }
+
+  // This step keeps the proof well within the prover's limits.
+  proof no_new_arrivals(old @jobs, old @cluster, @jobs, @cluster)
   cancel_unsafe(edit @jobs, @cluster)
 }
 
@@ -310,9 +316,6 @@ fn cancel_unsafe(edit jobs: List<Job>, cluster: Cluster) {
     // A cancel may come too late, and the source may be gone or mended by the time the copy ends.
     if job.step.has_damaged_source(cluster) { job.has_read_damage = true }
   }
-
-  // This step keeps the proof well within the prover's limits.
-  proof no_new_arrivals(old jobs, cluster, jobs, cluster)
 }
 
 // Nothing has happened but that steps were ordered, each from the state that its replica was in.
