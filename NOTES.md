@@ -1,10 +1,10 @@
 # Notes
 
 ## Open questions
-1. **May evening out wait longer once copies have failed?** The rules for failures alone let data go
-   back and forth for ever, because each promote clears its shard's failures. So that the work ends,
-   we make a move wait if it's only worth making provided that the moves under way succeed. That
-   holds from the first failure until `RetryFailed`. The cost is fewer moves at once, near the end.
+1. **Should a running drop be canceled if the copies that it leaves are away?** A machine can be
+   added as away while one of its shards has a spare being dropped. If another copy is then lost,
+   the one that's away still counts, so the drop goes on. No data is lost, but the shard may be out
+   of reach until the maintenance ends. The ticket only forbids ordering such a drop.
 
 ## Rules that must always hold
 1. A complete copy is never dropped if that would leave my shard with fewer than it requires.
@@ -15,10 +15,14 @@
 4. When a machine fails, any step that's no longer safe is canceled, and the work is planned again.
 5. I never have more steps running than I allowed, in all or on one machine.
 6. Missing copies are repaired before anything is moved just to relieve a machine.
-7. However many copies fail, the work ends, and each shard is put right or listed by `Stuck`.
+7. However many copies fail, the work ends, and each shard is put right or listed by `Stuck`. Work
+   may wait for maintenance to end, and then carries on.
 8. A copy is only made from a complete one, and is only promoted once all of it has arrived.
 9. A drop never takes the last of my shard's data.
 10. A report of mine that's refused changes nothing.
+11. Clearing a machine never takes away my shard's last reachable complete copy, nor leaves it two
+    short of what it requires.
+12. No step ever uses a machine that's away.
 
 ## Other rules
 - A machine that's down is forgotten, so its rack is free for a repair. If it returns with a copy in
@@ -68,3 +72,17 @@
   from.
 - A shard can change its size or required count, but can't be deleted. To change a machine's rack,
   remove it and add it again.
+- A shard that requires 1 treats a waiting machine just as it does a retiring one: in the order of
+  moves, in moving within a rack, in which spare is dropped, and in why it's stuck.
+- Any other shard stays on a machine in maintenance, even one that's retiring or overfilled.
+- The source and target that have failed least are chosen among the machines that may be used.
+- A repair holds up clearing from when it's possible until its promote is done, even while that
+  waits for a slot. A shard with five failures holds up only the machines that it's on.
+- A shard that's stuck with `InMaintenance` has no room kept for it. A step that's still running for
+  it counts as a running repair if the shard is short, as for any other stuck shard.
+- A partial copy on a machine that's away keeps its rack and its space, so a shard that needs those
+  is stuck with `NoFreeRack` or `NoRoom`. If a repair has already arrived in that rack, its promote
+  waits, and the shard is stuck with `InMaintenance`.
+- A shard that isn't short, and has a spare or partial copy waiting for a machine that's away, isn't
+  listed by `Stuck`, even if it will then have to move.
+- A machine may be added as away while a canceled copy from it is still to be finished.
