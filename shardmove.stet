@@ -1,12 +1,15 @@
 // Evens out data across storage machines. The controller reports what it sees to a Coordinator, and
 // then asks `plan` what to do.
 
+import ./core/cluster { Cluster }
 import ./core/coordinator { Coordinator, only_ordered }
 import ./core/problem { Problem }
-import ./core/safety { does_no_harm, safe_is_harmless }
+import ./core/safety { does_no_harm, is_away, safe_is_harmless }
 import ./core/shard { MachineId, Replica, ShardId }
 import ./core/step { Job, StepId }
-import ./planner/needs { evens_out_last, gives_repairs_the_slots, is_all_done, moves_after_repairs }
+import ./planner/needs {
+  evens_out_last, gives_repairs_the_slots, holds_up_clearing, is_all_done, moves_after_repairs,
+}
 import ./planner/schedule { start_steps }
 import ./planner/stuck { Stuck, find_stuck, lists_the_stuck }
 
@@ -66,6 +69,37 @@ export fn stuck_shards(coordinator: Coordinator) -> List<Stuck> {
   claim lists_the_stuck(result, coordinator)
 
   find_stuck(coordinator)
+}
+
+// `held_by` has the shards that keep a waiting machine from being cleared, in order of their ids.
+pub data InMaintenance { machine: MachineId, is_away: Bool, held_by: List<ShardId> }
+
+// The machines that are waiting or away, in the order of asking or adding.
+export fn in_maintenance(coordinator: Coordinator) -> List<InMaintenance> {
+  spec books = coordinator.cluster
+
+  claim result.map(each => each.machine) == books.maintenance.stages.keys()
+  claim every each in result {
+    each.is_away == is_away(each.machine, books) and every id: ShardId {
+      each.held_by.has(id)
+        == (not each.is_away
+          and books.state_of(id, each.machine) is not none
+          and holds_up_clearing(books.shards[id], books))
+    }
+  }
+
+  cluster = coordinator.cluster
+  cluster.maintenance.stages.map((machine, stage) => InMaintenance {
+    machine,
+    is_away: stage == :away,
+    held_by: if stage == :away { [] } else { held_by(machine, cluster) },
+  })
+}
+
+fn held_by(machine: MachineId, cluster: Cluster) -> List<ShardId> {
+  cluster.contents[machine].keys()
+    .filter(id => not cluster.maintenance.can_spare_one(cluster.shards[id]))
+    .sorted()
 }
 
 // Where a shard's copies are, and what state each is in.

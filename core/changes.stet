@@ -2,6 +2,7 @@
 
 import ./cluster { Cluster, Condition, Holding, Machine }
 import ./failures { Failures }
+import ./maintenance { Maintenance, Stage }
 import ./safety { does_no_harm }
 import ./shard { MachineId, ReplicaState, ShardId }
 import ./step { Job, Outcome }
@@ -78,6 +79,18 @@ pub spec fn only_replica_changed(
 ) -> Bool {
   same_machines(was, now) and only_machine_changed(was, now, machine) and every other: ShardId {
     other == id or now.state_of(other, machine) == was.state_of(other, machine)
+  }
+}
+
+// One machine is at this stage of its maintenance, and the others are as they were.
+pub spec fn only_stage_changed(
+  was: Maintenance,
+  now: Maintenance,
+  machine: MachineId,
+  stage: Stage?,
+) -> Bool {
+  every id: MachineId {
+    now.stages.get(id) == if id == machine { stage } else { was.stages.get(id) }
   }
 }
 

@@ -1,6 +1,7 @@
 // The books: which machines are up, which replicas they hold, and how much space that takes.
 
-import ./changes { holds_just, only_machine_changed }
+import ./changes { holds_just, only_machine_changed, only_stage_changed }
+import ./maintenance { Maintenance, Stage }
 import ./problem { Problem }
 import ./shard { ByteCount, MachineId, Positive, RackId, Replica, ReplicaState, Shard, ShardId }
 
@@ -30,6 +31,7 @@ pub type Cluster {
   pub readonly unsettled: Set<ShardId> = Set(),
   // The shards that each machine has a replica of.
   pub readonly contents: Map<MachineId, Set<ShardId>> = Map(),
+  pub readonly maintenance: Maintenance = Maintenance {},
 }
   // Every replica is on a machine that's up, and is listed in that machine's rack.
   claim every _, shard in @shards { is_placed(shard, @machines) }
@@ -51,6 +53,11 @@ pub type Cluster {
   claim every machine, held in @contents {
     every id: ShardId { held.has(id) == (@state_of(id, machine) is not none) }
   }
+  // A machine in maintenance is up.
+  claim every id: MachineId { @machines.has(id) or not @maintenance.stages.has(id) }
+  claim every method except [add_machine, remove_machine, set_stage] {
+    identical(@maintenance, old @maintenance)
+  }
 
 pub spec fn is_placed(shard: Shard, machines: Map<MachineId, Machine>) -> Bool {
   every replica in shard.replicas {
@@ -66,13 +73,20 @@ pub spec fn Cluster.state_of(self, id: ShardId, machine: MachineId) -> ReplicaSt
 pub fn Cluster.new() -> Cluster { Cluster {} }
 
 // Adds a machine along with what it already holds, so that it's never mistaken for an empty one.
-pub fn Cluster.add_machine(edit self, id: MachineId, machine: Machine, holdings: [Holding]) {
+pub fn Cluster.add_machine(
+  edit self,
+  id: MachineId,
+  machine: Machine,
+  holdings: [Holding],
+  is_away: Bool = false,
+) {
   claim if fails { identical(self, old self) }
   claim only_machine_changed(old self, self, id)
   claim if succeeds {
     @machines.has(id)
       and @machines[id] == Machine { ..machine, used: @machines[id].used }
       and holds_just(self, id, holdings)
+      and only_stage_changed(old @maintenance, @maintenance, id, if is_away { :away } else { none })
   }
 
   claim succeeds == (old self).can_add(id, holdings)
@@ -91,7 +105,10 @@ pub fn Cluster.add_machine(edit self, id: MachineId, machine: Machine, holdings:
 
   @machines[id] = Machine { ..machine, used: 0 }
   @contents[id] = Set()
+  if is_away { @maintenance.set(id, :away) }
+  spec stages = @maintenance
   for done, holding in holdings {
+    invariant identical(@maintenance, stages)
     invariant only_machine_changed(old self, self, id)
     invariant @machines.has(id) and @machines[id] == Machine { ..machine, used: @machines[id].used }
     invariant every shard: ShardId {
@@ -163,6 +180,15 @@ pub fn Cluster.set_retiring(edit self, id: MachineId, is_retiring: Bool) {
 
   if not @machines.has(id) { fail Problem.unknown_machine }
   @machines[id].is_retiring = is_retiring
+}
+
+// Records how far a machine's maintenance has come, or ends it.
+pub fn Cluster.set_stage(edit self, id: MachineId, stage: Stage?) {
+  require @machines.has(id)
+  claim only_stage_changed(old @maintenance, @maintenance, id, stage)
+  claim identical(self, Cluster { ..old self, maintenance: @maintenance })
+
+  @maintenance.set(id, stage)
 }
 
 // Adds a shard that has no replicas yet, or changes one and keeps its replicas.
@@ -238,6 +264,7 @@ pub fn Cluster.remove_machine(edit self, id: MachineId) {
   claim if fails { identical(self, old self) } else { not @machines.has(id) }
   claim succeeds == (old @machines).has(id)
   claim only_machine_changed(old self, self, id)
+  claim only_stage_changed(old @maintenance, @maintenance, id, none)
 
   if not @machines.has(id) { fail Problem.unknown_machine }
   affected = @contents[id].keys()
@@ -247,12 +274,14 @@ pub fn Cluster.remove_machine(edit self, id: MachineId) {
     }
 
     invariant only_machine_changed(old self, self, id)
+    invariant identical(@maintenance, old @maintenance)
 
     @set_state(shard_id, id, none)
   }
 
   @machines.swap_remove(id)
   @contents.swap_remove(id)
+  @maintenance.set(id, none)
 }
 
 // Adds or replaces a shard. Every change to one comes through here, to keep the totals right.

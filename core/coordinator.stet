@@ -3,8 +3,8 @@
 
 import ./changes {
   counts_outcome, forgets_lost, has_hit_limit, holds_just, holds_no_work, is_as_found, is_as_left,
-  is_reviewed, only_machine_changed, only_replica_changed, only_shard_changed, same_machines,
-  same_replicas, same_shards,
+  is_reviewed, only_machine_changed, only_replica_changed, only_shard_changed, only_stage_changed,
+  same_machines, same_replicas, same_shards,
 }
 import ./cluster { Cluster, Holding, Machine }
 import ./failures { Failures }
@@ -57,6 +57,9 @@ pub type Coordinator {
   claim every method except [finish, report_copy, remove_machine, retry_failed] {
     identical(@failures, old @failures)
   }
+  claim every method except [add_machine, remove_machine, set_maintenance] {
+    identical(@cluster.maintenance, old @cluster.maintenance)
+  }
   claim @jobs.size <= @settings.max_steps
   claim every machine: MachineId {
     @settings.max_copies_per_machine >= @jobs.count(job => {
@@ -75,6 +78,7 @@ export fn Coordinator.new(settings: Settings) -> Coordinator fails Problem {
       and result.failures.steps.is_empty()
       and result.cluster.machines.is_empty()
       and result.cluster.shards.is_empty()
+      and result.cluster.maintenance.stages.is_empty()
   }
 
   if settings.max_steps < 1 or settings.max_copies_per_machine < 1 { fail :out_of_range }
@@ -110,7 +114,13 @@ export fn Coordinator.set_shard(edit self, id: ShardId, size: Int, required: Int
   cancel_unsafe(edit @jobs, @cluster)
 }
 
-pub data NewMachine { id: MachineId, rack: RackId, capacity: Int, is_retiring: Bool = false }
+pub data NewMachine {
+  id: MachineId,
+  rack: RackId,
+  capacity: Int,
+  is_retiring: Bool = false,
+  is_away: Bool = false,  // It's already switched off for maintenance.
+}
 
 // Adds a machine that's new or has come back up, along with the copies that it holds.
 export fn Coordinator.add_machine(edit self, new: NewMachine, holdings: [Holding]) fails Problem {
@@ -129,6 +139,15 @@ export fn Coordinator.add_machine(edit self, new: NewMachine, holdings: [Holding
       and is_reviewed(old @jobs, @jobs, @cluster)
   }
 
+  claim if succeeds {
+    only_stage_changed(
+      old @cluster.maintenance,
+      @cluster.maintenance,
+      new.id,
+      if new.is_away { :away } else { none },
+    )
+  }
+
   capacity = Positive.of(new.capacity) else fail :out_of_range
   if @cluster.machines.has(new.id) { fail :machine_exists }
 
@@ -136,7 +155,7 @@ export fn Coordinator.add_machine(edit self, new: NewMachine, holdings: [Holding
   if @jobs.any(job => job.step.machine == new.id) { fail :step_running }
 
   machine = Machine { rack: new.rack, capacity, is_retiring: new.is_retiring }
-  @cluster.add_machine(new.id, machine, holdings)
+  @cluster.add_machine(new.id, machine, holdings, new.is_away)
   prove every id: ShardId {
     state = @cluster.state_of(id, new.id)
     state is none or state is some(:partial | :complete)
@@ -155,6 +174,7 @@ export fn Coordinator.remove_machine(edit self, id: MachineId) fails Problem {
   claim if succeeds {
     not @cluster.machines.has(id)
       and only_machine_changed(old @cluster, @cluster, id)
+      and only_stage_changed(old @cluster.maintenance, @cluster.maintenance, id, none)
       and is_reviewed(old @jobs, @jobs, @cluster)
   }
 
@@ -201,6 +221,33 @@ export fn Coordinator.set_retiring(edit self, id: MachineId, is_retiring: Bool) 
 
   @cluster.set_retiring(id, is_retiring)
   cancel_unsafe(edit @jobs, @cluster)
+}
+
+// Asks to switch a machine off for a while, or ends that. It has to stay on until a plan clears it.
+export fn Coordinator.set_maintenance(edit self, id: MachineId, is_asked: Bool) fails Problem {
+  spec was = old @cluster.maintenance
+
+  claim succeeds == (old @cluster).machines.has(id)
+  claim if fails or is_asked == was.stages.has(id) {
+    identical(self, old self)
+  } else {
+    only_stage_changed(was, @cluster.maintenance, id, if is_asked { :waiting } else { none })
+  }
+
+  claim only_maintenance_changed(old self, self)
+
+  if not @cluster.machines.has(id) { fail :unknown_machine }
+  if is_asked == @cluster.maintenance.stages.has(id) { return }
+  @cluster.set_stage(id, if is_asked { :waiting } else { none })
+}
+
+// The steps, the failures, the machines and the shards are all as they were.
+pub spec fn only_maintenance_changed(was: Coordinator, now: Coordinator) -> Bool {
+  now.settings == was.settings
+    and now.jobs == was.jobs
+    and identical(now.failures, was.failures)
+    and identical(now.cluster.machines, was.cluster.machines)
+    and identical(now.cluster.shards, was.cluster.shards)
 }
 
 // Reports a copy that was made, damaged or lost other than by a step.
@@ -322,6 +369,7 @@ fn cancel_unsafe(edit jobs: List<Job>, cluster: Cluster) {
 pub spec fn only_ordered(was: Coordinator, now: Coordinator) -> Bool {
   now.settings == was.settings
     and identical(now.failures, was.failures)
+    and identical(now.cluster.maintenance, was.cluster.maintenance)
     and was.jobs.is_prefix_of(now.jobs)
     and (now.jobs.size > was.jobs.size or identical(now.cluster, was.cluster))
     and same_shards(was.cluster, now.cluster)

@@ -20,6 +20,10 @@ pub spec fn does_no_harm(job: Job, cluster: Cluster) -> Bool {
     }
 }
 
+pub spec fn is_away(machine: MachineId, cluster: Cluster) -> Bool {
+  cluster.maintenance.stages.has(machine) and cluster.maintenance.stages[machine] == :away
+}
+
 // The source is up, and has a complete replica that isn't being dropped.
 spec fn is_good_source(source: MachineId, step: Step, cluster: Cluster) -> Bool {
   cluster.machines.has(source) and any replica in cluster.shards[step.shard].replicas {

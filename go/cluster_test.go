@@ -29,7 +29,8 @@ func build(t *testing.T, settings Settings, racks, machines, shards int) *Coordi
 	}
 	capacity := int64(shards) * 6 * gigabyte / int64(machines)
 	for id := range machines {
-		must(c.AddMachine(Machine{MachineID(id), RackID(id % racks), capacity, false}, holdings[id]...))
+		machine := Machine{ID: MachineID(id), Rack: RackID(id % racks), Capacity: capacity}
+		must(c.AddMachine(machine, holdings[id]...))
 	}
 	return c
 }

@@ -97,3 +97,9 @@ func replicaFromC(replica C.shardmove_Replica) Replica {
 func stuckFromC(stuck C.shardmove_Stuck) Stuck {
 	return Stuck{ShardID(stuck.shard), obstacles[stuck.reason]}
 }
+
+func maintenanceFromC(entry C.shardmove_InMaintenance) Maintenance {
+	heldBy := convertList(entry.held_by.data, entry.held_by.size,
+		func(id C.uint64_t) ShardID { return ShardID(id) })
+	return Maintenance{MachineID(entry.machine), bool(entry.is_away), heldBy}
+}

@@ -127,13 +127,15 @@ func (c *Coordinator) AddMachine(machine Machine, holdings ...Holding) (err erro
 		rack:        C.uint64_t(machine.Rack),
 		capacity:    C.int64_t(machine.Capacity),
 		is_retiring: C.bool(machine.Retiring),
+		is_away:     C.bool(machine.Away),
 	}
 	return c.report(func(result *verdict) status {
 		return C.shardmove_try_Coordinator_add_machine(c.heap, c.handle, &input, list, result)
 	})
 }
 
-// RemoveMachine forgets a machine that's down or has been taken away. Its copies no longer count.
+// RemoveMachine forgets a machine that's down or has been taken away. Its copies no longer count,
+// and any maintenance of it ends.
 func (c *Coordinator) RemoveMachine(id MachineID) error {
 	return c.report(func(result *verdict) status {
 		return C.shardmove_try_Coordinator_remove_machine(c.heap, c.handle, C.uint64_t(id), result)
@@ -153,6 +155,15 @@ func (c *Coordinator) SetRetiring(id MachineID, retiring bool) error {
 	return c.report(func(result *verdict) status {
 		return C.shardmove_try_Coordinator_set_retiring(c.heap, c.handle,
 			C.uint64_t(id), C.bool(retiring), result)
+	})
+}
+
+// SetMaintenance asks to switch a machine off for a while, or ends that. Keep the machine on until
+// a plan lists it in Cleared.
+func (c *Coordinator) SetMaintenance(id MachineID, asked bool) error {
+	return c.report(func(result *verdict) status {
+		return C.shardmove_try_Coordinator_set_maintenance(c.heap, c.handle,
+			C.uint64_t(id), C.bool(asked), result)
 	})
 }
 
@@ -235,6 +246,19 @@ func (c *Coordinator) Stuck() (shards []Stuck, err error) {
 		return C.shardmove_try_drop_StuckList(c.heap, &result)
 	})
 	return shards, err
+}
+
+// Maintenance lists the machines that are waiting or away, in the order of asking or adding.
+func (c *Coordinator) Maintenance() (machines []Maintenance, err error) {
+	err = c.call(func() status {
+		var result C.shardmove_InMaintenanceList
+		if s := C.shardmove_try_in_maintenance(c.heap, c.handle, &result); s != C.shardmove_RETURNED {
+			return s
+		}
+		machines = convertList(result.data, result.size, maintenanceFromC)
+		return C.shardmove_try_drop_InMaintenanceList(c.heap, &result)
+	})
+	return machines, err
 }
 
 // Copies lists a shard's copies, in order of their machines.

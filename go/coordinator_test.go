@@ -99,13 +99,25 @@ func TestRetryFailed(t *testing.T) {
 	expect(t, c.RetryFailed(), ErrClosed)
 }
 
+func TestMaintenanceIsListed(t *testing.T) {
+	c := retiringCluster(t)
+	must(c.SetMaintenance(2, true))
+	must(c.AddMachine(Machine{ID: 3, Rack: 30, Capacity: 100, Away: true}))
+	must(c.SetMaintenance(1, true))
+	expect(t, get(c.Maintenance()), []Maintenance{{2, false, nil}, {3, true, nil}, {1, false, []ShardID{7}}})
+
+	must(c.SetMaintenance(2, false))
+	must(c.RemoveMachine(1))
+	expect(t, get(c.Maintenance()), []Maintenance{{Machine: 3, Away: true}})
+}
+
 func errorOf[T any](_ T, err error) error { return err }
 
 // snapshot is all that the queries show of the cluster in TestRefusals.
 func snapshot(c *Coordinator) []any {
 	return []any{
 		get(c.Running()), get(c.Stuck()), get(c.Copies(7)), get(c.Copies(8)),
-		get(c.Usage(1)), get(c.Usage(2)), errorOf(c.Usage(3)),
+		get(c.Usage(1)), get(c.Usage(2)), errorOf(c.Usage(3)), get(c.Maintenance()),
 	}
 }
 
@@ -129,6 +141,8 @@ func TestRefusals(t *testing.T) {
 		{c.AddMachine(Machine{ID: 3, Capacity: 1}, Holding{7, Complete}, Holding{9, Complete}), ErrUnknownShard},
 		{c.SetCapacity(1, 0), ErrOutOfRange},
 		{c.SetRetiring(3, true), ErrUnknownMachine},
+		{c.SetMaintenance(3, true), ErrUnknownMachine},
+		{c.AddMachine(Machine{ID: 1, Capacity: 1, Away: true}), ErrMachineExists},
 		{c.ReportProgress(1, -1), ErrOutOfRange},
 		{c.Finish(2, Done), ErrUnknownStep},
 		{c.ReportCopy(2, Holding{7, Complete}), ErrStepRunning},

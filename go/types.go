@@ -28,6 +28,7 @@ type Machine struct {
 	Rack     RackID
 	Capacity int64 // The bytes that shards may use. It's at least 1.
 	Retiring bool
+	Away     bool // It's already switched off for maintenance.
 }
 
 type Shard struct {
@@ -110,6 +111,13 @@ type Replica struct {
 type Usage struct {
 	Capacity, Used int64
 	Copies         int
+}
+
+// Maintenance is a machine that's away, or else is waiting for a plan to clear it.
+type Maintenance struct {
+	Machine MachineID
+	Away    bool
+	HeldBy  []ShardID // The shards that keep it waiting, by rising id.
 }
 
 type Obstacle string

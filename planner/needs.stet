@@ -8,7 +8,7 @@ import /core/changes { has_hit_limit }
 import /core/cluster { Cluster, Machine }
 import /core/coordinator { Coordinator, only_ordered }
 import /core/failures { Failures }
-import /core/safety { is_arrival }
+import /core/safety { is_arrival, is_away }
 import /core/shard { MachineId, Pair, RackId, Replica, Shard, ShardId, each_has_its_state }
 import /core/step { Job }
 
@@ -286,6 +286,13 @@ pub spec fn is_all_done(coordinator: Coordinator) -> Bool {
 
 spec fn is_right(shard: Shard, cluster: Cluster) -> Bool {
   shard.is_in_order() and not is_on_retiring(shard, cluster)
+}
+
+// The shard keeps the machines that hold it from being cleared.
+pub spec fn holds_up_clearing(shard: Shard, cluster: Cluster) -> Bool {
+  shard.replicas.size != shard.required or shard.required < 2 or any replica in shard.replicas {
+    replica.state != :complete or is_away(replica.machine, cluster)
+  }
 }
 
 pub spec fn is_tidy(shard: Shard) -> Bool { not awaits_promote(shard) and not awaits_drop(shard) }
