@@ -55,6 +55,8 @@ pub type Cluster {
   }
   // A machine in maintenance is up.
   claim every id: MachineId { @machines.has(id) or not @maintenance.stages.has(id) }
+  // No step has begun anything on a machine that's away.
+  claim every machine, stage in @maintenance.stages { stage == :waiting or @is_at_rest(machine) }
   claim every method except [add_machine, remove_machine, set_stage] {
     identical(@maintenance, old @maintenance)
   }
@@ -68,6 +70,10 @@ pub spec fn is_placed(shard: Shard, machines: Map<MachineId, Machine>) -> Bool {
 // What the books say that a machine has of a shard.
 pub spec fn Cluster.state_of(self, id: ShardId, machine: MachineId) -> ReplicaState? {
   if @shards.has(id) { @shards[id].state_on(machine) } else { none }
+}
+
+pub spec fn Cluster.is_at_rest(self, machine: MachineId) -> Bool {
+  every id: ShardId { @state_of(id, machine) is none | some(:partial | :complete) }
 }
 
 pub fn Cluster.new() -> Cluster { Cluster {} }
@@ -185,6 +191,7 @@ pub fn Cluster.set_retiring(edit self, id: MachineId, is_retiring: Bool) {
 // Records how far a machine's maintenance has come, or ends it.
 pub fn Cluster.set_stage(edit self, id: MachineId, stage: Stage?) {
   require @machines.has(id)
+  proved require stage != :away or @is_at_rest(id)
   claim only_stage_changed(old @maintenance, @maintenance, id, stage)
   claim identical(self, Cluster { ..old self, maintenance: @maintenance })
 
@@ -224,6 +231,7 @@ fn Cluster.check_total(self, machine: MachineId, growth: Int) {
 // Adds or changes a shard's replica on a machine, or removes it if the state is none.
 pub fn Cluster.set_state(edit self, id: ShardId, machine: MachineId, state: ReplicaState?) {
   require @shards.has(id) and @machines.has(machine)
+  require not @maintenance.is_away(machine) or state is none | some(:partial | :complete)
   claim @is_update_of(old self, id, machine, state)
 
   shard = @shards[id].with_state(machine, @machines[machine].rack, state)
@@ -245,6 +253,7 @@ pub spec fn Cluster.is_update_of(
     and @shards[id].is_update_of(was.shards[id], machine, was.machines[machine].rack, state)
     and (every other: ShardId { other == id or @shards.get(other) == was.shards.get(other) })
     and is_same_hardware(was.machines, @machines)
+    and identical(@maintenance, was.maintenance)
     and every other, now in @machines {
       now.used
         == was.machines[other].used + @shards[id].bytes_on(other) - was.shards[id].bytes_on(other)

@@ -11,7 +11,7 @@ import ./failures { Failures }
 import ./problem { Problem }
 import ./safety {
   arrivals_are_apart, arrives_apart, does_no_harm, is_attended, is_booked, no_new_arrivals,
-  only_replaces, safe_is_harmless,
+  only_replaces, safe_is_harmless, waits_for_maintenance,
 }
 import ./shard { ByteCount, MachineId, Positive, RackId, ShardId }
 import ./step {
@@ -377,6 +377,7 @@ pub spec fn only_ordered(was: Coordinator, now: Coordinator) -> Bool {
     and (every i in was.jobs.size..now.jobs.size {
       job = now.jobs[i]
       not job.is_canceled
+        and not waits_for_maintenance(job, was.cluster)
         and job.previous == was.cluster.state_of(job.step.shard, job.step.machine)
         and if job.step.action is :copy_from(_) { not has_hit_limit(job.step.shard, was.failures) }
     })

@@ -1,16 +1,27 @@
 // The machines that the controller has asked to switch off for a while, and what that means for the
 // shards on them.
 
-import ./shard { MachineId, Shard }
+import ./shard { MachineId, Replica, Shard }
 
 // A machine is waiting until a plan clears it. It may then be switched off, and is away.
 pub type Stage = waiting | away
+
+// The machines that a copy may go to. A repair may use any that's reachable. `all` is only for
+// telling why a shard is stuck.
+pub type Pool = all | reachable
 
 pub data Maintenance {
   stages: Map<MachineId, Stage> = Map(),  // In the order of asking.
 }
 
 pub fn Maintenance.is_away(self, machine: MachineId) -> Bool { @stages.get(machine) == :away }
+
+pub fn Maintenance.admits(self, machine: MachineId, pool: Pool) -> Bool {
+  match pool {
+    :all => true
+    :reachable => not @is_away(machine)
+  }
+}
 
 // Records a machine's stage, or ends its maintenance. The others keep their order.
 pub fn Maintenance.set(edit self, machine: MachineId, stage: Stage?) {
@@ -28,6 +39,20 @@ pub fn Maintenance.set(edit self, machine: MachineId, stage: Stage?) {
 // Whether any of the shard is on a machine that's away.
 pub fn Maintenance.has_away(self, shard: Shard) -> Bool {
   shard.replicas.any(replica => @is_away(replica.machine))
+}
+
+// Whether the replica can be copied from.
+pub fn Maintenance.is_source(self, replica: Replica) -> Bool {
+  replica.state == :complete and not @is_away(replica.machine)
+}
+
+// Whether a copy that has arrived can't be promoted, as a partial one in its rack can't be dropped.
+pub fn Maintenance.blocks_promote(self, shard: Shard) -> Bool {
+  shard.replicas.any(other => {
+    other.state == :partial
+      and @is_away(other.machine)
+      and shard.replicas.any(replica => replica.state == :copied and replica.rack == other.rack)
+  })
 }
 
 // Whether the shard can do without one of its machines for a while.

@@ -8,6 +8,7 @@ import ./step { Job, Step, state_during }
 pub spec fn does_no_harm(job: Job, cluster: Cluster) -> Bool {
   cluster.shards.has(job.step.shard)
     and cluster.machines.has(job.step.machine)
+    and not is_away(job.step.machine, cluster)
     and match job.step.action {
       :copy_from(source) => is_good_source(source, job.step, cluster)
         and job.previous is none
@@ -24,11 +25,13 @@ pub spec fn is_away(machine: MachineId, cluster: Cluster) -> Bool {
   cluster.maintenance.stages.has(machine) and cluster.maintenance.stages[machine] == :away
 }
 
-// The source is up, and has a complete replica that isn't being dropped.
+// The source is up and isn't away, and has a complete replica that isn't being dropped.
 spec fn is_good_source(source: MachineId, step: Step, cluster: Cluster) -> Bool {
-  cluster.machines.has(source) and any replica in cluster.shards[step.shard].replicas {
-    replica.machine == source and replica.state == :complete
-  }
+  cluster.machines.has(source)
+    and not is_away(source, cluster)
+    and any replica in cluster.shards[step.shard].replicas {
+      replica.machine == source and replica.state == :complete
+    }
 }
 
 // No other machine in the rack has any of the shard, even if that's still arriving or being
@@ -56,6 +59,17 @@ pub spec fn only_replaces(step: Step, was: Cluster, now: Cluster) -> Bool {
       }
   } else {
     pair == shard.pair
+  }
+}
+
+// A complete replica's drop is only ordered while none of its shard is away.
+pub spec fn waits_for_maintenance(job: Job, cluster: Cluster) -> Bool {
+  job.step.action == :drop and job.previous == :complete and is_partly_away(job.step.shard, cluster)
+}
+
+pub spec fn is_partly_away(id: ShardId, cluster: Cluster) -> Bool {
+  any machine: MachineId {
+    is_away(machine, cluster) and cluster.state_of(id, machine) is not none
   }
 }
 

@@ -1,6 +1,7 @@
 // The instructions that the controller carries out, and the rules for when each one is safe.
 
 import ./cluster { Cluster }
+import ./maintenance { Maintenance }
 import ./shard { MachineId, Pair, ReplicaState, ShardId, each_has_its_state, is_only_one_in }
 
 pub type StepId = distinct Int
@@ -44,6 +45,10 @@ pub fn Step.is_copy_on(self, machine: MachineId) -> Bool {
   @action is :copy_from(source) and (source == machine or @machine == machine)
 }
 
+fn Step.uses_away(self, maintenance: Maintenance) -> Bool {
+  maintenance.is_away(@machine) or (@action is :copy_from(source) and maintenance.is_away(source))
+}
+
 pub fn Step.has_damaged_source(self, cluster: Cluster) -> Bool {
   @action is :copy_from(source) and cluster.shards[@shard].state_on(source) == :partial
 }
@@ -52,6 +57,8 @@ pub fn Step.has_damaged_source(self, cluster: Cluster) -> Bool {
 pub fn Step.is_allowed(self, cluster: Cluster) -> Bool {
   shard = cluster.shards.get(@shard) else return false
   machine = cluster.machines.get(@machine) else return false
+  if @uses_away(cluster.maintenance) { return false }
+
   state = shard.state_on(@machine)
   match @action {
     :copy_from(source) => shard.state_on(source) == :complete
@@ -60,6 +67,7 @@ pub fn Step.is_allowed(self, cluster: Cluster) -> Bool {
       and machine.room() >= shard.size
     :promote => state == :copied and not shard.has_rival(@machine, machine.rack)
     :drop => match state {
+      some(:complete) if cluster.maintenance.has_away(shard) => false
       some(:complete) if shard.is_paired(@machine) => shard.complete_count() > shard.required
       some(:complete) => shard.lasting_count() > shard.required
       // Even a partial replica is kept if it may be all that's left to salvage.
@@ -74,6 +82,7 @@ pub fn Job.is_safe(self, cluster: Cluster) -> Bool {
   shard = cluster.shards.get(@step.shard) else return false
   machine = cluster.machines.get(@step.machine) else return false
   if shard.state_on(@step.machine) != state_during(@step.action) { return false }
+  if @step.uses_away(cluster.maintenance) { return false }
 
   match @step.action {
     :copy_from(source) => shard.state_on(source) == :complete

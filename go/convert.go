@@ -47,6 +47,7 @@ var obstacles = map[C.shardmove_Obstacle]Obstacle{
 	C.shardmove_Obstacle_no_free_rack:     NoFreeRack,
 	C.shardmove_Obstacle_no_room:          NoRoom,
 	C.shardmove_Obstacle_keeps_failing:    KeepsFailing,
+	C.shardmove_Obstacle_in_maintenance:   InMaintenance,
 }
 
 // member reads one member of a C union, which cgo shows as an array of bytes.

@@ -111,6 +111,14 @@ func TestMaintenanceIsListed(t *testing.T) {
 	expect(t, get(c.Maintenance()), []Maintenance{{Machine: 3, Away: true}})
 }
 
+func TestStuckInMaintenance(t *testing.T) {
+	c := retiringCluster(t)
+	must(c.RemoveMachine(2))
+	must(c.AddMachine(Machine{ID: 2, Rack: 20, Capacity: 100, Away: true}))
+	expect(t, get(c.Plan()), Plan{})
+	expect(t, get(c.Stuck()), []Stuck{{7, "in maintenance"}})
+}
+
 func errorOf[T any](_ T, err error) error { return err }
 
 // snapshot is all that the queries show of the cluster in TestRefusals.

@@ -127,6 +127,7 @@ const (
 	NoFreeRack     Obstacle = "no free rack"
 	NoRoom         Obstacle = "no room"
 	KeepsFailing   Obstacle = "keeps failing"
+	InMaintenance  Obstacle = "in maintenance"
 )
 
 // Stuck is a shard that needs another copy, and can't be given one as things stand.

@@ -63,8 +63,8 @@ pub fn forget_ended_moves(edit coordinator: Coordinator) {
 fn next_move(coordinator: Coordinator, edit exhausted: Set<MachineId>) -> Move? {
   claim if result is some(move) { not is_short(move.shard, coordinator.cluster) }
 
-  ranked =
-    hosts(coordinator).sorted_by(host => (not is_overfilled(host), -host.fullness(), host.id))
+  ranked = hosts(coordinator, :reachable)
+    .sorted_by(host => (not is_overfilled(host), -host.fullness(), host.id))
   receivers = ranked.filter(host => host.allowance > 0)
   emptiest = try receivers.last()
   for donor in ranked {

@@ -47,7 +47,7 @@ pub fn evacuate(edit coordinator: Coordinator, urgent: [ShardId]) -> Bool {
   claim result or not coordinator.jobs.is_empty()
   claim if result { not has_possible_evacuation(coordinator) }
 
-  var ids = misplaced_shards(coordinator.cluster), targets = all_targets(coordinator)
+  var ids = misplaced_shards(coordinator.cluster), targets = all_targets(coordinator, :reachable)
 
   // The largest go first, as they're the hardest to find room for.
   ids.sort_by_int(id => -coordinator.cluster.shards[id].size)
@@ -57,7 +57,7 @@ pub fn evacuate(edit coordinator: Coordinator, urgent: [ShardId]) -> Bool {
 
   for done, id in ids {
     invariant repaired_nothing(old coordinator, coordinator)
-      and targets.is_complete(coordinator.cluster)
+      and targets.is_complete(coordinator.cluster, :reachable)
       and only_evacuated(old coordinator, coordinator)
 
     invariant every other: ShardId {
@@ -69,7 +69,7 @@ pub fn evacuate(edit coordinator: Coordinator, urgent: [ShardId]) -> Bool {
 
     shard = coordinator.cluster.shards[id]
     leaving = retiring_racks(shard, coordinator.cluster)
-    proof finds_every_place(targets, shard, leaving, was.cluster)
+    proof finds_every_place(targets, shard, leaving, was.cluster, :reachable)
     target = targets.best_for(id, shard, leaving, coordinator.failures)?.id else continue
     if must_give_way(coordinator, target, urgent) { return false }
     proof finds_least_failed(id, was)
@@ -80,7 +80,7 @@ pub fn evacuate(edit coordinator: Coordinator, urgent: [ShardId]) -> Bool {
     prove if was.jobs.is_empty() { has_source(shard) }
     if not start_copy(edit coordinator, id, target) { return false }
     proof frees_no_evacuation(was, coordinator)
-    targets = all_targets(coordinator)
+    targets = all_targets(coordinator, :reachable)
   }
 
   true

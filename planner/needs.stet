@@ -8,6 +8,7 @@ import /core/changes { has_hit_limit }
 import /core/cluster { Cluster, Machine }
 import /core/coordinator { Coordinator, only_ordered }
 import /core/failures { Failures }
+import /core/maintenance { Pool }
 import /core/safety { is_arrival, is_away }
 import /core/shard { MachineId, Pair, RackId, Replica, Shard, ShardId, each_has_its_state }
 import /core/step { Job }
@@ -41,13 +42,33 @@ pub spec fn has_source(shard: Shard) -> Bool {
   any replica in shard.replicas { replica.state == :complete }
 }
 
+pub spec fn can_be_read(replica: Replica, cluster: Cluster) -> Bool {
+  replica.state == :complete and not is_away(replica.machine, cluster)
+}
+
+pub spec fn has_reachable_source(shard: Shard, cluster: Cluster) -> Bool {
+  any replica in shard.replicas { can_be_read(replica, cluster) }
+}
+
+pub spec fn has_away_copy(shard: Shard, cluster: Cluster) -> Bool {
+  any replica in shard.replicas { is_away(replica.machine, cluster) }
+}
+
+pub spec fn is_in_pool(machine: MachineId, pool: Pool, cluster: Cluster) -> Bool {
+  pool == :all or not is_away(machine, cluster)
+}
+
 // The machine isn't retiring, and its rack has none of the shard.
 pub spec fn is_open_to(machine: Machine, shard: Shard) -> Bool {
   not machine.is_retiring and every replica in shard.replicas { replica.rack != machine.rack }
 }
 
-pub spec fn can_receive(machine: Machine, shard: Shard) -> Bool {
-  is_open_to(machine, shard) and machine.used + shard.size <= machine.capacity
+// The machine can take a repair of the shard.
+pub spec fn can_receive(id: MachineId, shard: Shard, cluster: Cluster) -> Bool {
+  cluster.machines.get(id) is some(machine)
+    and not is_away(id, cluster)
+    and is_open_to(machine, shard)
+    and machine.used + shard.size <= machine.capacity
 }
 
 // The shard has to leave a retiring machine, whose replica is the only one in this rack.
@@ -67,14 +88,17 @@ pub spec fn is_candidate(machine: Machine, shard: Shard, cluster: Cluster) -> Bo
     or (not machine.is_retiring and may_replace_in(machine.rack, shard, cluster))
 }
 
-pub spec fn has_place(shard: Shard, cluster: Cluster) -> Bool {
-  any _, machine in cluster.machines {
-    is_candidate(machine, shard, cluster) and machine.used + shard.size <= machine.capacity
+pub spec fn has_place(shard: Shard, cluster: Cluster, pool: Pool) -> Bool {
+  any id, machine in cluster.machines {
+    is_in_pool(id, pool, cluster)
+      and is_candidate(machine, shard, cluster)
+      and machine.used + shard.size <= machine.capacity
   }
 }
 
+// It has a source and a place that the rules for maintenance let it use.
 pub spec fn can_be_copied(shard: Shard, cluster: Cluster) -> Bool {
-  has_source(shard) and has_place(shard, cluster)
+  has_reachable_source(shard, cluster) and has_place(shard, cluster, :reachable)
 }
 
 // It could be copied, and hasn't failed too often for that.
@@ -84,11 +108,28 @@ pub spec fn may_be_copied(id: ShardId, coordinator: Coordinator) -> Bool {
     and not has_hit_limit(id, coordinator.failures)
 }
 
-// It needs another copy, and has no source or no place for one, or keeps failing.
+// It needs another copy, and has no source or no place for one that it may use, or keeps failing.
+// Or the copy that it needs has arrived, and can't be promoted.
 pub spec fn is_stuck(id: ShardId, coordinator: Coordinator) -> Bool {
   coordinator.cluster.shards.get(id) is some(shard)
-    and (needs_repair(shard) or needs_move(shard, coordinator.cluster))
-    and not may_be_copied(id, coordinator)
+    and if needs_copy(shard, coordinator.cluster) {
+      not may_be_copied(id, coordinator)
+    } else {
+      is_short(id, coordinator.cluster) and has_blocked_arrival(shard, coordinator.cluster)
+    }
+}
+
+pub spec fn needs_copy(shard: Shard, cluster: Cluster) -> Bool {
+  needs_repair(shard) or needs_move(shard, cluster)
+}
+
+// A copy has arrived in a rack where a machine that's away has a partial one.
+pub spec fn has_blocked_arrival(shard: Shard, cluster: Cluster) -> Bool {
+  any replica in shard.replicas {
+    replica.state == :copied and any other in shard.replicas {
+      other.rack == replica.rack and other.state == :partial and is_away(other.machine, cluster)
+    }
+  }
 }
 
 pub spec fn has_possible_repair(coordinator: Coordinator) -> Bool {
@@ -113,10 +154,10 @@ pub spec fn is_idle(machine: MachineId, coordinator: Coordinator) -> Bool {
 // One of the sources that have failed least for the shard is idle.
 pub spec fn has_idle_source(id: ShardId, coordinator: Coordinator) -> Bool {
   coordinator.cluster.shards.get(id) is some(shard) and any replica in shard.replicas {
-    replica.state == :complete
+    can_be_read(replica, coordinator.cluster)
       and is_idle(replica.machine, coordinator)
       and every other in shard.replicas {
-        other.state != :complete
+        not can_be_read(other, coordinator.cluster)
           or blame(replica.machine, id, coordinator.failures)
             <= blame(other.machine, id, coordinator.failures)
       }
@@ -127,10 +168,9 @@ pub spec fn has_idle_source(id: ShardId, coordinator: Coordinator) -> Bool {
 pub spec fn is_best_place(machine: MachineId, id: ShardId, coordinator: Coordinator) -> Bool {
   cluster = coordinator.cluster
   cluster.shards.get(id) is some(shard)
-    and cluster.machines.has(machine)
-    and can_receive(cluster.machines[machine], shard)
-    and every other, each in cluster.machines {
-      if can_receive(each, shard) {
+    and can_receive(machine, shard, cluster)
+    and every other, _ in cluster.machines {
+      if can_receive(other, shard, cluster) {
         blame(machine, id, coordinator.failures) <= blame(other, id, coordinator.failures)
       }
     }
@@ -258,14 +298,16 @@ pub spec fn evened_nothing(was: Coordinator, now: Coordinator) -> Bool {
 }
 
 // It has a spare complete replica, a partial one that isn't all that's left, or one that has
-// arrived in the rack of a complete one that it doesn't replace.
-pub spec fn awaits_drop(shard: Shard) -> Bool {
-  shard.replicas.count(replica => replica.state == :complete) > shard.required
-    or any replica in shard.replicas { is_unwanted(replica, shard) }
+// arrived in the rack of a complete one that it doesn't replace. A drop that has to wait for a
+// machine that's away doesn't count.
+pub spec fn awaits_drop(shard: Shard, cluster: Cluster) -> Bool {
+  (shard.replicas.count(replica => replica.state == :complete) > shard.required
+      and not has_away_copy(shard, cluster))
+    or any replica in shard.replicas { is_unwanted(replica, shard, cluster) }
 }
 
-pub spec fn is_unwanted(replica: Replica, shard: Shard) -> Bool {
-  any other in shard.replicas {
+pub spec fn is_unwanted(replica: Replica, shard: Shard, cluster: Cluster) -> Bool {
+  not is_away(replica.machine, cluster) and any other in shard.replicas {
     other.machine != replica.machine and match replica.state {
       :partial => other.state is :copied | :complete
       :copied => other.state == :complete
@@ -277,11 +319,20 @@ pub spec fn is_unwanted(replica: Replica, shard: Shard) -> Bool {
 }
 
 // Each shard has just its required copies, complete, in different racks and on machines that
-// aren't retiring, or else it's stuck.
+// aren't retiring, or else it's stuck, or has more than that until a machine that's away is back.
 pub spec fn is_all_done(coordinator: Coordinator) -> Bool {
   every id, shard in coordinator.cluster.shards {
-    is_right(shard, coordinator.cluster) or is_stuck(id, coordinator)
+    is_right(shard, coordinator.cluster)
+      or is_stuck(id, coordinator)
+      or keeps_extras(shard, coordinator.cluster)
   }
+}
+
+// It has the complete copies that it requires and another besides, and one of them is away.
+spec fn keeps_extras(shard: Shard, cluster: Cluster) -> Bool {
+  shard.replicas.count(replica => replica.state == :complete) >= shard.required
+    and shard.replicas.size > shard.required
+    and has_away_copy(shard, cluster)
 }
 
 spec fn is_right(shard: Shard, cluster: Cluster) -> Bool {
@@ -295,4 +346,6 @@ pub spec fn holds_up_clearing(shard: Shard, cluster: Cluster) -> Bool {
   }
 }
 
-pub spec fn is_tidy(shard: Shard) -> Bool { not awaits_promote(shard) and not awaits_drop(shard) }
+pub spec fn is_tidy(shard: Shard, cluster: Cluster) -> Bool {
+  not awaits_promote(shard) and not awaits_drop(shard, cluster)
+}

@@ -1,6 +1,8 @@
 // Replaces missing copies, starting with the shards that have the fewest left.
 
 import /core/coordinator { Coordinator, only_ordered }
+import /core/maintenance { Maintenance }
+import /core/safety { is_away }
 import /core/shard { MachineId, Shard, ShardId }
 import ./needs {
   can_be_copied, has_idle_place, is_best_place, frees_no_repair, has_running_repair, may_be_copied,
@@ -9,16 +11,22 @@ import ./needs {
 }
 import ./targets { Targets, all_targets, finds_every_place, has_free_source, hosts, start_copy }
 
-type Need { shard: ShardId, expected_count: Int, size: Int }
+// `count` has the copies that are complete or on the way, apart from those that are away.
+type Need { shard: ShardId, count: Int, size: Int }
 
 // Large shards go before small ones, as they're the hardest to find room for.
 fn is_more_urgent(a: Need, b: Need) -> Bool {
-  (a.expected_count, -a.size, a.shard) < (b.expected_count, -b.size, b.shard)
+  (a.count, -a.size, a.shard) < (b.count, -b.size, b.shard)
 }
 
-fn need_of(id: ShardId, shard: Shard) -> Need? {
-  if not shard.lacks_replica() or shard.complete_count() == 0 { return none }
-  Need { shard: id, expected_count: shard.expected_count(), size: shard.size }
+fn need_of(id: ShardId, shard: Shard, maintenance: Maintenance) -> Need? {
+  if not shard.lacks_replica() { return none }
+
+  source_count = shard.replicas.count(replica => maintenance.is_source(replica))
+  if source_count == 0 { return none }
+
+  away_count = shard.complete_count() - source_count
+  Need { shard: id, count: shard.expected_count() - away_count, size: shard.size }
 }
 
 // The shards that lack a copy, have both a source and a place for one, and don't keep failing.
@@ -37,19 +45,21 @@ fn repairable(coordinator: Coordinator) -> List<Need> {
     }
   }
 
-  targets = all_targets(coordinator)
+  targets = all_targets(coordinator, :reachable)
   prove every id, shard in cluster.shards {
-    (cluster.unsettled.has(id) and targets.can_take(shard, []) and need_of(id, shard) is not none)
+    (cluster.unsettled.has(id)
+        and targets.can_take(shard, [])
+        and need_of(id, shard, cluster.maintenance) is not none)
       == (needs_repair(shard) and can_be_copied(shard, cluster))
   } by {
     tests_agree(shard)
-    if needs_repair(shard) { finds_every_place(targets, shard, [], cluster) }
+    if needs_repair(shard) { finds_every_place(targets, shard, [], cluster, :reachable) }
   }
 
   coordinator.cluster.unsettled.filter_map(id => {
     shard = coordinator.cluster.shards[id]
     if coordinator.failures.is_at_limit(id) or not targets.can_take(shard, []) { return none }
-    need_of(id, shard)
+    need_of(id, shard, coordinator.cluster.maintenance)
   })
 }
 
@@ -57,16 +67,19 @@ fn repairable(coordinator: Coordinator) -> List<Need> {
 fn idle_targets(coordinator: Coordinator) -> Targets {
   claim are_idle(result, coordinator)
 
-  Targets.new(hosts(coordinator).filter(host => not coordinator.is_busy(host.id)))
+  Targets.new(hosts(coordinator, :reachable).filter(host => not coordinator.is_busy(host.id)))
 }
 
 // The targets are just the idle machines that may receive anything.
 spec fn are_idle(idle: Targets, coordinator: Coordinator) -> Bool {
   (every host in idle.hosts {
-    host.is_current(coordinator.cluster) and is_idle(host.id, coordinator)
+    host.is_current(coordinator.cluster, :reachable) and is_idle(host.id, coordinator)
   })
     and every id, machine in coordinator.cluster.machines {
-      if is_idle(id, coordinator) and not machine.is_retiring and machine.used <= machine.capacity {
+      if is_idle(id, coordinator)
+          and not is_away(id, coordinator.cluster)
+          and not machine.is_retiring
+          and machine.used <= machine.capacity {
         any host in idle.hosts { host.id == id }
       }
     }
@@ -85,7 +98,7 @@ fn idle_target_for(id: ShardId, coordinator: Coordinator, idle: Targets) -> Mach
   failures = coordinator.failures
   target = try idle.best_for(id, shard, [], failures)
   count = failures.count_on(id, target.id)
-  must_wait = count > 0 and hosts(coordinator).any(host => {
+  must_wait = count > 0 and hosts(coordinator, :reachable).any(host => {
     host.can_take(shard, []) and failures.count_on(id, host.id) < count
   })
 
@@ -132,7 +145,8 @@ pub fn start_repairs(edit coordinator: Coordinator) {
     proof tests_agree(coordinator.cluster.shards[need.shard])
 
     targets = idle_targets(coordinator)
-    if need_of(need.shard, coordinator.cluster.shards[need.shard]) is some(next) {
+    cluster = coordinator.cluster
+    if need_of(need.shard, cluster.shards[need.shard], cluster.maintenance) is some(next) {
       queue.push(next, is_more_urgent)
     }
   }

@@ -49,7 +49,7 @@ fn help_short_shards(edit coordinator: Coordinator) {
 
   claim if coordinator.jobs.is_empty() {
     every _, shard in coordinator.cluster.shards {
-      if shard.is_short() { needs.is_tidy(shard) }
+      if shard.is_short() { needs.is_tidy(shard, coordinator.cluster) }
     }
   }
 

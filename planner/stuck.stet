@@ -1,12 +1,13 @@
 // Finds the shards that no plan can help until the cluster changes, or the controller retries them.
 
+import /core/changes { has_hit_limit }
 import /core/cluster { Cluster, is_placed }
 import /core/coordinator { Coordinator }
 import /core/shard { RackId, Shard, ShardId }
 import ./evacuate { misplaced_shards }
 import ./needs {
-  can_be_copied, has_source, is_candidate, is_stuck, may_be_copied, needs_move, needs_repair,
-  tests_agree,
+  can_be_copied, has_blocked_arrival, has_place, has_source, is_candidate, is_stuck, needs_copy,
+  needs_repair, tests_agree,
 }
 import ./targets { Targets, all_targets, finds_every_place, is_open, retiring_racks }
 
@@ -15,6 +16,7 @@ pub type Obstacle =
   | no_free_rack      // No rack that it may use has a machine that isn't retiring.
   | no_room           // No machine that it may use has the space.
   | keeps_failing     // It has a source and a place, but has failed too often.
+  | in_maintenance    // It would get its copy, but for a machine that's waiting or away.
 
 pub data Stuck { shard: ShardId, reason: Obstacle }
 
@@ -30,11 +32,18 @@ pub spec fn lists_the_stuck(list: [Stuck], coordinator: Coordinator) -> Bool {
 spec fn is_rightly_listed(stuck: Stuck, coordinator: Coordinator) -> Bool {
   coordinator.cluster.shards.get(stuck.shard) is some(shard)
     and is_stuck(stuck.shard, coordinator)
-    and stuck.reason == (obstacle_in(coordinator.cluster, shard) else :keeps_failing)
+    and stuck.reason == reason_for(stuck.shard, shard, coordinator)
 }
 
+spec fn reason_for(id: ShardId, shard: Shard, coordinator: Coordinator) -> Obstacle {
+  if not needs_copy(shard, coordinator.cluster) { return :in_maintenance }
+  if obstacle_in(coordinator.cluster, shard) is some(reason) { return reason }
+  if has_hit_limit(id, coordinator.failures) { :keeps_failing } else { :in_maintenance }
+}
+
+// What would keep the shard from being copied, even if every machine in maintenance could be used.
 spec fn obstacle_in(cluster: Cluster, shard: Shard) -> Obstacle? {
-  if can_be_copied(shard, cluster) { return none }
+  if has_source(shard) and has_place(shard, cluster, :all) { return none }
   if not has_source(shard) { return :no_complete_copy }
   if any _, machine in cluster.machines { is_candidate(machine, shard, cluster) } {
     :no_room
@@ -47,8 +56,13 @@ pub fn find_stuck(coordinator: Coordinator) -> List<Stuck> {
   claim lists_the_stuck(result, coordinator)
 
   cluster = coordinator.cluster
-  lacking = cluster.unsettled.keys().filter(id => cluster.shards[id].lacks_replica())
-  targets = all_targets(coordinator)
+  lacking = cluster.unsettled.keys().filter(id => {
+    shard = cluster.shards[id]
+    shard.lacks_replica() or (shard.is_short() and cluster.maintenance.blocks_promote(shard))
+  })
+
+  targets = all_targets(coordinator, :all)
+  for_repairs = all_targets(coordinator, :reachable)
   racks = Set.of(cluster.machines.filter_map((_, machine) => if machine.is_retiring {
     none
   } else {
@@ -64,27 +78,35 @@ pub fn find_stuck(coordinator: Coordinator) -> List<Stuck> {
   }
 
   prove every id: ShardId {
-    lacking.has(id) == (cluster.shards.has(id) and needs_repair(cluster.shards[id]))
+    lacking.has(id)
+      == (cluster.shards.get(id) is some(shard)
+        and (needs_repair(shard) or (shard.is_short() and has_blocked_arrival(shard, cluster))))
   }
 
   needy = (lacking + misplaced_shards(cluster)).sorted()
   prove every id: ShardId {
     needy.has(id)
       == (cluster.shards.get(id) is some(shard)
-        and (needs_repair(shard) or needs_move(shard, cluster)))
+        and (needs_copy(shard, cluster)
+          or (shard.is_short() and has_blocked_arrival(shard, cluster))))
   }
 
   var found = List<Stuck>()
   for done, id in needy {
     invariant every stuck in found { is_rightly_listed(stuck, coordinator) }
     invariant every other in needy[..done] {
-      may_be_copied(other, coordinator) or any stuck in found { stuck.shard == other }
+      not is_stuck(other, coordinator) or any stuck in found { stuck.shard == other }
     }
 
-    if obstacle(cluster.shards[id], racks, targets, cluster) is some(reason) {
+    shard = cluster.shards[id]
+    if shard.is_short() and not shard.lacks_replica() {
+      found.push(Stuck { shard: id, reason: :in_maintenance })  // Its promote is blocked.
+    } else if obstacle(shard, racks, targets, cluster) is some(reason) {
       found.push(Stuck { shard: id, reason })
     } else if coordinator.failures.is_at_limit(id) {
       found.push(Stuck { shard: id, reason: :keeps_failing })
+    } else if not has_route(shard, for_repairs, cluster) {
+      found.push(Stuck { shard: id, reason: :in_maintenance })
     }
   }
 
@@ -92,12 +114,12 @@ pub fn find_stuck(coordinator: Coordinator) -> List<Stuck> {
 }
 
 fn obstacle(shard: Shard, racks: Set<RackId>, targets: Targets, cluster: Cluster) -> Obstacle? {
-  proved require targets.is_complete(cluster) and are_open_racks(racks, cluster)
+  proved require targets.is_complete(cluster, :all) and are_open_racks(racks, cluster)
   proved require is_placed(shard, cluster.machines)
   claim result == obstacle_in(cluster, shard)
 
   leaving = retiring_racks(shard, cluster)
-  proof finds_every_place(targets, shard, leaving, cluster)
+  proof finds_every_place(targets, shard, leaving, cluster, :all)
   proof tests_agree(shard)
   prove racks.any(rack => is_open(rack, shard, leaving))
     == any _, machine in cluster.machines { is_candidate(machine, shard, cluster) }
@@ -105,6 +127,18 @@ fn obstacle(shard: Shard, racks: Set<RackId>, targets: Targets, cluster: Cluster
   if shard.complete_count() == 0 { return :no_complete_copy }
   if not racks.any(rack => is_open(rack, shard, leaving)) { return :no_free_rack }
   if targets.can_take(shard, leaving) { none } else { :no_room }
+}
+
+// Whether the shard has a source and a place that maintenance leaves it.
+fn has_route(shard: Shard, for_repairs: Targets, cluster: Cluster) -> Bool {
+  proved require for_repairs.is_complete(cluster, :reachable)
+  proved require is_placed(shard, cluster.machines)
+  claim result == can_be_copied(shard, cluster)
+
+  leaving = retiring_racks(shard, cluster)
+  proof finds_every_place(for_repairs, shard, leaving, cluster, :reachable)
+  shard.replicas.any(replica => cluster.maintenance.is_source(replica))
+    and for_repairs.can_take(shard, leaving)
 }
 
 spec fn are_open_racks(racks: Set<RackId>, cluster: Cluster) -> Bool {

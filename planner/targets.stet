@@ -4,11 +4,15 @@ import /core/changes { has_hit_limit }
 import /core/cluster { Cluster, is_placed }
 import /core/coordinator { Coordinator, only_ordered }
 import /core/failures { Failures }
+import /core/maintenance { Pool }
+import /core/safety { is_away }
 import /core/shard {
   MachineId, Positive, RackId, Shard, ShardId, each_has_its_state, is_only_one_in,
 }
 import /core/step { Step }
-import ./needs { blame, is_candidate, has_idle_source, has_place, is_idle, may_replace_in }
+import ./needs {
+  blame, can_be_read, is_candidate, is_in_pool, has_idle_source, has_place, is_idle, may_replace_in,
+}
 
 // Fullness is measured in millionths of a machine's capacity.
 pub const full = 1_000_000
@@ -34,27 +38,33 @@ pub fn Host.can_take(self, shard: Shard, leaving: [RackId]) -> Bool {
   shard.size <= @allowance and is_open(@rack, shard, leaving)
 }
 
-// Whether the host is one of the machines, and is allowed all the room that it has.
-pub spec fn Host.is_current(self, cluster: Cluster) -> Bool {
+// Whether the host is one of the pool's machines, and is allowed all the room that it has.
+pub spec fn Host.is_current(self, cluster: Cluster, pool: Pool) -> Bool {
   cluster.machines.get(@id) is some(machine)
+    and is_in_pool(@id, pool, cluster)
     and @rack == machine.rack
     and @allowance == if machine.is_retiring { -1 } else { machine.capacity - machine.used }
 }
 
-pub fn hosts(coordinator: Coordinator) -> List<Host> {
-  claim every host in result { host.is_current(coordinator.cluster) }
+pub fn hosts(coordinator: Coordinator, pool: Pool) -> List<Host> {
+  claim every host in result { host.is_current(coordinator.cluster, pool) }
   claim every id, _ in coordinator.cluster.machines {
-    any host in result { host.id == id }
+    if is_in_pool(id, pool, coordinator.cluster) {
+      any host in result { host.id == id }
+    }
   }
 
   outgoing = outgoing_bytes(coordinator)
-  coordinator.cluster.machines.map((id, machine) => Host {
+  var all = coordinator.cluster.machines.map((id, machine) => Host {
     id,
     rack: machine.rack,
     capacity: machine.capacity,
     load: machine.used - (outgoing.get(id) else 0),
     allowance: machine.room(),
   })
+
+  all.retain(host => coordinator.cluster.maintenance.admits(host.id, pool))
+  all
 }
 
 // The bytes that each machine still holds, but is about to be rid of.
@@ -116,17 +126,21 @@ pub fn Targets.new(take hosts: List<Host>) -> Targets {
   Targets { hosts, racks }
 }
 
-// Every machine, with all the room that it has.
-pub fn all_targets(coordinator: Coordinator) -> Targets {
-  claim result.is_complete(coordinator.cluster)
+// Every machine in the pool, with all the room that it has.
+pub fn all_targets(coordinator: Coordinator, pool: Pool) -> Targets {
+  claim result.is_complete(coordinator.cluster, pool)
 
-  Targets.new(hosts(coordinator))
+  Targets.new(hosts(coordinator, pool))
 }
 
-pub spec fn Targets.is_complete(self, cluster: Cluster) -> Bool {
-  (every host in @hosts { host.is_current(cluster) }) and every id, machine in cluster.machines {
-    machine.is_retiring or machine.used > machine.capacity or any host in @hosts { host.id == id }
-  }
+pub spec fn Targets.is_complete(self, cluster: Cluster, pool: Pool) -> Bool {
+  (every host in @hosts { host.is_current(cluster, pool) })
+    and every id, machine in cluster.machines {
+      not is_in_pool(id, pool, cluster)
+        or machine.is_retiring
+        or machine.used > machine.capacity
+        or any host in @hosts { host.id == id }
+    }
 }
 
 // The racks in which the shard's only replica is on a retiring machine, and may be replaced.
@@ -150,9 +164,10 @@ pub proof fn finds_every_place(
   shard: Shard,
   leaving: [RackId],
   cluster: Cluster,
+  pool: Pool,
 ) {
-  require targets.is_complete(cluster) and are_retiring_racks(leaving, shard, cluster)
-  claim targets.can_take(shard, leaving) == has_place(shard, cluster)
+  require targets.is_complete(cluster, pool) and are_retiring_racks(leaving, shard, cluster)
+  claim targets.can_take(shard, leaving) == has_place(shard, cluster, pool)
 }
 
 // The largest allowance in one rack. It's negative if no machine there may receive anything.
@@ -209,7 +224,7 @@ fn best_source(id: ShardId, coordinator: Coordinator) -> MachineId? {
     == has_idle_source(id, coordinator)
   claim if result is some(source) {
     any replica in coordinator.cluster.shards[id].replicas {
-      replica.machine == source and replica.state == :complete
+      replica.machine == source and can_be_read(replica, coordinator.cluster)
     }
   }
 
@@ -218,8 +233,9 @@ fn best_source(id: ShardId, coordinator: Coordinator) -> MachineId? {
       and coordinator.is_busy(machine) != is_idle(machine, coordinator)
   }
 
+  maintenance = coordinator.cluster.maintenance
   coordinator.cluster.shards[id].replicas
-    .filter_map(replica => if replica.state == :complete { replica.machine } else { none })
+    .filter_map(replica => if maintenance.is_source(replica) { replica.machine } else { none })
     .min_by(
       machine => (
         coordinator.failures.count_on(id, machine),
@@ -258,6 +274,7 @@ pub fn start_copy(edit coordinator: Coordinator, id: ShardId, target: MachineId)
       and was.cluster.machines.get(target) is some(machine)
       and is_candidate(machine, was.cluster.shards[id], was.cluster)
       and machine.used + was.cluster.shards[id].size <= machine.capacity
+      and not is_away(target, was.cluster)
       and is_idle(target, was) {
     result
   }

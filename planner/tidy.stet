@@ -1,5 +1,6 @@
 // Promotes the copies that have arrived, and drops the ones that aren't wanted.
 
+import /core/cluster { Cluster }
 import /core/coordinator { Coordinator, only_ordered }
 import /core/shard { MachineId, Replica, Shard, ShardId, each_has_its_state }
 import /core/step { Action, Step }
@@ -27,7 +28,7 @@ pub fn tidy_shards(edit coordinator: Coordinator, is_chosen: fn(Shard) -> Bool) 
 
   claim if coordinator.jobs.is_empty() {
     every _, shard in coordinator.cluster.shards {
-      if is_chosen(shard) { not awaits_drop(shard) }
+      if is_chosen(shard) { not awaits_drop(shard, coordinator.cluster) }
     }
   }
 
@@ -37,9 +38,9 @@ pub fn tidy_shards(edit coordinator: Coordinator, is_chosen: fn(Shard) -> Bool) 
   })
 
   prove every id, shard in coordinator.cluster.shards {
-    if is_chosen(shard) and not is_tidy(shard) { untidy.has(id) }
+    if is_chosen(shard) and not is_tidy(shard, coordinator.cluster) { untidy.has(id) }
   } by {
-    is_noticed(shard)
+    is_noticed(shard, coordinator.cluster)
     prove coordinator.cluster.unsettled.has(id) and is_untidy(shard)
   }
 
@@ -47,7 +48,9 @@ pub fn tidy_shards(edit coordinator: Coordinator, is_chosen: fn(Shard) -> Bool) 
     invariant only_tidied(old coordinator, coordinator, untidy)
     invariant if coordinator.jobs.is_empty() {
       every other, shard in coordinator.cluster.shards {
-        if is_chosen(shard) and awaits_drop(shard) { untidy[done..].has(other) }
+        if is_chosen(shard) and awaits_drop(shard, coordinator.cluster) {
+          untidy[done..].has(other)
+        }
       }
     }
 
@@ -79,14 +82,17 @@ fn is_untidy(shard: Shard) -> Bool {
     or shard.replicas.any(replica => replica.state is :copied | :partial)
 }
 
-proof fn is_noticed(shard: Shard) {
-  claim if not is_tidy(shard) { is_untidy(shard) and not shard.is_in_order() }
+proof fn is_noticed(shard: Shard, cluster: Cluster) {
+  claim if not is_tidy(shard, cluster) { is_untidy(shard) and not shard.is_in_order() }
 }
 
 // A step that can't start yet is proposed again by a later plan.
 fn tidy_shard(edit coordinator: Coordinator, id: ShardId) {
   claim only_tidied(old coordinator, coordinator, [id])
-  claim if coordinator.jobs.is_empty() { not awaits_drop(coordinator.cluster.shards[id]) }
+  claim if coordinator.jobs.is_empty() {
+    not awaits_drop(coordinator.cluster.shards[id], coordinator.cluster)
+  }
+
   claim if coordinator.has_free_slot() { not awaits_promote(coordinator.cluster.shards[id]) }
 
   shard = copy coordinator.cluster.shards[id]
@@ -94,7 +100,7 @@ fn tidy_shard(edit coordinator: Coordinator, id: ShardId) {
   for done, replica in shard.replicas {
     invariant only_tidied(old coordinator, coordinator, [id])
     invariant if coordinator.jobs.is_empty() {
-      every each in shard.replicas[..done] { not is_unwanted(each, shard) }
+      every each in shard.replicas[..done] { not is_unwanted(each, shard, coordinator.cluster) }
     }
 
     invariant if coordinator.has_free_slot() {

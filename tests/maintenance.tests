@@ -2,10 +2,13 @@
 
 import /core/cluster { Holding }
 import /core/coordinator { Coordinator, NewMachine, Settings }
-import /core/fixtures { add_shard, with_machines }
+import /core/fixtures {
+  add_machine, add_shard, copy_step, drop_step, finish_all, promote_step, with_machines,
+}
 import /core/shard { MachineId, RackId, ShardId }
-import /shardmove { InMaintenance, in_maintenance }
-import ./controller { usual }
+import /planner/stuck { Obstacle, Stuck }
+import /shardmove { InMaintenance, in_maintenance, plan, stuck_shards }
+import ./controller { next_steps, one_at_a_time, settle, settle_failing, usual }
 
 const no_evening_out = Settings { ..usual, tolerance_percent: 100 }
 
@@ -48,6 +51,8 @@ fn waiting(machine: u64, held_by: [u64] = []) -> InMaintenance {
   }
 }
 
+fn stuck(shard: u64, reason: Obstacle) -> List<Stuck> { [Stuck { shard: ShardId(shard), reason }] }
+
 test "machines are listed in the order of asking or adding, which a repeat doesn't change" {
   var coordinator = three_copies()
   ask(edit coordinator, [31, 11])
@@ -80,4 +85,94 @@ test "a waiting machine is held by each of its shards that can't do without it" 
   add_shard(edit coordinator, 1, 1, 1, [21])
   ask(edit coordinator, [11])
   expect in_maintenance(coordinator) == [away(51), waiting(11, [2, 3, 4, 5, 6])]
+}
+
+test "a repair goes around the machines that are away, even if the others have failed for it" {
+  var coordinator = with_machines([21, 41], no_evening_out)
+  add_shard(edit coordinator, 7, 30, 3, [21])
+  add_away(edit coordinator, 11, [7])
+  add_away(edit coordinator, 31)
+  expect next_steps(edit coordinator) == [copy_step(7, 21, 41)]
+  finish_all(edit coordinator, :failed)
+  expect settle(edit coordinator) == [drop_step(7, 41), copy_step(7, 21, 41), promote_step(7, 41)]
+}
+
+test "copies that are away don't count in choosing which shard has the fewest" {
+  var coordinator = with_machines([21, 31, 41], one_at_a_time)
+  add_shard(edit coordinator, 1, 10, 3, [21])
+  add_shard(edit coordinator, 2, 20, 3, [21, 31])
+  add_away(edit coordinator, 11, [1])
+  expect next_steps(edit coordinator)[0].shard == ShardId(1)
+}
+
+test "a repair whose only source or place is away waits, and holds up no move" {
+  var coordinator = with_machines([21, 22], no_evening_out)
+  add_shard(edit coordinator, 1, 10, 1, [21])
+  coordinator.set_retiring(MachineId(21), true)
+  is_source_away = each(true, false)
+  add_shard(edit coordinator, 7, 30, 2, if is_source_away { [] } else { [22] })
+  add_away(edit coordinator, 11, if is_source_away { [7] } else { [] })
+  coordinator.set_capacity(MachineId(11), 30)
+  coordinator.set_capacity(MachineId(22), 40)
+  expect settle(edit coordinator) == [copy_step(1, 21, 22), promote_step(1, 22), drop_step(1, 21)]
+  expect stuck_shards(coordinator) == stuck(7, :in_maintenance)
+
+  end(edit coordinator, [11])
+  expect settle(edit coordinator).size == 2 and stuck_shards(coordinator).is_empty()
+}
+
+test "the other reasons come first, judged as if the machines that are away could be used" {
+  var coordinator = with_machines([21], no_evening_out)
+  add_shard(edit coordinator, 7, 30, 2, [21])
+  add_away(edit coordinator, 22)
+  expect stuck_shards(coordinator) == stuck(7, :no_free_rack)
+
+  add_away(edit coordinator, 11)
+  coordinator.set_capacity(MachineId(11), 29)
+  expect stuck_shards(coordinator) == stuck(7, :no_room)
+
+  coordinator.set_capacity(MachineId(11), 30)
+  add_machine(edit coordinator, 31)
+  _ = settle_failing(edit coordinator, step => step.action != :drop)
+  coordinator.remove_machine(MachineId(31))
+  expect stuck_shards(coordinator) == stuck(7, :keeps_failing)
+
+  coordinator.retry_failed()
+  expect stuck_shards(coordinator) == stuck(7, :in_maintenance)
+}
+
+test "a partial copy is dropped unless it's away, and a spare waits while any copy is" {
+  var coordinator = three_copies()
+  coordinator.set_shard(ShardId(7), 30, 2)
+  coordinator.set_capacity(MachineId(31), 50)  // It's now the fullest.
+  add_away(edit coordinator, 51)
+  for machine in [41, 51] { damage(edit coordinator, 7, u64(machine)) }
+  expect settle(edit coordinator) == [drop_step(7, 41)]
+  expect stuck_shards(coordinator).is_empty()
+
+  end(edit coordinator, [51])
+  expect settle(edit coordinator) == [drop_step(7, 51), drop_step(7, 31)]
+}
+
+test "a repair that has arrived beside a partial copy that's away is listed until that's back" {
+  var coordinator = with_machines([11, 21], no_evening_out)
+  add_shard(edit coordinator, 7, 30, 2, [11])
+  expect next_steps(edit coordinator) == [copy_step(7, 11, 21)]
+  finish_all(edit coordinator)
+  add_away(edit coordinator, 22)
+  damage(edit coordinator, 7, 22)
+  expect settle(edit coordinator).is_empty()
+  expect stuck_shards(coordinator) == stuck(7, :in_maintenance)
+
+  end(edit coordinator, [22])
+  expect settle(edit coordinator) == [drop_step(7, 22), promote_step(7, 21)]
+}
+
+test "a copy stays canceled if its source comes back as away" {
+  var coordinator = with_machines([11, 21], no_evening_out)
+  add_shard(edit coordinator, 7, 30, 2, [11])
+  id = plan(edit coordinator).start[0].id
+  coordinator.remove_machine(MachineId(11))
+  add_away(edit coordinator, 11, [7])
+  expect plan(edit coordinator).cancel == [id]
 }

@@ -24,23 +24,29 @@ pub proof fn finds_least_failed(id: ShardId, coordinator: Coordinator) {
 
   require coordinator.cluster.shards.has(id)
 
-  claim if has_source(shard) and coordinator.jobs.is_empty() { has_idle_source(id, coordinator) }
-  claim if any _, machine in machines { can_receive(machine, shard) } {
+  claim if has_reachable_source(shard, coordinator.cluster) and coordinator.jobs.is_empty() {
+    has_idle_source(id, coordinator)
+  }
+
+  claim if any machine, _ in machines { can_receive(machine, shard, coordinator.cluster) } {
     any machine, _ in machines { is_best_place(machine, id, coordinator) }
   }
 
-  sources = shard.replicas.filter(replica => replica.state == :complete)
+  sources = shard.replicas.filter(replica => can_be_read(replica, coordinator.cluster))
   if sources.min_by(replica => blame(replica.machine, id, coordinator.failures)) is some(best) {
-    prove shard.replicas.has(best) and best.state == :complete
+    prove shard.replicas.has(best) and can_be_read(best, coordinator.cluster)
     prove every other in shard.replicas {
-      other.state != :complete
+      not can_be_read(other, coordinator.cluster)
         or blame(best.machine, id, coordinator.failures)
           <= blame(other.machine, id, coordinator.failures)
     }
   }
 
-  places = machines.keys().filter(machine => can_receive(machines[machine], shard))
-  prove every machine, each in machines { places.has(machine) == can_receive(each, shard) }
+  places = machines.keys().filter(machine => can_receive(machine, shard, coordinator.cluster))
+  prove every machine, _ in machines {
+    places.has(machine) == can_receive(machine, shard, coordinator.cluster)
+  }
+
   if places.min_by(machine => blame(machine, id, coordinator.failures)) is some(best) {
     prove is_best_place(best, id, coordinator)
   }
@@ -63,10 +69,8 @@ pub proof fn frees_no_repair(was: Coordinator, now: Coordinator, id: ShardId) {
 
   if now.cluster.shards.get(id) == was.cluster.shards.get(id) and is_ready_for_repair(id, now) {
     shard = was.cluster.shards[id]
-    prove every machine, each in now.cluster.machines {
-      if can_receive(each, shard) {
-        was.cluster.machines.has(machine) and can_receive(was.cluster.machines[machine], shard)
-      }
+    prove every machine, _ in now.cluster.machines {
+      if can_receive(machine, shard, now.cluster) { can_receive(machine, shard, was.cluster) }
     }
 
     finds_least_failed(id, was)
@@ -189,27 +193,31 @@ pub proof fn frees_no_promotes(was: Coordinator, now: Coordinator) {
 // With no step running, and none that any part of the planner would order, the work is done.
 pub proof fn nothing_is_left(coordinator: Coordinator) {
   require coordinator.jobs.is_empty()
-    and every _, shard in coordinator.cluster.shards { is_tidy(shard) }
+    and every _, shard in coordinator.cluster.shards { is_tidy(shard, coordinator.cluster) }
   require not has_possible_repair(coordinator) and not has_possible_evacuation(coordinator)
   claim is_all_done(coordinator)
 
   prove every id, shard in coordinator.cluster.shards {
-    is_right(shard, coordinator.cluster) or is_stuck(id, coordinator)
+    is_right(shard, coordinator.cluster)
+      or is_stuck(id, coordinator)
+      or keeps_extras(shard, coordinator.cluster)
   } by {
     is_at_rest(coordinator, id)
   }
 }
 
-// A tidy shard with no step running has only complete and partial replicas.
+// A tidy shard with no step running has only complete and partial replicas, unless one that's away
+// is in the way.
 proof fn is_at_rest(coordinator: Coordinator, id: ShardId) {
   spec shard = coordinator.cluster.shards[id]
 
   require coordinator.jobs.is_empty()
     and coordinator.cluster.shards.has(id)
-    and is_tidy(coordinator.cluster.shards[id])
+    and is_tidy(coordinator.cluster.shards[id], coordinator.cluster)
 
-  claim every replica in shard.replicas { replica.state is :complete | :partial }
-  claim if has_source(shard) {
+  claim has_blocked_arrival(shard, coordinator.cluster)
+    or every replica in shard.replicas { replica.state is :complete | :partial }
+  claim if has_source(shard) and not has_away_copy(shard, coordinator.cluster) {
     every replica in shard.replicas { replica.state == :complete }
   }
 
