@@ -468,12 +468,15 @@ pub fn Coordinator.is_busy(self, machine: MachineId) -> Bool {
   @copies_on(machine) >= @settings.max_copies_per_machine
 }
 
-// Whether the running steps leave room for this one, and its shard's failures don't rule it out.
+// Whether the running steps leave room for this one, and neither its shard's failures nor
+// maintenance rule it out.
 fn Coordinator.is_ready_for(self, step: Step) -> Bool {
   if not @has_free_slot() or @is_working_on(step.shard, step.machine) { return false }
   match step.action {
-    :copy_from(source) =>
-      not @is_busy(source) and not @is_busy(step.machine) and not @failures.is_at_limit(step.shard)
+    :copy_from(source) => not @is_busy(source)
+      and not @is_busy(step.machine)
+      and not @failures.is_at_limit(step.shard)
+      and not step.is_barred_move(@cluster)
     :promote => true
     :drop => not @is_reading(step.shard, step.machine)
   }

@@ -6,9 +6,9 @@ import ./shard { MachineId, Replica, Shard }
 // A machine is waiting until a plan clears it. It may then be switched off, and is away.
 pub type Stage = waiting | away
 
-// The machines that a copy may go to. A repair may use any that's reachable. `all` is only for
-// telling why a shard is stuck.
-pub type Pool = all | reachable
+// The machines that a copy may go to. A repair may use any that's reachable, and a move only one
+// that's in service. `all` is only for telling why a shard is stuck.
+pub type Pool = all | reachable | in_service
 
 pub data Maintenance {
   stages: Map<MachineId, Stage> = Map(),  // In the order of asking.
@@ -20,6 +20,7 @@ pub fn Maintenance.admits(self, machine: MachineId, pool: Pool) -> Bool {
   match pool {
     :all => true
     :reachable => not @is_away(machine)
+    :in_service => not @stages.has(machine)
   }
 }
 
@@ -39,6 +40,11 @@ pub fn Maintenance.set(edit self, machine: MachineId, stage: Stage?) {
 // Whether any of the shard is on a machine that's away.
 pub fn Maintenance.has_away(self, shard: Shard) -> Bool {
   shard.replicas.any(replica => @is_away(replica.machine))
+}
+
+// Whether no move may begin for the shard.
+pub fn Maintenance.pins(self, shard: Shard) -> Bool {
+  shard.replicas.any(replica => @stages.has(replica.machine))
 }
 
 // Whether the replica can be copied from.

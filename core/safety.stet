@@ -62,14 +62,22 @@ pub spec fn only_replaces(step: Step, was: Cluster, now: Cluster) -> Bool {
   }
 }
 
-// A complete replica's drop is only ordered while none of its shard is away.
+// The step may not be ordered, though it may carry on if it already was. That's so of a complete
+// replica's drop while any of its shard is away, and of a move to a machine in maintenance or of a
+// shard that one holds.
 pub spec fn waits_for_maintenance(job: Job, cluster: Cluster) -> Bool {
-  job.step.action == :drop and job.previous == :complete and is_partly_away(job.step.shard, cluster)
-}
-
-pub spec fn is_partly_away(id: ShardId, cluster: Cluster) -> Bool {
-  any machine: MachineId {
-    is_away(machine, cluster) and cluster.state_of(id, machine) is not none
+  id = job.step.shard
+  stages = cluster.maintenance.stages
+  match job.step.action {
+    :drop => job.previous == :complete and any machine: MachineId {
+      is_away(machine, cluster) and cluster.state_of(id, machine) is not none
+    }
+    :copy_from(_) => cluster.shards.has(id)
+      and not cluster.shards[id].is_short()
+      and (stages.has(job.step.machine) or any machine: MachineId {
+        stages.has(machine) and cluster.state_of(id, machine) is not none
+      })
+    :promote => false
   }
 }
 

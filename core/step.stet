@@ -49,6 +49,14 @@ fn Step.uses_away(self, maintenance: Maintenance) -> Bool {
   maintenance.is_away(@machine) or (@action is :copy_from(source) and maintenance.is_away(source))
 }
 
+// Whether this would begin a move to a machine in maintenance, or of a shard that has to stay put.
+pub fn Step.is_barred_move(self, cluster: Cluster) -> Bool {
+  shard = cluster.shards.get(@shard) else return false
+  @action is :copy_from(_)
+    and not shard.is_short()
+    and (cluster.maintenance.stages.has(@machine) or cluster.maintenance.pins(shard))
+}
+
 pub fn Step.has_damaged_source(self, cluster: Cluster) -> Bool {
   @action is :copy_from(source) and cluster.shards[@shard].state_on(source) == :partial
 }

@@ -9,7 +9,7 @@ import /core/failures { Failures }
 import /core/shard { MachineId, RackId, Shard, ShardId }
 import ./needs { is_short, repaired_nothing }
 import ./room { must_give_way }
-import ./targets { Host, Targets, full, hosts, start_copy }
+import ./targets { Host, Targets, full, hosts, is_outgoing, start_copy }
 
 type Move { shard: ShardId, donor: Host, target: Host }
 
@@ -43,7 +43,7 @@ fn counts_on_others(move: Move, coordinator: Coordinator) -> Bool {
   }
 
   for id, machine in coordinator.donors {
-    if machine == target.id and shards[id].state_on(machine) == :complete {
+    if machine == target.id and is_outgoing(shards[id], machine, coordinator.cluster) {
       target.load += shards[id].size
     }
   }
@@ -63,7 +63,7 @@ pub fn forget_ended_moves(edit coordinator: Coordinator) {
 fn next_move(coordinator: Coordinator, edit exhausted: Set<MachineId>) -> Move? {
   claim if result is some(move) { not is_short(move.shard, coordinator.cluster) }
 
-  ranked = hosts(coordinator, :reachable)
+  ranked = hosts(coordinator, :in_service)
     .sorted_by(host => (not is_overfilled(host), -host.fullness(), host.id))
   receivers = ranked.filter(host => host.allowance > 0)
   emptiest = try receivers.last()
@@ -110,11 +110,12 @@ fn best_shard(coordinator: Coordinator, donor: Host, targets: Targets) -> ShardI
   claim if result is some(id) { not is_short(id, coordinator.cluster) }
 
   failures = coordinator.failures
+  maintenance = coordinator.cluster.maintenance
   in_rack = targets.largest_in(donor.rack)
   coordinator.cluster.contents[donor.id]
     .filter_map(id => {
       shard = coordinator.cluster.shards[id]
-      if not shard.is_exact() or shard.size == 0 { return none }
+      if not shard.is_exact() or shard.size == 0 or maintenance.pins(shard) { return none }
       if unfailed_allowance(id, shard, [], targets, failures) is some(allowance) {
         return (false, (shard.size - allowance / 2).abs(), id)
       }

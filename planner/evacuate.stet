@@ -5,7 +5,7 @@ import /core/cluster { Cluster }
 import /core/coordinator { Coordinator }
 import /core/shard { Shard, ShardId, each_has_its_state }
 import ./needs {
-  can_evacuate, finds_least_failed, has_source, is_candidate, frees_no_evacuation,
+  can_evacuate, finds_least_failed, has_reachable_source, is_candidate, frees_no_evacuation,
   has_possible_evacuation, is_on_retiring, needs_move, only_evacuated, repaired_nothing,
 }
 import ./room { must_give_way }
@@ -47,7 +47,7 @@ pub fn evacuate(edit coordinator: Coordinator, urgent: [ShardId]) -> Bool {
   claim result or not coordinator.jobs.is_empty()
   claim if result { not has_possible_evacuation(coordinator) }
 
-  var ids = misplaced_shards(coordinator.cluster), targets = all_targets(coordinator, :reachable)
+  var ids = misplaced_shards(coordinator.cluster), targets = all_targets(coordinator, :in_service)
 
   // The largest go first, as they're the hardest to find room for.
   ids.sort_by_int(id => -coordinator.cluster.shards[id].size)
@@ -57,7 +57,7 @@ pub fn evacuate(edit coordinator: Coordinator, urgent: [ShardId]) -> Bool {
 
   for done, id in ids {
     invariant repaired_nothing(old coordinator, coordinator)
-      and targets.is_complete(coordinator.cluster, :reachable)
+      and targets.is_complete(coordinator.cluster, :in_service)
       and only_evacuated(old coordinator, coordinator)
 
     invariant every other: ShardId {
@@ -68,8 +68,10 @@ pub fn evacuate(edit coordinator: Coordinator, urgent: [ShardId]) -> Bool {
     if coordinator.failures.is_at_limit(id) { continue }
 
     shard = coordinator.cluster.shards[id]
+    if coordinator.cluster.maintenance.pins(shard) { continue }
+
     leaving = retiring_racks(shard, coordinator.cluster)
-    proof finds_every_place(targets, shard, leaving, was.cluster, :reachable)
+    proof finds_every_place(targets, shard, leaving, was.cluster, :in_service)
     target = targets.best_for(id, shard, leaving, coordinator.failures)?.id else continue
     if must_give_way(coordinator, target, urgent) { return false }
     proof finds_least_failed(id, was)
@@ -77,10 +79,10 @@ pub fn evacuate(edit coordinator: Coordinator, urgent: [ShardId]) -> Bool {
     prove was.cluster.machines.get(target) is some(machine)
       and is_candidate(machine, shard, was.cluster)
       and machine.used + shard.size <= machine.capacity
-    prove if was.jobs.is_empty() { has_source(shard) }
+    prove if was.jobs.is_empty() { has_reachable_source(shard, was.cluster) }
     if not start_copy(edit coordinator, id, target) { return false }
     proof frees_no_evacuation(was, coordinator)
-    targets = all_targets(coordinator, :reachable)
+    targets = all_targets(coordinator, :in_service)
   }
 
   true

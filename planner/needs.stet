@@ -55,7 +55,16 @@ pub spec fn has_away_copy(shard: Shard, cluster: Cluster) -> Bool {
 }
 
 pub spec fn is_in_pool(machine: MachineId, pool: Pool, cluster: Cluster) -> Bool {
-  pool == :all or not is_away(machine, cluster)
+  match pool {
+    :all => true
+    :reachable => not is_away(machine, cluster)
+    :in_service => not cluster.maintenance.stages.has(machine)
+  }
+}
+
+// A machine in maintenance holds the shard, so no move may begin for it.
+pub spec fn must_stay(shard: Shard, cluster: Cluster) -> Bool {
+  any replica in shard.replicas { cluster.maintenance.stages.has(replica.machine) }
 }
 
 // The machine isn't retiring, and its rack has none of the shard.
@@ -96,9 +105,23 @@ pub spec fn has_place(shard: Shard, cluster: Cluster, pool: Pool) -> Bool {
   }
 }
 
+// The rules for maintenance let the shard be copied to the machine.
+pub spec fn may_use(machine: MachineId, shard: Shard, cluster: Cluster) -> Bool {
+  if shard.replicas.count(replica => replica.state == :complete) < shard.required {
+    is_in_pool(machine, :reachable, cluster)
+  } else {
+    is_in_pool(machine, :in_service, cluster) and not must_stay(shard, cluster)
+  }
+}
+
 // It has a source and a place that the rules for maintenance let it use.
 pub spec fn can_be_copied(shard: Shard, cluster: Cluster) -> Bool {
-  has_reachable_source(shard, cluster) and has_place(shard, cluster, :reachable)
+  has_reachable_source(shard, cluster)
+    and if shard.replicas.count(replica => replica.state == :complete) < shard.required {
+      has_place(shard, cluster, :reachable)
+    } else {
+      not must_stay(shard, cluster) and has_place(shard, cluster, :in_service)
+    }
 }
 
 // It could be copied, and hasn't failed too often for that.

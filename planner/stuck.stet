@@ -63,6 +63,7 @@ pub fn find_stuck(coordinator: Coordinator) -> List<Stuck> {
 
   targets = all_targets(coordinator, :all)
   for_repairs = all_targets(coordinator, :reachable)
+  for_moves = all_targets(coordinator, :in_service)
   racks = Set.of(cluster.machines.filter_map((_, machine) => if machine.is_retiring {
     none
   } else {
@@ -105,7 +106,7 @@ pub fn find_stuck(coordinator: Coordinator) -> List<Stuck> {
       found.push(Stuck { shard: id, reason })
     } else if coordinator.failures.is_at_limit(id) {
       found.push(Stuck { shard: id, reason: :keeps_failing })
-    } else if not has_route(shard, for_repairs, cluster) {
+    } else if not has_route(shard, for_repairs, for_moves, cluster) {
       found.push(Stuck { shard: id, reason: :in_maintenance })
     }
   }
@@ -130,15 +131,18 @@ fn obstacle(shard: Shard, racks: Set<RackId>, targets: Targets, cluster: Cluster
 }
 
 // Whether the shard has a source and a place that maintenance leaves it.
-fn has_route(shard: Shard, for_repairs: Targets, cluster: Cluster) -> Bool {
+fn has_route(shard: Shard, for_repairs: Targets, for_moves: Targets, cluster: Cluster) -> Bool {
   proved require for_repairs.is_complete(cluster, :reachable)
+  proved require for_moves.is_complete(cluster, :in_service)
   proved require is_placed(shard, cluster.machines)
   claim result == can_be_copied(shard, cluster)
 
   leaving = retiring_racks(shard, cluster)
   proof finds_every_place(for_repairs, shard, leaving, cluster, :reachable)
-  shard.replicas.any(replica => cluster.maintenance.is_source(replica))
-    and for_repairs.can_take(shard, leaving)
+  proof finds_every_place(for_moves, shard, leaving, cluster, :in_service)
+  if not shard.replicas.any(replica => cluster.maintenance.is_source(replica)) { return false }
+  if shard.is_short() { return for_repairs.can_take(shard, leaving) }
+  not cluster.maintenance.pins(shard) and for_moves.can_take(shard, leaving)
 }
 
 spec fn are_open_racks(racks: Set<RackId>, cluster: Cluster) -> Bool {

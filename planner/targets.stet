@@ -5,13 +5,13 @@ import /core/cluster { Cluster, is_placed }
 import /core/coordinator { Coordinator, only_ordered }
 import /core/failures { Failures }
 import /core/maintenance { Pool }
-import /core/safety { is_away }
 import /core/shard {
   MachineId, Positive, RackId, Shard, ShardId, each_has_its_state, is_only_one_in,
 }
 import /core/step { Step }
 import ./needs {
   blame, can_be_read, is_candidate, is_in_pool, has_idle_source, has_place, is_idle, may_replace_in,
+  may_use,
 }
 
 // Fullness is measured in millionths of a machine's capacity.
@@ -79,10 +79,17 @@ fn outgoing_bytes(coordinator: Coordinator) -> Map<MachineId, Int> {
 
   for id, donor in coordinator.donors {
     shard = coordinator.cluster.shards[id]
-    if shard.state_on(donor) == :complete { outgoing.get_or_insert(donor, 0) += shard.size }
+    if is_outgoing(shard, donor, coordinator.cluster) {
+      outgoing.get_or_insert(donor, 0) += shard.size
+    }
   }
 
   outgoing
+}
+
+// Whether a move's old replica is still to be dropped, and needn't wait for a machine that's away.
+pub fn is_outgoing(shard: Shard, donor: MachineId, cluster: Cluster) -> Bool {
+  shard.state_on(donor) == :complete and not cluster.maintenance.has_away(shard)
 }
 
 // The machines that may receive a copy.
@@ -267,14 +274,15 @@ pub fn start_copy(edit coordinator: Coordinator, id: ShardId, target: MachineId)
       }
   }
 
-  // It only gives up for want of a slot, a source or a target, or if the shard keeps failing.
+  // It only gives up for want of a slot, a source or a target, if the shard keeps failing, or for
+  // maintenance.
   claim if was.has_free_slot()
       and not has_hit_limit(id, was.failures)
       and has_idle_source(id, was)
       and was.cluster.machines.get(target) is some(machine)
       and is_candidate(machine, was.cluster.shards[id], was.cluster)
       and machine.used + was.cluster.shards[id].size <= machine.capacity
-      and not is_away(target, was.cluster)
+      and may_use(target, was.cluster.shards[id], was.cluster)
       and is_idle(target, was) {
     result
   }

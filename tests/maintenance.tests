@@ -7,7 +7,7 @@ import /core/fixtures {
 }
 import /core/shard { MachineId, RackId, ShardId }
 import /planner/stuck { Obstacle, Stuck }
-import /shardmove { InMaintenance, in_maintenance, plan, stuck_shards }
+import /shardmove { InMaintenance, Plan, in_maintenance, plan, stuck_shards }
 import ./controller { next_steps, one_at_a_time, settle, settle_failing, usual }
 
 const no_evening_out = Settings { ..usual, tolerance_percent: 100 }
@@ -175,4 +175,68 @@ test "a copy stays canceled if its source comes back as away" {
   coordinator.remove_machine(MachineId(11))
   add_away(edit coordinator, 11, [7])
   expect plan(edit coordinator).cancel == [id]
+}
+
+test "nothing is evened out to a machine that's away, or for a shard that one holds" {
+  off: u64 = each(31, 11)
+  var coordinator = with_machines([], usual)
+  for id in 1..=4 { add_shard(edit coordinator, u64(id), 20, 2, []) }
+  for (id, count) in [(11, 4), (21, 4), (31, 0)] {
+    shards = List.filled_by(count, at => u64(at + 1))
+    if u64(id) == off {
+      add_away(edit coordinator, off, shards)
+    } else {
+      add_machine(edit coordinator, u64(id), shards)
+    }
+  }
+
+  expect in_maintenance(coordinator) == [away(off)]
+  expect plan(edit coordinator) == Plan { cancel: [], start: [] }
+  expect stuck_shards(coordinator).is_empty()
+
+  end(edit coordinator, [off])
+  expect next_steps(edit coordinator)[0] == copy_step(1, 11, 31)
+}
+
+test "no move begins to a waiting machine or for its shards, and the others move as usual" {
+  var coordinator = with_machines([11, 21, 31, 41], usual)
+  add_shard(edit coordinator, 1, 40, 2, [11, 21])
+  add_shard(edit coordinator, 2, 20, 1, [11])
+  add_shard(edit coordinator, 3, 1, 1, [41])
+  is_retiring = each(false, true)
+  coordinator.set_retiring(MachineId(11), is_retiring)
+  ask(edit coordinator, [21, 31])
+  expect settle(edit coordinator)[..3]
+    == [copy_step(2, 11, 41), promote_step(2, 41), drop_step(2, 11)]
+  expect coordinator.cluster.contents[MachineId(11)].has(ShardId(1))
+  expect stuck_shards(coordinator) == if is_retiring { stuck(1, :in_maintenance) } else { [] }
+}
+
+test "a move carries on when any of its machines is asked for" {
+  var coordinator = with_machines([11, 21, 31], no_evening_out)
+  add_shard(edit coordinator, 7, 30, 2, [11, 21])
+  coordinator.set_retiring(MachineId(21), true)
+  expect next_steps(edit coordinator) == [copy_step(7, 11, 31)]
+  ask(edit coordinator, [each(11, 21, 31)])
+  expect plan(edit coordinator) == Plan { cancel: [], start: [] }
+  finish_all(edit coordinator)
+  expect settle(edit coordinator) == [promote_step(7, 31), drop_step(7, 21)]
+}
+
+test "a repair may use waiting machines at both ends" {
+  var coordinator = with_machines([11, 21], no_evening_out)
+  add_shard(edit coordinator, 7, 30, 2, [11])
+  ask(edit coordinator, [11, 21])
+  expect stuck_shards(coordinator).is_empty()
+  expect settle(edit coordinator) == [copy_step(7, 11, 21), promote_step(7, 21)]
+}
+
+test "a machine whose drop has to wait is evened out by what it still holds" {
+  var coordinator = with_machines([11, 21, 31], Settings { ..usual, max_steps: 1 })
+  for id in 1..=2 { add_shard(edit coordinator, u64(id), 30, 1, [11]) }
+  expect next_steps(edit coordinator) == [copy_step(1, 11, 21)]
+  add_away(edit coordinator, 41, [1])
+  finish_all(edit coordinator)
+  expect settle(edit coordinator)
+    == [promote_step(1, 21), copy_step(2, 11, 31), promote_step(2, 31), drop_step(2, 11)]
 }
