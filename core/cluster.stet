@@ -78,6 +78,11 @@ pub spec fn Cluster.is_at_rest(self, machine: MachineId) -> Bool {
 
 pub fn Cluster.new() -> Cluster { Cluster {} }
 
+// Whether the shard can't stay on a machine, as that's retiring, or can't be cleared while it does.
+pub fn Cluster.must_leave(self, shard: Shard, machine: MachineId) -> Bool {
+  @machines[machine].is_retiring or @maintenance.evicts(shard, machine)
+}
+
 // Adds a machine along with what it already holds, so that it's never mistaken for an empty one.
 pub fn Cluster.add_machine(
   edit self,

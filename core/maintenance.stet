@@ -16,6 +16,8 @@ pub data Maintenance {
 
 pub fn Maintenance.is_away(self, machine: MachineId) -> Bool { @stages.get(machine) == :away }
 
+pub fn Maintenance.has_waiting(self) -> Bool { @stages.any((_, stage) => stage == :waiting) }
+
 pub fn Maintenance.admits(self, machine: MachineId, pool: Pool) -> Bool {
   match pool {
     :all => true
@@ -42,9 +44,20 @@ pub fn Maintenance.has_away(self, shard: Shard) -> Bool {
   shard.replicas.any(replica => @is_away(replica.machine))
 }
 
+// Whether the shard has to leave the machine before that can be cleared.
+pub fn Maintenance.evicts(self, shard: Shard, machine: MachineId) -> Bool {
+  shard.required == 1 and @stages.get(machine) == :waiting
+}
+
+pub fn Maintenance.evicts_any(self, shard: Shard) -> Bool {
+  shard.required == 1 and shard.replicas.any(replica => @evicts(shard, replica.machine))
+}
+
 // Whether no move may begin for the shard.
 pub fn Maintenance.pins(self, shard: Shard) -> Bool {
-  shard.replicas.any(replica => @stages.has(replica.machine))
+  shard.replicas.any(
+    replica => @stages.has(replica.machine) and not @evicts(shard, replica.machine)
+  )
 }
 
 // Whether the replica can be copied from.

@@ -64,7 +64,7 @@ pub spec fn only_replaces(step: Step, was: Cluster, now: Cluster) -> Bool {
 
 // The step may not be ordered, though it may carry on if it already was. That's so of a complete
 // replica's drop while any of its shard is away, and of a move to a machine in maintenance or of a
-// shard that one holds.
+// shard that one holds, unless the shard requires 1 and that machine is only waiting.
 pub spec fn waits_for_maintenance(job: Job, cluster: Cluster) -> Bool {
   id = job.step.shard
   stages = cluster.maintenance.stages
@@ -75,7 +75,9 @@ pub spec fn waits_for_maintenance(job: Job, cluster: Cluster) -> Bool {
     :copy_from(_) => cluster.shards.has(id)
       and not cluster.shards[id].is_short()
       and (stages.has(job.step.machine) or any machine: MachineId {
-        stages.has(machine) and cluster.state_of(id, machine) is not none
+        stages.has(machine)
+          and cluster.state_of(id, machine) is not none
+          and (cluster.shards[id].required > 1 or is_away(machine, cluster))
       })
     :promote => false
   }

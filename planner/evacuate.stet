@@ -6,12 +6,12 @@ import /core/coordinator { Coordinator }
 import /core/shard { Shard, ShardId, each_has_its_state }
 import ./needs {
   can_evacuate, finds_least_failed, has_reachable_source, is_candidate, frees_no_evacuation,
-  has_possible_evacuation, is_on_retiring, needs_move, only_evacuated, repaired_nothing,
+  has_possible_evacuation, has_to_leave, needs_move, only_evacuated, repaired_nothing,
 }
 import ./room { must_give_way }
-import ./targets { all_targets, finds_every_place, retiring_racks, start_copy }
+import ./targets { all_targets, finds_every_place, leaving_racks, start_copy }
 
-// The shards that have all of their replicas, but have one on a retiring machine or two in a rack.
+// The shards that have all of their replicas, but have to leave a machine or have two in a rack.
 pub fn misplaced_shards(cluster: Cluster) -> List<ShardId> {
   claim every id: ShardId {
     result.has(id) == (cluster.shards.has(id) and needs_move(cluster.shards[id], cluster))
@@ -29,9 +29,18 @@ pub fn misplaced_shards(cluster: Cluster) -> List<ShardId> {
     if machine.is_retiring { ids.add_all(cluster.contents[id]) }
   }
 
+  // One pass over the shards is far quicker than looking up those of many waiting machines.
+  if cluster.maintenance.has_waiting() {
+    ids.extend(cluster.shards.filter_map((id, shard) => if cluster.maintenance.evicts_any(shard) {
+      id
+    } else {
+      none
+    }))
+  }
+
   prove every id in ids { cluster.shards.has(id) }
   prove every id, shard in cluster.shards {
-    ids.has(id) == (not shard.is_in_order() or is_on_retiring(shard, cluster))
+    ids.has(id) == (not shard.is_in_order() or has_to_leave(shard, cluster))
   } by {
     each_has_its_state(shard)
   }
@@ -70,14 +79,14 @@ pub fn evacuate(edit coordinator: Coordinator, urgent: [ShardId]) -> Bool {
     shard = coordinator.cluster.shards[id]
     if coordinator.cluster.maintenance.pins(shard) { continue }
 
-    leaving = retiring_racks(shard, coordinator.cluster)
+    leaving = leaving_racks(shard, coordinator.cluster)
     proof finds_every_place(targets, shard, leaving, was.cluster, :in_service)
     target = targets.best_for(id, shard, leaving, coordinator.failures)?.id else continue
     if must_give_way(coordinator, target, urgent) { return false }
     proof finds_least_failed(id, was)
     proof frees_no_evacuation(old coordinator, was)
     prove was.cluster.machines.get(target) is some(machine)
-      and is_candidate(machine, shard, was.cluster)
+      and is_candidate(target, shard, was.cluster)
       and machine.used + shard.size <= machine.capacity
     prove if was.jobs.is_empty() { has_reachable_source(shard, was.cluster) }
     if not start_copy(edit coordinator, id, target) { return false }
@@ -88,7 +97,7 @@ pub fn evacuate(edit coordinator: Coordinator, urgent: [ShardId]) -> Bool {
   true
 }
 
-// Whether a step is running for a shard that's still on a retiring machine, or twice in a rack.
+// Whether a step is running for a shard that still has to leave a machine, or is twice in a rack.
 // One that keeps failing doesn't count.
 pub fn is_evacuating(coordinator: Coordinator) -> Bool {
   coordinator.jobs.any(job => {
@@ -96,7 +105,7 @@ pub fn is_evacuating(coordinator: Coordinator) -> Bool {
 
     shard = coordinator.cluster.shards[job.step.shard]
     shares_a_rack(shard)
-      or shard.replicas.any(replica => coordinator.cluster.machines[replica.machine].is_retiring)
+      or shard.replicas.any(replica => coordinator.cluster.must_leave(shard, replica.machine))
   })
 }
 

@@ -25,17 +25,26 @@ pub spec fn needs_repair(shard: Shard) -> Bool {
     < shard.required + (if is_doubled { 1 } else { 0 })
 }
 
-// It has just the copies that it requires, but one is on a retiring machine, or two share a rack.
+// It has just the copies that it requires, but one has to leave its machine, or two share a rack.
 pub spec fn needs_move(shard: Shard, cluster: Cluster) -> Bool {
   shard.replicas.size == shard.required
     and (every replica in shard.replicas { replica.state == :complete })
-    and (not shard.is_in_order() or is_on_retiring(shard, cluster))
+    and (not shard.is_in_order() or has_to_leave(shard, cluster))
 }
 
-pub spec fn is_on_retiring(shard: Shard, cluster: Cluster) -> Bool {
-  any replica in shard.replicas {
-    cluster.machines.has(replica.machine) and cluster.machines[replica.machine].is_retiring
-  }
+pub spec fn has_to_leave(shard: Shard, cluster: Cluster) -> Bool {
+  any replica in shard.replicas { is_leaving(replica.machine, shard, cluster) }
+}
+
+// The machine is retiring, or it's waiting to be cleared and the shard requires just one copy.
+pub spec fn is_leaving(machine: MachineId, shard: Shard, cluster: Cluster) -> Bool {
+  cluster.machines.has(machine)
+    and (cluster.machines[machine].is_retiring
+      or (shard.required == 1 and is_waiting(machine, cluster)))
+}
+
+pub spec fn is_waiting(machine: MachineId, cluster: Cluster) -> Bool {
+  cluster.maintenance.stages.has(machine) and cluster.maintenance.stages[machine] == :waiting
 }
 
 pub spec fn has_source(shard: Shard) -> Bool {
@@ -62,9 +71,12 @@ pub spec fn is_in_pool(machine: MachineId, pool: Pool, cluster: Cluster) -> Bool
   }
 }
 
-// A machine in maintenance holds the shard, so no move may begin for it.
+// A machine in maintenance holds the shard, and needn't be rid of it, so no move may begin for it.
 pub spec fn must_stay(shard: Shard, cluster: Cluster) -> Bool {
-  any replica in shard.replicas { cluster.maintenance.stages.has(replica.machine) }
+  any replica in shard.replicas {
+    is_away(replica.machine, cluster)
+      or (is_waiting(replica.machine, cluster) and shard.required > 1)
+  }
 }
 
 // The machine isn't retiring, and its rack has none of the shard.
@@ -80,27 +92,28 @@ pub spec fn can_receive(id: MachineId, shard: Shard, cluster: Cluster) -> Bool {
     and machine.used + shard.size <= machine.capacity
 }
 
-// The shard has to leave a retiring machine, whose replica is the only one in this rack.
+// The shard has to leave a machine, whose replica is the only one in this rack.
 pub spec fn may_replace_in(rack: RackId, shard: Shard, cluster: Cluster) -> Bool {
   needs_move(shard, cluster)
     and shard.replicas.count(replica => replica.rack == rack) == 1
     and any replica in shard.replicas {
-      replica.rack == rack
-        and cluster.machines.has(replica.machine)
-        and cluster.machines[replica.machine].is_retiring
+      replica.rack == rack and is_leaving(replica.machine, shard, cluster)
     }
 }
 
 // The machine could be given the copy that the shard needs, if it had the space.
-pub spec fn is_candidate(machine: Machine, shard: Shard, cluster: Cluster) -> Bool {
-  is_open_to(machine, shard)
-    or (not machine.is_retiring and may_replace_in(machine.rack, shard, cluster))
+pub spec fn is_candidate(id: MachineId, shard: Shard, cluster: Cluster) -> Bool {
+  cluster.machines.get(id) is some(machine)
+    and (is_open_to(machine, shard)
+      or (shard.is_absent_from(id)
+        and not machine.is_retiring
+        and may_replace_in(machine.rack, shard, cluster)))
 }
 
 pub spec fn has_place(shard: Shard, cluster: Cluster, pool: Pool) -> Bool {
   any id, machine in cluster.machines {
     is_in_pool(id, pool, cluster)
-      and is_candidate(machine, shard, cluster)
+      and is_candidate(id, shard, cluster)
       and machine.used + shard.size <= machine.capacity
   }
 }
@@ -285,7 +298,7 @@ pub spec fn moves_after_repairs(was: Coordinator, now: Coordinator) -> Bool {
   }
 }
 
-// A shard could start to leave a retiring machine or a shared rack, if only by waiting its turn.
+// A shard could start to leave its machine or a shared rack, if only by waiting its turn.
 pub spec fn can_evacuate(id: ShardId, coordinator: Coordinator) -> Bool {
   coordinator.cluster.shards.get(id) is some(shard)
     and needs_move(shard, coordinator.cluster)
@@ -342,7 +355,7 @@ pub spec fn is_unwanted(replica: Replica, shard: Shard, cluster: Cluster) -> Boo
 }
 
 // Each shard has just its required copies, complete, in different racks and on machines that
-// aren't retiring, or else it's stuck, or has more than that until a machine that's away is back.
+// it needn't leave, or else it's stuck, or has more than that until a machine that's away is back.
 pub spec fn is_all_done(coordinator: Coordinator) -> Bool {
   every id, shard in coordinator.cluster.shards {
     is_right(shard, coordinator.cluster)
@@ -359,7 +372,7 @@ spec fn keeps_extras(shard: Shard, cluster: Cluster) -> Bool {
 }
 
 spec fn is_right(shard: Shard, cluster: Cluster) -> Bool {
-  shard.is_in_order() and not is_on_retiring(shard, cluster)
+  shard.is_in_order() and not has_to_leave(shard, cluster)
 }
 
 // The shard keeps the machines that hold it from being cleared.

@@ -2,7 +2,7 @@
 
 import /core/coordinator { Coordinator }
 import /core/shard { MachineId, ShardId }
-import ./targets { is_open, retiring_racks }
+import ./targets { is_open, leaving_racks }
 
 // Whether a move has to wait, because one of the `urgent` shards may soon fit on its target. Those
 // are shards that have no room as things stand.
@@ -17,7 +17,7 @@ pub fn must_give_way(coordinator: Coordinator, target: MachineId, urgent: [Shard
   urgent.any(other => {
     shard = coordinator.cluster.shards[other]
     shard.size <= most_room
-      and is_open(machine.rack, shard, retiring_racks(shard, coordinator.cluster))
+      and is_open(machine.rack, shard, leaving_racks(shard, coordinator.cluster))
   })
 }
 

@@ -9,7 +9,7 @@ import ./needs {
   can_be_copied, has_blocked_arrival, has_place, has_source, is_candidate, is_stuck, needs_copy,
   needs_repair, tests_agree,
 }
-import ./targets { Targets, all_targets, finds_every_place, is_open, retiring_racks }
+import ./targets { Targets, all_targets, finds_every_place, is_open, leaving_racks }
 
 pub type Obstacle =
   | no_complete_copy  // There's nothing to copy from.
@@ -45,7 +45,7 @@ spec fn reason_for(id: ShardId, shard: Shard, coordinator: Coordinator) -> Obsta
 spec fn obstacle_in(cluster: Cluster, shard: Shard) -> Obstacle? {
   if has_source(shard) and has_place(shard, cluster, :all) { return none }
   if not has_source(shard) { return :no_complete_copy }
-  if any _, machine in cluster.machines { is_candidate(machine, shard, cluster) } {
+  if any id, _ in cluster.machines { is_candidate(id, shard, cluster) } {
     :no_room
   } else {
     :no_free_rack
@@ -119,15 +119,22 @@ fn obstacle(shard: Shard, racks: Set<RackId>, targets: Targets, cluster: Cluster
   proved require is_placed(shard, cluster.machines)
   claim result == obstacle_in(cluster, shard)
 
-  leaving = retiring_racks(shard, cluster)
+  leaving = leaving_racks(shard, cluster)
   proof finds_every_place(targets, shard, leaving, cluster, :all)
   proof tests_agree(shard)
-  prove racks.any(rack => is_open(rack, shard, leaving))
-    == any _, machine in cluster.machines { is_candidate(machine, shard, cluster) }
 
   if shard.complete_count() == 0 { return :no_complete_copy }
   if not racks.any(rack => is_open(rack, shard, leaving)) { return :no_free_rack }
-  if targets.can_take(shard, leaving) { none } else { :no_room }
+
+  // A waiting machine is in the rack that its shard is leaving, but is no place for that shard.
+  is_evicted = shard.is_exact() and cluster.maintenance.evicts_any(shard)
+  if is_evicted
+      and cluster.machines.all((id, each) => each.is_retiring or shard.state_on(id) is not none) {
+    return :no_free_rack
+  }
+
+  if not targets.can_take(shard, leaving) { return :no_room }
+  if is_evicted and not targets.can_take_elsewhere(shard, leaving) { :no_room } else { none }
 }
 
 // Whether the shard has a source and a place that maintenance leaves it.
@@ -137,7 +144,7 @@ fn has_route(shard: Shard, for_repairs: Targets, for_moves: Targets, cluster: Cl
   proved require is_placed(shard, cluster.machines)
   claim result == can_be_copied(shard, cluster)
 
-  leaving = retiring_racks(shard, cluster)
+  leaving = leaving_racks(shard, cluster)
   proof finds_every_place(for_repairs, shard, leaving, cluster, :reachable)
   proof finds_every_place(for_moves, shard, leaving, cluster, :in_service)
   if not shard.replicas.any(replica => cluster.maintenance.is_source(replica)) { return false }

@@ -150,19 +150,19 @@ pub spec fn Targets.is_complete(self, cluster: Cluster, pool: Pool) -> Bool {
     }
 }
 
-// The racks in which the shard's only replica is on a retiring machine, and may be replaced.
-pub fn retiring_racks(shard: Shard, cluster: Cluster) -> List<RackId> {
+// The racks in which the shard's only replica has to leave its machine, and may be replaced.
+pub fn leaving_racks(shard: Shard, cluster: Cluster) -> List<RackId> {
   proved require is_placed(shard, cluster.machines)
-  claim are_retiring_racks(result, shard, cluster)
+  claim are_leaving_racks(result, shard, cluster)
 
   shard.replicas.filter_map(replica => {
     is_leaving =
-      shard.is_replaceable_in(replica.rack) and cluster.machines[replica.machine].is_retiring
+      shard.is_replaceable_in(replica.rack) and cluster.must_leave(shard, replica.machine)
     if is_leaving { replica.rack } else { none }
   })
 }
 
-pub spec fn are_retiring_racks(racks: [RackId], shard: Shard, cluster: Cluster) -> Bool {
+pub spec fn are_leaving_racks(racks: [RackId], shard: Shard, cluster: Cluster) -> Bool {
   every rack: RackId { racks.has(rack) == may_replace_in(rack, shard, cluster) }
 }
 
@@ -173,8 +173,15 @@ pub proof fn finds_every_place(
   cluster: Cluster,
   pool: Pool,
 ) {
-  require targets.is_complete(cluster, pool) and are_retiring_racks(leaving, shard, cluster)
-  claim targets.can_take(shard, leaving) == has_place(shard, cluster, pool)
+  require targets.is_complete(cluster, pool) and are_leaving_racks(leaving, shard, cluster)
+  claim has_place(shard, cluster, pool) == any host in targets.hosts {
+    host.can_take(shard, leaving) and shard.is_absent_from(host.id)
+  }
+
+  // Only a waiting machine can seem to be a place for its own shard.
+  claim if pool == :in_service or shard.is_short() or not cluster.maintenance.evicts_any(shard) {
+    targets.can_take(shard, leaving) == has_place(shard, cluster, pool)
+  }
 }
 
 // The largest allowance in one rack. It's negative if no machine there may receive anything.
@@ -191,6 +198,15 @@ pub fn Targets.can_take(self, shard: Shard, leaving: [RackId]) -> Bool {
   claim result == any host in @hosts { host.can_take(shard, leaving) }
 
   @allowance_for(shard, leaving) is some(allowance) and shard.size <= allowance
+}
+
+// The same, without the machines that hold the shard. This has to try each host.
+pub fn Targets.can_take_elsewhere(self, shard: Shard, leaving: [RackId]) -> Bool {
+  claim result == any host in @hosts {
+    host.can_take(shard, leaving) and shard.is_absent_from(host.id)
+  }
+
+  @hosts.any(host => host.can_take(shard, leaving) and shard.state_on(host.id) is none)
 }
 
 // Of the machines that may receive the shard, the one that has failed least for it. A tie goes to a
@@ -280,7 +296,7 @@ pub fn start_copy(edit coordinator: Coordinator, id: ShardId, target: MachineId)
       and not has_hit_limit(id, was.failures)
       and has_idle_source(id, was)
       and was.cluster.machines.get(target) is some(machine)
-      and is_candidate(machine, was.cluster.shards[id], was.cluster)
+      and is_candidate(target, was.cluster.shards[id], was.cluster)
       and machine.used + was.cluster.shards[id].size <= machine.capacity
       and may_use(target, was.cluster.shards[id], was.cluster)
       and is_idle(target, was) {
@@ -290,7 +306,7 @@ pub fn start_copy(edit coordinator: Coordinator, id: ShardId, target: MachineId)
   source = best_source(id, coordinator) else return false
   proof each_has_its_state(was.cluster.shards[id])
   prove if was.cluster.machines.get(target) is some(machine)
-      and is_candidate(machine, was.cluster.shards[id], was.cluster) {
+      and is_candidate(target, was.cluster.shards[id], was.cluster) {
     (not was.cluster.shards[id].is_in_rack(machine.rack)
         or was.cluster.shards[id].is_replaceable_in(machine.rack))
       and was.cluster.state_of(id, target) is none

@@ -178,7 +178,7 @@ fn spare_replica(coordinator: Coordinator, id: ShardId) -> MachineId? {
     machine = coordinator.cluster.machines[replica.machine]
     (
       has_complete_rival(shard, replica),
-      machine.is_retiring,
+      coordinator.cluster.must_leave(shard, replica.machine),
       coordinator.donors.get(id) == replica.machine,
       i128(machine.used) * full / machine.capacity,
     )

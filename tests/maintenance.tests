@@ -240,3 +240,65 @@ test "a machine whose drop has to wait is evened out by what it still holds" {
   expect settle(edit coordinator)
     == [promote_step(1, 21), copy_step(2, 11, 31), promote_step(2, 31), drop_step(2, 11)]
 }
+
+// Shard 7 requires one copy, which is on 11. That's waiting, and the other machines are empty.
+fn one_copy(others: [u64]) -> Coordinator {
+  var coordinator = with_machines([11], no_evening_out)
+  for id in others { add_machine(edit coordinator, id) }
+  add_shard(edit coordinator, 7, 30, 1, [11])
+  ask(edit coordinator, [11])
+  coordinator
+}
+
+test "a shard that requires 1 leaves a waiting machine, for a free rack or within its own" {
+  target: u64 = each(21, 12)
+  var coordinator = one_copy([target])
+  coordinator.set_capacity(MachineId(target), 30)  // It ends up the fuller of the two.
+  for step in [copy_step(7, 11, target), promote_step(7, target), drop_step(7, 11)] {
+    expect stuck_shards(coordinator).is_empty()
+    expect next_steps(edit coordinator) == [step]
+    expect in_maintenance(coordinator) == [waiting(11, [7])]
+    finish_all(edit coordinator)
+  }
+
+  expect in_maintenance(coordinator) == [waiting(11)]
+}
+
+test "a waiting machine is no place for its own shard" {
+  other: u64 = each(21, 12)
+  var coordinator = one_copy([other])
+  coordinator.set_capacity(MachineId(other), 20)
+  expect settle(edit coordinator).is_empty() and stuck_shards(coordinator) == stuck(7, :no_room)
+  expect in_maintenance(coordinator) == [waiting(11, [7])]
+
+  coordinator.set_retiring(MachineId(other), true)
+  expect stuck_shards(coordinator) == stuck(7, :no_free_rack)
+}
+
+test "a shard that requires 1 doesn't move to another waiting machine" {
+  other: u64 = each(21, 12)
+  var coordinator = one_copy([other])
+  ask(edit coordinator, [other])
+  expect settle(edit coordinator).is_empty()
+  expect stuck_shards(coordinator) == stuck(7, :in_maintenance)
+}
+
+test "a shard that requires 1 stays on a machine that's already away" {
+  var coordinator = with_machines([21], no_evening_out)
+  add_shard(edit coordinator, 7, 30, 1, [])
+  add_away(edit coordinator, 11, [7])
+  expect settle(edit coordinator).is_empty() and stuck_shards(coordinator).is_empty()
+
+  coordinator.set_retiring(MachineId(11), true)
+  expect settle(edit coordinator).is_empty()
+  expect stuck_shards(coordinator) == stuck(7, :in_maintenance)
+}
+
+test "evening out waits while a shard is leaving a waiting machine" {
+  var coordinator = with_machines([11, 21, 31, 41], usual)
+  add_shard(edit coordinator, 7, 10, 1, [11])
+  for id in 1..=2 { add_shard(edit coordinator, u64(id), 30, 1, [21]) }
+  ask(edit coordinator, [11])
+  expect settle(edit coordinator)[..4]
+    == [copy_step(7, 11, 31), promote_step(7, 31), drop_step(7, 11), copy_step(1, 21, 41)]
+}
