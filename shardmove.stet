@@ -1,14 +1,17 @@
 // Evens out data across storage machines. The controller reports what it sees to a Coordinator, and
 // then asks `plan` what to do.
 
+import ./core/changes { only_cleared }
 import ./core/cluster { Cluster }
-import ./core/coordinator { Coordinator, only_ordered }
+import ./core/coordinator { Coordinator, only_maintenance_changed, only_ordered }
 import ./core/problem { Problem }
-import ./core/safety { does_no_harm, is_away, safe_is_harmless }
+import ./core/safety { does_no_harm, is_away, is_spared, leaves_enough_in_reach, safe_is_harmless }
 import ./core/shard { MachineId, Replica, ShardId }
 import ./core/step { Job, StepId }
+import ./planner/clear { clear_machines }
 import ./planner/needs {
-  evens_out_last, gives_repairs_the_slots, holds_up_clearing, is_all_done, moves_after_repairs,
+  can_be_cleared, has_unfinished_repair, evens_out_last, gives_repairs_the_slots, holds_up_clearing,
+  is_all_done, moves_after_repairs,
 }
 import ./planner/schedule { start_steps }
 import ./planner/stuck { Stuck, find_stuck, lists_the_stuck }
@@ -18,13 +21,25 @@ pub data Plan {
   cancel: List<StepId>,
   // New steps, which may be carried out in any order or all at once.
   start: List<Job>,
+  // The waiting machines that may now be switched off, in the order of asking. Each is listed once.
+  cleared: List<MachineId> = [],
 }
 
-// Orders as many steps as the limits allow, the most urgent first.
+// Orders as many steps as the limits allow, the most urgent first, and then clears machines.
 export fn plan(edit coordinator: Coordinator) -> Plan {
-  // `start` has every step that was ordered, and the books change by nothing else.
+  // `start` has every step that was ordered, and `cleared` every machine that was cleared. The
+  // books change by nothing else.
   claim coordinator.jobs == old coordinator.jobs + result.start
-  claim only_ordered(old coordinator, coordinator)
+  claim only_cleared(
+    old coordinator.cluster.maintenance,
+    coordinator.cluster.maintenance,
+    result.cleared,
+  )
+  claim any ordered: Coordinator {
+    only_ordered(old coordinator, ordered)
+      and only_maintenance_changed(ordered, coordinator)
+      and is_in_turn(old coordinator, ordered, coordinator, result.cleared)
+  }
 
   claim every job in coordinator.jobs {
     result.cancel.has(job.id) or does_no_harm(job, coordinator.cluster)
@@ -36,12 +51,14 @@ export fn plan(edit coordinator: Coordinator) -> Plan {
     any job in old coordinator.jobs { job.id == id }
   }
 
-  // Repairs come first, and evening out comes last.
-  claim gives_repairs_the_slots(old coordinator, coordinator)
-  claim moves_after_repairs(old coordinator, coordinator)
-  claim evens_out_last(old coordinator, coordinator)
+  // Switching off all that it clears interrupts no step, and leaves each shard within reach.
+  claim every machine in result.cleared {
+    is_spared(machine, coordinator.jobs, coordinator.cluster)
+      and leaves_enough_in_reach(machine, coordinator.cluster)
+  }
 
-  // It only leaves nothing running when every shard is right, or `stuck_shards` lists it.
+  // It only leaves nothing running when every shard is right, or `stuck_shards` lists it, or its
+  // extra copies wait for a machine that's away.
   claim if coordinator.jobs.is_empty() { is_all_done(coordinator) }
 
   // Go holds a lock during the call, so a plan that went on forever would block every report.
@@ -49,6 +66,7 @@ export fn plan(edit coordinator: Coordinator) -> Plan {
 
   first_new = coordinator.jobs.size
   start_steps(edit coordinator)
+  cleared = clear_machines(edit coordinator)
   prove every job in coordinator.jobs {
     job.is_canceled or does_no_harm(job, coordinator.cluster)
   } by {
@@ -58,7 +76,26 @@ export fn plan(edit coordinator: Coordinator) -> Plan {
   Plan {
     cancel: coordinator.jobs.filter(job => job.is_canceled).map(job => job.id),
     start: copy coordinator.jobs[first_new..],
+    cleared,
   }
+}
+
+// Repairs come first, and evening out comes last. Once its steps are `ordered`, a plan clears
+// nothing if a repair is unfinished, and otherwise leaves no machine waiting that it could clear.
+spec fn is_in_turn(
+  was: Coordinator,
+  ordered: Coordinator,
+  now: Coordinator,
+  cleared: [MachineId],
+) -> Bool {
+  gives_repairs_the_slots(was, ordered)
+    and moves_after_repairs(was, ordered)
+    and evens_out_last(was, ordered)
+    and if has_unfinished_repair(ordered) {
+      cleared.is_empty()
+    } else {
+      every machine: MachineId { not can_be_cleared(machine, now) }
+    }
 }
 
 // The steps whose outcome hasn't been reported, oldest first.

@@ -94,6 +94,17 @@ pub spec fn only_stage_changed(
   }
 }
 
+// The listed machines were waiting and are now away, and the others are as they were.
+pub spec fn only_cleared(was: Maintenance, now: Maintenance, cleared: [MachineId]) -> Bool {
+  every id: MachineId {
+    if cleared.has(id) {
+      was.stages.get(id) == :waiting and now.stages.get(id) == :away
+    } else {
+      now.stages.get(id) == was.stages.get(id)
+    }
+  }
+}
+
 // Whether a replica's state is what the controller said that it found.
 pub spec fn is_as_found(state: ReplicaState?, condition: Condition) -> Bool {
   match condition {

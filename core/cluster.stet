@@ -83,6 +83,11 @@ pub fn Cluster.must_leave(self, shard: Shard, machine: MachineId) -> Bool {
   @machines[machine].is_retiring or @maintenance.evicts(shard, machine)
 }
 
+// Whether every shard on the machine can do without it for a while.
+pub fn Cluster.can_spare(self, machine: MachineId) -> Bool {
+  @contents[machine].all(id => @maintenance.can_spare_one(@shards[id]))
+}
+
 // Adds a machine along with what it already holds, so that it's never mistaken for an empty one.
 pub fn Cluster.add_machine(
   edit self,

@@ -10,8 +10,8 @@ import ./cluster { Cluster, Holding, Machine }
 import ./failures { Failures }
 import ./problem { Problem }
 import ./safety {
-  arrivals_are_apart, arrives_apart, does_no_harm, is_attended, is_booked, no_new_arrivals,
-  only_replaces, safe_is_harmless, waits_for_maintenance,
+  arrivals_are_apart, arrives_apart, does_no_harm, is_attended, is_booked, is_spared,
+  no_new_arrivals, only_replaces, safe_is_harmless, waits_for_maintenance,
 }
 import ./shard { ByteCount, MachineId, Positive, RackId, ShardId }
 import ./step {
@@ -57,7 +57,7 @@ pub type Coordinator {
   claim every method except [finish, report_copy, remove_machine, retry_failed] {
     identical(@failures, old @failures)
   }
-  claim every method except [add_machine, remove_machine, set_maintenance] {
+  claim every method except [add_machine, remove_machine, set_maintenance, clear] {
     identical(@cluster.maintenance, old @cluster.maintenance)
   }
   claim @jobs.size <= @settings.max_steps
@@ -454,6 +454,27 @@ pub fn Coordinator.start(edit self, step: Step) -> Bool {
   proof only_copies_pair(was, @cluster, step)
   @jobs.push(ordered)
   @next_id += 1
+  true
+}
+
+// Lets a waiting machine be switched off if that's safe, and says whether it did.
+pub fn Coordinator.clear(edit self, machine: MachineId) -> Bool {
+  spec was = old @cluster
+
+  claim result
+    == (was.maintenance.stages.get(machine) == :waiting and is_spared(machine, old @jobs, was))
+  claim result or identical(self, old self)
+  claim if result {
+    only_stage_changed(was.maintenance, @cluster.maintenance, machine, :away)
+  }
+
+  claim only_maintenance_changed(old self, self)
+
+  if @cluster.maintenance.stages.get(machine) != :waiting { return false }
+  if @jobs.any(job => job.step.machine == machine or job.step.is_copy_on(machine)) { return false }
+  if not @cluster.can_spare(machine) { return false }
+
+  @cluster.set_stage(machine, :away)
   true
 }
 

@@ -83,6 +83,34 @@ pub spec fn waits_for_maintenance(job: Job, cluster: Cluster) -> Bool {
   }
 }
 
+// The machine may be switched off. No step uses it, even a canceled one, and each of its shards has
+// just its required replicas, at least two, all complete, and none on another machine that's away.
+pub spec fn is_spared(machine: MachineId, jobs: [Job], cluster: Cluster) -> Bool {
+  (every job in jobs {
+    job.step.machine != machine and job.step.action != :copy_from(machine)
+  })
+    and every _, shard in cluster.shards {
+      shard.is_absent_from(machine)
+        or (shard.replicas.size == shard.required
+          and shard.required >= 2
+          and every replica in shard.replicas {
+            replica.state == :complete
+              and (replica.machine == machine or not is_away(replica.machine, cluster))
+          })
+    }
+}
+
+// Each of the machine's shards can still be read, and is at most one short, from the machines that
+// aren't away.
+pub spec fn leaves_enough_in_reach(machine: MachineId, cluster: Cluster) -> Bool {
+  every _, shard in cluster.shards {
+    shard.is_absent_from(machine)
+      or shard.replicas.count(
+        replica => replica.state == :complete and not is_away(replica.machine, cluster)
+      ) >= max(1, shard.required - 1)
+  }
+}
+
 // The machine can hold the full size of all its replicas, and this copy is one of them.
 spec fn fits(step: Step, cluster: Cluster) -> Bool {
   cluster.shards[step.shard].replicas.any(replica => replica.machine == step.machine)

@@ -232,3 +232,34 @@ func TestConcurrentReports(t *testing.T) {
 	expectThreeRacksEach(t, c, shards)
 	expect(t, get(c.Usage(1)).Copies, 0)
 }
+
+// Each shard is once in each rack, so a whole rack may be off at once, and no more.
+func TestRollingRebootGoesRackByRack(t *testing.T) {
+	c := get(New(Settings{4, 2, 5}))
+	t.Cleanup(c.Close)
+	var racks [3][]MachineID
+	for id := range MachineID(24) {
+		must(c.AddMachine(Machine{ID: id, Rack: RackID(id / 8), Capacity: 3600}))
+		racks[id/8] = append(racks[id/8], id)
+	}
+	for id := range 2000 {
+		must(c.SetShard(Shard{ShardID(id), 10, 3}))
+		for rack, machines := range racks {
+			must(c.ReportCopy(machines[(id+id/8*rack)%8], Holding{ShardID(id), Complete}))
+		}
+	}
+	for id := range MachineID(24) {
+		expect(t, get(c.Usage(id)).Copies, 250)
+		must(c.SetMaintenance(id, true))
+	}
+
+	for _, machines := range racks {
+		expect(t, get(c.Plan()), Plan{Cleared: machines})
+		expect(t, get(c.Plan()), Plan{})
+		for _, id := range machines {
+			must(c.SetMaintenance(id, false))
+		}
+	}
+	expect(t, get(c.Plan()), Plan{})
+	expect(t, get(c.Maintenance()), nil)
+}

@@ -206,7 +206,8 @@ func (c *Coordinator) RetryFailed() error {
 }
 
 // Plan orders as many steps as the limits allow, the most urgent first, and lists those to cancel.
-// Call it after each report or batch of reports, other than of progress.
+// It then clears the waiting machines that may be switched off. Call it after each report or batch
+// of reports, other than of progress.
 func (c *Coordinator) Plan() (plan Plan, err error) {
 	err = c.call(func() status {
 		var result C.shardmove_Plan
@@ -216,6 +217,8 @@ func (c *Coordinator) Plan() (plan Plan, err error) {
 		plan.Cancel = convertList(result.cancel.data, result.cancel.size,
 			func(id C.int64_t) StepID { return StepID(id) })
 		plan.Start = convertList(result.start.data, result.start.size, stepFromC)
+		plan.Cleared = convertList(result.cleared.data, result.cleared.size,
+			func(id C.uint64_t) MachineID { return MachineID(id) })
 		return C.shardmove_try_drop_Plan(c.heap, &result)
 	})
 	return plan, err

@@ -119,6 +119,21 @@ func TestStuckInMaintenance(t *testing.T) {
 	expect(t, get(c.Stuck()), []Stuck{{7, "in maintenance"}})
 }
 
+func TestClearing(t *testing.T) {
+	const last = math.MaxUint64
+	c := retiringCluster(t)
+	must(c.AddMachine(Machine{ID: last, Rack: 30, Capacity: 100}))
+	for _, id := range []MachineID{last, 1, 2} {
+		must(c.SetMaintenance(id, true))
+	}
+	expect(t, get(c.Plan()), Plan{Cleared: []MachineID{last, 2}})
+	expect(t, get(c.Maintenance()), []Maintenance{{last, true, nil}, {1, false, []ShardID{7}}, {2, true, nil}})
+
+	c.Close()
+	expect(t, c.SetMaintenance(1, false), ErrClosed)
+	expect(t, errorOf(c.Maintenance()), ErrClosed)
+}
+
 func errorOf[T any](_ T, err error) error { return err }
 
 // snapshot is all that the queries show of the cluster in TestRefusals.

@@ -81,6 +81,9 @@ type Plan struct {
 	Cancel []StepID
 	// New steps, which may be carried out in any order or all at once.
 	Start []Step
+	// The waiting machines that may now be switched off, in the order of asking. Only this plan
+	// lists them, and they stay away until SetMaintenance or RemoveMachine ends that.
+	Cleared []MachineID
 }
 
 // Outcome says how a step ended. A Copy or Promote that Failed, and wasn't canceled, counts against

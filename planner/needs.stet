@@ -9,7 +9,7 @@ import /core/cluster { Cluster, Machine }
 import /core/coordinator { Coordinator, only_ordered }
 import /core/failures { Failures }
 import /core/maintenance { Pool }
-import /core/safety { is_arrival, is_away }
+import /core/safety { is_arrival, is_away, is_spared }
 import /core/shard { MachineId, Pair, RackId, Replica, Shard, ShardId, each_has_its_state }
 import /core/step { Job }
 
@@ -373,6 +373,23 @@ spec fn keeps_extras(shard: Shard, cluster: Cluster) -> Bool {
 
 spec fn is_right(shard: Shard, cluster: Cluster) -> Bool {
   shard.is_in_order() and not has_to_leave(shard, cluster)
+}
+
+// A repair is running or possible, or its copy has arrived and could be promoted. Shards that have
+// failed too often don't count.
+pub spec fn has_unfinished_repair(coordinator: Coordinator) -> Bool {
+  has_running_repair(coordinator)
+    or has_possible_repair(coordinator)
+    or any id, shard in coordinator.cluster.shards {
+      is_short(id, coordinator.cluster)
+        and awaits_promote(shard)
+        and not has_hit_limit(id, coordinator.failures)
+    }
+}
+
+pub spec fn can_be_cleared(machine: MachineId, coordinator: Coordinator) -> Bool {
+  is_waiting(machine, coordinator.cluster)
+    and is_spared(machine, coordinator.jobs, coordinator.cluster)
 }
 
 // The shard keeps the machines that hold it from being cleared.

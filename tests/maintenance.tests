@@ -3,9 +3,10 @@
 import /core/cluster { Holding }
 import /core/coordinator { Coordinator, NewMachine, Settings }
 import /core/fixtures {
-  add_machine, add_shard, copy_step, drop_step, finish_all, promote_step, with_machines,
+  add_machine, add_shard, copy_step, drop_step, finish_all, promote_step, used, with_machines,
 }
 import /core/shard { MachineId, RackId, ShardId }
+import /core/step { Step }
 import /planner/stuck { Obstacle, Stuck }
 import /shardmove { InMaintenance, Plan, in_maintenance, plan, stuck_shards }
 import ./controller { next_steps, one_at_a_time, settle, settle_failing, usual }
@@ -49,6 +50,25 @@ fn waiting(machine: u64, held_by: [u64] = []) -> InMaintenance {
     is_away: false,
     held_by: held_by.map(id => ShardId(id)),
   }
+}
+
+// A plan that starts nothing, and clears these machines.
+fn clearing(machines: [u64]) -> Plan {
+  Plan { cancel: [], start: [], cleared: machines.map(id => MachineId(id)) }
+}
+
+// Expects a plan for each of the steps, and that none of those plans clears a machine.
+fn expect_steps(edit coordinator: Coordinator, steps: [Step]) {
+  for step in steps {
+    next = plan(edit coordinator)
+    expect next.start.map(job => job.step) == [step] and next.cleared.is_empty()
+    finish_all(edit coordinator)
+  }
+}
+
+fn take_away(edit coordinator: Coordinator, machine: u64) {
+  ask(edit coordinator, [machine])
+  expect plan(edit coordinator) == clearing([machine])
 }
 
 fn stuck(shard: u64, reason: Obstacle) -> List<Stuck> { [Stuck { shard: ShardId(shard), reason }] }
@@ -217,10 +237,12 @@ test "a move carries on when any of its machines is asked for" {
   add_shard(edit coordinator, 7, 30, 2, [11, 21])
   coordinator.set_retiring(MachineId(21), true)
   expect next_steps(edit coordinator) == [copy_step(7, 11, 31)]
-  ask(edit coordinator, [each(11, 21, 31)])
+  asked: u64 = each(11, 21, 31)
+  ask(edit coordinator, [asked])
   expect plan(edit coordinator) == Plan { cancel: [], start: [] }
   finish_all(edit coordinator)
-  expect settle(edit coordinator) == [promote_step(7, 31), drop_step(7, 21)]
+  expect_steps(edit coordinator, [promote_step(7, 31), drop_step(7, 21)])
+  expect plan(edit coordinator) == clearing([asked])
 }
 
 test "a repair may use waiting machines at both ends" {
@@ -262,6 +284,7 @@ test "a shard that requires 1 leaves a waiting machine, for a free rack or withi
   }
 
   expect in_maintenance(coordinator) == [waiting(11)]
+  expect plan(edit coordinator) == clearing([11])
 }
 
 test "a waiting machine is no place for its own shard" {
@@ -279,7 +302,8 @@ test "a shard that requires 1 doesn't move to another waiting machine" {
   other: u64 = each(21, 12)
   var coordinator = one_copy([other])
   ask(edit coordinator, [other])
-  expect settle(edit coordinator).is_empty()
+  expect stuck_shards(coordinator) == stuck(7, :in_maintenance)
+  expect plan(edit coordinator) == clearing([other])
   expect stuck_shards(coordinator) == stuck(7, :in_maintenance)
 }
 
@@ -301,4 +325,126 @@ test "evening out waits while a shard is leaving a waiting machine" {
   ask(edit coordinator, [11])
   expect settle(edit coordinator)[..4]
     == [copy_step(7, 11, 31), promote_step(7, 31), drop_step(7, 11), copy_step(1, 21, 41)]
+}
+
+test "machines that share a shard are cleared one at a time, and hold up no others" {
+  var coordinator = three_copies()
+  ask(edit coordinator, [21, 11, 41])
+  expect plan(edit coordinator) == clearing([21, 41])
+  expect in_maintenance(coordinator) == [away(21), waiting(11, [7]), away(41)]
+  expect stuck_shards(coordinator).is_empty() and used(coordinator, 21) == 30
+
+  ask(edit coordinator, [21])
+  expect plan(edit coordinator) == clearing([])
+  end(edit coordinator, [21])
+  expect plan(edit coordinator) == clearing([11])
+}
+
+test "a loss elsewhere is repaired while a machine is away" {
+  var coordinator = three_copies()
+  take_away(edit coordinator, 11)
+  coordinator.remove_machine(MachineId(21))
+  expect settle(edit coordinator) == [copy_step(7, 31, 41), promote_step(7, 41)]
+}
+
+test "a machine stays away even if it has the last copy" {
+  var coordinator = three_copies()
+  take_away(edit coordinator, 11)
+  for id in [21, 31] { coordinator.remove_machine(MachineId(u64(id))) }
+  expect plan(edit coordinator) == clearing([])
+  expect stuck_shards(coordinator) == stuck(7, :in_maintenance)
+  expect in_maintenance(coordinator) == [away(11)]
+
+  end(edit coordinator, [11])
+  expect next_steps(edit coordinator) == [copy_step(7, 11, 41)]
+}
+
+test "a machine that goes down while it's away is repaired like any other" {
+  var coordinator = three_copies()
+  take_away(edit coordinator, 11)
+  coordinator.remove_machine(MachineId(11))
+  expect in_maintenance(coordinator).is_empty()
+  expect next_steps(edit coordinator) == [copy_step(7, 21, 41)]
+}
+
+test "a machine that's asked for before a move begins is cleared, and the move waits" {
+  var coordinator = with_machines([11, 21, 31], no_evening_out)
+  add_shard(edit coordinator, 7, 30, 2, [11, 21])
+  coordinator.set_retiring(MachineId(21), true)
+  take_away(edit coordinator, 11)
+  expect plan(edit coordinator) == clearing([])
+  expect stuck_shards(coordinator) == stuck(7, :in_maintenance)
+
+  end(edit coordinator, [11])
+  expect stuck_shards(coordinator).is_empty()
+  expect next_steps(edit coordinator) == [copy_step(7, 11, 31)]
+}
+
+test "a shard that comes to require fewer copies keeps them until its machine is back" {
+  var coordinator = three_copies()
+  take_away(edit coordinator, 11)
+  coordinator.set_shard(ShardId(7), 30, 1)
+  expect plan(edit coordinator) == clearing([]) and stuck_shards(coordinator).is_empty()
+
+  end(edit coordinator, [11])
+  expect next_steps(edit coordinator).map(step => step.action) == [:drop, :drop]
+}
+
+test "nothing is cleared until the repairs are done" {
+  var coordinator =
+    with_machines([11, 21, 31, 41, 51, 32], Settings { ..no_evening_out, max_steps: 1 })
+  add_shard(edit coordinator, 1, 10, 3, [11, 21, 31])
+  add_shard(edit coordinator, 2, 20, 3, [21, 31, 41])
+  take_away(edit coordinator, 11)
+  coordinator.remove_machine(MachineId(21))
+  ask(edit coordinator, [51, 32])
+  expect_steps(edit coordinator, [
+    copy_step(1, 31, 51),
+    promote_step(1, 51),
+    copy_step(2, 31, 51),
+    promote_step(2, 51),
+  ])
+  expect plan(edit coordinator) == clearing([32])
+  expect in_maintenance(coordinator) == [away(11), waiting(51, [1]), away(32)]
+
+  end(edit coordinator, [11])
+  expect plan(edit coordinator) == clearing([51])
+}
+
+test "nothing is cleared while a repair's promote waits for a slot" {
+  var coordinator = with_machines([11, 21, 31, 41], Settings { ..no_evening_out, max_steps: 1 })
+  add_shard(edit coordinator, 1, 10, 1, [11, 31])
+  add_shard(edit coordinator, 7, 30, 2, [11])
+  expect next_steps(edit coordinator) == [copy_step(7, 11, 21)]
+  finish_all(edit coordinator)
+  expect coordinator.start(drop_step(1, 31))
+  ask(edit coordinator, [41])
+  expect plan(edit coordinator) == clearing([])
+}
+
+test "a repair that's stuck holds up only the machines that its shard is on" {
+  var coordinator = with_machines([11, 12, 21], no_evening_out)
+  add_shard(edit coordinator, 7, 30, 2, [11])
+  if each(true, false) {
+    _ = settle_failing(edit coordinator, step => step.action != :drop)
+  } else {
+    coordinator.set_capacity(MachineId(21), 29)
+  }
+
+  ask(edit coordinator, [11, 12, 21])
+  expect plan(edit coordinator) == clearing([12, 21])
+}
+
+test "a machine isn't cleared while a canceled copy may still be reading it" {
+  var coordinator = with_machines([11, 21, 31], no_evening_out)
+  add_shard(edit coordinator, 7, 30, 2, [11, 21])
+  coordinator.set_retiring(MachineId(21), true)
+  id = plan(edit coordinator).start[0].id
+  coordinator.remove_machine(MachineId(31))
+  ask(edit coordinator, [11])
+  expect plan(edit coordinator) == Plan { cancel: [id], start: [] }
+  expect in_maintenance(coordinator) == [waiting(11)]
+
+  finish_all(edit coordinator, :skipped)
+  expect plan(edit coordinator) == clearing([11])
 }

@@ -1,0 +1,42 @@
+// Clears the waiting machines that may now be switched off.
+
+import /core/changes { only_cleared }
+import /core/coordinator { Coordinator, only_maintenance_changed }
+import /core/safety { is_spared }
+import /core/shard { MachineId }
+import ./needs { can_be_cleared, has_unfinished_repair }
+import ./repair { is_repairing }
+
+// Returns the machines that it cleared, in the order of asking.
+pub fn clear_machines(edit coordinator: Coordinator) -> List<MachineId> {
+  claim only_maintenance_changed(old coordinator, coordinator)
+  claim only_cleared(old coordinator.cluster.maintenance, coordinator.cluster.maintenance, result)
+  claim every machine in result { is_spared(machine, coordinator.jobs, coordinator.cluster) }
+  claim if has_unfinished_repair(old coordinator) {
+    result.is_empty()
+  } else {
+    every machine: MachineId { not can_be_cleared(machine, coordinator) }
+  }
+
+  if not coordinator.cluster.maintenance.has_waiting() { return [] }
+  if is_repairing(coordinator) or has_waiting_promote(coordinator) { return [] }
+
+  var cleared = List<MachineId>()
+  for machine in coordinator.cluster.maintenance.stages.keys() {
+    if coordinator.clear(machine) { cleared.push(machine) }
+  }
+
+  cleared
+}
+
+// Whether a repair's copy has arrived, and its promote is waiting for a slot.
+fn has_waiting_promote(coordinator: Coordinator) -> Bool {
+  coordinator.cluster.unsettled.any(id => {
+    shard = coordinator.cluster.shards[id]
+    shard.is_short()
+      and not coordinator.failures.is_at_limit(id)
+      and shard.replicas.any(replica => {
+        replica.state == :copied and not shard.has_rival(replica.machine, replica.rack)
+      })
+  })
+}
