@@ -1,5 +1,5 @@
-// Plays a controller whose machines fail, return, shrink and retire at random. It keeps its own
-// record of the disks, and judges every plan by that and by SPEC.md, and not by the library's
+// Plays a controller whose machines fail, return, shrink, retire and reboot at random. It keeps its
+// own record of the disks, and judges every plan by that and by SPEC.md, and not by the library's
 // books.
 
 import random
@@ -9,7 +9,9 @@ import /core/fixtures { add_shard, with_machines }
 import /core/shard { MachineId, RackId, ShardId }
 import /core/step { Job, Outcome, Step }
 import /planner/tidy { tidy_shards }
-import /shardmove { Plan, Usage, copies_of, plan, running, stuck_shards, usage_of }
+import /shardmove {
+  InMaintenance, Plan, Usage, copies_of, in_maintenance, plan, running, stuck_shards, usage_of,
+}
 import ./controller { settle_failing }
 
 type Data = partial | arrived | complete
@@ -20,6 +22,7 @@ type Disk {
   capacity: Int,
   is_up: Bool = false,
   is_retiring: Bool = false,
+  is_away: Bool = false,
   files: Map<ShardId, Data> = Map(),
 }
 
@@ -50,6 +53,8 @@ type World {
   faults: List<Fault> = [],
   failures: List<Failure> = [],
   swaps: Map<ShardId, Swap> = Map(),
+  has_reboots: Bool = false,
+  asked: List<MachineId> = [],  // The machines that are waiting or away.
 }
 
 fn World.new(seed: u64, unit: Int) -> World {
@@ -98,11 +103,24 @@ fn World.bring_up(edit self, at: Int) {
     Holding { shard, condition: if file == :complete { :complete } else { :partial } }
   })
 
+  is_away = @has_reboots and @rng.below(3) == 0
   @coordinator.add_machine(
-    NewMachine { id, rack, capacity: capacity * @unit, is_retiring },
+    NewMachine { id, rack, capacity: capacity * @unit, is_retiring, is_away },
     holdings,
   )
   @disks[at].is_up = true
+  @disks[at].is_away = is_away
+  if is_away { @asked.push(id) }
+}
+
+fn World.set_maintenance(edit self, machine: MachineId, is_asked: Bool) {
+  if is_asked { @asked.push_unique(machine) } else { @forget_maintenance(machine) }
+  @coordinator.set_maintenance(machine, is_asked)
+}
+
+fn World.forget_maintenance(edit self, machine: MachineId) {
+  @asked.retain(id => id != machine)
+  @disk(machine).is_away = false
 }
 
 fn World.upset(edit self) {
@@ -110,6 +128,7 @@ fn World.upset(edit self) {
   machine = @disks[at].id
   shard = ShardId(u64(@rng.below(@shards.size)))
   if not @disks[at].is_up { return @bring_up(at) }
+  if @has_reboots and @rng.below(2) == 0 { return @set_maintenance(machine, @rng.below(3) > 0) }
 
   match @rng.below(8) {
     0 | 1 => {
@@ -118,6 +137,7 @@ fn World.upset(edit self) {
       }
 
       @disks[at].is_up = false
+      @forget_maintenance(machine)
       @coordinator.remove_machine(machine)
       @forget_ended_swaps()
     }
@@ -256,11 +276,11 @@ fn World.least_failed(self, shard: ShardId, disks: [Disk]) -> List<Disk> {
 }
 
 fn World.best_sources(self, shard: ShardId) -> List<Disk> {
-  @least_failed(shard, @disks.filter(disk => @keeps(shard, disk)))
+  @least_failed(shard, @disks.filter(disk => @keeps(shard, disk) and not disk.is_away))
 }
 
 fn World.best_targets(self, shard: ShardId) -> List<Disk> {
-  @least_failed(shard, @disks.filter(disk => @could_take(shard, disk)))
+  @least_failed(shard, @disks.filter(disk => @could_take(shard, disk) and @may_use(shard, disk)))
 }
 
 fn World.takes_space(self, shard: ShardId, disk: Disk) -> Bool {
@@ -304,17 +324,40 @@ fn World.replaceable(self, shard: ShardId, disk: Disk) -> Disk? {
   if mate.id != disk.id and @is_exact(shard) { mate } else { none }
 }
 
-// Whether the disk could take a repair, or a move off a retiring machine.
+fn World.must_leave(self, shard: ShardId, disk: Disk) -> Bool {
+  disk.is_retiring or (@shards[shard].required == 1 and @asked.has(disk.id) and not disk.is_away)
+}
+
+fn World.away_count(self, shard: ShardId) -> Int {
+  @disks.count(disk => disk.is_away and @keeps(shard, disk))
+}
+
+fn World.is_partly_away(self, shard: ShardId) -> Bool { @holders(shard).any(disk => disk.is_away) }
+
+// Whether maintenance lets a copy of the shard begin to this disk.
+fn World.may_use(self, shard: ShardId, target: Disk) -> Bool {
+  if @is_short(shard) { return not target.is_away }
+  not @asked.has(target.id)
+    and not @is_partly_away(shard)
+    and (@shards[shard].required == 1 or not @holders(shard).any(disk => @asked.has(disk.id)))
+}
+
+// Whether the disk could take a repair, or a move off a machine that the shard has to leave.
 fn World.could_take(self, shard: ShardId, disk: Disk) -> Bool {
   @has_room(shard, disk)
-    and (@copies_in_rack(shard, disk.rack) == 0 or @replaceable(shard, disk)?.is_retiring == true)
+    and (@copies_in_rack(shard, disk.rack) == 0
+      or (@replaceable(shard, disk) is some(mate) and @must_leave(shard, mate)))
 }
 
 fn World.could_copy(self, shard: ShardId) -> Bool {
   @kept_count(shard) > 0 and @disks.any(disk => @could_take(shard, disk))
 }
 
-fn World.may_copy(self, shard: ShardId) -> Bool { @could_copy(shard) and not @keeps_failing(shard) }
+fn World.may_copy(self, shard: ShardId) -> Bool {
+  not @best_sources(shard).is_empty()
+    and not @best_targets(shard).is_empty()
+    and not @keeps_failing(shard)
+}
 
 fn World.is_short(self, shard: ShardId) -> Bool { @kept_count(shard) < @shards[shard].required }
 
@@ -351,13 +394,15 @@ fn World.ready_repairs(self) -> List<ShardId> {
   })
 }
 
-// The shards that could start to move off a retiring machine or out of a shared rack.
+// The shards that could start to move off a machine that they have to leave, or out of a shared
+// rack.
 fn World.waiting_evacuations(self) -> List<ShardId> {
-  @shards.keys().filter(id => {
-    @is_exact(id)
-      and @holders(id).any(disk => disk.is_retiring or @copies_in_rack(id, disk.rack) > 1)
-      and @may_copy(id)
-  })
+  @shards.keys().filter(id => @is_misplaced(id) and @may_copy(id))
+}
+
+fn World.is_misplaced(self, id: ShardId) -> Bool {
+  @is_exact(id)
+    and @holders(id).any(disk => @must_leave(id, disk) or @copies_in_rack(id, disk.rack) > 1)
 }
 
 // Nothing more urgent could have been ordered in this step's place.
@@ -368,7 +413,8 @@ fn World.expect_in_turn(self, step: Step) {
     if not is_copy { return }
     expect @ready_repairs().has(step.shard)
     for id in @ready_repairs() {
-      expect (@expected_count(step.shard), -size) <= (@expected_count(id), -@shards[id].size)
+      expect (@expected_count(step.shard) - @away_count(step.shard), -size)
+        <= (@expected_count(id) - @away_count(id), -@shards[id].size)
     }
 
     return
@@ -391,6 +437,7 @@ fn World.expect_best_route(self, step: Step) {
   expect not @keeps_failing(step.shard)
   expect @best_sources(step.shard).any(disk => disk.id == source)
   target = @disk(step.machine)
+  expect @may_use(step.shard, target)
   if not @is_short(step.shard) and not @waiting_evacuations().has(step.shard) {
     expect @blame(step.shard, target) == 0
     return
@@ -410,6 +457,8 @@ fn World.take_order(edit self, order: Job) {
     @swaps[shard] = Swap { from: replaced.id, to: machine }
   }
 
+  if action == :drop and @keeps(shard, @disk(machine)) { expect not @is_partly_away(shard) }
+
   // Once a replacement is complete, the old copy is the first to go.
   if action == :drop and @keeps(shard, @disk(machine)) and @swapped(shard) is some(swap) {
     expect machine == swap.from
@@ -424,12 +473,20 @@ fn World.swapped(self, shard: ShardId) -> Swap? {
   if @keeps(shard, @disk(swap.from)) and @keeps(shard, @disk(swap.to)) { swap } else { none }
 }
 
+fn World.waits_for_maintenance(self, shard: ShardId) -> Bool {
+  @needs_copy(shard) and @could_copy(shard) and not @keeps_failing(shard) and not @may_copy(shard)
+}
+
+fn World.needs_copy(self, shard: ShardId) -> Bool {
+  @expected_count(shard) < @shards[shard].required or @is_misplaced(shard)
+}
+
 // Had this move waited for the work under way, no more urgent shard would have needed its room.
 fn World.expect_room_left(self, move: Step, is_evening_out: Bool) {
   later = @after_work_under_way()
   target = later.disk(move.machine)
   for id, wanted in @shards {
-    if @keeps_failing(id) { continue }
+    if @keeps_failing(id) or @waits_for_maintenance(id) { continue }
     is_more_urgent = later.is_short(id) or (is_evening_out and later.waiting_evacuations().has(id))
     if is_more_urgent and later.kept_count(id) > 0 and later.could_take(id, target) {
       expect later.used(target) + @shards[move.shard].size + wanted.size <= target.capacity
@@ -475,6 +532,8 @@ fn World.replan(edit self) {
 
   for edit order in @orders { order.is_canceled = next.cancel.has(order.id) }
 
+  expect next.cleared == @clear_machines()
+
   expect @orders.size <= @settings.max_steps
   expect @orders.size == @settings.max_steps or @ready_repairs().is_empty()
   @expect_queries_right()
@@ -485,7 +544,58 @@ fn World.replan(edit self) {
   }
 }
 
+// Switches off each waiting machine that a plan should clear, once that has ordered its steps.
+fn World.clear_machines(edit self) -> List<MachineId> {
+  var cleared = List<MachineId>()
+  if @asked.is_empty() or @shards.any((id, _) => @is_under_repair(id)) { return cleared }
+
+  for id in copy @asked {
+    is_used = @orders.any(order => order.step.machine == id or order.step.action == :copy_from(id))
+    if @disk(id).is_away or is_used or not @held_by(@disk(id)).is_empty() { continue }
+    @disk(id).is_away = true
+    cleared.push(id)
+  }
+
+  for shard, wanted in @shards {
+    if @holders(shard).any(disk => cleared.has(disk.id)) {
+      expect @kept_count(shard) - @away_count(shard) >= max(1, wanted.required - 1)
+    }
+  }
+
+  cleared
+}
+
+fn World.is_under_repair(self, shard: ShardId) -> Bool {
+  @is_short(shard)
+    and not @keeps_failing(shard)
+    and (@orders.any(order => order.step.shard == shard)
+      or (@needs_copy(shard) and @may_copy(shard))
+      or @holders(shard).any(disk => {
+        disk.files.get(shard) == :arrived
+          and @copies_in_rack(shard, disk.rack) == @rack_share(shard, disk)
+      }))
+}
+
+// How many copies the disk's rack may have while the disk's own is arriving.
+fn World.rack_share(self, shard: ShardId, disk: Disk) -> Int {
+  if @swaps.get(shard)?.to == disk.id { 2 } else { 1 }
+}
+
+fn World.held_by(self, disk: Disk) -> List<ShardId> {
+  @shards.keys().filter(id => {
+    not disk.is_away
+      and @takes_space(id, disk)
+      and (not @is_exact(id) or @shards[id].required == 1 or @is_partly_away(id))
+  })
+}
+
 fn World.expect_queries_right(self) {
+  expect in_maintenance(@coordinator) == @asked.map(machine => InMaintenance {
+    machine,
+    is_away: @disk(machine).is_away,
+    held_by: @held_by(@disk(machine)),
+  })
+
   expect running(@coordinator) == @orders
   expect stuck_shards(@coordinator).map(each => each.shard).is_sorted()
   for disk in @disks.filter(disk => disk.is_up) {
@@ -507,11 +617,11 @@ fn World.expect_queries_right(self) {
 fn World.expect_harmless(self, step: Step) {
   disk = @disk(step.machine)
   file = disk.files.get(step.shard)
-  expect disk.is_up
-  in_rack = if @swaps.get(step.shard)?.to == disk.id { 2 } else { 1 }
+  expect disk.is_up and not disk.is_away
+  in_rack = @rack_share(step.shard, disk)
   match step.action {
     :copy_from(source) => {
-      expect file is none and @keeps(step.shard, @disk(source))
+      expect file is none and @keeps(step.shard, @disk(source)) and not @disk(source).is_away
       expect @copies_in_rack(step.shard, disk.rack) == in_rack
       expect @used(disk) <= disk.capacity and not disk.is_retiring
     }
@@ -529,17 +639,24 @@ fn World.expect_harmless(self, step: Step) {
 }
 
 // With nothing left to do, each shard is either right, or can't be helped and is listed as stuck.
+// One that's partly away may also have copies that are still to be promoted or dropped.
 fn World.expect_shards_settled(self) {
   stuck = Map.of(stuck_shards(@coordinator), each => (each.shard, each.reason))
   for id, wanted in @shards {
     holders = @holders(id)
+    if @is_partly_away(id) and not @needs_copy(id) {
+      expect stuck.get(id) == if @is_short(id) { :in_maintenance } else { none }
+      continue
+    }
+
     is_right = @kept_count(id) == wanted.required
-      and holders.all(disk => not disk.is_retiring and @copies_in_rack(id, disk.rack) == 1)
+      and holders.all(disk => not @must_leave(id, disk) and @copies_in_rack(id, disk.rack) == 1)
     expect stuck.has(id) == not is_right
     expect is_right or not @may_copy(id)
-    expect is_right or (stuck[id] == :keeps_failing) == @could_copy(id)
+    expect is_right or (stuck[id] == :keeps_failing) == (@could_copy(id) and @keeps_failing(id))
+    expect is_right or (stuck[id] == :in_maintenance) == @waits_for_maintenance(id)
     expect @kept_count(id) <= wanted.required
-    expect @kept_count(id) == 0 or holders.size == @kept_count(id)
+    expect @kept_count(id) == 0 or @is_partly_away(id) or holders.size == @kept_count(id)
   }
 }
 
@@ -547,8 +664,10 @@ fn World.expect_shards_settled(self) {
 fn World.expect_even(self) {
   for id, wanted in @shards {
     if wanted.size == 0 or @keeps_failing(id) { continue }
+    if @holders(id).any(disk => @asked.has(disk.id)) { continue }
     for donor in @disks.filter(disk => @keeps(id, disk)) {
       for target in @disks.filter(disk => @has_room(id, disk) and @blame(id, disk) == 0) {
+        if @asked.has(target.id) { continue }
         is_free = @copies_in_rack(id, target.rack) == 0
         if not is_free and @replaceable(id, target)?.id != donor.id { continue }
 
@@ -593,6 +712,25 @@ test "however many copies fail, the work ends, and each shard is right or listed
   var world = World.new(seed, 1)
   for _ in 0..1 + world.rng.below(3) { world.add_fault() }
   world.play_upsets()
+  world.play_to_the_end(2000)
+  world.expect_shards_settled()
+  world.expect_even()
+}
+
+test "maintenance does no harm, and the work that waited for it carries on" (seed: u64) {
+  var world = World.new(seed, 1)
+  world.has_reboots = true
+  for _ in 0..world.rng.below(3) { world.add_fault() }
+
+  // Few machines are cleared until the first repairs are done.
+  for _ in 0..2 {
+    world.play_upsets()
+    world.play_to_the_end(2000)
+    world.expect_shards_settled()
+    world.expect_even()
+  }
+
+  for id in copy world.asked { world.set_maintenance(id, false) }
   world.play_to_the_end(2000)
   world.expect_shards_settled()
   world.expect_even()
