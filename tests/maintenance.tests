@@ -448,3 +448,24 @@ test "a machine isn't cleared while a canceled copy may still be reading it" {
   finish_all(edit coordinator, :skipped)
   expect plan(edit coordinator) == clearing([11])
 }
+
+test "a repair whose promote waits for a machine that's away holds up no move" {
+  var coordinator = with_machines([11, 21, 31], no_evening_out)
+  add_shard(edit coordinator, 7, 30, 2, [11])
+  add_shard(edit coordinator, 1, 10, 1, [31])
+  expect_steps(edit coordinator, [copy_step(7, 11, 21)])
+  add_away(edit coordinator, 22)
+  damage(edit coordinator, 7, 22)
+  add_machine(edit coordinator, 41)
+  coordinator.set_retiring(MachineId(31), true)
+  expect next_steps(edit coordinator) == [copy_step(1, 31, 41)]
+}
+
+test "no room is kept for a repair whose only source is away" {
+  var coordinator = with_machines([12, 21], no_evening_out)
+  add_shard(edit coordinator, 7, 50, 2, [])
+  add_away(edit coordinator, 11, [7])
+  for id in 1..=2 { add_shard(edit coordinator, u64(id), 30, 1, [12]) }
+  coordinator.set_retiring(MachineId(12), true)
+  expect next_steps(edit coordinator) == [copy_step(1, 12, 21), copy_step(2, 12, 21)]
+}

@@ -424,7 +424,7 @@ fn World.expect_in_turn(self, step: Step) {
   if not is_copy { return }
 
   expect @orders.all(order => not @is_short(order.step.shard) or @keeps_failing(order.step.shard))
-  expect not @shards.any((id, _) => @is_short(id) and @may_copy(id))
+  expect not @shards.any((id, _) => @is_short(id) and @may_copy(id) and not @waits_for_promote(id))
   waiting = @waiting_evacuations()
   expect waiting.is_empty() or waiting.has(step.shard)
   for id in waiting { expect size >= @shards[id].size }
@@ -474,7 +474,21 @@ fn World.swapped(self, shard: ShardId) -> Swap? {
 }
 
 fn World.waits_for_maintenance(self, shard: ShardId) -> Bool {
-  @needs_copy(shard) and @could_copy(shard) and not @keeps_failing(shard) and not @may_copy(shard)
+  @waits_for_promote(shard)
+    or (@needs_copy(shard)
+      and @could_copy(shard)
+      and not @keeps_failing(shard)
+      and not @may_copy(shard))
+}
+
+// Its repair has arrived, in a rack where a machine that's away has a partial copy.
+fn World.waits_for_promote(self, shard: ShardId) -> Bool {
+  holders = @holders(shard)
+  @is_short(shard) and not @needs_copy(shard) and holders.any(disk => {
+    disk.files.get(shard) == :arrived and holders.any(other => {
+      other.is_away and other.rack == disk.rack and other.files.get(shard) == :partial
+    })
+  })
 }
 
 fn World.needs_copy(self, shard: ShardId) -> Bool {
@@ -488,7 +502,8 @@ fn World.expect_room_left(self, move: Step, is_evening_out: Bool) {
   for id, wanted in @shards {
     if @keeps_failing(id) or @waits_for_maintenance(id) { continue }
     is_more_urgent = later.is_short(id) or (is_evening_out and later.waiting_evacuations().has(id))
-    if is_more_urgent and later.kept_count(id) > 0 and later.could_take(id, target) {
+    has_route = not later.best_sources(id).is_empty() and later.may_use(id, target)
+    if is_more_urgent and has_route and later.could_take(id, target) {
       expect later.used(target) + @shards[move.shard].size + wanted.size <= target.capacity
     }
   }
@@ -645,6 +660,7 @@ fn World.expect_shards_settled(self) {
   for id, wanted in @shards {
     holders = @holders(id)
     if @is_partly_away(id) and not @needs_copy(id) {
+      expect @is_short(id) == @waits_for_promote(id)
       expect stuck.get(id) == if @is_short(id) { :in_maintenance } else { none }
       continue
     }
