@@ -90,10 +90,55 @@ func TestLargeCluster(t *testing.T) {
 	expect(t, get(c.Usage(2)).Copies, 0)
 	expectThreeRacksEach(t, c, *shardCount)
 
+	must(c.SetMaintenance(4, true))
+	expect(t, get(c.Plan()).Cleared, []MachineID{4})
+	must(c.SetMaintenance(5, true))
+	must(c.AddMachine(Machine{ID: 1001, Capacity: neighbor.Capacity}))
+	work(t, c, "add a machine during maintenance", toTheEnd)
+	expect(t, get(c.Usage(1001)).Used > neighbor.Capacity*45/100, true)
+	must(c.SetMaintenance(4, false))
+	must(c.SetMaintenance(5, false))
+
 	for id := MachineID(3); id < 1000; id += 25 {
 		must(c.RemoveMachine(id))
 	}
 	expect(t, work(t, c, "lose a rack", 20), 20*16)
+}
+
+// Every machine is asked for at once, and one that's waiting is lost along the way.
+func TestLargeClusterIsRebooted(t *testing.T) {
+	const machines = 1000
+	c := build(t, Settings{16, 4, 100}, 25, machines, *shardCount)
+	for id := range MachineID(machines) {
+		must(c.SetMaintenance(id, true))
+	}
+	start := time.Now()
+	expect(t, len(get(c.Maintenance())), machines)
+	t.Logf("list them all: %v", time.Since(start))
+
+	lost := get(c.Usage(1)).Copies
+	must(c.RemoveMachine(1))
+	for steps := 0; steps < 2*lost; {
+		plan := get(c.Plan())
+		expect(t, len(plan.Start) > 0 && len(plan.Cleared) == 0, true)
+		for _, step := range plan.Start {
+			must(c.Finish(step.ID, Done))
+		}
+		steps += len(plan.Start)
+	}
+
+	start, plans := time.Now(), 0
+	for left := machines - 1; left > 0; plans++ {
+		plan := get(c.Plan())
+		expect(t, len(plan.Start) == 0 && len(plan.Cleared) > 0, true)
+		for _, id := range plan.Cleared {
+			must(c.SetMaintenance(id, false))
+		}
+		left -= len(plan.Cleared)
+	}
+	t.Logf("reboot them all: %d plans, %v each", plans, time.Since(start)/time.Duration(plans))
+	expect(t, get(c.Maintenance()), nil)
+	expectThreeRacksEach(t, c, *shardCount)
 }
 
 // With a copy in every rack, a shard can only move within one.
@@ -186,6 +231,7 @@ func TestLargeClusterTakesReportsQuickly(t *testing.T) {
 	}
 	forEachMachine("SetCapacity", func(id MachineID) error { return c.SetCapacity(id, gigabyte) })
 	forEachMachine("SetRetiring", func(id MachineID) error { return c.SetRetiring(id, true) })
+	forEachMachine("SetMaintenance", func(id MachineID) error { return c.SetMaintenance(id, true) })
 	forEachMachine("ReportCopy", func(id MachineID) error { return c.ReportCopy(id, Holding{0, Missing}) })
 	forEachMachine("RemoveMachine", c.RemoveMachine)
 }
