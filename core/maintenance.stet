@@ -55,6 +55,8 @@ pub fn Maintenance.evicts_any(self, shard: Shard) -> Bool {
 
 // Whether no move may begin for the shard.
 pub fn Maintenance.pins(self, shard: Shard) -> Bool {
+  if @stages.is_empty() { return false }  // Evening out asks this of every shard that it looks at.
+
   shard.replicas.any(
     replica => @stages.has(replica.machine) and not @evicts(shard, replica.machine)
   )

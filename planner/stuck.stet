@@ -106,7 +106,8 @@ pub fn find_stuck(coordinator: Coordinator) -> List<Stuck> {
       found.push(Stuck { shard: id, reason })
     } else if coordinator.failures.is_at_limit(id) {
       found.push(Stuck { shard: id, reason: :keeps_failing })
-    } else if not has_route(shard, for_repairs, for_moves, cluster) {
+    } else if not cluster.maintenance.stages.is_empty()
+        and not has_route(shard, for_repairs, for_moves, cluster) {
       found.push(Stuck { shard: id, reason: :in_maintenance })
     }
   }
