@@ -5,13 +5,15 @@ import ./core/changes { only_cleared }
 import ./core/cluster { Cluster }
 import ./core/coordinator { Coordinator, only_maintenance_changed, only_ordered }
 import ./core/problem { Problem }
-import ./core/safety { does_no_harm, is_away, is_spared, leaves_enough_in_reach, safe_is_harmless }
+import ./core/safety {
+  does_no_harm, is_away, is_spared, leaves_enough_in_reach, safe_is_harmless, spared_leaves_enough,
+}
 import ./core/shard { MachineId, Replica, ShardId }
 import ./core/step { Job, StepId }
 import ./planner/clear { clear_machines }
 import ./planner/needs {
   can_be_cleared, has_unfinished_repair, evens_out_last, gives_repairs_the_slots, holds_up_clearing,
-  is_all_done, moves_after_repairs,
+  is_all_done, moves_after_repairs, stays_done,
 }
 import ./planner/schedule { start_steps }
 import ./planner/stuck { Stuck, find_stuck, lists_the_stuck }
@@ -35,10 +37,10 @@ export fn plan(edit coordinator: Coordinator) -> Plan {
     coordinator.cluster.maintenance,
     result.cleared,
   )
-  claim any ordered: Coordinator {
-    only_ordered(old coordinator, ordered)
-      and only_maintenance_changed(ordered, coordinator)
-      and is_in_turn(old coordinator, ordered, coordinator, result.cleared)
+  claim any between: Coordinator {
+    only_ordered(old coordinator, between)
+      and only_maintenance_changed(between, coordinator)
+      and is_in_turn(old coordinator, between, coordinator, result.cleared)
   }
 
   claim every job in coordinator.jobs {
@@ -66,7 +68,16 @@ export fn plan(edit coordinator: Coordinator) -> Plan {
 
   first_new = coordinator.jobs.size
   start_steps(edit coordinator)
+  spec ordered = coordinator
   cleared = clear_machines(edit coordinator)
+  prove every machine in cleared { leaves_enough_in_reach(machine, coordinator.cluster) } by {
+    spared_leaves_enough(machine, coordinator.jobs, coordinator.cluster)
+  }
+
+  prove if coordinator.jobs.is_empty() { is_all_done(coordinator) } by {
+    stays_done(ordered, coordinator, cleared)
+  }
+
   prove every job in coordinator.jobs {
     job.is_canceled or does_no_harm(job, coordinator.cluster)
   } by {
@@ -134,6 +145,21 @@ export fn in_maintenance(coordinator: Coordinator) -> List<InMaintenance> {
 }
 
 fn held_by(machine: MachineId, cluster: Cluster) -> List<ShardId> {
+  proved require cluster.contents.has(machine)
+  claim every id: ShardId {
+    result.has(id)
+      == (cluster.state_of(id, machine) is not none
+        and holds_up_clearing(cluster.shards[id], cluster))
+  }
+
+  prove every id: ShardId {
+    cluster.contents[machine].has(id) == (cluster.state_of(id, machine) is not none)
+  }
+
+  prove every _, shard in cluster.shards {
+    cluster.maintenance.can_spare_one(shard) != holds_up_clearing(shard, cluster)
+  }
+
   cluster.contents[machine].keys()
     .filter(id => not cluster.maintenance.can_spare_one(cluster.shards[id]))
     .sorted()

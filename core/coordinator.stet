@@ -10,8 +10,8 @@ import ./cluster { Cluster, Holding, Machine }
 import ./failures { Failures }
 import ./problem { Problem }
 import ./safety {
-  arrivals_are_apart, arrives_apart, does_no_harm, is_attended, is_booked, is_spared,
-  no_new_arrivals, only_replaces, safe_is_harmless, waits_for_maintenance,
+  arrivals_are_apart, arrives_apart, does_no_harm, holds_its_contents, is_attended, is_booked,
+  is_spared, no_new_arrivals, only_replaces, safe_is_harmless, waits_for_maintenance,
 }
 import ./shard { ByteCount, MachineId, Positive, RackId, ShardId }
 import ./step {
@@ -472,6 +472,7 @@ pub fn Coordinator.clear(edit self, machine: MachineId) -> Bool {
 
   if @cluster.maintenance.stages.get(machine) != :waiting { return false }
   if @jobs.any(job => job.step.machine == machine or job.step.is_copy_on(machine)) { return false }
+  proof holds_its_contents(machine, @cluster)
   if not @cluster.can_spare(machine) { return false }
 
   @cluster.set_stage(machine, :away)

@@ -67,6 +67,10 @@ pub fn Maintenance.is_source(self, replica: Replica) -> Bool {
   replica.state == :complete and not @is_away(replica.machine)
 }
 
+pub fn Maintenance.has_source(self, shard: Shard) -> Bool {
+  shard.replicas.any(replica => @is_source(replica))
+}
+
 // Whether a copy that has arrived can't be promoted, as a partial one in its rack can't be dropped.
 pub fn Maintenance.blocks_promote(self, shard: Shard) -> Bool {
   shard.replicas.any(other => {
@@ -78,5 +82,12 @@ pub fn Maintenance.blocks_promote(self, shard: Shard) -> Bool {
 
 // Whether the shard can do without one of its machines for a while.
 pub fn Maintenance.can_spare_one(self, shard: Shard) -> Bool {
+  claim result
+    == (shard.replicas.size == shard.required
+      and shard.required >= 2
+      and every replica in shard.replicas {
+        replica.state == :complete and @stages.get(replica.machine) != :away
+      })
+
   shard.is_exact() and shard.required >= 2 and not @has_away(shard)
 }

@@ -2,7 +2,9 @@
 // none of the tests that the code decides by, so that one slip can't change both.
 
 import ./cluster { Cluster }
-import ./shard { MachineId, Pair, Shard, ShardId, each_has_its_state }
+import ./shard {
+  MachineId, Pair, Replica, Shard, ShardId, each_has_its_state, each_state_is_real, is_only_one_in,
+}
 import ./step { Job, Step, state_during }
 
 pub spec fn does_no_harm(job: Job, cluster: Cluster) -> Bool {
@@ -22,7 +24,7 @@ pub spec fn does_no_harm(job: Job, cluster: Cluster) -> Bool {
 }
 
 pub spec fn is_away(machine: MachineId, cluster: Cluster) -> Bool {
-  cluster.maintenance.stages.has(machine) and cluster.maintenance.stages[machine] == :away
+  cluster.maintenance.stages.get(machine) == :away
 }
 
 // The source is up and isn't away, and has a complete replica that isn't being dropped.
@@ -73,7 +75,8 @@ pub spec fn waits_for_maintenance(job: Job, cluster: Cluster) -> Bool {
       is_away(machine, cluster) and cluster.state_of(id, machine) is not none
     }
     :copy_from(_) => cluster.shards.has(id)
-      and not cluster.shards[id].is_short()
+      and cluster.shards[id].replicas.count(replica => replica.state == :complete)
+        >= cluster.shards[id].required
       and (stages.has(job.step.machine) or any machine: MachineId {
         stages.has(machine)
           and cluster.state_of(id, machine) is not none
@@ -194,6 +197,46 @@ pub proof fn safe_is_harmless(job: Job, cluster: Cluster) {
   each_has_its_state(cluster.shards[job.step.shard])
 }
 
+// A machine's contents are just the shards that list it.
+pub proof fn holds_its_contents(machine: MachineId, cluster: Cluster) {
+  require cluster.machines.has(machine)
+  claim every id in cluster.contents[machine] { cluster.shards.has(id) }
+  claim every id, shard in cluster.shards {
+    cluster.contents[machine].has(id) != shard.is_absent_from(machine)
+  }
+}
+
+// A shard has one replica on each machine, so it loses just one to a machine that's spared.
+pub proof fn spared_leaves_enough(machine: MachineId, jobs: [Job], cluster: Cluster) {
+  require is_spared(machine, jobs, cluster)
+  claim leaves_enough_in_reach(machine, cluster)
+
+  prove every _, shard in cluster.shards {
+    if not shard.is_absent_from(machine) {
+      shard.replicas.count(
+        replica => replica.state == :complete and not is_away(replica.machine, cluster)
+      ) + shard.replicas.count(replica => replica.machine == machine) >= shard.replicas.size
+    }
+  } by {
+    counts_the_rest(shard.replicas, machine, cluster)
+  }
+}
+
+proof fn counts_the_rest(replicas: [Replica], machine: MachineId, cluster: Cluster) {
+  require every replica in replicas {
+    replica.state == :complete
+      and (replica.machine == machine or not is_away(replica.machine, cluster))
+  }
+
+  claim replicas.count(
+    replica => replica.state == :complete and not is_away(replica.machine, cluster)
+  ) + replicas.count(replica => replica.machine == machine) >= replicas.size
+
+  if not replicas.is_empty() {
+    counts_the_rest(replicas[..replicas.size - 1], machine, cluster)
+  }
+}
+
 pub proof fn no_new_arrivals(jobs_before: [Job], was: Cluster, jobs: [Job], now: Cluster) {
   require arrivals_are_apart(jobs_before, was)
   require every id: ShardId {
@@ -232,6 +275,8 @@ pub proof fn arrives_apart(jobs: [Job], was: Cluster, now: Cluster, job: Job) {
       other.rack != was.machines[step.machine].rack
     }
   } by {
-    prove was.state_of(step.shard, machine) is not none
+    prove was.state_of(step.shard, machine) is some(state) and state != :complete
+    each_state_is_real(was.shards[step.shard], machine)
+    is_only_one_in(other.rack, was.shards[step.shard])
   }
 }

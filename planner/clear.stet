@@ -4,7 +4,7 @@ import /core/changes { only_cleared }
 import /core/coordinator { Coordinator, only_maintenance_changed }
 import /core/safety { is_spared }
 import /core/shard { MachineId }
-import ./needs { can_be_cleared, has_unfinished_repair }
+import ./needs { awaits_promote, can_be_cleared, has_unfinished_repair, has_unpromoted_repair }
 import ./repair { is_repairing }
 
 // Returns the machines that it cleared, in the order of asking.
@@ -22,7 +22,19 @@ pub fn clear_machines(edit coordinator: Coordinator) -> List<MachineId> {
   if is_repairing(coordinator) or has_waiting_promote(coordinator) { return [] }
 
   var cleared = List<MachineId>()
-  for machine in coordinator.cluster.maintenance.stages.keys() {
+  asked = coordinator.cluster.maintenance.stages.keys()
+  for done, machine in asked {
+    invariant only_maintenance_changed(old coordinator, coordinator)
+    invariant only_cleared(
+      old coordinator.cluster.maintenance,
+      coordinator.cluster.maintenance,
+      cleared,
+    )
+    invariant every each in cleared { is_spared(each, coordinator.jobs, coordinator.cluster) }
+    invariant every each: MachineId {
+      if can_be_cleared(each, coordinator) { asked[done..].has(each) }
+    }
+
     if coordinator.clear(machine) { cleared.push(machine) }
   }
 
@@ -31,6 +43,12 @@ pub fn clear_machines(edit coordinator: Coordinator) -> List<MachineId> {
 
 // Whether a repair's copy has arrived, and its promote is waiting for a slot.
 fn has_waiting_promote(coordinator: Coordinator) -> Bool {
+  claim result == has_unpromoted_repair(coordinator)
+
+  prove every _, shard in coordinator.cluster.shards {
+    if awaits_promote(shard) { not shard.is_in_order() }
+  }
+
   coordinator.cluster.unsettled.any(id => {
     shard = coordinator.cluster.shards[id]
     shard.is_short()

@@ -5,16 +5,33 @@ import /core/cluster { Cluster }
 import /core/coordinator { Coordinator }
 import /core/shard { Shard, ShardId, each_has_its_state }
 import ./needs {
-  can_evacuate, finds_least_failed, has_reachable_source, is_candidate, frees_no_evacuation,
-  has_possible_evacuation, has_to_leave, needs_move, only_evacuated, repaired_nothing,
+  can_evacuate, evictions_agree, pins_agree, finds_least_failed, has_reachable_source, is_candidate,
+  frees_no_evacuation, has_possible_evacuation, has_to_leave, may_use, still_needs_move, needs_move,
+  only_evacuated, repaired_nothing,
 }
 import ./room { must_give_way }
-import ./targets { all_targets, finds_every_place, leaving_racks, start_copy }
+import ./targets { all_targets, finds_every_place, is_a_place, leaving_racks, start_copy }
 
 // The shards that have all of their replicas, but have to leave a machine or have two in a rack.
 pub fn misplaced_shards(cluster: Cluster) -> List<ShardId> {
   claim every id: ShardId {
     result.has(id) == (cluster.shards.has(id) and needs_move(cluster.shards[id], cluster))
+  }
+
+  claim result.all_distinct(id => id)
+
+  ids = unsettled_or_leaving(cluster)
+  prove every id, shard in cluster.shards {
+    needs_move(shard, cluster) == (ids.has(id) and shard.is_exact())
+  }
+
+  ids.keys().filter(id => cluster.shards[id].is_exact())
+}
+
+fn unsettled_or_leaving(cluster: Cluster) -> Set<ShardId> {
+  claim every id in result { cluster.shards.has(id) }
+  claim every id, shard in cluster.shards {
+    result.has(id) == (not shard.is_in_order() or has_to_leave(shard, cluster))
   }
 
   var ids = copy cluster.unsettled
@@ -29,6 +46,16 @@ pub fn misplaced_shards(cluster: Cluster) -> List<ShardId> {
     if machine.is_retiring { ids.add_all(cluster.contents[id]) }
   }
 
+  prove every id, shard in cluster.shards {
+    ids.has(id)
+      == (not shard.is_in_order()
+        or any replica in shard.replicas { cluster.machines[replica.machine].is_retiring })
+  } by {
+    each_has_its_state(shard)
+  }
+
+  spec before = ids
+
   // One pass over the shards is far quicker than looking up those of many waiting machines.
   if cluster.maintenance.has_waiting() {
     ids.extend(cluster.shards.filter_map((id, shard) => if cluster.maintenance.evicts_any(shard) {
@@ -40,12 +67,16 @@ pub fn misplaced_shards(cluster: Cluster) -> List<ShardId> {
 
   prove every id in ids { cluster.shards.has(id) }
   prove every id, shard in cluster.shards {
-    ids.has(id) == (not shard.is_in_order() or has_to_leave(shard, cluster))
-  } by {
-    each_has_its_state(shard)
+    ids.has(id) == (before.has(id) or cluster.maintenance.evicts_any(shard))
   }
 
-  ids.keys().filter(id => cluster.shards[id].is_exact())
+  prove every id, shard in cluster.shards {
+    ids.has(id) == (not shard.is_in_order() or has_to_leave(shard, cluster))
+  } by {
+    evictions_agree(shard, cluster)
+  }
+
+  ids
 }
 
 // Gives each misplaced shard another replica. Returns false if some of them have to wait.
@@ -59,7 +90,9 @@ pub fn evacuate(edit coordinator: Coordinator, urgent: [ShardId]) -> Bool {
   var ids = misplaced_shards(coordinator.cluster), targets = all_targets(coordinator, :in_service)
 
   // The largest go first, as they're the hardest to find room for.
+  spec unsorted = ids
   ids.sort_by_int(id => -coordinator.cluster.shards[id].size)
+  proof permutation_distinct(unsorted, ids, id => id)
   prove every id in ids {
     coordinator.cluster.shards.get(id) is some(shard) and needs_move(shard, coordinator.cluster)
   }
@@ -73,10 +106,15 @@ pub fn evacuate(edit coordinator: Coordinator, urgent: [ShardId]) -> Bool {
       if can_evacuate(other, coordinator) { ids[done..].has(other) }
     }
 
+    invariant every at in done..ids.size {
+      coordinator.cluster.shards.get(ids[at]) == (old coordinator.cluster).shards.get(ids[at])
+    }
+
     spec was = coordinator
     if coordinator.failures.is_at_limit(id) { continue }
 
     shard = coordinator.cluster.shards[id]
+    proof pins_agree(shard, was.cluster)
     if coordinator.cluster.maintenance.pins(shard) { continue }
 
     leaving = leaving_racks(shard, coordinator.cluster)
@@ -85,10 +123,10 @@ pub fn evacuate(edit coordinator: Coordinator, urgent: [ShardId]) -> Bool {
     if must_give_way(coordinator, target, urgent) { return false }
     proof finds_least_failed(id, was)
     proof frees_no_evacuation(old coordinator, was)
-    prove was.cluster.machines.get(target) is some(machine)
-      and is_candidate(target, shard, was.cluster)
-      and machine.used + shard.size <= machine.capacity
-    prove if was.jobs.is_empty() { has_reachable_source(shard, was.cluster) }
+    proof still_needs_move(old coordinator, was, shard)
+    proof is_a_place(target, shard, leaving, was.cluster)
+    prove has_reachable_source(shard, was.cluster)
+    prove can_evacuate(id, was) and may_use(target, shard, was.cluster)
     if not start_copy(edit coordinator, id, target) { return false }
     proof frees_no_evacuation(was, coordinator)
     targets = all_targets(coordinator, :in_service)

@@ -4,9 +4,9 @@
 
 part lemmas/needs
 
-import /core/changes { has_hit_limit }
-import /core/cluster { Cluster, Machine }
-import /core/coordinator { Coordinator, only_ordered }
+import /core/changes { has_hit_limit, only_cleared }
+import /core/cluster { Cluster, Machine, is_placed }
+import /core/coordinator { Coordinator, only_maintenance_changed, only_ordered }
 import /core/failures { Failures }
 import /core/maintenance { Pool }
 import /core/safety { is_arrival, is_away, is_spared }
@@ -44,7 +44,7 @@ pub spec fn is_leaving(machine: MachineId, shard: Shard, cluster: Cluster) -> Bo
 }
 
 pub spec fn is_waiting(machine: MachineId, cluster: Cluster) -> Bool {
-  cluster.maintenance.stages.has(machine) and cluster.maintenance.stages[machine] == :waiting
+  cluster.maintenance.stages.get(machine) == :waiting
 }
 
 pub spec fn has_source(shard: Shard) -> Bool {
@@ -375,16 +375,19 @@ spec fn is_right(shard: Shard, cluster: Cluster) -> Bool {
   shard.is_in_order() and not has_to_leave(shard, cluster)
 }
 
-// A repair is running or possible, or its copy has arrived and could be promoted. Shards that have
-// failed too often don't count.
+// A repair's copy has arrived and could be promoted, and its shard hasn't failed too often.
+pub spec fn has_unpromoted_repair(coordinator: Coordinator) -> Bool {
+  any id, shard in coordinator.cluster.shards {
+    is_short(id, coordinator.cluster)
+      and awaits_promote(shard)
+      and not has_hit_limit(id, coordinator.failures)
+  }
+}
+
 pub spec fn has_unfinished_repair(coordinator: Coordinator) -> Bool {
   has_running_repair(coordinator)
     or has_possible_repair(coordinator)
-    or any id, shard in coordinator.cluster.shards {
-      is_short(id, coordinator.cluster)
-        and awaits_promote(shard)
-        and not has_hit_limit(id, coordinator.failures)
-    }
+    or has_unpromoted_repair(coordinator)
 }
 
 pub spec fn can_be_cleared(machine: MachineId, coordinator: Coordinator) -> Bool {

@@ -1,13 +1,13 @@
 // Replaces missing copies, starting with the shards that have the fewest left.
 
+import /core/cluster { Cluster }
 import /core/coordinator { Coordinator, only_ordered }
-import /core/maintenance { Maintenance }
 import /core/safety { is_away }
 import /core/shard { MachineId, Shard, ShardId }
 import ./needs {
   can_be_copied, has_idle_place, is_best_place, frees_no_repair, has_running_repair, may_be_copied,
   has_possible_repair, has_ready_repair, is_short, only_repaired, is_idle, is_ready_for_repair,
-  needs_repair, tests_agree,
+  needs_repair, ready_is_possible, has_reachable_source, is_candidate, may_use, tests_agree,
 }
 import ./targets { Targets, all_targets, finds_every_place, has_free_source, hosts, start_copy }
 
@@ -19,13 +19,17 @@ fn is_more_urgent(a: Need, b: Need) -> Bool {
   (a.count, -a.size, a.shard) < (b.count, -b.size, b.shard)
 }
 
-fn need_of(id: ShardId, shard: Shard, maintenance: Maintenance) -> Need? {
-  if not shard.lacks_replica() { return none }
+fn need_of(id: ShardId, shard: Shard, cluster: Cluster) -> Need? {
+  claim (result is not none) == (needs_repair(shard) and has_reachable_source(shard, cluster))
+  claim if result is some(need) { need.shard == id }
 
-  source_count = shard.replicas.count(replica => maintenance.is_source(replica))
-  if source_count == 0 { return none }
+  proof tests_agree(shard)
+  maintenance = cluster.maintenance
+  if not shard.lacks_replica() or not maintenance.has_source(shard) { return none }
 
-  away_count = shard.complete_count() - source_count
+  away_count = shard.replicas.count(
+    replica => replica.state == :complete and maintenance.is_away(replica.machine)
+  )
   Need { shard: id, count: shard.expected_count() - away_count, size: shard.size }
 }
 
@@ -49,7 +53,7 @@ fn repairable(coordinator: Coordinator) -> List<Need> {
   prove every id, shard in cluster.shards {
     (cluster.unsettled.has(id)
         and targets.can_take(shard, [])
-        and need_of(id, shard, cluster.maintenance) is not none)
+        and need_of(id, shard, cluster) is not none)
       == (needs_repair(shard) and can_be_copied(shard, cluster))
   } by {
     tests_agree(shard)
@@ -59,7 +63,7 @@ fn repairable(coordinator: Coordinator) -> List<Need> {
   coordinator.cluster.unsettled.filter_map(id => {
     shard = coordinator.cluster.shards[id]
     if coordinator.failures.is_at_limit(id) or not targets.can_take(shard, []) { return none }
-    need_of(id, shard, coordinator.cluster.maintenance)
+    need_of(id, shard, coordinator.cluster)
   })
 }
 
@@ -118,6 +122,12 @@ pub fn start_repairs(edit coordinator: Coordinator) {
   claim only_repaired(old coordinator, coordinator)
   claim not (coordinator.has_free_slot() and has_ready_repair(coordinator))
 
+  prove every id: ShardId {
+    if is_ready_for_repair(id, coordinator) { may_be_copied(id, coordinator) }
+  } by {
+    ready_is_possible(id, coordinator)
+  }
+
   var queue = Heap.of(repairable(coordinator), is_more_urgent), targets = idle_targets(coordinator)
   while coordinator.has_free_slot() {
     // The targets are made again after each copy, so a repair is never refused for a stale one.
@@ -128,10 +138,23 @@ pub fn start_repairs(edit coordinator: Coordinator) {
     spec was = coordinator
     need = queue.pop(is_more_urgent) else return
 
+    prove every id: ShardId {
+      if id != need.shard and is_ready_for_repair(id, coordinator) {
+        queue.items().any(other => other.shard == id)
+      }
+    }
+
     // This saves the search for a target.
     if not has_free_source(need.shard, coordinator) { continue }
 
     target = idle_target_for(need.shard, coordinator, targets) else continue
+    prove if is_ready_for_repair(need.shard, was) {
+      is_candidate(target, was.cluster.shards[need.shard], was.cluster)
+        and may_use(target, was.cluster.shards[need.shard], was.cluster)
+    } by {
+      tests_agree(was.cluster.shards[need.shard])
+    }
+
     if not start_copy(edit coordinator, need.shard, target) { continue }
 
     prove every id: ShardId {
@@ -142,13 +165,23 @@ pub fn start_repairs(edit coordinator: Coordinator) {
       frees_no_repair(was, coordinator, id)
     }
 
-    proof tests_agree(coordinator.cluster.shards[need.shard])
-
     targets = idle_targets(coordinator)
-    cluster = coordinator.cluster
-    if need_of(need.shard, cluster.shards[need.shard], cluster.maintenance) is some(next) {
-      queue.push(next, is_more_urgent)
-    }
+    requeue(edit queue, need.shard, coordinator)
+  }
+}
+
+// Puts a shard back in the queue, if it still lacks a copy.
+fn requeue(edit queue: Heap<Need>, id: ShardId, coordinator: Coordinator) {
+  claim every need in old queue.items() { queue.items().has(need) }
+  claim every need in queue.items() { need.shard == id or (old queue.items()).has(need) }
+  claim if is_ready_for_repair(id, coordinator) {
+    any need in queue.items() { need.shard == id }
+  }
+
+  cluster = coordinator.cluster
+  if need_of(id, cluster.shards[id], cluster) is some(next) {
+    queue.push(next, is_more_urgent)
+    prove queue.items().has(next)
   }
 }
 

@@ -3,13 +3,15 @@
 import /core/changes { has_hit_limit }
 import /core/cluster { Cluster, is_placed }
 import /core/coordinator { Coordinator }
-import /core/shard { RackId, Shard, ShardId }
+import /core/shard { RackId, Shard, ShardId, is_only_one_in }
 import ./evacuate { misplaced_shards }
 import ./needs {
-  can_be_copied, has_blocked_arrival, has_place, has_source, is_candidate, is_stuck, needs_copy,
-  needs_repair, tests_agree,
+  blocks_agree, uses_any, can_be_copied, has_blocked_arrival, has_place, has_source, is_candidate,
+  is_stuck, needs_copy, needs_repair, tests_agree,
 }
-import ./targets { Targets, all_targets, finds_every_place, is_open, leaving_racks }
+import ./targets {
+  Targets, are_leaving_racks, all_targets, finds_every_place, is_open, leaving_racks,
+}
 
 pub type Obstacle =
   | no_complete_copy  // There's nothing to copy from.
@@ -56,11 +58,7 @@ pub fn find_stuck(coordinator: Coordinator) -> List<Stuck> {
   claim lists_the_stuck(result, coordinator)
 
   cluster = coordinator.cluster
-  lacking = cluster.unsettled.keys().filter(id => {
-    shard = cluster.shards[id]
-    shard.lacks_replica() or (shard.is_short() and cluster.maintenance.blocks_promote(shard))
-  })
-
+  lacking = lacking_shards(cluster)
   targets = all_targets(coordinator, :all)
   for_repairs = all_targets(coordinator, :reachable)
   for_moves = all_targets(coordinator, :in_service)
@@ -78,18 +76,11 @@ pub fn find_stuck(coordinator: Coordinator) -> List<Stuck> {
     tests_agree(shard)
   }
 
-  prove every id: ShardId {
-    lacking.has(id)
-      == (cluster.shards.get(id) is some(shard)
-        and (needs_repair(shard) or (shard.is_short() and has_blocked_arrival(shard, cluster))))
-  }
-
   needy = (lacking + misplaced_shards(cluster)).sorted()
   prove every id: ShardId {
     needy.has(id)
       == (cluster.shards.get(id) is some(shard)
-        and (needs_copy(shard, cluster)
-          or (shard.is_short() and has_blocked_arrival(shard, cluster))))
+        and (needs_copy(shard, cluster) or is_lacking(shard, cluster)))
   }
 
   var found = List<Stuck>()
@@ -100,6 +91,7 @@ pub fn find_stuck(coordinator: Coordinator) -> List<Stuck> {
     }
 
     shard = cluster.shards[id]
+    proof uses_any(shard, cluster)
     if shard.is_short() and not shard.lacks_replica() {
       found.push(Stuck { shard: id, reason: :in_maintenance })  // Its promote is blocked.
     } else if obstacle(shard, racks, targets, cluster) is some(reason) {
@@ -115,6 +107,32 @@ pub fn find_stuck(coordinator: Coordinator) -> List<Stuck> {
   found
 }
 
+// The shards that need a repair, or have one whose promote has to wait for maintenance to end.
+fn lacking_shards(cluster: Cluster) -> List<ShardId> {
+  claim every id: ShardId {
+    result.has(id) == (cluster.shards.has(id) and is_lacking(cluster.shards[id], cluster))
+  }
+
+  prove every id, shard in cluster.shards {
+    is_lacking(shard, cluster)
+      == (cluster.unsettled.has(id)
+        and (shard.lacks_replica()
+          or (shard.is_short() and cluster.maintenance.blocks_promote(shard))))
+  } by {
+    tests_agree(shard)
+    blocks_agree(shard, cluster)
+  }
+
+  cluster.unsettled.keys().filter(id => {
+    shard = cluster.shards[id]
+    shard.lacks_replica() or (shard.is_short() and cluster.maintenance.blocks_promote(shard))
+  })
+}
+
+spec fn is_lacking(shard: Shard, cluster: Cluster) -> Bool {
+  needs_repair(shard) or (shard.is_short() and has_blocked_arrival(shard, cluster))
+}
+
 fn obstacle(shard: Shard, racks: Set<RackId>, targets: Targets, cluster: Cluster) -> Obstacle? {
   proved require targets.is_complete(cluster, :all) and are_open_racks(racks, cluster)
   proved require is_placed(shard, cluster.machines)
@@ -123,6 +141,7 @@ fn obstacle(shard: Shard, racks: Set<RackId>, targets: Targets, cluster: Cluster
   leaving = leaving_racks(shard, cluster)
   proof finds_every_place(targets, shard, leaving, cluster, :all)
   proof tests_agree(shard)
+  proof finds_every_rack(racks, shard, leaving, cluster)
 
   if shard.complete_count() == 0 { return :no_complete_copy }
   if not racks.any(rack => is_open(rack, shard, leaving)) { return :no_free_rack }
@@ -148,9 +167,33 @@ fn has_route(shard: Shard, for_repairs: Targets, for_moves: Targets, cluster: Cl
   leaving = leaving_racks(shard, cluster)
   proof finds_every_place(for_repairs, shard, leaving, cluster, :reachable)
   proof finds_every_place(for_moves, shard, leaving, cluster, :in_service)
-  if not shard.replicas.any(replica => cluster.maintenance.is_source(replica)) { return false }
+  if not cluster.maintenance.has_source(shard) { return false }
   if shard.is_short() { return for_repairs.can_take(shard, leaving) }
   not cluster.maintenance.pins(shard) and for_moves.can_take(shard, leaving)
+}
+
+// A shard's only replica may move to any other machine that isn't retiring, if it has to leave.
+proof fn finds_every_rack(racks: Set<RackId>, shard: Shard, leaving: [RackId], cluster: Cluster) {
+  require are_open_racks(racks, cluster) and are_leaving_racks(leaving, shard, cluster)
+  require is_placed(shard, cluster.machines)
+  claim (any id, _ in cluster.machines { is_candidate(id, shard, cluster) })
+    == (racks.any(rack => is_open(rack, shard, leaving))
+      and if shard.is_exact() and cluster.maintenance.evicts_any(shard) {
+        any id, machine in cluster.machines {
+          not machine.is_retiring and shard.state_on(id) is none
+        }
+      })
+
+  prove every id, machine in cluster.machines {
+    if shard.is_exact() and cluster.maintenance.evicts_any(shard) {
+      is_candidate(id, shard, cluster) == (not machine.is_retiring and shard.state_on(id) is none)
+    } else {
+      is_candidate(id, shard, cluster)
+        == (not machine.is_retiring and is_open(machine.rack, shard, leaving))
+    }
+  } by {
+    is_only_one_in(machine.rack, shard)
+  }
 }
 
 spec fn are_open_racks(racks: Set<RackId>, cluster: Cluster) -> Bool {

@@ -10,8 +10,8 @@ import /core/shard {
 }
 import /core/step { Step }
 import ./needs {
-  blame, can_be_read, is_candidate, is_in_pool, has_idle_source, has_place, is_idle, may_replace_in,
-  may_use,
+  blame, can_be_read, is_candidate, is_in_pool, has_idle_source, has_place, is_idle, is_waiting,
+  may_replace_in, may_use,
 }
 
 // Fullness is measured in millionths of a machine's capacity.
@@ -174,14 +174,37 @@ pub proof fn finds_every_place(
   pool: Pool,
 ) {
   require targets.is_complete(cluster, pool) and are_leaving_racks(leaving, shard, cluster)
+  require is_placed(shard, cluster.machines)
   claim has_place(shard, cluster, pool) == any host in targets.hosts {
     host.can_take(shard, leaving) and shard.is_absent_from(host.id)
   }
 
   // Only a waiting machine can seem to be a place for its own shard.
-  claim if pool == :in_service or shard.is_short() or not cluster.maintenance.evicts_any(shard) {
+  claim if pool == :in_service
+      or not shard.is_exact()
+      or not cluster.maintenance.evicts_any(shard) {
     targets.can_take(shard, leaving) == has_place(shard, cluster, pool)
   }
+
+  prove every host in targets.hosts {
+    if host.can_take(shard, leaving) and not shard.is_absent_from(host.id) {
+      is_waiting(host.id, cluster) and shard.required == 1 and shard.is_exact()
+    }
+  } by {
+    is_only_one_in(host.rack, shard)
+  }
+}
+
+// A machine in service whose rack is open to the shard doesn't hold it already.
+pub proof fn is_a_place(id: MachineId, shard: Shard, leaving: [RackId], cluster: Cluster) {
+  require are_leaving_racks(leaving, shard, cluster) and is_placed(shard, cluster.machines)
+  require cluster.machines.get(id) is some(machine)
+    and not machine.is_retiring
+    and is_open(machine.rack, shard, leaving)
+  require is_in_pool(id, :in_service, cluster)
+  claim is_candidate(id, shard, cluster)
+
+  is_only_one_in(cluster.machines[id].rack, shard)
 }
 
 // The largest allowance in one rack. It's negative if no machine there may receive anything.

@@ -113,6 +113,13 @@ proof fn blocks_no_repair(was: Coordinator, now: Coordinator) {
   } by {
     tests_agree(shard)
   }
+
+  prove every id, shard in was.cluster.shards {
+    if needs_repair(shard) and may_be_copied(id, was) { may_be_copied(id, now) }
+  } by {
+    tests_agree(shard)
+    prove has_place(shard, now.cluster, :reachable)
+  }
 }
 
 // The planner's tests of a shard agree with these.
@@ -120,6 +127,43 @@ pub proof fn tests_agree(shard: Shard) {
   claim shard.lacks_replica() == needs_repair(shard)
   claim (shard.complete_count() > 0) == has_source(shard)
   claim if needs_repair(shard) { shard.is_short() and not shard.is_in_order() }
+}
+
+// So do its tests of what maintenance allows.
+pub proof fn pins_agree(shard: Shard, cluster: Cluster) {
+  claim cluster.maintenance.pins(shard) == must_stay(shard, cluster)
+  claim if has_source(shard) and not must_stay(shard, cluster) {
+    has_reachable_source(shard, cluster)
+  }
+}
+
+pub proof fn blocks_agree(shard: Shard, cluster: Cluster) {
+  claim cluster.maintenance.blocks_promote(shard) == has_blocked_arrival(shard, cluster)
+}
+
+pub proof fn evictions_agree(shard: Shard, cluster: Cluster) {
+  require is_placed(shard, cluster.machines)
+  claim has_to_leave(shard, cluster)
+    == (cluster.maintenance.evicts_any(shard)
+      or any replica in shard.replicas { cluster.machines[replica.machine].is_retiring })
+}
+
+// With no machine in maintenance, any source and any place will do.
+pub proof fn uses_any(shard: Shard, cluster: Cluster) {
+  claim if cluster.maintenance.stages.is_empty()
+      and has_source(shard)
+      and has_place(shard, cluster, :all) {
+    can_be_copied(shard, cluster)
+  }
+
+  claim if can_be_copied(shard, cluster) { has_source(shard) and has_place(shard, cluster, :all) }
+}
+
+pub proof fn ready_is_possible(id: ShardId, coordinator: Coordinator) {
+  require is_ready_for_repair(id, coordinator)
+  claim may_be_copied(id, coordinator)
+
+  tests_agree(coordinator.cluster.shards[id])
 }
 
 // A shard that a step was ordered for has a replica under way, and the others only lose room.
@@ -132,6 +176,11 @@ pub proof fn frees_no_evacuation(was: Coordinator, now: Coordinator) {
   claim every i in was.jobs.size..now.jobs.size { not can_evacuate(now.jobs[i].step.shard, now) }
 
   unsettles(was, now)
+}
+
+pub proof fn still_needs_move(was: Coordinator, now: Coordinator, shard: Shard) {
+  require only_ordered(was, now) and needs_move(shard, was.cluster)
+  claim needs_move(shard, now.cluster)
 }
 
 proof fn unsettles(was: Coordinator, now: Coordinator) {
@@ -225,12 +274,20 @@ proof fn is_at_rest(coordinator: Coordinator, id: ShardId) {
 
   prove every replica in shard.replicas {
     every other in shard.replicas {
-      if replica.state == :copied and other.rack == replica.rack {
+      if replica.state == :copied and other.state == :copied and other.rack == replica.rack {
         other.machine == replica.machine
       }
     }
   } by {
     prove is_arrival(id, replica.machine, coordinator.jobs, coordinator.cluster)
+    prove is_arrival(id, other.machine, coordinator.jobs, coordinator.cluster)
+  }
+
+  prove every replica in shard.replicas {
+    replica.state is :complete | :partial
+      or (replica.state == :copied and not is_away(replica.machine, coordinator.cluster))
+  } by {
+    prove coordinator.cluster.state_of(id, replica.machine) == replica.state
   }
 }
 
@@ -263,4 +320,41 @@ pub proof fn moved_in_turn(first: Coordinator, was: Coordinator, now: Coordinato
   stays_short(was, now)
   blocks_no_repair(first, was)
   frees_no_evacuation(first, was)
+}
+
+// Clearing a machine gives no shard anything to do, and makes no copy possible.
+pub proof fn stays_done(was: Coordinator, now: Coordinator, cleared: [MachineId]) {
+  require only_maintenance_changed(was, now)
+  require only_cleared(was.cluster.maintenance, now.cluster.maintenance, cleared)
+  require every machine in cleared { is_spared(machine, now.jobs, now.cluster) }
+  require is_all_done(was)
+  claim is_all_done(now)
+
+  prove every id, shard in now.cluster.shards {
+    is_right(shard, now.cluster) or is_stuck(id, now) or keeps_extras(shard, now.cluster)
+  } by {
+    prove every replica in shard.replicas {
+      is_leaving(replica.machine, shard, now.cluster)
+        == is_leaving(replica.machine, shard, was.cluster)
+    }
+
+    frees_no_copy(shard, was.cluster, now.cluster, cleared)
+    prove if is_stuck(id, was) { is_stuck(id, now) }
+  }
+}
+
+proof fn frees_no_copy(shard: Shard, was: Cluster, now: Cluster, cleared: [MachineId]) {
+  require identical(now.machines, was.machines)
+    and only_cleared(was.maintenance, now.maintenance, cleared)
+  require every replica in shard.replicas {
+    is_leaving(replica.machine, shard, now) == is_leaving(replica.machine, shard, was)
+  }
+
+  claim has_to_leave(shard, now) == has_to_leave(shard, was)
+  claim if can_be_copied(shard, now) { can_be_copied(shard, was) }
+  claim if has_away_copy(shard, was) { has_away_copy(shard, now) }
+  claim if has_blocked_arrival(shard, was) { has_blocked_arrival(shard, now) }
+
+  prove has_to_leave(shard, now) == has_to_leave(shard, was)
+  prove every id: MachineId { is_candidate(id, shard, now) == is_candidate(id, shard, was) }
 }
