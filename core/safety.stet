@@ -217,23 +217,6 @@ pub proof fn spared_leaves_enough(machine: MachineId, jobs: [Job], cluster: Clus
         replica => replica.state == :complete and not is_away(replica.machine, cluster)
       ) + shard.replicas.count(replica => replica.machine == machine) >= shard.replicas.size
     }
-  } by {
-    counts_the_rest(shard.replicas, machine, cluster)
-  }
-}
-
-proof fn counts_the_rest(replicas: [Replica], machine: MachineId, cluster: Cluster) {
-  require every replica in replicas {
-    replica.state == :complete
-      and (replica.machine == machine or not is_away(replica.machine, cluster))
-  }
-
-  claim replicas.count(
-    replica => replica.state == :complete and not is_away(replica.machine, cluster)
-  ) + replicas.count(replica => replica.machine == machine) >= replicas.size
-
-  if not replicas.is_empty() {
-    counts_the_rest(replicas[..replicas.size - 1], machine, cluster)
   }
 }
 

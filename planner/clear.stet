@@ -24,7 +24,6 @@ pub fn clear_machines(edit coordinator: Coordinator) -> List<MachineId> {
   var cleared = List<MachineId>()
   asked = coordinator.cluster.maintenance.stages.keys()
   for done, machine in asked {
-    invariant only_maintenance_changed(old coordinator, coordinator)
     invariant only_cleared(
       old coordinator.cluster.maintenance,
       coordinator.cluster.maintenance,

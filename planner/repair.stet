@@ -7,7 +7,7 @@ import /core/shard { MachineId, Shard, ShardId }
 import ./needs {
   can_be_copied, has_idle_place, is_best_place, frees_no_repair, has_running_repair, may_be_copied,
   has_possible_repair, has_ready_repair, is_short, only_repaired, is_idle, is_ready_for_repair,
-  needs_repair, ready_is_possible, has_reachable_source, is_candidate, may_use, tests_agree,
+  needs_repair, has_reachable_source, is_candidate, may_use, tests_agree,
 }
 import ./targets { Targets, all_targets, finds_every_place, has_free_source, hosts, start_copy }
 
@@ -23,7 +23,6 @@ fn need_of(id: ShardId, shard: Shard, cluster: Cluster) -> Need? {
   claim (result is not none) == (needs_repair(shard) and has_reachable_source(shard, cluster))
   claim if result is some(need) { need.shard == id }
 
-  proof tests_agree(shard)
   maintenance = cluster.maintenance
   if not shard.lacks_replica() or not maintenance.has_source(shard) { return none }
 
@@ -124,8 +123,6 @@ pub fn start_repairs(edit coordinator: Coordinator) {
 
   prove every id: ShardId {
     if is_ready_for_repair(id, coordinator) { may_be_copied(id, coordinator) }
-  } by {
-    ready_is_possible(id, coordinator)
   }
 
   var queue = Heap.of(repairable(coordinator), is_more_urgent), targets = idle_targets(coordinator)
@@ -179,10 +176,7 @@ fn requeue(edit queue: Heap<Need>, id: ShardId, coordinator: Coordinator) {
   }
 
   cluster = coordinator.cluster
-  if need_of(id, cluster.shards[id], cluster) is some(next) {
-    queue.push(next, is_more_urgent)
-    prove queue.items().has(next)
-  }
+  if need_of(id, cluster.shards[id], cluster) is some(next) { queue.push(next, is_more_urgent) }
 }
 
 // Whether any repair is running or waiting its turn. One that has no source or no place isn't, and

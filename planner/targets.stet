@@ -190,8 +190,6 @@ pub proof fn finds_every_place(
     if host.can_take(shard, leaving) and not shard.is_absent_from(host.id) {
       is_waiting(host.id, cluster) and shard.required == 1 and shard.is_exact()
     }
-  } by {
-    is_only_one_in(host.rack, shard)
   }
 }
 
@@ -203,8 +201,6 @@ pub proof fn is_a_place(id: MachineId, shard: Shard, leaving: [RackId], cluster:
     and is_open(machine.rack, shard, leaving)
   require is_in_pool(id, :in_service, cluster)
   claim is_candidate(id, shard, cluster)
-
-  is_only_one_in(cluster.machines[id].rack, shard)
 }
 
 // The largest allowance in one rack. It's negative if no machine there may receive anything.

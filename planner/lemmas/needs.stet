@@ -43,9 +43,6 @@ pub proof fn finds_least_failed(id: ShardId, coordinator: Coordinator) {
   }
 
   places = machines.keys().filter(machine => can_receive(machine, shard, coordinator.cluster))
-  prove every machine, _ in machines {
-    places.has(machine) == can_receive(machine, shard, coordinator.cluster)
-  }
 
   if places.min_by(machine => blame(machine, id, coordinator.failures)) is some(best) {
     prove is_best_place(best, id, coordinator)
@@ -157,13 +154,6 @@ pub proof fn uses_any(shard: Shard, cluster: Cluster) {
   }
 
   claim if can_be_copied(shard, cluster) { has_source(shard) and has_place(shard, cluster, :all) }
-}
-
-pub proof fn ready_is_possible(id: ShardId, coordinator: Coordinator) {
-  require is_ready_for_repair(id, coordinator)
-  claim may_be_copied(id, coordinator)
-
-  tests_agree(coordinator.cluster.shards[id])
 }
 
 // A shard that a step was ordered for has a replica under way, and the others only lose room.
@@ -280,14 +270,11 @@ proof fn is_at_rest(coordinator: Coordinator, id: ShardId) {
     }
   } by {
     prove is_arrival(id, replica.machine, coordinator.jobs, coordinator.cluster)
-    prove is_arrival(id, other.machine, coordinator.jobs, coordinator.cluster)
   }
 
   prove every replica in shard.replicas {
     replica.state is :complete | :partial
       or (replica.state == :copied and not is_away(replica.machine, coordinator.cluster))
-  } by {
-    prove coordinator.cluster.state_of(id, replica.machine) == replica.state
   }
 }
 
@@ -355,6 +342,5 @@ proof fn frees_no_copy(shard: Shard, was: Cluster, now: Cluster, cleared: [Machi
   claim if has_away_copy(shard, was) { has_away_copy(shard, now) }
   claim if has_blocked_arrival(shard, was) { has_blocked_arrival(shard, now) }
 
-  prove has_to_leave(shard, now) == has_to_leave(shard, was)
   prove every id: MachineId { is_candidate(id, shard, now) == is_candidate(id, shard, was) }
 }
