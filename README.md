@@ -75,7 +75,54 @@ It prints `copy 7 on 2`, `promote 7 on 2` and `drop 7 on 1`. The controller's du
   library forgets a copy's source once its step is finished.
 - **Call `RemoveMachine` when a machine is down,** and `AddMachine` with its copies if it returns.
 
-`Running`, `Usage`, `Copies` and `Stuck` show how the work is going.
+`Running`, `Usage`, `Copies`, `Stuck` and `Maintenance` show how the work is going.
+
+## Rebooting machines
+`SetMaintenance(id, true)` asks to switch a machine off for a while. It's **waiting** until a plan
+lists it in `Cleared`, and only then may you switch it off. It's **away** from then until
+`SetMaintenance(id, false)`, whatever else fails. Its copies still count, so they aren't made again.
+
+For a rolling reboot, ask for every machine at once, and the plans say which may be off together.
+With each shard once in each of three racks, asking rack by rack reboots a rack at a time.
+
+```go
+func rebootAll(c *shardmove.Coordinator, machines []shardmove.MachineID) {
+	for _, id := range machines {
+		check(c.SetMaintenance(id, true))
+	}
+	for {
+		plan, err := c.Plan()
+		check(err)
+		if len(plan.Start) == 0 && len(plan.Cleared) == 0 {
+			return // Maintenance lists any that couldn't be cleared, and the shards that hold them.
+		}
+		for _, step := range plan.Start {
+			check(c.Finish(step.ID, shardmove.Done)) // Move the real data first.
+		}
+		if len(plan.Cleared) > 0 {
+			fmt.Println("reboot", plan.Cleared) // Switch them off, and wait until they're back.
+		}
+		for _, id := range plan.Cleared {
+			check(c.SetMaintenance(id, false))
+		}
+	}
+}
+```
+
+- **Clearing** comes after a plan's steps, and only if no repair is running or possible. In the
+  order of asking, a machine is cleared if no step uses it, and each of its shards has just its
+  required copies, all complete, at least two, and none away. `HeldBy` lists the shards that don't.
+- **No move begins** to a machine that's waiting or away, or for a shard that it holds, but a shard
+  that requires 1 leaves a waiting machine as it would a retiring one. Moves already begun carry on,
+  and repairs may use a waiting machine.
+- **No step uses a machine that's away,** and its shards' spare copies wait. A loss elsewhere is
+  still repaired. A shard that only these rules keep from a copy is stuck with `InMaintenance`.
+- **If it doesn't come back,** call `RemoveMachine`, which ends its maintenance.
+- **After the controller restarts,** add the machines that are off with `Away`, and ask again for
+  those that were waiting.
+
+A machine waits for as long as one of its shards is short and can't be repaired, or requires 1 and
+has nowhere to go. If every other machine is waiting too, that shard moves once one is back.
 
 ## When copies fail
 A copy or promote that ends `Failed`, and wasn't canceled, is one failure of its shard. The library
@@ -114,33 +161,46 @@ that it stops a canceled step in time.
 - A copy's machine isn't retiring, and has room for the full size of all that it holds, is receiving
   or is dropping. Its source is up and complete.
 - Only a copy that has arrived is promoted.
+- Neither its machine nor its source is away.
 
 It's also proved that a shard gets no new copy while it has five failures, that the running steps,
 canceled or not, never exceed `MaxSteps`, nor a machine's copies `MaxCopiesPerMachine`, and that no
 two share an id or change the same copy.
+
+**Clearing does no harm.** With all the machines that a plan clears switched off, each of their
+shards has a complete copy on a machine that isn't away, and is at most one short on those machines.
+No step uses a cleared machine, even a canceled one. It's also proved that no move begins to a
+machine in maintenance, or for a shard that has to stay on one, and that no drop of a complete copy
+is ordered while any of its shard is away.
 
 **The books follow the reports.** For each report, it's proved when it's refused, and that a refusal
 changes nothing. One that's accepted records what it says, leaves the other machines, shards and
 copies alone, and cancels just the steps that would now do harm (core/coordinator.stet). So a step
 that failed leaves only a partial copy, and so does a copy whose source was reported damaged while
 it ran. It's proved which outcomes count as failures, which reports forget them, and that
-`RetryFailed` changes nothing else.
+`RetryFailed` changes nothing else. `SetMaintenance` changes only that machine's maintenance.
 
 **A plan does the urgent work first.** These are proved of `Plan` (shardmove.stet):
 - It lists just the steps that it ordered, and cancels just those that a report made harmful.
 - If it leaves a repair's copy or promote waiting for nothing but a slot, then every slot is taken,
   and it gave none to a shard that has enough complete copies. A repair may wait for the sources or
-  targets that have failed least for it.
+  targets that have failed least for it, of those that aren't away.
 - It begins a move only if no repair is running or possible. It begins one to even out machines only
-  if it leaves no move waiting that could start off a retiring machine or out of a shared rack.
-  Shards that have five failures don't count in either.
+  if it leaves no move waiting that could start off a retiring or waiting machine, or out of a
+  shared rack. Shards that have five failures don't count in either, nor do those that have to wait
+  for maintenance.
+- It clears only waiting machines, and lists just those that it cleared. It clears none while a
+  repair is running, possible or ready to promote, and otherwise leaves none waiting that it could
+  clear.
 - If it leaves nothing running, each shard is either listed by `Stuck`, or has just its required
-  copies, complete, in different racks and on machines that aren't retiring.
+  copies, complete, in different racks and on machines that it needn't leave, or has enough complete
+  copies and an extra one, while one of them is away.
 - The call never loops forever.
 
 **The queries show the books.** It's proved that `Stuck` lists just the stuck shards, each with its
 true reason, and that `Copies` lists just a shard's copies. `Usage` is proved to give the right
-bytes, and to show no copies just when the machine has none.
+bytes, and to show no copies just when the machine has none. `Maintenance` is proved to list just
+the machines that are waiting or away, and just the shards that hold each waiting one.
 
 **Only tested:**
 - That the work as a whole ends, however many copies fail, that machines are evened out at all, and
@@ -151,12 +211,14 @@ bytes, and to show no copies just when the machine has none.
 - That evening out avoids a target that has failed, and that neither a move within a rack nor a
   shard that keeps failing holds it up.
 - That a move doesn't take room that the steps under way are clearing for a more urgent shard.
+- That machines are cleared in the order of asking, and that copies that are away don't count in the
+  order among repairs.
 - That progress reports change no plan.
 - Which error a refusal gives, the order of the lists, `Running`, and the exact count in `Usage`.
 - The Go package, including calls from several goroutines at once.
 
-tests/world.tests plays random failures, both passing and lasting, against its own record of the
-disks.
+tests/world.tests plays random failures, both passing and lasting, and random maintenance, against
+its own record of the disks.
 
 **Checked at run time:** indexes, lookups and sums. A failed check, like a lack of memory, closes
 the Coordinator with `ErrAborted`. The proofs of what a call does cover only the calls that don't
@@ -169,5 +231,9 @@ as it searches the fuller machines in the other racks first. The slowest, at abo
 searches a cluster where nothing can move. To measure it, run this in go/:
 
     go test -v -run Large -shards 1000000
+
+While any machine is waiting, a plan also passes over all the shards, which adds about 10 ms. With
+all 1,000 waiting, a plan took about 120 ms, and `Maintenance` about 2 s, as it looks at every copy
+on them. Shards that maintenance keeps in place are searched like any others that can't move.
 
 Keep `MaxSteps` small: a plan of repairs slows with its square, to about 2 s for 2,000 steps.
