@@ -1,10 +1,11 @@
 # Notes
 
 ## Open questions
-1. **Should a running drop be canceled if the copies that it leaves are away?** A machine can be
-   added as away while one of its shards has a spare being dropped. If another copy is then lost,
-   the one that's away still counts, so the drop goes on. No data is lost, but the shard may be out
-   of reach until the maintenance ends. The ticket only forbids ordering such a drop.
+1. **Should `RemoveShard` be accepted while one of the shard's steps is running?** The ticket doesn't
+   say. It's refused with `ErrStepRunning`, as `ReportCopy` is, until those steps are finished. A
+   running copy may still be writing, so its room can't be given away (rule 3). Any step keeps its
+   slot and its machines (rules 5 and 12), and could touch a new shard with the same id. Accepting
+   would mean canceling the steps, and holding their room and the id until they're finished.
 
 ## Rules that must always hold
 1. A complete copy is never dropped if that would leave my shard with fewer than it requires.
@@ -23,6 +24,8 @@
 11. Clearing a machine never takes away my shard's last reachable complete copy, nor leaves it two
     short of what it requires.
 12. No step ever uses a machine that's away.
+13. No step is ordered for a shard that I've removed, unless I've added it again.
+14. Removing one shard changes no other shard's copies, failures or running steps.
 
 ## Other rules
 - A machine that's down is forgotten, so its rack is free for a repair. If it returns with a copy in
@@ -70,8 +73,10 @@
   begun to retire. Other spares go from a shared rack, then a retiring machine, then the machine
   that the move was meant to relieve, and then the fullest. None is dropped while it's being copied
   from.
-- A shard can change its size or required count, but can't be deleted. To change a machine's rack,
-  remove it and add it again.
+- A shard can change its size or required count. To change a machine's rack, remove it and add it
+  again.
+- A shard may be removed while it has a copy on a machine that's away, and that copy is forgotten
+  too. Removing the only shard that has failed doesn't stand in for `RetryFailed` in evening out.
 - A shard that requires 1 treats a waiting machine just as it does a retiring one: in the order of
   moves, in moving within a rack, in which spare is dropped, and in why it's stuck.
 - Any other shard stays on a machine in maintenance, even one that's retiring or overfilled.
@@ -86,3 +91,5 @@
 - A shard that isn't short, and has a spare or partial copy waiting for a machine that's away, isn't
   listed by `Stuck`, even if it will then have to move.
 - A machine may be added as away while a canceled copy from it is still to be finished.
+- A running drop of a complete copy is canceled once it would leave its shard fewer complete copies
+  than it requires on machines that aren't away. A promoted pair counts as one there too (rule 2).
