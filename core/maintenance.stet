@@ -44,6 +44,11 @@ pub fn Maintenance.has_away(self, shard: Shard) -> Bool {
   shard.replicas.any(replica => @is_away(replica.machine))
 }
 
+// How many of the shard's complete replicas are on machines that are away.
+pub fn Maintenance.away_count(self, shard: Shard) -> Int {
+  shard.replicas.count(replica => replica.state == :complete and @is_away(replica.machine))
+}
+
 // Whether the shard has to leave the machine before that can be cleared.
 pub fn Maintenance.evicts(self, shard: Shard, machine: MachineId) -> Bool {
   shard.required == 1 and @stages.get(machine) == :waiting

@@ -121,13 +121,13 @@ spec fn fits(step: Step, cluster: Cluster) -> Bool {
       <= cluster.machines[step.machine].capacity
 }
 
-// There are enough complete replicas without this one, or any other that's being dropped. Both of
-// a pair count as one.
+// There are enough complete replicas without this one, any other that's being dropped, or those
+// that are away. Both of a pair count as one.
 spec fn leaves_enough(step: Step, cluster: Cluster) -> Bool {
   shard = cluster.shards[step.shard]
   doubled =
     shard.pair is some(pair) and is_complete_on(pair.from, shard) and is_complete_on(pair.to, shard)
-  shard.replicas.count(other => other.state == :complete)
+  shard.replicas.count(other => other.state == :complete and not is_away(other.machine, cluster))
       >= shard.required + (if doubled { 1 } else { 0 })
     and every own in shard.replicas { own.machine != step.machine or own.state != :complete }
 }

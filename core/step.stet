@@ -97,7 +97,8 @@ pub fn Job.is_safe(self, cluster: Cluster) -> Bool {
       and not shard.has_rival(@step.machine, machine.rack)
       and machine.room() >= 0
     :promote => not shard.has_rival(@step.machine, machine.rack)
-    :drop if @previous == :complete => shard.lasting_count() >= shard.required
+    :drop if @previous == :complete =>
+      shard.lasting_count() - cluster.maintenance.away_count(shard) >= shard.required
     :drop => shard.is_whole_elsewhere(@step.machine)
   }
 }

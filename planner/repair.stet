@@ -26,10 +26,8 @@ fn need_of(id: ShardId, shard: Shard, cluster: Cluster) -> Need? {
   maintenance = cluster.maintenance
   if not shard.lacks_replica() or not maintenance.has_source(shard) { return none }
 
-  away_count = shard.replicas.count(
-    replica => replica.state == :complete and maintenance.is_away(replica.machine)
-  )
-  Need { shard: id, count: shard.expected_count() - away_count, size: shard.size }
+  count = shard.expected_count() - maintenance.away_count(shard)
+  Need { shard: id, count, size: shard.size }
 }
 
 // The shards that lack a copy, have both a source and a place for one, and don't keep failing.

@@ -8,7 +8,7 @@ import /core/fixtures {
 import /core/shard { MachineId, RackId, ShardId }
 import /core/step { Step }
 import /planner/stuck { Obstacle, Stuck }
-import /shardmove { InMaintenance, Plan, in_maintenance, plan, stuck_shards }
+import /shardmove { InMaintenance, Plan, copies_of, in_maintenance, plan, stuck_shards }
 import ./controller { next_steps, one_at_a_time, settle, settle_failing, usual }
 
 const no_evening_out = Settings { ..usual, tolerance_percent: 100 }
@@ -195,6 +195,57 @@ test "a copy stays canceled if its source comes back as away" {
   coordinator.remove_machine(MachineId(11))
   add_away(edit coordinator, 11, [7])
   expect plan(edit coordinator).cancel == [id]
+}
+
+test "a running drop is canceled once the copy that it would leave is away" {
+  var coordinator = with_machines([11, 21], no_evening_out)
+  add_shard(edit coordinator, 7, 30, 1, [11, 21])
+  coordinator.set_retiring(MachineId(21), true)
+  expect next_steps(edit coordinator) == [drop_step(7, 21)]
+  id = coordinator.jobs[0].id
+  add_away(edit coordinator, 31, [7])
+  expect plan(edit coordinator) == Plan { cancel: [], start: [] }
+
+  coordinator.remove_machine(MachineId(11))
+  expect plan(edit coordinator) == Plan { cancel: [id], start: [] }
+  coordinator.finish(id, :skipped)
+  expect copies_of(coordinator, ShardId(7)).map(each => (each.machine, each.state))
+    == [(MachineId(21), :complete), (MachineId(31), :complete)]
+  expect plan(edit coordinator) == Plan { cancel: [], start: [] }
+
+  end(edit coordinator, [31])
+  expect next_steps(edit coordinator) == [drop_step(7, 21)]
+}
+
+test "so is one whose shard is damaged or comes to require more, unless its copy was partial" {
+  var coordinator = with_machines([11, 21, 41], no_evening_out)
+  add_shard(edit coordinator, 7, 30, 1, [11, 21])
+  damage(edit coordinator, 7, 41)
+  expect coordinator.start(drop_step(7, 21)) and coordinator.start(drop_step(7, 41))
+  add_away(edit coordinator, 31, [7])
+  if each(true, false) {
+    damage(edit coordinator, 7, 11)
+  } else {
+    coordinator.set_shard(ShardId(7), 30, 2)
+  }
+
+  expect coordinator.jobs.map(job => job.is_canceled) == [true, false]
+}
+
+test "a pair doesn't let a drop in another rack go on, when the only other copy is away" {
+  var coordinator = with_machines([11, 12, 21], no_evening_out)
+  add_shard(edit coordinator, 7, 30, 2, [11, 21])
+  expect coordinator.start(copy_step(7, 11, 12))
+  finish_all(edit coordinator)
+  expect coordinator.start(promote_step(7, 12))
+  finish_all(edit coordinator)
+  add_machine(edit coordinator, 31, [7])
+  expect coordinator.start(drop_step(7, 21))
+  add_away(edit coordinator, 41, [7])
+  expect not coordinator.jobs[0].is_canceled
+
+  coordinator.remove_machine(MachineId(31))
+  expect coordinator.jobs[0].is_canceled
 }
 
 test "nothing is evened out to a machine that's away, or for a shard that one holds" {

@@ -643,7 +643,8 @@ fn World.expect_harmless(self, step: Step) {
     :promote => expect file == :arrived and @copies_in_rack(step.shard, disk.rack) == in_rack
     :drop if file == :complete => {
       doubled = if @swapped(step.shard) is none { 0 } else { 1 }
-      expect @kept_count(step.shard) - doubled >= @shards[step.shard].required
+      in_reach = @kept_count(step.shard) - @away_count(step.shard)
+      expect in_reach - doubled >= @shards[step.shard].required
     }
     :drop => expect @disks.any(other => {
       other.id != disk.id
