@@ -47,6 +47,9 @@ export fn plan(edit coordinator: Coordinator) -> Plan {
     result.cancel.has(job.id) or does_no_harm(job, coordinator.cluster)
   }
 
+  // No step is ever for a shard that has been removed, and not added again.
+  claim every job in result.start { (old coordinator.cluster).shards.has(job.step.shard) }
+
   // It cancels only the steps that a report made harmful, and none that it has just ordered.
   claim every job in coordinator.jobs { result.cancel.has(job.id) == job.is_canceled }
   claim every id in result.cancel {

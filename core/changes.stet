@@ -70,6 +70,13 @@ pub spec fn only_shard_changed(was: Cluster, now: Cluster, id: ShardId) -> Bool 
     and every other: ShardId { other == id or same_shard(was, now, other) }
 }
 
+// The shard is unknown. Nothing else differs but the space that's used.
+pub spec fn only_shard_removed(was: Cluster, now: Cluster, id: ShardId) -> Bool {
+  same_machines(was, now) and every each: ShardId {
+    now.shards.get(each) == if each == id { none } else { was.shards.get(each) }
+  }
+}
+
 // Nothing differs but what one machine has of one shard.
 pub spec fn only_replica_changed(
   was: Cluster,

@@ -1,6 +1,6 @@
 // The books: which machines are up, which replicas they hold, and how much space that takes.
 
-import ./changes { holds_just, only_machine_changed, only_stage_changed }
+import ./changes { holds_just, only_machine_changed, only_shard_removed, only_stage_changed }
 import ./maintenance { Maintenance, Stage }
 import ./problem { Problem }
 import ./shard { ByteCount, MachineId, Positive, RackId, Replica, ReplicaState, Shard, ShardId }
@@ -222,6 +222,17 @@ pub fn Cluster.set_shard(edit self, id: ShardId, size: ByteCount, required: Posi
   put_shard(edit @shards, edit @machines, edit @unsettled, id, shard)
 }
 
+// Forgets a shard, and every replica of it.
+pub fn Cluster.remove_shard(edit self, id: ShardId) {
+  claim succeeds == (old @shards).has(id)
+  claim if fails { identical(self, old self) } else { only_shard_removed(old self, self, id) }
+
+  shard = @shards.swap_remove(id) else fail Problem.unknown_shard
+  charge(edit @machines, shard, -shard.size)
+  @unsettled.swap_remove(id)
+  for replica in shard.replicas { @contents[replica.machine].swap_remove(id) }
+}
+
 pub fn Cluster.set_holding(edit self, machine: MachineId, holding: Holding) {
   claim if fails { identical(self, old self) }
 
@@ -303,7 +314,7 @@ pub fn Cluster.remove_machine(edit self, id: MachineId) {
   @maintenance.set(id, none)
 }
 
-// Adds or replaces a shard. Every change to one comes through here, to keep the totals right.
+// Adds or replaces a shard. Every change to one that stays comes here, to keep the totals right.
 // It takes the fields and not the Cluster, whose `contents` the caller may still have to update.
 fn put_shard(
   edit shards: Map<ShardId, Shard>,

@@ -3,8 +3,8 @@
 
 import ./changes {
   counts_outcome, forgets_lost, has_hit_limit, holds_just, holds_no_work, is_as_found, is_as_left,
-  is_reviewed, only_machine_changed, only_replica_changed, only_shard_changed, only_stage_changed,
-  same_machines, same_replicas, same_shards,
+  is_reviewed, only_machine_changed, only_replica_changed, only_shard_changed, only_shard_removed,
+  only_stage_changed, same_machines, same_replicas, same_shards,
 }
 import ./cluster { Cluster, Holding, Machine }
 import ./failures { Failures }
@@ -42,6 +42,8 @@ pub type Coordinator {
   claim every job in @jobs { job.is_canceled or not job.has_read_damage }
   claim every job in @jobs { is_booked(job, @cluster) }
   claim is_attended(@jobs, @cluster) and arrivals_are_apart(@jobs, @cluster)
+  // Only a shard that's known has failures, so one that's added begins with none.
+  claim every id: ShardId { @cluster.shards.has(id) or not @failures.steps.has(id) }
   claim @settings.max_steps >= 1 and @settings.max_copies_per_machine >= 1
   // No two steps share an id, or work on one replica.
   claim every job in @jobs { Int(job.id) < @next_id }
@@ -54,7 +56,7 @@ pub type Coordinator {
   }
   // Nothing changes the limits, and an id is never used again.
   claim every method { @settings == old @settings and @next_id >= old @next_id }
-  claim every method except [finish, report_copy, remove_machine, retry_failed] {
+  claim every method except [finish, report_copy, remove_machine, remove_shard, retry_failed] {
     identical(@failures, old @failures)
   }
   claim every method except [add_machine, remove_machine, set_maintenance, clear] {
@@ -112,6 +114,29 @@ export fn Coordinator.set_shard(edit self, id: ShardId, size: Int, required: Int
   count = Positive.of(required) else fail :out_of_range
   @cluster.set_shard(id, bytes, count)
   cancel_unsafe(edit @jobs, @cluster)
+}
+
+// Forgets a shard whose copies the controller has deleted. Its id may then be used for a new one.
+export fn Coordinator.remove_shard(edit self, id: ShardId) fails Problem {
+  claim succeeds
+    == ((old @cluster).shards.has(id) and every job in old @jobs { job.step.shard != id })
+  claim if fails { identical(self, old self) }
+  claim if succeeds {
+    only_shard_removed(old @cluster, @cluster, id) and not @donors.has(id)
+  }
+
+  claim @jobs == old @jobs
+  claim every other: ShardId {
+    other == id or @failures.steps.get(other) == (old @failures).steps.get(other)
+  }
+
+  // A step could still fill the room that this frees, or change a new shard with the same id.
+  if @jobs.any(job => job.step.shard == id) { fail :step_running }
+
+  // The other shards only gain room, so no step has to be canceled.
+  @cluster.remove_shard(id)
+  @failures.forget(id)
+  @donors.swap_remove(id)
 }
 
 pub data NewMachine {
@@ -345,7 +370,7 @@ export fn Coordinator.retry_failed(edit self) {
   @failures = Failures {}
 }
 
-// Every report ends with this, since any of them can undo the reason that a step was ordered for.
+// A report ends with this if it can undo the reason that a step was ordered for.
 fn cancel_unsafe(edit jobs: List<Job>, cluster: Cluster) {
   proved require every job in jobs { is_booked(job, cluster) }
   proved require is_attended(jobs, cluster) and arrivals_are_apart(jobs, cluster)
