@@ -49,6 +49,8 @@ type World {
   coordinator: Coordinator,
   disks: List<Disk> = [],
   shards: Map<ShardId, Wanted> = Map(),
+  removed: List<ShardId> = [],
+  has_removals: Bool = false,
   orders: List<Job> = [],
   faults: List<Fault> = [],
   failures: List<Failure> = [],
@@ -85,10 +87,35 @@ fn World.new(seed: u64, unit: Int) -> World {
 
 fn World.disk(self, id: MachineId) -> edit Disk { @disks[Int(u64(id))] }
 
+// It may be one that has been removed.
+fn World.any_shard(edit self) -> ShardId { ShardId(u64(@rng.below(@shards.size + @removed.size))) }
+
 fn World.change_shard(edit self, id: ShardId) {
   wanted = Wanted { size: @rng.below(40), required: 1 + @rng.below(3) }
   @shards[id] = wanted
   @coordinator.set_shard(id, wanted.size * @unit, wanted.required)
+}
+
+fn World.remove_shard(edit self, id: ShardId) {
+  if @orders.any(order => order.step.shard == id) {
+    expect @coordinator.remove_shard(id) fails :step_running
+    return
+  }
+
+  for edit disk in @disks { disk.files.swap_remove(id) }
+  @shards.swap_remove(id)
+  @swaps.swap_remove(id)
+  @forget_failures(id)
+  @removed.push(id)
+  @coordinator.remove_shard(id)
+}
+
+fn World.reuse_id(edit self, id: ShardId) {
+  @removed.retain(other => other != id)
+  @change_shard(id)
+  for machine in @disks.filter(disk => disk.is_up).map(disk => disk.id) {
+    if @rng.below(2) == 0 { @change_file(machine, id) }
+  }
 }
 
 fn World.bring_up(edit self, at: Int) {
@@ -126,8 +153,10 @@ fn World.forget_maintenance(edit self, machine: MachineId) {
 fn World.upset(edit self) {
   at = @rng.below(@disks.size)
   machine = @disks[at].id
-  shard = ShardId(u64(@rng.below(@shards.size)))
+  shard = @any_shard()
   if not @disks[at].is_up { return @bring_up(at) }
+  if @removed.has(shard) { return @reuse_id(shard) }
+  if @has_removals and @rng.below(3) == 0 { return @remove_shard(shard) }
   if @has_reboots and @rng.below(2) == 0 { return @set_maintenance(machine, @rng.below(3) > 0) }
 
   match @rng.below(8) {
@@ -204,7 +233,7 @@ fn World.add_fault(edit self) {
     0 | 1 => :target(machine)
     2 => :source(machine)
     3 => :promotes(machine)
-    4 => :shard(ShardId(u64(@rng.below(@shards.size))))
+    4 => :shard(@any_shard())
     else => :one_in(1 + @rng.below(4))
   }
 
@@ -540,6 +569,7 @@ fn World.replan(edit self) {
   expect next == after_progress
 
   for order in next.start {
+    expect not @removed.has(order.step.shard)
     @expect_in_turn(order.step)
     @expect_best_route(order.step)
     @take_order(order)
@@ -597,7 +627,7 @@ fn World.rack_share(self, shard: ShardId, disk: Disk) -> Int {
 }
 
 fn World.held_by(self, disk: Disk) -> List<ShardId> {
-  @shards.keys().filter(id => {
+  @shards.keys().sorted().filter(id => {
     not disk.is_away
       and @takes_space(id, disk)
       and (not @is_exact(id) or @shards[id].required == 1 or @is_partly_away(id))
@@ -619,6 +649,11 @@ fn World.expect_queries_right(self) {
       used: @used(disk) * @unit,
       copies: @shards.count((id, _) => @takes_space(id, disk)),
     }
+  }
+
+  for id in @removed {
+    expect copies_of(@coordinator, id) fails :unknown_shard
+    expect stuck_shards(@coordinator).all(each => each.shard != id)
   }
 
   for id, _ in @shards {
@@ -751,6 +786,20 @@ test "maintenance does no harm, and the work that waited for it carries on" (see
   world.play_to_the_end(2000)
   world.expect_shards_settled()
   world.expect_even()
+}
+
+test "a removed shard leaves nothing behind, even when its id is used again" (seed: u64) {
+  var world = World.new(seed, 1)
+  world.has_removals = true
+  world.has_reboots = world.rng.below(2) == 0
+  for _ in 0..world.rng.below(3) { world.add_fault() }
+
+  for _ in 0..2 {
+    world.play_upsets()
+    world.play_to_the_end(2000)
+    world.expect_shards_settled()
+    world.expect_even()
+  }
 }
 
 // Luck would get the tests above out of a cycle, so here each plan's steps all end before the next.
