@@ -3,6 +3,7 @@ package shardmove
 import (
 	"flag"
 	"math/rand"
+	"slices"
 	"sync"
 	"testing"
 	"time"
@@ -236,6 +237,52 @@ func TestLargeClusterTakesReportsQuickly(t *testing.T) {
 	forEachMachine("RemoveMachine", c.RemoveMachine)
 }
 
+// A tenth of the shards expire while a lost machine's are being repaired. Removing one costs about
+// what adding it did, so the batch takes less time than building the cluster.
+func TestLargeClusterForgetsShardsQuickly(t *testing.T) {
+	const machines = 1000
+	start := time.Now()
+	c := build(t, Settings{16, 4, 100}, 25, machines, *shardCount)
+	limit := 2 * time.Since(start)
+	must(c.RemoveMachine(0))
+	steps := get(c.Plan()).Start
+	kept := *shardCount * 9 / 10
+
+	start = time.Now()
+	var refused []ShardID
+	for id := ShardID(kept); id < ShardID(*shardCount); id++ {
+		if err := c.RemoveShard(id); err != nil {
+			expect(t, err, ErrStepRunning)
+			refused = append(refused, id)
+		}
+	}
+	took := time.Since(start)
+	t.Logf("remove %d shards: %v", *shardCount-kept, took)
+	expect(t, took < limit, true)
+
+	var busy []ShardID
+	for _, step := range steps {
+		must(c.Finish(step.ID, Done))
+		if step.Shard >= ShardID(kept) {
+			busy = append(busy, step.Shard)
+		}
+	}
+	slices.Sort(busy)
+	expect(t, refused, busy)
+	for _, id := range refused {
+		must(c.RemoveShard(id))
+	}
+
+	work(t, c, "repair the rest", toTheEnd)
+	expect(t, get(c.Stuck()), nil)
+	expectThreeRacksEach(t, c, kept)
+	copies := 0
+	for id := MachineID(1); id < machines; id++ {
+		copies += get(c.Usage(id)).Copies
+	}
+	expect(t, copies, 3*kept)
+}
+
 // Each step reports from a goroutine of its own, while others retire and remove machines.
 func TestConcurrentReports(t *testing.T) {
 	const shards = 300
@@ -276,6 +323,34 @@ func TestConcurrentReports(t *testing.T) {
 	}
 
 	expectThreeRacksEach(t, c, shards)
+	expect(t, get(c.Usage(1)).Copies, 0)
+}
+
+// Each shard is removed by a goroutine of its own, while the plans are emptying a machine.
+func TestConcurrentRemovals(t *testing.T) {
+	const shards, kept = 300, 150
+	c := build(t, Settings{8, 2, 2}, 6, 18, shards)
+	must(c.SetRetiring(1, true))
+	var removers sync.WaitGroup
+	errs := make([]error, shards)
+	for id := ShardID(kept); id < shards; id++ {
+		removers.Add(1)
+		go func() { defer removers.Done(); errs[id] = c.RemoveShard(id) }()
+		for _, step := range get(c.Plan()).Start {
+			must(c.Finish(step.ID, Done))
+		}
+	}
+	removers.Wait()
+
+	for id := ShardID(kept); id < shards; id++ {
+		if errs[id] != nil {
+			expect(t, errs[id], ErrStepRunning)
+			must(c.RemoveShard(id))
+		}
+		expect(t, errorOf(c.Copies(id)), ErrUnknownShard)
+	}
+	work(t, c, "empty the machine", toTheEnd)
+	expectThreeRacksEach(t, c, kept)
 	expect(t, get(c.Usage(1)).Copies, 0)
 }
 

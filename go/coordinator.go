@@ -112,6 +112,14 @@ func (c *Coordinator) SetShard(shard Shard) error {
 	})
 }
 
+// RemoveShard forgets a shard whose copies have been deleted. SetShard may then use its id for a new
+// one. It returns ErrStepRunning until the steps that were ordered for the shard have been finished.
+func (c *Coordinator) RemoveShard(id ShardID) error {
+	return c.report(func(result *verdict) status {
+		return C.shardmove_try_Coordinator_remove_shard(c.heap, c.handle, C.uint64_t(id), result)
+	})
+}
+
 // AddMachine adds a machine that's new or has come back up, along with every copy that's on it. It
 // returns ErrStepRunning until the steps that were ordered on that machine have been finished.
 func (c *Coordinator) AddMachine(machine Machine, holdings ...Holding) (err error) {

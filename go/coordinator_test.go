@@ -134,6 +134,24 @@ func TestClearing(t *testing.T) {
 	expect(t, errorOf(c.Maintenance()), ErrClosed)
 }
 
+func TestRemoveShard(t *testing.T) {
+	const last = math.MaxUint64
+	c := retiringCluster(t)
+	must(c.SetShard(Shard{ID: last, Size: 10, Required: 1}))
+	must(c.RemoveShard(7))
+	expect(t, get(c.Usage(1)), Usage{Capacity: 100})
+	expect(t, get(c.Plan()), Plan{})
+	expect(t, errorOf(c.Copies(7)), ErrUnknownShard)
+	expect(t, c.RemoveShard(7), ErrUnknownShard)
+	expect(t, get(c.Stuck()), []Stuck{{last, NoCompleteCopy}})
+
+	must(c.RemoveShard(last))
+	expect(t, get(c.Stuck()), nil)
+
+	c.Close()
+	expect(t, c.RemoveShard(7), ErrClosed)
+}
+
 func errorOf[T any](_ T, err error) error { return err }
 
 // snapshot is all that the queries show of the cluster in TestRefusals.
@@ -169,6 +187,8 @@ func TestRefusals(t *testing.T) {
 		{c.ReportProgress(1, -1), ErrOutOfRange},
 		{c.Finish(2, Done), ErrUnknownStep},
 		{c.ReportCopy(2, Holding{7, Complete}), ErrStepRunning},
+		{c.RemoveShard(9), ErrUnknownShard},
+		{c.RemoveShard(7), ErrStepRunning},
 	} {
 		if !errors.Is(each.got, each.want) {
 			t.Errorf("case %d: got %v, want %v", i, each.got, each.want)
