@@ -226,11 +226,39 @@ pub fn Cluster.set_shard(edit self, id: ShardId, size: ByteCount, required: Posi
 pub fn Cluster.remove_shard(edit self, id: ShardId) {
   claim succeeds == (old @shards).has(id)
   claim if fails { identical(self, old self) } else { only_shard_removed(old self, self, id) }
+  claim every machine, now in @machines { now.used <= (old @machines)[machine].used }
 
   shard = @shards.swap_remove(id) else fail Problem.unknown_shard
   charge(edit @machines, shard, -shard.size)
   @unsettled.swap_remove(id)
-  for replica in shard.replicas { @contents[replica.machine].swap_remove(id) }
+  unlist(edit @contents, id, shard)
+}
+
+// Takes the shard out of the contents of each machine that has a replica of it.
+fn unlist(edit contents: Map<MachineId, Set<ShardId>>, id: ShardId, shard: Shard) {
+  claim is_unlisted(old contents, contents, id, shard.replicas)
+
+  for done, replica in shard.replicas {
+    invariant is_unlisted(old contents, contents, id, shard.replicas[..done])
+
+    contents[replica.machine].swap_remove(id)
+  }
+}
+
+spec fn is_unlisted(
+  was: Map<MachineId, Set<ShardId>>,
+  now: Map<MachineId, Set<ShardId>>,
+  id: ShardId,
+  replicas: [Replica],
+) -> Bool {
+  (every machine: MachineId { now.has(machine) == was.has(machine) })
+    and every machine, held in now {
+      every each: ShardId {
+        held.has(each)
+          == (was[machine].has(each)
+            and (each != id or every replica in replicas { replica.machine != machine }))
+      }
+    }
 }
 
 pub fn Cluster.set_holding(edit self, machine: MachineId, holding: Holding) {

@@ -137,6 +137,13 @@ export fn Coordinator.remove_shard(edit self, id: ShardId) fails Problem {
   @cluster.remove_shard(id)
   @failures.forget(id)
   @donors.swap_remove(id)
+  prove every other, machine in @cluster.machines {
+    machine.used <= (old @cluster).machines[other].used
+  }
+
+  prove every job in @jobs {
+    @cluster.shards.get(job.step.shard) == (old @cluster).shards.get(job.step.shard)
+  }
 }
 
 pub data NewMachine {

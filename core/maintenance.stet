@@ -49,6 +49,30 @@ pub fn Maintenance.away_count(self, shard: Shard) -> Int {
   shard.replicas.count(replica => replica.state == :complete and @is_away(replica.machine))
 }
 
+// If each of the replicas that's away is one of the `others`, there are no more of them than that.
+pub proof fn no_more_away(replicas: [Replica], others: [Replica], maintenance: Maintenance) {
+  require every machine: MachineId { replicas.count(replica => replica.machine == machine) <= 1 }
+  require every replica in replicas {
+    not maintenance.is_away(replica.machine) or others.has(replica)
+  }
+
+  claim replicas.count(
+    replica => replica.state == :complete and maintenance.is_away(replica.machine)
+  ) <= others.count(replica => replica.state == :complete and maintenance.is_away(replica.machine))
+  decreases replicas.size
+
+  if replicas.is_empty() { return }
+
+  first = replicas[0]
+  prove replicas == [first] + replicas[1..]
+  prove every replica in replicas[1..] { replica.machine != first.machine }
+  if others.find(first) is some(at) {
+    no_more_away(replicas[1..], others.without(at), maintenance)
+  } else {
+    no_more_away(replicas[1..], others, maintenance)
+  }
+}
+
 // Whether the shard has to leave the machine before that can be cleared.
 pub fn Maintenance.evicts(self, shard: Shard, machine: MachineId) -> Bool {
   shard.required == 1 and @stages.get(machine) == :waiting

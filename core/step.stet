@@ -1,7 +1,7 @@
 // The instructions that the controller carries out, and the rules for when each one is safe.
 
 import ./cluster { Cluster }
-import ./maintenance { Maintenance }
+import ./maintenance { Maintenance, no_more_away }
 import ./shard { MachineId, Pair, ReplicaState, ShardId, each_has_its_state, is_only_one_in }
 
 pub type StepId = distinct Int
@@ -113,6 +113,7 @@ pub proof fn starts_safe(was: Cluster, now: Cluster, job: Job) {
   only_copies_pair(was, now, job.step)
   each_has_its_state(was.shards[job.step.shard])
   each_has_its_state(now.shards[job.step.shard])
+  keeps_away_count(was, now, job.step)
 }
 
 // Ordering a step that's allowed doesn't endanger a job that's already running.
@@ -143,6 +144,21 @@ pub proof fn stays_safe(was: Cluster, now: Cluster, step: Step, job: Job) {
 
   prove now.shards[step.shard].lasting_count()
     >= min(was.shards[step.shard].lasting_count(), was.shards[step.shard].required)
+  keeps_away_count(was, now, step)
+}
+
+// Ordering a step changes no replica that's away, and a spare is only dropped while there's none.
+proof fn keeps_away_count(was: Cluster, now: Cluster, step: Step) {
+  spec before = was.shards[step.shard]
+  spec after = now.shards[step.shard]
+
+  require step.is_allowed(was)
+  require now.is_update_of(was, step.shard, step.machine, state_during(step.action))
+
+  claim now.maintenance.away_count(after) <= was.maintenance.away_count(before)
+  claim if before.state_on(step.machine) == :complete { now.maintenance.away_count(after) == 0 }
+
+  no_more_away(after.replicas, before.replicas, was.maintenance)
 }
 
 // A copy into a rack that has a replica pairs up with it, and no step is under way for that shard.
