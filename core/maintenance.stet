@@ -64,8 +64,6 @@ pub proof fn no_more_away(replicas: [Replica], others: [Replica], maintenance: M
   if replicas.is_empty() { return }
 
   first = replicas[0]
-  prove replicas == [first] + replicas[1..]
-  prove every replica in replicas[1..] { replica.machine != first.machine }
   if others.find(first) is some(at) {
     no_more_away(replicas[1..], others.without(at), maintenance)
   } else {

@@ -242,21 +242,4 @@ pub proof fn is_only_one_in(rack: RackId, shard: Shard) {
       }
     }
   }
-
-  prove every i in 0..shard.replicas.size {
-    every j in 0..i {
-      if shard.replicas.count(replica => replica.rack == rack) == 1 {
-        shard.replicas[i].rack != rack or shard.replicas[j].rack != rack
-      }
-    }
-  } by {
-    are_apart(shard.replicas, rack, i, j)
-  }
-}
-
-proof fn are_apart(replicas: [Replica], rack: RackId, i: Int, j: Int) {
-  require 0 <= j < i < replicas.size
-  claim if replicas.count(replica => replica.rack == rack) <= 1 {
-    replicas[i].rack != rack or replicas[j].rack != rack
-  }
 }
