@@ -358,6 +358,9 @@ export fn Coordinator.finish(edit self, id: StepId, outcome: Outcome) fails Prob
 
   @failures.note(job, outcome)
 
+  // This step keeps the proof well within the prover's limits.
+  prove counts_outcome(old @failures, @failures, job, outcome)
+
   // If its machine is down, its replica was forgotten then.
   if @cluster.machines.has(job.step.machine) {
     @cluster.set_state(job.step.shard, job.step.machine, job.state_after(outcome))
