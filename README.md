@@ -74,6 +74,12 @@ It prints `copy 7 on 2`, `promote 7 on 2` and `drop 7 on 1`. The controller's du
 - **Report a damaged copy with `ReportCopy`,** and any that had already been made from it. The
   library forgets a copy's source once its step is finished.
 - **Call `RemoveMachine` when a machine is down,** and `AddMachine` with its copies if it returns.
+- **Call `RemoveShard` once you've deleted a shard's copies.** Their room is then free, and its id is
+  unknown until `SetShard` makes a new shard of it. It returns `ErrStepRunning` while one of the
+  shard's steps is unfinished, even a canceled one. So stop and `Finish` those, delete whatever they
+  left, and remove the shard before the next `Plan`, which might order more.
+- **Delete a removed shard's old copies from a machine that returns,** before you add it or end its
+  maintenance. The library can't tell them from the copies of a new shard with the same id.
 
 `Running`, `Usage`, `Copies`, `Stuck` and `Maintenance` show how the work is going.
 
@@ -117,6 +123,8 @@ func rebootAll(c *shardmove.Coordinator, machines []shardmove.MachineID) {
   and repairs may use a waiting machine.
 - **No step uses a machine that's away,** and its shards' spare copies wait. A loss elsewhere is
   still repaired. A shard that only these rules keep from a copy is stuck with `InMaintenance`.
+- **A drop that's already running is canceled** once it would leave its shard fewer complete copies
+  than it requires on machines that aren't away.
 - **If it doesn't come back,** call `RemoveMachine`, which ends its maintenance.
 - **After the controller restarts,** add the machines that are off with `Away`, and ask again for
   those that were waiting.
@@ -153,8 +161,9 @@ that it stops a canceled step in time.
 **No step does harm.** This is proved of every step that a plan leaves running and doesn't cancel
 (core/safety.stet):
 - A drop of a complete copy leaves at least the required number of complete copies, on different
-  machines, and not counting any that are also being dropped. The two copies of the shard's latest
-  move within a rack count as one. Any drop leaves another machine with all of the shard's data.
+  machines that aren't away, and not counting any that are also being dropped. The two copies of the
+  shard's latest move within a rack count as one. Any drop leaves another machine with all of the
+  shard's data.
 - A copy or a promote is on a machine whose rack has no other copy of that shard, in any state,
   apart from the one that it replaces. A replacement is only ordered for a complete copy, of a shard
   that has all that it requires.
@@ -179,6 +188,10 @@ copies alone, and cancels just the steps that would now do harm (core/coordinato
 that failed leaves only a partial copy, and so does a copy whose source was reported damaged while
 it ran. It's proved which outcomes count as failures, which reports forget them, and that
 `RetryFailed` changes nothing else. `SetMaintenance` changes only that machine's maintenance.
+
+**A removed shard is gone.** It's proved that `RemoveShard` leaves the shard unknown, with no copies,
+no failures and no space on any machine, and that it changes no running step, nor any other shard's
+copies or failures. No step is ever running or ordered for a shard that's unknown.
 
 **A plan does the urgent work first.** These are proved of `Plan` (shardmove.stet):
 - It lists just the steps that it ordered, and cancels just those that a report made harmful.
@@ -217,8 +230,8 @@ the machines that are waiting or away, and just the shards that hold each waitin
 - Which error a refusal gives, the order of the lists, `Running`, and the exact count in `Usage`.
 - The Go package, including calls from several goroutines at once.
 
-tests/world.tests plays random failures, both passing and lasting, and random maintenance, against
-its own record of the disks.
+tests/world.tests plays random failures, both passing and lasting, and random maintenance and
+removals, against its own record of the disks.
 
 **Checked at run time:** indexes, lookups and sums. A failed check, like a lack of memory, closes
 the Coordinator with `ErrAborted`. The proofs of what a call does cover only the calls that don't
@@ -235,5 +248,7 @@ searches a cluster where nothing can move. To measure it, run this in go/:
 While any machine is waiting, a plan also passes over all the shards, which adds about 10 ms. With
 all 1,000 waiting, a plan took about 120 ms, and `Maintenance` about 2 s, as it looks at every copy
 on them. Shards that maintenance keeps in place are searched like any others that can't move.
+
+Removing 100,000 of the million shards took about 0.2 s.
 
 Keep `MaxSteps` small: a plan of repairs slows with its square, to about 2 s for 2,000 steps.
