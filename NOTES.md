@@ -1,8 +1,8 @@
 # Notes
 
 ## Open questions
-1. **Should `RemoveShard` be accepted while one of the shard's steps is running?** The ticket doesn't
-   say. It's refused with `ErrStepRunning`, as `ReportCopy` is, until those steps are finished. A
+1. **Should `RemoveShard` be accepted while one of the shard's steps is running?** The ticket
+   doesn't say. It's refused with `ErrStepRunning`, as `ReportCopy` is, until they're finished. A
    running copy may still be writing, so its room can't be given away (rule 3). Any step keeps its
    slot and its machines (rules 5 and 12), and could touch a new shard with the same id. Accepting
    would mean canceling the steps, and holding their room and the id until they're finished.

@@ -74,8 +74,8 @@ It prints `copy 7 on 2`, `promote 7 on 2` and `drop 7 on 1`. The controller's du
 - **Report a damaged copy with `ReportCopy`,** and any that had already been made from it. The
   library forgets a copy's source once its step is finished.
 - **Call `RemoveMachine` when a machine is down,** and `AddMachine` with its copies if it returns.
-- **Call `RemoveShard` once you've deleted a shard's copies.** Their room is then free, and its id is
-  unknown until `SetShard` makes a new shard of it. It returns `ErrStepRunning` while one of the
+- **Call `RemoveShard` once you've deleted a shard's copies.** Their room is then free, and its id
+  is unknown until `SetShard` makes a new shard of it. It returns `ErrStepRunning` while one of the
   shard's steps is unfinished, even a canceled one. So stop and `Finish` those, delete whatever they
   left, and remove the shard before the next `Plan`, which might order more.
 - **Delete a removed shard's old copies from a machine that returns,** before you add it or end its
@@ -189,9 +189,9 @@ that failed leaves only a partial copy, and so does a copy whose source was repo
 it ran. It's proved which outcomes count as failures, which reports forget them, and that
 `RetryFailed` changes nothing else. `SetMaintenance` changes only that machine's maintenance.
 
-**A removed shard is gone.** It's proved that `RemoveShard` leaves the shard unknown, with no copies,
-no failures and no space on any machine, and that it changes no running step, nor any other shard's
-copies or failures. No step is ever running or ordered for a shard that's unknown.
+**A removed shard is gone.** It's proved that `RemoveShard` leaves the shard unknown, with no
+copies, no failures and no space on any machine, and that it changes no running step, nor any other
+shard's copies or failures. No step is ever running or ordered for a shard that's unknown.
 
 **A plan does the urgent work first.** These are proved of `Plan` (shardmove.stet):
 - It lists just the steps that it ordered, and cancels just those that a report made harmful.

@@ -112,8 +112,8 @@ func (c *Coordinator) SetShard(shard Shard) error {
 	})
 }
 
-// RemoveShard forgets a shard whose copies have been deleted. SetShard may then use its id for a new
-// one. It returns ErrStepRunning until the steps that were ordered for the shard have been finished.
+// RemoveShard forgets a shard whose copies have been deleted. SetShard may then use its id for a
+// new one. It returns ErrStepRunning until the shard's own steps have been finished.
 func (c *Coordinator) RemoveShard(id ShardID) error {
 	return c.report(func(result *verdict) status {
 		return C.shardmove_try_Coordinator_remove_shard(c.heap, c.handle, C.uint64_t(id), result)
