@@ -160,10 +160,11 @@ that it stops a canceled step in time.
 
 **No step does harm.** This is proved of every step that a plan leaves running and doesn't cancel
 (core/safety.stet):
-- A drop of a complete copy leaves at least the required number of complete copies, on different
-  machines that aren't away, and not counting any that are also being dropped. The two copies of the
-  shard's latest move within a rack count as one. Any drop leaves another machine with all of the
-  shard's data.
+- A drop of a complete copy leaves at least the required number of complete copies, not counting any
+  that are away or are also being dropped. They're on different machines, but may share a rack. The
+  two copies of the shard's latest move within a rack count as one.
+- Any other drop leaves another machine with all of the shard's data, though that machine may be
+  away, or its copy not yet promoted.
 - A copy or a promote is on a machine whose rack has no other copy of that shard, in any state,
   apart from the one that it replaces. A replacement is only ordered for a complete copy, of a shard
   that has all that it requires.
@@ -178,46 +179,52 @@ two share an id or change the same copy.
 
 **Clearing does no harm.** With all the machines that a plan clears switched off, each of their
 shards has a complete copy on a machine that isn't away, and is at most one short on those machines.
-No step uses a cleared machine, even a canceled one. It's also proved that no move begins to a
-machine in maintenance, or for a shard that has to stay on one, and that no drop of a complete copy
-is ordered while any of its shard is away.
+No running step, canceled or not, uses a machine as it's cleared. It's also proved that no move
+begins to a machine in maintenance, or for a shard that has to stay on one, and that no drop of a
+complete copy is ordered while any of its shard is away.
 
 **The books follow the reports.** For each report, it's proved when it's refused, and that a refusal
 changes nothing. One that's accepted records what it says, leaves the other machines, shards and
 copies alone, and cancels just the steps that would now do harm (core/coordinator.stet). So a step
 that failed leaves only a partial copy, and so does a copy whose source was reported damaged while
-it ran. It's proved which outcomes count as failures, which reports forget them, and that
-`RetryFailed` changes nothing else. `SetMaintenance` changes only that machine's maintenance.
+it ran. If the damage is reported after that, the new copy still counts as good. It's proved which
+outcomes count as failures, which reports forget them, and that `RetryFailed` changes nothing else.
+`SetMaintenance` changes only that machine's maintenance.
 
 **A removed shard is gone.** It's proved that `RemoveShard` leaves the shard unknown, with no
 copies, no failures and no space on any machine, and that it changes no running step, nor any other
 shard's copies or failures. No step is ever running or ordered for a shard that's unknown.
 
-**A plan does the urgent work first.** These are proved of `Plan` (shardmove.stet):
+**A plan does the urgent work first.** A repair is *possible* if its shard has a source and a target
+with room, neither of them away. A shard with five failures holds up no other work, so it's left out
+of the rules on what goes first. These are proved of `Plan` (shardmove.stet):
 - It lists just the steps that it ordered, and cancels just those that a report made harmful.
 - If it leaves a repair's copy or promote waiting for nothing but a slot, then every slot is taken,
-  and it gave none to a shard that has enough complete copies. A repair may wait for the sources or
-  targets that have failed least for it, of those that aren't away.
-- It begins a move only if no repair is running or possible. It begins one to even out machines only
-  if it leaves no move waiting that could start off a retiring or waiting machine, or out of a
-  shared rack. Shards that have five failures don't count in either, nor do those that have to wait
-  for maintenance.
+  and it gave none to a shard that has enough complete copies. A repair may also wait for the
+  sources or targets that have failed least for it.
+- It begins a move only if no repair is running or possible.
+- It begins to even out machines only if no shard is left waiting that could move off a retiring or
+  waiting machine, or out of a shared rack. One that has to wait for maintenance doesn't count.
 - It clears only waiting machines, and lists just those that it cleared. It clears none while a
   repair is running, possible or ready to promote, and otherwise leaves none waiting that it could
   clear.
-- If it leaves nothing running, each shard is either listed by `Stuck`, or has just its required
-  copies, complete, in different racks and on machines that it needn't leave, or has enough complete
-  copies and an extra one, while one of them is away.
+- If it leaves nothing running, each shard is right, or is listed by `Stuck`, or has enough complete
+  copies and keeps extra ones while one of its machines is away. *Right* means just its required
+  copies, all complete, in different racks and on machines that it needn't leave.
 - The call never loops forever.
 
-**The queries show the books.** It's proved that `Stuck` lists just the stuck shards, each with its
-true reason, and that `Copies` lists just a shard's copies. `Usage` is proved to give the right
-bytes, and to show no copies just when the machine has none. `Maintenance` is proved to list just
-the machines that are waiting or away, and just the shards that hold each waiting one.
+None of this proves that a repair ever gets its turn. **Drops that keep failing can take every
+slot,** and the shards that wait behind them aren't listed by `Stuck`. Report their machine down.
+
+**The queries show the books.** It's proved that `Stuck` lists just the shards that need another
+copy and can't be given one, each with its true reason, and that `Copies` lists just a shard's
+copies. `Usage` is proved to give the right bytes, and to show no copies just when the machine has
+none. `Maintenance` is proved to list just the machines that are waiting or away, and just the
+shards that hold each waiting one.
 
 **Only tested:**
-- That the work as a whole ends, however many copies fail, that machines are evened out at all, and
-  that the tolerance is kept.
+- That the work as a whole ends, however many copies fail.
+- That machines are evened out at all, even an overfilled one, and that the tolerance is kept.
 - Which shard, source, target or spare copy is chosen. That includes the order among repairs, the
   preference for machines that have failed least and for a free rack, and that a short shard's own
   drops come first. Another shard's drop waits its turn, even if a repair needs the room.
