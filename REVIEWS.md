@@ -70,3 +70,67 @@ Each of these follows the rules as they're written, and could still hurt. The wo
 9. **Is it enough to warn about a reused id?** Shard 7 was removed and set again. A machine then
    returned with the old shard 7, and the plan dropped the new shard's only real copy as the spare.
    README.md makes it the controller's duty to delete the old one first.
+
+## 2027-01-07, of ac75c6d
+A second look at the same code. I too found no wrong answer, lost data or abort, and two more cases
+in which planning is far too slow. Settings are written as above.
+
+**Tried,** from Go, against a release build:
+- 200,000 random clusters, against my own record of the disks, with restarts of the controller while
+  busy, drops that failed, skipped steps, overfilled machines, and limits and required counts of
+  2^63 - 1. No step did harm, and no overfilled machine kept a shard that was free to move.
+- A twin of each, with ids near 2^64, that was also given progress, repeated reports, refused
+  reports and queries. Its plans were always the same.
+- Running out of memory at 761 different limits, which always gave `ErrAborted` and then `ErrClosed`.
+  Also 100,000 Coordinators open at once, `Close` during other calls, Go's profiler and strict cgo
+  checks, and leaks in the queries.
+- How much data is moved, how long a last copy waits for its repair, and the time to plan jobs that
+  the first review didn't list.
+
+### Bugs
+Both use `build` from go/cluster_test.go, with each plan's steps all finished before the next.
+
+1. **The time to plan repairs, or to drop spares, grows with the square of the shards, or worse.**
+   - Input: every step ends `Done`. (a) Settings (16, 4, 100), 6 racks and 12 machines. Remove
+     machine 0. (b) Settings (16, 4, 100), 25 racks and 1,000 machines. Set every shard again with
+     the same size, requiring 2 in place of 3.
+   - Right: seconds. Losing one machine is SPEC.md's most urgent job, and (b) is just one drop for
+     each shard. Nothing fails or is stuck, and no shard is moved, unlike in the bugs above.
+   - Seen: (a) took 5 s for 100,000 shards, and **235 s** for 400,000. (b) took 21 s for 100,000,
+     and **184 s** for 200,000. Raising 100,000 shards from 2 to 3 took 136 s. With a million shards,
+     the first plans took 0.1 s each in (a), and 0.3 s in (b). I didn't run those to the end, which
+     is over 30,000 plans away.
+2. **A new machine that fails every copy makes evening out take minutes to plan.**
+   - Input: settings (16, 4, 5), 25 racks, 1,000 machines and 50,000 shards. Plan until nothing
+     starts, and then add an empty machine of the same capacity to rack 0. Every copy to it ends
+     `Failed`, and any other step is `Done`.
+   - Right: seconds. With that machine working, it takes 0.07 s. README.md expects every shard to try
+     a broken machine, but says that a plan takes 1 to 10 ms with twenty times as many shards.
+   - Seen: I stopped it after **280 s,** 10,735 plans and about 43,000 copies. Each plan then took
+     about 60 ms, with 8 steps on average.
+
+### For the owner to decide
+Each of these follows the rules as they're written, and could still hurt. The worst is first.
+
+1. **Should failing drops be able to stop a retirement?** This adds to the first question above, as
+   README.md's cure for that, to report the machine down, here gives up data. With settings
+   (4, 2, 100), machine 1 holds 20 shards that require 1, and machine 2 has room for them all. The
+   disk of 1 goes read-only, so its drops fail, and it's retired. Four shards were copied off, and
+   their drops then took every slot for 10,000 plans, with `Stuck` empty. After `RemoveMachine`, the
+   other 16 had no copy.
+2. **Should a lesser repair take the room that a last copy needs?** With settings (4, 1, 100),
+   machines 1 to 5 have a rack each, and 4 and 5 are empty, with room for one shard each. Shards 1
+   and 2 require 2, and are only on machine 1. Shard 3 requires 3, and is on 2 and 3. While shard 2
+   waited for its busy source, shard 3 took the last room. So shard 2 stayed at one copy, with
+   `NoRoom`. With two copies allowed per machine, shard 2 got the room.
+3. **Should a rolling reboot empty one machine at a time?** With settings (4, 2, 100), four machines
+   have a rack each and a capacity of 100. Three hold two shards that require 1, of sizes 30 and 20,
+   and the fourth is empty. Ask for all four, as `rebootAll` does. Once the fourth was back, it was
+   filled with one shard from each of the others, and none of those was ever cleared. Asking for one
+   at a time rebooted all four. Unlike in question 7 above, there was somewhere to go. With 100
+   half-full machines waiting and an empty one in service, none was cleared either.
+4. **Should a tolerance of 0, which is Go's default, move shards over and over?** With settings
+   (16, 4, 0), machines 0 to 15 have 400 GiB each, and machine n is in rack n mod 4. Shards 0 to 2,999
+   require 3, and shard i has 2^(20 + i mod 13) bytes and is on i, i + 1 and i + 2, mod 16. Even them
+   out, and then add four such machines to rack 0. That took 14,000 copies, and one shard was copied
+   101 times. A tolerance of 1 took 868 copies, half the bytes, and no shard twice.
