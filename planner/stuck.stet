@@ -19,6 +19,7 @@ pub type Obstacle =
   | no_room           // No machine that it may use has the space.
   | keeps_failing     // It has a source and a place, but has failed too often.
   | in_maintenance    // It would get its copy, but for a machine that's waiting or away.
+  | drop_fails        // None of those applies, but it has a copy that can't be dropped.
 
 pub data Stuck { shard: ShardId, reason: Obstacle }
 

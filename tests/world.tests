@@ -34,11 +34,12 @@ type Failure { shard: ShardId, machines: List<MachineId> }
 // A move within a rack, from its order until one of its two copies is gone.
 type Swap { from: MachineId, to: MachineId }
 
-// Something that makes copies or promotes fail, and is never reported or mended.
+// Something that makes steps fail, and is never reported or mended.
 type Fault =
   | target(MachineId)
   | source(MachineId)
   | promotes(MachineId)
+  | drops(MachineId)
   | shard(ShardId)
   | one_in(Int)
 
@@ -53,7 +54,9 @@ type World {
   has_removals: Bool = false,
   orders: List<Job> = [],
   faults: List<Fault> = [],
+  has_failing_drops: Bool = false,  // Whether the faults strike drops too.
   failures: List<Failure> = [],
+  failed_drops: List<Step> = [],
   swaps: Map<ShardId, Swap> = Map(),
   has_reboots: Bool = false,
   asked: List<MachineId> = [],  // The machines that are waiting or away.
@@ -106,6 +109,7 @@ fn World.remove_shard(edit self, id: ShardId) {
   @shards.swap_remove(id)
   @swaps.swap_remove(id)
   @forget_failures(id)
+  @failed_drops.retain(drop => drop.shard != id)
   @removed.push(id)
   @coordinator.remove_shard(id)
 }
@@ -165,6 +169,7 @@ fn World.upset(edit self) {
         if @keeps(id, @disks[at]) { @forget_failures(id) }
       }
 
+      @failed_drops.retain(drop => drop.machine != machine)
       @disks[at].is_up = false
       @forget_maintenance(machine)
       @coordinator.remove_machine(machine)
@@ -182,6 +187,7 @@ fn World.upset(edit self) {
     5 => @change_source()
     6 if @rng.below(3) == 0 => {
       @failures = []
+      @failed_drops = []
       @coordinator.retry_failed()
     }
     else => @change_file(machine, shard)
@@ -201,6 +207,7 @@ fn World.change_file(edit self, machine: MachineId, shard: ShardId) {
 
   condition = Condition.all[@rng.below(3)]
   if condition != :complete and @keeps(shard, @disk(machine)) { @forget_failures(shard) }
+  @forget_failed_drops(shard, machine)
   match condition {
     :missing => @disk(machine).files.swap_remove(shard)
     :partial => @disk(machine).files[shard] = :partial
@@ -229,12 +236,13 @@ fn World.read_sources(edit self) {
 
 fn World.add_fault(edit self) {
   machine = @disks[@rng.below(@disks.size)].id
-  fault: Fault = match @rng.below(6) {
+  fault: Fault = match @rng.below(if @has_failing_drops { 9 } else { 6 }) {
     0 | 1 => :target(machine)
     2 => :source(machine)
     3 => :promotes(machine)
     4 => :shard(@any_shard())
-    else => :one_in(1 + @rng.below(4))
+    5 => :one_in(1 + @rng.below(4))
+    else => :drops(machine)
   }
 
   @faults.push(fault)
@@ -242,10 +250,11 @@ fn World.add_fault(edit self) {
 
 fn World.meets_fault(edit self, step: Step) -> Bool {
   luck = @rng.below(12)
-  step.action != :drop and @faults.any(fault => match fault {
+  (step.action != :drop or @has_failing_drops) and @faults.any(fault => match fault {
     :target(machine) => step.machine == machine
     :source(machine) => step.action == :copy_from(machine)
     :promotes(machine) => step.action == :promote and step.machine == machine
+    :drops(machine) => step.action == :drop and step.machine == machine
     :shard(id) => step.shard == id
     :one_in(count) => luck % count == 0
   })
@@ -278,10 +287,11 @@ fn World.end_step(edit self, may_fail: Bool) {
 
   match (outcome, action) {
     (:done, :promote) => @forget_failures(shard)
+    (:done, :drop) => @forget_failed_drops(shard, machine)
     _ if outcome != :failed or is_canceled => {}
     (_, :copy_from(source)) => @failures.push(Failure { shard, machines: [source, machine] })
     (_, :promote) => @failures.push(Failure { shard, machines: [machine] })
-    (_, :drop) => {}
+    (_, :drop) => @failed_drops.push(order.step)
   }
 
   @coordinator.finish(order.id, outcome)
@@ -290,6 +300,18 @@ fn World.end_step(edit self, may_fail: Bool) {
 
 fn World.forget_failures(edit self, shard: ShardId) {
   @failures.retain(failure => failure.shard != shard)
+}
+
+fn World.forget_failed_drops(edit self, shard: ShardId, machine: MachineId) {
+  @failed_drops.retain(drop => drop != Step { action: :drop, shard, machine })
+}
+
+fn World.is_undroppable(self, shard: ShardId, disk: Disk) -> Bool {
+  @failed_drops.count(drop => drop.shard == shard and drop.machine == disk.id) >= 5
+}
+
+fn World.has_undroppable(self, shard: ShardId) -> Bool {
+  @disks.any(disk => @is_undroppable(shard, disk))
 }
 
 fn World.keeps_failing(self, shard: ShardId) -> Bool {
@@ -486,6 +508,7 @@ fn World.take_order(edit self, order: Job) {
     @swaps[shard] = Swap { from: replaced.id, to: machine }
   }
 
+  expect not @is_undroppable(shard, @disk(machine))
   if action == :drop and @keeps(shard, @disk(machine)) { expect not @is_partly_away(shard) }
 
   // Once a replacement is complete, the old copy is the first to go.
@@ -642,7 +665,9 @@ fn World.expect_queries_right(self) {
   })
 
   expect running(@coordinator) == @orders
-  expect stuck_shards(@coordinator).map(each => each.shard).is_sorted()
+  stuck = stuck_shards(@coordinator)
+  expect stuck.map(each => each.shard) == Set.of(stuck.map(each => each.shard)).keys().sorted()
+  expect stuck.all(each => each.reason != :drop_fails or @has_undroppable(each.shard))
   for disk in @disks.filter(disk => disk.is_up) {
     expect usage_of(@coordinator, disk.id) == Usage {
       capacity: disk.capacity * @unit,
@@ -653,13 +678,14 @@ fn World.expect_queries_right(self) {
 
   for id in @removed {
     expect copies_of(@coordinator, id) fails :unknown_shard
-    expect stuck_shards(@coordinator).all(each => each.shard != id)
+    expect stuck.all(each => each.shard != id)
   }
 
   for id, _ in @shards {
     listed =
       copies_of(@coordinator, id).map(each => (each.machine, each.rack, each.state == :complete))
     holders = @holders(id)
+    expect not @has_undroppable(id) or stuck.any(each => each.shard == id)
     expect listed == holders.map(disk => (disk.id, disk.rack, @keeps(id, disk)))
   }
 }
@@ -690,14 +716,31 @@ fn World.expect_harmless(self, step: Step) {
 }
 
 // With nothing left to do, each shard is either right, or can't be helped and is listed as stuck.
-// One that's partly away may also have copies that are still to be promoted or dropped.
+// One that's partly away may also have copies that are still to be promoted or dropped. A copy
+// that can't be dropped never keeps a shard from a repair that it could have.
 fn World.expect_shards_settled(self) {
   stuck = Map.of(stuck_shards(@coordinator), each => (each.shard, each.reason))
   for id, wanted in @shards {
     holders = @holders(id)
-    if @is_partly_away(id) and not @needs_copy(id) {
-      expect @is_short(id) == @waits_for_promote(id)
-      expect stuck.get(id) == if @is_short(id) { :in_maintenance } else { none }
+    undroppable = holders.count(disk => @is_undroppable(id, disk))
+    expect @is_partly_away(id) or @kept_count(id) <= wanted.required
+    expect @kept_count(id) == 0
+      or @is_partly_away(id)
+      or holders.size == @kept_count(id) + undroppable
+
+    if (@is_partly_away(id) or undroppable > 0) and not @needs_copy(id) {
+      // The only whole copy may have arrived beside one that can't be dropped.
+      is_last = undroppable > 0 and @kept_count(id) == 0
+      expect @is_short(id) == (@waits_for_promote(id) or is_last)
+      expect stuck.get(id)
+        == if @waits_for_promote(id) {
+          :in_maintenance
+        } else if undroppable > 0 {
+          :drop_fails
+        } else {
+          none
+        }
+
       continue
     }
 
@@ -707,15 +750,15 @@ fn World.expect_shards_settled(self) {
     expect is_right or not @may_copy(id)
     expect is_right or (stuck[id] == :keeps_failing) == (@could_copy(id) and @keeps_failing(id))
     expect is_right or (stuck[id] == :in_maintenance) == @waits_for_maintenance(id)
+    expect is_right or stuck[id] != :drop_fails
     expect @kept_count(id) <= wanted.required
-    expect @kept_count(id) == 0 or @is_partly_away(id) or holders.size == @kept_count(id)
   }
 }
 
 // No move is left that would relieve an overfilled machine, or gain more than the tolerance.
 fn World.expect_even(self) {
   for id, wanted in @shards {
-    if wanted.size == 0 or @keeps_failing(id) { continue }
+    if wanted.size == 0 or @keeps_failing(id) or @has_undroppable(id) { continue }
     if @holders(id).any(disk => @asked.has(disk.id)) { continue }
     for donor in @disks.filter(disk => @keeps(id, disk)) {
       for target in @disks.filter(disk => @has_room(id, disk) and @blame(id, disk) == 0) {
@@ -795,6 +838,22 @@ test "a removed shard leaves nothing behind, even when its id is used again" (se
   for _ in 0..world.rng.below(3) { world.add_fault() }
 
   for _ in 0..2 {
+    world.play_upsets()
+    world.play_to_the_end(2000)
+    world.expect_shards_settled()
+    world.expect_even()
+  }
+}
+
+test "however many drops fail too, the work ends, and each shard is right or listed" (seed: u64) {
+  var world = World.new(seed, 1)
+  world.has_failing_drops = true
+  world.has_removals = world.rng.below(3) == 0
+  world.has_reboots = world.rng.below(2) == 0
+  for _ in 0..1 + world.rng.below(3) { world.add_fault() }
+
+  // Few drops have failed five times until the work has ended once.
+  for _ in 0..3 {
     world.play_upsets()
     world.play_to_the_end(2000)
     world.expect_shards_settled()
