@@ -1,11 +1,10 @@
 # Notes
 
 ## Open questions
-1. **Should `RemoveShard` be accepted while one of the shard's steps is running?** The ticket
-   doesn't say. It's refused with `ErrStepRunning`, as `ReportCopy` is, until they're finished. A
-   running copy may still be writing, so its room can't be given away (rule 3). Any step keeps its
-   slot and its machines (rules 5 and 12), and could touch a new shard with the same id. Accepting
-   would mean canceling the steps, and holding their room and the id until they're finished.
+1. **Should a shard with a copy that can't be dropped still be moved?** The ticket only says that
+   it's repaired. Like any shard with an extra copy, it isn't moved, even off a retiring machine,
+   and it keeps its machines from being cleared. `Stuck` lists it meanwhile. So a target that fails
+   both copies and drops can stall a retirement, until that target is removed.
 
 ## Rules that must always hold
 1. A complete copy is never dropped if that would leave my shard with fewer than it requires.
@@ -16,8 +15,8 @@
 4. When a machine fails, any step that's no longer safe is canceled, and the work is planned again.
 5. I never have more steps running than I allowed, in all or on one machine.
 6. Missing copies are repaired before anything is moved just to relieve a machine.
-7. However many copies fail, the work ends, and each shard is put right or listed by `Stuck`. Work
-   may wait for maintenance to end, and then carries on.
+7. However many copies, promotes and drops fail, the work ends, and each shard is put right or
+   listed by `Stuck`. Work may wait for maintenance to end, and then carries on.
 8. A copy is only made from a complete one, and is only promoted once all of it has arrived.
 9. A drop never takes the last of my shard's data.
 10. A report of mine that's refused changes nothing.
@@ -52,6 +51,8 @@
   beginning.
 - A partial copy may be dropped while its shard is short, but is kept while no other machine has all
   of the data.
+- A copy that has arrived is dropped if its rack has another that it doesn't replace, and that's
+  complete or can't be dropped. The shard is then repaired elsewhere, if it needs that.
 - A shard has one count of failures for each machine, whichever end of the copy that was. It's kept
   while the machine is down.
 - Shards with the fewest copies, counting those on the way, are repaired first, and the largest
@@ -89,7 +90,7 @@
   is stuck with `NoFreeRack` or `NoRoom`. If a repair has already arrived in that rack, its promote
   waits, and the shard is stuck with `InMaintenance`.
 - A shard that isn't short, and has a spare or partial copy waiting for a machine that's away, isn't
-  listed by `Stuck`, even if it will then have to move.
+  listed by `Stuck` for that, even if it will then have to move.
 - A machine may be added as away while a canceled copy from it is still to be finished.
 - A running drop of a complete copy is canceled once it would leave its shard fewer complete copies
   than it requires on machines that aren't away. A promoted pair counts as one there too (rule 2).

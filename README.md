@@ -141,8 +141,8 @@ can't know which end is to blame, so the shard remembers it against the target a
 - After five failures it gets no new copy, and holds up no other work. Its promotes and drops go on.
   If it needs a copy, `Stuck` lists it, as `KeepsFailing` unless there's another reason.
 - Its failures are forgotten when one of its promotes is `Done`, or a complete copy of it is
-  reported damaged, missing or down. `RetryFailed` forgets every shard's failures, and changes
-  nothing else.
+  reported damaged, missing or down. `RetryFailed` forgets every shard's failures and failed drops,
+  and changes nothing else.
 
 These rules have limits:
 - Each shard learns for itself, so a broken machine may be tried by every shard, and again after
@@ -152,7 +152,28 @@ These rules have limits:
   call `RetryFailed` once the cause is mended.
 - Failures while evening out count too, so they can leave a shard with no tries for a later move off
   a retiring machine.
-- A step that's `Skipped` and a drop that fails aren't counted, and are ordered again without limit.
+- A step that's `Skipped` isn't counted, and is ordered again without limit.
+
+## When drops fail
+A drop that ends `Failed` leaves a partial copy. If it wasn't canceled, it counts against that copy,
+and not toward the shard's five failures.
+
+- After five, no more drops are ordered for the copy. It keeps its space and its rack. Its shard is
+  still repaired where it can be, and no other shard's steps wait for the drop.
+- `Stuck` lists the shard for as long as it has such a copy, as `DropFails` unless there's another
+  reason.
+- The count is forgotten when a drop of the copy is `Done`, when the copy is reported again, when
+  its machine or shard is removed, and on `RetryFailed`.
+
+These rules have limits too:
+- Each copy is counted by itself, so a disk that's read-only gets five drops for every copy on it.
+  Those take slots like any other step.
+- A passing outage can use up all five, and time alone forgets nothing.
+- A retiring machine never empties while its drops fail. Remove it once `Copies` shows that its
+  copies are all partial. A full one gets no emptier, so evening out may copy every shard off it.
+- If the copy is in the only rack that a repair could use, the shard is stuck with `NoFreeRack`.
+- The shard isn't moved, even off a retiring machine, and none of its machines is cleared.
+- A drop that's `Skipped` is ordered again without limit, so such drops can still take every slot.
 
 ## What's proved, and what's tested
 The proofs are about the library's books. They can't show that the controller's reports are true, or
@@ -213,8 +234,7 @@ of the rules on what goes first. These are proved of `Plan` (shardmove.stet):
   copies, all complete, in different racks and on machines that it needn't leave.
 - The call never loops forever.
 
-None of this proves that a repair ever gets its turn. **Drops that keep failing can take every
-slot,** and the shards that wait behind them aren't listed by `Stuck`. Report their machine down.
+None of this proves that a repair ever gets its turn.
 
 **The queries show the books.** It's proved that `Stuck` lists just the shards that need another
 copy and can't be given one, each with its true reason, and that `Copies` lists just a shard's
@@ -223,7 +243,7 @@ none. `Maintenance` is proved to list just the machines that are waiting or away
 shards that hold each waiting one.
 
 **Only tested:**
-- That the work as a whole ends, however many copies fail.
+- That the work as a whole ends, however many copies, promotes and drops fail.
 - That machines are evened out at all, even an overfilled one, and that the tolerance is kept.
 - Which shard, source, target or spare copy is chosen. That includes the order among repairs, the
   preference for machines that have failed least and for a free rack, and that a short shard's own

@@ -115,7 +115,8 @@ spec fn is_in_turn(
 // The steps whose outcome hasn't been reported, oldest first.
 export fn running(coordinator: Coordinator) -> List<Job> { coordinator.jobs }
 
-// The shards that need another copy, and can't be given one as things stand, in order of their ids.
+// The shards that need another copy and can't be given one as things stand, or that have one whose
+// drops keep failing, in order of their ids.
 export fn stuck_shards(coordinator: Coordinator) -> List<Stuck> {
   claim lists_the_stuck(result, coordinator)
 

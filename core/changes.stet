@@ -182,6 +182,23 @@ pub spec fn counts_outcome(was: Failures, now: Failures, job: Job, outcome: Outc
     }
 }
 
+// A failed drop that wasn't canceled is counted against its replica, and one that's done clears
+// that count. The other replicas' stay as they were.
+pub spec fn counts_drop(was: Failures, now: Failures, job: Job, outcome: Outcome) -> Bool {
+  every id: ShardId {
+    every machine: MachineId {
+      before = failed_drops(id, machine, was)
+      is_its_drop =
+        job.step.action == :drop and job.step.shard == id and job.step.machine == machine
+      failed_drops(id, machine, now) == match outcome {
+        :failed if is_its_drop and not job.is_canceled => before + 1
+        :done if is_its_drop => 0
+        else => before
+      }
+    }
+  }
+}
+
 // The machine's replica has been lost, so the shard's failures are forgotten if that was complete.
 pub spec fn forgets_lost(
   was: Failures,
@@ -195,6 +212,14 @@ pub spec fn forgets_lost(
   } else {
     now.steps.get(id) == was.steps.get(id)
   }
+}
+
+pub spec fn failed_drops(id: ShardId, machine: MachineId, failures: Failures) -> Int {
+  failures.drops.get((id, machine)) else 0
+}
+
+pub spec fn has_hit_drop_limit(id: ShardId, machine: MachineId, failures: Failures) -> Bool {
+  failed_drops(id, machine, failures) >= 5
 }
 
 pub spec fn has_hit_limit(id: ShardId, failures: Failures) -> Bool {

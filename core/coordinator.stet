@@ -2,9 +2,10 @@
 // here, so the safety rules hold whatever the planner proposes.
 
 import ./changes {
-  counts_outcome, forgets_lost, has_hit_limit, holds_just, holds_no_work, is_as_found, is_as_left,
-  is_reviewed, only_machine_changed, only_replica_changed, only_shard_changed, only_shard_removed,
-  only_stage_changed, same_machines, same_replicas, same_shards,
+  counts_drop, counts_outcome, failed_drops, forgets_lost, has_hit_drop_limit, has_hit_limit,
+  holds_just, holds_no_work, is_as_found, is_as_left, is_reviewed, only_machine_changed,
+  only_replica_changed, only_shard_changed, only_shard_removed, only_stage_changed, same_machines,
+  same_replicas, same_shards,
 }
 import ./cluster { Cluster, Holding, Machine }
 import ./failures { Failures }
@@ -44,6 +45,15 @@ pub type Coordinator {
   claim is_attended(@jobs, @cluster) and arrivals_are_apart(@jobs, @cluster)
   // Only a shard that's known has failures, so one that's added begins with none.
   claim every id: ShardId { @cluster.shards.has(id) or not @failures.steps.has(id) }
+  // A drop that fails leaves a partial replica, and its count doesn't outlast that.
+  claim every (id, machine), _ in @failures.drops {
+    @cluster.state_of(id, machine) is some(:partial | :dropping)
+  }
+  // No step is running on a replica whose drops have failed five times.
+  claim every job in @jobs {
+    not has_hit_drop_limit(job.step.shard, job.step.machine, @failures)
+      and (job.previous == :partial or not @failures.drops.has((job.step.shard, job.step.machine)))
+  }
   claim @settings.max_steps >= 1 and @settings.max_copies_per_machine >= 1
   // No two steps share an id, or work on one replica.
   claim every job in @jobs { Int(job.id) < @next_id }
@@ -78,6 +88,7 @@ export fn Coordinator.new(settings: Settings) -> Coordinator fails Problem {
     result.settings == settings
       and result.jobs.is_empty()
       and result.failures.steps.is_empty()
+      and result.failures.drops.is_empty()
       and result.cluster.machines.is_empty()
       and result.cluster.shards.is_empty()
       and result.cluster.maintenance.stages.is_empty()
@@ -130,8 +141,18 @@ export fn Coordinator.remove_shard(edit self, id: ShardId) fails Problem {
     other == id or @failures.steps.get(other) == (old @failures).steps.get(other)
   }
 
+  claim every other: ShardId {
+    every machine: MachineId {
+      failed_drops(other, machine, @failures)
+        == if succeeds and other == id { 0 } else { failed_drops(other, machine, old @failures) }
+    }
+  }
+
   // A step could still fill the room that this frees, or change a new shard with the same id.
   if @jobs.any(job => job.step.shard == id) { fail :step_running }
+
+  shard = @cluster.shards.get(id) else fail :unknown_shard
+  for replica in shard.replicas { @failures.forget_drops(id, replica.machine) }
 
   // The other shards only gain room, so no step has to be canceled.
   @cluster.remove_shard(id)
@@ -214,8 +235,16 @@ export fn Coordinator.remove_machine(edit self, id: MachineId) fails Problem {
     forgets_lost(old @failures, @failures, old @cluster, shard, id)
   }
 
+  claim every shard: ShardId {
+    every machine: MachineId {
+      failed_drops(shard, machine, @failures)
+        == if machine == id { 0 } else { failed_drops(shard, machine, old @failures) }
+    }
+  }
+
   held = @cluster.contents.get(id) else fail :unknown_machine
   for shard in held {
+    @failures.forget_drops(shard, id)
     if @cluster.shards[shard].state_on(id) == :complete { @failures.forget(shard) }
   }
 
@@ -311,10 +340,19 @@ export fn Coordinator.report_copy(edit self, machine: MachineId, holding: Holdin
     }
   }
 
+  claim every id: ShardId {
+    every other: MachineId {
+      is_reported = succeeds and id == holding.shard and other == machine
+      failed_drops(id, other, @failures)
+        == if is_reported { 0 } else { failed_drops(id, other, old @failures) }
+    }
+  }
+
   if @is_working_on(holding.shard, machine) { fail :step_running }
   was_complete = @cluster.shards.get(holding.shard)?.state_on(machine) == :complete
   @cluster.set_holding(machine, holding)
   if was_complete and holding.condition != :complete { @failures.forget(holding.shard) }
+  @failures.forget_drops(holding.shard, machine)
 
   // This step keeps the proof well within the prover's limits.
   proof no_new_arrivals(old @jobs, old @cluster, @jobs, @cluster)
@@ -346,6 +384,7 @@ export fn Coordinator.finish(edit self, id: StepId, outcome: Outcome) fails Prob
     if job.id == id {
       is_reviewed((old @jobs).without(i), @jobs, @cluster)
         and counts_outcome(old @failures, @failures, job, outcome)
+        and counts_drop(old @failures, @failures, job, outcome)
         and only_replica_changed(old @cluster, @cluster, job.step.shard, job.step.machine)
         and if @cluster.machines.has(job.step.machine) {
           is_as_left(@cluster.state_of(job.step.shard, job.step.machine), job, outcome)
@@ -372,9 +411,9 @@ export fn Coordinator.finish(edit self, id: StepId, outcome: Outcome) fails Prob
   cancel_unsafe(edit @jobs, @cluster)
 }
 
-// Forgets every shard's failures, so that each may be tried again.
+// Forgets every failure, so that each shard and each drop may be tried again.
 export fn Coordinator.retry_failed(edit self) {
-  claim @failures.steps.is_empty()
+  claim @failures.steps.is_empty() and @failures.drops.is_empty()
   claim identical(self, Coordinator { ..old self, failures: @failures })
 
   @failures = Failures {}
@@ -536,6 +575,7 @@ fn Coordinator.is_ready_for(self, step: Step) -> Bool {
       and not step.is_barred_move(@cluster)
     :promote => true
     :drop => not @is_reading(step.shard, step.machine)
+      and not @failures.is_undroppable(step.shard, step.machine)
   }
 }
 

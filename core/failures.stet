@@ -1,19 +1,25 @@
-// What each shard remembers of its copies and promotes that failed.
+// What each shard remembers of its steps that failed.
 
-import ./shard { MachineId, ShardId }
+import ./shard { MachineId, Replica, Shard, ShardId }
 import ./step { Job, Outcome, Step }
 
 const failure_limit = 5
+const drop_limit = 5
 
 pub data Failures {
-  steps: Map<ShardId, List<Step>> = Map(),
+  steps: Map<ShardId, List<Step>> = Map(),  // Copies and promotes.
   has_had_any: Bool = false,  // It stays set when the shard that failed forgets that.
+  drops: Map<(ShardId, MachineId), Int> = Map(),  // These are counted apart, for each replica.
 }
 
 // Takes note of how a step ended.
 pub fn Failures.note(edit self, job: Job, outcome: Outcome) {
   step = job.step
-  if outcome == :failed and step.action != :drop and not job.is_canceled {
+  has_failed = outcome == :failed and not job.is_canceled
+  if step.action == :drop {
+    if has_failed { @drops.increment((step.shard, step.machine)) }
+    if outcome == :done { @forget_drops(step.shard, step.machine) }
+  } else if has_failed {
     @steps.get_or_insert(step.shard, []).push(step)
     @has_had_any = true
   } else if outcome == :done and step.action == :promote {
@@ -22,6 +28,27 @@ pub fn Failures.note(edit self, job: Job, outcome: Outcome) {
 }
 
 pub fn Failures.forget(edit self, shard: ShardId) { @steps.swap_remove(shard) }
+
+pub fn Failures.forget_drops(edit self, shard: ShardId, machine: MachineId) {
+  @drops.swap_remove((shard, machine))
+}
+
+// Whether the replica's drops have failed too often for another to be ordered.
+pub fn Failures.is_undroppable(self, shard: ShardId, machine: MachineId) -> Bool {
+  @drops.get((shard, machine)) is some(count) and count >= drop_limit
+}
+
+pub fn Failures.has_undroppable(self, id: ShardId, shard: Shard) -> Bool {
+  shard.replicas.any(replica => @is_undroppable(id, replica.machine))
+}
+
+// Whether the replica can never be promoted, as another in its rack is there to stay.
+pub fn Failures.is_displaced(self, id: ShardId, shard: Shard, replica: Replica) -> Bool {
+  shard.replicas.any(other => {
+    shard.is_rival(other, replica.machine, replica.rack)
+      and (other.state == :complete or @is_undroppable(id, other.machine))
+  })
+}
 
 pub fn Failures.has_any(self, shard: ShardId) -> Bool { @steps.has(shard) }
 

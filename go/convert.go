@@ -48,6 +48,7 @@ var obstacles = map[C.shardmove_Obstacle]Obstacle{
 	C.shardmove_Obstacle_no_room:          NoRoom,
 	C.shardmove_Obstacle_keeps_failing:    KeepsFailing,
 	C.shardmove_Obstacle_in_maintenance:   InMaintenance,
+	C.shardmove_Obstacle_drop_fails:       DropFails,
 }
 
 // member reads one member of a C union, which cgo shows as an array of bytes.

@@ -207,8 +207,8 @@ func (c *Coordinator) Finish(id StepID, outcome Outcome) error {
 	})
 }
 
-// RetryFailed forgets every shard's failures, and changes nothing else. Call it once whatever made
-// copies fail has been mended.
+// RetryFailed forgets every failed copy, promote and drop, and changes nothing else. Call it once
+// whatever made them fail has been mended.
 func (c *Coordinator) RetryFailed() error {
 	return c.call(func() status { return C.shardmove_try_Coordinator_retry_failed(c.heap, c.handle) })
 }

@@ -99,6 +99,20 @@ func TestRetryFailed(t *testing.T) {
 	expect(t, c.RetryFailed(), ErrClosed)
 }
 
+func TestDropFails(t *testing.T) {
+	c := retiringCluster(t)
+	must(c.ReportCopy(2, Holding{7, Complete}))
+	for range 5 {
+		must(c.Finish(get(c.Plan()).Start[0].ID, Failed))
+	}
+	expect(t, get(c.Plan()), Plan{})
+	expect(t, get(c.Stuck()), []Stuck{{7, "drop fails"}})
+
+	must(c.RetryFailed())
+	expect(t, get(c.Stuck()), nil)
+	expect(t, get(c.Plan()).Start, []Step{{ID: 6, Action: Drop, Shard: 7, Machine: 1}})
+}
+
 func TestMaintenanceIsListed(t *testing.T) {
 	c := retiringCluster(t)
 	must(c.SetMaintenance(2, true))

@@ -87,7 +87,8 @@ type Plan struct {
 }
 
 // Outcome says how a step ended. A Copy or Promote that Failed, and wasn't canceled, counts against
-// its machines. After five of those, its shard gets no new copy. README.md has the rules.
+// its machines. After five of those, its shard gets no new copy. After five such Drops of one
+// copy, no more are ordered for it. README.md has the rules.
 type Outcome string
 
 const (
@@ -131,9 +132,11 @@ const (
 	NoRoom         Obstacle = "no room"
 	KeepsFailing   Obstacle = "keeps failing"
 	InMaintenance  Obstacle = "in maintenance"
+	DropFails      Obstacle = "drop fails" // Only given if none of the others applies.
 )
 
-// Stuck is a shard that needs another copy, and can't be given one as things stand.
+// Stuck is a shard that needs another copy and can't be given one as things stand, or that has a
+// copy whose drops keep failing.
 type Stuck struct {
 	Shard  ShardID
 	Reason Obstacle

@@ -4,7 +4,7 @@
 
 part lemmas/needs
 
-import /core/changes { has_hit_limit, only_cleared }
+import /core/changes { has_hit_drop_limit, has_hit_limit, only_cleared }
 import /core/cluster { Cluster, Machine, is_placed }
 import /core/coordinator { Coordinator, only_maintenance_changed, only_ordered }
 import /core/failures { Failures }
@@ -144,9 +144,17 @@ pub spec fn may_be_copied(id: ShardId, coordinator: Coordinator) -> Bool {
     and not has_hit_limit(id, coordinator.failures)
 }
 
-// It needs another copy, and has no source or no place for one that it may use, or keeps failing.
-// Or the copy that it needs has arrived, and can't be promoted.
 pub spec fn is_stuck(id: ShardId, coordinator: Coordinator) -> Bool {
+  is_denied_copy(id, coordinator) or has_failing_drop(id, coordinator.failures)
+}
+
+pub spec fn has_failing_drop(id: ShardId, failures: Failures) -> Bool {
+  any machine: MachineId { has_hit_drop_limit(id, machine, failures) }
+}
+
+// It needs another copy, and has no source or no place for one that it may use, or keeps failing.
+// Or the copy that it needs has arrived, and can't be promoted until a machine is back.
+pub spec fn is_denied_copy(id: ShardId, coordinator: Coordinator) -> Bool {
   coordinator.cluster.shards.get(id) is some(shard)
     and if needs_copy(shard, coordinator.cluster) {
       not may_be_copied(id, coordinator)
@@ -334,23 +342,35 @@ pub spec fn evened_nothing(was: Coordinator, now: Coordinator) -> Bool {
 }
 
 // It has a spare complete replica, a partial one that isn't all that's left, or one that has
-// arrived in the rack of a complete one that it doesn't replace. A drop that has to wait for a
-// machine that's away doesn't count.
-pub spec fn awaits_drop(shard: Shard, cluster: Cluster) -> Bool {
+// arrived and been shut out of its rack. A drop that has to wait for a machine that's away doesn't
+// count, and nor does one that has failed five times.
+pub spec fn awaits_drop(id: ShardId, shard: Shard, cluster: Cluster, failures: Failures) -> Bool {
   (shard.replicas.count(replica => replica.state == :complete) > shard.required
       and not has_away_copy(shard, cluster))
-    or any replica in shard.replicas { is_unwanted(replica, shard, cluster) }
+    or any replica in shard.replicas { is_unwanted(replica, id, shard, cluster, failures) }
 }
 
-pub spec fn is_unwanted(replica: Replica, shard: Shard, cluster: Cluster) -> Bool {
-  not is_away(replica.machine, cluster) and any other in shard.replicas {
-    other.machine != replica.machine and match replica.state {
-      :partial => other.state is :copied | :complete
-      :copied => other.state == :complete
-        and other.rack == replica.rack
-        and not replaces(replica, other, shard)
-      else => false
+pub spec fn is_unwanted(
+  replica: Replica,
+  id: ShardId,
+  shard: Shard,
+  cluster: Cluster,
+  failures: Failures,
+) -> Bool {
+  (replica.state == :partial or is_shut_out(replica, id, shard, failures))
+    and not is_away(replica.machine, cluster)
+    and not has_hit_drop_limit(id, replica.machine, failures)
+    and any other in shard.replicas {
+      other.machine != replica.machine and other.state is :copied | :complete
     }
+}
+
+// It has arrived beside a replica that it doesn't replace, and that's complete or can't be dropped.
+spec fn is_shut_out(replica: Replica, id: ShardId, shard: Shard, failures: Failures) -> Bool {
+  replica.state == :copied and any other in shard.replicas {
+    other.rack == replica.rack
+      and not replaces(replica, other, shard)
+      and (other.state == :complete or has_hit_drop_limit(id, other.machine, failures))
   }
 }
 
@@ -402,6 +422,6 @@ pub spec fn holds_up_clearing(shard: Shard, cluster: Cluster) -> Bool {
   }
 }
 
-pub spec fn is_tidy(shard: Shard, cluster: Cluster) -> Bool {
-  not awaits_promote(shard) and not awaits_drop(shard, cluster)
+pub spec fn is_tidy(id: ShardId, shard: Shard, cluster: Cluster, failures: Failures) -> Bool {
+  not awaits_promote(shard) and not awaits_drop(id, shard, cluster, failures)
 }

@@ -22,10 +22,13 @@ pub fn must_give_way(coordinator: Coordinator, target: MachineId, urgent: [Shard
 }
 
 // The most that the work under way could free on a machine. Moves come after every drop that can
-// start, so a replica that's still to be dropped belongs to a shard that has a step running.
+// start, so a replica that's still to be dropped belongs to a shard that has a step running. One
+// whose drops have failed too often frees nothing.
 fn bytes_in_flux(coordinator: Coordinator, machine: MachineId) -> Int {
   Set.of(coordinator.jobs.map(job => job.step.shard)).keys().sum(id => {
     shard = coordinator.cluster.shards[id]
-    if shard.state_on(machine) is none { 0 } else { shard.size }
+    may_go =
+      shard.state_on(machine) is not none and not coordinator.failures.is_undroppable(id, machine)
+    if may_go { shard.size } else { 0 }
   })
 }

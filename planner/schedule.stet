@@ -48,8 +48,10 @@ fn help_short_shards(edit coordinator: Coordinator) {
   }
 
   claim if coordinator.jobs.is_empty() {
-    every _, shard in coordinator.cluster.shards {
-      if shard.is_short() { needs.is_tidy(shard, coordinator.cluster) }
+    every id, shard in coordinator.cluster.shards {
+      if shard.is_short() {
+        needs.is_tidy(id, shard, coordinator.cluster, coordinator.failures)
+      }
     }
   }
 

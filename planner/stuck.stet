@@ -7,7 +7,7 @@ import /core/shard { RackId, Shard, ShardId, is_only_one_in }
 import ./evacuate { misplaced_shards }
 import ./needs {
   blocks_agree, uses_any, can_be_copied, has_blocked_arrival, has_place, has_source, is_candidate,
-  is_stuck, needs_copy, needs_repair, tests_agree,
+  is_denied_copy, is_stuck, needs_copy, needs_repair, tests_agree,
 }
 import ./targets {
   Targets, are_leaving_racks, all_targets, finds_every_place, is_open, leaving_racks,
@@ -39,6 +39,7 @@ spec fn is_rightly_listed(stuck: Stuck, coordinator: Coordinator) -> Bool {
 }
 
 spec fn reason_for(id: ShardId, shard: Shard, coordinator: Coordinator) -> Obstacle {
+  if not is_denied_copy(id, coordinator) { return :drop_fails }
   if not needs_copy(shard, coordinator.cluster) { return :in_maintenance }
   if obstacle_in(coordinator.cluster, shard) is some(reason) { return reason }
   if has_hit_limit(id, coordinator.failures) { :keeps_failing } else { :in_maintenance }
@@ -57,6 +58,28 @@ spec fn obstacle_in(cluster: Cluster, shard: Shard) -> Obstacle? {
 
 pub fn find_stuck(coordinator: Coordinator) -> List<Stuck> {
   claim lists_the_stuck(result, coordinator)
+
+  failures = coordinator.failures
+  denied = find_denied(coordinator)
+  if failures.drops.is_empty() { return denied }
+
+  listed = Set.of(denied.map(each => each.shard))
+  failing = coordinator.cluster.unsettled.keys()
+    .filter(
+      id => not listed.has(id) and failures.has_undroppable(id, coordinator.cluster.shards[id])
+    )
+    .map(id => Stuck { shard: id, reason: :drop_fails })
+  (denied + failing).sorted_by(each => each.shard)
+}
+
+// The shards that can't be given a copy that they need.
+fn find_denied(coordinator: Coordinator) -> List<Stuck> {
+  claim every stuck in result { is_rightly_listed(stuck, coordinator) }
+  claim every id, _ in coordinator.cluster.shards {
+    if is_denied_copy(id, coordinator) {
+      any stuck in result { stuck.shard == id }
+    }
+  }
 
   cluster = coordinator.cluster
   lacking = lacking_shards(cluster)
@@ -88,7 +111,7 @@ pub fn find_stuck(coordinator: Coordinator) -> List<Stuck> {
   for done, id in needy {
     invariant every stuck in found { is_rightly_listed(stuck, coordinator) }
     invariant every other in needy[..done] {
-      not is_stuck(other, coordinator) or any stuck in found { stuck.shard == other }
+      not is_denied_copy(other, coordinator) or any stuck in found { stuck.shard == other }
     }
 
     shard = cluster.shards[id]

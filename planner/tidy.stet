@@ -2,6 +2,7 @@
 
 import /core/cluster { Cluster }
 import /core/coordinator { Coordinator, only_ordered }
+import /core/failures { Failures }
 import /core/shard { MachineId, Replica, Shard, ShardId, each_has_its_state }
 import /core/step { Action, Step }
 import ./needs {
@@ -27,8 +28,10 @@ pub fn tidy_shards(edit coordinator: Coordinator, is_chosen: fn(Shard) -> Bool) 
   }
 
   claim if coordinator.jobs.is_empty() {
-    every _, shard in coordinator.cluster.shards {
-      if is_chosen(shard) { not awaits_drop(shard, coordinator.cluster) }
+    every id, shard in coordinator.cluster.shards {
+      if is_chosen(shard) {
+        not awaits_drop(id, shard, coordinator.cluster, coordinator.failures)
+      }
     }
   }
 
@@ -38,9 +41,11 @@ pub fn tidy_shards(edit coordinator: Coordinator, is_chosen: fn(Shard) -> Bool) 
   })
 
   prove every id, shard in coordinator.cluster.shards {
-    if is_chosen(shard) and not is_tidy(shard, coordinator.cluster) { untidy.has(id) }
+    if is_chosen(shard) and not is_tidy(id, shard, coordinator.cluster, coordinator.failures) {
+      untidy.has(id)
+    }
   } by {
-    is_noticed(shard, coordinator.cluster)
+    is_noticed(id, shard, coordinator.cluster, coordinator.failures)
     prove coordinator.cluster.unsettled.has(id) and is_untidy(shard)
   }
 
@@ -48,7 +53,8 @@ pub fn tidy_shards(edit coordinator: Coordinator, is_chosen: fn(Shard) -> Bool) 
     invariant only_tidied(old coordinator, coordinator, untidy)
     invariant if coordinator.jobs.is_empty() {
       every other, shard in coordinator.cluster.shards {
-        if is_chosen(shard) and awaits_drop(shard, coordinator.cluster) {
+        if is_chosen(shard)
+            and awaits_drop(other, shard, coordinator.cluster, coordinator.failures) {
           untidy[done..].has(other)
         }
       }
@@ -82,15 +88,17 @@ fn is_untidy(shard: Shard) -> Bool {
     or shard.replicas.any(replica => replica.state is :copied | :partial)
 }
 
-proof fn is_noticed(shard: Shard, cluster: Cluster) {
-  claim if not is_tidy(shard, cluster) { is_untidy(shard) and not shard.is_in_order() }
+proof fn is_noticed(id: ShardId, shard: Shard, cluster: Cluster, failures: Failures) {
+  claim if not is_tidy(id, shard, cluster, failures) {
+    is_untidy(shard) and not shard.is_in_order()
+  }
 }
 
 // A step that can't start yet is proposed again by a later plan.
 fn tidy_shard(edit coordinator: Coordinator, id: ShardId) {
   claim only_tidied(old coordinator, coordinator, [id])
   claim if coordinator.jobs.is_empty() {
-    not awaits_drop(coordinator.cluster.shards[id], coordinator.cluster)
+    not awaits_drop(id, coordinator.cluster.shards[id], coordinator.cluster, coordinator.failures)
   }
 
   claim if coordinator.has_free_slot() { not awaits_promote(coordinator.cluster.shards[id]) }
@@ -100,7 +108,9 @@ fn tidy_shard(edit coordinator: Coordinator, id: ShardId) {
   for done, replica in shard.replicas {
     invariant only_tidied(old coordinator, coordinator, [id])
     invariant if coordinator.jobs.is_empty() {
-      every each in shard.replicas[..done] { not is_unwanted(each, shard, coordinator.cluster) }
+      every each in shard.replicas[..done] {
+        not is_unwanted(each, id, shard, coordinator.cluster, coordinator.failures)
+      }
     }
 
     invariant if coordinator.has_free_slot() {
@@ -115,7 +125,7 @@ fn tidy_shard(edit coordinator: Coordinator, id: ShardId) {
     spec was = coordinator
     proof each_has_its_state(was.cluster.shards[id])
 
-    action = next_action(shard, replica) else continue
+    action = next_action(id, shard, replica, coordinator.failures) else continue
     _ = coordinator.start(Step { action, shard: id, machine: replica.machine })
     proof no_new_promotes(was, coordinator, id)
     proof each_has_its_state(coordinator.cluster.shards[id])
@@ -144,9 +154,9 @@ fn tidy_shard(edit coordinator: Coordinator, id: ShardId) {
   }
 }
 
-fn next_action(shard: Shard, replica: Replica) -> Action? {
+fn next_action(id: ShardId, shard: Shard, replica: Replica, failures: Failures) -> Action? {
   match replica.state {
-    :copied => if has_complete_rival(shard, replica) { :drop } else { :promote }
+    :copied => if failures.is_displaced(id, shard, replica) { :drop } else { :promote }
     :partial => :drop
     :copying | :promoting | :complete | :dropping => none
   }

@@ -231,8 +231,10 @@ pub proof fn frees_no_promotes(was: Coordinator, now: Coordinator) {
 
 // With no step running, and none that any part of the planner would order, the work is done.
 pub proof fn nothing_is_left(coordinator: Coordinator) {
-  require coordinator.jobs.is_empty()
-    and every _, shard in coordinator.cluster.shards { is_tidy(shard, coordinator.cluster) }
+  require coordinator.jobs.is_empty() and every id, shard in coordinator.cluster.shards {
+    is_tidy(id, shard, coordinator.cluster, coordinator.failures)
+  }
+
   require not has_possible_repair(coordinator) and not has_possible_evacuation(coordinator)
   claim is_all_done(coordinator)
 
@@ -252,11 +254,14 @@ proof fn is_at_rest(coordinator: Coordinator, id: ShardId) {
 
   require coordinator.jobs.is_empty()
     and coordinator.cluster.shards.has(id)
-    and is_tidy(coordinator.cluster.shards[id], coordinator.cluster)
+    and is_tidy(id, coordinator.cluster.shards[id], coordinator.cluster, coordinator.failures)
 
   claim has_blocked_arrival(shard, coordinator.cluster)
+    or has_failing_drop(id, coordinator.failures)
     or every replica in shard.replicas { replica.state is :complete | :partial }
-  claim if has_source(shard) and not has_away_copy(shard, coordinator.cluster) {
+  claim if has_source(shard)
+      and not has_away_copy(shard, coordinator.cluster)
+      and not has_failing_drop(id, coordinator.failures) {
     every replica in shard.replicas { replica.state == :complete }
   }
 
