@@ -188,6 +188,46 @@ test "a repair that has arrived beside a partial copy that's away is listed unti
   expect settle(edit coordinator) == [drop_step(7, 22), promote_step(7, 21)]
 }
 
+// Shard 7 requires two copies, and is on 11. Its repair has arrived on 21, and machine 22 has then
+// been added to that rack, switched off and with a complete copy.
+fn arrived_beside_away() -> Coordinator {
+  var coordinator = with_machines([11, 21], no_evening_out)
+  add_shard(edit coordinator, 7, 30, 2, [11])
+  expect_steps(edit coordinator, [copy_step(7, 11, 21)])
+  add_away(edit coordinator, 22, [7])
+  coordinator
+}
+
+test "the last copy that's switched on is kept, though it can't be promoted" {
+  var coordinator = arrived_beside_away()
+  add_machine(edit coordinator, 41)
+  coordinator.remove_machine(MachineId(11))
+  expect next_steps(edit coordinator).is_empty()
+  expect stuck_shards(coordinator) == stuck(7, :in_maintenance)
+
+  is_back = each(false, true)
+  if is_back { end(edit coordinator, [22]) } else { coordinator.remove_machine(MachineId(22)) }
+  expect settle(edit coordinator)
+    == if is_back {
+      [drop_step(7, 21), copy_step(7, 22, 41), promote_step(7, 41)]
+    } else {
+      [promote_step(7, 21), copy_step(7, 21, 41), promote_step(7, 41)]
+    }
+}
+
+test "a running drop is canceled once its copy is the last that's switched on" {
+  var coordinator = arrived_beside_away()
+  expect next_steps(edit coordinator) == [drop_step(7, 21)]
+  id = coordinator.jobs[0].id
+  coordinator.remove_machine(MachineId(11))
+  expect plan(edit coordinator) == Plan { cancel: [id], start: [] }
+
+  coordinator.finish(id, :skipped)
+  expect copies_of(coordinator, ShardId(7)).map(each => (each.machine, each.state))
+    == [(MachineId(21), :copied), (MachineId(22), :complete)]
+  expect plan(edit coordinator) == Plan { cancel: [], start: [] }
+}
+
 test "a copy stays canceled if its source comes back as away" {
   var coordinator = with_machines([11, 21], no_evening_out)
   add_shard(edit coordinator, 7, 30, 2, [11])
