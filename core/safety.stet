@@ -136,10 +136,12 @@ spec fn is_complete_on(machine: MachineId, shard: Shard) -> Bool {
   any replica in shard.replicas { replica.machine == machine and replica.state == :complete }
 }
 
-// Another machine has all of the data, promoted or not, and isn't dropping it.
+// Another machine that isn't away has all of the data, promoted or not, and isn't dropping it.
 spec fn keeps_the_data(step: Step, cluster: Cluster) -> Bool {
   any other in cluster.shards[step.shard].replicas {
-    other.machine != step.machine and other.state is :copied | :promoting | :complete
+    other.machine != step.machine
+      and not is_away(other.machine, cluster)
+      and other.state is :copied | :promoting | :complete
   }
 }
 

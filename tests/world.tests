@@ -533,12 +533,16 @@ fn World.waits_for_maintenance(self, shard: ShardId) -> Bool {
       and not @may_copy(shard))
 }
 
-// Its repair has arrived, in a rack where a machine that's away has a partial copy.
+// Its repair has arrived, in a rack where a machine that's away has a partial copy. Or it can't be
+// promoted there at all, and the only other whole copies are away.
 fn World.waits_for_promote(self, shard: ShardId) -> Bool {
   holders = @holders(shard)
   @is_short(shard) and not @needs_copy(shard) and holders.any(disk => {
+    is_last = @away_count(shard) > 0 and not @is_in_reach_without(shard, disk)
     disk.files.get(shard) == :arrived and holders.any(other => {
-      other.is_away and other.rack == disk.rack and other.files.get(shard) == :partial
+      other.rack == disk.rack
+        and ((other.is_away and other.files.get(shard) == :partial)
+          or (is_last and (@keeps(shard, other) or @is_undroppable(shard, other))))
     })
   })
 }
@@ -707,10 +711,30 @@ fn World.expect_harmless(self, step: Step) {
       in_reach = @kept_count(step.shard) - @away_count(step.shard)
       expect in_reach - doubled >= @shards[step.shard].required
     }
-    :drop => expect @disks.any(other => {
-      other.id != disk.id
-        and other.is_up
-        and other.files.get(step.shard) is some(:arrived | :complete)
+    :drop => expect @is_in_reach_without(step.shard, disk)
+  }
+}
+
+// Another disk that's switched on has all of the shard, and isn't about to lose it.
+fn World.is_in_reach_without(self, shard: ShardId, disk: Disk) -> Bool {
+  @holders(shard).any(other => {
+    other.id != disk.id
+      and not other.is_away
+      and other.files.get(shard) is some(:arrived | :complete)
+      and not @orders.any(order => order.step == Step { action: :drop, shard, machine: other.id })
+  })
+}
+
+// With nothing running, a copy is only left partial or unpromoted if a rule keeps it.
+fn World.expect_kept_by_rule(self, shard: ShardId, disk: Disk) {
+  is_last = not @is_in_reach_without(shard, disk)
+  match disk.files[shard] {
+    :complete => {}
+    :partial => expect is_last or disk.is_away or @is_undroppable(shard, disk)
+    :arrived => expect @holders(shard).any(other => {
+      other.rack == disk.rack
+        and other.id != disk.id
+        and (is_last or (other.is_away and other.files[shard] == :partial))
     })
   }
 }
@@ -722,6 +746,7 @@ fn World.expect_shards_settled(self) {
   stuck = Map.of(stuck_shards(@coordinator), each => (each.shard, each.reason))
   for id, wanted in @shards {
     holders = @holders(id)
+    for disk in holders { @expect_kept_by_rule(id, disk) }
     undroppable = holders.count(disk => @is_undroppable(id, disk))
     expect @is_partly_away(id) or @kept_count(id) <= wanted.required
     expect @kept_count(id) == 0
