@@ -18,7 +18,7 @@
 7. However many copies, promotes and drops fail, the work ends, and each shard is put right or
    listed by `Stuck`. Work may wait for maintenance to end, and then carries on.
 8. A copy is only made from a complete one, and is only promoted once all of it has arrived.
-9. A drop never takes the last of my shard's data.
+9. A drop never takes the last of my shard's data that's on a machine that isn't away.
 10. A report of mine that's refused changes nothing.
 11. Clearing a machine never takes away my shard's last reachable complete copy, nor leaves it two
     short of what it requires.
@@ -49,8 +49,8 @@
 - A step that's canceled stays canceled, even if a later report would have made it safe again.
 - A step that fails leaves a partial copy, which is dropped. The copy then starts from the
   beginning.
-- A partial copy may be dropped while its shard is short, but is kept while no other machine has all
-  of the data.
+- A partial copy may be dropped while its shard is short, but is kept while no other machine that
+  isn't away has all of the data. It keeps its rack and its space meanwhile.
 - A copy that has arrived is dropped if its rack has another that it doesn't replace, and that's
   complete or can't be dropped. The shard is then repaired elsewhere, if it needs that.
 - A shard has one count of failures for each machine, whichever end of the copy that was. It's kept
@@ -89,6 +89,8 @@
 - A partial copy on a machine that's away keeps its rack and its space, so a shard that needs those
   is stuck with `NoFreeRack` or `NoRoom`. If a repair has already arrived in that rack, its promote
   waits, and the shard is stuck with `InMaintenance`.
+- A shard whose arrived copy can be neither promoted nor dropped is only stuck with `InMaintenance`
+  for that if it needs no other copy. If it does, the reason is whatever keeps it from that one.
 - A shard that isn't short, and has a spare or partial copy waiting for a machine that's away, isn't
   listed by `Stuck` for that, even if it will then have to move.
 - A machine may be added as away while a canceled copy from it is still to be finished.

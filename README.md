@@ -123,8 +123,11 @@ func rebootAll(c *shardmove.Coordinator, machines []shardmove.MachineID) {
   and repairs may use a waiting machine.
 - **No step uses a machine that's away,** and its shards' spare copies wait. A loss elsewhere is
   still repaired. A shard that only these rules keep from a copy is stuck with `InMaintenance`.
-- **A drop that's already running is canceled** once it would leave its shard fewer complete copies
-  than it requires on machines that aren't away.
+- **No copy is dropped,** in any state, unless another machine that isn't away has all of the
+  shard's data. If that leaves a short shard with a copy that has arrived, and can be neither
+  promoted nor dropped, the shard is stuck with `InMaintenance`.
+- **A drop that's already running is canceled** once that's no longer so. A complete copy's is
+  canceled once it would leave fewer complete copies than required on machines that aren't away.
 - **If it doesn't come back,** call `RemoveMachine`, which ends its maintenance.
 - **After the controller restarts,** add the machines that are off with `Away`, and ask again for
   those that were waiting.
@@ -184,8 +187,8 @@ that it stops a canceled step in time.
 - A drop of a complete copy leaves at least the required number of complete copies, not counting any
   that are away or are also being dropped. They're on different machines, but may share a rack. The
   two copies of the shard's latest move within a rack count as one.
-- Any other drop leaves another machine with all of the shard's data, though that machine may be
-  away, or its copy not yet promoted.
+- Every drop leaves all of the shard's data on another machine that isn't away, though that copy may
+  not be promoted yet.
 - A copy or a promote is on a machine whose rack has no other copy of that shard, in any state,
   apart from the one that it replaces. A replacement is only ordered for a complete copy, of a shard
   that has all that it requires.

@@ -98,6 +98,15 @@ pub fn Maintenance.has_source(self, shard: Shard) -> Bool {
   shard.replicas.any(replica => @is_source(replica))
 }
 
+// Whether another machine that isn't away has all of the data, promoted or not, and is keeping it.
+pub fn Maintenance.is_whole_elsewhere(self, shard: Shard, machine: MachineId) -> Bool {
+  shard.replicas.any(other => {
+    other.machine != machine
+      and other.state is :copied | :promoting | :complete
+      and not @is_away(other.machine)
+  })
+}
+
 // Whether a copy that has arrived can't be promoted, as a partial one in its rack can't be dropped.
 pub fn Maintenance.blocks_promote(self, shard: Shard) -> Bool {
   shard.replicas.any(other => {

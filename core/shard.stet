@@ -131,13 +131,6 @@ pub fn Shard.has_rival(self, machine: MachineId, rack: RackId) -> Bool {
   @replicas.any(other => @is_rival(other, machine, rack))
 }
 
-// Whether another machine has all of the data, promoted or not, and is keeping it.
-pub fn Shard.is_whole_elsewhere(self, machine: MachineId) -> Bool {
-  @replicas.any(
-    other => other.machine != machine and other.state is :copied | :promoting | :complete
-  )
-}
-
 // How many complete replicas there will be, if all that are on the way arrive. A replacement counts
 // as one with the replica that it replaces, until it's promoted.
 pub fn Shard.expected_count(self) -> Int {

@@ -79,7 +79,7 @@ pub fn Step.is_allowed(self, cluster: Cluster) -> Bool {
       some(:complete) if shard.is_paired(@machine) => shard.complete_count() > shard.required
       some(:complete) => shard.lasting_count() > shard.required
       // Even a partial replica is kept if it may be all that's left to salvage.
-      some(:partial) | some(:copied) => shard.is_whole_elsewhere(@machine)
+      some(:partial) | some(:copied) => cluster.maintenance.is_whole_elsewhere(shard, @machine)
       else => false
     }
   }
@@ -99,7 +99,7 @@ pub fn Job.is_safe(self, cluster: Cluster) -> Bool {
     :promote => not shard.has_rival(@step.machine, machine.rack)
     :drop if @previous == :complete =>
       shard.lasting_count() - cluster.maintenance.away_count(shard) >= shard.required
-    :drop => shard.is_whole_elsewhere(@step.machine)
+    :drop => cluster.maintenance.is_whole_elsewhere(shard, @step.machine)
   }
 }
 

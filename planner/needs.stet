@@ -159,7 +159,8 @@ pub spec fn is_denied_copy(id: ShardId, coordinator: Coordinator) -> Bool {
     and if needs_copy(shard, coordinator.cluster) {
       not may_be_copied(id, coordinator)
     } else {
-      is_short(id, coordinator.cluster) and has_blocked_arrival(shard, coordinator.cluster)
+      is_short(id, coordinator.cluster)
+        and has_blocked_arrival(id, shard, coordinator.cluster, coordinator.failures)
     }
 }
 
@@ -167,12 +168,25 @@ pub spec fn needs_copy(shard: Shard, cluster: Cluster) -> Bool {
   needs_repair(shard) or needs_move(shard, cluster)
 }
 
-// A copy has arrived in a rack where a machine that's away has a partial one.
-pub spec fn has_blocked_arrival(shard: Shard, cluster: Cluster) -> Bool {
+// A copy has arrived in a rack where a machine that's away has a partial one. Or it's shut out of
+// its rack, and can't be dropped as the complete ones are all away.
+pub spec fn has_blocked_arrival(
+  id: ShardId,
+  shard: Shard,
+  cluster: Cluster,
+  failures: Failures,
+) -> Bool {
   any replica in shard.replicas {
-    replica.state == :copied and any other in shard.replicas {
-      other.rack == replica.rack and other.state == :partial and is_away(other.machine, cluster)
-    }
+    waits_for_rack(replica, shard, cluster)
+      or (is_shut_out(replica, id, shard, failures)
+        and is_last_in_reach(replica, shard, cluster)
+        and has_source(shard))
+  }
+}
+
+spec fn waits_for_rack(replica: Replica, shard: Shard, cluster: Cluster) -> Bool {
+  replica.state == :copied and any other in shard.replicas {
+    other.rack == replica.rack and other.state == :partial and is_away(other.machine, cluster)
   }
 }
 
@@ -341,9 +355,9 @@ pub spec fn evened_nothing(was: Coordinator, now: Coordinator) -> Bool {
   every i in was.jobs.size..now.jobs.size { not is_evening_out(now.jobs[i], was) }
 }
 
-// It has a spare complete replica, a partial one that isn't all that's left, or one that has
-// arrived and been shut out of its rack. A drop that has to wait for a machine that's away doesn't
-// count, and nor does one that has failed five times.
+// It has a spare complete replica, a partial one, or one that has arrived and been shut out of its
+// rack. A drop doesn't count if it has to wait for a machine that's away, has failed five times, or
+// would take the last data that's in reach.
 pub spec fn awaits_drop(id: ShardId, shard: Shard, cluster: Cluster, failures: Failures) -> Bool {
   (shard.replicas.count(replica => replica.state == :complete) > shard.required
       and not has_away_copy(shard, cluster))
@@ -360,9 +374,16 @@ pub spec fn is_unwanted(
   (replica.state == :partial or is_shut_out(replica, id, shard, failures))
     and not is_away(replica.machine, cluster)
     and not has_hit_drop_limit(id, replica.machine, failures)
-    and any other in shard.replicas {
-      other.machine != replica.machine and other.state is :copied | :complete
-    }
+    and not is_last_in_reach(replica, shard, cluster)
+}
+
+// No other machine that isn't away has all of the data.
+spec fn is_last_in_reach(replica: Replica, shard: Shard, cluster: Cluster) -> Bool {
+  every other in shard.replicas {
+    other.machine == replica.machine
+      or other.state is not :copied | :promoting | :complete
+      or is_away(other.machine, cluster)
+  }
 }
 
 // It has arrived beside a replica that it doesn't replace, and that's complete or can't be dropped.

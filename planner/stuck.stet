@@ -3,11 +3,12 @@
 import /core/changes { has_hit_limit }
 import /core/cluster { Cluster, is_placed }
 import /core/coordinator { Coordinator }
+import /core/failures { Failures }
 import /core/shard { RackId, Shard, ShardId, is_only_one_in }
 import ./evacuate { misplaced_shards }
 import ./needs {
-  blocks_agree, uses_any, can_be_copied, has_blocked_arrival, has_place, has_source, is_candidate,
-  is_denied_copy, is_stuck, needs_copy, needs_repair, tests_agree,
+  uses_any, can_be_copied, has_blocked_arrival, has_place, has_source, is_candidate, is_denied_copy,
+  is_stuck, needs_copy, needs_repair, tests_agree,
 }
 import ./targets {
   Targets, are_leaving_racks, all_targets, finds_every_place, is_open, leaving_racks,
@@ -82,7 +83,7 @@ fn find_denied(coordinator: Coordinator) -> List<Stuck> {
   }
 
   cluster = coordinator.cluster
-  lacking = lacking_shards(cluster)
+  lacking = lacking_shards(cluster, coordinator.failures)
   targets = all_targets(coordinator, :all)
   for_repairs = all_targets(coordinator, :reachable)
   for_moves = all_targets(coordinator, :in_service)
@@ -104,7 +105,7 @@ fn find_denied(coordinator: Coordinator) -> List<Stuck> {
   prove every id: ShardId {
     needy.has(id)
       == (cluster.shards.get(id) is some(shard)
-        and (needs_copy(shard, cluster) or is_lacking(shard, cluster)))
+        and (needs_copy(shard, cluster) or is_lacking(id, cluster, coordinator.failures)))
   }
 
   var found = List<Stuck>()
@@ -132,29 +133,41 @@ fn find_denied(coordinator: Coordinator) -> List<Stuck> {
 }
 
 // The shards that need a repair, or have one whose promote has to wait for maintenance to end.
-fn lacking_shards(cluster: Cluster) -> List<ShardId> {
+fn lacking_shards(cluster: Cluster, failures: Failures) -> List<ShardId> {
   claim every id: ShardId {
-    result.has(id) == (cluster.shards.has(id) and is_lacking(cluster.shards[id], cluster))
+    result.has(id) == (cluster.shards.has(id) and is_lacking(id, cluster, failures))
   }
 
   prove every id, shard in cluster.shards {
-    is_lacking(shard, cluster)
+    is_lacking(id, cluster, failures)
       == (cluster.unsettled.has(id)
         and (shard.lacks_replica()
-          or (shard.is_short() and cluster.maintenance.blocks_promote(shard))))
+          or (shard.is_short() and has_blocked_arrival(id, shard, cluster, failures))))
   } by {
     tests_agree(shard)
-    blocks_agree(shard, cluster)
   }
 
   cluster.unsettled.keys().filter(id => {
     shard = cluster.shards[id]
-    shard.lacks_replica() or (shard.is_short() and cluster.maintenance.blocks_promote(shard))
+    shard.lacks_replica() or (shard.is_short() and is_blocked(id, shard, cluster, failures))
   })
 }
 
-spec fn is_lacking(shard: Shard, cluster: Cluster) -> Bool {
-  needs_repair(shard) or (shard.is_short() and has_blocked_arrival(shard, cluster))
+spec fn is_lacking(id: ShardId, cluster: Cluster, failures: Failures) -> Bool {
+  shard = cluster.shards[id]
+  needs_repair(shard) or (shard.is_short() and has_blocked_arrival(id, shard, cluster, failures))
+}
+
+// Whether a copy that has arrived can be neither promoted nor dropped until a machine is back.
+fn is_blocked(id: ShardId, shard: Shard, cluster: Cluster, failures: Failures) -> Bool {
+  claim result == has_blocked_arrival(id, shard, cluster, failures)
+
+  cluster.maintenance.blocks_promote(shard)
+    or (shard.complete_count() > 0 and shard.replicas.any(replica => {
+      replica.state == :copied
+        and failures.is_displaced(id, shard, replica)
+        and not cluster.maintenance.is_whole_elsewhere(shard, replica.machine)
+    }))
 }
 
 fn obstacle(shard: Shard, racks: Set<RackId>, targets: Targets, cluster: Cluster) -> Obstacle? {

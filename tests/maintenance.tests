@@ -228,6 +228,32 @@ test "a running drop is canceled once its copy is the last that's switched on" {
   expect plan(edit coordinator) == Plan { cancel: [], start: [] }
 }
 
+test "a partial copy is kept too while all of the data is away, and keeps its rack" {
+  var coordinator = with_machines([21], no_evening_out)
+  add_shard(edit coordinator, 7, 30, 2, [])
+  add_away(edit coordinator, 11, [7])
+  damage(edit coordinator, 7, 21)
+  expect next_steps(edit coordinator).is_empty()
+  expect stuck_shards(coordinator) == stuck(7, :no_free_rack)
+
+  end(edit coordinator, [11])
+  expect settle(edit coordinator) == [drop_step(7, 21), copy_step(7, 11, 21), promote_step(7, 21)]
+}
+
+test "a last copy beside one that can't be dropped waits for maintenance too" {
+  var coordinator = with_machines([11, 21, 22, 31], no_evening_out)
+  add_shard(edit coordinator, 7, 30, 2, [11])
+  expect_steps(edit coordinator, [copy_step(7, 11, 21)])
+  damage(edit coordinator, 7, 22)
+  coordinator.remove_machine(MachineId(11))
+  add_away(edit coordinator, 11, [7])
+  expect settle_failing(edit coordinator, _ => true) == List.filled(5, drop_step(7, 22))
+  expect stuck_shards(coordinator) == stuck(7, :in_maintenance)
+
+  end(edit coordinator, [11])
+  expect settle(edit coordinator) == [drop_step(7, 21), copy_step(7, 11, 31), promote_step(7, 31)]
+}
+
 test "a copy stays canceled if its source comes back as away" {
   var coordinator = with_machines([11, 21], no_evening_out)
   add_shard(edit coordinator, 7, 30, 2, [11])
@@ -257,19 +283,20 @@ test "a running drop is canceled once the copy that it would leave is away" {
   expect next_steps(edit coordinator) == [drop_step(7, 21)]
 }
 
-test "so is one whose shard is damaged or comes to require more, unless its copy was partial" {
+test "so is one whose shard is damaged or comes to require more, and a partial copy's if damaged" {
   var coordinator = with_machines([11, 21, 41], no_evening_out)
   add_shard(edit coordinator, 7, 30, 1, [11, 21])
   damage(edit coordinator, 7, 41)
   expect coordinator.start(drop_step(7, 21)) and coordinator.start(drop_step(7, 41))
   add_away(edit coordinator, 31, [7])
-  if each(true, false) {
+  is_damaged = each(true, false)
+  if is_damaged {
     damage(edit coordinator, 7, 11)
   } else {
     coordinator.set_shard(ShardId(7), 30, 2)
   }
 
-  expect coordinator.jobs.map(job => job.is_canceled) == [true, false]
+  expect coordinator.jobs.map(job => job.is_canceled) == [true, is_damaged]
 }
 
 test "a pair doesn't let a drop in another rack go on, when the only other copy is away" {

@@ -134,10 +134,6 @@ pub proof fn pins_agree(shard: Shard, cluster: Cluster) {
   }
 }
 
-pub proof fn blocks_agree(shard: Shard, cluster: Cluster) {
-  claim cluster.maintenance.blocks_promote(shard) == has_blocked_arrival(shard, cluster)
-}
-
 pub proof fn evictions_agree(shard: Shard, cluster: Cluster) {
   require is_placed(shard, cluster.machines)
   claim has_to_leave(shard, cluster)
@@ -256,7 +252,7 @@ proof fn is_at_rest(coordinator: Coordinator, id: ShardId) {
     and coordinator.cluster.shards.has(id)
     and is_tidy(id, coordinator.cluster.shards[id], coordinator.cluster, coordinator.failures)
 
-  claim has_blocked_arrival(shard, coordinator.cluster)
+  claim has_blocked_arrival(id, shard, coordinator.cluster, coordinator.failures)
     or has_failing_drop(id, coordinator.failures)
     or every replica in shard.replicas { replica.state is :complete | :partial }
   claim if has_source(shard)
@@ -345,7 +341,6 @@ proof fn frees_no_copy(shard: Shard, was: Cluster, now: Cluster, cleared: [Machi
   claim has_to_leave(shard, now) == has_to_leave(shard, was)
   claim if can_be_copied(shard, now) { can_be_copied(shard, was) }
   claim if has_away_copy(shard, was) { has_away_copy(shard, now) }
-  claim if has_blocked_arrival(shard, was) { has_blocked_arrival(shard, now) }
 
   prove every id: MachineId { is_candidate(id, shard, now) == is_candidate(id, shard, was) }
 }
