@@ -235,6 +235,10 @@ of the rules on what goes first. These are proved of `Plan` (shardmove.stet):
 - If it leaves nothing running, each shard is right, or is listed by `Stuck`, or has enough complete
   copies and keeps extra ones while one of its machines is away. *Right* means just its required
   copies, all complete, in different racks and on machines that it needn't leave.
+- Nor does it then leave any copy partial or unpromoted, unless a rule keeps it. A partial copy may
+  be away, or have had five drops fail. An unpromoted one may share its rack with a partial one
+  that's away. Either may stay if no other machine that isn't away has all of the data, but an
+  unpromoted one only beside a copy that's complete or can't be dropped.
 - The call never loops forever.
 
 None of this proves that a repair ever gets its turn.

@@ -63,7 +63,7 @@ export fn plan(edit coordinator: Coordinator) -> Plan {
   }
 
   // It only leaves nothing running when every shard is right, or `stuck_shards` lists it, or its
-  // extra copies wait for a machine that's away.
+  // extra copies wait for a machine that's away. A rule keeps each copy that isn't complete.
   claim if coordinator.jobs.is_empty() { is_all_done(coordinator) }
 
   // Go holds a lock during the call, so a plan that went on forever would block every report.

@@ -397,11 +397,38 @@ spec fn is_shut_out(replica: Replica, id: ShardId, shard: Shard, failures: Failu
 
 // Each shard has just its required copies, complete, in different racks and on machines that
 // it needn't leave, or else it's stuck, or has more than that until a machine that's away is back.
+// Either way, a replica that isn't complete is only left if a rule keeps it.
 pub spec fn is_all_done(coordinator: Coordinator) -> Bool {
-  every id, shard in coordinator.cluster.shards {
-    is_right(shard, coordinator.cluster)
-      or is_stuck(id, coordinator)
-      or keeps_extras(shard, coordinator.cluster)
+  every id: ShardId { is_done(id, coordinator) }
+}
+
+spec fn is_done(id: ShardId, coordinator: Coordinator) -> Bool {
+  cluster = coordinator.cluster
+  if cluster.shards.get(id) is some(shard) {
+    (is_right(shard, cluster) or is_stuck(id, coordinator) or keeps_extras(shard, cluster))
+      and every replica in shard.replicas {
+        replica.state == :complete or is_kept(replica, id, shard, cluster, coordinator.failures)
+      }
+  }
+}
+
+// A partial replica is away, has had five drops fail, or may be all that can be reached. One that
+// has arrived waits for a partial one that's away, or is shut out and is all that can be reached.
+spec fn is_kept(
+  replica: Replica,
+  id: ShardId,
+  shard: Shard,
+  cluster: Cluster,
+  failures: Failures,
+) -> Bool {
+  is_last = is_last_in_reach(replica, shard, cluster)
+  if replica.state == :partial {
+    is_away(replica.machine, cluster)
+      or has_hit_drop_limit(id, replica.machine, failures)
+      or is_last
+  } else {
+    waits_for_rack(replica, shard, cluster)
+      or (is_shut_out(replica, id, shard, failures) and is_last)
   }
 }
 

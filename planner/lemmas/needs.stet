@@ -234,30 +234,32 @@ pub proof fn nothing_is_left(coordinator: Coordinator) {
   require not has_possible_repair(coordinator) and not has_possible_evacuation(coordinator)
   claim is_all_done(coordinator)
 
-  prove every id, shard in coordinator.cluster.shards {
-    is_right(shard, coordinator.cluster)
-      or is_stuck(id, coordinator)
-      or keeps_extras(shard, coordinator.cluster)
-  } by {
+  prove every id, shard in coordinator.cluster.shards { is_done(id, coordinator) } by {
     is_at_rest(coordinator, id)
+    tests_agree(shard)
   }
 }
 
-// A tidy shard with no step running has only complete and partial replicas, unless one that's away
-// is in the way.
+// A tidy shard with no step running has only complete replicas, and those that a rule keeps.
 proof fn is_at_rest(coordinator: Coordinator, id: ShardId) {
-  spec shard = coordinator.cluster.shards[id]
+  spec cluster = coordinator.cluster
+  spec failures = coordinator.failures
+  spec shard = cluster.shards[id]
 
   require coordinator.jobs.is_empty()
-    and coordinator.cluster.shards.has(id)
-    and is_tidy(id, coordinator.cluster.shards[id], coordinator.cluster, coordinator.failures)
+    and cluster.shards.has(id)
+    and is_tidy(id, shard, cluster, failures)
 
-  claim has_blocked_arrival(id, shard, coordinator.cluster, coordinator.failures)
-    or has_failing_drop(id, coordinator.failures)
+  claim every replica in shard.replicas {
+    replica.state == :complete or is_kept(replica, id, shard, cluster, failures)
+  }
+
+  claim has_blocked_arrival(id, shard, cluster, failures)
+    or has_failing_drop(id, failures)
     or every replica in shard.replicas { replica.state is :complete | :partial }
   claim if has_source(shard)
-      and not has_away_copy(shard, coordinator.cluster)
-      and not has_failing_drop(id, coordinator.failures) {
+      and not has_away_copy(shard, cluster)
+      and not has_failing_drop(id, failures) {
     every replica in shard.replicas { replica.state == :complete }
   }
 
@@ -318,9 +320,8 @@ pub proof fn stays_done(was: Coordinator, now: Coordinator, cleared: [MachineId]
   require is_all_done(was)
   claim is_all_done(now)
 
-  prove every id, shard in now.cluster.shards {
-    is_right(shard, now.cluster) or is_stuck(id, now) or keeps_extras(shard, now.cluster)
-  } by {
+  prove every id, shard in now.cluster.shards { is_done(id, now) } by {
+    prove is_done(id, was)
     prove every replica in shard.replicas {
       is_leaving(replica.machine, shard, now.cluster)
         == is_leaving(replica.machine, shard, was.cluster)
