@@ -14,15 +14,23 @@ var shardCount = flag.Int("shards", 50_000, "how many shards the large clusters 
 
 const gigabyte = 1 << 30
 
-// build makes a cluster that's about half full, with three copies of each shard. A machine's rack
-// is its id modulo the number of racks.
-func build(t *testing.T, settings Settings, racks, machines, shards int) *Coordinator {
-	c := get(New(settings))
+// A cluster is a Coordinator, and what it has been told.
+type cluster struct {
+	*Coordinator
+	racks, machines int
+	sizes           []int64 // By shard.
+}
+
+// buildCluster makes a cluster that's about half full, with three copies of each shard. A machine's
+// rack is its id modulo the number of racks.
+func buildCluster(t *testing.T, settings Settings, racks, machines, shards int) cluster {
+	c := cluster{get(New(settings)), racks, machines, make([]int64, shards)}
 	t.Cleanup(c.Close)
 	random := rand.New(rand.NewSource(1))
 	holdings := make([][]Holding, machines)
 	for id := range shards {
-		must(c.SetShard(Shard{ShardID(id), gigabyte/2 + random.Int63n(gigabyte), 3}))
+		c.sizes[id] = gigabyte/2 + random.Int63n(gigabyte)
+		must(c.SetShard(Shard{ShardID(id), c.sizes[id], 3}))
 		for _, rack := range random.Perm(racks)[:3] {
 			machine := rack + racks*random.Intn(machines/racks)
 			holdings[machine] = append(holdings[machine], Holding{ShardID(id), Complete})
@@ -34,6 +42,10 @@ func build(t *testing.T, settings Settings, racks, machines, shards int) *Coordi
 		must(c.AddMachine(machine, holdings[id]...))
 	}
 	return c
+}
+
+func build(t *testing.T, settings Settings, racks, machines, shards int) *Coordinator {
+	return buildCluster(t, settings, racks, machines, shards).Coordinator
 }
 
 func expectThreeRacksEach(t *testing.T, c *Coordinator, shards int) {
