@@ -1,6 +1,9 @@
 package shardmove
 
 import (
+	"flag"
+	"fmt"
+	"math/rand"
 	"testing"
 	"time"
 )
@@ -94,6 +97,105 @@ func TestBigJobsArePlannedQuickly(t *testing.T) {
 				return took
 			}
 			expectOnce(t, func() bool { return timeFor(job.shards) <= 3*timeFor(job.shards/2) })
+		})
+	}
+}
+
+type change struct {
+	name  string
+	apply func(cluster)
+}
+
+// addShards adds a shard for every four that the cluster was built with.
+func addShards(c cluster, first ShardID, size int64, required int, holders ...MachineID) {
+	for id := first; id < first+ShardID(len(c.sizes)/4); id++ {
+		must(c.SetShard(Shard{id, size, required}))
+		for _, machine := range holders {
+			must(c.ReportCopy(machine, Holding{id, Complete}))
+		}
+	}
+}
+
+var jobs = []change{
+	{"lose a machine", loseMachine},
+	{"lose a rack", func(c cluster) {
+		for id := 0; id < c.machines; id += c.racks {
+			must(c.RemoveMachine(MachineID(id)))
+		}
+	}},
+	{"lower the required count", lowerRequired},
+	{"raise the required count", func(c cluster) { setRequired(c, 4) }},
+	{"retire a machine", func(c cluster) { must(c.SetRetiring(0, true)) }},
+	{"retire a rack", retireRack},
+	{"fill a new machine", addMachine},
+	{"repair from one source", func(c cluster) { addShards(c, 1<<32, 1, 2, 0) }},
+	{"clear a machine of only copies", func(c cluster) {
+		addShards(c, 1<<32, 1, 1, 0)
+		must(c.SetMaintenance(0, true))
+	}},
+}
+
+// Each of these leaves many shards that a plan can do nothing for.
+var backgrounds = []change{
+	{"nothing else", func(cluster) {}},
+	{"shards that fit nowhere", func(c cluster) {
+		size := 2 * get(c.Usage(1)).Capacity
+		must(c.AddMachine(Machine{ID: 1 << 32, Capacity: size * int64(len(c.sizes)/4)}))
+		addShards(c, 2<<32, size, 2, 1<<32)
+	}},
+	{"shards with no free rack", func(c cluster) {
+		var holders []MachineID
+		for rack := range c.racks {
+			holders = append(holders, MachineID(c.machines-1-rack))
+		}
+		addShards(c, 2<<32, 1, c.racks+1, holders...)
+	}},
+	{"a machine away", func(c cluster) {
+		must(c.SetMaintenance(1, true))
+		for isAway := false; !isAway; {
+			plan := get(c.Plan())
+			isAway = len(plan.Cleared) > 0
+			for _, step := range plan.Start {
+				must(c.Finish(step.ID, Skipped))
+			}
+		}
+	}},
+	{"a machine waiting", func(c cluster) {
+		must(c.SetShard(Shard{2 << 32, 1, c.racks + 1}))
+		must(c.ReportCopy(1, Holding{2 << 32, Complete}))
+		must(c.SetMaintenance(1, true))
+	}},
+}
+
+var scenarioCount = flag.Int("scenarios", 18, "how many jobs are drawn to see how their planning grows")
+
+func draw[T any](random *rand.Rand, choices ...T) T { return choices[random.Intn(len(choices))] }
+
+// Whatever the job and the cluster, a step takes about as long to plan among many shards as few.
+func TestPlanningGrowsWithTheSteps(t *testing.T) {
+	const few, growth, margin = 1500, 16, 4
+	random := rand.New(rand.NewSource(1))
+	for turn := range *scenarioCount {
+		job, background := jobs[turn%len(jobs)], backgrounds[turn%len(backgrounds)]
+		racks, machines := draw(random, 3, 4, 6, 12), draw(random, 12, 24)
+		settings := Settings{draw(random, 4, 16), draw(random, 1, 4), draw(random, 5, 30)}
+		name := fmt.Sprint(job.name, ", ", background.name, ", ", racks, " racks of ", machines/racks, settings)
+		t.Run(name, func(t *testing.T) {
+			timeFor := func(shards int, limit time.Duration) (int, time.Duration) {
+				c := buildCluster(t, settings, racks, machines, shards)
+				defer c.Close()
+				background.apply(c)
+				job.apply(c)
+				return timeWork(c.Coordinator, sound, limit)
+			}
+			expectOnce(t, func() bool {
+				// The first plan may have to look at every shard, even if there's next to nothing to do.
+				steps, took := timeFor(few, time.Minute)
+				limit := margin * growth * (took + time.Millisecond)
+				manySteps, manyTook := timeFor(growth*few, limit)
+				t.Logf("%d steps in %v, and %d in %v", steps, took, manySteps, manyTook)
+				return manyTook < limit
+			})
 		})
 	}
 }
