@@ -1,6 +1,7 @@
 // Takes the controller's reports, and keeps track of the steps that are running. Every step starts
 // here, so the safety rules hold whatever the planner proposes.
 
+import ./agenda { Agenda }
 import ./changes {
   counts_drop, counts_outcome, failed_drops, forgets_lost, has_hit_drop_limit, has_hit_limit,
   holds_just, holds_no_work, is_as_found, is_as_left, is_reviewed, only_machine_changed,
@@ -36,6 +37,7 @@ pub type Coordinator {
   pub readonly jobs: List<Job> = [],  // Oldest first.
   next_id: Int = 1,
   pub readonly failures: Failures = Failures {},
+  pub readonly agenda: Agenda = Agenda.new(),
   // The machine that each move under way is meant to relieve. No safety rule depends on it.
   pub donors: Map<ShardId, MachineId> = Map(),
 }
@@ -124,6 +126,7 @@ export fn Coordinator.set_shard(edit self, id: ShardId, size: Int, required: Int
   bytes = ByteCount.of(size) else fail :out_of_range
   count = Positive.of(required) else fail :out_of_range
   @cluster.set_shard(id, bytes, count)
+  @agenda.file(id, @cluster, @failures)
   cancel_unsafe(edit @jobs, @cluster)
 }
 
@@ -158,6 +161,7 @@ export fn Coordinator.remove_shard(edit self, id: ShardId) fails Problem {
   @cluster.remove_shard(id)
   @failures.forget(id)
   @donors.swap_remove(id)
+  @agenda.file(id, @cluster, @failures)
   prove every other, machine in @cluster.machines {
     machine.used <= (old @cluster).machines[other].used
   }
@@ -209,6 +213,7 @@ export fn Coordinator.add_machine(edit self, new: NewMachine, holdings: [Holding
 
   machine = Machine { rack: new.rack, capacity, is_retiring: new.is_retiring }
   @cluster.add_machine(new.id, machine, holdings, new.is_away)
+  @agenda.file_all(@cluster.contents[new.id], @cluster, @failures)
   prove every id: ShardId {
     state = @cluster.state_of(id, new.id)
     state is none or state is some(:partial | :complete)
@@ -249,6 +254,7 @@ export fn Coordinator.remove_machine(edit self, id: MachineId) fails Problem {
   }
 
   @cluster.remove_machine(id)
+  @agenda.file_all(held, @cluster, @failures)
 
   // This step keeps the proof well within the prover's limits.
   proof no_new_arrivals(old @jobs, old @cluster, @jobs, @cluster)
@@ -300,6 +306,7 @@ export fn Coordinator.set_maintenance(edit self, id: MachineId, is_asked: Bool) 
   if not @cluster.machines.has(id) { fail :unknown_machine }
   if is_asked == @cluster.maintenance.stages.has(id) { return }
   @cluster.set_stage(id, if is_asked { :waiting } else { none })
+  @agenda.file_all(@cluster.contents[id], @cluster, @failures)
 }
 
 // The steps, the failures, the machines and the shards are all as they were.
@@ -353,6 +360,7 @@ export fn Coordinator.report_copy(edit self, machine: MachineId, holding: Holdin
   @cluster.set_holding(machine, holding)
   if was_complete and holding.condition != :complete { @failures.forget(holding.shard) }
   @failures.forget_drops(holding.shard, machine)
+  @agenda.file(holding.shard, @cluster, @failures)
 
   // This step keeps the proof well within the prover's limits.
   proof no_new_arrivals(old @jobs, old @cluster, @jobs, @cluster)
@@ -405,6 +413,7 @@ export fn Coordinator.finish(edit self, id: StepId, outcome: Outcome) fails Prob
     @cluster.set_state(job.step.shard, job.step.machine, job.state_after(outcome))
   }
 
+  @agenda.file(job.step.shard, @cluster, @failures)
   prove every other in old @jobs { other == job or @jobs.has(other) }
   prove every other in @jobs { (old @jobs).has(other) }
   proof no_new_arrivals(old @jobs, old @cluster, @jobs, @cluster)
@@ -414,9 +423,10 @@ export fn Coordinator.finish(edit self, id: StepId, outcome: Outcome) fails Prob
 // Forgets every failure, so that each shard and each drop may be tried again.
 export fn Coordinator.retry_failed(edit self) {
   claim @failures.steps.is_empty() and @failures.drops.is_empty()
-  claim identical(self, Coordinator { ..old self, failures: @failures })
+  claim identical(self, Coordinator { ..old self, failures: @failures, agenda: @agenda })
 
-  @failures = Failures {}
+  failed = replace(edit @failures, Failures {}).shards()
+  @agenda.file_all(failed, @cluster, @failures)
 }
 
 // A report ends with this if it can undo the reason that a step was ordered for.
@@ -487,7 +497,7 @@ pub proof fn still_only_ordered(first: Coordinator, was: Coordinator, now: Coord
 // Orders a step if it's safe and within the limits, and says whether it did.
 pub fn Coordinator.start(edit self, step: Step) -> Bool {
   claim result or identical(self, old self)
-  claim result == ((old self).is_ready_for(step) and step.is_allowed(old @cluster))
+  claim result == (old self).can_start(step)
   claim only_ordered(old self, self)
   claim if result { @jobs.size == old @jobs.size + 1 }
   claim if result {
@@ -510,11 +520,12 @@ pub fn Coordinator.start(edit self, step: Step) -> Bool {
       and @cluster.shards[id].complete_count() >= min(shard.complete_count(), shard.required)
   }
 
-  if not @is_ready_for(step) or not step.is_allowed(@cluster) { return false }
+  if not @can_start(step) { return false }
 
   spec was = @cluster
   previous = @cluster.shards[step.shard].state_on(step.machine)
   @cluster.set_state(step.shard, step.machine, state_during(step.action))
+  @agenda.file(step.shard, @cluster, @failures)
   prove every job in @jobs { job.is_canceled or job.is_safe(@cluster) } by {
     stays_safe(was, @cluster, step, job)
   }
@@ -550,7 +561,12 @@ pub fn Coordinator.clear(edit self, machine: MachineId) -> Bool {
   if not @cluster.can_spare(machine) { return false }
 
   @cluster.set_stage(machine, :away)
+  @agenda.file_all(@cluster.contents[machine], @cluster, @failures)
   true
+}
+
+pub fn Coordinator.can_start(self, step: Step) -> Bool {
+  @is_ready_for(step) and step.is_allowed(@cluster)
 }
 
 pub fn Coordinator.has_free_slot(self) -> Bool { @jobs.size < @settings.max_steps }

@@ -50,6 +50,11 @@ pub fn Failures.is_displaced(self, id: ShardId, shard: Shard, replica: Replica) 
   })
 }
 
+// The shards that have had any step fail.
+pub fn Failures.shards(self) -> Set<ShardId> {
+  Set.of(@steps.keys() + @drops.keys().map(((shard, _)) => shard))
+}
+
 pub fn Failures.has_any(self, shard: ShardId) -> Bool { @steps.has(shard) }
 
 // Whether the shard has failed too often to get a new copy.

@@ -44,16 +44,10 @@ pub fn clear_machines(edit coordinator: Coordinator) -> List<MachineId> {
 fn has_waiting_promote(coordinator: Coordinator) -> Bool {
   claim result == has_unpromoted_repair(coordinator)
 
-  prove every _, shard in coordinator.cluster.shards {
-    if awaits_promote(shard) { not shard.is_in_order() }
-  }
-
-  coordinator.cluster.unsettled.any(id => {
+  coordinator.agenda.untidy_short.iter().any((id, _) => {
     shard = coordinator.cluster.shards[id]
-    shard.is_short()
-      and not coordinator.failures.is_at_limit(id)
-      and shard.replicas.any(replica => {
-        replica.state == :copied and not shard.has_rival(replica.machine, replica.rack)
-      })
+    not coordinator.failures.is_at_limit(id) and shard.replicas.any(replica => {
+      replica.state == :copied and not shard.has_rival(replica.machine, replica.rack)
+    })
   })
 }

@@ -21,7 +21,7 @@ pub fn start_steps(edit coordinator: Coordinator) {
   if not coordinator.has_free_slot() { return }
 
   spec repaired = coordinator
-  tidy_shards(edit coordinator, shard => not shard.is_short())
+  tidy_shards(edit coordinator, are_short: false)
   spec tidied = coordinator
   prove if tidied.jobs.is_empty() { not needs.has_possible_repair(tidied) } by {
     needs.possible_is_ready(repaired)
@@ -55,7 +55,7 @@ fn help_short_shards(edit coordinator: Coordinator) {
     }
   }
 
-  if coordinator.has_free_slot() { tidy_shards(edit coordinator, shard => shard.is_short()) }
+  tidy_shards(edit coordinator, are_short: true)
   spec tidied = coordinator
   prove needs.only_repaired(old coordinator, tidied)
   proof needs.stays_short(old coordinator, tidied)

@@ -1,165 +1,69 @@
 // Promotes the copies that have arrived, and drops the ones that aren't wanted.
 
-import /core/cluster { Cluster }
+import /core/agenda { next_action }
 import /core/coordinator { Coordinator, only_ordered }
-import /core/failures { Failures }
 import /core/shard { MachineId, Replica, Shard, ShardId, each_has_its_state }
-import /core/step { Action, Step }
-import ./needs {
-  awaits_drop, awaits_promote, can_promote, is_tidy, is_unwanted, frees_no_promotes,
-  no_new_promotes,
-}
+import /core/step { Step }
+import ./needs { awaits_drop, awaits_promote }
 import ./targets { full }
 
-// Orders the promotes and drops of the shards that `is_chosen` picks.
-pub fn tidy_shards(edit coordinator: Coordinator, is_chosen: fn(Shard) -> Bool) {
-  claim only_ordered(old coordinator, coordinator)
-  claim every i in old coordinator.jobs.size..coordinator.jobs.size {
-    step = coordinator.jobs[i].step
-    step.action is not :copy_from(_)
-      and (old coordinator.cluster).shards.get(step.shard) is some(shard)
-      and is_chosen(shard)
-  }
-
+// Orders the promotes and drops of the shards that are short, or else of those that aren't.
+pub fn tidy_shards(edit coordinator: Coordinator, are_short: Bool) {
+  claim only_tidied(old coordinator, coordinator, are_short)
   claim if coordinator.has_free_slot() {
-    every id, shard in (old coordinator.cluster).shards {
-      if is_chosen(shard) { not awaits_promote(coordinator.cluster.shards[id]) }
+    every _, shard in coordinator.cluster.shards {
+      if shard.is_short() == are_short { not awaits_promote(shard) }
     }
   }
 
   claim if coordinator.jobs.is_empty() {
     every id, shard in coordinator.cluster.shards {
-      if is_chosen(shard) {
+      if shard.is_short() == are_short {
         not awaits_drop(id, shard, coordinator.cluster, coordinator.failures)
       }
     }
   }
 
-  untidy = coordinator.cluster.unsettled.filter_map(id => {
-    shard = coordinator.cluster.shards[id]
-    if is_chosen(shard) and is_untidy(shard) { id } else { none }
-  })
-
-  prove every id, shard in coordinator.cluster.shards {
-    if is_chosen(shard) and not is_tidy(id, shard, coordinator.cluster, coordinator.failures) {
-      untidy.has(id)
-    }
-  } by {
-    is_noticed(id, shard, coordinator.cluster, coordinator.failures)
-    prove coordinator.cluster.unsettled.has(id) and is_untidy(shard)
-  }
-
-  for done, id in untidy {
-    invariant only_tidied(old coordinator, coordinator, untidy)
-    invariant if coordinator.jobs.is_empty() {
-      every other, shard in coordinator.cluster.shards {
-        if is_chosen(shard)
-            and awaits_drop(other, shard, coordinator.cluster, coordinator.failures) {
-          untidy[done..].has(other)
-        }
-      }
-    }
-
-    invariant if coordinator.has_free_slot() {
-      every other, shard in (old coordinator.cluster).shards {
-        if is_chosen(shard) and awaits_promote(coordinator.cluster.shards[other]) {
-          untidy[done..].has(other)
-        }
-      }
-    }
-
-    if not coordinator.has_free_slot() { return }
-    spec was = coordinator
-    tidy_shard(edit coordinator, id)
-    proof frees_no_promotes(was, coordinator)
-    prove untidy[done..] == [id] + untidy[done + 1..]
-  }
-}
-
-// Promotes and drops were ordered, and only for these shards.
-spec fn only_tidied(was: Coordinator, now: Coordinator, ids: [ShardId]) -> Bool {
-  only_ordered(was, now) and every i in was.jobs.size..now.jobs.size {
-    now.jobs[i].step.action is not :copy_from(_) and ids.has(now.jobs[i].step.shard)
-  }
-}
-
-fn is_untidy(shard: Shard) -> Bool {
-  shard.complete_count() > shard.required
-    or shard.replicas.any(replica => replica.state is :copied | :partial)
-}
-
-proof fn is_noticed(id: ShardId, shard: Shard, cluster: Cluster, failures: Failures) {
-  claim if not is_tidy(id, shard, cluster, failures) {
-    is_untidy(shard) and not shard.is_in_order()
-  }
-}
-
-// A step that can't start yet is proposed again by a later plan.
-fn tidy_shard(edit coordinator: Coordinator, id: ShardId) {
-  claim only_tidied(old coordinator, coordinator, [id])
-  claim if coordinator.jobs.is_empty() {
-    not awaits_drop(id, coordinator.cluster.shards[id], coordinator.cluster, coordinator.failures)
-  }
-
-  claim if coordinator.has_free_slot() { not awaits_promote(coordinator.cluster.shards[id]) }
-
-  shard = copy coordinator.cluster.shards[id]
-  proof each_has_its_state(shard)
-  for done, replica in shard.replicas {
-    invariant only_tidied(old coordinator, coordinator, [id])
-    invariant if coordinator.jobs.is_empty() {
-      every each in shard.replicas[..done] {
-        not is_unwanted(each, id, shard, coordinator.cluster, coordinator.failures)
-      }
-    }
-
-    invariant if coordinator.has_free_slot() {
-      now = coordinator.cluster.shards[id]
-      every waiting in now.replicas {
-        if can_promote(waiting, now) {
-          can_promote(waiting, shard) and shard.replicas[done..].has(waiting)
-        }
-      }
-    }
-
-    spec was = coordinator
-    proof each_has_its_state(was.cluster.shards[id])
-
-    action = next_action(id, shard, replica, coordinator.failures) else continue
-    _ = coordinator.start(Step { action, shard: id, machine: replica.machine })
-    proof no_new_promotes(was, coordinator, id)
-    proof each_has_its_state(coordinator.cluster.shards[id])
-    prove if was.has_free_slot()
-        and was.cluster.shards[id].replicas.has(replica)
-        and can_promote(replica, was.cluster.shards[id]) {
-      coordinator.cluster.state_of(id, replica.machine) == :promoting
-    } by {
-      prove action == :promote
-      prove was.cluster.machines.has(replica.machine)
-        and was.cluster.state_of(id, replica.machine) == :copied
-      prove every job in was.jobs { job.step.shard != id or job.step.machine != replica.machine }
-    }
-
-    prove shard.replicas[done..] == [replica] + shard.replicas[done + 1..]
-  }
-
-  while spare_replica(coordinator, id) is some(machine) {
+  while coordinator.has_free_slot() {
     decreases coordinator.settings.max_steps - coordinator.jobs.size  // Each pass takes a slot.
-    invariant only_tidied(old coordinator, coordinator, [id])
-    invariant if coordinator.has_free_slot() { not awaits_promote(coordinator.cluster.shards[id]) }
+    invariant only_tidied(old coordinator, coordinator, are_short)
 
-    spec was = coordinator
-    if not coordinator.start(Step { action: :drop, shard: id, machine }) { return }
-    proof no_new_promotes(was, coordinator, id)
+    step = first_step(coordinator, are_short) else return
+    _ = coordinator.start(step)
   }
 }
 
-fn next_action(id: ShardId, shard: Shard, replica: Replica, failures: Failures) -> Action? {
-  match replica.state {
-    :copied => if failures.is_displaced(id, shard, replica) { :drop } else { :promote }
-    :partial => :drop
-    :copying | :promoting | :complete | :dropping => none
+// Promotes and drops were ordered, and only for shards that are short, or else that aren't.
+spec fn only_tidied(was: Coordinator, now: Coordinator, are_short: Bool) -> Bool {
+  only_ordered(was, now) and every i in was.jobs.size..now.jobs.size {
+    now.jobs[i].step.action is not :copy_from(_)
+      and was.cluster.shards.get(now.jobs[i].step.shard) is some(shard)
+      and shard.is_short() == are_short
   }
+}
+
+// An untidy shard is only passed over while a running copy reads the replica that's to be dropped.
+fn first_step(coordinator: Coordinator, are_short: Bool) -> Step? {
+  agenda = coordinator.agenda
+  for entry in (if are_short { agenda.untidy_short.iter() } else { agenda.untidy_healthy.iter() }) {
+    if step_for(entry.key, coordinator) is some(step) { return step }
+  }
+
+  none
+}
+
+// A promote or a drop of the shard that can start at once.
+fn step_for(id: ShardId, coordinator: Coordinator) -> Step? {
+  shard = coordinator.cluster.shards[id]
+  for replica in shard.replicas {
+    action =
+      next_action(replica, id, shard, coordinator.cluster, coordinator.failures) else continue
+    step = Step { action, shard: id, machine: replica.machine }
+    if coordinator.can_start(step) { return step }
+  }
+
+  drop = Step { action: :drop, shard: id, machine: try spare_replica(coordinator, id) }
+  if coordinator.can_start(drop) { drop } else { none }
 }
 
 fn has_complete_rival(shard: Shard, replica: Replica) -> Bool {

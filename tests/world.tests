@@ -572,7 +572,7 @@ fn World.after_work_under_way(self) -> World {
   for job in running(@coordinator)[@orders.size..] { later.coordinator.finish(job.id, :skipped) }
   while not later.orders.is_empty() {
     later.end_step(may_fail: false)
-    tidy_shards(edit later.coordinator, _ => true)
+    for are_short in [true, false] { tidy_shards(edit later.coordinator, are_short) }
     later.orders = running(later.coordinator)
   }
 
