@@ -2,15 +2,21 @@
 // is filed again whenever it changes, or its failures or one of its machines do.
 
 import sorted { SortedMap }
+import ./backlog { Backlog, Lane, Need }
 import ./cluster { Cluster }
 import ./failures { Failures }
-import ./shard { Replica, Shard, ShardId }
+import ./shard { MachineId, Replica, Shard, ShardId }
 import ./step { Action }
+
+// Each search looks at every lane, so more of them would cost more than they save.
+const max_lanes = 10_000
 
 pub type Agenda {
   // The shards that have a promote or a drop to be ordered, by whether they're short.
   pub readonly untidy_short: SortedMap<ShardId, ()> = SortedMap.new(),
   pub readonly untidy_healthy: SortedMap<ShardId, ()> = SortedMap.new(),
+  // The shards that need a copy, have a complete one, and don't keep failing.
+  pub readonly backlog: Backlog = Backlog.new(),
 }
 
 pub fn Agenda.new() -> Agenda { Agenda {} }
@@ -19,15 +25,64 @@ pub fn Agenda.new() -> Agenda { Agenda {} }
 pub fn Agenda.file(edit self, id: ShardId, cluster: Cluster, failures: Failures) {
   _ = @untidy_short.remove(id)
   _ = @untidy_healthy.remove(id)
+  @backlog.remove(id)
   shard = cluster.shards.get(id) else return
   if is_untidy(id, shard, cluster, failures) {
     edit untidy = if shard.is_short() { @untidy_short } else { @untidy_healthy }
     _ = untidy.put(id, ())
   }
+
+  if lane_for(id, shard, cluster, failures) is some(lane) {
+    @backlog.put(id, Need { lane, size: shard.size })
+  }
 }
 
 pub fn Agenda.file_all(edit self, ids: Set<ShardId>, cluster: Cluster, failures: Failures) {
   for id in ids { @file(id, cluster, failures) }
+}
+
+// Moves a shard of the backlog to the lane of those that can use the same racks, and the same
+// sources too if it's waiting for one. Few shards have the same sources, so that's left out where
+// it can be.
+pub fn Agenda.set_aside(edit self, id: ShardId, awaits_source: Bool, cluster: Cluster) {
+  if @backlog.lanes.size >= max_lanes { return }
+
+  shard = cluster.shards[id]
+  lane = Lane {
+    ..@backlog.needs[id].lane,
+    closed: shard.replicas
+      .filter_map(replica => if cluster.is_leaving(shard, replica) { none } else { replica.rack })
+      .sorted(),
+    sources: if awaits_source { sources_of(shard, cluster) } else { [] },
+  }
+
+  @backlog.put(id, Need { lane, size: shard.size })
+}
+
+fn sources_of(shard: Shard, cluster: Cluster) -> List<MachineId> {
+  shard.replicas
+    .filter_map(replica => if cluster.maintenance.is_source(replica) {
+      replica.machine
+    } else {
+      none
+    })
+    .sorted()
+}
+
+// The lane that a shard begins in, if it belongs in the backlog.
+fn lane_for(id: ShardId, shard: Shard, cluster: Cluster, failures: Failures) -> Lane? {
+  if shard.complete_count() == 0 or failures.is_at_limit(id) { return none }
+
+  maintenance = cluster.maintenance
+  if shard.lacks_replica() {
+    count = shard.expected_count() - maintenance.away_count(shard)
+    return Lane { task: :repair, is_held: not maintenance.has_source(shard), count }
+  }
+
+  is_misplaced = shard.is_exact()
+    and (shard.is_crowded()
+      or shard.replicas.any(replica => cluster.must_leave(shard, replica.machine)))
+  if is_misplaced { Lane { task: :evacuation, is_held: maintenance.pins(shard) } } else { none }
 }
 
 fn is_untidy(id: ShardId, shard: Shard, cluster: Cluster, failures: Failures) -> Bool {

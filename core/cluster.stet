@@ -83,6 +83,11 @@ pub fn Cluster.must_leave(self, shard: Shard, machine: MachineId) -> Bool {
   @machines[machine].is_retiring or @maintenance.evicts(shard, machine)
 }
 
+// Whether the replica has to leave its machine, and may be replaced within its rack.
+pub fn Cluster.is_leaving(self, shard: Shard, replica: Replica) -> Bool {
+  shard.is_replaceable_in(replica.rack) and @must_leave(shard, replica.machine)
+}
+
 // Whether every shard on the machine can do without it for a while.
 pub fn Cluster.can_spare(self, machine: MachineId) -> Bool {
   @contents[machine].all(id => @maintenance.can_spare_one(@shards[id]))

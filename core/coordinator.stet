@@ -287,6 +287,7 @@ export fn Coordinator.set_retiring(edit self, id: MachineId, is_retiring: Bool) 
   }
 
   @cluster.set_retiring(id, is_retiring)
+  @agenda.file_all(@cluster.contents[id], @cluster, @failures)
   cancel_unsafe(edit @jobs, @cluster)
 }
 
@@ -540,6 +541,20 @@ pub fn Coordinator.start(edit self, step: Step) -> Bool {
   @jobs.push(ordered)
   @next_id += 1
   true
+}
+
+// Notes that a plan had to pass over a shard of the backlog. This only makes later plans quicker.
+pub fn Coordinator.set_aside(edit self, id: ShardId, awaits_source: Bool) {
+  claim only_agenda_changed(old self, self)
+
+  @agenda.set_aside(id, awaits_source, @cluster)
+}
+
+pub spec fn only_agenda_changed(was: Coordinator, now: Coordinator) -> Bool {
+  now.settings == was.settings
+    and identical(now.jobs, was.jobs)
+    and identical(now.failures, was.failures)
+    and identical(now.cluster, was.cluster)
 }
 
 // Lets a waiting machine be switched off if that's safe, and says whether it did.

@@ -15,8 +15,7 @@ type Move { shard: ShardId, donor: Host, target: Host }
 
 // Moves start strictly in order, and each waits for its best target. A worse one that happened to
 // be free would often have to pass the data on again later.
-// `urgent` has the repairs and evacuations that are waiting for room.
-pub fn relieve_fullest(edit coordinator: Coordinator, urgent: [ShardId]) {
+pub fn relieve_fullest(edit coordinator: Coordinator, before_moves: Targets) {
   claim repaired_nothing(old coordinator, coordinator)
 
   var exhausted = Set<MachineId>()  // The machines that have nothing that can be moved.
@@ -24,7 +23,7 @@ pub fn relieve_fullest(edit coordinator: Coordinator, urgent: [ShardId]) {
     invariant repaired_nothing(old coordinator, coordinator)
 
     move = next_move(coordinator, edit exhausted) else return
-    if must_give_way(coordinator, move.target.id, urgent) { return }
+    if must_give_way(coordinator, move.target.id, [:repair, :evacuation], before_moves) { return }
     if coordinator.failures.has_had_any and counts_on_others(move, coordinator) { return }
     if not start_copy(edit coordinator, move.shard, move.target.id) { return }
     coordinator.donors[move.shard] = move.donor.id

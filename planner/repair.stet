@@ -1,67 +1,51 @@
 // Replaces missing copies, starting with the shards that have the fewest left.
 
-import /core/cluster { Cluster }
-import /core/coordinator { Coordinator, only_ordered }
+import /core/backlog { Lane }
+import /core/coordinator { Coordinator, only_agenda_changed }
 import /core/safety { is_away }
-import /core/shard { MachineId, Shard, ShardId }
+import /core/shard { MachineId, ShardId }
 import ./needs {
-  can_be_copied, has_idle_place, is_best_place, frees_no_repair, has_running_repair, may_be_copied,
-  has_possible_repair, has_ready_repair, is_short, only_repaired, is_idle, is_ready_for_repair,
-  needs_repair, has_reachable_source, is_candidate, may_use, tests_agree,
+  has_idle_place, is_best_place, has_running_repair, has_possible_repair, has_ready_repair,
+  only_repaired, is_idle,
 }
-import ./targets { Targets, all_targets, finds_every_place, has_free_source, hosts, start_copy }
+import ./targets { Targets, all_targets, has_free_source, hosts, start_copy }
 
-// `count` has the copies that are complete or on the way, apart from those that are away.
-type Need { shard: ShardId, count: Int, size: Int }
+pub fn start_repairs(edit coordinator: Coordinator) {
+  claim only_repaired(old coordinator, coordinator)
+  claim not (coordinator.has_free_slot() and has_ready_repair(coordinator))
 
-// Large shards go before small ones, as they're the hardest to find room for.
-fn is_more_urgent(a: Need, b: Need) -> Bool {
-  (a.count, -a.size, a.shard) < (b.count, -b.size, b.shard)
-}
+  while coordinator.has_free_slot() {
+    decreases coordinator.settings.max_steps - coordinator.jobs.size  // Each pass takes a slot.
+    invariant only_repaired(old coordinator, coordinator)
 
-fn need_of(id: ShardId, shard: Shard, cluster: Cluster) -> Need? {
-  claim (result is not none) == (needs_repair(shard) and has_reachable_source(shard, cluster))
-  claim if result is some(need) { need.shard == id }
-
-  maintenance = cluster.maintenance
-  if not shard.lacks_replica() or not maintenance.has_source(shard) { return none }
-
-  count = shard.expected_count() - maintenance.away_count(shard)
-  Need { shard: id, count, size: shard.size }
+    (id, target) = next_repair(edit coordinator) else return
+    _ = start_copy(edit coordinator, id, target)
+  }
 }
 
-// The shards that lack a copy, have both a source and a place for one, and don't keep failing.
-fn repairable(coordinator: Coordinator) -> List<Need> {
-  spec cluster = coordinator.cluster
+// The most urgent repair that can start at once, and its target.
+fn next_repair(edit coordinator: Coordinator) -> (ShardId, MachineId)? {
+  claim only_agenda_changed(old coordinator, coordinator)
 
-  claim every need in result {
-    cluster.shards.get(need.shard) is some(shard)
-      and needs_repair(shard)
-      and may_be_copied(need.shard, coordinator)
+  idle = idle_targets(coordinator)
+  search = coordinator.agenda.backlog.search(
+    lane => ready_limit(lane, coordinator, idle),
+    id => has_free_source(id, coordinator) and idle_target_for(id, coordinator, idle) is not none,
+  )
+
+  for id in search.passed {
+    coordinator.set_aside(id, not has_free_source(id, coordinator))
   }
 
-  claim every id, shard in cluster.shards {
-    if needs_repair(shard) and may_be_copied(id, coordinator) {
-      any need in result { need.shard == id }
-    }
-  }
+  id = try search.found
+  (id, try idle_target_for(id, coordinator, idle))
+}
 
-  targets = all_targets(coordinator, :reachable)
-  prove every id, shard in cluster.shards {
-    (cluster.unsettled.has(id)
-        and targets.can_take(shard, [])
-        and need_of(id, shard, cluster) is not none)
-      == (needs_repair(shard) and can_be_copied(shard, cluster))
-  } by {
-    tests_agree(shard)
-    if needs_repair(shard) { finds_every_place(targets, shard, [], cluster, :reachable) }
-  }
-
-  coordinator.cluster.unsettled.filter_map(id => {
-    shard = coordinator.cluster.shards[id]
-    if coordinator.failures.is_at_limit(id) or not targets.can_take(shard, []) { return none }
-    need_of(id, shard, coordinator.cluster)
-  })
+// The size of the largest shard in the lane whose repair might start at once.
+fn ready_limit(lane: Lane, coordinator: Coordinator, idle: Targets) -> Int {
+  is_source_busy =
+    not lane.sources.is_empty() and lane.sources.all(source => coordinator.is_busy(source))
+  if is_source_busy { -1 } else { idle.limit_for(lane, :repair) }
 }
 
 // A repair shouldn't wait for the best machine while another one is free.
@@ -106,77 +90,6 @@ fn idle_target_for(id: ShardId, coordinator: Coordinator, idle: Targets) -> Mach
   if must_wait { none } else { target.id }
 }
 
-// Every shard that's ready for repair is in the queue.
-spec fn has_all_ready(queue: [Need], coordinator: Coordinator) -> Bool {
-  every id: ShardId {
-    if is_ready_for_repair(id, coordinator) {
-      any need in queue { need.shard == id }
-    }
-  }
-}
-
-pub fn start_repairs(edit coordinator: Coordinator) {
-  claim only_repaired(old coordinator, coordinator)
-  claim not (coordinator.has_free_slot() and has_ready_repair(coordinator))
-
-  prove every id: ShardId {
-    if is_ready_for_repair(id, coordinator) { may_be_copied(id, coordinator) }
-  }
-
-  var queue = Heap.of(repairable(coordinator), is_more_urgent), targets = idle_targets(coordinator)
-  while coordinator.has_free_slot() {
-    // The targets are made again after each copy, so a repair is never refused for a stale one.
-    invariant only_repaired(old coordinator, coordinator) and are_idle(targets, coordinator)
-    invariant every need in queue.items() { is_short(need.shard, old coordinator.cluster) }
-    invariant has_all_ready(queue.items(), coordinator)
-
-    spec was = coordinator
-    need = queue.pop(is_more_urgent) else return
-
-    prove every id: ShardId {
-      if id != need.shard and is_ready_for_repair(id, coordinator) {
-        queue.items().any(other => other.shard == id)
-      }
-    }
-
-    // This saves the search for a target.
-    if not has_free_source(need.shard, coordinator) { continue }
-
-    target = idle_target_for(need.shard, coordinator, targets) else continue
-    prove if is_ready_for_repair(need.shard, was) {
-      is_candidate(target, was.cluster.shards[need.shard], was.cluster)
-        and may_use(target, was.cluster.shards[need.shard], was.cluster)
-    } by {
-      tests_agree(was.cluster.shards[need.shard])
-    }
-
-    if not start_copy(edit coordinator, need.shard, target) { continue }
-
-    prove every id: ShardId {
-      if id != need.shard and is_ready_for_repair(id, coordinator) {
-        queue.items().any(other => other.shard == id)
-      }
-    } by {
-      frees_no_repair(was, coordinator, id)
-    }
-
-    targets = idle_targets(coordinator)
-    requeue(edit queue, need.shard, coordinator)
-  }
-}
-
-// Puts a shard back in the queue, if it still lacks a copy.
-fn requeue(edit queue: Heap<Need>, id: ShardId, coordinator: Coordinator) {
-  claim every need in old queue.items() { queue.items().has(need) }
-  claim every need in queue.items() { need.shard == id or (old queue.items()).has(need) }
-  claim if is_ready_for_repair(id, coordinator) {
-    any need in queue.items() { need.shard == id }
-  }
-
-  cluster = coordinator.cluster
-  if need_of(id, cluster.shards[id], cluster) is some(next) { queue.push(next, is_more_urgent) }
-}
-
 // Whether any repair is running or waiting its turn. One that has no source or no place isn't, and
 // nor is one that keeps failing.
 pub fn is_repairing(coordinator: Coordinator) -> Bool {
@@ -187,5 +100,17 @@ pub fn is_repairing(coordinator: Coordinator) -> Bool {
     coordinator.cluster.shards[id].is_short() and not coordinator.failures.is_at_limit(id)
   })
 
-  is_running or not repairable(coordinator).is_empty()
+  is_running or can_repair_any(coordinator)
+}
+
+fn can_repair_any(coordinator: Coordinator) -> Bool {
+  claim result == has_possible_repair(coordinator)
+
+  targets = all_targets(coordinator, :reachable)
+  search = coordinator.agenda.backlog.search(
+    lane => targets.limit_for(lane, :repair),
+    id => targets.can_take(coordinator.cluster.shards[id], []),
+  )
+
+  search.found is not none
 }

@@ -1,23 +1,34 @@
 // Keeps a move out of room that the work under way may yet clear for a more urgent shard.
 
+import /core/backlog { Task }
 import /core/coordinator { Coordinator }
-import /core/shard { MachineId, ShardId }
-import ./targets { is_open, leaving_racks }
+import /core/shard { MachineId }
+import ./targets { Targets, is_open, leaving_racks }
 
-// Whether a move has to wait, because one of the `urgent` shards may soon fit on its target. Those
-// are shards that have no room as things stand.
-pub fn must_give_way(coordinator: Coordinator, target: MachineId, urgent: [ShardId]) -> Bool {
+// Whether a move has to wait, because a shard with an `urgent` task may soon fit on its target, and
+// had no room on any machine `before_moves` began in this plan.
+pub fn must_give_way(
+  coordinator: Coordinator,
+  target: MachineId,
+  urgent: [Task],
+  before_moves: Targets,
+) -> Bool {
   // A move only waits for steps that are running, so the work never stalls.
   claim if result { not coordinator.jobs.is_empty() }
 
-  if urgent.is_empty() or coordinator.jobs.is_empty() { return false }
+  backlog = coordinator.agenda.backlog
+  if backlog.needs.is_empty() or coordinator.jobs.is_empty() { return false }
 
   machine = coordinator.cluster.machines[target]
   most_room = machine.room() + bytes_in_flux(coordinator, target)
-  urgent.any(other => {
-    shard = coordinator.cluster.shards[other]
-    shard.size <= most_room
-      and is_open(machine.rack, shard, leaving_racks(shard, coordinator.cluster))
+  backlog.lanes.any((lane, _) => {
+    if not urgent.has(lane.task) or lane.closed.has(machine.rack) { return false }
+
+    backlog.any_between(lane, machine.room(), most_room, id => {
+      shard = coordinator.cluster.shards[id]
+      leaving = leaving_racks(shard, coordinator.cluster)
+      is_open(machine.rack, shard, leaving) and not before_moves.can_take_elsewhere(shard, leaving)
+    })
   })
 }
 

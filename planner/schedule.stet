@@ -6,7 +6,7 @@ import ./balance { forget_ended_moves, relieve_fullest }
 import ./evacuate { evacuate, is_evacuating }
 import ./needs
 import ./repair { is_repairing, start_repairs }
-import ./stuck { find_stuck }
+import ./targets { all_targets }
 import ./tidy { tidy_shards }
 
 pub fn start_steps(edit coordinator: Coordinator) {
@@ -72,16 +72,13 @@ fn start_moves(edit coordinator: Coordinator) {
     or not needs.has_possible_evacuation(coordinator)
   claim if coordinator.jobs.is_empty() { not needs.has_possible_evacuation(coordinator) }
 
-  cramped = find_stuck(coordinator)
-    .filter(each => each.reason == :no_room and not coordinator.failures.is_at_limit(each.shard))
-    .map(each => each.shard)
-  cramped_repairs = cramped.filter(id => coordinator.cluster.shards[id].is_short())
-  if not evacuate(edit coordinator, cramped_repairs) { return }
+  before_moves = all_targets(coordinator, :all)
+  if not evacuate(edit coordinator, before_moves) { return }
 
   // A shard that's on the move may need room for another move after that one.
   if is_evacuating(coordinator) { return }
 
   spec evacuated = coordinator
-  relieve_fullest(edit coordinator, cramped)
+  relieve_fullest(edit coordinator, before_moves)
   proof needs.frees_no_evacuation(evacuated, coordinator)
 }

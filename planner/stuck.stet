@@ -4,11 +4,11 @@ import /core/changes { has_hit_limit }
 import /core/cluster { Cluster, is_placed }
 import /core/coordinator { Coordinator }
 import /core/failures { Failures }
-import /core/shard { RackId, Shard, ShardId, is_only_one_in }
-import ./evacuate { misplaced_shards }
+import /core/shard { RackId, Shard, ShardId, each_has_its_state, is_only_one_in }
 import ./needs {
-  uses_any, can_be_copied, has_blocked_arrival, has_place, has_source, is_candidate, is_denied_copy,
-  is_stuck, needs_copy, needs_repair, tests_agree,
+  evictions_agree, has_to_leave, needs_move, uses_any, can_be_copied, has_blocked_arrival,
+  has_place, has_source, is_candidate, is_denied_copy, is_stuck, needs_copy, needs_repair,
+  tests_agree,
 }
 import ./targets {
   Targets, are_leaving_racks, all_targets, finds_every_place, is_open, leaving_racks,
@@ -130,6 +130,73 @@ fn find_denied(coordinator: Coordinator) -> List<Stuck> {
   }
 
   found
+}
+
+// The shards that have all of their replicas, but have to leave a machine or have two in a rack.
+fn misplaced_shards(cluster: Cluster) -> List<ShardId> {
+  claim every id: ShardId {
+    result.has(id) == (cluster.shards.has(id) and needs_move(cluster.shards[id], cluster))
+  }
+
+  claim result.all_distinct(id => id)
+
+  ids = unsettled_or_leaving(cluster)
+  prove every id, shard in cluster.shards {
+    needs_move(shard, cluster) == (ids.has(id) and shard.is_exact())
+  }
+
+  ids.keys().filter(id => cluster.shards[id].is_exact())
+}
+
+fn unsettled_or_leaving(cluster: Cluster) -> Set<ShardId> {
+  claim every id in result { cluster.shards.has(id) }
+  claim every id, shard in cluster.shards {
+    result.has(id) == (not shard.is_in_order() or has_to_leave(shard, cluster))
+  }
+
+  var ids = copy cluster.unsettled
+  for id, machine in cluster.machines {
+    invariant every shard: ShardId {
+      ids.has(shard)
+        == (cluster.unsettled.has(shard) or any other, each in cluster.machines {
+          not _rest.has(other) and each.is_retiring and cluster.contents[other].has(shard)
+        })
+    }
+
+    if machine.is_retiring { ids.add_all(cluster.contents[id]) }
+  }
+
+  prove every id, shard in cluster.shards {
+    ids.has(id)
+      == (not shard.is_in_order()
+        or any replica in shard.replicas { cluster.machines[replica.machine].is_retiring })
+  } by {
+    each_has_its_state(shard)
+  }
+
+  spec before = ids
+
+  // One pass over the shards is far quicker than looking up those of many waiting machines.
+  if cluster.maintenance.has_waiting() {
+    ids.extend(cluster.shards.filter_map((id, shard) => if cluster.maintenance.evicts_any(shard) {
+      id
+    } else {
+      none
+    }))
+  }
+
+  prove every id in ids { cluster.shards.has(id) }
+  prove every id, shard in cluster.shards {
+    ids.has(id) == (before.has(id) or cluster.maintenance.evicts_any(shard))
+  }
+
+  prove every id, shard in cluster.shards {
+    ids.has(id) == (not shard.is_in_order() or has_to_leave(shard, cluster))
+  } by {
+    evictions_agree(shard, cluster)
+  }
+
+  ids
 }
 
 // The shards that need a repair, or have one whose promote has to wait for maintenance to end.

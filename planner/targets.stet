@@ -1,5 +1,6 @@
 // Chooses the two ends of a copy.
 
+import /core/backlog { Lane, Task }
 import /core/changes { has_hit_limit }
 import /core/cluster { Cluster, is_placed }
 import /core/coordinator { Coordinator, only_ordered }
@@ -155,10 +156,10 @@ pub fn leaving_racks(shard: Shard, cluster: Cluster) -> List<RackId> {
   proved require is_placed(shard, cluster.machines)
   claim are_leaving_racks(result, shard, cluster)
 
-  shard.replicas.filter_map(replica => {
-    is_leaving =
-      shard.is_replaceable_in(replica.rack) and cluster.must_leave(shard, replica.machine)
-    if is_leaving { replica.rack } else { none }
+  shard.replicas.filter_map(replica => if cluster.is_leaving(shard, replica) {
+    replica.rack
+  } else {
+    none
   })
 }
 
@@ -206,6 +207,18 @@ pub proof fn is_a_place(id: MachineId, shard: Shard, leaving: [RackId], cluster:
 // The largest allowance in one rack. It's negative if no machine there may receive anything.
 pub fn Targets.largest_in(self, rack: RackId) -> Int {
   @racks.first_where(each => each.0 == rack)?.1 else -1
+}
+
+// The size of the largest shard that might go from the lane to a target. It's negative if the lane
+// isn't for this task, or can't be served.
+pub fn Targets.limit_for(self, lane: Lane, task: Task) -> Int {
+  claim (lane.task == task and not lane.is_held) or result < 0
+  claim if lane.task == task and not lane.is_held {
+    every host in @hosts { lane.closed.has(host.rack) or host.allowance <= result }
+  }
+
+  if lane.task != task or lane.is_held { return -1 }
+  @racks.first_where(((rack, _)) => not lane.closed.has(rack))?.1 else -1
 }
 
 // The largest allowance in any rack that's open to the shard.
