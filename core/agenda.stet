@@ -7,6 +7,7 @@ import ./cluster { Cluster }
 import ./failures { Failures }
 import ./shard { MachineId, Replica, Shard, ShardId }
 import ./step { Action }
+import ./stock { Stocks }
 
 // Each search looks at every lane, so more of them would cost more than they save.
 const max_lanes = 10_000
@@ -17,6 +18,7 @@ pub type Agenda {
   pub readonly untidy_healthy: SortedMap<ShardId, ()> = SortedMap.new(),
   // The shards that need a copy, have a complete one, and don't keep failing.
   pub readonly backlog: Backlog = Backlog.new(),
+  pub stocks: Stocks = Stocks.new(),
 }
 
 pub fn Agenda.new() -> Agenda { Agenda {} }
@@ -27,6 +29,7 @@ pub fn Agenda.file(edit self, id: ShardId, cluster: Cluster, failures: Failures)
   _ = @untidy_healthy.remove(id)
   @backlog.remove(id)
   shard = cluster.shards.get(id) else return
+  @stocks.note(id, cluster, failures)
   if is_untidy(id, shard, cluster, failures) {
     edit untidy = if shard.is_short() { @untidy_short } else { @untidy_healthy }
     _ = untidy.put(id, ())

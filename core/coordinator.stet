@@ -20,6 +20,7 @@ import ./step {
   Job, Outcome, Step, StepId, only_copies_pair, only_copies_take_room, starts_safe, state_during,
   stays_safe,
 }
+import ./stock { Offer }
 
 pub data Settings {
   // The most steps that may be running at once.
@@ -255,6 +256,7 @@ export fn Coordinator.remove_machine(edit self, id: MachineId) fails Problem {
 
   @cluster.remove_machine(id)
   @agenda.file_all(held, @cluster, @failures)
+  @agenda.stocks.forget(id)
 
   // This step keeps the proof well within the prover's limits.
   proof no_new_arrivals(old @jobs, old @cluster, @jobs, @cluster)
@@ -548,6 +550,14 @@ pub fn Coordinator.set_aside(edit self, id: ShardId, awaits_source: Bool) {
   claim only_agenda_changed(old self, self)
 
   @agenda.set_aside(id, awaits_source, @cluster)
+}
+
+// The donor's shard that's best moved to one of the machines that make these offers.
+pub fn Coordinator.pick_to_move(edit self, donor: MachineId, offers: [Offer]) -> ShardId? {
+  claim only_agenda_changed(old self, self)
+  claim if result is some(id) { @cluster.shards.has(id) and @cluster.shards[id].is_exact() }
+
+  @agenda.stocks.pick(donor, offers, @cluster, @failures)
 }
 
 pub spec fn only_agenda_changed(was: Coordinator, now: Coordinator) -> Bool {

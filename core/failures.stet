@@ -62,6 +62,14 @@ pub fn Failures.is_at_limit(self, shard: ShardId) -> Bool {
   @steps.get(shard) is some(failed) and failed.size >= failure_limit
 }
 
+// The machines that have failed for the shard and don't hold it, in order, once for each failure.
+pub fn Failures.blamed_targets(self, id: ShardId, shard: Shard) -> List<MachineId> {
+  failed = @steps.get(id) else return []
+  ends = failed.map(step => step.machine)
+    + failed.filter_map(step => if step.action is :copy_from(source) { source } else { none })
+  ends.filter(machine => shard.state_on(machine) is none).sorted()
+}
+
 // How often a machine has failed for the shard. Either end of a copy may have been to blame.
 pub fn Failures.count_on(self, shard: ShardId, machine: MachineId) -> Int {
   failed = @steps.get(shard) else return 0

@@ -4,9 +4,9 @@
 // of the two always improves, no shard goes back and forth, and the moves come to an end. Once
 // copies fail, that has to hold however the other moves under way end.
 
-import /core/coordinator { Coordinator }
-import /core/failures { Failures }
-import /core/shard { MachineId, RackId, Shard, ShardId }
+import /core/coordinator { Coordinator, only_agenda_changed }
+import /core/shard { MachineId, RackId, ShardId }
+import /core/stock { Offer }
 import ./needs { is_short, repaired_nothing }
 import ./room { must_give_way }
 import ./targets { Host, Targets, full, hosts, is_outgoing, start_copy }
@@ -22,7 +22,7 @@ pub fn relieve_fullest(edit coordinator: Coordinator, before_moves: Targets) {
   while coordinator.has_free_slot() {
     invariant repaired_nothing(old coordinator, coordinator)
 
-    move = next_move(coordinator, edit exhausted) else return
+    move = next_move(edit coordinator, edit exhausted) else return
     if must_give_way(coordinator, move.target.id, [:repair, :evacuation], before_moves) { return }
     if coordinator.failures.has_had_any and counts_on_others(move, coordinator) { return }
     if not start_copy(edit coordinator, move.shard, move.target.id) { return }
@@ -59,7 +59,8 @@ pub fn forget_ended_moves(edit coordinator: Coordinator) {
   })
 }
 
-fn next_move(coordinator: Coordinator, edit exhausted: Set<MachineId>) -> Move? {
+fn next_move(edit coordinator: Coordinator, edit exhausted: Set<MachineId>) -> Move? {
+  claim only_agenda_changed(old coordinator, coordinator)
   claim if result is some(move) { not is_short(move.shard, coordinator.cluster) }
 
   ranked = hosts(coordinator, :in_service)
@@ -67,17 +68,21 @@ fn next_move(coordinator: Coordinator, edit exhausted: Set<MachineId>) -> Move? 
   receivers = ranked.filter(host => host.allowance > 0)
   emptiest = try receivers.last()
   for donor in ranked {
+    invariant only_agenda_changed(old coordinator, coordinator)
+
     if exhausted.has(donor.id) { continue }
     ceiling = ceiling_for(donor, coordinator.settings.tolerance_percent)
 
     // The other donors' ceilings are lower still.
     if emptiest.fullness() >= ceiling { return none }
 
-    targets = Targets.new(receivers.map(host => held_below(host, ceiling)))
-    if best_shard(coordinator, donor, targets) is some(id) {
+    takers = receivers.map(host => held_below(host, ceiling)).filter(host => host.allowance > 0)
+    offers =
+      takers.map(host => Offer { machine: host.id, rack: host.rack, allowance: host.allowance })
+    if coordinator.pick_to_move(donor.id, offers) is some(id) {
       shard = coordinator.cluster.shards[id]
       leaving: List<RackId> = if shard.is_replaceable_in(donor.rack) { [donor.rack] } else { [] }
-      target = targets.best_for(id, shard, leaving, coordinator.failures)
+      target = Targets.new(takers).best_for(id, shard, leaving, coordinator.failures)
         else panic("the shard was chosen because a target can take it")
       return Move { shard: id, donor, target }
     }
@@ -101,46 +106,4 @@ fn ceiling_for(donor: Host, tolerance_percent: Int) -> i128 {
 fn held_below(host: Host, ceiling: i128) -> Host {
   largest_load = (ceiling * host.capacity - 1) / full
   Host { ..host, allowance: Int(min(i128(host.allowance), largest_load - host.load)) }
-}
-
-// The shard that comes closest to half of what its target may take, as that splits the difference.
-// One that can go to a free rack comes before any that would stay in the donor's.
-fn best_shard(coordinator: Coordinator, donor: Host, targets: Targets) -> ShardId? {
-  claim if result is some(id) { not is_short(id, coordinator.cluster) }
-
-  failures = coordinator.failures
-  maintenance = coordinator.cluster.maintenance
-  in_rack = targets.largest_in(donor.rack)
-  coordinator.cluster.contents[donor.id]
-    .filter_map(id => {
-      shard = coordinator.cluster.shards[id]
-      if not shard.is_exact() or shard.size == 0 or maintenance.pins(shard) { return none }
-      if unfailed_allowance(id, shard, [], targets, failures) is some(allowance) {
-        return (false, (shard.size - allowance / 2).abs(), id)
-      }
-
-      if shard.size > in_rack or not shard.is_replaceable_in(donor.rack) { return none }
-      allowance = try unfailed_allowance(id, shard, [donor.rack], targets, failures)
-      (true, (shard.size - allowance / 2).abs(), id)
-    })
-    .min()?.2
-}
-
-// The largest allowance that the shard fits in. Evening out is never worth another try of a target
-// that has failed for it.
-fn unfailed_allowance(
-  id: ShardId,
-  shard: Shard,
-  leaving: [RackId],
-  offered: Targets,
-  failures: Failures,
-) -> Int? {
-  largest = try offered.allowance_for(shard, leaving)
-  if largest < shard.size { return none }
-  if not failures.has_any(id) { return largest }
-  if failures.is_at_limit(id) { return none }
-
-  offered.hosts
-    .filter(host => host.can_take(shard, leaving) and failures.count_on(id, host.id) == 0)
-    .max_by(host => host.allowance)?.allowance
 }

@@ -204,11 +204,6 @@ pub proof fn is_a_place(id: MachineId, shard: Shard, leaving: [RackId], cluster:
   claim is_candidate(id, shard, cluster)
 }
 
-// The largest allowance in one rack. It's negative if no machine there may receive anything.
-pub fn Targets.largest_in(self, rack: RackId) -> Int {
-  @racks.first_where(each => each.0 == rack)?.1 else -1
-}
-
 // The size of the largest shard that might go from the lane to a target. It's negative if the lane
 // isn't for this task, or can't be served.
 pub fn Targets.limit_for(self, lane: Lane, task: Task) -> Int {
@@ -222,7 +217,7 @@ pub fn Targets.limit_for(self, lane: Lane, task: Task) -> Int {
 }
 
 // The largest allowance in any rack that's open to the shard.
-pub fn Targets.allowance_for(self, shard: Shard, leaving: [RackId]) -> Int? {
+fn Targets.allowance_for(self, shard: Shard, leaving: [RackId]) -> Int? {
   @racks.first_where(((rack, _)) => is_open(rack, shard, leaving))?.1
 }
 
