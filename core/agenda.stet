@@ -19,6 +19,8 @@ pub type Agenda {
   // The shards that need a copy, have a complete one, and don't keep failing.
   pub readonly backlog: Backlog = Backlog.new(),
   pub stocks: Stocks = Stocks.new(),
+  // Where in a waiting machine's contents a shard was last found to keep it from being cleared.
+  pub held_at: Map<MachineId, Size> = Map(),
 }
 
 pub fn Agenda.new() -> Agenda { Agenda {} }
@@ -42,6 +44,11 @@ pub fn Agenda.file(edit self, id: ShardId, cluster: Cluster, failures: Failures)
 
 pub fn Agenda.file_all(edit self, ids: Set<ShardId>, cluster: Cluster, failures: Failures) {
   for id in ids { @file(id, cluster, failures) }
+}
+
+pub fn Agenda.forget_machine(edit self, machine: MachineId) {
+  @stocks.forget(machine)
+  @held_at.swap_remove(machine)
 }
 
 // Moves a shard of the backlog to the lane of those that can use the same racks, and the same

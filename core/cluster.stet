@@ -88,9 +88,22 @@ pub fn Cluster.is_leaving(self, shard: Shard, replica: Replica) -> Bool {
   shard.is_replaceable_in(replica.rack) and @must_leave(shard, replica.machine)
 }
 
-// Whether every shard on the machine can do without it for a while.
-pub fn Cluster.can_spare(self, machine: MachineId) -> Bool {
-  @contents[machine].all(id => @maintenance.can_spare_one(@shards[id]))
+// Finds a shard that can't do without the machine for a while, and returns its position in the
+// machine's contents. The search goes round from `start`.
+pub fn Cluster.find_dependent(self, machine: MachineId, start: Size) -> Size? {
+  claim (result is none)
+    == every id in @contents[machine] { @maintenance.can_spare_one(@shards[id]) }
+
+  held = @contents[machine]
+  for at in start..held.size {
+    if not @maintenance.can_spare_one(@shards[held.key_at(at)]) { return at }
+  }
+
+  for at in 0..min(start, held.size) {
+    if not @maintenance.can_spare_one(@shards[held.key_at(at)]) { return at }
+  }
+
+  none
 }
 
 // Adds a machine along with what it already holds, so that it's never mistaken for an empty one.

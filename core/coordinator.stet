@@ -256,7 +256,7 @@ export fn Coordinator.remove_machine(edit self, id: MachineId) fails Problem {
 
   @cluster.remove_machine(id)
   @agenda.file_all(held, @cluster, @failures)
-  @agenda.stocks.forget(id)
+  @agenda.forget_machine(id)
 
   // This step keeps the proof well within the prover's limits.
   proof no_new_arrivals(old @jobs, old @cluster, @jobs, @cluster)
@@ -573,7 +573,7 @@ pub fn Coordinator.clear(edit self, machine: MachineId) -> Bool {
 
   claim result
     == (was.maintenance.stages.get(machine) == :waiting and is_spared(machine, old @jobs, was))
-  claim result or identical(self, old self)
+  claim result or only_agenda_changed(old self, self)
   claim if result {
     only_stage_changed(was.maintenance, @cluster.maintenance, machine, :away)
   }
@@ -583,7 +583,10 @@ pub fn Coordinator.clear(edit self, machine: MachineId) -> Bool {
   if @cluster.maintenance.stages.get(machine) != :waiting { return false }
   if @jobs.any(job => job.step.machine == machine or job.step.is_copy_on(machine)) { return false }
   proof holds_its_contents(machine, @cluster)
-  if not @cluster.can_spare(machine) { return false }
+  if @cluster.find_dependent(machine, @agenda.held_at.get(machine) else 0) is some(at) {
+    @agenda.held_at[machine] = at
+    return false
+  }
 
   @cluster.set_stage(machine, :away)
   @agenda.file_all(@cluster.contents[machine], @cluster, @failures)
