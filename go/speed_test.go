@@ -199,3 +199,63 @@ func TestPlanningGrowsWithTheSteps(t *testing.T) {
 		})
 	}
 }
+
+// failing makes the steps that it picks fail at once. Any other copy takes this many ticks.
+func failing(fails func(Step) bool, copyTicks int) hardware {
+	return func(step Step) (int, Outcome) {
+		if fails(step) {
+			return 1, Failed
+		}
+		if step.Action == Copy {
+			return copyTicks, Done
+		}
+		return 1, Done
+	}
+}
+
+func copiesTo(machine MachineID) func(Step) bool {
+	return func(step Step) bool { return step.Action == Copy && step.Machine == machine }
+}
+
+func expectEndWithin(t *testing.T, c *Coordinator, carryOut hardware, limit time.Duration) {
+	t.Helper()
+	steps, took := timeWork(c, carryOut, limit)
+	t.Logf("%d steps in %v", steps, took)
+	if took >= limit {
+		t.Fatal("the work hasn't ended")
+	}
+	expect(t, get(c.Stuck()), nil)
+}
+
+// The only free rack has two machines. The shards that have tried the broken one wait for the other.
+func TestRepairsWithABrokenTargetArePlannedQuickly(t *testing.T) {
+	const machines, shards, capacity, broken, good = 666, 2500, 1 << 40, 1000, 1001
+	c := get(New(Settings{16, 2, 100}))
+	t.Cleanup(c.Close)
+	for id := range MachineID(machines) {
+		must(c.AddMachine(Machine{ID: id, Rack: RackID(id % 2), Capacity: capacity}))
+	}
+	for id := range shards {
+		must(c.SetShard(Shard{ShardID(id), 10, 3}))
+		for _, machine := range []int{2 * id, 2*id + 1} {
+			must(c.ReportCopy(MachineID(machine%machines), Holding{ShardID(id), Complete}))
+		}
+	}
+	for _, id := range []MachineID{broken, good} {
+		must(c.AddMachine(Machine{ID: id, Rack: 2, Capacity: capacity}))
+	}
+
+	expectEndWithin(t, c, failing(copiesTo(broken), 100), 5*time.Second)
+	expect(t, get(c.Usage(good)).Copies, shards)
+	expectThreeRacksEach(t, c, shards)
+}
+
+func TestEveningOutTowardABrokenMachineIsPlannedQuickly(t *testing.T) {
+	const broken = 1000
+	c := buildCluster(t, Settings{16, 4, 5}, 25, 1000, 10_000)
+	work(t, c.Coordinator, "even out", toTheEnd)
+	addMachine(c)
+
+	expectEndWithin(t, c.Coordinator, failing(copiesTo(broken), 1), 5*time.Second)
+	expect(t, get(c.Usage(broken)).Copies, 0)
+}
