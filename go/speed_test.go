@@ -259,3 +259,69 @@ func TestEveningOutTowardABrokenMachineIsPlannedQuickly(t *testing.T) {
 	expectEndWithin(t, c.Coordinator, failing(copiesTo(broken), 1), 5*time.Second)
 	expect(t, get(c.Usage(broken)).Copies, 0)
 }
+
+// Shards have two copies each, on the holders in racks 0 and 1. Some empty machines are then added.
+func buildWithNewMachines(t *testing.T, settings Settings, holders, added int, rack RackID) cluster {
+	const shards = 4000
+	c := cluster{get(New(settings)), 2, holders, make([]int64, shards)}
+	t.Cleanup(c.Close)
+	for id := range holders {
+		must(c.AddMachine(Machine{ID: MachineID(id), Rack: RackID(id % 2), Capacity: 40 * shards / int64(holders)}))
+	}
+	for id := range shards {
+		c.sizes[id] = 10
+		must(c.SetShard(Shard{ShardID(id), 10, 2}))
+		for _, machine := range []int{2 * id, 2*id + 1} {
+			must(c.ReportCopy(MachineID(machine%holders), Holding{ShardID(id), Complete}))
+		}
+	}
+	for id := range added {
+		must(c.AddMachine(Machine{ID: firstAdded + MachineID(id), Rack: rack, Capacity: 20 * shards}))
+	}
+	return c
+}
+
+const firstAdded = 1000
+
+var faults = []struct {
+	name  string
+	fails func(Step) bool
+}{
+	{"a target fails its copies", copiesTo(firstAdded)},
+	{"a target fails its promotes", func(s Step) bool { return s.Action == Promote && s.Machine == firstAdded }},
+	{"a target fails every step", func(s Step) bool { return s.Machine == firstAdded }},
+	{"a source fails its copies", func(s Step) bool { return s.Action == Copy && s.Source == 0 }},
+	{"a source fails its drops", func(s Step) bool { return s.Action == Drop && s.Machine == 0 }},
+}
+
+// Whatever one machine fails, a step takes about as long to plan as it does when that machine works.
+// The fewer other machines there are to use, the more shards are left waiting for them.
+func TestABrokenMachineSlowsNoPlan(t *testing.T) {
+	const margin = 4
+	random := rand.New(rand.NewSource(1))
+	for turn := range *scenarioCount {
+		fault := faults[turn%len(faults)]
+		job := []change{
+			{"repair", func(c cluster) { setRequired(c, 3) }},
+			{"retire", retireRack},
+			{"even out", func(cluster) {}},
+		}[turn%3]
+		holders, added, rack := draw(random, 2, 200, 400), draw(random, 2, 2, 8), draw[RackID](random, 0, 2)
+		if job.name == "repair" {
+			rack = 2
+		}
+		settings, copyTicks := Settings{16, draw(random, 2, 4), 5}, draw(random, 1, 20)
+		name := fmt.Sprint(job.name, ", ", fault.name, ", ", holders, " and ", added, " in rack ", rack, settings)
+		t.Run(name, func(t *testing.T) {
+			timeFor := func(fails func(Step) bool) time.Duration {
+				c := buildWithNewMachines(t, settings, holders, added, rack)
+				defer c.Close()
+				job.apply(c)
+				steps, took := timeWork(c.Coordinator, failing(fails, copyTicks), 5*time.Second)
+				t.Logf("%d steps in %v", steps, took)
+				return took / time.Duration(max(steps, 1))
+			}
+			expectOnce(t, func() bool { return timeFor(fault.fails) < margin*timeFor(func(Step) bool { return false }) })
+		})
+	}
+}
