@@ -51,10 +51,16 @@ pub fn Agenda.forget_machine(edit self, machine: MachineId) {
   @held_at.swap_remove(machine)
 }
 
-// Moves a shard of the backlog to the lane of those that can use the same racks, and the same
+// Moves a shard of the backlog to the lane of those that can use the same targets, and the same
 // sources too if it's waiting for one. Few shards have the same sources, so that's left out where
 // it can be.
-pub fn Agenda.set_aside(edit self, id: ShardId, awaits_source: Bool, cluster: Cluster) {
+pub fn Agenda.set_aside(
+  edit self,
+  id: ShardId,
+  awaits_source: Bool,
+  cluster: Cluster,
+  failures: Failures,
+) {
   if @backlog.lanes.size >= max_lanes { return }
 
   shard = cluster.shards[id]
@@ -63,19 +69,20 @@ pub fn Agenda.set_aside(edit self, id: ShardId, awaits_source: Bool, cluster: Cl
     closed: shard.replicas
       .filter_map(replica => if cluster.is_leaving(shard, replica) { none } else { replica.rack })
       .sorted(),
-    sources: if awaits_source { sources_of(shard, cluster) } else { [] },
+    blamed: failures.blamed_targets(id, shard),
+    sources: if awaits_source { best_sources(id, cluster, failures) } else { [] },
   }
 
   @backlog.put(id, Need { lane, size: shard.size })
 }
 
-fn sources_of(shard: Shard, cluster: Cluster) -> List<MachineId> {
-  shard.replicas
-    .filter_map(replica => if cluster.maintenance.is_source(replica) {
-      replica.machine
-    } else {
-      none
-    })
+// The sources that have failed least for the shard.
+fn best_sources(id: ShardId, cluster: Cluster, failures: Failures) -> List<MachineId> {
+  sources = cluster.shards[id].replicas
+    .filter(replica => cluster.maintenance.is_source(replica))
+    .map(replica => replica.machine)
+  sources
+    .filter(one => sources.all(other => failures.count_on(id, one) <= failures.count_on(id, other)))
     .sorted()
 }
 

@@ -12,11 +12,15 @@ pub type Task = repair | evacuation
 // What a lane's shards have in common. The lists are empty until a shard is set aside.
 pub data Lane {
   task: Task,
-  is_held: Bool,  // A machine in maintenance holds them, so that they can't be copied.
-  count: Int = 0,  // A repair's copies that are complete or on the way, and aren't away.
+  is_held: Bool,              // A machine in maintenance holds them, so that they can't be copied.
+  count: Int = 0,             // A repair's copies that are complete or on the way, and aren't away.
   closed: List<RackId> = [],  // Racks that they can't be copied to.
+  // If there are any, the targets that have failed for them, and how often.
+  blamed: List<MachineId> = [],
   sources: List<MachineId> = [],  // If there are any, they can only be copied from these.
 }
+
+pub fn Lane.blame(self, target: MachineId) -> Int { @blamed.count(machine => machine == target) }
 
 pub data Need { lane: Lane, size: ByteCount }
 
@@ -65,20 +69,30 @@ pub fn Backlog.put(edit self, id: ShardId, take need: Need) {
 pub data Search { found: ShardId?, passed: List<ShardId> }
 
 // Finds the most urgent shard that `is_ready`, which is one with the fewest copies, and the largest
-// of those. It looks at none that's larger than its lane's limit.
-pub fn Backlog.search(self, limit_for: fn(Lane) -> Int, is_ready: fn(ShardId) -> Bool) -> Search {
+// of those. Given a size, `limit_for` says which is the largest up to that size that a shard in the
+// lane might be ready at. The shards between those two sizes aren't looked at.
+pub fn Backlog.search(
+  self,
+  limit_for: fn(Lane, Int) -> Int,
+  is_ready: fn(ShardId) -> Bool,
+) -> Search {
   claim if result.found is some(id) {
-    @needs.get(id) is some(need) and need.size <= limit_for(need.lane) and is_ready(id)
+    @needs.get(id) is some(need)
+      and need.size <= limit_for(need.lane, Int.max_value())
+      and is_ready(id)
   } else {
-    every id, need in @needs { need.size > limit_for(need.lane) or not is_ready(id) }
+    every id, need in @needs {
+      not is_ready(id) or any size: Int { limit_for(need.lane, size) < need.size <= size }
+    }
   }
 
   var best: (Int, (Int, ShardId))? = none, passed = List<ShardId>()
   for lane, queue in @lanes {
-    limit = limit_for(lane)
+    limit = limit_for(lane, Int.max_value())
     if limit < 0 { continue }
 
-    for entry in queue.iter().at_least(place_of(limit)) {
+    largest = queue.iter().at_least(place_of(limit)).next() else continue
+    for entry in queue.iter().at_least(place_of(min(limit, limit_for(lane, -largest.key.0)))) {
       rank = (lane.count, entry.key)
       if best is some(other) and other < rank { break }
       if is_ready(entry.key.1) {

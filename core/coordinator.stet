@@ -549,7 +549,7 @@ pub fn Coordinator.start(edit self, step: Step) -> Bool {
 pub fn Coordinator.set_aside(edit self, id: ShardId, awaits_source: Bool) {
   claim only_agenda_changed(old self, self)
 
-  @agenda.set_aside(id, awaits_source, @cluster)
+  @agenda.set_aside(id, awaits_source, @cluster, @failures)
 }
 
 // The donor's shard that's best moved to one of the machines that make these offers.

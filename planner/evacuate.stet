@@ -32,7 +32,7 @@ fn next_evacuation(edit coordinator: Coordinator) -> (ShardId, MachineId)? {
 
   targets = all_targets(coordinator, :in_service)
   search = coordinator.agenda.backlog.search(
-    lane => targets.limit_for(lane, :evacuation),
+    (lane, _) => targets.limit_for(lane, :evacuation),
     id => {
       shard = coordinator.cluster.shards[id]
       targets.can_take(shard, leaving_racks(shard, coordinator.cluster))

@@ -1,6 +1,7 @@
 // Replaces missing copies, starting with the shards that have the fewest left.
 
 import /core/backlog { Lane }
+import /core/cluster { Cluster }
 import /core/coordinator { Coordinator, only_agenda_changed }
 import /core/safety { is_away }
 import /core/shard { MachineId, ShardId }
@@ -29,7 +30,7 @@ fn next_repair(edit coordinator: Coordinator) -> (ShardId, MachineId)? {
 
   idle = idle_targets(coordinator)
   search = coordinator.agenda.backlog.search(
-    lane => ready_limit(lane, coordinator, idle),
+    (lane, size) => ready_limit(lane, size, coordinator, idle),
     id => has_free_source(id, coordinator) and idle_target_for(id, coordinator, idle) is not none,
   )
 
@@ -41,11 +42,33 @@ fn next_repair(edit coordinator: Coordinator) -> (ShardId, MachineId)? {
   (id, try idle_target_for(id, coordinator, idle))
 }
 
-// The size of the largest shard in the lane whose repair might start at once.
-fn ready_limit(lane: Lane, coordinator: Coordinator, idle: Targets) -> Int {
-  is_source_busy =
-    not lane.sources.is_empty() and lane.sources.all(source => coordinator.is_busy(source))
-  if is_source_busy { -1 } else { idle.limit_for(lane, :repair) }
+// Of the lane's shards up to this size, none that's larger than the result can be repaired at once.
+fn ready_limit(lane: Lane, size: Int, coordinator: Coordinator, idle: Targets) -> Int {
+  if not lane.sources.is_empty() and lane.sources.all(source => coordinator.is_busy(source)) {
+    return -1
+  }
+
+  limit = idle.limit_for(lane, :repair)
+  if lane.blamed.is_empty() or size > limit { return limit }
+
+  // They all fit wherever this size does, so they wait for a target that has failed no more.
+  least = least_blame(lane, size, coordinator.cluster) else return limit
+  idle.hosts
+      .filter(host => not lane.closed.has(host.rack) and lane.blame(host.id) <= least)
+      .max_by(host => host.allowance)?.allowance
+    else -1
+}
+
+// The fewest failures of any machine, busy or not, that could take the lane's shards of this size.
+fn least_blame(lane: Lane, size: Int, cluster: Cluster) -> Int? {
+  cluster.machines
+    .filter_map((id, machine) => {
+      can_take = machine.room() >= size
+        and not lane.closed.has(machine.rack)
+        and not cluster.maintenance.is_away(id)
+      if can_take { lane.blame(id) } else { none }
+    })
+    .min()
 }
 
 // A repair shouldn't wait for the best machine while another one is free.
@@ -108,7 +131,7 @@ fn can_repair_any(coordinator: Coordinator) -> Bool {
 
   targets = all_targets(coordinator, :reachable)
   search = coordinator.agenda.backlog.search(
-    lane => targets.limit_for(lane, :repair),
+    (lane, _) => targets.limit_for(lane, :repair),
     id => targets.can_take(coordinator.cluster.shards[id], []),
   )
 
