@@ -10,6 +10,7 @@ import ./changes {
 }
 import ./cluster { Cluster, Holding, Machine }
 import ./failures { Failures }
+import ./host { Host }
 import ./problem { Problem }
 import ./safety {
   arrivals_are_apart, arrives_apart, does_no_harm, holds_its_contents, is_attended, is_booked,
@@ -20,7 +21,6 @@ import ./step {
   Job, Outcome, Step, StepId, only_copies_pair, only_copies_take_room, starts_safe, state_during,
   stays_safe,
 }
-import ./stock { Offer }
 
 pub data Settings {
   // The most steps that may be running at once.
@@ -552,12 +552,25 @@ pub fn Coordinator.set_aside(edit self, id: ShardId, awaits_source: Bool) {
   @agenda.set_aside(id, awaits_source, @cluster, @failures)
 }
 
-// The donor's shard that's best moved to one of the machines that make these offers.
-pub fn Coordinator.pick_to_move(edit self, donor: MachineId, offers: [Offer]) -> ShardId? {
+// Notes the machines that have room, for the calls of `pick_to_move` that follow.
+pub fn Coordinator.see_receivers(edit self, receivers: [Host]) {
+  claim only_agenda_changed(old self, self)
+
+  @agenda.stocks.see_receivers(receivers)
+}
+
+// The donor's shard that's best moved to one of the `emptier` machines, which stays below the
+// ceiling.
+pub fn Coordinator.pick_to_move(
+  edit self,
+  donor: MachineId,
+  ceiling: i128,
+  emptier: [Host],
+) -> ShardId? {
   claim only_agenda_changed(old self, self)
   claim if result is some(id) { @cluster.shards.has(id) and @cluster.shards[id].is_exact() }
 
-  @agenda.stocks.pick(donor, offers, @cluster, @failures)
+  @agenda.stocks.pick(donor, ceiling, emptier, @cluster, @failures)
 }
 
 pub spec fn only_agenda_changed(was: Coordinator, now: Coordinator) -> Bool {

@@ -5,11 +5,11 @@
 // copies fail, that has to hold however the other moves under way end.
 
 import /core/coordinator { Coordinator, only_agenda_changed }
+import /core/host { Host, full }
 import /core/shard { MachineId, RackId, ShardId }
-import /core/stock { Offer }
 import ./needs { is_short, repaired_nothing }
 import ./room { must_give_way }
-import ./targets { Host, Targets, full, hosts, is_outgoing, start_copy }
+import ./targets { Targets, hosts, is_outgoing, start_copy }
 
 type Move { shard: ShardId, donor: Host, target: Host }
 
@@ -63,26 +63,24 @@ fn next_move(edit coordinator: Coordinator, edit exhausted: Set<MachineId>) -> M
   claim only_agenda_changed(old coordinator, coordinator)
   claim if result is some(move) { not is_short(move.shard, coordinator.cluster) }
 
-  ranked = hosts(coordinator, :in_service)
-    .sorted_by(host => (not is_overfilled(host), -host.fullness(), host.id))
+  ranked = fullest_first(hosts(coordinator, :in_service))
   receivers = ranked.filter(host => host.allowance > 0)
-  emptiest = try receivers.last()
+  coordinator.see_receivers(receivers)
   for donor in ranked {
     invariant only_agenda_changed(old coordinator, coordinator)
 
     if exhausted.has(donor.id) { continue }
     ceiling = ceiling_for(donor, coordinator.settings.tolerance_percent)
+    emptier = receivers[receivers.partition_point(host => host.fullness() >= ceiling)..]
 
     // The other donors' ceilings are lower still.
-    if emptiest.fullness() >= ceiling { return none }
+    if emptier.is_empty() { return none }
 
-    takers = receivers.map(host => held_below(host, ceiling)).filter(host => host.allowance > 0)
-    offers =
-      takers.map(host => Offer { machine: host.id, rack: host.rack, allowance: host.allowance })
-    if coordinator.pick_to_move(donor.id, offers) is some(id) {
+    if coordinator.pick_to_move(donor.id, ceiling, emptier) is some(id) {
       shard = coordinator.cluster.shards[id]
       leaving: List<RackId> = if shard.is_replaceable_in(donor.rack) { [donor.rack] } else { [] }
-      target = Targets.new(takers).best_for(id, shard, leaving, coordinator.failures)
+      takers = Targets.new(emptier.map(host => host.held_below(ceiling)))
+      target = takers.best_for(id, shard, leaving, coordinator.failures)
         else panic("the shard was chosen because a target can take it")
       return Move { shard: id, donor, target }
     }
@@ -93,6 +91,17 @@ fn next_move(edit coordinator: Coordinator, edit exhausted: Set<MachineId>) -> M
   none
 }
 
+// Any that's overfilled comes first, and a tie goes to the lowest id.
+fn fullest_first(take all: List<Host>) -> List<Host> {
+  all.sort_by(host => host.id)
+  overfilled = all.filter(is_overfilled).sorted_by(host => -host.fullness())
+
+  // The others' fullness fits in an Int, which is much quicker to sort by.
+  all.retain(host => not is_overfilled(host))
+  all.sort_by_int(host => -Int(host.fullness()))
+  overfilled + all
+}
+
 fn is_overfilled(host: Host) -> Bool { host.load > host.capacity }
 
 // The fullness that a machine has to stay below, if it takes a shard from this one.
@@ -100,10 +109,4 @@ fn ceiling_for(donor: Host, tolerance_percent: Int) -> i128 {
   // An overfilled machine is relieved by any that has room, however little that gains.
   if is_overfilled(donor) { return full + 1 }
   donor.fullness() - tolerance_percent * (full / 100)
-}
-
-// Lowers a host's allowance, so that its fullness stays below the ceiling.
-fn held_below(host: Host, ceiling: i128) -> Host {
-  largest_load = (ceiling * host.capacity - 1) / full
-  Host { ..host, allowance: Int(min(i128(host.allowance), largest_load - host.load)) }
 }

@@ -9,7 +9,7 @@ import ./needs {
   has_idle_place, is_best_place, has_running_repair, has_possible_repair, has_ready_repair,
   only_repaired, is_idle,
 }
-import ./targets { Targets, all_targets, has_free_source, hosts, start_copy }
+import ./targets { Targets, all_targets, has_free_source, hosts, is_current, start_copy }
 
 pub fn start_repairs(edit coordinator: Coordinator) {
   claim only_repaired(old coordinator, coordinator)
@@ -81,7 +81,7 @@ fn idle_targets(coordinator: Coordinator) -> Targets {
 // The targets are just the idle machines that may receive anything.
 spec fn are_idle(idle: Targets, coordinator: Coordinator) -> Bool {
   (every host in idle.hosts {
-    host.is_current(coordinator.cluster, :reachable) and is_idle(host.id, coordinator)
+    is_current(host, coordinator.cluster, :reachable) and is_idle(host.id, coordinator)
   })
     and every id, machine in coordinator.cluster.machines {
       if is_idle(id, coordinator)

@@ -2,8 +2,9 @@
 
 import /core/backlog { Task }
 import /core/coordinator { Coordinator }
+import /core/host { is_open }
 import /core/shard { MachineId }
-import ./targets { Targets, is_open, leaving_racks }
+import ./targets { Targets, leaving_racks }
 
 // Whether a move has to wait, because a shard with an `urgent` task may soon fit on its target, and
 // had no room on any machine `before_moves` began in this plan.

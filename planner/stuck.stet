@@ -4,15 +4,14 @@ import /core/changes { has_hit_limit }
 import /core/cluster { Cluster, is_placed }
 import /core/coordinator { Coordinator }
 import /core/failures { Failures }
+import /core/host { is_open }
 import /core/shard { RackId, Shard, ShardId, each_has_its_state, is_only_one_in }
 import ./needs {
   evictions_agree, has_to_leave, needs_move, uses_any, can_be_copied, has_blocked_arrival,
   has_place, has_source, is_candidate, is_denied_copy, is_stuck, needs_copy, needs_repair,
   tests_agree,
 }
-import ./targets {
-  Targets, are_leaving_racks, all_targets, finds_every_place, is_open, leaving_racks,
-}
+import ./targets { Targets, are_leaving_racks, all_targets, finds_every_place, leaving_racks }
 
 pub type Obstacle =
   | no_complete_copy  // There's nothing to copy from.

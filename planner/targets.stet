@@ -5,50 +5,25 @@ import /core/changes { has_hit_limit }
 import /core/cluster { Cluster, is_placed }
 import /core/coordinator { Coordinator, only_ordered }
 import /core/failures { Failures }
+import /core/host { Host, is_open }
 import /core/maintenance { Pool }
-import /core/shard {
-  MachineId, Positive, RackId, Shard, ShardId, each_has_its_state, is_only_one_in,
-}
+import /core/shard { MachineId, RackId, Shard, ShardId, each_has_its_state, is_only_one_in }
 import /core/step { Step }
 import ./needs {
   blame, can_be_read, is_candidate, is_in_pool, has_idle_source, has_place, is_idle, is_waiting,
   may_replace_in, may_use,
 }
 
-// Fullness is measured in millionths of a machine's capacity.
-pub const full = 1_000_000
-
-// A machine, as a plan sees it.
-pub data Host {
-  id: MachineId,
-  rack: RackId,
-  capacity: Positive,
-  load: Int,       // The bytes that it will hold once the work that's under way is done.
-  allowance: Int,  // The largest shard that it may receive. It's negative if it may receive none.
-}
-
-pub fn Host.fullness(self, extra: Int = 0) -> i128 { (i128(@load) + extra) * full / @capacity }
-
-// Whether a copy may go to the rack. Here and below, `leaving` has the racks in which the shard's
-// replica is to be replaced, so it's empty for a repair.
-pub fn is_open(rack: RackId, shard: Shard, leaving: [RackId]) -> Bool {
-  not shard.is_in_rack(rack) or leaving.has(rack)
-}
-
-pub fn Host.can_take(self, shard: Shard, leaving: [RackId]) -> Bool {
-  shard.size <= @allowance and is_open(@rack, shard, leaving)
-}
-
 // Whether the host is one of the pool's machines, and is allowed all the room that it has.
-pub spec fn Host.is_current(self, cluster: Cluster, pool: Pool) -> Bool {
-  cluster.machines.get(@id) is some(machine)
-    and is_in_pool(@id, pool, cluster)
-    and @rack == machine.rack
-    and @allowance == if machine.is_retiring { -1 } else { machine.capacity - machine.used }
+pub spec fn is_current(host: Host, cluster: Cluster, pool: Pool) -> Bool {
+  cluster.machines.get(host.id) is some(machine)
+    and is_in_pool(host.id, pool, cluster)
+    and host.rack == machine.rack
+    and host.allowance == if machine.is_retiring { -1 } else { machine.capacity - machine.used }
 }
 
 pub fn hosts(coordinator: Coordinator, pool: Pool) -> List<Host> {
-  claim every host in result { host.is_current(coordinator.cluster, pool) }
+  claim every host in result { is_current(host, coordinator.cluster, pool) }
   claim every id, _ in coordinator.cluster.machines {
     if is_in_pool(id, pool, coordinator.cluster) {
       any host in result { host.id == id }
@@ -142,7 +117,7 @@ pub fn all_targets(coordinator: Coordinator, pool: Pool) -> Targets {
 }
 
 pub spec fn Targets.is_complete(self, cluster: Cluster, pool: Pool) -> Bool {
-  (every host in @hosts { host.is_current(cluster, pool) })
+  (every host in @hosts { is_current(host, cluster, pool) })
     and every id, machine in cluster.machines {
       not is_in_pool(id, pool, cluster)
         or machine.is_retiring

@@ -2,10 +2,10 @@
 
 import /core/agenda { next_action }
 import /core/coordinator { Coordinator, only_ordered }
+import /core/host { full }
 import /core/shard { MachineId, Replica, Shard, ShardId, each_has_its_state }
 import /core/step { Step }
 import ./needs { awaits_drop, awaits_promote }
-import ./targets { full }
 
 // Orders the promotes and drops of the shards that are short, or else of those that aren't.
 pub fn tidy_shards(edit coordinator: Coordinator, are_short: Bool) {
