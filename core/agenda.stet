@@ -18,6 +18,7 @@ pub type Agenda {
   pub readonly untidy_healthy: SortedMap<ShardId, ()> = SortedMap.new(),
   // The shards that need a copy, have a complete one, and don't keep failing.
   pub readonly backlog: Backlog = Backlog.new(),
+  pub readonly pending: Set<ShardId> = Set(),  // More of those, which have yet to join it.
   pub stocks: Stocks = Stocks.new(),
   // Where in a waiting machine's contents a shard was last found to keep it from being cleared.
   pub held_at: Map<MachineId, Size> = Map(),
@@ -27,23 +28,44 @@ pub fn Agenda.new() -> Agenda { Agenda {} }
 
 // Puts a shard where it now belongs. That's nowhere if it needs nothing, or has been removed.
 pub fn Agenda.file(edit self, id: ShardId, cluster: Cluster, failures: Failures) {
+  @note(id, cluster, failures)
+  @catch_up(cluster, failures)
+}
+
+pub fn Agenda.file_all(edit self, ids: Set<ShardId>, cluster: Cluster, failures: Failures) {
+  @note_all(ids, cluster, failures)
+  @catch_up(cluster, failures)
+}
+
+// The same, but the shard only joins the backlog at the next `catch_up`. While a cluster is being
+// reported, nearly every shard is short until the rest of its copies have been.
+pub fn Agenda.note(edit self, id: ShardId, cluster: Cluster, failures: Failures) {
   _ = @untidy_short.remove(id)
   _ = @untidy_healthy.remove(id)
   @backlog.remove(id)
-  shard = cluster.shards.get(id) else return
+  shard = cluster.shards.get(id) else {
+    @pending.swap_remove(id)
+    return
+  }
+
   @stocks.note(id, cluster, failures)
   if is_untidy(id, shard, cluster, failures) {
     edit untidy = if shard.is_short() { @untidy_short } else { @untidy_healthy }
     _ = untidy.put(id, ())
   }
 
-  if lane_for(id, shard, cluster, failures) is some(lane) {
-    @backlog.put(id, Need { lane, size: shard.size })
-  }
+  if lane_for(id, cluster, failures) is none { @pending.swap_remove(id) } else { @pending.add(id) }
 }
 
-pub fn Agenda.file_all(edit self, ids: Set<ShardId>, cluster: Cluster, failures: Failures) {
-  for id in ids { @file(id, cluster, failures) }
+pub fn Agenda.note_all(edit self, ids: Set<ShardId>, cluster: Cluster, failures: Failures) {
+  for id in ids { @note(id, cluster, failures) }
+}
+
+pub fn Agenda.catch_up(edit self, cluster: Cluster, failures: Failures) {
+  for id in replace(edit @pending, Set()) {
+    lane = lane_for(id, cluster, failures) else panic("only a shard that needs a copy is pending")
+    @backlog.put(id, Need { lane, size: cluster.shards[id].size })
+  }
 }
 
 pub fn Agenda.forget_machine(edit self, machine: MachineId) {
@@ -87,7 +109,8 @@ fn best_sources(id: ShardId, cluster: Cluster, failures: Failures) -> List<Machi
 }
 
 // The lane that a shard begins in, if it belongs in the backlog.
-fn lane_for(id: ShardId, shard: Shard, cluster: Cluster, failures: Failures) -> Lane? {
+fn lane_for(id: ShardId, cluster: Cluster, failures: Failures) -> Lane? {
+  shard = try cluster.shards.get(id)
   if shard.complete_count() == 0 or failures.is_at_limit(id) { return none }
 
   maintenance = cluster.maintenance

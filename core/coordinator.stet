@@ -214,7 +214,7 @@ export fn Coordinator.add_machine(edit self, new: NewMachine, holdings: [Holding
 
   machine = Machine { rack: new.rack, capacity, is_retiring: new.is_retiring }
   @cluster.add_machine(new.id, machine, holdings, new.is_away)
-  @agenda.file_all(@cluster.contents[new.id], @cluster, @failures)
+  @agenda.note_all(@cluster.contents[new.id], @cluster, @failures)
   prove every id: ShardId {
     state = @cluster.state_of(id, new.id)
     state is none or state is some(:partial | :complete)
@@ -363,7 +363,7 @@ export fn Coordinator.report_copy(edit self, machine: MachineId, holding: Holdin
   @cluster.set_holding(machine, holding)
   if was_complete and holding.condition != :complete { @failures.forget(holding.shard) }
   @failures.forget_drops(holding.shard, machine)
-  @agenda.file(holding.shard, @cluster, @failures)
+  @agenda.note(holding.shard, @cluster, @failures)
 
   // This step keeps the proof well within the prover's limits.
   proof no_new_arrivals(old @jobs, old @cluster, @jobs, @cluster)
@@ -545,6 +545,13 @@ pub fn Coordinator.start(edit self, step: Step) -> Bool {
   true
 }
 
+// Brings the backlog up to date, as it has to be before it's searched.
+pub fn Coordinator.catch_up(edit self) {
+  claim only_agenda_changed(old self, self) and @agenda.pending.is_empty()
+
+  @agenda.catch_up(@cluster, @failures)
+}
+
 // Notes that a plan had to pass over a shard of the backlog. This only makes later plans quicker.
 pub fn Coordinator.set_aside(edit self, id: ShardId, awaits_source: Bool) {
   claim only_agenda_changed(old self, self)
@@ -601,8 +608,8 @@ pub fn Coordinator.clear(edit self, machine: MachineId) -> Bool {
     return false
   }
 
+  // Its shards already had to stay as they are, so their places on the agenda don't change.
   @cluster.set_stage(machine, :away)
-  @agenda.file_all(@cluster.contents[machine], @cluster, @failures)
   true
 }
 

@@ -19,7 +19,7 @@ pub fn clear_machines(edit coordinator: Coordinator) -> List<MachineId> {
   }
 
   if not coordinator.cluster.maintenance.has_waiting() { return [] }
-  if is_repairing(coordinator) or has_waiting_promote(coordinator) { return [] }
+  if is_repairing(edit coordinator) or has_waiting_promote(coordinator) { return [] }
 
   var cleared = List<MachineId>()
   asked = coordinator.cluster.maintenance.stages.keys()

@@ -30,6 +30,7 @@ pub fn evacuate(edit coordinator: Coordinator, before_moves: Targets) -> Bool {
 fn next_evacuation(edit coordinator: Coordinator) -> (ShardId, MachineId)? {
   claim only_agenda_changed(old coordinator, coordinator)
 
+  coordinator.catch_up()
   targets = all_targets(coordinator, :in_service)
   search = coordinator.agenda.backlog.search(
     (lane, _) => targets.limit_for(lane, :evacuation),

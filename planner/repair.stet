@@ -28,6 +28,7 @@ pub fn start_repairs(edit coordinator: Coordinator) {
 fn next_repair(edit coordinator: Coordinator) -> (ShardId, MachineId)? {
   claim only_agenda_changed(old coordinator, coordinator)
 
+  coordinator.catch_up()
   idle = idle_targets(coordinator)
   search = coordinator.agenda.backlog.search(
     (lane, size) => ready_limit(lane, size, coordinator, idle),
@@ -115,9 +116,11 @@ fn idle_target_for(id: ShardId, coordinator: Coordinator, idle: Targets) -> Mach
 
 // Whether any repair is running or waiting its turn. One that has no source or no place isn't, and
 // nor is one that keeps failing.
-pub fn is_repairing(coordinator: Coordinator) -> Bool {
+pub fn is_repairing(edit coordinator: Coordinator) -> Bool {
+  claim only_agenda_changed(old coordinator, coordinator)
   claim result == (has_running_repair(coordinator) or has_possible_repair(coordinator))
 
+  coordinator.catch_up()
   is_running = coordinator.jobs.any(job => {
     id = job.step.shard
     coordinator.cluster.shards[id].is_short() and not coordinator.failures.is_at_limit(id)
@@ -127,6 +130,7 @@ pub fn is_repairing(coordinator: Coordinator) -> Bool {
 }
 
 fn can_repair_any(coordinator: Coordinator) -> Bool {
+  proved require coordinator.agenda.pending.is_empty()
   claim result == has_possible_repair(coordinator)
 
   targets = all_targets(coordinator, :reachable)

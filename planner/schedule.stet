@@ -27,7 +27,7 @@ pub fn start_steps(edit coordinator: Coordinator) {
     needs.possible_is_ready(repaired)
   }
 
-  if coordinator.has_free_slot() and not is_repairing(coordinator) {
+  if coordinator.has_free_slot() and not is_repairing(edit coordinator) {
     start_moves(edit coordinator)
     proof needs.moved_in_turn(old coordinator, tidied, coordinator)
     prove if coordinator.jobs.is_empty() { needs.is_all_done(coordinator) } by {
