@@ -1,11 +1,14 @@
 // The shards that have work to be ordered, so that a plan needn't look at all the others. A shard
 // is filed again whenever it changes, or its failures or one of its machines do.
 
+part filing
+
 import sorted { SortedMap }
 import ./backlog { Backlog, Lane, Need }
+import ./changes { only_stage_changed }
 import ./cluster { Cluster }
 import ./failures { Failures }
-import ./shard { MachineId, Replica, Shard, ShardId }
+import ./shard { MachineId, RackId, Replica, Shard, ShardId }
 import ./step { Action }
 import ./stock { Stocks }
 
@@ -23,16 +26,21 @@ pub type Agenda {
   // Where in a waiting machine's contents a shard was last found to keep it from being cleared.
   pub held_at: Map<MachineId, Size> = Map(),
 }
+  claim @untidy_short.is_valid() and @untidy_healthy.is_valid()
 
 pub fn Agenda.new() -> Agenda { Agenda {} }
 
 // Puts a shard where it now belongs. That's nowhere if it needs nothing, or has been removed.
 pub fn Agenda.file(edit self, id: ShardId, cluster: Cluster, failures: Failures) {
+  claim @has_noted([id], old self, cluster, failures)
+
   @note(id, cluster, failures)
   @catch_up(cluster, failures)
 }
 
 pub fn Agenda.file_all(edit self, ids: Set<ShardId>, cluster: Cluster, failures: Failures) {
+  claim @has_noted(ids.keys(), old self, cluster, failures)
+
   @note_all(ids, cluster, failures)
   @catch_up(cluster, failures)
 }
@@ -40,6 +48,8 @@ pub fn Agenda.file_all(edit self, ids: Set<ShardId>, cluster: Cluster, failures:
 // The same, but the shard only joins the backlog at the next `catch_up`. While a cluster is being
 // reported, nearly every shard is short until the rest of its copies have been.
 pub fn Agenda.note(edit self, id: ShardId, cluster: Cluster, failures: Failures) {
+  claim @has_noted([id], old self, cluster, failures)
+
   _ = @untidy_short.remove(id)
   _ = @untidy_healthy.remove(id)
   @backlog.remove(id)
@@ -58,11 +68,33 @@ pub fn Agenda.note(edit self, id: ShardId, cluster: Cluster, failures: Failures)
 }
 
 pub fn Agenda.note_all(edit self, ids: Set<ShardId>, cluster: Cluster, failures: Failures) {
-  for id in ids { @note(id, cluster, failures) }
+  claim @has_noted(ids.keys(), old self, cluster, failures)
+
+  for id in ids {
+    invariant every each: ShardId {
+      if (ids.has(each) and not _rest.has(each))
+          or (old self).is_right_for(each, cluster, failures) {
+        @is_right_for(each, cluster, failures)
+      }
+    }
+
+    @note(id, cluster, failures)
+  }
 }
 
 pub fn Agenda.catch_up(edit self, cluster: Cluster, failures: Failures) {
-  for id in replace(edit @pending, Set()) {
+  claim @has_noted([], old self, cluster, failures) and @pending.is_empty()
+
+  ids = replace(edit @pending, Set()).into_list()
+  for done, id in ids {
+    invariant every each: ShardId {
+      if ids[..done].has(each) {
+        @backlog.needs.get(each) is some(need) and describes(need, each, cluster, failures)
+      } else {
+        @backlog.needs.get(each) == (old @backlog).needs.get(each)
+      }
+    }
+
     lane = lane_for(id, cluster, failures) else panic("only a shard that needs a copy is pending")
     @backlog.put(id, Need { lane, size: cluster.shards[id].size })
   }
@@ -83,6 +115,8 @@ pub fn Agenda.set_aside(
   cluster: Cluster,
   failures: Failures,
 ) {
+  claim @has_noted([], old self, cluster, failures)
+
   if @backlog.lanes.size >= max_lanes { return }
 
   shard = cluster.shards[id]
@@ -91,25 +125,34 @@ pub fn Agenda.set_aside(
     closed: shard.replicas
       .filter_map(replica => if cluster.is_leaving(shard, replica) { none } else { replica.rack })
       .sorted(),
-    blamed: failures.blamed_targets(id, shard),
+    blamed: failures.blamed_targets(id, shard)
+      .map(machine => (machine, failures.count_on(id, machine))),
     sources: if awaits_source { best_sources(id, cluster, failures) } else { [] },
   }
 
+  prove are_closed(lane.closed, shard, cluster) and has_all_closed(lane.closed, shard, cluster)
+  prove is_blamed_by(lane, id, shard, failures)
+  prove lane.sources.is_empty() or has_best_sources(lane.sources, id, cluster, failures)
   @backlog.put(id, Need { lane, size: shard.size })
 }
 
-// The sources that have failed least for the shard.
 fn best_sources(id: ShardId, cluster: Cluster, failures: Failures) -> List<MachineId> {
-  sources = cluster.shards[id].replicas
-    .filter(replica => cluster.maintenance.is_source(replica))
+  cluster.shards[id].replicas
+    .filter(replica => is_best_source(replica, id, cluster, failures))
     .map(replica => replica.machine)
-  sources
-    .filter(one => sources.all(other => failures.count_on(id, one) <= failures.count_on(id, other)))
     .sorted()
 }
 
+// Whether the replica can be copied from, and no other that can has failed less for the shard.
+fn is_best_source(replica: Replica, id: ShardId, cluster: Cluster, failures: Failures) -> Bool {
+  cluster.maintenance.is_source(replica) and cluster.shards[id].replicas.all(other => {
+    not cluster.maintenance.is_source(other)
+      or failures.count_on(id, replica.machine) <= failures.count_on(id, other.machine)
+  })
+}
+
 // The lane that a shard begins in, if it belongs in the backlog.
-fn lane_for(id: ShardId, cluster: Cluster, failures: Failures) -> Lane? {
+pub fn lane_for(id: ShardId, cluster: Cluster, failures: Failures) -> Lane? {
   shard = try cluster.shards.get(id)
   if shard.complete_count() == 0 or failures.is_at_limit(id) { return none }
 
@@ -125,7 +168,7 @@ fn lane_for(id: ShardId, cluster: Cluster, failures: Failures) -> Lane? {
   if is_misplaced { Lane { task: :evacuation, is_held: maintenance.pins(shard) } } else { none }
 }
 
-fn is_untidy(id: ShardId, shard: Shard, cluster: Cluster, failures: Failures) -> Bool {
+pub fn is_untidy(id: ShardId, shard: Shard, cluster: Cluster, failures: Failures) -> Bool {
   (shard.complete_count() > shard.required and not cluster.maintenance.has_away(shard))
     or shard.replicas.any(replica => next_action(replica, id, shard, cluster, failures) is not none)
 }

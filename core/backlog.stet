@@ -16,16 +16,22 @@ pub data Lane {
   count: Int = 0,             // A repair's copies that are complete or on the way, and aren't away.
   closed: List<RackId> = [],  // Racks that they can't be copied to.
   // If there are any, the targets that have failed for them, and how often.
-  blamed: List<MachineId> = [],
+  blamed: List<(MachineId, Int)> = [],
   sources: List<MachineId> = [],  // If there are any, they can only be copied from these.
 }
 
-pub fn Lane.blame(self, target: MachineId) -> Int { @blamed.count(machine => machine == target) }
+pub fn Lane.blame(self, target: MachineId) -> Int {
+  @blamed.first_where(each => each.0 == target)?.1 else 0
+}
 
 pub data Need { lane: Lane, size: ByteCount }
 
 // Large shards go before small ones, as they're the hardest to find room for.
-type Queue = SortedMap<(Int, ShardId), ()>
+type Queue { places: SortedMap<(Int, ShardId), ()> = SortedMap.new() }
+  claim @places.is_valid()
+
+// A lane's count, and a place in its queue. The least is the most urgent.
+type Rank = (Int, (Int, ShardId))
 
 fn place_of(size: Int, id: ShardId = ShardId(0)) -> (Int, ShardId) { (-size, id) }
 
@@ -34,10 +40,10 @@ pub type Backlog {
   pub readonly lanes: Map<Lane, Queue> = Map(),
 }
   claim every id, need in @needs {
-    @lanes.get(need.lane) is some(queue) and queue.has((-need.size, id))
+    @lanes.get(need.lane) is some(queue) and queue.places.has((-need.size, id))
   }
   claim every lane, queue in @lanes {
-    queue.is_valid() and every entry in queue.entries() {
+    every entry in queue.places.entries() {
       @needs.get(entry.key.1) is some(need) and need.lane == lane and -need.size == entry.key.0
     }
   }
@@ -51,8 +57,8 @@ pub fn Backlog.remove(edit self, id: ShardId) {
 
   need = @needs.swap_remove(id) else return
   edit queue = @lanes[need.lane]
-  _ = queue.remove(place_of(need.size, id))
-  if queue.is_empty() { @lanes.swap_remove(need.lane) }
+  _ = queue.places.remove(place_of(need.size, id))
+  if queue.places.is_empty() { @lanes.swap_remove(need.lane) }
 }
 
 pub fn Backlog.put(edit self, id: ShardId, take need: Need) {
@@ -61,7 +67,7 @@ pub fn Backlog.put(edit self, id: ShardId, take need: Need) {
   }
 
   @remove(id)
-  _ = @lanes.get_or_insert(need.lane, SortedMap.new()).put(place_of(need.size, id), ())
+  _ = @lanes.get_or_insert(need.lane, Queue {}).places.put(place_of(need.size, id), ())
   @needs[id] = need
 }
 
@@ -86,25 +92,73 @@ pub fn Backlog.search(
     }
   }
 
-  var best: (Int, (Int, ShardId))? = none, passed = List<ShardId>()
+  var best: Rank? = none, passed = List<ShardId>()
   for lane, queue in @lanes {
+    invariant if best is some(rank) {
+      @needs.get(rank.1.1) is some(need)
+        and need.size <= limit_for(need.lane, Int.max_value())
+        and is_ready(rank.1.1)
+    } else {
+      every id, need in @needs {
+        _rest.has(need.lane)
+          or not is_ready(id)
+          or any size: Int { limit_for(need.lane, size) < need.size <= size }
+      }
+    }
+
     limit = limit_for(lane, Int.max_value())
     if limit < 0 { continue }
 
-    largest = queue.iter().at_least(place_of(limit)).next() else continue
-    for entry in queue.iter().at_least(place_of(min(limit, limit_for(lane, -largest.key.0)))) {
-      rank = (lane.count, entry.key)
-      if best is some(other) and other < rank { break }
-      if is_ready(entry.key.1) {
-        best = rank
-        break
-      }
-
-      passed.push(entry.key.1)
+    largest = largest_size(queue, limit) else continue
+    lower = min(limit, limit_for(lane, largest))
+    if first_ready(queue, lane.count, lower, best, is_ready, edit passed) is some(rank) {
+      best = rank
     }
   }
 
-  Search { found: best.map(((_, (_, id))) => id), passed }
+  Search { found: best.map(rank => rank.1.1), passed }
+}
+
+// The size of the queue's largest shard that's within the limit.
+fn largest_size(queue: Queue, limit: ByteCount) -> Int? {
+  claim every entry in queue.places.entries() {
+    if -entry.key.0 <= limit { result is some(size) and -entry.key.0 <= size }
+  }
+
+  queue.places.iter().at_least(place_of(limit)).next().map(entry => -entry.key.0)
+}
+
+// The queue's first shard that's within the limit and is ready, unless it comes after the best.
+fn first_ready(
+  queue: Queue,
+  count: Int,
+  limit: Int,
+  best: Rank?,
+  is_ready: fn(ShardId) -> Bool,
+  edit passed: List<ShardId>,
+) -> Rank? {
+  claim if result is some(rank) {
+    queue.places.has(rank.1) and -rank.1.0 <= limit and is_ready(rank.1.1)
+  }
+
+  claim if result is none and best is none {
+    every entry in queue.places.entries() { -entry.key.0 > limit or not is_ready(entry.key.1) }
+  }
+
+  for entry in queue.places.iter().at_least(place_of(limit)) {
+    invariant every each in queue.places.entries() {
+      -each.key.0 > limit
+        or not is_ready(each.key.1)
+        or any left in _rest.remaining() { left.key == each.key }
+    }
+
+    rank = (count, entry.key)
+    if best is some(other) and other < rank { return none }
+    if is_ready(entry.key.1) { return rank }
+    passed.push(entry.key.1)
+  }
+
+  none
 }
 
 // Whether one of a lane's shards passes the test, of those above one size and up to another.
@@ -115,5 +169,8 @@ pub fn Backlog.any_between(
   high: Int,
   test: fn(ShardId) -> Bool,
 ) -> Bool {
-  @lanes[lane].iter().at_least(place_of(high)).less_than(place_of(low)).any((key, _) => test(key.1))
+  @lanes[lane].places.iter()
+    .at_least(place_of(high))
+    .less_than(place_of(low))
+    .any((key, _) => test(key.1))
 }

@@ -55,6 +55,13 @@ pub spec fn only_machine_changed(was: Cluster, now: Cluster, machine: MachineId)
     }
 }
 
+// Each shard that the machine doesn't hold in one cluster is just the same in the other.
+pub spec fn keeps_shards_off(machine: MachineId, one: Cluster, other: Cluster) -> Bool {
+  every id: ShardId {
+    one.state_of(id, machine) is not none or one.shards.get(id) == other.shards.get(id)
+  }
+}
+
 // Each machine has the same replicas, in the same states.
 pub spec fn same_replicas(was: Cluster, now: Cluster) -> Bool {
   every id: ShardId {

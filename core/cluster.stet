@@ -1,6 +1,8 @@
 // The books: which machines are up, which replicas they hold, and how much space that takes.
 
-import ./changes { holds_just, only_machine_changed, only_shard_removed, only_stage_changed }
+import ./changes {
+  holds_just, keeps_shards_off, only_machine_changed, only_shard_removed, only_stage_changed,
+}
 import ./maintenance { Maintenance, Stage }
 import ./problem { Problem }
 import ./shard { ByteCount, MachineId, Positive, RackId, Replica, ReplicaState, Shard, ShardId }
@@ -124,6 +126,7 @@ pub fn Cluster.add_machine(
   }
 
   claim succeeds == (old self).can_add(id, holdings)
+  claim if succeeds { keeps_shards_off(id, self, old self) }
 
   if @machines.has(id) { fail Problem.machine_exists }
   last = last_entries(holdings)
@@ -142,7 +145,7 @@ pub fn Cluster.add_machine(
   if is_away { @maintenance.set(id, :away) }
   spec stages = @maintenance
   for done, holding in holdings {
-    invariant identical(@maintenance, stages)
+    invariant identical(@maintenance, stages) and keeps_shards_off(id, self, old self)
     invariant only_machine_changed(old self, self, id)
     invariant @machines.has(id) and @machines[id] == Machine { ..machine, used: @machines[id].used }
     invariant every shard: ShardId {
@@ -154,7 +157,8 @@ pub fn Cluster.add_machine(
         }
     }
 
-    if last[holding.shard] == done { @set_state(holding.shard, id, holding.condition.state()) }
+    if holding.condition == :missing or last[holding.shard] != done { continue }
+    @set_state(holding.shard, id, holding.condition.state())
   }
 }
 
@@ -341,6 +345,7 @@ pub fn Cluster.remove_machine(edit self, id: MachineId) {
   claim succeeds == (old @machines).has(id)
   claim only_machine_changed(old self, self, id)
   claim only_stage_changed(old @maintenance, @maintenance, id, none)
+  claim keeps_shards_off(id, old self, self)
 
   if not @machines.has(id) { fail Problem.unknown_machine }
   affected = @contents[id].keys()
@@ -349,7 +354,7 @@ pub fn Cluster.remove_machine(edit self, id: MachineId) {
       shard.is_absent_from(id) or affected[done..].has(other)
     }
 
-    invariant only_machine_changed(old self, self, id)
+    invariant only_machine_changed(old self, self, id) and keeps_shards_off(id, old self, self)
     invariant identical(@maintenance, old @maintenance)
 
     @set_state(shard_id, id, none)

@@ -1,7 +1,7 @@
 // Takes the controller's reports, and keeps track of the steps that are running. Every step starts
 // here, so the safety rules hold whatever the planner proposes.
 
-import ./agenda { Agenda }
+import ./agenda { Agenda, stays_right, stays_right_if_cleared }
 import ./changes {
   counts_drop, counts_outcome, failed_drops, forgets_lost, has_hit_drop_limit, has_hit_limit,
   holds_just, holds_no_work, is_as_found, is_as_left, is_reviewed, only_machine_changed,
@@ -57,6 +57,8 @@ pub type Coordinator {
     not has_hit_drop_limit(job.step.shard, job.step.machine, @failures)
       and (job.previous == :partial or not @failures.drops.has((job.step.shard, job.step.machine)))
   }
+  // The agenda misses no work, and is never out of date.
+  claim every id: ShardId { @agenda.is_right_for(id, @cluster, @failures) }
   claim @settings.max_steps >= 1 and @settings.max_copies_per_machine >= 1
   // No two steps share an id, or work on one replica.
   claim every job in @jobs { Int(job.id) < @next_id }
@@ -127,6 +129,7 @@ export fn Coordinator.set_shard(edit self, id: ShardId, size: Int, required: Int
   bytes = ByteCount.of(size) else fail :out_of_range
   count = Positive.of(required) else fail :out_of_range
   @cluster.set_shard(id, bytes, count)
+  proof stays_right(@agenda, old @cluster, old @failures, @cluster, @failures)
   @agenda.file(id, @cluster, @failures)
   cancel_unsafe(edit @jobs, @cluster)
 }
@@ -156,12 +159,12 @@ export fn Coordinator.remove_shard(edit self, id: ShardId) fails Problem {
   if @jobs.any(job => job.step.shard == id) { fail :step_running }
 
   shard = @cluster.shards.get(id) else fail :unknown_shard
-  for replica in shard.replicas { @failures.forget_drops(id, replica.machine) }
+  @failures.forget_all(id, shard)
 
   // The other shards only gain room, so no step has to be canceled.
   @cluster.remove_shard(id)
-  @failures.forget(id)
   @donors.swap_remove(id)
+  proof stays_right(@agenda, old @cluster, old @failures, @cluster, @failures)
   @agenda.file(id, @cluster, @failures)
   prove every other, machine in @cluster.machines {
     machine.used <= (old @cluster).machines[other].used
@@ -214,6 +217,7 @@ export fn Coordinator.add_machine(edit self, new: NewMachine, holdings: [Holding
 
   machine = Machine { rack: new.rack, capacity, is_retiring: new.is_retiring }
   @cluster.add_machine(new.id, machine, holdings, new.is_away)
+  proof stays_right(@agenda, old @cluster, old @failures, @cluster, @failures)
   @agenda.note_all(@cluster.contents[new.id], @cluster, @failures)
   prove every id: ShardId {
     state = @cluster.state_of(id, new.id)
@@ -250,11 +254,25 @@ export fn Coordinator.remove_machine(edit self, id: MachineId) fails Problem {
 
   held = @cluster.contents.get(id) else fail :unknown_machine
   for shard in held {
+    invariant every key: (ShardId, MachineId) {
+      is_forgotten = key.1 == id and held.has(key.0) and not _rest.has(key.0)
+      @failures.drops.get(key) == if is_forgotten { none } else { (old @failures).drops.get(key) }
+    }
+
+    invariant every each: ShardId {
+      if _rest.has(each) {
+        @failures.steps.get(each) == (old @failures).steps.get(each)
+      } else {
+        forgets_lost(old @failures, @failures, @cluster, each, id)
+      }
+    }
+
     @failures.forget_drops(shard, id)
     if @cluster.shards[shard].state_on(id) == :complete { @failures.forget(shard) }
   }
 
   @cluster.remove_machine(id)
+  proof stays_right(@agenda, old @cluster, old @failures, @cluster, @failures)
   @agenda.file_all(held, @cluster, @failures)
   @agenda.forget_machine(id)
 
@@ -274,6 +292,7 @@ export fn Coordinator.set_capacity(edit self, id: MachineId, capacity: Int) fail
   }
 
   @cluster.set_capacity(id, Positive.of(capacity) else fail :out_of_range)
+  proof stays_right(@agenda, old @cluster, old @failures, @cluster, @failures)
   cancel_unsafe(edit @jobs, @cluster)
 }
 
@@ -289,6 +308,7 @@ export fn Coordinator.set_retiring(edit self, id: MachineId, is_retiring: Bool) 
   }
 
   @cluster.set_retiring(id, is_retiring)
+  proof stays_right(@agenda, old @cluster, old @failures, @cluster, @failures)
   @agenda.file_all(@cluster.contents[id], @cluster, @failures)
   cancel_unsafe(edit @jobs, @cluster)
 }
@@ -309,6 +329,12 @@ export fn Coordinator.set_maintenance(edit self, id: MachineId, is_asked: Bool) 
   if not @cluster.machines.has(id) { fail :unknown_machine }
   if is_asked == @cluster.maintenance.stages.has(id) { return }
   @cluster.set_stage(id, if is_asked { :waiting } else { none })
+  prove every job in @jobs { job.is_canceled or job.is_safe(@cluster) } by {
+    prove @cluster.maintenance.away_count(@cluster.shards[job.step.shard])
+      <= was.away_count(@cluster.shards[job.step.shard])
+  }
+
+  proof stays_right(@agenda, old @cluster, old @failures, @cluster, @failures)
   @agenda.file_all(@cluster.contents[id], @cluster, @failures)
 }
 
@@ -363,6 +389,7 @@ export fn Coordinator.report_copy(edit self, machine: MachineId, holding: Holdin
   @cluster.set_holding(machine, holding)
   if was_complete and holding.condition != :complete { @failures.forget(holding.shard) }
   @failures.forget_drops(holding.shard, machine)
+  proof stays_right(@agenda, old @cluster, old @failures, @cluster, @failures)
   @agenda.note(holding.shard, @cluster, @failures)
 
   // This step keeps the proof well within the prover's limits.
@@ -416,6 +443,7 @@ export fn Coordinator.finish(edit self, id: StepId, outcome: Outcome) fails Prob
     @cluster.set_state(job.step.shard, job.step.machine, job.state_after(outcome))
   }
 
+  proof stays_right(@agenda, old @cluster, old @failures, @cluster, @failures)
   @agenda.file(job.step.shard, @cluster, @failures)
   prove every other in old @jobs { other == job or @jobs.has(other) }
   prove every other in @jobs { (old @jobs).has(other) }
@@ -429,6 +457,7 @@ export fn Coordinator.retry_failed(edit self) {
   claim identical(self, Coordinator { ..old self, failures: @failures, agenda: @agenda })
 
   failed = replace(edit @failures, Failures {}).shards()
+  proof stays_right(@agenda, old @cluster, old @failures, @cluster, @failures)
   @agenda.file_all(failed, @cluster, @failures)
 }
 
@@ -528,6 +557,7 @@ pub fn Coordinator.start(edit self, step: Step) -> Bool {
   spec was = @cluster
   previous = @cluster.shards[step.shard].state_on(step.machine)
   @cluster.set_state(step.shard, step.machine, state_during(step.action))
+  proof stays_right(@agenda, old @cluster, old @failures, @cluster, @failures)
   @agenda.file(step.shard, @cluster, @failures)
   prove every job in @jobs { job.is_canceled or job.is_safe(@cluster) } by {
     stays_safe(was, @cluster, step, job)
@@ -610,6 +640,13 @@ pub fn Coordinator.clear(edit self, machine: MachineId) -> Bool {
 
   // Its shards already had to stay as they are, so their places on the agenda don't change.
   @cluster.set_stage(machine, :away)
+  proof stays_right(@agenda, old @cluster, old @failures, @cluster, @failures)
+  prove every id in @cluster.contents[machine] {
+    @agenda.is_right_for(id, @cluster, @failures)
+  } by {
+    stays_right_if_cleared(id, @agenda, was, @cluster, @failures, machine)
+  }
+
   true
 }
 

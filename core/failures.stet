@@ -33,6 +33,19 @@ pub fn Failures.forget_drops(edit self, shard: ShardId, machine: MachineId) {
   @drops.swap_remove((shard, machine))
 }
 
+// Forgets a shard's failures, and the failed drops of each of its replicas.
+pub fn Failures.forget_all(edit self, id: ShardId, shard: Shard) {
+  @forget(id)
+  for done, replica in shard.replicas {
+    invariant every key: (ShardId, MachineId) {
+      is_forgotten = key.0 == id and any each in shard.replicas[..done] { each.machine == key.1 }
+      @drops.get(key) == if is_forgotten { none } else { (old @drops).get(key) }
+    }
+
+    @forget_drops(id, replica.machine)
+  }
+}
+
 // Whether the replica's drops have failed too often for another to be ordered.
 pub fn Failures.is_undroppable(self, shard: ShardId, machine: MachineId) -> Bool {
   @drops.get((shard, machine)) is some(count) and count >= drop_limit
@@ -52,6 +65,9 @@ pub fn Failures.is_displaced(self, id: ShardId, shard: Shard, replica: Replica) 
 
 // The shards that have had any step fail.
 pub fn Failures.shards(self) -> Set<ShardId> {
+  claim every id, _ in @steps { result.has(id) }
+  claim every (id, _), _ in @drops { result.has(id) }
+
   Set.of(@steps.keys() + @drops.keys().map(((shard, _)) => shard))
 }
 
@@ -62,8 +78,12 @@ pub fn Failures.is_at_limit(self, shard: ShardId) -> Bool {
   @steps.get(shard) is some(failed) and failed.size >= failure_limit
 }
 
-// The machines that have failed for the shard and don't hold it, in order, once for each failure.
+// The machines that have failed for the shard and don't hold it, in order.
 pub fn Failures.blamed_targets(self, id: ShardId, shard: Shard) -> List<MachineId> {
+  claim every machine: MachineId {
+    result.has(machine) == (shard.state_on(machine) is none and @count_on(id, machine) > 0)
+  }
+
   failed = @steps.get(id) else return []
   ends = failed.map(step => step.machine)
     + failed.filter_map(step => if step.action is :copy_from(source) { source } else { none })

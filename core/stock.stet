@@ -140,10 +140,17 @@ fn Stock.pick(
   cluster: Cluster,
   failures: Failures,
 ) -> ShardId? {
+  claim if result is some(id) { cluster.shards.has(id) and cluster.shards[id].is_exact() }
+
   var best: Fit? = none
   for bars, edit shelf in @shelves {
+    invariant if best is some(fit) { bars_of(fit.id, cluster, failures) is not none }
+
     taker = largest_first.first_where(host => bars.admit(host, leaving)) else continue
-    while best_fit(shelf, taker.allowance) is some(fit) {
+    for _ in 0..shelf.size {
+      invariant if best is some(other) { bars_of(other.id, cluster, failures) is not none }
+
+      fit = best_fit(shelf, taker.allowance) else break
       if best is some(other) and other.is_better_than(fit) { break }
       if cluster.contents[donor].has(fit.id)
           and cluster.shards[fit.id].size == fit.size

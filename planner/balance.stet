@@ -4,7 +4,7 @@
 // of the two always improves, no shard goes back and forth, and the moves come to an end. Once
 // copies fail, that has to hold however the other moves under way end.
 
-import /core/coordinator { Coordinator, only_agenda_changed }
+import /core/coordinator { Coordinator, only_agenda_changed, only_ordered }
 import /core/host { Host, full }
 import /core/shard { MachineId, RackId, ShardId }
 import ./needs { is_short, repaired_nothing }
@@ -23,6 +23,8 @@ pub fn relieve_fullest(edit coordinator: Coordinator, before_moves: Targets) {
     invariant repaired_nothing(old coordinator, coordinator)
 
     move = next_move(edit coordinator, edit exhausted) else return
+    prove only_ordered(old coordinator, coordinator)
+    prove repaired_nothing(old coordinator, coordinator)
     if must_give_way(coordinator, move.target.id, [:repair, :evacuation], before_moves) { return }
     if coordinator.failures.has_had_any and counts_on_others(move, coordinator) { return }
     if not start_copy(edit coordinator, move.shard, move.target.id) { return }

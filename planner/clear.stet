@@ -1,10 +1,13 @@
 // Clears the waiting machines that may now be switched off.
 
-import /core/changes { only_cleared }
+import /core/changes { has_hit_limit, only_cleared }
 import /core/coordinator { Coordinator, only_maintenance_changed }
 import /core/safety { is_spared }
-import /core/shard { MachineId }
-import ./needs { awaits_promote, can_be_cleared, has_unfinished_repair, has_unpromoted_repair }
+import /core/shard { MachineId, ShardId }
+import ./needs {
+  awaits_promote, can_be_cleared, has_unfinished_repair, has_unpromoted_repair, is_noticed,
+  is_short,
+}
 import ./repair { is_repairing }
 
 // Returns the machines that it cleared, in the order of asking.
@@ -44,10 +47,30 @@ pub fn clear_machines(edit coordinator: Coordinator) -> List<MachineId> {
 fn has_waiting_promote(coordinator: Coordinator) -> Bool {
   claim result == has_unpromoted_repair(coordinator)
 
-  coordinator.agenda.untidy_short.iter().any((id, _) => {
-    shard = coordinator.cluster.shards[id]
-    not coordinator.failures.is_at_limit(id) and shard.replicas.any(replica => {
-      replica.state == :copied and not shard.has_rival(replica.machine, replica.rack)
-    })
+  prove every id: ShardId {
+    if coordinator.agenda.lists_untidy(id, true) {
+      is_short(id, coordinator.cluster)
+    } else {
+      not (is_short(id, coordinator.cluster) and awaits_promote(coordinator.cluster.shards[id]))
+    }
+  } by {
+    is_noticed(id, coordinator)
+  }
+
+  for entry in coordinator.agenda.untidy_short.iter() {
+    if is_ready_to_promote(entry.key, coordinator) { return true }
+  }
+
+  false
+}
+
+fn is_ready_to_promote(id: ShardId, coordinator: Coordinator) -> Bool {
+  claim result
+    == (awaits_promote(coordinator.cluster.shards[id])
+      and not has_hit_limit(id, coordinator.failures))
+
+  shard = coordinator.cluster.shards[id]
+  not coordinator.failures.is_at_limit(id) and shard.replicas.any(replica => {
+    replica.state == :copied and not shard.has_rival(replica.machine, replica.rack)
   })
 }

@@ -2,10 +2,14 @@
 // Once that has arrived, tidy.stet promotes it and drops the one that's then spare.
 
 import /core/coordinator { Coordinator, only_agenda_changed }
-import /core/shard { MachineId, Shard, ShardId }
-import ./needs { has_possible_evacuation, only_evacuated, repaired_nothing }
+import /core/host { is_open }
+import /core/shard { MachineId, Shard, ShardId, is_only_one_in }
+import ./needs {
+  can_evacuate, finds_least_failed, frees_no_evacuation, is_candidate, is_queued, may_use,
+  pins_agree, has_possible_evacuation, only_evacuated, repaired_nothing,
+}
 import ./room { must_give_way }
-import ./targets { Targets, all_targets, leaving_racks, start_copy }
+import ./targets { Targets, all_targets, finds_every_place, is_a_place, leaving_racks, start_copy }
 
 // Gives another replica to each shard that has to leave a machine or has two in a rack, the largest
 // first. Returns false if some of them have to wait.
@@ -22,6 +26,8 @@ pub fn evacuate(edit coordinator: Coordinator, before_moves: Targets) -> Bool {
 
     (id, target) = next_evacuation(edit coordinator) else return true
     if must_give_way(coordinator, target, [:repair], before_moves) { return false }
+    proof finds_least_failed(id, coordinator)
+    proof frees_no_evacuation(old coordinator, coordinator)
     if not start_copy(edit coordinator, id, target) { return false }
   }
 }
@@ -29,8 +35,18 @@ pub fn evacuate(edit coordinator: Coordinator, before_moves: Targets) -> Bool {
 // The largest misplaced shard that has somewhere to go, and its best target.
 fn next_evacuation(edit coordinator: Coordinator) -> (ShardId, MachineId)? {
   claim only_agenda_changed(old coordinator, coordinator)
+  claim if result is some((id, target)) {
+    shard = coordinator.cluster.shards[id]
+    can_evacuate(id, coordinator)
+      and is_candidate(target, shard, coordinator.cluster)
+      and may_use(target, shard, coordinator.cluster)
+      and coordinator.cluster.machines[target].room() >= shard.size
+  } else {
+    not has_possible_evacuation(coordinator)
+  }
 
   coordinator.catch_up()
+  spec was = coordinator
   targets = all_targets(coordinator, :in_service)
   search = coordinator.agenda.backlog.search(
     (lane, _) => targets.limit_for(lane, :evacuation),
@@ -40,12 +56,42 @@ fn next_evacuation(edit coordinator: Coordinator) -> (ShardId, MachineId)? {
     },
   )
 
-  for id in search.passed { coordinator.set_aside(id, awaits_source: false) }
+  prove every id, shard in was.cluster.shards {
+    can_evacuate(id, was)
+      == (was.agenda.backlog.needs.get(id) is some(need)
+        and need.size <= targets.limit_for(need.lane, :evacuation)
+        and targets.can_take(shard, leaving_racks(shard, was.cluster)))
+  } by {
+    is_queued(id, was)
+    pins_agree(shard, was.cluster)
+    if was.agenda.backlog.needs.get(id) is some(need) {
+      prove every rack in need.lane.closed {
+        not is_open(rack, shard, leaving_racks(shard, was.cluster))
+      } by {
+        is_only_one_in(rack, shard)
+      }
+    }
 
+    finds_every_place(targets, shard, leaving_racks(shard, was.cluster), was.cluster, :in_service)
+  }
+
+  prove every id: ShardId {
+    if can_evacuate(id, was) { search.found is not none }
+  }
+
+  for id in search.passed {
+    invariant only_agenda_changed(was, coordinator)
+
+    coordinator.set_aside(id, awaits_source: false)
+  }
+
+  prove every id: ShardId { can_evacuate(id, coordinator) == can_evacuate(id, was) }
   id = try search.found
   shard = coordinator.cluster.shards[id]
   leaving = leaving_racks(shard, coordinator.cluster)
-  (id, try targets.best_for(id, shard, leaving, coordinator.failures)?.id)
+  target = try targets.best_for(id, shard, leaving, coordinator.failures)?.id
+  proof is_a_place(target, shard, leaving, coordinator.cluster)
+  (id, target)
 }
 
 // Whether a step is running for a shard that still has to leave a machine, or is twice in a rack.

@@ -4,6 +4,7 @@
 
 part lemmas/needs
 
+import /core/agenda { describes, is_untidy, lane_for }
 import /core/changes { has_hit_drop_limit, has_hit_limit, only_cleared }
 import /core/cluster { Cluster, Machine, is_placed }
 import /core/coordinator { Coordinator, only_maintenance_changed, only_ordered }
@@ -390,6 +391,7 @@ spec fn is_last_in_reach(replica: Replica, shard: Shard, cluster: Cluster) -> Bo
 spec fn is_shut_out(replica: Replica, id: ShardId, shard: Shard, failures: Failures) -> Bool {
   replica.state == :copied and any other in shard.replicas {
     other.rack == replica.rack
+      and other.machine != replica.machine
       and not replaces(replica, other, shard)
       and (other.state == :complete or has_hit_drop_limit(id, other.machine, failures))
   }

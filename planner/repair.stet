@@ -4,12 +4,15 @@ import /core/backlog { Lane }
 import /core/cluster { Cluster }
 import /core/coordinator { Coordinator, only_agenda_changed }
 import /core/safety { is_away }
-import /core/shard { MachineId, ShardId }
+import /core/shard { ByteCount, MachineId, ShardId }
 import ./needs {
-  has_idle_place, is_best_place, has_running_repair, has_possible_repair, has_ready_repair,
-  only_repaired, is_idle,
+  has_idle_place, is_best_place, has_running_repair, has_possible_repair, has_ready_repair, blame,
+  can_receive, only_repaired, is_idle, is_queued, is_ready_for_repair, may_be_copied, needs_repair,
+  stays_short, tests_agree,
 }
-import ./targets { Targets, all_targets, has_free_source, hosts, is_current, start_copy }
+import ./targets {
+  Targets, all_targets, finds_every_place, has_free_source, hosts, is_current, start_copy,
+}
 
 pub fn start_repairs(edit coordinator: Coordinator) {
   claim only_repaired(old coordinator, coordinator)
@@ -20,6 +23,8 @@ pub fn start_repairs(edit coordinator: Coordinator) {
     invariant only_repaired(old coordinator, coordinator)
 
     (id, target) = next_repair(edit coordinator) else return
+    proof tests_agree(coordinator.cluster.shards[id])
+    proof stays_short(old coordinator, coordinator)
     _ = start_copy(edit coordinator, id, target)
   }
 }
@@ -27,15 +32,37 @@ pub fn start_repairs(edit coordinator: Coordinator) {
 // The most urgent repair that can start at once, and its target.
 fn next_repair(edit coordinator: Coordinator) -> (ShardId, MachineId)? {
   claim only_agenda_changed(old coordinator, coordinator)
+  claim if result is some((id, target)) {
+    is_ready_for_repair(id, coordinator)
+      and is_best_place(target, id, coordinator)
+      and is_idle(target, coordinator)
+  } else {
+    not has_ready_repair(coordinator)
+  }
 
   coordinator.catch_up()
+  spec was = coordinator
   idle = idle_targets(coordinator)
   search = coordinator.agenda.backlog.search(
     (lane, size) => ready_limit(lane, size, coordinator, idle),
     id => has_free_source(id, coordinator) and idle_target_for(id, coordinator, idle) is not none,
   )
 
+  prove every id: ShardId {
+    if search.found == id { is_ready_for_repair(id, was) }
+  } by {
+    is_queued(id, was)
+  }
+
+  prove every id: ShardId {
+    if search.found is none { not is_ready_for_repair(id, was) }
+  } by {
+    if is_ready_for_repair(id, was) { finds_its_way(id, was, idle) }
+  }
+
   for id in search.passed {
+    invariant only_agenda_changed(was, coordinator)
+
     coordinator.set_aside(id, not has_free_source(id, coordinator))
   }
 
@@ -45,12 +72,17 @@ fn next_repair(edit coordinator: Coordinator) -> (ShardId, MachineId)? {
 
 // Of the lane's shards up to this size, none that's larger than the result can be repaired at once.
 fn ready_limit(lane: Lane, size: Int, coordinator: Coordinator, idle: Targets) -> Int {
+  claim (lane.task == :repair and not lane.is_held) or result < 0
+  claim every smaller: ByteCount {
+    if smaller <= size and has_way(lane, smaller, coordinator, idle) { smaller <= result }
+  }
+
   if not lane.sources.is_empty() and lane.sources.all(source => coordinator.is_busy(source)) {
     return -1
   }
 
   limit = idle.limit_for(lane, :repair)
-  if lane.blamed.is_empty() or size > limit { return limit }
+  if lane.blamed.is_empty() or not 0 <= size <= limit { return limit }
 
   // They all fit wherever this size does, so they wait for a target that has failed no more.
   least = least_blame(lane, size, coordinator.cluster) else return limit
@@ -62,6 +94,12 @@ fn ready_limit(lane: Lane, size: Int, coordinator: Coordinator, idle: Targets) -
 
 // The fewest failures of any machine, busy or not, that could take the lane's shards of this size.
 fn least_blame(lane: Lane, size: Int, cluster: Cluster) -> Int? {
+  claim if result is some(least) {
+    any id: MachineId {
+      has_room_for(lane, size, id, cluster) and lane.blame(id) == least
+    }
+  }
+
   cluster.machines
     .filter_map((id, machine) => {
       can_take = machine.room() >= size
@@ -70,6 +108,54 @@ fn least_blame(lane: Lane, size: Int, cluster: Cluster) -> Int? {
       if can_take { lane.blame(id) } else { none }
     })
     .min()
+}
+
+spec fn has_room_for(lane: Lane, size: Int, id: MachineId, cluster: Cluster) -> Bool {
+  cluster.machines.get(id) is some(machine)
+    and machine.room() >= size
+    and not lane.closed.has(machine.rack)
+    and not is_away(id, cluster)
+}
+
+// What the lane says leaves a shard of this size an idle source, and an idle target that has failed
+// least.
+spec fn has_way(lane: Lane, size: Int, coordinator: Coordinator, idle: Targets) -> Bool {
+  lane.task == :repair
+    and not lane.is_held
+    and (lane.sources.is_empty() or any source in lane.sources { not coordinator.is_busy(source) })
+    and any host in idle.hosts {
+      host.allowance >= size and not lane.closed.has(host.rack) and every other: MachineId {
+        if not lane.blamed.is_empty() and has_room_for(lane, size, other, coordinator.cluster) {
+          lane.blame(host.id) <= lane.blame(other)
+        }
+      }
+    }
+}
+
+proof fn finds_its_way(id: ShardId, coordinator: Coordinator, idle: Targets) {
+  require are_idle(idle, coordinator) and coordinator.agenda.pending.is_empty()
+  require is_ready_for_repair(id, coordinator)
+  claim coordinator.agenda.backlog.needs.get(id) is some(need)
+    and has_way(need.lane, need.size, coordinator, idle)
+
+  is_queued(id, coordinator)
+  cluster = coordinator.cluster
+  shard = cluster.shards[id]
+  lane = coordinator.agenda.backlog.needs[id].lane
+  tests_agree(shard)
+  prove lane.task == :repair and not lane.is_held
+  prove every rack in lane.closed { shard.is_in_rack(rack) }
+  prove every machine: MachineId {
+    coordinator.failures.count_on(id, machine) == blame(machine, id, coordinator.failures)
+      and coordinator.is_busy(machine) != is_idle(machine, coordinator)
+  }
+
+  prove lane.sources.is_empty() or any source in lane.sources { not coordinator.is_busy(source) }
+  prove every other: MachineId {
+    if has_room_for(lane, shard.size, other, cluster) and not lane.blamed.is_empty() {
+      can_receive(other, shard, cluster)
+    }
+  }
 }
 
 // A repair shouldn't wait for the best machine while another one is free.
@@ -96,11 +182,11 @@ spec fn are_idle(idle: Targets, coordinator: Coordinator) -> Bool {
 
 // The best of the idle targets, unless a busy one has failed less for the shard.
 fn idle_target_for(id: ShardId, coordinator: Coordinator, idle: Targets) -> MachineId? {
-  proved require are_idle(idle, coordinator)
-  claim if has_idle_place(id, coordinator) {
-    result is some(target)
-      and is_best_place(target, id, coordinator)
-      and is_idle(target, coordinator)
+  spec is_fresh = are_idle(idle, coordinator)
+
+  claim if is_fresh and has_idle_place(id, coordinator) { result is not none }
+  claim if is_fresh and result is some(target) {
+    is_best_place(target, id, coordinator) and is_idle(target, coordinator)
   }
 
   shard = coordinator.cluster.shards[id]
@@ -110,6 +196,22 @@ fn idle_target_for(id: ShardId, coordinator: Coordinator, idle: Targets) -> Mach
   must_wait = count > 0 and hosts(coordinator, :reachable).any(host => {
     host.can_take(shard, []) and failures.count_on(id, host.id) < count
   })
+
+  prove every host in idle.hosts {
+    failures.count_on(id, host.id) == blame(host.id, id, failures)
+  }
+
+  prove if must_wait {
+    any other: MachineId {
+      can_receive(other, shard, coordinator.cluster) and blame(other, id, failures) < count
+    }
+  }
+
+  prove every other: MachineId {
+    if is_fresh and can_receive(other, shard, coordinator.cluster) and is_idle(other, coordinator) {
+      count <= blame(other, id, failures)
+    }
+  }
 
   if must_wait { none } else { target.id }
 }
@@ -138,6 +240,23 @@ fn can_repair_any(coordinator: Coordinator) -> Bool {
     (lane, _) => targets.limit_for(lane, :repair),
     id => targets.can_take(coordinator.cluster.shards[id], []),
   )
+
+  prove every id, shard in coordinator.cluster.shards {
+    (needs_repair(shard) and may_be_copied(id, coordinator))
+      == (coordinator.agenda.backlog.needs.get(id) is some(need)
+        and need.size <= targets.limit_for(need.lane, :repair)
+        and targets.can_take(shard, []))
+  } by {
+    is_queued(id, coordinator)
+    tests_agree(shard)
+    if needs_repair(shard) {
+      finds_every_place(targets, shard, [], coordinator.cluster, :reachable)
+    }
+  }
+
+  prove every id, shard in coordinator.cluster.shards {
+    if needs_repair(shard) and may_be_copied(id, coordinator) { search.found is not none }
+  }
 
   search.found is not none
 }

@@ -7,9 +7,9 @@ import /core/failures { Failures }
 import /core/host { is_open }
 import /core/shard { RackId, Shard, ShardId, each_has_its_state, is_only_one_in }
 import ./needs {
-  evictions_agree, has_to_leave, needs_move, uses_any, can_be_copied, has_blocked_arrival,
-  has_place, has_source, is_candidate, is_denied_copy, is_stuck, needs_copy, needs_repair,
-  tests_agree,
+  evictions_agree, has_failing_drop, has_to_leave, needs_move, uses_any, can_be_copied,
+  has_blocked_arrival, has_place, has_source, is_candidate, is_denied_copy, is_stuck, needs_copy,
+  needs_repair, tests_agree,
 }
 import ./targets { Targets, are_leaving_racks, all_targets, finds_every_place, leaving_racks }
 
@@ -63,12 +63,33 @@ pub fn find_stuck(coordinator: Coordinator) -> List<Stuck> {
   denied = find_denied(coordinator)
   if failures.drops.is_empty() { return denied }
 
+  prove every id: ShardId {
+    has_failing_drop(id, failures)
+      == (coordinator.cluster.unsettled.has(id)
+        and failures.has_undroppable(id, coordinator.cluster.shards[id]))
+  }
+
   listed = Set.of(denied.map(each => each.shard))
-  failing = coordinator.cluster.unsettled.keys()
-    .filter(
-      id => not listed.has(id) and failures.has_undroppable(id, coordinator.cluster.shards[id])
-    )
-    .map(id => Stuck { shard: id, reason: :drop_fails })
+  failing = coordinator.cluster.unsettled.filter_map(id => {
+    if listed.has(id) or not failures.has_undroppable(id, coordinator.cluster.shards[id]) {
+      return none
+    }
+
+    Stuck { shard: id, reason: :drop_fails }
+  })
+
+  prove every id: ShardId {
+    listed.has(id) == any stuck in denied { stuck.shard == id }
+  }
+
+  prove every stuck in failing { is_rightly_listed(stuck, coordinator) }
+  prove every id: ShardId {
+    if has_failing_drop(id, failures) and not listed.has(id) {
+      any stuck in failing { stuck.shard == id }
+    }
+  }
+
+  prove lists_the_stuck(denied + failing, coordinator)
   (denied + failing).sorted_by(each => each.shard)
 }
 

@@ -1,27 +1,18 @@
 // Promotes the copies that have arrived, and drops the ones that aren't wanted.
 
+import sorted { SortedMap }
 import /core/agenda { next_action }
 import /core/coordinator { Coordinator, only_ordered }
 import /core/host { full }
 import /core/shard { MachineId, Replica, Shard, ShardId, each_has_its_state }
 import /core/step { Step }
-import ./needs { awaits_drop, awaits_promote }
+import ./needs { awaits_drop, awaits_promote, can_promote, is_noticed, is_unwanted }
 
 // Orders the promotes and drops of the shards that are short, or else of those that aren't.
 pub fn tidy_shards(edit coordinator: Coordinator, are_short: Bool) {
   claim only_tidied(old coordinator, coordinator, are_short)
-  claim if coordinator.has_free_slot() {
-    every _, shard in coordinator.cluster.shards {
-      if shard.is_short() == are_short { not awaits_promote(shard) }
-    }
-  }
-
-  claim if coordinator.jobs.is_empty() {
-    every id, shard in coordinator.cluster.shards {
-      if shard.is_short() == are_short {
-        not awaits_drop(id, shard, coordinator.cluster, coordinator.failures)
-      }
-    }
+  claim every id, shard in coordinator.cluster.shards {
+    if shard.is_short() == are_short { is_seen_to(id, coordinator) }
   }
 
   while coordinator.has_free_slot() {
@@ -31,6 +22,15 @@ pub fn tidy_shards(edit coordinator: Coordinator, are_short: Bool) {
     step = first_step(coordinator, are_short) else return
     _ = coordinator.start(step)
   }
+}
+
+// No promote of the shard is left while a slot is free, nor any drop while nothing is running.
+spec fn is_seen_to(id: ShardId, coordinator: Coordinator) -> Bool {
+  shard = coordinator.cluster.shards.get(id) else return true
+  (if coordinator.has_free_slot() { not awaits_promote(shard) })
+    and if coordinator.jobs.is_empty() {
+      not awaits_drop(id, shard, coordinator.cluster, coordinator.failures)
+    }
 }
 
 // Promotes and drops were ordered, and only for shards that are short, or else that aren't.
@@ -44,8 +44,43 @@ spec fn only_tidied(was: Coordinator, now: Coordinator, are_short: Bool) -> Bool
 
 // An untidy shard is only passed over while a running copy reads the replica that's to be dropped.
 fn first_step(coordinator: Coordinator, are_short: Bool) -> Step? {
+  claim if result is some(step) {
+    coordinator.can_start(step)
+      and step.action is not :copy_from(_)
+      and coordinator.cluster.shards[step.shard].is_short() == are_short
+  } else {
+    every id, shard in coordinator.cluster.shards {
+      if shard.is_short() == are_short { is_seen_to(id, coordinator) }
+    }
+  }
+
+  prove every id: ShardId {
+    if coordinator.agenda.lists_untidy(id, are_short) {
+      coordinator.cluster.shards.get(id) is some(shard) and shard.is_short() == are_short
+    } else {
+      coordinator.cluster.shards.get(id)?.is_short() != are_short or is_seen_to(id, coordinator)
+    }
+  } by {
+    is_noticed(id, coordinator)
+  }
+
   agenda = coordinator.agenda
-  for entry in (if are_short { agenda.untidy_short.iter() } else { agenda.untidy_healthy.iter() }) {
+  if are_short {
+    first_among(agenda.untidy_short, coordinator)
+  } else {
+    first_among(agenda.untidy_healthy, coordinator)
+  }
+}
+
+fn first_among(ids: SortedMap<ShardId, ()>, coordinator: Coordinator) -> Step? {
+  proved require ids.is_valid()
+  claim if result is some(step) {
+    coordinator.can_start(step) and step.action is not :copy_from(_) and ids.has(step.shard)
+  } else {
+    every id: ShardId { not ids.has(id) or is_seen_to(id, coordinator) }
+  }
+
+  for entry in ids.iter() {
     if step_for(entry.key, coordinator) is some(step) { return step }
   }
 
@@ -54,8 +89,22 @@ fn first_step(coordinator: Coordinator, are_short: Bool) -> Step? {
 
 // A promote or a drop of the shard that can start at once.
 fn step_for(id: ShardId, coordinator: Coordinator) -> Step? {
+  claim if result is some(step) {
+    coordinator.can_start(step) and step.action is not :copy_from(_) and step.shard == id
+  } else {
+    is_seen_to(id, coordinator)
+  }
+
   shard = coordinator.cluster.shards[id]
-  for replica in shard.replicas {
+  proof each_has_its_state(shard)
+  for done, replica in shard.replicas {
+    invariant every each in shard.replicas[..done] {
+      (if coordinator.has_free_slot() { not can_promote(each, shard) })
+        and if coordinator.jobs.is_empty() {
+          not is_unwanted(each, id, shard, coordinator.cluster, coordinator.failures)
+        }
+    }
+
     action =
       next_action(replica, id, shard, coordinator.cluster, coordinator.failures) else continue
     step = Step { action, shard: id, machine: replica.machine }

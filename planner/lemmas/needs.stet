@@ -126,6 +126,62 @@ pub proof fn tests_agree(shard: Shard) {
   claim if needs_repair(shard) { shard.is_short() and not shard.is_in_order() }
 }
 
+// The agenda lists each shard that has a promote or a drop to be ordered, by whether it's short.
+pub proof fn is_noticed(id: ShardId, coordinator: Coordinator) {
+  spec cluster = coordinator.cluster
+
+  claim every are_short: Bool {
+    if coordinator.agenda.lists_untidy(id, are_short) {
+      cluster.shards.get(id) is some(shard) and shard.is_short() == are_short
+    }
+  }
+
+  claim if cluster.shards.get(id) is some(shard) {
+    is_tidy(id, shard, cluster, coordinator.failures)
+      or coordinator.agenda.lists_untidy(id, shard.is_short())
+  }
+
+  prove coordinator.agenda.is_right_for(id, cluster, coordinator.failures)
+  if cluster.shards.get(id) is some(shard) {
+    each_has_its_state(shard)
+    prove is_tidy(id, shard, cluster, coordinator.failures)
+      or is_untidy(id, shard, cluster, coordinator.failures)
+  }
+}
+
+// The backlog has each shard that could be given a copy if there were a place for it.
+pub proof fn is_queued(id: ShardId, coordinator: Coordinator) {
+  spec cluster = coordinator.cluster
+  spec shard = cluster.shards[id]
+  spec need = coordinator.agenda.backlog.needs.get(id)
+
+  require coordinator.agenda.pending.is_empty()
+
+  claim if need is some(found) { describes(found, id, cluster, coordinator.failures) }
+  claim (need is some(found) and found.lane.task == :repair and not found.lane.is_held)
+    == (cluster.shards.has(id)
+      and needs_repair(shard)
+      and has_reachable_source(shard, cluster)
+      and not has_hit_limit(id, coordinator.failures))
+  claim (need is some(found) and found.lane.task == :evacuation and not found.lane.is_held)
+    == (cluster.shards.has(id)
+      and needs_move(shard, cluster)
+      and not must_stay(shard, cluster)
+      and not has_hit_limit(id, coordinator.failures))
+
+  prove coordinator.agenda.is_right_for(id, cluster, coordinator.failures)
+  if cluster.shards.has(id) {
+    tests_agree(shard)
+    pins_agree(shard, cluster)
+    prove is_placed(shard, cluster.machines)
+    prove every replica in shard.replicas {
+      cluster.must_leave(shard, replica.machine) == is_leaving(replica.machine, shard, cluster)
+    }
+
+    prove shard.is_settled() == shard.is_in_order()
+  }
+}
+
 // So do its tests of what maintenance allows.
 pub proof fn pins_agree(shard: Shard, cluster: Cluster) {
   claim cluster.maintenance.pins(shard) == must_stay(shard, cluster)
