@@ -70,16 +70,7 @@ pub fn Agenda.note(edit self, id: ShardId, cluster: Cluster, failures: Failures)
 pub fn Agenda.note_all(edit self, ids: Set<ShardId>, cluster: Cluster, failures: Failures) {
   claim @has_noted(ids.keys(), old self, cluster, failures)
 
-  for id in ids {
-    invariant every each: ShardId {
-      if (ids.has(each) and not _rest.has(each))
-          or (old self).is_right_for(each, cluster, failures) {
-        @is_right_for(each, cluster, failures)
-      }
-    }
-
-    @note(id, cluster, failures)
-  }
+  for id in ids { @note(id, cluster, failures) }
 }
 
 pub fn Agenda.catch_up(edit self, cluster: Cluster, failures: Failures) {

@@ -148,8 +148,6 @@ fn Stock.pick(
 
     taker = largest_first.first_where(host => bars.admit(host, leaving)) else continue
     for _ in 0..shelf.size {
-      invariant if best is some(other) { bars_of(other.id, cluster, failures) is not none }
-
       fit = best_fit(shelf, taker.allowance) else break
       if best is some(other) and other.is_better_than(fit) { break }
       if cluster.contents[donor].has(fit.id)

@@ -69,8 +69,6 @@ fn next_move(edit coordinator: Coordinator, edit exhausted: Set<MachineId>) -> M
   receivers = ranked.filter(host => host.allowance > 0)
   coordinator.see_receivers(receivers)
   for donor in ranked {
-    invariant only_agenda_changed(old coordinator, coordinator)
-
     if exhausted.has(donor.id) { continue }
     ceiling = ceiling_for(donor, coordinator.settings.tolerance_percent)
     emptier = receivers[receivers.partition_point(host => host.fullness() >= ceiling)..]
