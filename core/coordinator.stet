@@ -21,6 +21,7 @@ import ./step {
   Job, Outcome, Step, StepId, only_copies_pair, only_copies_take_room, starts_safe, state_during,
   stays_safe,
 }
+import ./traffic { Traffic }
 
 pub data Settings {
   // The most steps that may be running at once.
@@ -37,6 +38,7 @@ pub type Coordinator {
   pub readonly cluster: Cluster,
   pub readonly jobs: List<Job> = [],  // Oldest first.
   next_id: Int = 1,
+  traffic: Traffic = Traffic {},
   pub readonly failures: Failures = Failures {},
   pub readonly agenda: Agenda = Agenda.new(),
   // The machine that each move under way is meant to relieve. No safety rule depends on it.
@@ -76,6 +78,9 @@ pub type Coordinator {
   }
   claim every method except [add_machine, remove_machine, set_maintenance, clear] {
     identical(@cluster.maintenance, old @cluster.maintenance)
+  }
+  claim every machine: MachineId {
+    @traffic.count(machine) == @jobs.count(job => job.step.is_copy_on(machine))
   }
   claim @jobs.size <= @settings.max_steps
   claim every machine: MachineId {
@@ -432,6 +437,7 @@ export fn Coordinator.finish(edit self, id: StepId, outcome: Outcome) fails Prob
 
   at = @jobs.find_where(job => job.id == id) else fail :unknown_step
   job = @jobs.remove(at)
+  @traffic.add(job.step, -1)
 
   @failures.note(job, outcome)
 
@@ -571,6 +577,7 @@ pub fn Coordinator.start(edit self, step: Step) -> Bool {
   proof only_copies_take_room(was, @cluster, step)
   proof only_copies_pair(was, @cluster, step)
   @jobs.push(ordered)
+  @traffic.add(step, 1)
   @next_id += 1
   true
 }
@@ -658,7 +665,9 @@ pub fn Coordinator.has_free_slot(self) -> Bool { @jobs.size < @settings.max_step
 
 // The number of copies that a machine is sending or receiving.
 pub fn Coordinator.copies_on(self, machine: MachineId) -> Int {
-  @jobs.count(job => job.step.is_copy_on(machine))
+  claim result == @jobs.count(job => job.step.is_copy_on(machine))
+
+  @traffic.count(machine)
 }
 
 pub fn Coordinator.is_busy(self, machine: MachineId) -> Bool {

@@ -57,7 +57,20 @@ fn has_waiting_promote(coordinator: Coordinator) -> Bool {
     is_noticed(id, coordinator)
   }
 
+  prove every id, shard in coordinator.cluster.shards {
+    is_short(id, coordinator.cluster) == shard.is_short()
+  }
+
   for entry in coordinator.agenda.untidy_short.iter() {
+    // This keeps the proof well within the prover's limits.
+    invariant every id, shard in coordinator.cluster.shards {
+      if shard.is_short()
+          and awaits_promote(shard)
+          and not has_hit_limit(id, coordinator.failures) {
+        any left in _rest.remaining() { left.key == id }
+      }
+    }
+
     if is_ready_to_promote(entry.key, coordinator) { return true }
   }
 
