@@ -143,7 +143,7 @@ fn is_best_source(replica: Replica, id: ShardId, cluster: Cluster, failures: Fai
 }
 
 // The lane that a shard begins in, if it belongs in the backlog.
-pub fn lane_for(id: ShardId, cluster: Cluster, failures: Failures) -> Lane? {
+fn lane_for(id: ShardId, cluster: Cluster, failures: Failures) -> Lane? {
   shard = try cluster.shards.get(id)
   if shard.complete_count() == 0 or failures.is_at_limit(id) { return none }
 

@@ -3,7 +3,7 @@
 // A shard that a plan has to pass over is set aside in a lane, with the others that wait for the
 // same things. A later plan can then pass over the whole lane at once.
 
-import sorted { SortedMap }
+import sorted { Iter, SortedMap }
 import ./shard { ByteCount, MachineId, RackId, ShardId }
 
 // An evacuation moves a shard off a machine that it has to leave, or out of a shared rack.
@@ -34,6 +34,17 @@ type Queue { places: SortedMap<(Int, ShardId), ()> = SortedMap.new() }
 type Rank = (Int, (Int, ShardId))
 
 fn place_of(size: Int, id: ShardId = ShardId(0)) -> (Int, ShardId) { (-size, id) }
+
+// The shards that are no larger than the limit, in order.
+fn Queue.up_to(self, limit: Int) -> Iter<(Int, ShardId), ()> {
+  claim result.is_valid() and not result.is_reversed()
+  claim every entry in result.entries() { @places.has(entry.key) and -entry.key.0 <= limit }
+  claim every entry in @places.entries() {
+    -entry.key.0 > limit or any left in result.entries() { left.key == entry.key }
+  }
+
+  @places.iter().at_least(place_of(limit))
+}
 
 pub type Backlog {
   pub readonly needs: Map<ShardId, Need> = Map(),
@@ -125,7 +136,7 @@ fn largest_size(queue: Queue, limit: ByteCount) -> Int? {
     if -entry.key.0 <= limit { result is some(size) and -entry.key.0 <= size }
   }
 
-  queue.places.iter().at_least(place_of(limit)).next().map(entry => -entry.key.0)
+  queue.up_to(limit).next().map(entry => -entry.key.0)
 }
 
 // The queue's first shard that's within the limit and is ready, unless it comes after the best.
@@ -145,7 +156,7 @@ fn first_ready(
     every entry in queue.places.entries() { -entry.key.0 > limit or not is_ready(entry.key.1) }
   }
 
-  for entry in queue.places.iter().at_least(place_of(limit)) {
+  for entry in queue.up_to(limit) {
     invariant every each in queue.places.entries() {
       -each.key.0 > limit
         or not is_ready(each.key.1)

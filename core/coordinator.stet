@@ -14,7 +14,8 @@ import ./host { Host }
 import ./problem { Problem }
 import ./safety {
   arrivals_are_apart, arrives_apart, does_no_harm, holds_its_contents, is_attended, is_booked,
-  is_spared, no_new_arrivals, only_replaces, safe_is_harmless, waits_for_maintenance,
+  is_spared, no_new_arrivals, only_replaces, safe_is_harmless, stays_attended,
+  waits_for_maintenance,
 }
 import ./shard { ByteCount, MachineId, Positive, RackId, ShardId }
 import ./step {
@@ -574,6 +575,7 @@ pub fn Coordinator.start(edit self, step: Step) -> Bool {
 
   // These steps keep the proof well within the prover's limits.
   proof arrives_apart(@jobs, was, @cluster, ordered)
+  proof stays_attended(@jobs, was, @cluster, ordered)
   proof only_copies_take_room(was, @cluster, step)
   proof only_copies_pair(was, @cluster, step)
   @jobs.push(ordered)

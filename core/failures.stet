@@ -71,8 +71,6 @@ pub fn Failures.shards(self) -> Set<ShardId> {
   Set.of(@steps.keys() + @drops.keys().map(((shard, _)) => shard))
 }
 
-pub fn Failures.has_any(self, shard: ShardId) -> Bool { @steps.has(shard) }
-
 // Whether the shard has failed too often to get a new copy.
 pub fn Failures.is_at_limit(self, shard: ShardId) -> Bool {
   @steps.get(shard) is some(failed) and failed.size >= failure_limit

@@ -222,6 +222,13 @@ pub proof fn spared_leaves_enough(machine: MachineId, jobs: [Job], cluster: Clus
   }
 }
 
+// A step's own job attends the replica that it changes.
+pub proof fn stays_attended(jobs: [Job], was: Cluster, now: Cluster, job: Job) {
+  require is_attended(jobs, was)
+  require now.is_update_of(was, job.step.shard, job.step.machine, state_during(job.step.action))
+  claim is_attended(jobs + [job], now)
+}
+
 pub proof fn no_new_arrivals(jobs_before: [Job], was: Cluster, jobs: [Job], now: Cluster) {
   require arrivals_are_apart(jobs_before, was)
   require every id: ShardId {

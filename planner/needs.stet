@@ -4,7 +4,7 @@
 
 part lemmas/needs
 
-import /core/agenda { describes, is_untidy, lane_for }
+import /core/agenda { describes, is_untidy }
 import /core/changes { has_hit_drop_limit, has_hit_limit, only_cleared }
 import /core/cluster { Cluster, Machine, is_placed }
 import /core/coordinator { Coordinator, only_maintenance_changed, only_ordered }

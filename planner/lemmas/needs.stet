@@ -62,6 +62,8 @@ pub proof fn frees_no_repair(was: Coordinator, now: Coordinator, id: ShardId) {
     (if is_idle(machine, now) { is_idle(machine, was) })
       and (now.cluster.machines.get(machine) == was.cluster.machines.get(machine)
         or is_idle(machine, was))
+  } by {
+    only_gets_busier(machine, was, now)
   }
 
   if now.cluster.shards.get(id) == was.cluster.shards.get(id) and is_ready_for_repair(id, now) {
@@ -81,6 +83,19 @@ pub proof fn frees_no_repair(was: Coordinator, now: Coordinator, id: ShardId) {
 
     prove has_idle_place(id, was)
   }
+}
+
+// A machine that a step was ordered to was idle until then.
+proof fn only_gets_busier(machine: MachineId, was: Coordinator, now: Coordinator) {
+  require now.settings == was.settings and was.jobs.is_prefix_of(now.jobs)
+  claim if is_idle(machine, now) { is_idle(machine, was) }
+  claim every i in was.jobs.size..now.jobs.size {
+    if now.jobs[i].step.action is :copy_from(_) and now.jobs[i].step.machine == machine {
+      is_idle(machine, was)
+    }
+  }
+
+  prove now.jobs == was.jobs + now.jobs[was.jobs.size..]
 }
 
 pub proof fn frees_no_repairs(was: Coordinator, now: Coordinator) {
@@ -115,6 +130,12 @@ proof fn blocks_no_repair(was: Coordinator, now: Coordinator) {
     if needs_repair(shard) and may_be_copied(id, was) { may_be_copied(id, now) }
   } by {
     tests_agree(shard)
+
+    // This step keeps the proof well within the prover's limits.
+    prove every machine, _ in was.cluster.machines {
+      is_candidate(machine, shard, now.cluster) == is_candidate(machine, shard, was.cluster)
+    }
+
     prove has_place(shard, now.cluster, :reachable)
   }
 }
@@ -218,11 +239,6 @@ pub proof fn frees_no_evacuation(was: Coordinator, now: Coordinator) {
   claim every i in was.jobs.size..now.jobs.size { not can_evacuate(now.jobs[i].step.shard, now) }
 
   unsettles(was, now)
-}
-
-pub proof fn still_needs_move(was: Coordinator, now: Coordinator, shard: Shard) {
-  require only_ordered(was, now) and needs_move(shard, was.cluster)
-  claim needs_move(shard, now.cluster)
 }
 
 proof fn unsettles(was: Coordinator, now: Coordinator) {
