@@ -313,9 +313,10 @@ export fn Coordinator.set_retiring(edit self, id: MachineId, is_retiring: Bool) 
       and is_reviewed(old @jobs, @jobs, @cluster)
   }
 
+  is_repeat = @cluster.machines.get(id)?.is_retiring == is_retiring
   @cluster.set_retiring(id, is_retiring)
   proof stays_right(@agenda, old @cluster, old @failures, @cluster, @failures)
-  @agenda.file_all(@cluster.contents[id], @cluster, @failures)
+  if not is_repeat { @agenda.file_all(@cluster.contents[id], @cluster, @failures) }
   cancel_unsafe(edit @jobs, @cluster)
 }
 
