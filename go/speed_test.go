@@ -1,3 +1,7 @@
+//go:build !race
+
+// These tests compare times, which the race detector would distort.
+
 package shardmove
 
 import (
