@@ -57,6 +57,8 @@
   while the machine is down.
 - Shards with the fewest copies, counting those on the way, are repaired first, and the largest
   among those. No move is made just to clear room for one.
+- Among promotes or drops that are equally urgent, and among shards of one size that have to move,
+  the lowest shard id goes first.
 - A stuck shard doesn't hold up moves, unless the steps under way might clear room for it on a
   move's target. Any move then waits for a repair, and evening out also waits for a shard that has
   to leave a retiring machine or a shared rack. A shard with five failures holds up no move at all,

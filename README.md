@@ -197,9 +197,9 @@ that it stops a canceled step in time.
 - Only a copy that has arrived is promoted.
 - Neither its machine nor its source is away.
 
-It's also proved that a shard gets no new copy while it has five failures, that the running steps,
-canceled or not, never exceed `MaxSteps`, nor a machine's copies `MaxCopiesPerMachine`, and that no
-two share an id or change the same copy.
+It's also proved that a shard gets no new copy while it has five failures, that a copy gets no drop
+while it has five failed ones, that the running steps, canceled or not, never exceed `MaxSteps`, nor
+a machine's copies `MaxCopiesPerMachine`, and that no two share an id or change the same copy.
 
 **Clearing does no harm.** With all the machines that a plan clears switched off, each of their
 shards has a complete copy on a machine that isn't away, and is at most one short on those machines.
@@ -212,8 +212,8 @@ changes nothing. One that's accepted records what it says, leaves the other mach
 copies alone, and cancels just the steps that would now do harm (core/coordinator.stet). So a step
 that failed leaves only a partial copy, and so does a copy whose source was reported damaged while
 it ran. If the damage is reported after that, the new copy still counts as good. It's proved which
-outcomes count as failures, which reports forget them, and that `RetryFailed` changes nothing else.
-`SetMaintenance` changes only that machine's maintenance.
+outcomes count as failures or as failed drops, which reports forget them, and that `RetryFailed`
+changes nothing else. `SetMaintenance` changes only that machine's maintenance.
 
 **A removed shard is gone.** It's proved that `RemoveShard` leaves the shard unknown, with no
 copies, no failures and no space on any machine, and that it changes no running step, nor any other
@@ -244,10 +244,10 @@ of the rules on what goes first. These are proved of `Plan` (shardmove.stet):
 None of this proves that a repair ever gets its turn.
 
 **The queries show the books.** It's proved that `Stuck` lists just the shards that need another
-copy and can't be given one, each with its true reason, and that `Copies` lists just a shard's
-copies. `Usage` is proved to give the right bytes, and to show no copies just when the machine has
-none. `Maintenance` is proved to list just the machines that are waiting or away, and just the
-shards that hold each waiting one.
+copy and can't be given one, or have a copy with five failed drops, each with its true reason, and
+that `Copies` lists just a shard's copies. `Usage` is proved to give the right bytes, and to show no
+copies just when the machine has none. `Maintenance` is proved to list just the machines that are
+waiting or away, and just the shards that hold each waiting one.
 
 **Only tested:**
 - That the work as a whole ends, however many copies, promotes and drops fail.
@@ -257,32 +257,52 @@ shards that hold each waiting one.
   drops come first. Another shard's drop waits its turn, even if a repair needs the room.
 - That evening out avoids a target that has failed, and that neither a move within a rack nor a
   shard that keeps failing holds it up.
-- That a move doesn't take room that the steps under way are clearing for a more urgent shard.
+- That a move doesn't take room that the steps under way are clearing for a more urgent shard, nor
+  wait for room that's held by a copy that can't be dropped.
 - That machines are cleared in the order of asking, and that copies that are away don't count in the
   order among repairs.
 - That progress reports change no plan.
-- Which error a refusal gives, the order of the lists, `Running`, and the exact count in `Usage`.
+- Which error a refusal gives, the order of the lists, that `Stuck` lists no shard twice, `Running`,
+  and the exact count in `Usage`.
+- How long planning takes.
 - The Go package, including calls from several goroutines at once.
 
-tests/world.tests plays random failures, both passing and lasting, and random maintenance and
-removals, against its own record of the disks.
+tests/world.tests plays random failures of copies, promotes and drops, both passing and lasting, and
+random maintenance and removals, against its own record of the disks.
 
 **Checked at run time:** indexes, lookups and sums. A failed check, like a lack of memory, closes
 the Coordinator with `ErrAborted`. The proofs of what a call does cover only the calls that don't
 end so.
 
 ## Speed
-With 1,000 machines and a million shards, it took 500 to 800 MB. A plan of 16 steps took 1 to 10 ms,
-or 30 ms after a rack was lost. With just three racks, it took 80 ms while a new machine was filled,
-as it searches the fuller machines in the other racks first. The slowest, at about a second,
-searches a cluster where nothing can move. To measure it, run this in go/:
+A plan takes its work from indexes that the reports keep up to date, so planning a whole job takes
+time roughly in proportion to its steps. A machine that fails its steps adds steps, but each costs
+about the same. A plan does look at every machine.
+
+With a million shards and `MaxSteps` of 16, the library took 500 to 900 MB, and 5 s to be told of
+them. Most plans took under 2 ms. These are the times for whole jobs, with their reports:
+
+| Job | Machines | Time |
+|---|---|---|
+| Repair a lost machine | 12 | 2 s |
+| Fill a new machine | 12 | 5 s |
+| Lower every shard's required count | 1,000 | 5 s |
+| Retire a rack of 40 | 1,000 | 8 s |
+| Remove 100,000 shards | 1,000 | 0.2 s |
+
+Some calls cost more:
+- A plan looks at all of a machine's shards the first time that it tries to relieve that machine,
+  which took 160 ms for 250,000. The first to find that nothing can move took about a second, and
+  the first to find that no shard can be repaired about 3 s. Later plans don't repeat that.
+- Adding, removing or retiring a machine, or changing its maintenance, takes up to about 1 ms for
+  every 1,000 copies on it.
+- With all 1,000 machines waiting, a plan and its reports took about 150 ms, and `Maintenance` about
+  2 s, as it looks at every copy on them.
+- Shards that have to wait are passed over in groups, by the racks and machines that they wait for.
+  There are at most 10,000 groups, and shards that fit none are passed over one by one.
+- Keep `MaxSteps` small: a plan of repairs slows with its square, to about a second for 2,000 steps.
+
+To measure it, run these in go/:
 
     go test -v -run Large -shards 1000000
-
-While any machine is waiting, a plan also passes over all the shards, which adds about 10 ms. With
-all 1,000 waiting, a plan took about 120 ms, and `Maintenance` about 2 s, as it looks at every copy
-on them. Shards that maintenance keeps in place are searched like any others that can't move.
-
-Removing 100,000 of the million shards took about 0.2 s.
-
-Keep `MaxSteps` small: a plan of repairs slows with its square, to about 2 s for 2,000 steps.
+    go test -v -run 'Quickly|Grows|Slows'
