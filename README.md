@@ -293,7 +293,7 @@ them. Most plans took under 2 ms. These are the times for whole jobs, with their
 Some calls cost more:
 - A plan looks at all of a machine's shards the first time that it tries to relieve that machine,
   which took 160 ms for 250,000. The first to find that nothing can move took about a second, and
-  the first to find that no shard can be repaired about 3 s. Later plans don't repeat that.
+  the first to find that no shard can be repaired about 2 s. Later plans don't repeat that.
 - Adding, removing or retiring a machine, or changing its maintenance, takes up to about 1 ms for
   every 1,000 copies on it.
 - With all 1,000 machines waiting, a plan and its reports took about 150 ms, and `Maintenance` about
