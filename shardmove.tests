@@ -1,12 +1,10 @@
 import ./core/coordinator { Settings }
 import ./core/fixtures {
-  add_machine, add_shard, copy_step, drop_step, finish_all, promote_step, roomy, used,
+  add_machine, add_shard, copy_step, drop_step, finish_all, promote_step, report, roomy, used,
   with_machines,
 }
-import ./core/cluster { Holding }
-import ./core/shard { MachineId, ShardId }
-import ./planner/stuck { Stuck }
-import ./tests/controller { next_steps, one_at_a_time, settle }
+import ./core/shard { MachineId }
+import ./tests/controller { next_steps, one_at_a_time, settle, states, stuck }
 
 test "a missing copy goes to the emptiest machine in a rack that the shard isn't in" {
   var coordinator = with_machines([11, 12, 21, 31])
@@ -78,7 +76,7 @@ test "the drop that clears a repair's way gets the last free slot ahead of a hea
   // Shard 2 has a spare copy, and shard 3 has a damaged one in the only rack that it could use.
   add_shard(edit coordinator, 2, 10, 1, [11, 21])
   add_shard(edit coordinator, 3, 10, 2, [11])
-  coordinator.report_copy(MachineId(21), Holding { shard: ShardId(3), condition: :partial })
+  report(edit coordinator, 3, 21, :partial)
   expect next_steps(edit coordinator) == [drop_step(3, 21)]
 }
 
@@ -125,7 +123,7 @@ test "a copy of a damaged source doesn't take the place of a good one" {
   expect next_steps(edit coordinator) == [copy_step(1, 11, 21)]
 
   // The copy ends before any plan can list its cancel.
-  coordinator.report_copy(MachineId(11), Holding { shard: ShardId(1), condition: :partial })
+  report(edit coordinator, 1, 11, :partial)
   finish_all(edit coordinator)
 
   add_machine(edit coordinator, 31, [1])
@@ -163,7 +161,7 @@ test "a damaged source isn't dropped until the copy that was reading it has stop
   var coordinator = with_machines([11, 21, 31])
   add_shard(edit coordinator, 1, 30, 3, [11, 21])
   expect next_steps(edit coordinator) == [copy_step(1, 11, 31)]
-  coordinator.report_copy(MachineId(11), Holding { shard: ShardId(1), condition: :partial })
+  report(edit coordinator, 1, 11, :partial)
   expect next_steps(edit coordinator).is_empty()
   finish_all(edit coordinator, :skipped)
   expect next_steps(edit coordinator) == [drop_step(1, 11), copy_step(1, 21, 31)]
@@ -172,7 +170,7 @@ test "a damaged source isn't dropped until the copy that was reading it has stop
 test "a damaged copy is kept if it's all that's left" {
   var coordinator = with_machines([11, 21])
   add_shard(edit coordinator, 1, 30, 1, [11])
-  coordinator.report_copy(MachineId(11), Holding { shard: ShardId(1), condition: :partial })
+  report(edit coordinator, 1, 11, :partial)
   expect settle(edit coordinator).is_empty()
 }
 
@@ -190,7 +188,7 @@ test "a retiring machine is emptied by copy, promote and drop, largest shard fir
     drop_step(1, 11),
   ]
   expect usage_of(coordinator, MachineId(11)) == Usage { capacity: 100, used: 0, copies: 0 }
-  expect copies_of(coordinator, ShardId(1)).map(replica => u64(replica.machine)) == [21, 31]
+  expect states(coordinator, 1) == [(21, :complete), (31, :complete)]
 }
 
 test "two copies that were found in one rack are spread out" {
@@ -215,7 +213,7 @@ test "a move doesn't take the room that a drop is clearing for a repair" {
   add_shard(edit coordinator, 1, 80, 2, [11])
   add_shard(edit coordinator, 2, 60, 1, [12])
   add_shard(edit coordinator, 3, 30, 1, [12])
-  coordinator.report_copy(MachineId(21), Holding { shard: ShardId(2), condition: :partial })
+  report(edit coordinator, 2, 21, :partial)
   coordinator.set_retiring(MachineId(12), each(false, true))
 
   // Shard 3 fits on 21 at once, and shard 1 only after the drop. They don't both fit.
@@ -227,7 +225,7 @@ test "evening out doesn't take the room that a drop is clearing for a retiring m
   add_shard(edit coordinator, 1, 80, 1, [11])
   add_shard(edit coordinator, 2, 60, 1, [12])
   add_shard(edit coordinator, 3, 30, 1, [12])
-  coordinator.report_copy(MachineId(21), Holding { shard: ShardId(2), condition: :partial })
+  report(edit coordinator, 2, 21, :partial)
   coordinator.set_retiring(MachineId(11), true)
   _ = settle(edit coordinator)
   expect used(coordinator, 11) == 0
@@ -257,7 +255,7 @@ test "a move only waits if the repair could use its target once the drop is done
   add_shard(edit coordinator, 1, size, 2, [u64(holder)])
   add_shard(edit coordinator, 2, 60, 1, [12])
   add_shard(edit coordinator, 3, 30, 1, [12])
-  coordinator.report_copy(MachineId(21), Holding { shard: ShardId(2), condition: :partial })
+  report(edit coordinator, 2, 21, :partial)
   expect next_steps(edit coordinator).has(copy_step(3, 12, 21)) != must_wait
 }
 
@@ -302,10 +300,10 @@ test "the shards that can't be put right are listed, each with its reason" {
   add_shard(edit coordinator, 5, 10, 1, [11])
   coordinator.set_retiring(MachineId(11), true)
   expect stuck_shards(coordinator) == [
-    Stuck { shard: ShardId(1), reason: :no_complete_copy },
-    Stuck { shard: ShardId(2), reason: :no_free_rack },
-    Stuck { shard: ShardId(3), reason: :no_room },
-    Stuck { shard: ShardId(4), reason: :no_room },  // It could move to 12, but that's full.
+    stuck(1, :no_complete_copy),
+    stuck(2, :no_free_rack),
+    stuck(3, :no_room),
+    stuck(4, :no_room),  // It could move to 12, but that's full.
   ]
 }
 

@@ -1,6 +1,6 @@
 import ./cluster { Condition }
 import ./fixtures {
-  add_machine, add_shard, copy_step, drop_step, finish_all, promote_step, roomy, used,
+  add_machine, add_shard, copy_step, drop_step, finish_all, promote_step, report, roomy, used,
   with_machines,
 }
 
@@ -114,10 +114,9 @@ type Upset =
 
 test "a copy is canceled once it can't be finished safely" {
   var coordinator = while_copying()
-  damaged = Holding { shard: ShardId(1), condition: :partial }
   match each(Upset.all) {
     :source_down => coordinator.remove_machine(MachineId(11))
-    :source_damaged => coordinator.report_copy(MachineId(11), damaged)
+    :source_damaged => report(edit coordinator, 1, 11, :partial)
     :target_down => coordinator.remove_machine(MachineId(31))
     :target_retires => coordinator.set_retiring(MachineId(31), true)
     :target_shrinks => coordinator.set_capacity(MachineId(31), 29)
@@ -189,8 +188,7 @@ test "a replacement's copy or promote is canceled by a third copy, and not by th
   match each(Condition.all) {
     :complete => coordinator.set_shard(ShardId(1), 40, 2)
     :missing => coordinator.remove_machine(MachineId(11))
-    :partial =>
-      coordinator.report_copy(MachineId(11), Holding { shard: ShardId(1), condition: :partial })
+    :partial => report(edit coordinator, 1, 11, :partial)
   }
 
   expect not coordinator.jobs[0].is_canceled

@@ -1,6 +1,6 @@
 // Short ways for tests to describe a cluster and its steps.
 
-import ./cluster { Holding }
+import ./cluster { Condition, Holding }
 import ./coordinator { Coordinator, NewMachine, Settings }
 import ./shard { MachineId, RackId, ShardId }
 import ./step { Outcome, Step }
@@ -15,9 +15,14 @@ pub fn with_machines(ids: [u64], settings: Settings = roomy) -> Coordinator {
 }
 
 // Adds a machine that has complete copies of these shards.
-pub fn add_machine(edit coordinator: Coordinator, id: u64, shards: [u64] = []) {
+pub fn add_machine(
+  edit coordinator: Coordinator,
+  id: u64,
+  shards: [u64] = [],
+  is_away: Bool = false,
+) {
   coordinator.add_machine(
-    NewMachine { id: MachineId(id), rack: RackId(id / 10), capacity: 100 },
+    NewMachine { id: MachineId(id), rack: RackId(id / 10), capacity: 100, is_away },
     shards.map(shard => Holding { shard: ShardId(shard), condition: :complete }),
   )
 }
@@ -25,12 +30,11 @@ pub fn add_machine(edit coordinator: Coordinator, id: u64, shards: [u64] = []) {
 // Adds a shard that has complete copies on these machines.
 pub fn add_shard(edit coordinator: Coordinator, id: u64, size: Int, required: Int, on: [u64]) {
   coordinator.set_shard(ShardId(id), size, required)
-  for machine in on {
-    coordinator.report_copy(MachineId(machine), Holding {
-      shard: ShardId(id),
-      condition: :complete,
-    })
-  }
+  for machine in on { report(edit coordinator, id, machine, :complete) }
+}
+
+pub fn report(edit coordinator: Coordinator, shard: u64, on: u64, condition: Condition) {
+  coordinator.report_copy(MachineId(on), Holding { shard: ShardId(shard), condition })
 }
 
 pub fn copy_step(shard: u64, from: u64, to: u64) -> Step {

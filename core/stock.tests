@@ -1,9 +1,11 @@
 // Compares each pick with a plain search of the donor's shards, while everything keeps changing.
 
 import random
-import ./cluster { Condition, Holding }
+import ./cluster { Condition }
 import ./coordinator { Coordinator }
-import ./fixtures { add_machine, add_shard, copy_step, drop_step, finish_all, with_machines }
+import ./fixtures {
+  add_machine, add_shard, copy_step, drop_step, finish_all, report, with_machines,
+}
 import ./host { full }
 
 const machines: List<u64> = [11, 12, 21, 22, 31, 41]
@@ -47,10 +49,7 @@ fn change_books(edit coordinator: Coordinator, edit rng: random.Rng) {
     1 => coordinator.set_shard(ShardId(id), rng.below(12), max(1, shard.replicas.size))
     2 => coordinator.set_maintenance(MachineId(machine), rng.below(4) == 0)
     3 => coordinator.retry_failed()
-    4 => {
-      condition = Condition.all[rng.below(3)]
-      coordinator.report_copy(MachineId(machine), Holding { shard: ShardId(id), condition })
-    }
+    4 => report(edit coordinator, id, machine, Condition.all[rng.below(3)])
     5 => {
       held = coordinator.cluster.contents[MachineId(machine)].map(each => u64(each))
       coordinator.remove_machine(MachineId(machine))

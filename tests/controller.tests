@@ -1,11 +1,21 @@
-// Short ways for tests to ask for plans and carry them out.
+// Short ways for tests to ask for plans, carry them out, and read what the queries show.
 
 import /core/coordinator { Coordinator, Settings }
+import /core/shard { ReplicaState, ShardId }
 import /core/step { Step }
-import /shardmove { plan }
+import /planner/stuck { Obstacle, Stuck }
+import /shardmove { copies_of, plan }
 
 pub const one_at_a_time = Settings { max_steps: 1, max_copies_per_machine: 1 }
 pub const usual = Settings { max_steps: 4, max_copies_per_machine: 2, tolerance_percent: 5 }
+pub const no_evening_out = Settings { ..usual, tolerance_percent: 100 }
+
+pub fn stuck(shard: u64, reason: Obstacle) -> Stuck { Stuck { shard: ShardId(shard), reason } }
+
+// Each machine that has a copy of the shard, and that copy's state.
+pub fn states(coordinator: Coordinator, shard: u64) -> List<(u64, ReplicaState)> {
+  copies_of(coordinator, ShardId(shard)).map(each => (u64(each.machine), each.state))
+}
 
 pub fn next_steps(edit coordinator: Coordinator) -> List<Step> {
   plan(edit coordinator).start.map(job => job.step)

@@ -1,34 +1,24 @@
 // What happens when drops fail.
 
-import /core/cluster { Condition, Holding }
-import /core/coordinator { Coordinator, Settings }
+import /core/cluster { Condition }
+import /core/coordinator { Coordinator }
 import /core/fixtures {
-  add_machine, add_shard, copy_step, drop_step, finish_all, promote_step, used, with_machines,
+  add_machine, add_shard, copy_step, drop_step, finish_all, promote_step, report, used,
+  with_machines,
 }
-import /core/shard { MachineId, ReplicaState, ShardId }
+import /core/shard { MachineId, ShardId }
 import /core/step { Outcome }
-import /planner/stuck { Obstacle, Stuck }
-import /shardmove { copies_of, stuck_shards }
-import ./controller { next_steps, settle, settle_failing, usual }
+import /shardmove { stuck_shards }
+import ./controller { next_steps, no_evening_out, settle, settle_failing, states, stuck }
 
-const no_evening_out = Settings { ..usual, tolerance_percent: 100 }
-
-fn stuck(shard: Int, reason: Obstacle) -> Stuck { Stuck { shard: ShardId(u64(shard)), reason } }
-
-fn report(edit coordinator: Coordinator, shard: u64, on: u64, condition: Condition) {
-  coordinator.report_copy(MachineId(on), Holding { shard: ShardId(shard), condition })
-}
+const twenty_ids = List.filled_by(20, id => u64(id))
 
 // Every machine holds 1,000 bytes. Machine 11 has the only copy of 20 shards of 10 bytes.
 fn twenty_shards(machines: [u64], required: Int) -> Coordinator {
   var coordinator = with_machines(machines, no_evening_out)
   for id in machines { coordinator.set_capacity(MachineId(id), 1000) }
-  for id in 0..20 { add_shard(edit coordinator, u64(id), 10, required, [11]) }
+  for id in twenty_ids { add_shard(edit coordinator, id, 10, required, [11]) }
   coordinator
-}
-
-fn states(coordinator: Coordinator, shard: Int) -> List<(u64, ReplicaState)> {
-  copies_of(coordinator, ShardId(u64(shard))).map(each => (u64(each.machine), each.state))
 }
 
 test "a retiring machine whose drops all fail still has every shard copied off" {
@@ -38,12 +28,12 @@ test "a retiring machine whose drops all fail still has every shard copied off" 
   expect steps.size == 140
   expect steps.count(step => step.action == :promote) == 20
   expect steps.count(step => step.action == :drop) == 100
-  for id in 0..20 {
+  for id in twenty_ids {
     expect states(coordinator, id) == [(11, :partial), (21, :complete)]
   }
 
   expect used(coordinator, 11) == 200
-  expect stuck_shards(coordinator) == List.filled_by(20, id => stuck(id, :drop_fails))
+  expect stuck_shards(coordinator) == twenty_ids.map(id => stuck(id, :drop_fails))
 
   is_retried = each(true, false)
   if is_retried { coordinator.retry_failed() } else { coordinator.remove_machine(MachineId(11)) }
@@ -56,12 +46,12 @@ test "a target that fails its drops too doesn't stop the repairs" {
   var coordinator = twenty_shards([11, 21, 31], 2)
   coordinator.set_capacity(MachineId(21), 100_000)
   _ = settle_failing(edit coordinator, step => step.machine == MachineId(21))
-  for id in 0..20 {
+  for id in twenty_ids {
     expect states(coordinator, id).filter(each => each != (21, :partial))
       == [(11, :complete), (31, :complete)]
   }
 
-  left = List.filled_by(20, id => id).filter(id => states(coordinator, id).has((21, :partial)))
+  left = twenty_ids.filter(id => states(coordinator, id).has((21, :partial)))
   expect not left.is_empty()
   expect stuck_shards(coordinator) == left.map(id => stuck(id, :drop_fails))
 }
@@ -70,16 +60,14 @@ test "a copy that can't be dropped keeps its rack until its machine is removed" 
   var coordinator = twenty_shards([11, 21, 22], 2)
   coordinator.set_capacity(MachineId(21), 100_000)
   _ = settle_failing(edit coordinator, step => step.machine == MachineId(21))
-  left = List
-    .filled_by(20, id => id)
-    .filter(id => states(coordinator, id) != [(11, :complete), (22, :complete)])
+  left = twenty_ids.filter(id => states(coordinator, id) != [(11, :complete), (22, :complete)])
   expect not left.is_empty()
   expect left.all(id => states(coordinator, id) == [(11, :complete), (21, :partial)])
   expect stuck_shards(coordinator) == left.map(id => stuck(id, :no_free_rack))
 
   coordinator.remove_machine(MachineId(21))
   _ = settle(edit coordinator)
-  for id in 0..20 {
+  for id in twenty_ids {
     expect states(coordinator, id) == [(11, :complete), (22, :complete)]
   }
 }

@@ -1,17 +1,15 @@
 // What happens when copies and promotes fail.
 
-import /core/cluster { Holding }
 import /core/coordinator { Coordinator, Settings }
 import /core/fixtures {
-  add_machine, add_shard, copy_step, drop_step, finish_all, promote_step, with_machines,
+  add_machine, add_shard, copy_step, drop_step, finish_all, promote_step, report, with_machines,
 }
 import /core/shard { MachineId, ShardId }
 import /core/step { Step }
-import /planner/stuck { Stuck }
 import /shardmove { stuck_shards }
-import ./controller { next_steps, settle, settle_failing, usual }
+import ./controller { next_steps, settle, settle_failing, stuck, usual }
 
-const keeps_failing = Stuck { shard: ShardId(1), reason: :keeps_failing }
+const keeps_failing = stuck(1, :keeps_failing)
 
 fn is_copy_to(step: Step, machine: u64) -> Bool {
   step.action is :copy_from(_) and step.machine == MachineId(machine)
@@ -75,7 +73,7 @@ test "a shard that has failed five times is listed, and lets the next one be rep
   expect stuck_shards(coordinator) == [keeps_failing]
 
   coordinator.set_capacity(MachineId(21), 29)
-  expect stuck_shards(coordinator) == [Stuck { shard: ShardId(1), reason: :no_room }]
+  expect stuck_shards(coordinator) == [stuck(1, :no_room)]
 
   coordinator.set_capacity(MachineId(21), 100)
   coordinator.retry_failed()
@@ -123,8 +121,8 @@ test "a move doesn't keep clear of the room that a shard that keeps failing coul
   add_machine(edit coordinator, 12)
   add_shard(edit coordinator, 2, 60, 1, [12])
   add_shard(edit coordinator, 3, 30, 1, [12])
-  coordinator.report_copy(MachineId(31), Holding { shard: ShardId(2), condition: :partial })
-  expect stuck_shards(coordinator) == [Stuck { shard: ShardId(1), reason: :no_room }]
+  report(edit coordinator, 2, 31, :partial)
+  expect stuck_shards(coordinator) == [stuck(1, :no_room)]
   expect next_steps(edit coordinator) == [drop_step(2, 31), copy_step(3, 12, 31)]
 }
 
@@ -132,11 +130,11 @@ type Loss = damaged | missing | down
 
 test "a shard gets new tries when it loses a complete copy, but not a partial one" {
   var coordinator = after_five_failures(3)
-  (machine, is_retried) = each((MachineId(21), true), (MachineId(31), false))
+  (machine, is_retried) = each((u64(21), true), (u64(31), false))
   match each(Loss.all) {
-    :damaged => coordinator.report_copy(machine, Holding { shard: ShardId(1), condition: :partial })
-    :missing => coordinator.report_copy(machine, Holding { shard: ShardId(1), condition: :missing })
-    :down => coordinator.remove_machine(machine)
+    :damaged => report(edit coordinator, 1, machine, :partial)
+    :missing => report(edit coordinator, 1, machine, :missing)
+    :down => coordinator.remove_machine(MachineId(machine))
   }
 
   add_machine(edit coordinator, 41)

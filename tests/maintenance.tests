@@ -1,17 +1,16 @@
 // Machines that are taken out for maintenance.
 
-import /core/cluster { Holding }
-import /core/coordinator { Coordinator, NewMachine, Settings }
+import /core/coordinator { Coordinator, Settings }
 import /core/fixtures {
-  add_machine, add_shard, copy_step, drop_step, finish_all, promote_step, used, with_machines,
+  add_machine, add_shard, copy_step, drop_step, finish_all, promote_step, report, used,
+  with_machines,
 }
-import /core/shard { MachineId, RackId, ShardId }
+import /core/shard { MachineId, ShardId }
 import /core/step { Step }
-import /planner/stuck { Obstacle, Stuck }
-import /shardmove { InMaintenance, Plan, copies_of, in_maintenance, plan, stuck_shards }
-import ./controller { next_steps, one_at_a_time, settle, settle_failing, usual }
-
-const no_evening_out = Settings { ..usual, tolerance_percent: 100 }
+import /shardmove { InMaintenance, Plan, in_maintenance, plan, stuck_shards }
+import ./controller {
+  next_steps, no_evening_out, one_at_a_time, settle, settle_failing, states, stuck, usual,
+}
 
 // Shard 7 requires three copies, and is on 11, 21 and 31. Machine 41 is empty.
 fn three_copies() -> Coordinator {
@@ -26,18 +25,6 @@ fn ask(edit coordinator: Coordinator, machines: [u64]) {
 
 fn end(edit coordinator: Coordinator, machines: [u64]) {
   for id in machines { coordinator.set_maintenance(MachineId(id), false) }
-}
-
-// Adds a machine that's switched off, and has complete copies of these shards.
-fn add_away(edit coordinator: Coordinator, id: u64, shards: [u64] = []) {
-  coordinator.add_machine(
-    NewMachine { id: MachineId(id), rack: RackId(id / 10), capacity: 100, is_away: true },
-    shards.map(shard => Holding { shard: ShardId(shard), condition: :complete }),
-  )
-}
-
-fn damage(edit coordinator: Coordinator, shard: u64, on: u64) {
-  coordinator.report_copy(MachineId(on), Holding { shard: ShardId(shard), condition: :partial })
 }
 
 fn away(id: u64) -> InMaintenance {
@@ -71,12 +58,10 @@ fn take_away(edit coordinator: Coordinator, machine: u64) {
   expect plan(edit coordinator) == clearing([machine])
 }
 
-fn stuck(shard: u64, reason: Obstacle) -> List<Stuck> { [Stuck { shard: ShardId(shard), reason }] }
-
 test "machines are listed in the order of asking or adding, which a repeat doesn't change" {
   var coordinator = three_copies()
   ask(edit coordinator, [31, 11])
-  add_away(edit coordinator, 51)
+  add_machine(edit coordinator, 51, is_away: true)
   ask(edit coordinator, [21, 31, 51])
   end(edit coordinator, [41])
   expect in_maintenance(coordinator) == [waiting(31), waiting(11), away(51), waiting(21)]
@@ -99,9 +84,9 @@ test "a waiting machine is held by each of its shards that can't do without it" 
   add_shard(edit coordinator, 5, 1, 3, [11, 21])
   add_shard(edit coordinator, 4, 1, 2, [11, 21, 31])
   add_shard(edit coordinator, 3, 1, 2, [21, 31])
-  damage(edit coordinator, 3, 11)
+  report(edit coordinator, 3, 11, :partial)
   add_shard(edit coordinator, 2, 1, 2, [11])
-  add_away(edit coordinator, 51, [2])
+  add_machine(edit coordinator, 51, [2], is_away: true)
   add_shard(edit coordinator, 1, 1, 1, [21])
   ask(edit coordinator, [11])
   expect in_maintenance(coordinator) == [away(51), waiting(11, [2, 3, 4, 5, 6])]
@@ -110,8 +95,8 @@ test "a waiting machine is held by each of its shards that can't do without it" 
 test "a repair goes around the machines that are away, even if the others have failed for it" {
   var coordinator = with_machines([21, 41], no_evening_out)
   add_shard(edit coordinator, 7, 30, 3, [21])
-  add_away(edit coordinator, 11, [7])
-  add_away(edit coordinator, 31)
+  add_machine(edit coordinator, 11, [7], is_away: true)
+  add_machine(edit coordinator, 31, is_away: true)
   expect next_steps(edit coordinator) == [copy_step(7, 21, 41)]
   finish_all(edit coordinator, :failed)
   expect settle(edit coordinator) == [drop_step(7, 41), copy_step(7, 21, 41), promote_step(7, 41)]
@@ -121,7 +106,7 @@ test "copies that are away don't count in choosing which shard has the fewest" {
   var coordinator = with_machines([21, 31, 41], one_at_a_time)
   add_shard(edit coordinator, 1, 10, 3, [21])
   add_shard(edit coordinator, 2, 20, 3, [21, 31])
-  add_away(edit coordinator, 11, [1])
+  add_machine(edit coordinator, 11, [1], is_away: true)
   expect next_steps(edit coordinator)[0].shard == ShardId(1)
 }
 
@@ -131,11 +116,11 @@ test "a repair whose only source or place is away waits, and holds up no move" {
   coordinator.set_retiring(MachineId(21), true)
   is_source_away = each(true, false)
   add_shard(edit coordinator, 7, 30, 2, if is_source_away { [] } else { [22] })
-  add_away(edit coordinator, 11, if is_source_away { [7] } else { [] })
+  add_machine(edit coordinator, 11, if is_source_away { [7] } else { [] }, is_away: true)
   coordinator.set_capacity(MachineId(11), 30)
   coordinator.set_capacity(MachineId(22), 40)
   expect settle(edit coordinator) == [copy_step(1, 21, 22), promote_step(1, 22), drop_step(1, 21)]
-  expect stuck_shards(coordinator) == stuck(7, :in_maintenance)
+  expect stuck_shards(coordinator) == [stuck(7, :in_maintenance)]
 
   end(edit coordinator, [11])
   expect settle(edit coordinator).size == 2 and stuck_shards(coordinator).is_empty()
@@ -144,29 +129,29 @@ test "a repair whose only source or place is away waits, and holds up no move" {
 test "the other reasons come first, judged as if the machines that are away could be used" {
   var coordinator = with_machines([21], no_evening_out)
   add_shard(edit coordinator, 7, 30, 2, [21])
-  add_away(edit coordinator, 22)
-  expect stuck_shards(coordinator) == stuck(7, :no_free_rack)
+  add_machine(edit coordinator, 22, is_away: true)
+  expect stuck_shards(coordinator) == [stuck(7, :no_free_rack)]
 
-  add_away(edit coordinator, 11)
+  add_machine(edit coordinator, 11, is_away: true)
   coordinator.set_capacity(MachineId(11), 29)
-  expect stuck_shards(coordinator) == stuck(7, :no_room)
+  expect stuck_shards(coordinator) == [stuck(7, :no_room)]
 
   coordinator.set_capacity(MachineId(11), 30)
   add_machine(edit coordinator, 31)
   _ = settle_failing(edit coordinator, step => step.action != :drop)
   coordinator.remove_machine(MachineId(31))
-  expect stuck_shards(coordinator) == stuck(7, :keeps_failing)
+  expect stuck_shards(coordinator) == [stuck(7, :keeps_failing)]
 
   coordinator.retry_failed()
-  expect stuck_shards(coordinator) == stuck(7, :in_maintenance)
+  expect stuck_shards(coordinator) == [stuck(7, :in_maintenance)]
 }
 
 test "a partial copy is dropped unless it's away, and a spare waits while any copy is" {
   var coordinator = three_copies()
   coordinator.set_shard(ShardId(7), 30, 2)
   coordinator.set_capacity(MachineId(31), 50)  // It's now the fullest.
-  add_away(edit coordinator, 51)
-  for machine in [41, 51] { damage(edit coordinator, 7, u64(machine)) }
+  add_machine(edit coordinator, 51, is_away: true)
+  for machine in [41, 51] { report(edit coordinator, 7, u64(machine), :partial) }
   expect settle(edit coordinator) == [drop_step(7, 41)]
   expect stuck_shards(coordinator).is_empty()
 
@@ -179,10 +164,10 @@ test "a repair that has arrived beside a partial copy that's away is listed unti
   add_shard(edit coordinator, 7, 30, 2, [11])
   expect next_steps(edit coordinator) == [copy_step(7, 11, 21)]
   finish_all(edit coordinator)
-  add_away(edit coordinator, 22)
-  damage(edit coordinator, 7, 22)
+  add_machine(edit coordinator, 22, is_away: true)
+  report(edit coordinator, 7, 22, :partial)
   expect settle(edit coordinator).is_empty()
-  expect stuck_shards(coordinator) == stuck(7, :in_maintenance)
+  expect stuck_shards(coordinator) == [stuck(7, :in_maintenance)]
 
   end(edit coordinator, [22])
   expect settle(edit coordinator) == [drop_step(7, 22), promote_step(7, 21)]
@@ -194,7 +179,7 @@ fn arrived_beside_away() -> Coordinator {
   var coordinator = with_machines([11, 21], no_evening_out)
   add_shard(edit coordinator, 7, 30, 2, [11])
   expect_steps(edit coordinator, [copy_step(7, 11, 21)])
-  add_away(edit coordinator, 22, [7])
+  add_machine(edit coordinator, 22, [7], is_away: true)
   coordinator
 }
 
@@ -203,7 +188,7 @@ test "the last copy that's switched on is kept, though it can't be promoted" {
   add_machine(edit coordinator, 41)
   coordinator.remove_machine(MachineId(11))
   expect next_steps(edit coordinator).is_empty()
-  expect stuck_shards(coordinator) == stuck(7, :in_maintenance)
+  expect stuck_shards(coordinator) == [stuck(7, :in_maintenance)]
 
   is_back = each(false, true)
   if is_back { end(edit coordinator, [22]) } else { coordinator.remove_machine(MachineId(22)) }
@@ -223,18 +208,17 @@ test "a running drop is canceled once its copy is the last that's switched on" {
   expect plan(edit coordinator) == Plan { cancel: [id], start: [] }
 
   coordinator.finish(id, :skipped)
-  expect copies_of(coordinator, ShardId(7)).map(each => (each.machine, each.state))
-    == [(MachineId(21), :copied), (MachineId(22), :complete)]
+  expect states(coordinator, 7) == [(21, :copied), (22, :complete)]
   expect plan(edit coordinator) == Plan { cancel: [], start: [] }
 }
 
 test "a partial copy is kept too while all of the data is away, and keeps its rack" {
   var coordinator = with_machines([21], no_evening_out)
   add_shard(edit coordinator, 7, 30, 2, [])
-  add_away(edit coordinator, 11, [7])
-  damage(edit coordinator, 7, 21)
+  add_machine(edit coordinator, 11, [7], is_away: true)
+  report(edit coordinator, 7, 21, :partial)
   expect next_steps(edit coordinator).is_empty()
-  expect stuck_shards(coordinator) == stuck(7, :no_free_rack)
+  expect stuck_shards(coordinator) == [stuck(7, :no_free_rack)]
 
   end(edit coordinator, [11])
   expect settle(edit coordinator) == [drop_step(7, 21), copy_step(7, 11, 21), promote_step(7, 21)]
@@ -244,11 +228,11 @@ test "a last copy beside one that can't be dropped waits for maintenance too" {
   var coordinator = with_machines([11, 21, 22, 31], no_evening_out)
   add_shard(edit coordinator, 7, 30, 2, [11])
   expect_steps(edit coordinator, [copy_step(7, 11, 21)])
-  damage(edit coordinator, 7, 22)
+  report(edit coordinator, 7, 22, :partial)
   coordinator.remove_machine(MachineId(11))
-  add_away(edit coordinator, 11, [7])
+  add_machine(edit coordinator, 11, [7], is_away: true)
   expect settle_failing(edit coordinator, _ => true) == List.filled(5, drop_step(7, 22))
-  expect stuck_shards(coordinator) == stuck(7, :in_maintenance)
+  expect stuck_shards(coordinator) == [stuck(7, :in_maintenance)]
 
   end(edit coordinator, [11])
   expect settle(edit coordinator) == [drop_step(7, 21), copy_step(7, 11, 31), promote_step(7, 31)]
@@ -259,7 +243,7 @@ test "a copy stays canceled if its source comes back as away" {
   add_shard(edit coordinator, 7, 30, 2, [11])
   id = plan(edit coordinator).start[0].id
   coordinator.remove_machine(MachineId(11))
-  add_away(edit coordinator, 11, [7])
+  add_machine(edit coordinator, 11, [7], is_away: true)
   expect plan(edit coordinator).cancel == [id]
 }
 
@@ -269,14 +253,13 @@ test "a running drop is canceled once the copy that it would leave is away" {
   coordinator.set_retiring(MachineId(21), true)
   expect next_steps(edit coordinator) == [drop_step(7, 21)]
   id = coordinator.jobs[0].id
-  add_away(edit coordinator, 31, [7])
+  add_machine(edit coordinator, 31, [7], is_away: true)
   expect plan(edit coordinator) == Plan { cancel: [], start: [] }
 
   coordinator.remove_machine(MachineId(11))
   expect plan(edit coordinator) == Plan { cancel: [id], start: [] }
   coordinator.finish(id, :skipped)
-  expect copies_of(coordinator, ShardId(7)).map(each => (each.machine, each.state))
-    == [(MachineId(21), :complete), (MachineId(31), :complete)]
+  expect states(coordinator, 7) == [(21, :complete), (31, :complete)]
   expect plan(edit coordinator) == Plan { cancel: [], start: [] }
 
   end(edit coordinator, [31])
@@ -286,12 +269,12 @@ test "a running drop is canceled once the copy that it would leave is away" {
 test "so is one whose shard is damaged or comes to require more, and a partial copy's if damaged" {
   var coordinator = with_machines([11, 21, 41], no_evening_out)
   add_shard(edit coordinator, 7, 30, 1, [11, 21])
-  damage(edit coordinator, 7, 41)
+  report(edit coordinator, 7, 41, :partial)
   expect coordinator.start(drop_step(7, 21)) and coordinator.start(drop_step(7, 41))
-  add_away(edit coordinator, 31, [7])
+  add_machine(edit coordinator, 31, [7], is_away: true)
   is_damaged = each(true, false)
   if is_damaged {
-    damage(edit coordinator, 7, 11)
+    report(edit coordinator, 7, 11, :partial)
   } else {
     coordinator.set_shard(ShardId(7), 30, 2)
   }
@@ -308,7 +291,7 @@ test "a pair doesn't let a drop in another rack go on, when the only other copy 
   finish_all(edit coordinator)
   add_machine(edit coordinator, 31, [7])
   expect coordinator.start(drop_step(7, 21))
-  add_away(edit coordinator, 41, [7])
+  add_machine(edit coordinator, 41, [7], is_away: true)
   expect not coordinator.jobs[0].is_canceled
 
   coordinator.remove_machine(MachineId(31))
@@ -321,11 +304,7 @@ test "nothing is evened out to a machine that's away, or for a shard that one ho
   for id in 1..=4 { add_shard(edit coordinator, u64(id), 20, 2, []) }
   for (id, count) in [(11, 4), (21, 4), (31, 0)] {
     shards = List.filled_by(count, at => u64(at + 1))
-    if u64(id) == off {
-      add_away(edit coordinator, off, shards)
-    } else {
-      add_machine(edit coordinator, u64(id), shards)
-    }
+    add_machine(edit coordinator, u64(id), shards, is_away: u64(id) == off)
   }
 
   expect in_maintenance(coordinator) == [away(off)]
@@ -347,7 +326,7 @@ test "no move begins to a waiting machine or for its shards, and the others move
   expect settle(edit coordinator)[..3]
     == [copy_step(2, 11, 41), promote_step(2, 41), drop_step(2, 11)]
   expect coordinator.cluster.contents[MachineId(11)].has(ShardId(1))
-  expect stuck_shards(coordinator) == if is_retiring { stuck(1, :in_maintenance) } else { [] }
+  expect stuck_shards(coordinator) == if is_retiring { [stuck(1, :in_maintenance)] } else { [] }
 }
 
 test "a move carries on when any of its machines is asked for" {
@@ -375,7 +354,7 @@ test "a machine whose drop has to wait is evened out by what it still holds" {
   var coordinator = with_machines([11, 21, 31], Settings { ..usual, max_steps: 1 })
   for id in 1..=2 { add_shard(edit coordinator, u64(id), 30, 1, [11]) }
   expect next_steps(edit coordinator) == [copy_step(1, 11, 21)]
-  add_away(edit coordinator, 41, [1])
+  add_machine(edit coordinator, 41, [1], is_away: true)
   finish_all(edit coordinator)
   expect settle(edit coordinator)
     == [promote_step(1, 21), copy_step(2, 11, 31), promote_step(2, 31), drop_step(2, 11)]
@@ -409,31 +388,31 @@ test "a waiting machine is no place for its own shard" {
   other: u64 = each(21, 12)
   var coordinator = one_copy([other])
   coordinator.set_capacity(MachineId(other), 20)
-  expect settle(edit coordinator).is_empty() and stuck_shards(coordinator) == stuck(7, :no_room)
+  expect settle(edit coordinator).is_empty() and stuck_shards(coordinator) == [stuck(7, :no_room)]
   expect in_maintenance(coordinator) == [waiting(11, [7])]
 
   coordinator.set_retiring(MachineId(other), true)
-  expect stuck_shards(coordinator) == stuck(7, :no_free_rack)
+  expect stuck_shards(coordinator) == [stuck(7, :no_free_rack)]
 }
 
 test "a shard that requires 1 doesn't move to another waiting machine" {
   other: u64 = each(21, 12)
   var coordinator = one_copy([other])
   ask(edit coordinator, [other])
-  expect stuck_shards(coordinator) == stuck(7, :in_maintenance)
+  expect stuck_shards(coordinator) == [stuck(7, :in_maintenance)]
   expect plan(edit coordinator) == clearing([other])
-  expect stuck_shards(coordinator) == stuck(7, :in_maintenance)
+  expect stuck_shards(coordinator) == [stuck(7, :in_maintenance)]
 }
 
 test "a shard that requires 1 stays on a machine that's already away" {
   var coordinator = with_machines([21], no_evening_out)
   add_shard(edit coordinator, 7, 30, 1, [])
-  add_away(edit coordinator, 11, [7])
+  add_machine(edit coordinator, 11, [7], is_away: true)
   expect settle(edit coordinator).is_empty() and stuck_shards(coordinator).is_empty()
 
   coordinator.set_retiring(MachineId(11), true)
   expect settle(edit coordinator).is_empty()
-  expect stuck_shards(coordinator) == stuck(7, :in_maintenance)
+  expect stuck_shards(coordinator) == [stuck(7, :in_maintenance)]
 }
 
 test "evening out waits while a shard is leaving a waiting machine" {
@@ -470,7 +449,7 @@ test "a machine stays away even if it has the last copy" {
   take_away(edit coordinator, 11)
   for id in [21, 31] { coordinator.remove_machine(MachineId(u64(id))) }
   expect plan(edit coordinator) == clearing([])
-  expect stuck_shards(coordinator) == stuck(7, :in_maintenance)
+  expect stuck_shards(coordinator) == [stuck(7, :in_maintenance)]
   expect in_maintenance(coordinator) == [away(11)]
 
   end(edit coordinator, [11])
@@ -491,7 +470,7 @@ test "a machine that's asked for before a move begins is cleared, and the move w
   coordinator.set_retiring(MachineId(21), true)
   take_away(edit coordinator, 11)
   expect plan(edit coordinator) == clearing([])
-  expect stuck_shards(coordinator) == stuck(7, :in_maintenance)
+  expect stuck_shards(coordinator) == [stuck(7, :in_maintenance)]
 
   end(edit coordinator, [11])
   expect stuck_shards(coordinator).is_empty()
@@ -572,8 +551,8 @@ test "a repair whose promote waits for a machine that's away holds up no move" {
   add_shard(edit coordinator, 7, 30, 2, [11])
   add_shard(edit coordinator, 1, 10, 1, [31])
   expect_steps(edit coordinator, [copy_step(7, 11, 21)])
-  add_away(edit coordinator, 22)
-  damage(edit coordinator, 7, 22)
+  add_machine(edit coordinator, 22, is_away: true)
+  report(edit coordinator, 7, 22, :partial)
   add_machine(edit coordinator, 41)
   coordinator.set_retiring(MachineId(31), true)
   expect next_steps(edit coordinator) == [copy_step(1, 31, 41)]
@@ -582,7 +561,7 @@ test "a repair whose promote waits for a machine that's away holds up no move" {
 test "no room is kept for a repair whose only source is away" {
   var coordinator = with_machines([12, 21], no_evening_out)
   add_shard(edit coordinator, 7, 50, 2, [])
-  add_away(edit coordinator, 11, [7])
+  add_machine(edit coordinator, 11, [7], is_away: true)
   for id in 1..=2 { add_shard(edit coordinator, u64(id), 30, 1, [12]) }
   coordinator.set_retiring(MachineId(12), true)
   expect next_steps(edit coordinator) == [copy_step(1, 12, 21), copy_step(2, 12, 21)]

@@ -1,17 +1,15 @@
 // Shards that the controller has deleted.
 
-import /core/cluster { Holding }
-import /core/coordinator { Coordinator, Settings }
+import /core/coordinator { Coordinator }
 import /core/fixtures {
-  add_machine, add_shard, copy_step, drop_step, finish_all, promote_step, used, with_machines,
+  add_machine, add_shard, copy_step, drop_step, finish_all, promote_step, report, used,
+  with_machines,
 }
 import /core/shard { MachineId, ShardId }
 import /core/step { Outcome }
-import /planner/stuck { Stuck }
 import /shardmove { Plan, Usage, copies_of, in_maintenance, plan, stuck_shards, usage_of }
-import ./controller { next_steps, settle, settle_failing, usual }
+import ./controller { next_steps, no_evening_out, settle, settle_failing, stuck, usual }
 
-const no_evening_out = Settings { ..usual, tolerance_percent: 100 }
 const expired = ShardId(7)
 const nothing = Plan { cancel: [], start: [] }
 
@@ -35,10 +33,7 @@ test "its id is unknown" {
   var coordinator = two_shards()
   coordinator.remove_shard(expired)
   expect copies_of(coordinator, expired) fails :unknown_shard
-  expect coordinator.report_copy(MachineId(11), Holding {
-    shard: expired,
-    condition: :complete,
-  }) fails :unknown_shard
+  expect report(edit coordinator, 7, 11, :complete) fails :unknown_shard
 
   expect coordinator.remove_shard(expired) fails :unknown_shard
   expect add_machine(edit coordinator, 31, [7]) fails :unknown_shard
@@ -49,7 +44,7 @@ test "the next plan may use its room" {
   var coordinator = with_machines([11, 21], no_evening_out)
   add_shard(edit coordinator, 7, 80, 1, [21])
   add_shard(edit coordinator, 8, 30, 2, [11])
-  expect stuck_shards(coordinator) == [Stuck { shard: ShardId(8), reason: :no_room }]
+  expect stuck_shards(coordinator) == [stuck(8, :no_room)]
 
   coordinator.remove_shard(expired)
   expect settle(edit coordinator) == [copy_step(8, 11, 21), promote_step(8, 21)]
@@ -82,25 +77,25 @@ test "a new shard with its id has none of its copies or failures" {
   var coordinator = with_machines([11, 21], no_evening_out)
   add_shard(edit coordinator, 7, 30, 2, [11])
   expect settle_failing(edit coordinator, step => step.action != :drop).size == 10
-  expect stuck_shards(coordinator) == [Stuck { shard: expired, reason: :keeps_failing }]
+  expect stuck_shards(coordinator) == [stuck(7, :keeps_failing)]
 
   coordinator.remove_shard(expired)
   expect stuck_shards(coordinator).is_empty()
   coordinator.set_shard(expired, 10, 2)
   expect copies_of(coordinator, expired).is_empty()
-  expect stuck_shards(coordinator) == [Stuck { shard: expired, reason: :no_complete_copy }]
+  expect stuck_shards(coordinator) == [stuck(7, :no_complete_copy)]
 
-  coordinator.report_copy(MachineId(11), Holding { shard: expired, condition: :complete })
+  report(edit coordinator, 7, 11, :complete)
   expect next_steps(edit coordinator) == [copy_step(7, 11, 21)]
 }
 
 test "a shard may be removed even if a partial copy is all that's left" {
   var coordinator = with_machines([11, 21], no_evening_out)
   coordinator.set_shard(expired, 30, 1)
-  coordinator.report_copy(MachineId(11), Holding { shard: expired, condition: :partial })
+  report(edit coordinator, 7, 11, :partial)
   coordinator.set_retiring(MachineId(11), true)
   expect plan(edit coordinator) == nothing
-  expect stuck_shards(coordinator) == [Stuck { shard: expired, reason: :no_complete_copy }]
+  expect stuck_shards(coordinator) == [stuck(7, :no_complete_copy)]
 
   coordinator.remove_shard(expired)
   expect usage_of(coordinator, MachineId(11)) == Usage { capacity: 100, used: 0, copies: 0 }

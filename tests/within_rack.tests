@@ -1,14 +1,13 @@
 // Moves that replace a copy with one in the same rack.
 
-import /core/cluster { Holding }
 import /core/coordinator { Coordinator }
 import /core/fixtures {
-  add_machine, add_shard, copy_step, drop_step, finish_all, promote_step, used, with_machines,
+  add_machine, add_shard, copy_step, drop_step, finish_all, promote_step, report, used,
+  with_machines,
 }
 import /core/shard { MachineId, ShardId }
-import /planner/stuck { Stuck }
-import /shardmove { copies_of, plan, stuck_shards }
-import ./controller { next_steps, settle, settle_failing, usual }
+import /shardmove { plan, stuck_shards }
+import ./controller { next_steps, settle, settle_failing, states, stuck, usual }
 
 // Shard 7 is on 11, 21 and 31. Machine 11 is retiring, and 12 is empty.
 fn retiring() -> Coordinator {
@@ -16,10 +15,6 @@ fn retiring() -> Coordinator {
   add_shard(edit coordinator, 7, 30, 3, [11, 21, 31])
   coordinator.set_retiring(MachineId(11), true)
   coordinator
-}
-
-fn holders(coordinator: Coordinator, shard: u64) -> List<u64> {
-  copies_of(coordinator, ShardId(shard)).map(replica => u64(replica.machine))
 }
 
 test "a retiring machine is emptied within its rack, and its shard is never stuck" {
@@ -38,7 +33,7 @@ test "a shard that only lacks the space to move within its rack is stuck for wan
   var coordinator = retiring()
   coordinator.set_capacity(MachineId(12), 20)
   expect next_steps(edit coordinator).is_empty()
-  expect stuck_shards(coordinator) == [Stuck { shard: ShardId(7), reason: :no_room }]
+  expect stuck_shards(coordinator) == [stuck(7, :no_room)]
 }
 
 test "a free rack is preferred, until it has failed more" {
@@ -66,7 +61,7 @@ test "a loss elsewhere is repaired during the move, and the old copy waits for b
   expect next_steps(edit coordinator).is_empty()
   finish_all(edit coordinator)
   expect settle(edit coordinator) == [promote_step(7, second), drop_step(7, 11)]
-  expect holders(coordinator, 7) == [12, 21, 32]
+  expect states(coordinator, 7) == [(12, :complete), (21, :complete), (32, :complete)]
 }
 
 test "if the copy fails, the old one stays, and the move is made from another source" {
@@ -78,14 +73,14 @@ test "if the copy fails, the old one stays, and the move is made from another so
     promote_step(7, 12),
     drop_step(7, 11),
   ]
-  expect holders(coordinator, 7) == [12, 21, 31]
+  expect states(coordinator, 7) == [(12, :complete), (21, :complete), (31, :complete)]
 }
 
 test "if the old copy is damaged, the new one is still promoted" {
   var coordinator = retiring()
   _ = plan(edit coordinator)
   finish_all(edit coordinator)
-  coordinator.report_copy(MachineId(11), Holding { shard: ShardId(7), condition: :partial })
+  report(edit coordinator, 7, 11, :partial)
   expect settle(edit coordinator).sorted_by(step => step.machine)
     == [drop_step(7, 11), promote_step(7, 12)]
 }
@@ -98,7 +93,7 @@ test "the copy that's dropped is the one replaced, even if another rack is share
   coordinator.set_retiring(MachineId(11), false)
   coordinator.set_retiring(MachineId(21), true)
   expect settle(edit coordinator) == [promote_step(7, 12), drop_step(7, 11)]
-  expect stuck_shards(coordinator) == [Stuck { shard: ShardId(7), reason: :no_free_rack }]
+  expect stuck_shards(coordinator) == [stuck(7, :no_free_rack)]
 }
 
 test "new machines are filled within their racks, by several moves at once" {
@@ -110,7 +105,7 @@ test "new machines are filled within their racks, by several moves at once" {
   expect (first + settle(edit coordinator)).count(step => step.action is :copy_from(_)) == 6
   expect machines.all(machine => used(coordinator, machine) == 40)
   for id in 1..=4 {
-    expect holders(coordinator, u64(id)).map(machine => machine / 10) == [1, 2, 3]
+    expect states(coordinator, u64(id)).map(((machine, _)) => machine / 10) == [1, 2, 3]
   }
 }
 
@@ -140,7 +135,7 @@ test "evening out doesn't take the room that a drop is clearing for a move withi
   add_shard(edit coordinator, 1, 80, 1, [11])
   add_shard(edit coordinator, 2, 60, 1, [21])
   add_shard(edit coordinator, 3, 30, 1, [21])
-  coordinator.report_copy(MachineId(12), Holding { shard: ShardId(2), condition: :partial })
+  report(edit coordinator, 2, 12, :partial)
   coordinator.set_retiring(MachineId(11), true)
   _ = settle(edit coordinator)
   expect used(coordinator, 11) == 0
@@ -154,7 +149,7 @@ test "a pair that's needed after a loss holds up evening out, as it may have to 
   }
 
   coordinator.set_retiring(MachineId(11), false)
-  coordinator.report_copy(MachineId(31), Holding { shard: ShardId(7), condition: :partial })
+  report(edit coordinator, 7, 31, :partial)
   for id in 1..=2 { add_shard(edit coordinator, u64(id), 30, 1, [21]) }
   expect next_steps(edit coordinator) == [drop_step(7, 31)]
   expect settle(edit coordinator).filter(step => step.shard == ShardId(7))[..3]
