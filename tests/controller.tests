@@ -21,9 +21,11 @@ pub fn next_steps(edit coordinator: Coordinator) -> List<Step> {
   plan(edit coordinator).start.map(job => job.step)
 }
 
+pub fn never_fails(_step: Step) -> Bool { false }
+
 // Carries out every step until there are no more, and returns them in order.
 pub fn settle(edit coordinator: Coordinator) -> List<Step> {
-  settle_failing(edit coordinator, _ => false)
+  settle_failing(edit coordinator, never_fails)
 }
 
 // The same, but the steps that `must_fail` picks end as failed.
@@ -35,6 +37,21 @@ pub fn settle_failing(edit coordinator: Coordinator, must_fail: fn(Step) -> Bool
     for job in copy coordinator.jobs {
       coordinator.finish(job.id, if must_fail(job.step) { :failed } else { :done })
     }
+  }
+
+  panic("the work doesn't end")
+}
+
+// The same, but the steps end one at a time, oldest first, with a plan after each.
+pub fn settle_in_turn(
+  edit coordinator: Coordinator,
+  must_fail: fn(Step) -> Bool = never_fails,
+) -> List<Step> {
+  var steps = List<Step>()
+  while steps.size < 1000 {
+    steps.append(next_steps(edit coordinator))
+    job = coordinator.jobs.first() else return steps
+    coordinator.finish(job.id, if must_fail(job.step) { :failed } else { :done })
   }
 
   panic("the work doesn't end")
