@@ -14,18 +14,25 @@ var shardCount = flag.Int("shards", 50_000, "how many shards the large clusters 
 
 const gigabyte = 1 << 30
 
-// A cluster is a Coordinator, and what it has been told.
+// A cluster is a test's Coordinator, and what it has been told.
 type cluster struct {
 	*Coordinator
+	t               *testing.T
 	racks, machines int
 	sizes           []int64 // By shard.
 }
 
-// buildCluster makes a cluster that's about half full, with three copies of each shard. A machine's
-// rack is its id modulo the number of racks.
-func buildCluster(t *testing.T, settings Settings, racks, machines, shards int) cluster {
-	c := cluster{get(New(settings)), racks, machines, make([]int64, shards)}
+func emptyCluster(t *testing.T, settings Settings) cluster {
+	c := cluster{Coordinator: get(New(settings)), t: t}
 	t.Cleanup(c.Close)
+	return c
+}
+
+// build makes a cluster that's about half full, with three copies of each shard. A machine's rack is
+// its id modulo the number of racks.
+func build(t *testing.T, settings Settings, racks, machines, shards int) cluster {
+	c := emptyCluster(t, settings)
+	c.racks, c.machines, c.sizes = racks, machines, make([]int64, shards)
 	random := rand.New(rand.NewSource(1))
 	holdings := make([][]Holding, machines)
 	for id := range shards {
@@ -44,11 +51,7 @@ func buildCluster(t *testing.T, settings Settings, racks, machines, shards int) 
 	return c
 }
 
-func build(t *testing.T, settings Settings, racks, machines, shards int) *Coordinator {
-	return buildCluster(t, settings, racks, machines, shards).Coordinator
-}
-
-func expectThreeRacksEach(t *testing.T, c *Coordinator, shards int) {
+func expectThreeRacksEach(t *testing.T, c cluster, shards int) {
 	t.Helper()
 	for id := range shards {
 		replicas := get(c.Copies(ShardID(id)))
@@ -61,45 +64,91 @@ func expectThreeRacksEach(t *testing.T, c *Coordinator, shards int) {
 	}
 }
 
-// work finishes every step of each plan, for at most this many plans. It returns the steps' count.
-func work(t *testing.T, c *Coordinator, what string, maxPlans int) (steps int) {
-	t.Helper()
-	start, plans := time.Now(), 0
-	for plans < maxPlans {
-		plan := get(c.Plan())
-		plans++
-		if len(plan.Start) == 0 {
-			break
+// A hardware says how many ticks a step takes, and how it ends.
+type hardware func(Step) (ticks int, outcome Outcome)
+
+func sound(Step) (int, Outcome) { return 1, Done }
+
+// failing makes the steps that it picks fail at once. Any other copy takes this many ticks.
+func failing(fails func(Step) bool, copyTicks int) hardware {
+	return func(step Step) (int, Outcome) {
+		if fails(step) {
+			return 1, Failed
 		}
-		for _, step := range plan.Start {
-			must(c.Finish(step.ID, Done))
+		if step.Action == Copy {
+			return copyTicks, Done
 		}
-		steps += len(plan.Start)
+		return 1, Done
 	}
-	t.Logf("%s: %d steps, %d plans, %v each", what, steps, plans, time.Since(start)/time.Duration(plans))
-	return steps
 }
 
-const toTheEnd = 1_000_000
+func copiesTo(machine MachineID) func(Step) bool {
+	return func(step Step) bool { return step.Action == Copy && step.Machine == machine }
+}
+
+// A tally says how far the work has come.
+type tally struct {
+	plans, steps int
+	took         time.Duration
+	latest       Plan
+}
+
+// A stop is asked after each plan whether to leave the rest of the work undone.
+type stop func(tally) bool
+
+func afterPlans(count int) stop          { return func(done tally) bool { return done.plans >= count } }
+func afterTime(limit time.Duration) stop { return func(done tally) bool { return done.took >= limit } }
+
+var toTheEnd = afterPlans(1_000_000)
+
+// work plans once in each tick in which a step has ended, until the work ends or has to stop.
+func (c cluster) work(what string, carryOut hardware, mustStop stop) (done tally) {
+	c.t.Helper()
+	type ending struct {
+		id      StepID
+		outcome Outcome
+	}
+	endings := map[int][]ending{}
+	start := time.Now()
+	for now, isOver := 0, false; !isOver; {
+		plan := get(c.Plan())
+		for _, step := range plan.Start {
+			ticks, outcome := carryOut(step)
+			endings[now+ticks] = append(endings[now+ticks], ending{step.ID, outcome})
+		}
+		isIdle := len(endings) == 0
+		for !isIdle && endings[now] == nil {
+			now++
+		}
+		for _, each := range endings[now] {
+			must(c.Finish(each.id, each.outcome))
+		}
+		delete(endings, now)
+		done = tally{done.plans + 1, done.steps + len(plan.Start), time.Since(start), plan}
+		isOver = mustStop(done) || isIdle
+	}
+	c.t.Logf("%s: %d steps and %d plans in %v", what, done.steps, done.plans, done.took)
+	return done
+}
 
 func TestLargeCluster(t *testing.T) {
 	c := build(t, Settings{16, 4, 5}, 25, 1000, *shardCount)
-	work(t, c, "even out", toTheEnd)
-	expect(t, work(t, c, "idle", 1), 0)
+	c.work("even out", sound, toTheEnd)
+	expect(t, c.work("idle", sound, afterPlans(1)).steps, 0)
 
 	neighbor := get(c.Usage(0))
 	must(c.AddMachine(Machine{ID: 1000, Capacity: neighbor.Capacity}))
-	steps := work(t, c, "add a machine", toTheEnd)
+	steps := c.work("add a machine", sound, toTheEnd).steps
 	added := get(c.Usage(1000))
 	expect(t, steps, 3*added.Copies)
 	expect(t, added.Used > added.Capacity*45/100, true)
 
 	lost := get(c.Usage(1)).Copies
 	must(c.RemoveMachine(1))
-	expect(t, work(t, c, "lose a machine", toTheEnd), 2*lost)
+	expect(t, c.work("lose a machine", sound, toTheEnd).steps, 2*lost)
 
 	must(c.SetRetiring(2, true))
-	work(t, c, "retire a machine", toTheEnd)
+	c.work("retire a machine", sound, toTheEnd)
 	expect(t, get(c.Usage(2)).Copies, 0)
 	expectThreeRacksEach(t, c, *shardCount)
 
@@ -107,7 +156,7 @@ func TestLargeCluster(t *testing.T) {
 	expect(t, get(c.Plan()).Cleared, []MachineID{4})
 	must(c.SetMaintenance(5, true))
 	must(c.AddMachine(Machine{ID: 1001, Capacity: neighbor.Capacity}))
-	work(t, c, "add a machine during maintenance", toTheEnd)
+	c.work("add a machine during maintenance", sound, toTheEnd)
 	expect(t, get(c.Usage(1001)).Used > neighbor.Capacity*45/100, true)
 	must(c.SetMaintenance(4, false))
 	must(c.SetMaintenance(5, false))
@@ -115,7 +164,7 @@ func TestLargeCluster(t *testing.T) {
 	for id := MachineID(3); id < 1000; id += 25 {
 		must(c.RemoveMachine(id))
 	}
-	expect(t, work(t, c, "lose a rack", 20), 20*16)
+	expect(t, c.work("lose a rack", sound, afterPlans(20)).steps, 20*16)
 }
 
 // Every machine is asked for at once, and one that's waiting is lost along the way.
@@ -131,14 +180,10 @@ func TestLargeClusterIsRebooted(t *testing.T) {
 
 	lost := get(c.Usage(1)).Copies
 	must(c.RemoveMachine(1))
-	for steps := 0; steps < 2*lost; {
-		plan := get(c.Plan())
-		expect(t, len(plan.Start) > 0 && len(plan.Cleared) == 0, true)
-		for _, step := range plan.Start {
-			must(c.Finish(step.ID, Done))
-		}
-		steps += len(plan.Start)
-	}
+	c.work("repair it first", sound, func(done tally) bool {
+		expect(t, len(done.latest.Start) > 0 && len(done.latest.Cleared) == 0, true)
+		return done.steps >= 2*lost
+	})
 
 	start, plans := time.Now(), 0
 	for left := machines - 1; left > 0; plans++ {
@@ -157,38 +202,37 @@ func TestLargeClusterIsRebooted(t *testing.T) {
 // With a copy in every rack, a shard can only move within one.
 func TestLargeClusterWithNoFreeRack(t *testing.T) {
 	c := build(t, Settings{16, 4, 5}, 3, 999, *shardCount)
-	work(t, c, "even out", toTheEnd)
+	c.work("even out", sound, toTheEnd)
 
 	capacity := get(c.Usage(0)).Capacity
 	must(c.AddMachine(Machine{ID: 999, Capacity: capacity}))
-	steps := work(t, c, "add a machine", toTheEnd)
+	steps := c.work("add a machine", sound, toTheEnd).steps
 	added := get(c.Usage(999))
 	expect(t, steps, 3*added.Copies)
 	expect(t, added.Used > added.Capacity*45/100, true)
 
 	must(c.SetRetiring(999, true))
-	expect(t, work(t, c, "retire a machine", toTheEnd), steps)
+	expect(t, c.work("retire a machine", sound, toTheEnd).steps, steps)
 	must(c.RemoveMachine(999))
-	work(t, c, "even out again", toTheEnd)
+	c.work("even out again", sound, toTheEnd)
 	expectThreeRacksEach(t, c, *shardCount)
 
 	// One rack becomes the emptiest by far, and no shard can use it. So a plan has to search the rest.
 	for id := MachineID(0); id < 999; id += 3 {
 		must(c.SetCapacity(id, 2*capacity))
 	}
-	expect(t, work(t, c, "nothing can move", 1), 0)
+	expect(t, c.work("nothing can move", sound, afterPlans(1)).steps, 0)
 	for id := MachineID(0); id < 999; id += 3 {
 		must(c.RemoveMachine(id))
 	}
-	expect(t, work(t, c, "nothing can be repaired", 1), 0)
+	expect(t, c.work("nothing can be repaired", sound, afterPlans(1)).steps, 0)
 	expect(t, len(get(c.Stuck())), *shardCount)
 }
 
 // Each rack gets a new machine, and an old one retires. The new one beside it fails every copy.
 func TestLargeClusterWithAFailingMachine(t *testing.T) {
-	const shards, capacity, retiring, failing = 2000, 3600, 0, 24
-	c := get(New(Settings{16, 2, 5}))
-	t.Cleanup(c.Close)
+	const shards, capacity, retiring, broken = 2000, 3600, 0, 24
+	c := emptyCluster(t, Settings{16, 2, 5})
 	for id := range 27 {
 		must(c.AddMachine(Machine{ID: MachineID(id), Rack: RackID(id % 3), Capacity: capacity}))
 	}
@@ -200,21 +244,8 @@ func TestLargeClusterWithAFailingMachine(t *testing.T) {
 	}
 	must(c.SetRetiring(retiring, true))
 
-	for plans := 0; ; plans++ {
-		steps := get(c.Plan()).Start
-		if len(steps) == 0 {
-			break
-		}
-		expect(t, plans < 100_000, true)
-		for _, step := range steps {
-			outcome := Done
-			if step.Action == Copy && step.Machine == failing {
-				outcome = Failed
-			}
-			must(c.Finish(step.ID, outcome))
-		}
-	}
-
+	done := c.work("retire and even out", failing(copiesTo(broken), 1), afterPlans(100_001))
+	expect(t, done.latest.Start, nil)
 	expect(t, get(c.Usage(retiring)).Copies, 0)
 	expect(t, get(c.Stuck()), nil)
 	expectThreeRacksEach(t, c, shards)
@@ -285,7 +316,7 @@ func TestLargeClusterForgetsShardsQuickly(t *testing.T) {
 		must(c.RemoveShard(id))
 	}
 
-	work(t, c, "repair the rest", toTheEnd)
+	c.work("repair the rest", sound, toTheEnd)
 	expect(t, get(c.Stuck()), nil)
 	expectThreeRacksEach(t, c, kept)
 	copies := 0
@@ -348,9 +379,7 @@ func TestConcurrentRemovals(t *testing.T) {
 	for id := ShardID(kept); id < shards; id++ {
 		removers.Add(1)
 		go func() { defer removers.Done(); errs[id] = c.RemoveShard(id) }()
-		for _, step := range get(c.Plan()).Start {
-			must(c.Finish(step.ID, Done))
-		}
+		c.work("race a removal", sound, afterPlans(1))
 	}
 	removers.Wait()
 
@@ -361,15 +390,14 @@ func TestConcurrentRemovals(t *testing.T) {
 		}
 		expect(t, errorOf(c.Copies(id)), ErrUnknownShard)
 	}
-	work(t, c, "empty the machine", toTheEnd)
+	c.work("empty the machine", sound, toTheEnd)
 	expectThreeRacksEach(t, c, kept)
 	expect(t, get(c.Usage(1)).Copies, 0)
 }
 
 // Each shard is once in each rack, so a whole rack may be off at once, and no more.
 func TestRollingRebootGoesRackByRack(t *testing.T) {
-	c := get(New(Settings{4, 2, 5}))
-	t.Cleanup(c.Close)
+	c := emptyCluster(t, Settings{4, 2, 5})
 	var racks [3][]MachineID
 	for id := range MachineID(24) {
 		must(c.AddMachine(Machine{ID: id, Rack: RackID(id / 8), Capacity: 3600}))

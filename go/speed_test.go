@@ -12,39 +12,6 @@ import (
 	"time"
 )
 
-// A hardware says how many ticks a step takes, and how it ends.
-type hardware func(Step) (ticks int, outcome Outcome)
-
-func sound(Step) (int, Outcome) { return 1, Done }
-
-// timeWork plans once in each tick in which a step has ended, until the work ends or the limit has
-// passed. It returns how many steps there were, and how long that took.
-func timeWork(c *Coordinator, carryOut hardware, limit time.Duration) (steps int, took time.Duration) {
-	type ending struct {
-		id      StepID
-		outcome Outcome
-	}
-	endings := map[int][]ending{}
-	start := time.Now()
-	for now := 0; time.Since(start) < limit; {
-		for _, step := range get(c.Plan()).Start {
-			ticks, outcome := carryOut(step)
-			endings[now+ticks] = append(endings[now+ticks], ending{step.ID, outcome})
-			steps++
-		}
-		if len(endings) == 0 {
-			break
-		}
-		for now++; endings[now] == nil; now++ {
-		}
-		for _, each := range endings[now] {
-			must(c.Finish(each.id, each.outcome))
-		}
-		delete(endings, now)
-	}
-	return steps, time.Since(start)
-}
-
 // A busy computer can slow any one run, so a comparison of times only fails if it does so each time.
 func expectOnce(t *testing.T, isQuickEnough func() bool) {
 	t.Helper()
@@ -54,6 +21,17 @@ func expectOnce(t *testing.T, isQuickEnough func() bool) {
 		}
 	}
 	t.Error("planning took too long")
+}
+
+// expectEndWithin expects the work to end in time, with no shard stuck. It returns how long it took.
+func expectEndWithin(t *testing.T, c cluster, carryOut hardware, limit time.Duration) time.Duration {
+	t.Helper()
+	took := c.work("the job", carryOut, afterTime(limit)).took
+	if took >= limit {
+		t.Fatal("the work hasn't ended")
+	}
+	expect(t, get(c.Stuck()), nil)
+	return took
 }
 
 func setRequired(c cluster, required int) {
@@ -89,16 +67,10 @@ func TestBigJobsArePlannedQuickly(t *testing.T) {
 	} {
 		t.Run(job.name, func(t *testing.T) {
 			timeFor := func(shards int) time.Duration {
-				c := buildCluster(t, Settings{16, 4, job.tolerance}, job.racks, job.machines, shards)
+				c := build(t, Settings{16, 4, job.tolerance}, job.racks, job.machines, shards)
 				defer c.Close()
 				job.begin(c)
-				steps, took := timeWork(c.Coordinator, sound, limit)
-				t.Logf("%d shards: %d steps in %v", shards, steps, took)
-				if took >= limit {
-					t.Fatal("the work hasn't ended")
-				}
-				expect(t, get(c.Stuck()), nil)
-				return took
+				return expectEndWithin(t, c, sound, limit)
 			}
 			expectOnce(t, func() bool { return timeFor(job.shards) <= 3*timeFor(job.shards/2) })
 		})
@@ -156,13 +128,9 @@ var backgrounds = []change{
 	}},
 	{"a machine away", func(c cluster) {
 		must(c.SetMaintenance(1, true))
-		for isAway := false; !isAway; {
-			plan := get(c.Plan())
-			isAway = len(plan.Cleared) > 0
-			for _, step := range plan.Start {
-				must(c.Finish(step.ID, Skipped))
-			}
-		}
+		skip := func(Step) (int, Outcome) { return 1, Skipped }
+		done := c.work("clear it", skip, func(done tally) bool { return len(done.latest.Cleared) > 0 })
+		expect(c.t, done.latest.Cleared, []MachineID{1})
 	}},
 	{"a machine waiting", func(c cluster) {
 		must(c.SetShard(Shard{2 << 32, 1, c.racks + 1}))
@@ -185,57 +153,26 @@ func TestPlanningGrowsWithTheSteps(t *testing.T) {
 		settings := Settings{draw(random, 4, 16), draw(random, 1, 4), draw(random, 5, 30)}
 		name := fmt.Sprint(job.name, ", ", background.name, ", ", racks, " racks of ", machines/racks, settings)
 		t.Run(name, func(t *testing.T) {
-			timeFor := func(shards int, limit time.Duration) (int, time.Duration) {
-				c := buildCluster(t, settings, racks, machines, shards)
+			timeFor := func(shards int, limit time.Duration) time.Duration {
+				c := build(t, settings, racks, machines, shards)
 				defer c.Close()
 				background.apply(c)
 				job.apply(c)
-				return timeWork(c.Coordinator, sound, limit)
+				return c.work(fmt.Sprint(shards, " shards"), sound, afterTime(limit)).took
 			}
 			expectOnce(t, func() bool {
 				// The first plan may have to look at every shard, even if there's next to nothing to do.
-				steps, took := timeFor(few, time.Minute)
-				limit := margin * growth * (took + time.Millisecond)
-				manySteps, manyTook := timeFor(growth*few, limit)
-				t.Logf("%d steps in %v, and %d in %v", steps, took, manySteps, manyTook)
-				return manyTook < limit
+				limit := margin * growth * (timeFor(few, time.Minute) + time.Millisecond)
+				return timeFor(growth*few, limit) < limit
 			})
 		})
 	}
 }
 
-// failing makes the steps that it picks fail at once. Any other copy takes this many ticks.
-func failing(fails func(Step) bool, copyTicks int) hardware {
-	return func(step Step) (int, Outcome) {
-		if fails(step) {
-			return 1, Failed
-		}
-		if step.Action == Copy {
-			return copyTicks, Done
-		}
-		return 1, Done
-	}
-}
-
-func copiesTo(machine MachineID) func(Step) bool {
-	return func(step Step) bool { return step.Action == Copy && step.Machine == machine }
-}
-
-func expectEndWithin(t *testing.T, c *Coordinator, carryOut hardware, limit time.Duration) {
-	t.Helper()
-	steps, took := timeWork(c, carryOut, limit)
-	t.Logf("%d steps in %v", steps, took)
-	if took >= limit {
-		t.Fatal("the work hasn't ended")
-	}
-	expect(t, get(c.Stuck()), nil)
-}
-
 // The only free rack has two machines. The shards that have tried the broken one wait for the other.
 func TestRepairsWithABrokenTargetArePlannedQuickly(t *testing.T) {
 	const machines, shards, capacity, broken, good = 666, 2500, 1 << 40, 1000, 1001
-	c := get(New(Settings{16, 2, 100}))
-	t.Cleanup(c.Close)
+	c := emptyCluster(t, Settings{16, 2, 100})
 	for id := range MachineID(machines) {
 		must(c.AddMachine(Machine{ID: id, Rack: RackID(id % 2), Capacity: capacity}))
 	}
@@ -256,19 +193,19 @@ func TestRepairsWithABrokenTargetArePlannedQuickly(t *testing.T) {
 
 func TestEveningOutTowardABrokenMachineIsPlannedQuickly(t *testing.T) {
 	const broken = 1000
-	c := buildCluster(t, Settings{16, 4, 5}, 25, 1000, 10_000)
-	work(t, c.Coordinator, "even out", toTheEnd)
+	c := build(t, Settings{16, 4, 5}, 25, 1000, 10_000)
+	c.work("even out", sound, toTheEnd)
 	addMachine(c)
 
-	expectEndWithin(t, c.Coordinator, failing(copiesTo(broken), 1), 5*time.Second)
+	expectEndWithin(t, c, failing(copiesTo(broken), 1), 5*time.Second)
 	expect(t, get(c.Usage(broken)).Copies, 0)
 }
 
 // Shards have two copies each, on the holders in racks 0 and 1. Some empty machines are then added.
 func buildWithNewMachines(t *testing.T, settings Settings, holders, added int, rack RackID) cluster {
 	const shards = 4000
-	c := cluster{get(New(settings)), 2, holders, make([]int64, shards)}
-	t.Cleanup(c.Close)
+	c := emptyCluster(t, settings)
+	c.racks, c.machines, c.sizes = 2, holders, make([]int64, shards)
 	for id := range holders {
 		must(c.AddMachine(Machine{ID: MachineID(id), Rack: RackID(id % 2), Capacity: 40 * shards / int64(holders)}))
 	}
@@ -321,9 +258,8 @@ func TestABrokenMachineSlowsNoPlan(t *testing.T) {
 				c := buildWithNewMachines(t, settings, holders, added, rack)
 				defer c.Close()
 				job.apply(c)
-				steps, took := timeWork(c.Coordinator, failing(fails, copyTicks), 5*time.Second)
-				t.Logf("%d steps in %v", steps, took)
-				return took / time.Duration(max(steps, 1))
+				done := c.work(job.name, failing(fails, copyTicks), afterTime(5*time.Second))
+				return done.took / time.Duration(max(done.steps, 1))
 			}
 			expectOnce(t, func() bool { return timeFor(fault.fails) < margin*timeFor(func(Step) bool { return false }) })
 		})
