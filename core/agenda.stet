@@ -4,7 +4,7 @@
 part filing
 
 import sorted { SortedMap }
-import ./backlog { Backlog, Lane, Need }
+import ./backlog { Backlog, Lane, Entry }
 import ./changes { only_stage_changed }
 import ./cluster { Cluster }
 import ./failures { Failures }
@@ -80,14 +80,14 @@ pub fn Agenda.catch_up(edit self, cluster: Cluster, failures: Failures) {
   for done, id in ids {
     invariant every each: ShardId {
       if ids[..done].has(each) {
-        @backlog.needs.get(each) is some(need) and describes(need, each, cluster, failures)
+        @backlog.entries.get(each) is some(entry) and describes(entry, each, cluster, failures)
       } else {
-        @backlog.needs.get(each) == (old @backlog).needs.get(each)
+        @backlog.entries.get(each) == (old @backlog).entries.get(each)
       }
     }
 
     lane = lane_for(id, cluster, failures) else panic("only a shard that needs a copy is pending")
-    @backlog.put(id, Need { lane, size: cluster.shards[id].size })
+    @backlog.put(id, Entry { lane, size: cluster.shards[id].size })
   }
 }
 
@@ -112,7 +112,7 @@ pub fn Agenda.set_aside(
 
   shard = cluster.shards[id]
   lane = Lane {
-    ..@backlog.needs[id].lane,
+    ..@backlog.entries[id].lane,
     closed: shard.replicas
       .filter_map(replica => if cluster.is_leaving(shard, replica) { none } else { replica.rack })
       .sorted(),
@@ -124,7 +124,7 @@ pub fn Agenda.set_aside(
   prove are_closed(lane.closed, shard, cluster) and has_all_closed(lane.closed, shard, cluster)
   prove is_blamed_by(lane, id, shard, failures)
   prove lane.sources.is_empty() or has_best_sources(lane.sources, id, cluster, failures)
-  @backlog.put(id, Need { lane, size: shard.size })
+  @backlog.put(id, Entry { lane, size: shard.size })
 }
 
 fn best_sources(id: ShardId, cluster: Cluster, failures: Failures) -> List<MachineId> {
@@ -145,7 +145,7 @@ fn is_best_source(replica: Replica, id: ShardId, cluster: Cluster, failures: Fai
 // The lane that a shard begins in, if it belongs in the backlog.
 fn lane_for(id: ShardId, cluster: Cluster, failures: Failures) -> Lane? {
   shard = try cluster.shards.get(id)
-  if shard.complete_count() == 0 or failures.is_at_limit(id) { return none }
+  if shard.complete_count() == 0 or failures.is_at_failure_limit(id) { return none }
 
   maintenance = cluster.maintenance
   if shard.lacks_replica() {

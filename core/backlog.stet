@@ -24,7 +24,7 @@ pub fn Lane.blame(self, target: MachineId) -> Int {
   @blamed.first_where(each => each.0 == target)?.1 else 0
 }
 
-pub data Need { lane: Lane, size: ByteCount }
+pub data Entry { lane: Lane, size: ByteCount }
 
 // Large shards go before small ones, as they're the hardest to find room for.
 type Queue { places: SortedMap<(Int, ShardId), ()> = SortedMap.new() }
@@ -38,24 +38,24 @@ fn place_of(size: Int, id: ShardId = ShardId(0)) -> (Int, ShardId) { (-size, id)
 // The shards that are no larger than the limit, in order.
 fn Queue.up_to(self, limit: Int) -> Iter<(Int, ShardId), ()> {
   claim result.is_valid() and not result.is_reversed()
-  claim every entry in result.entries() { @places.has(entry.key) and -entry.key.0 <= limit }
-  claim every entry in @places.entries() {
-    -entry.key.0 > limit or any left in result.entries() { left.key == entry.key }
+  claim every place in result.entries() { @places.has(place.key) and -place.key.0 <= limit }
+  claim every place in @places.entries() {
+    -place.key.0 > limit or any left in result.entries() { left.key == place.key }
   }
 
   @places.iter().at_least(place_of(limit))
 }
 
 pub type Backlog {
-  pub readonly needs: Map<ShardId, Need> = Map(),
+  pub readonly entries: Map<ShardId, Entry> = Map(),
   pub readonly lanes: Map<Lane, Queue> = Map(),
 }
-  claim every id, need in @needs {
-    @lanes.get(need.lane) is some(queue) and queue.places.has((-need.size, id))
+  claim every id, entry in @entries {
+    @lanes.get(entry.lane) is some(queue) and queue.places.has((-entry.size, id))
   }
   claim every lane, queue in @lanes {
-    every entry in queue.places.entries() {
-      @needs.get(entry.key.1) is some(need) and need.lane == lane and -need.size == entry.key.0
+    every place in queue.places.entries() {
+      @entries.get(place.key.1) is some(entry) and entry.lane == lane and -entry.size == place.key.0
     }
   }
 
@@ -63,23 +63,23 @@ pub fn Backlog.new() -> Backlog { Backlog {} }
 
 pub fn Backlog.remove(edit self, id: ShardId) {
   claim every other: ShardId {
-    @needs.get(other) == if other == id { none } else { (old @needs).get(other) }
+    @entries.get(other) == if other == id { none } else { (old @entries).get(other) }
   }
 
-  need = @needs.swap_remove(id) else return
-  edit queue = @lanes[need.lane]
-  _ = queue.places.remove(place_of(need.size, id))
-  if queue.places.is_empty() { @lanes.swap_remove(need.lane) }
+  entry = @entries.swap_remove(id) else return
+  edit queue = @lanes[entry.lane]
+  _ = queue.places.remove(place_of(entry.size, id))
+  if queue.places.is_empty() { @lanes.swap_remove(entry.lane) }
 }
 
-pub fn Backlog.put(edit self, id: ShardId, take need: Need) {
+pub fn Backlog.put(edit self, id: ShardId, take entry: Entry) {
   claim every other: ShardId {
-    @needs.get(other) == if other == id { old need } else { (old @needs).get(other) }
+    @entries.get(other) == if other == id { old entry } else { (old @entries).get(other) }
   }
 
   @remove(id)
-  _ = @lanes.get_or_insert(need.lane, Queue {}).places.put(place_of(need.size, id), ())
-  @needs[id] = need
+  _ = @lanes.get_or_insert(entry.lane, Queue {}).places.put(place_of(entry.size, id), ())
+  @entries[id] = entry
 }
 
 // `passed` has the shards that were looked at in vain.
@@ -94,26 +94,26 @@ pub fn Backlog.search(
   is_ready: fn(ShardId) -> Bool,
 ) -> Search {
   claim if result.found is some(id) {
-    @needs.get(id) is some(need)
-      and need.size <= limit_for(need.lane, Int.max_value())
+    @entries.get(id) is some(entry)
+      and entry.size <= limit_for(entry.lane, Int.max_value())
       and is_ready(id)
   } else {
-    every id, need in @needs {
-      not is_ready(id) or any size: Int { limit_for(need.lane, size) < need.size <= size }
+    every id, entry in @entries {
+      not is_ready(id) or any size: Int { limit_for(entry.lane, size) < entry.size <= size }
     }
   }
 
   var best: Rank? = none, passed = List<ShardId>()
   for lane, queue in @lanes {
     invariant if best is some(rank) {
-      @needs.get(rank.1.1) is some(need)
-        and need.size <= limit_for(need.lane, Int.max_value())
+      @entries.get(rank.1.1) is some(entry)
+        and entry.size <= limit_for(entry.lane, Int.max_value())
         and is_ready(rank.1.1)
     } else {
-      every id, need in @needs {
-        _rest.has(need.lane)
+      every id, entry in @entries {
+        _rest.has(entry.lane)
           or not is_ready(id)
-          or any size: Int { limit_for(need.lane, size) < need.size <= size }
+          or any size: Int { limit_for(entry.lane, size) < entry.size <= size }
       }
     }
 
@@ -132,11 +132,11 @@ pub fn Backlog.search(
 
 // The size of the queue's largest shard that's within the limit.
 fn largest_size(queue: Queue, limit: ByteCount) -> Int? {
-  claim every entry in queue.places.entries() {
-    if -entry.key.0 <= limit { result is some(size) and -entry.key.0 <= size }
+  claim every place in queue.places.entries() {
+    if -place.key.0 <= limit { result is some(size) and -place.key.0 <= size }
   }
 
-  queue.up_to(limit).next().map(entry => -entry.key.0)
+  queue.up_to(limit).next().map(place => -place.key.0)
 }
 
 // The queue's first shard that's within the limit and is ready, unless it comes after the best.
@@ -153,20 +153,20 @@ fn first_ready(
   }
 
   claim if result is none and best is none {
-    every entry in queue.places.entries() { -entry.key.0 > limit or not is_ready(entry.key.1) }
+    every place in queue.places.entries() { -place.key.0 > limit or not is_ready(place.key.1) }
   }
 
-  for entry in queue.up_to(limit) {
+  for place in queue.up_to(limit) {
     invariant every each in queue.places.entries() {
       -each.key.0 > limit
         or not is_ready(each.key.1)
         or any left in _rest.remaining() { left.key == each.key }
     }
 
-    rank = (count, entry.key)
+    rank = (count, place.key)
     if best is some(other) and other < rank { return none }
-    if is_ready(entry.key.1) { return rank }
-    passed.push(entry.key.1)
+    if is_ready(place.key.1) { return rank }
+    passed.push(place.key.1)
   }
 
   none

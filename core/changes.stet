@@ -229,6 +229,6 @@ pub spec fn has_hit_drop_limit(id: ShardId, machine: MachineId, failures: Failur
   failed_drops(id, machine, failures) >= 5
 }
 
-pub spec fn has_hit_limit(id: ShardId, failures: Failures) -> Bool {
+pub spec fn has_hit_failure_limit(id: ShardId, failures: Failures) -> Bool {
   failures.steps.has(id) and failures.steps[id].size >= 5
 }

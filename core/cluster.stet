@@ -29,7 +29,7 @@ fn Condition.state(self) -> ReplicaState? {
 pub type Cluster {
   pub readonly machines: Map<MachineId, Machine> = Map(),
   pub readonly shards: Map<ShardId, Shard> = Map(),
-  // The shards that aren't `is_settled`, so that a plan needn't look at all the others.
+  // The shards that aren't `is_settled`, so that the stuck list needn't look at all the others.
   pub readonly unsettled: Set<ShardId> = Set(),
   // The shards that each machine has a replica of.
   pub readonly contents: Map<MachineId, Set<ShardId>> = Map(),
@@ -74,6 +74,7 @@ pub spec fn Cluster.state_of(self, id: ShardId, machine: MachineId) -> ReplicaSt
   if @shards.has(id) { @shards[id].state_on(machine) } else { none }
 }
 
+// None of the machine's replicas has a step running, or is waiting to be promoted.
 pub spec fn Cluster.is_at_rest(self, machine: MachineId) -> Bool {
   every id: ShardId { @state_of(id, machine) is none | some(:partial | :complete) }
 }

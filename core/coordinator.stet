@@ -3,10 +3,10 @@
 
 import ./agenda { Agenda, stays_right, stays_right_if_cleared }
 import ./changes {
-  counts_drop, counts_outcome, failed_drops, forgets_lost, has_hit_drop_limit, has_hit_limit,
-  holds_just, holds_no_work, is_as_found, is_as_left, is_reviewed, only_machine_changed,
-  only_replica_changed, only_shard_changed, only_shard_removed, only_stage_changed, same_machines,
-  same_replicas, same_shards,
+  counts_drop, counts_outcome, failed_drops, forgets_lost, has_hit_drop_limit,
+  has_hit_failure_limit, holds_just, holds_no_work, is_as_found, is_as_left, is_reviewed,
+  only_machine_changed, only_replica_changed, only_shard_changed, only_shard_removed,
+  only_stage_changed, same_machines, same_replicas, same_shards,
 }
 import ./cluster { Cluster, Holding, Machine }
 import ./failures { Failures }
@@ -503,7 +503,9 @@ pub spec fn only_ordered(was: Coordinator, now: Coordinator) -> Bool {
       not job.is_canceled
         and not waits_for_maintenance(job, was.cluster)
         and job.previous == was.cluster.state_of(job.step.shard, job.step.machine)
-        and if job.step.action is :copy_from(_) { not has_hit_limit(job.step.shard, was.failures) }
+        and if job.step.action is :copy_from(_) {
+          not has_hit_failure_limit(job.step.shard, was.failures)
+        }
     })
     and every id: ShardId {
       every machine: MachineId {
@@ -684,7 +686,7 @@ fn Coordinator.is_ready_for(self, step: Step) -> Bool {
   match step.action {
     :copy_from(source) => not @is_busy(source)
       and not @is_busy(step.machine)
-      and not @failures.is_at_limit(step.shard)
+      and not @failures.is_at_failure_limit(step.shard)
       and not step.is_barred_move(@cluster)
     :promote => true
     :drop => not @is_reading(step.shard, step.machine)

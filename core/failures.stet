@@ -72,7 +72,7 @@ pub fn Failures.shards(self) -> Set<ShardId> {
 }
 
 // Whether the shard has failed too often to get a new copy.
-pub fn Failures.is_at_limit(self, shard: ShardId) -> Bool {
+pub fn Failures.is_at_failure_limit(self, shard: ShardId) -> Bool {
   @steps.get(shard) is some(failed) and failed.size >= failure_limit
 }
 

@@ -9,19 +9,19 @@ pub spec fn Agenda.is_right_for(self, id: ShardId, cluster: Cluster, failures: F
   has_chore = cluster.shards.get(id) is some(shard) and is_untidy(id, shard, cluster, failures)
   @untidy_short.has(id) == (has_chore and cluster.shards[id].is_short())
     and @untidy_healthy.has(id) == (has_chore and not cluster.shards[id].is_short())
-    and (@pending.has(id) or @backlog.needs.has(id))
+    and (@pending.has(id) or @backlog.entries.has(id))
       == (lane_for(id, cluster, failures) is not none)
-    and if @backlog.needs.get(id) is some(need) { describes(need, id, cluster, failures) }
+    and if @backlog.entries.get(id) is some(entry) { describes(entry, id, cluster, failures) }
 }
 
 pub spec fn Agenda.lists_untidy(self, id: ShardId, is_short: Bool) -> Bool {
   if is_short { @untidy_short.has(id) } else { @untidy_healthy.has(id) }
 }
 
-pub spec fn describes(need: Need, id: ShardId, cluster: Cluster, failures: Failures) -> Bool {
-  lane = need.lane
+pub spec fn describes(entry: Entry, id: ShardId, cluster: Cluster, failures: Failures) -> Bool {
+  lane = entry.lane
   cluster.shards.get(id) is some(shard)
-    and need.size == shard.size
+    and entry.size == shard.size
     and lane_for(id, cluster, failures) is some(first)
     and lane.task == first.task
     and lane.is_held == first.is_held

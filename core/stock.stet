@@ -123,7 +123,7 @@ fn Stock.add(edit self, id: ShardId, cluster: Cluster, failures: Failures) {
 fn bars_of(id: ShardId, cluster: Cluster, failures: Failures) -> Bars? {
   shard = try cluster.shards.get(id)
   if not shard.is_exact() or shard.size == 0 { return none }
-  if cluster.maintenance.pins(shard) or failures.is_at_limit(id) { return none }
+  if cluster.maintenance.pins(shard) or failures.is_at_failure_limit(id) { return none }
 
   Bars {
     racks: shard.replicas.map(replica => replica.rack).sorted(),

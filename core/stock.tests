@@ -19,7 +19,7 @@ fn plain_pick(coordinator: Coordinator, donor: MachineId, takers: [Host]) -> Sha
     .filter_map(id => {
       shard = cluster.shards[id]
       if not shard.is_exact() or shard.size == 0 { return none }
-      if cluster.maintenance.pins(shard) or failures.is_at_limit(id) { return none }
+      if cluster.maintenance.pins(shard) or failures.is_at_failure_limit(id) { return none }
 
       usable =
         takers.filter(host => host.allowance >= shard.size and failures.count_on(id, host.id) == 0)

@@ -245,8 +245,8 @@ func (c *Coordinator) Running() (steps []Progress, err error) {
 	return steps, err
 }
 
-// Stuck lists the shards that need another copy, and can't be given one as things stand. While
-// steps are running, one of those may yet clear the way.
+// Stuck lists the shards that need another copy and can't be given one as things stand, or that have
+// a copy whose drops have failed five times. While steps are running, one may yet clear the way.
 func (c *Coordinator) Stuck() (shards []Stuck, err error) {
 	err = c.call(func() status {
 		var result C.shardmove_StuckList

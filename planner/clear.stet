@@ -1,6 +1,6 @@
 // Clears the waiting machines that may now be switched off.
 
-import /core/changes { has_hit_limit, only_cleared }
+import /core/changes { has_hit_failure_limit, only_cleared }
 import /core/coordinator { Coordinator, only_maintenance_changed }
 import /core/safety { is_spared }
 import /core/shard { MachineId, ShardId }
@@ -66,7 +66,7 @@ fn has_waiting_promote(coordinator: Coordinator) -> Bool {
     invariant every id, shard in coordinator.cluster.shards {
       if shard.is_short()
           and awaits_promote(shard)
-          and not has_hit_limit(id, coordinator.failures) {
+          and not has_hit_failure_limit(id, coordinator.failures) {
         any left in _rest.remaining() { left.key == id }
       }
     }
@@ -80,10 +80,10 @@ fn has_waiting_promote(coordinator: Coordinator) -> Bool {
 fn is_ready_to_promote(id: ShardId, coordinator: Coordinator) -> Bool {
   claim result
     == (awaits_promote(coordinator.cluster.shards[id])
-      and not has_hit_limit(id, coordinator.failures))
+      and not has_hit_failure_limit(id, coordinator.failures))
 
   shard = coordinator.cluster.shards[id]
-  not coordinator.failures.is_at_limit(id) and shard.replicas.any(replica => {
+  not coordinator.failures.is_at_failure_limit(id) and shard.replicas.any(replica => {
     replica.state == :copied and not shard.has_rival(replica.machine, replica.rack)
   })
 }

@@ -58,14 +58,14 @@ fn next_evacuation(edit coordinator: Coordinator) -> (ShardId, MachineId)? {
 
   prove every id, shard in was.cluster.shards {
     can_evacuate(id, was)
-      == (was.agenda.backlog.needs.get(id) is some(need)
-        and need.size <= targets.limit_for(need.lane, :evacuation)
+      == (was.agenda.backlog.entries.get(id) is some(entry)
+        and entry.size <= targets.limit_for(entry.lane, :evacuation)
         and targets.can_take(shard, leaving_racks(shard, was.cluster)))
   } by {
     is_queued(id, was)
     pins_agree(shard, was.cluster)
-    if was.agenda.backlog.needs.get(id) is some(need) {
-      prove every rack in need.lane.closed {
+    if was.agenda.backlog.entries.get(id) is some(entry) {
+      prove every rack in entry.lane.closed {
         not is_open(rack, shard, leaving_racks(shard, was.cluster))
       } by {
         is_only_one_in(rack, shard)
@@ -98,7 +98,7 @@ fn next_evacuation(edit coordinator: Coordinator) -> (ShardId, MachineId)? {
 // One that keeps failing doesn't count.
 pub fn is_evacuating(coordinator: Coordinator) -> Bool {
   coordinator.jobs.any(job => {
-    if coordinator.failures.is_at_limit(job.step.shard) { return false }
+    if coordinator.failures.is_at_failure_limit(job.step.shard) { return false }
 
     shard = coordinator.cluster.shards[job.step.shard]
     shares_a_rack(shard)

@@ -5,7 +5,7 @@
 part lemmas/needs
 
 import /core/agenda { describes, is_untidy }
-import /core/changes { has_hit_drop_limit, has_hit_limit, only_cleared }
+import /core/changes { has_hit_drop_limit, has_hit_failure_limit, only_cleared }
 import /core/cluster { Cluster, Machine, is_placed }
 import /core/coordinator { Coordinator, only_maintenance_changed, only_ordered }
 import /core/failures { Failures }
@@ -142,7 +142,7 @@ pub spec fn can_be_copied(shard: Shard, cluster: Cluster) -> Bool {
 pub spec fn may_be_copied(id: ShardId, coordinator: Coordinator) -> Bool {
   coordinator.cluster.shards.get(id) is some(shard)
     and can_be_copied(shard, coordinator.cluster)
-    and not has_hit_limit(id, coordinator.failures)
+    and not has_hit_failure_limit(id, coordinator.failures)
 }
 
 pub spec fn is_stuck(id: ShardId, coordinator: Coordinator) -> Bool {
@@ -245,7 +245,7 @@ pub spec fn has_idle_place(id: ShardId, coordinator: Coordinator) -> Bool {
 pub spec fn is_ready_for_repair(id: ShardId, coordinator: Coordinator) -> Bool {
   coordinator.cluster.shards.get(id) is some(shard)
     and needs_repair(shard)
-    and not has_hit_limit(id, coordinator.failures)
+    and not has_hit_failure_limit(id, coordinator.failures)
     and has_idle_source(id, coordinator)
     and has_idle_place(id, coordinator)
 }
@@ -286,7 +286,7 @@ pub spec fn is_short(id: ShardId, cluster: Cluster) -> Bool {
 pub spec fn has_running_repair(coordinator: Coordinator) -> Bool {
   any job in coordinator.jobs {
     is_short(job.step.shard, coordinator.cluster)
-      and not has_hit_limit(job.step.shard, coordinator.failures)
+      and not has_hit_failure_limit(job.step.shard, coordinator.failures)
   }
 }
 
@@ -450,7 +450,7 @@ pub spec fn has_unpromoted_repair(coordinator: Coordinator) -> Bool {
   any id, shard in coordinator.cluster.shards {
     is_short(id, coordinator.cluster)
       and awaits_promote(shard)
-      and not has_hit_limit(id, coordinator.failures)
+      and not has_hit_failure_limit(id, coordinator.failures)
   }
 }
 

@@ -135,13 +135,13 @@ spec fn has_way(lane: Lane, size: Int, coordinator: Coordinator, idle: Targets) 
 proof fn finds_its_way(id: ShardId, coordinator: Coordinator, idle: Targets) {
   require are_idle(idle, coordinator) and coordinator.agenda.pending.is_empty()
   require is_ready_for_repair(id, coordinator)
-  claim coordinator.agenda.backlog.needs.get(id) is some(need)
-    and has_way(need.lane, need.size, coordinator, idle)
+  claim coordinator.agenda.backlog.entries.get(id) is some(entry)
+    and has_way(entry.lane, entry.size, coordinator, idle)
 
   is_queued(id, coordinator)
   cluster = coordinator.cluster
   shard = cluster.shards[id]
-  lane = coordinator.agenda.backlog.needs[id].lane
+  lane = coordinator.agenda.backlog.entries[id].lane
   tests_agree(shard)
   prove lane.task == :repair and not lane.is_held
   prove every rack in lane.closed { shard.is_in_rack(rack) }
@@ -225,7 +225,7 @@ pub fn is_repairing(edit coordinator: Coordinator) -> Bool {
   coordinator.catch_up()
   is_running = coordinator.jobs.any(job => {
     id = job.step.shard
-    coordinator.cluster.shards[id].is_short() and not coordinator.failures.is_at_limit(id)
+    coordinator.cluster.shards[id].is_short() and not coordinator.failures.is_at_failure_limit(id)
   })
 
   is_running or can_repair_any(coordinator)
@@ -243,8 +243,8 @@ fn can_repair_any(coordinator: Coordinator) -> Bool {
 
   prove every id, shard in coordinator.cluster.shards {
     (needs_repair(shard) and may_be_copied(id, coordinator))
-      == (coordinator.agenda.backlog.needs.get(id) is some(need)
-        and need.size <= targets.limit_for(need.lane, :repair)
+      == (coordinator.agenda.backlog.entries.get(id) is some(entry)
+        and entry.size <= targets.limit_for(entry.lane, :repair)
         and targets.can_take(shard, []))
   } by {
     is_queued(id, coordinator)

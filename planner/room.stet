@@ -18,7 +18,7 @@ pub fn must_give_way(
   claim if result { not coordinator.jobs.is_empty() }
 
   backlog = coordinator.agenda.backlog
-  if backlog.needs.is_empty() or coordinator.jobs.is_empty() { return false }
+  if backlog.entries.is_empty() or coordinator.jobs.is_empty() { return false }
 
   machine = coordinator.cluster.machines[target]
   most_room = machine.room() + bytes_in_flux(coordinator, target)

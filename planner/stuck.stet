@@ -1,6 +1,6 @@
 // Finds the shards that no plan can help until the cluster changes, or the controller retries them.
 
-import /core/changes { has_hit_limit }
+import /core/changes { has_hit_failure_limit }
 import /core/cluster { Cluster, is_placed }
 import /core/coordinator { Coordinator }
 import /core/failures { Failures }
@@ -42,7 +42,7 @@ spec fn reason_for(id: ShardId, shard: Shard, coordinator: Coordinator) -> Obsta
   if not is_denied_copy(id, coordinator) { return :drop_fails }
   if not needs_copy(shard, coordinator.cluster) { return :in_maintenance }
   if obstacle_in(coordinator.cluster, shard) is some(reason) { return reason }
-  if has_hit_limit(id, coordinator.failures) { :keeps_failing } else { :in_maintenance }
+  if has_hit_failure_limit(id, coordinator.failures) { :keeps_failing } else { :in_maintenance }
 }
 
 // What would keep the shard from being copied, even if every machine in maintenance could be used.
@@ -141,7 +141,7 @@ fn find_denied(coordinator: Coordinator) -> List<Stuck> {
       found.push(Stuck { shard: id, reason: :in_maintenance })  // Its promote is blocked.
     } else if obstacle(shard, racks, targets, cluster) is some(reason) {
       found.push(Stuck { shard: id, reason })
-    } else if coordinator.failures.is_at_limit(id) {
+    } else if coordinator.failures.is_at_failure_limit(id) {
       found.push(Stuck { shard: id, reason: :keeps_failing })
     } else if not cluster.maintenance.stages.is_empty()
         and not has_route(shard, for_repairs, for_moves, cluster) {

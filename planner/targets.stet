@@ -1,7 +1,7 @@
 // Chooses the two ends of a copy.
 
 import /core/backlog { Lane, Task }
-import /core/changes { has_hit_limit }
+import /core/changes { has_hit_failure_limit }
 import /core/cluster { Cluster, is_placed }
 import /core/coordinator { Coordinator, only_ordered }
 import /core/failures { Failures }
@@ -295,7 +295,7 @@ pub fn start_copy(edit coordinator: Coordinator, id: ShardId, target: MachineId)
   // It only gives up for want of a slot, a source or a target, if the shard keeps failing, or for
   // maintenance.
   claim if was.has_free_slot()
-      and not has_hit_limit(id, was.failures)
+      and not has_hit_failure_limit(id, was.failures)
       and has_idle_source(id, was)
       and was.cluster.machines.get(target) is some(machine)
       and is_candidate(target, was.cluster.shards[id], was.cluster)

@@ -51,7 +51,7 @@ pub proof fn finds_least_failed(id: ShardId, coordinator: Coordinator) {
 
 // Steps only use up room and idle machines, so they make no other shard ready for repair. A shard
 // that waits for a busy target still does, as nothing can take that target's room.
-pub proof fn frees_no_repair(was: Coordinator, now: Coordinator, id: ShardId) {
+pub proof fn was_ready_before(was: Coordinator, now: Coordinator, id: ShardId) {
   require only_ordered(was, now)
   claim if now.cluster.shards.get(id) == was.cluster.shards.get(id)
       and is_ready_for_repair(id, now) {
@@ -98,6 +98,7 @@ proof fn only_gets_busier(machine: MachineId, was: Coordinator, now: Coordinator
   prove now.jobs == was.jobs + now.jobs[was.jobs.size..]
 }
 
+// Steps for healthy shards make no repair ready.
 pub proof fn frees_no_repairs(was: Coordinator, now: Coordinator) {
   require repaired_nothing(was, now)
   claim if has_ready_repair(now) { has_ready_repair(was) }
@@ -106,7 +107,7 @@ pub proof fn frees_no_repairs(was: Coordinator, now: Coordinator) {
     if is_ready_for_repair(id, now) { is_ready_for_repair(id, was) }
   } by {
     tests_agree(shard)
-    frees_no_repair(was, now, id)
+    was_ready_before(was, now, id)
   }
 }
 
@@ -119,7 +120,7 @@ proof fn blocks_no_repair(was: Coordinator, now: Coordinator) {
   stays_short(was, now)
   prove every id, machine in was.cluster.machines { now.cluster.machines.get(id) == machine }
   prove every id, shard in was.cluster.shards {
-    if needs_repair(shard) and not has_hit_limit(id, was.failures) {
+    if needs_repair(shard) and not has_hit_failure_limit(id, was.failures) {
       now.cluster.shards.get(id) == shard
     }
   } by {
@@ -140,7 +141,7 @@ proof fn blocks_no_repair(was: Coordinator, now: Coordinator) {
   }
 }
 
-// The planner's tests of a shard agree with these.
+// The planner's tests of a shard agree with the terms in needs.stet.
 pub proof fn tests_agree(shard: Shard) {
   claim shard.lacks_replica() == needs_repair(shard)
   claim (shard.complete_count() > 0) == has_source(shard)
@@ -174,21 +175,21 @@ pub proof fn is_noticed(id: ShardId, coordinator: Coordinator) {
 pub proof fn is_queued(id: ShardId, coordinator: Coordinator) {
   spec cluster = coordinator.cluster
   spec shard = cluster.shards[id]
-  spec need = coordinator.agenda.backlog.needs.get(id)
+  spec entry = coordinator.agenda.backlog.entries.get(id)
 
   require coordinator.agenda.pending.is_empty()
 
-  claim if need is some(found) { describes(found, id, cluster, coordinator.failures) }
-  claim (need is some(found) and found.lane.task == :repair and not found.lane.is_held)
+  claim if entry is some(found) { describes(found, id, cluster, coordinator.failures) }
+  claim (entry is some(found) and found.lane.task == :repair and not found.lane.is_held)
     == (cluster.shards.has(id)
       and needs_repair(shard)
       and has_reachable_source(shard, cluster)
-      and not has_hit_limit(id, coordinator.failures))
-  claim (need is some(found) and found.lane.task == :evacuation and not found.lane.is_held)
+      and not has_hit_failure_limit(id, coordinator.failures))
+  claim (entry is some(found) and found.lane.task == :evacuation and not found.lane.is_held)
     == (cluster.shards.has(id)
       and needs_move(shard, cluster)
       and not must_stay(shard, cluster)
-      and not has_hit_limit(id, coordinator.failures))
+      and not has_hit_failure_limit(id, coordinator.failures))
 
   prove coordinator.agenda.is_right_for(id, cluster, coordinator.failures)
   if cluster.shards.has(id) {
@@ -203,7 +204,7 @@ pub proof fn is_queued(id: ShardId, coordinator: Coordinator) {
   }
 }
 
-// So do its tests of what maintenance allows.
+// The planner's test of whether maintenance holds a shard agrees with `must_stay`.
 pub proof fn pins_agree(shard: Shard, cluster: Cluster) {
   claim cluster.maintenance.pins(shard) == must_stay(shard, cluster)
   claim if has_source(shard) and not must_stay(shard, cluster) {
@@ -307,13 +308,13 @@ pub proof fn nothing_is_left(coordinator: Coordinator) {
   claim is_all_done(coordinator)
 
   prove every id, shard in coordinator.cluster.shards { is_done(id, coordinator) } by {
-    is_at_rest(coordinator, id)
+    leaves_only_kept_replicas(coordinator, id)
     tests_agree(shard)
   }
 }
 
 // A tidy shard with no step running has only complete replicas, and those that a rule keeps.
-proof fn is_at_rest(coordinator: Coordinator, id: ShardId) {
+proof fn leaves_only_kept_replicas(coordinator: Coordinator, id: ShardId) {
   spec cluster = coordinator.cluster
   spec failures = coordinator.failures
   spec shard = cluster.shards[id]
