@@ -1,7 +1,8 @@
 // Takes the controller's reports, and keeps track of the steps that are running. Every step starts
 // here, so the safety rules hold whatever the planner proposes.
 
-import ./agenda { Agenda, stays_right, stays_right_if_cleared }
+import /planner/host { Host }
+import /planner/index/agenda { Agenda, stays_right, stays_right_if_cleared }
 import ./changes {
   counts_drop, counts_outcome, failed_drops, forgets_lost, has_hit_drop_limit,
   has_hit_failure_limit, holds_just, holds_no_work, is_as_found, is_as_left, is_reviewed,
@@ -10,7 +11,6 @@ import ./changes {
 }
 import ./cluster { Cluster, Holding, Machine }
 import ./failures { Failures }
-import ./host { Host }
 import ./problem { Problem }
 import ./safety {
   arrivals_are_apart, arrives_apart, does_no_harm, holds_its_contents, is_attended, is_booked,

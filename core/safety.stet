@@ -3,7 +3,7 @@
 
 import ./cluster { Cluster }
 import ./shard {
-  MachineId, Pair, Replica, Shard, ShardId, each_has_its_state, each_state_is_real, is_only_one_in,
+  MachineId, Pair, Shard, ShardId, each_has_its_state, each_state_is_real, is_only_one_in,
 }
 import ./step { Job, Step, state_during }
 

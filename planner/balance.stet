@@ -5,8 +5,8 @@
 // copies fail, that has to hold however the other moves under way end.
 
 import /core/coordinator { Coordinator, only_agenda_changed, only_ordered }
-import /core/host { Host, full }
 import /core/shard { MachineId, RackId, ShardId }
+import ./host { Host, full }
 import ./needs { is_short, repaired_nothing }
 import ./room { must_give_way }
 import ./targets { Targets, hosts, is_outgoing, start_copy }

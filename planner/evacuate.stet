@@ -2,8 +2,8 @@
 // Once that has arrived, tidy.stet promotes it and drops the one that's then spare.
 
 import /core/coordinator { Coordinator, only_agenda_changed }
-import /core/host { is_open }
 import /core/shard { MachineId, Shard, ShardId, is_only_one_in }
+import ./host { is_open }
 import ./needs {
   can_evacuate, finds_least_failed, frees_no_evacuation, is_candidate, is_queued, may_use,
   pins_agree, has_possible_evacuation, only_evacuated, repaired_nothing,

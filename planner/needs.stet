@@ -4,7 +4,6 @@
 
 part lemmas/needs
 
-import /core/agenda { describes, is_untidy }
 import /core/changes { has_hit_drop_limit, has_hit_failure_limit, only_cleared }
 import /core/cluster { Cluster, Machine, is_placed }
 import /core/coordinator { Coordinator, only_maintenance_changed, only_ordered }
@@ -13,6 +12,8 @@ import /core/maintenance { Pool }
 import /core/safety { is_arrival, is_away, is_spared }
 import /core/shard { MachineId, Pair, RackId, Replica, Shard, ShardId, each_has_its_state }
 import /core/step { Job }
+import ./index/agenda { describes }
+import ./work { is_untidy }
 
 // It has too few copies, even counting those on the way. One that's to replace a complete copy
 // in its rack adds nothing until it's promoted.

@@ -1,10 +1,10 @@
 // Replaces missing copies, starting with the shards that have the fewest left.
 
-import /core/backlog { Lane }
 import /core/cluster { Cluster }
 import /core/coordinator { Coordinator, only_agenda_changed }
 import /core/safety { is_away }
 import /core/shard { ByteCount, MachineId, ShardId }
+import ./index/backlog { Lane }
 import ./needs {
   has_idle_place, is_best_place, has_running_repair, has_possible_repair, has_ready_repair, blame,
   can_receive, only_repaired, is_idle, is_queued, is_ready_for_repair, may_be_copied, needs_repair,

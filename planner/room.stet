@@ -1,10 +1,10 @@
 // Keeps a move out of room that the work under way may yet clear for a more urgent shard.
 
-import /core/backlog { Task }
 import /core/coordinator { Coordinator }
-import /core/host { is_open }
 import /core/shard { MachineId }
+import ./host { is_open }
 import ./targets { Targets, leaving_racks }
+import ./work { Task }
 
 // Whether a move has to wait, because a shard with an `urgent` task may soon fit on its target, and
 // had no room on any machine `before_moves` began in this plan.

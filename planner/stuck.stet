@@ -4,8 +4,8 @@ import /core/changes { has_hit_failure_limit }
 import /core/cluster { Cluster, is_placed }
 import /core/coordinator { Coordinator }
 import /core/failures { Failures }
-import /core/host { is_open }
 import /core/shard { RackId, Shard, ShardId, each_has_its_state, is_only_one_in }
+import ./host { is_open }
 import ./needs {
   evictions_agree, has_failing_drop, has_to_leave, needs_move, uses_any, can_be_copied,
   has_blocked_arrival, has_place, has_source, is_candidate, is_denied_copy, is_stuck, needs_copy,

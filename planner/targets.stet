@@ -1,18 +1,19 @@
 // Chooses the two ends of a copy.
 
-import /core/backlog { Lane, Task }
 import /core/changes { has_hit_failure_limit }
 import /core/cluster { Cluster, is_placed }
 import /core/coordinator { Coordinator, only_ordered }
 import /core/failures { Failures }
-import /core/host { Host, is_open }
 import /core/maintenance { Pool }
 import /core/shard { MachineId, RackId, Shard, ShardId, each_has_its_state, is_only_one_in }
 import /core/step { Step }
+import ./host { Host, is_open }
+import ./index/backlog { Lane }
 import ./needs {
   blame, can_be_read, is_candidate, is_in_pool, has_idle_source, has_place, is_idle, is_waiting,
   may_replace_in, may_use,
 }
+import ./work { Task }
 
 // Whether the host is one of the pool's machines, and is allowed all the room that it has.
 pub spec fn is_current(host: Host, cluster: Cluster, pool: Pool) -> Bool {

@@ -1,12 +1,12 @@
 // Promotes the copies that have arrived, and drops the ones that aren't wanted.
 
 import sorted { SortedMap }
-import /core/agenda { next_action }
 import /core/coordinator { Coordinator, only_ordered }
-import /core/host { full }
 import /core/shard { MachineId, Replica, Shard, ShardId, each_has_its_state }
 import /core/step { Step }
+import ./host { full }
 import ./needs { awaits_drop, awaits_promote, can_promote, is_noticed, is_unwanted }
+import ./work { next_action }
 
 // Orders the promotes and drops of the shards that are short, or else of those that aren't.
 pub fn tidy_shards(edit coordinator: Coordinator, are_short: Bool) {

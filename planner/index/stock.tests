@@ -1,12 +1,12 @@
 // Compares each pick with a plain search of the donor's shards, while everything keeps changing.
 
 import random
-import ./cluster { Condition }
-import ./coordinator { Coordinator }
-import ./fixtures {
+import /core/cluster { Condition }
+import /core/coordinator { Coordinator }
+import /core/fixtures {
   add_machine, add_shard, copy_step, drop_step, finish_all, report, with_machines,
 }
-import ./host { full }
+import /planner/host { full }
 
 const machines: List<u64> = [11, 12, 21, 22, 31, 41]
 const shard_count = 12

@@ -2,10 +2,10 @@
 // them all. A machine's stock is taken when it's first asked for a shard. No safety rule uses it.
 
 import sorted { SortedMap }
-import ./cluster { Cluster }
-import ./failures { Failures }
-import ./host { Host }
-import ./shard { MachineId, RackId, ShardId }
+import /core/cluster { Cluster }
+import /core/failures { Failures }
+import /core/shard { MachineId, RackId, ShardId }
+import /planner/host { Host }
 
 // Where a shard may not go: the racks that it's in, and the targets that have failed for it.
 data Bars { racks: List<RackId>, failed: List<MachineId> }

@@ -1,6 +1,6 @@
 // A machine, as a plan sees it.
 
-import ./shard { MachineId, Positive, RackId, Shard }
+import /core/shard { MachineId, Positive, RackId, Shard }
 
 // Fullness is measured in millionths of a machine's capacity.
 pub const full = 1_000_000

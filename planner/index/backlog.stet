@@ -4,10 +4,8 @@
 // same things. A later plan can then pass over the whole lane at once.
 
 import sorted { Iter, SortedMap }
-import ./shard { ByteCount, MachineId, RackId, ShardId }
-
-// An evacuation moves a shard off a machine that it has to leave, or out of a shared rack.
-pub type Task = repair | evacuation
+import /core/shard { ByteCount, MachineId, RackId, ShardId }
+import /planner/work { Task }
 
 // What a lane's shards have in common. The lists are empty until a shard is set aside.
 pub data Lane {

@@ -4,12 +4,12 @@
 part filing
 
 import sorted { SortedMap }
-import ./backlog { Backlog, Lane, Entry }
-import ./changes { only_stage_changed }
-import ./cluster { Cluster }
-import ./failures { Failures }
-import ./shard { MachineId, RackId, Replica, Shard, ShardId }
-import ./step { Action }
+import /core/changes { only_stage_changed }
+import /core/cluster { Cluster }
+import /core/failures { Failures }
+import /core/shard { MachineId, RackId, Replica, Shard, ShardId }
+import /planner/work { is_untidy, next_action }
+import ./backlog { Backlog, Entry, Lane }
 import ./stock { Stocks }
 
 // Each search looks at every lane, so more of them would cost more than they save.
@@ -157,30 +157,4 @@ fn lane_for(id: ShardId, cluster: Cluster, failures: Failures) -> Lane? {
     and (shard.is_crowded()
       or shard.replicas.any(replica => cluster.must_leave(shard, replica.machine)))
   if is_misplaced { Lane { task: :evacuation, is_held: maintenance.pins(shard) } } else { none }
-}
-
-pub fn is_untidy(id: ShardId, shard: Shard, cluster: Cluster, failures: Failures) -> Bool {
-  (shard.complete_count() > shard.required and not cluster.maintenance.has_away(shard))
-    or shard.replicas.any(replica => next_action(replica, id, shard, cluster, failures) is not none)
-}
-
-// What's to be done with a replica that's partial or has arrived, unless a rule keeps it as it is.
-pub fn next_action(
-  replica: Replica,
-  id: ShardId,
-  shard: Shard,
-  cluster: Cluster,
-  failures: Failures,
-) -> Action? {
-  is_unwanted = match replica.state {
-    :copied if not shard.has_rival(replica.machine, replica.rack) => return :promote
-    :copied => failures.is_displaced(id, shard, replica)
-    :partial => not failures.is_undroppable(id, replica.machine)
-    :copying | :promoting | :complete | :dropping => false
-  }
-
-  may_drop = is_unwanted
-    and not cluster.maintenance.is_away(replica.machine)
-    and cluster.maintenance.is_whole_elsewhere(shard, replica.machine)
-  if may_drop { :drop } else { none }
 }

@@ -1,0 +1,36 @@
+// What a shard is to be given next. The agenda files each shard by these answers.
+
+import /core/cluster { Cluster }
+import /core/failures { Failures }
+import /core/shard { Replica, Shard, ShardId }
+import /core/step { Action }
+
+// An evacuation moves a shard off a machine that it has to leave, or out of a shared rack.
+pub type Task = repair | evacuation
+
+// Whether the shard has a promote or a drop to be ordered.
+pub fn is_untidy(id: ShardId, shard: Shard, cluster: Cluster, failures: Failures) -> Bool {
+  (shard.complete_count() > shard.required and not cluster.maintenance.has_away(shard))
+    or shard.replicas.any(replica => next_action(replica, id, shard, cluster, failures) is not none)
+}
+
+// What's to be done with a replica that's partial or has arrived, unless a rule keeps it as it is.
+pub fn next_action(
+  replica: Replica,
+  id: ShardId,
+  shard: Shard,
+  cluster: Cluster,
+  failures: Failures,
+) -> Action? {
+  is_unwanted = match replica.state {
+    :copied if not shard.has_rival(replica.machine, replica.rack) => return :promote
+    :copied => failures.is_displaced(id, shard, replica)
+    :partial => not failures.is_undroppable(id, replica.machine)
+    :copying | :promoting | :complete | :dropping => false
+  }
+
+  may_drop = is_unwanted
+    and not cluster.maintenance.is_away(replica.machine)
+    and cluster.maintenance.is_whole_elsewhere(shard, replica.machine)
+  if may_drop { :drop } else { none }
+}
