@@ -1,9 +1,9 @@
 // Evens out data across storage machines. The controller reports what it sees to a Coordinator, and
 // then asks `plan` what to do.
 
+import ./coordinator { Coordinator, only_maintenance_changed, only_ordered }
 import ./core/changes { only_cleared }
 import ./core/cluster { Cluster }
-import ./core/coordinator { Coordinator, only_maintenance_changed, only_ordered }
 import ./core/problem { Problem }
 import ./core/safety {
   does_no_harm, is_away, is_spared, leaves_enough_in_reach, safe_is_harmless, spared_leaves_enough,

@@ -1,4 +1,4 @@
-import ./core/coordinator { Settings }
+import ./coordinator { Settings }
 import ./core/fixtures {
   add_machine, add_shard, copy_step, drop_step, finish_all, promote_step, report, roomy, used,
   with_machines,

@@ -1,7 +1,7 @@
 // Short ways for tests to describe a cluster and its steps.
 
+import /coordinator { Coordinator, NewMachine, Settings }
 import ./cluster { Condition, Holding }
-import ./coordinator { Coordinator, NewMachine, Settings }
 import ./shard { MachineId, RackId, ShardId }
 import ./step { Outcome, Step }
 

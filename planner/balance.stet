@@ -4,7 +4,7 @@
 // of the two always improves, no shard goes back and forth, and the moves come to an end. Once
 // copies fail, that has to hold however the other moves under way end.
 
-import /core/coordinator { Coordinator, only_agenda_changed, only_ordered }
+import /coordinator { Coordinator, only_agenda_changed, only_ordered }
 import /core/shard { MachineId, RackId, ShardId }
 import ./host { Host, full }
 import ./needs { is_short, repaired_nothing }

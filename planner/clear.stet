@@ -1,7 +1,7 @@
 // Clears the waiting machines that may now be switched off.
 
+import /coordinator { Coordinator, only_maintenance_changed }
 import /core/changes { has_hit_failure_limit, only_cleared }
-import /core/coordinator { Coordinator, only_maintenance_changed }
 import /core/safety { is_spared }
 import /core/shard { MachineId, ShardId }
 import ./needs {

@@ -1,7 +1,7 @@
 // Moves copies off the machines where they shouldn't be. A move only begins here, with its copy.
 // Once that has arrived, tidy.stet promotes it and drops the one that's then spare.
 
-import /core/coordinator { Coordinator, only_agenda_changed }
+import /coordinator { Coordinator, only_agenda_changed }
 import /core/shard { MachineId, Shard, ShardId, is_only_one_in }
 import ./host { is_open }
 import ./needs {

@@ -4,9 +4,9 @@
 
 part lemmas/needs
 
+import /coordinator { Coordinator, only_maintenance_changed, only_ordered }
 import /core/changes { has_hit_drop_limit, has_hit_failure_limit, only_cleared }
 import /core/cluster { Cluster, Machine, is_placed }
-import /core/coordinator { Coordinator, only_maintenance_changed, only_ordered }
 import /core/failures { Failures }
 import /core/maintenance { Pool }
 import /core/safety { is_arrival, is_away, is_spared }

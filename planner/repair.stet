@@ -1,7 +1,7 @@
 // Replaces missing copies, starting with the shards that have the fewest left.
 
+import /coordinator { Coordinator, only_agenda_changed }
 import /core/cluster { Cluster }
-import /core/coordinator { Coordinator, only_agenda_changed }
 import /core/safety { is_away }
 import /core/shard { ByteCount, MachineId, ShardId }
 import ./index/backlog { Lane }

@@ -1,6 +1,6 @@
 // Keeps a move out of room that the work under way may yet clear for a more urgent shard.
 
-import /core/coordinator { Coordinator }
+import /coordinator { Coordinator }
 import /core/shard { MachineId }
 import ./host { is_open }
 import ./targets { Targets, leaving_racks }

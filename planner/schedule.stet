@@ -1,7 +1,7 @@
 // Hands out the free slots: first to repairs, then to the promotes and drops of healthy shards, and
 // then to new moves.
 
-import /core/coordinator { Coordinator, only_ordered }
+import /coordinator { Coordinator, only_ordered }
 import ./balance { forget_ended_moves, relieve_fullest }
 import ./evacuate { evacuate, is_evacuating }
 import ./needs

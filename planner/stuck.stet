@@ -1,8 +1,8 @@
 // Finds the shards that no plan can help until the cluster changes, or the controller retries them.
 
+import /coordinator { Coordinator }
 import /core/changes { has_hit_failure_limit }
 import /core/cluster { Cluster, is_placed }
-import /core/coordinator { Coordinator }
 import /core/failures { Failures }
 import /core/shard { RackId, Shard, ShardId, each_has_its_state, is_only_one_in }
 import ./host { is_open }

@@ -1,8 +1,8 @@
 // Chooses the two ends of a copy.
 
+import /coordinator { Coordinator, only_ordered }
 import /core/changes { has_hit_failure_limit }
 import /core/cluster { Cluster, is_placed }
-import /core/coordinator { Coordinator, only_ordered }
 import /core/failures { Failures }
 import /core/maintenance { Pool }
 import /core/shard { MachineId, RackId, Shard, ShardId, each_has_its_state, is_only_one_in }

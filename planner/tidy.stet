@@ -1,7 +1,7 @@
 // Promotes the copies that have arrived, and drops the ones that aren't wanted.
 
 import sorted { SortedMap }
-import /core/coordinator { Coordinator, only_ordered }
+import /coordinator { Coordinator, only_ordered }
 import /core/shard { MachineId, Replica, Shard, ShardId, each_has_its_state }
 import /core/step { Step }
 import ./host { full }

@@ -1,6 +1,6 @@
 // Short ways for tests to ask for plans, carry them out, and read what the queries show.
 
-import /core/coordinator { Coordinator, Settings }
+import /coordinator { Coordinator, Settings }
 import /core/shard { ReplicaState, ShardId }
 import /core/step { Step }
 import /planner/stuck { Obstacle, Stuck }

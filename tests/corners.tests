@@ -1,6 +1,6 @@
 // Ties, and the limits that README.md warns of. Steps end one at a time, with a plan after each.
 
-import /core/coordinator { Coordinator, Settings }
+import /coordinator { Coordinator, Settings }
 import /core/fixtures {
   add_machine, add_shard, copy_step, drop_step, promote_step, report, with_machines,
 }

@@ -1,7 +1,7 @@
 // What happens when drops fail.
 
+import /coordinator { Coordinator }
 import /core/cluster { Condition }
-import /core/coordinator { Coordinator }
 import /core/fixtures {
   add_machine, add_shard, copy_step, drop_step, finish_all, promote_step, report, used,
   with_machines,

@@ -1,6 +1,6 @@
 // Machines that are taken out for maintenance.
 
-import /core/coordinator { Coordinator, Settings }
+import /coordinator { Coordinator, Settings }
 import /core/fixtures {
   add_machine, add_shard, copy_step, drop_step, finish_all, promote_step, report, used,
   with_machines,

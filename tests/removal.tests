@@ -1,6 +1,6 @@
 // Shards that the controller has deleted.
 
-import /core/coordinator { Coordinator }
+import /coordinator { Coordinator }
 import /core/fixtures {
   add_machine, add_shard, copy_step, drop_step, finish_all, promote_step, report, used,
   with_machines,

@@ -1,6 +1,6 @@
 // Moves that replace a copy with one in the same rack.
 
-import /core/coordinator { Coordinator }
+import /coordinator { Coordinator }
 import /core/fixtures {
   add_machine, add_shard, copy_step, drop_step, finish_all, promote_step, report, used,
   with_machines,

@@ -3,7 +3,7 @@
 // books.
 
 import random
-import /core/coordinator { Settings }
+import /coordinator { Settings }
 import /core/fixtures { add_shard, with_machines }
 import /core/shard { MachineId }
 import ./controller { settle_failing }

@@ -1,8 +1,8 @@
 // Compares each pick with a plain search of the donor's shards, while everything keeps changing.
 
 import random
+import /coordinator { Coordinator }
 import /core/cluster { Condition }
-import /core/coordinator { Coordinator }
 import /core/fixtures {
   add_machine, add_shard, copy_step, drop_step, finish_all, report, with_machines,
 }

@@ -1,7 +1,7 @@
 // The controller's own record of the disks, and what the rules make of it.
 
 import random
-import /core/coordinator { Coordinator, Settings }
+import /coordinator { Coordinator, Settings }
 import /core/shard { MachineId, RackId, ShardId }
 import /core/step { Job, Step }
 

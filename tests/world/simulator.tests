@@ -1,8 +1,8 @@
 // Makes a world, upsets it at random, and carries out its steps.
 
 import random
+import /coordinator { Coordinator, NewMachine, Settings }
 import /core/cluster { Condition, Holding }
-import /core/coordinator { Coordinator, NewMachine, Settings }
 import /core/shard { MachineId, RackId, ShardId }
 import /core/step { Outcome, Step }
 import /shardmove { running }

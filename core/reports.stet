@@ -1,114 +1,6 @@
-// Takes the controller's reports, and keeps track of the steps that are running. Every step starts
-// here, so the safety rules hold whatever the planner proposes.
+// Takes the controller's reports, and cancels the steps that each one makes unsafe.
 
-import /planner/host { Host }
-import /planner/index/agenda { Agenda, stays_right, stays_right_if_cleared }
-import ./changes {
-  counts_drop, counts_outcome, failed_drops, forgets_lost, has_hit_drop_limit,
-  has_hit_failure_limit, holds_just, holds_no_work, is_as_found, is_as_left, is_reviewed,
-  only_machine_changed, only_replica_changed, only_shard_changed, only_shard_removed,
-  only_stage_changed, same_machines, same_replicas, same_shards,
-}
-import ./cluster { Cluster, Holding, Machine }
-import ./failures { Failures }
-import ./problem { Problem }
-import ./safety {
-  arrivals_are_apart, arrives_apart, does_no_harm, holds_its_contents, is_attended, is_booked,
-  is_spared, no_new_arrivals, only_replaces, safe_is_harmless, stays_attended,
-  waits_for_maintenance,
-}
-import ./shard { ByteCount, MachineId, Positive, RackId, ShardId }
-import ./step {
-  Job, Outcome, Step, StepId, only_copies_pair, only_copies_take_room, starts_safe, state_during,
-  stays_safe,
-}
-import ./traffic { Traffic }
-
-pub data Settings {
-  // The most steps that may be running at once.
-  max_steps: Int,
-  // The most copies that one machine may be sending and receiving at once.
-  max_copies_per_machine: Int,
-  // A move to even out machines has to leave its target less full than the other machine was, by
-  // more than this many percentage points. It's from 0 to 100.
-  tolerance_percent: Int = 0,
-}
-
-pub type Coordinator {
-  pub readonly settings: Settings,
-  pub readonly cluster: Cluster,
-  pub readonly jobs: List<Job> = [],  // Oldest first.
-  next_id: Int = 1,
-  traffic: Traffic = Traffic {},
-  pub readonly failures: Failures = Failures {},
-  pub readonly agenda: Agenda = Agenda.new(),
-  // The machine that each move under way is meant to relieve. No safety rule depends on it.
-  pub donors: Map<ShardId, MachineId> = Map(),
-}
-  claim every job in @jobs { job.is_canceled or job.is_safe(@cluster) }
-  claim every job in @jobs { job.is_canceled or not job.has_read_damage }
-  claim every job in @jobs { is_booked(job, @cluster) }
-  claim is_attended(@jobs, @cluster) and arrivals_are_apart(@jobs, @cluster)
-  // Only a shard that's known has failures, so one that's added begins with none.
-  claim every id: ShardId { @cluster.shards.has(id) or not @failures.steps.has(id) }
-  // A drop that fails leaves a partial replica, and its count doesn't outlast that.
-  claim every (id, machine), _ in @failures.drops {
-    @cluster.state_of(id, machine) is some(:partial | :dropping)
-  }
-  // No step is running on a replica whose drops have failed five times.
-  claim every job in @jobs {
-    not has_hit_drop_limit(job.step.shard, job.step.machine, @failures)
-      and (job.previous == :partial or not @failures.drops.has((job.step.shard, job.step.machine)))
-  }
-  // The agenda misses no work, and is never out of date.
-  claim every id: ShardId { @agenda.is_right_for(id, @cluster, @failures) }
-  claim @settings.max_steps >= 1 and @settings.max_copies_per_machine >= 1
-  // No two steps share an id, or work on one replica.
-  claim every job in @jobs { Int(job.id) < @next_id }
-  claim every j in 0..@jobs.size {
-    every i in 0..j {
-      Int(@jobs[i].id) < Int(@jobs[j].id)
-        and (@jobs[i].step.shard != @jobs[j].step.shard
-          or @jobs[i].step.machine != @jobs[j].step.machine)
-    }
-  }
-  // Nothing changes the limits, and an id is never used again.
-  claim every method { @settings == old @settings and @next_id >= old @next_id }
-  claim every method except [finish, report_copy, remove_machine, remove_shard, retry_failed] {
-    identical(@failures, old @failures)
-  }
-  claim every method except [add_machine, remove_machine, set_maintenance, clear] {
-    identical(@cluster.maintenance, old @cluster.maintenance)
-  }
-  claim every machine: MachineId {
-    @traffic.count(machine) == @jobs.count(job => job.step.is_copy_on(machine))
-  }
-  claim @jobs.size <= @settings.max_steps
-  claim every machine: MachineId {
-    @settings.max_copies_per_machine >= @jobs.count(job => {
-      job.step.action is :copy_from(source) and (source == machine or job.step.machine == machine)
-    })
-  }
-
-export fn Coordinator.new(settings: Settings) -> Coordinator fails Problem {
-  claim succeeds
-    == (settings.max_steps >= 1
-      and settings.max_copies_per_machine >= 1
-      and 0 <= settings.tolerance_percent <= 100)
-  claim if succeeds {
-    result.settings == settings
-      and result.jobs.is_empty()
-      and result.failures.steps.is_empty()
-      and result.failures.drops.is_empty()
-      and result.cluster.machines.is_empty()
-      and result.cluster.shards.is_empty()
-      and result.cluster.maintenance.stages.is_empty()
-  }
-
-  if settings.max_steps < 1 or settings.max_copies_per_machine < 1 { fail :out_of_range }
-  if not 0 <= settings.tolerance_percent <= 100 { fail :out_of_range }
-  Coordinator { settings, cluster: Cluster.new() }
-}
+part of coordinator
 
 // Adds a shard, or changes its size or how many complete copies it requires.
 export fn Coordinator.set_shard(edit self, id: ShardId, size: Int, required: Int) fails Problem {
@@ -345,15 +237,6 @@ export fn Coordinator.set_maintenance(edit self, id: MachineId, is_asked: Bool) 
   @agenda.file_all(@cluster.contents[id], @cluster, @failures)
 }
 
-// The steps, the failures, the machines and the shards are all as they were.
-pub spec fn only_maintenance_changed(was: Coordinator, now: Coordinator) -> Bool {
-  now.settings == was.settings
-    and now.jobs == was.jobs
-    and identical(now.failures, was.failures)
-    and identical(now.cluster.machines, was.cluster.machines)
-    and identical(now.cluster.shards, was.cluster.shards)
-}
-
 // Reports a copy that was made, damaged or lost other than by a step.
 export fn Coordinator.report_copy(edit self, machine: MachineId, holding: Holding) fails Problem {
   spec was = old @cluster
@@ -487,217 +370,4 @@ fn cancel_unsafe(edit jobs: List<Job>, cluster: Cluster) {
     // A cancel may come too late, and the source may be gone or mended by the time the copy ends.
     if job.step.has_damaged_source(cluster) { job.has_read_damage = true }
   }
-}
-
-// Nothing has happened but that steps were ordered, each from the state that its replica was in.
-pub spec fn only_ordered(was: Coordinator, now: Coordinator) -> Bool {
-  now.settings == was.settings
-    and identical(now.failures, was.failures)
-    and identical(now.cluster.maintenance, was.cluster.maintenance)
-    and was.jobs.is_prefix_of(now.jobs)
-    and (now.jobs.size > was.jobs.size or identical(now.cluster, was.cluster))
-    and same_shards(was.cluster, now.cluster)
-    and same_machines(was.cluster, now.cluster)
-    and (every i in was.jobs.size..now.jobs.size {
-      job = now.jobs[i]
-      not job.is_canceled
-        and not waits_for_maintenance(job, was.cluster)
-        and job.previous == was.cluster.state_of(job.step.shard, job.step.machine)
-        and if job.step.action is :copy_from(_) {
-          not has_hit_failure_limit(job.step.shard, was.failures)
-        }
-    })
-    and every id: ShardId {
-      every machine: MachineId {
-        now.cluster.state_of(id, machine) == was.cluster.state_of(id, machine)
-          or any i in was.jobs.size..now.jobs.size {
-            now.jobs[i].step.shard == id and now.jobs[i].step.machine == machine
-          }
-      }
-    }
-    and (every id, shard in was.cluster.shards {
-      now.cluster.shards[id].is_short() == shard.is_short()
-        and (now.cluster.shards[id] == shard
-          or any i in was.jobs.size..now.jobs.size { now.jobs[i].step.shard == id })
-        and (now.cluster.shards[id].pair == shard.pair
-          or (not shard.is_short()
-            and any i in was.jobs.size..now.jobs.size { now.jobs[i].step.action is :copy_from(_) }))
-    })
-    and every id, machine in was.cluster.machines {
-      now.cluster.machines[id].used == machine.used
-        or (now.cluster.machines[id].used > machine.used and any i in was.jobs.size..now.jobs.size {
-          now.jobs[i].step.action is :copy_from(_) and now.jobs[i].step.machine == id
-        })
-    }
-}
-
-pub proof fn still_only_ordered(first: Coordinator, was: Coordinator, now: Coordinator) {
-  about only_ordered(first, was), only_ordered(was, now)
-  claim if only_ordered(first, was) and only_ordered(was, now) { only_ordered(first, now) }
-}
-
-// Orders a step if it's safe and within the limits, and says whether it did.
-pub fn Coordinator.start(edit self, step: Step) -> Bool {
-  claim result or identical(self, old self)
-  claim result == (old self).can_start(step)
-  claim only_ordered(old self, self)
-  claim if result { @jobs.size == old @jobs.size + 1 }
-  claim if result {
-    @cluster.is_update_of(old @cluster, step.shard, step.machine, state_during(step.action))
-  }
-
-  claim if result {
-    @jobs.last() is some(job)
-      and Int(job.id) == old @next_id
-      and job.step == step
-      and job.previous == (old @cluster).shards[step.shard].state_on(step.machine)
-      and not job.is_canceled
-  }
-
-  claim if result { only_replaces(step, old @cluster, @cluster) }
-
-  // Whatever the step is, it takes no shard below what it requires, or further below.
-  claim every id, shard in (old @cluster).shards {
-    @cluster.shards.has(id)
-      and @cluster.shards[id].complete_count() >= min(shard.complete_count(), shard.required)
-  }
-
-  if not @can_start(step) { return false }
-
-  spec was = @cluster
-  previous = @cluster.shards[step.shard].state_on(step.machine)
-  @cluster.set_state(step.shard, step.machine, state_during(step.action))
-  proof stays_right(@agenda, old @cluster, old @failures, @cluster, @failures)
-  @agenda.file(step.shard, @cluster, @failures)
-  prove every job in @jobs { job.is_canceled or job.is_safe(@cluster) } by {
-    stays_safe(was, @cluster, step, job)
-  }
-
-  ordered = Job { id: StepId(@next_id), step, previous }
-  proof starts_safe(was, @cluster, ordered)
-
-  // These steps keep the proof well within the prover's limits.
-  proof arrives_apart(@jobs, was, @cluster, ordered)
-  proof stays_attended(@jobs, was, @cluster, ordered)
-  proof only_copies_take_room(was, @cluster, step)
-  proof only_copies_pair(was, @cluster, step)
-  @jobs.push(ordered)
-  @traffic.add(step, 1)
-  @next_id += 1
-  true
-}
-
-// Brings the backlog up to date, as it has to be before it's searched.
-pub fn Coordinator.catch_up(edit self) {
-  claim only_agenda_changed(old self, self) and @agenda.pending.is_empty()
-
-  @agenda.catch_up(@cluster, @failures)
-}
-
-// Notes that a plan had to pass over a shard of the backlog. This only makes later plans quicker.
-pub fn Coordinator.set_aside(edit self, id: ShardId, awaits_source: Bool) {
-  claim only_agenda_changed(old self, self)
-
-  @agenda.set_aside(id, awaits_source, @cluster, @failures)
-}
-
-// Notes the machines that have room, for the calls of `pick_to_move` that follow.
-pub fn Coordinator.see_receivers(edit self, receivers: [Host]) {
-  claim only_agenda_changed(old self, self)
-
-  @agenda.stocks.see_receivers(receivers)
-}
-
-// The donor's shard that's best moved to one of the `emptier` machines, which stays below the
-// ceiling.
-pub fn Coordinator.pick_to_move(
-  edit self,
-  donor: MachineId,
-  ceiling: i128,
-  emptier: [Host],
-) -> ShardId? {
-  claim only_agenda_changed(old self, self)
-  claim if result is some(id) { @cluster.shards.has(id) and @cluster.shards[id].is_exact() }
-
-  @agenda.stocks.pick(donor, ceiling, emptier, @cluster, @failures)
-}
-
-pub spec fn only_agenda_changed(was: Coordinator, now: Coordinator) -> Bool {
-  now.settings == was.settings
-    and identical(now.jobs, was.jobs)
-    and identical(now.failures, was.failures)
-    and identical(now.cluster, was.cluster)
-}
-
-// Lets a waiting machine be switched off if that's safe, and says whether it did.
-pub fn Coordinator.clear(edit self, machine: MachineId) -> Bool {
-  spec was = old @cluster
-
-  claim result
-    == (was.maintenance.stages.get(machine) == :waiting and is_spared(machine, old @jobs, was))
-  claim result or only_agenda_changed(old self, self)
-  claim if result {
-    only_stage_changed(was.maintenance, @cluster.maintenance, machine, :away)
-  }
-
-  claim only_maintenance_changed(old self, self)
-
-  if @cluster.maintenance.stages.get(machine) != :waiting { return false }
-  if @jobs.any(job => job.step.machine == machine or job.step.is_copy_on(machine)) { return false }
-  proof holds_its_contents(machine, @cluster)
-  if @cluster.find_dependent(machine, @agenda.held_at.get(machine) else 0) is some(at) {
-    @agenda.held_at[machine] = at
-    return false
-  }
-
-  // Its shards already had to stay as they are, so their places on the agenda don't change.
-  @cluster.set_stage(machine, :away)
-  proof stays_right(@agenda, old @cluster, old @failures, @cluster, @failures)
-  prove every id in @cluster.contents[machine] {
-    @agenda.is_right_for(id, @cluster, @failures)
-  } by {
-    stays_right_if_cleared(id, @agenda, was, @cluster, @failures, machine)
-  }
-
-  true
-}
-
-pub fn Coordinator.can_start(self, step: Step) -> Bool {
-  @is_ready_for(step) and step.is_allowed(@cluster)
-}
-
-pub fn Coordinator.has_free_slot(self) -> Bool { @jobs.size < @settings.max_steps }
-
-// The number of copies that a machine is sending or receiving.
-pub fn Coordinator.copies_on(self, machine: MachineId) -> Int {
-  claim result == @jobs.count(job => job.step.is_copy_on(machine))
-
-  @traffic.count(machine)
-}
-
-pub fn Coordinator.is_busy(self, machine: MachineId) -> Bool {
-  @copies_on(machine) >= @settings.max_copies_per_machine
-}
-
-// Whether the running steps leave room for this one, and neither its shard's failures nor
-// maintenance rule it out.
-fn Coordinator.is_ready_for(self, step: Step) -> Bool {
-  if not @has_free_slot() or @is_working_on(step.shard, step.machine) { return false }
-  match step.action {
-    :copy_from(source) => not @is_busy(source)
-      and not @is_busy(step.machine)
-      and not @failures.is_at_failure_limit(step.shard)
-      and not step.is_barred_move(@cluster)
-    :promote => true
-    :drop => not @is_reading(step.shard, step.machine)
-      and not @failures.is_undroppable(step.shard, step.machine)
-  }
-}
-
-fn Coordinator.is_working_on(self, shard: ShardId, machine: MachineId) -> Bool {
-  @jobs.any(job => job.step.shard == shard and job.step.machine == machine)
-}
-
-fn Coordinator.is_reading(self, shard: ShardId, machine: MachineId) -> Bool {
-  @jobs.any(job => job.step.shard == shard and job.step.action == :copy_from(machine))
 }

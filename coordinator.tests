@@ -1,5 +1,5 @@
-import ./cluster { Condition }
-import ./fixtures {
+import ./core/cluster { Condition }
+import ./core/fixtures {
   add_machine, add_shard, copy_step, drop_step, finish_all, promote_step, report, roomy, used,
   with_machines,
 }
