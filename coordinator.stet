@@ -23,8 +23,8 @@ import ./core/step {
   stays_safe,
 }
 import ./core/traffic { Traffic }
-import ./planner/host { Host }
 import ./planner/index/agenda { Agenda, stays_right, stays_right_if_cleared }
+import ./planner/index/stock { Stocks }
 
 pub data Settings {
   // The most steps that may be running at once.
@@ -37,15 +37,23 @@ pub data Settings {
 }
 
 pub type Coordinator {
+  // The books. Safety rests on these alone.
   pub readonly settings: Settings,
   pub readonly cluster: Cluster,
   pub readonly jobs: List<Job> = [],  // Oldest first.
   next_id: Int = 1,
   traffic: Traffic = Traffic {},
   pub readonly failures: Failures = Failures {},
-  pub readonly agenda: Agenda = Agenda.new(),
-  // The machine that each move under way is meant to relieve. No safety rule depends on it.
+
+  // The machine that each move under way is meant to relieve. This only guides the planner's
+  // choices.
   pub donors: Map<ShardId, MachineId> = Map(),
+
+  // The indexes, which only make plans quick. A plan would order the same steps by a plain search.
+  pub readonly agenda: Agenda = Agenda.new(),
+  pub stocks: Stocks = Stocks.new(),
+  // Where in a waiting machine's contents a shard was last found to keep it from being cleared.
+  pub held_at: Map<MachineId, Size> = Map(),
 }
   claim every job in @jobs { job.is_canceled or job.is_safe(@cluster) }
   claim every job in @jobs { job.is_canceled or not job.has_read_damage }
@@ -119,4 +127,12 @@ pub spec fn only_maintenance_changed(was: Coordinator, now: Coordinator) -> Bool
     and identical(now.failures, was.failures)
     and identical(now.cluster.machines, was.cluster.machines)
     and identical(now.cluster.shards, was.cluster.shards)
+}
+
+// The settings, the steps, the failures and the cluster are all as they were.
+pub spec fn same_books(was: Coordinator, now: Coordinator) -> Bool {
+  now.settings == was.settings
+    and identical(now.jobs, was.jobs)
+    and identical(now.failures, was.failures)
+    and identical(now.cluster, was.cluster)
 }

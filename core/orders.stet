@@ -35,7 +35,7 @@ pub fn Coordinator.start(edit self, step: Step) -> Bool {
   previous = @cluster.shards[step.shard].state_on(step.machine)
   @cluster.set_state(step.shard, step.machine, state_during(step.action))
   proof stays_right(@agenda, old @cluster, old @failures, @cluster, @failures)
-  @agenda.file(step.shard, @cluster, @failures)
+  refile(edit @agenda, edit @stocks, [step.shard], @cluster, @failures)
   prove every job in @jobs { job.is_canceled or job.is_safe(@cluster) } by {
     stays_safe(was, @cluster, step, job)
   }
@@ -54,26 +54,30 @@ pub fn Coordinator.start(edit self, step: Step) -> Bool {
   true
 }
 
-// Lets a waiting machine be switched off if that's safe, and says whether it did.
-pub fn Coordinator.clear(edit self, machine: MachineId) -> Bool {
+// `held_at` has the position, in the machine's contents, of a shard that can't do without it.
+pub type Clearing = cleared | held_at(Size) | refused
+
+// Lets a waiting machine be switched off if that's safe. Every one of its shards is checked,
+// whichever position that starts from.
+pub fn Coordinator.clear(edit self, machine: MachineId, start: Size) -> Clearing {
   spec was = old @cluster
 
-  claim result
+  claim (result == :cleared)
     == (was.maintenance.stages.get(machine) == :waiting and is_spared(machine, old @jobs, was))
-  claim result or only_agenda_changed(old self, self)
-  claim if result {
+  claim result == :cleared or identical(self, old self)
+  claim if result == :cleared {
     only_stage_changed(was.maintenance, @cluster.maintenance, machine, :away)
   }
 
   claim only_maintenance_changed(old self, self)
 
-  if @cluster.maintenance.stages.get(machine) != :waiting { return false }
-  if @jobs.any(job => job.step.machine == machine or job.step.is_copy_on(machine)) { return false }
-  proof holds_its_contents(machine, @cluster)
-  if @cluster.find_dependent(machine, @agenda.held_at.get(machine) else 0) is some(at) {
-    @agenda.held_at[machine] = at
-    return false
+  if @cluster.maintenance.stages.get(machine) != :waiting { return :refused }
+  if @jobs.any(job => job.step.machine == machine or job.step.is_copy_on(machine)) {
+    return :refused
   }
+
+  proof holds_its_contents(machine, @cluster)
+  if @cluster.find_dependent(machine, start) is some(at) { return :held_at(at) }
 
   // Its shards already had to stay as they are, so their places on the agenda don't change.
   @cluster.set_stage(machine, :away)
@@ -84,7 +88,7 @@ pub fn Coordinator.clear(edit self, machine: MachineId) -> Bool {
     stays_right_if_cleared(id, @agenda, was, @cluster, @failures, machine)
   }
 
-  true
+  :cleared
 }
 
 pub fn Coordinator.can_start(self, step: Step) -> Bool {

@@ -28,7 +28,7 @@ export fn Coordinator.set_shard(edit self, id: ShardId, size: Int, required: Int
   count = Positive.of(required) else fail :out_of_range
   @cluster.set_shard(id, bytes, count)
   proof stays_right(@agenda, old @cluster, old @failures, @cluster, @failures)
-  @agenda.file(id, @cluster, @failures)
+  refile(edit @agenda, edit @stocks, [id], @cluster, @failures)
   cancel_unsafe(edit @jobs, @cluster)
 }
 
@@ -63,7 +63,7 @@ export fn Coordinator.remove_shard(edit self, id: ShardId) fails Problem {
   @cluster.remove_shard(id)
   @donors.swap_remove(id)
   proof stays_right(@agenda, old @cluster, old @failures, @cluster, @failures)
-  @agenda.file(id, @cluster, @failures)
+  refile(edit @agenda, edit @stocks, [id], @cluster, @failures)
   prove every other, machine in @cluster.machines {
     machine.used <= (old @cluster).machines[other].used
   }
@@ -116,7 +116,9 @@ export fn Coordinator.add_machine(edit self, new: NewMachine, holdings: [Holding
   machine = Machine { rack: new.rack, capacity, is_retiring: new.is_retiring }
   @cluster.add_machine(new.id, machine, holdings, new.is_away)
   proof stays_right(@agenda, old @cluster, old @failures, @cluster, @failures)
-  @agenda.note_all(@cluster.contents[new.id], @cluster, @failures)
+
+  // The machines with its shards' other copies may be about to be added.
+  refile_lazily(edit @agenda, edit @stocks, @cluster.contents[new.id].keys(), @cluster, @failures)
   prove every id: ShardId {
     state = @cluster.state_of(id, new.id)
     state is none or state is some(:partial | :complete)
@@ -171,8 +173,9 @@ export fn Coordinator.remove_machine(edit self, id: MachineId) fails Problem {
 
   @cluster.remove_machine(id)
   proof stays_right(@agenda, old @cluster, old @failures, @cluster, @failures)
-  @agenda.file_all(held, @cluster, @failures)
-  @agenda.forget_machine(id)
+  refile(edit @agenda, edit @stocks, held.keys(), @cluster, @failures)
+  @stocks.forget(id)
+  @held_at.swap_remove(id)
 
   // This step keeps the proof well within the prover's limits.
   proof no_new_arrivals(old @jobs, old @cluster, @jobs, @cluster)
@@ -190,6 +193,8 @@ export fn Coordinator.set_capacity(edit self, id: MachineId, capacity: Int) fail
   }
 
   @cluster.set_capacity(id, Positive.of(capacity) else fail :out_of_range)
+
+  // No shard is filed by its machines' capacities.
   proof stays_right(@agenda, old @cluster, old @failures, @cluster, @failures)
   cancel_unsafe(edit @jobs, @cluster)
 }
@@ -208,7 +213,10 @@ export fn Coordinator.set_retiring(edit self, id: MachineId, is_retiring: Bool) 
   is_repeat = @cluster.machines.get(id)?.is_retiring == is_retiring
   @cluster.set_retiring(id, is_retiring)
   proof stays_right(@agenda, old @cluster, old @failures, @cluster, @failures)
-  if not is_repeat { @agenda.file_all(@cluster.contents[id], @cluster, @failures) }
+  if not is_repeat {
+    refile(edit @agenda, edit @stocks, @cluster.contents[id].keys(), @cluster, @failures)
+  }
+
   cancel_unsafe(edit @jobs, @cluster)
 }
 
@@ -234,7 +242,7 @@ export fn Coordinator.set_maintenance(edit self, id: MachineId, is_asked: Bool) 
   }
 
   proof stays_right(@agenda, old @cluster, old @failures, @cluster, @failures)
-  @agenda.file_all(@cluster.contents[id], @cluster, @failures)
+  refile(edit @agenda, edit @stocks, @cluster.contents[id].keys(), @cluster, @failures)
 }
 
 // Reports a copy that was made, damaged or lost other than by a step.
@@ -280,7 +288,9 @@ export fn Coordinator.report_copy(edit self, machine: MachineId, holding: Holdin
   if was_complete and holding.condition != :complete { @failures.forget(holding.shard) }
   @failures.forget_drops(holding.shard, machine)
   proof stays_right(@agenda, old @cluster, old @failures, @cluster, @failures)
-  @agenda.note(holding.shard, @cluster, @failures)
+
+  // The shard's other copies may be about to be reported.
+  refile_lazily(edit @agenda, edit @stocks, [holding.shard], @cluster, @failures)
 
   // This step keeps the proof well within the prover's limits.
   proof no_new_arrivals(old @jobs, old @cluster, @jobs, @cluster)
@@ -335,7 +345,7 @@ export fn Coordinator.finish(edit self, id: StepId, outcome: Outcome) fails Prob
   }
 
   proof stays_right(@agenda, old @cluster, old @failures, @cluster, @failures)
-  @agenda.file(job.step.shard, @cluster, @failures)
+  refile(edit @agenda, edit @stocks, [job.step.shard], @cluster, @failures)
   prove every other in old @jobs { other == job or @jobs.has(other) }
   prove every other in @jobs { (old @jobs).has(other) }
   proof no_new_arrivals(old @jobs, old @cluster, @jobs, @cluster)
@@ -345,11 +355,16 @@ export fn Coordinator.finish(edit self, id: StepId, outcome: Outcome) fails Prob
 // Forgets every failure, so that each shard and each drop may be tried again.
 export fn Coordinator.retry_failed(edit self) {
   claim @failures.steps.is_empty() and @failures.drops.is_empty()
-  claim identical(self, Coordinator { ..old self, failures: @failures, agenda: @agenda })
+  claim identical(self, Coordinator {
+    ..old self,
+    failures: @failures,
+    agenda: @agenda,
+    stocks: @stocks,
+  })
 
   failed = replace(edit @failures, Failures {}).shards()
   proof stays_right(@agenda, old @cluster, old @failures, @cluster, @failures)
-  @agenda.file_all(failed, @cluster, @failures)
+  refile(edit @agenda, edit @stocks, failed.keys(), @cluster, @failures)
 }
 
 // A report ends with this if it can undo the reason that a step was ordered for.

@@ -37,7 +37,12 @@ pub fn clear_machines(edit coordinator: Coordinator) -> List<MachineId> {
       if can_be_cleared(each, coordinator) { asked[done..].has(each) }
     }
 
-    if coordinator.clear(machine) { cleared.push(machine) }
+    // The shard that held it last time probably still does, so the search resumes there.
+    match coordinator.clear(machine, coordinator.held_at.get(machine) else 0) {
+      :cleared => cleared.push(machine)
+      :held_at(at) => coordinator.held_at[machine] = at
+      :refused => {}
+    }
   }
 
   cleared

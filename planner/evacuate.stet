@@ -1,7 +1,7 @@
 // Moves copies off the machines where they shouldn't be. A move only begins here, with its copy.
 // Once that has arrived, tidy.stet promotes it and drops the one that's then spare.
 
-import /coordinator { Coordinator, only_agenda_changed }
+import /coordinator { Coordinator, same_books }
 import /core/shard { MachineId, Shard, ShardId, is_only_one_in }
 import ./host { is_open }
 import ./needs {
@@ -34,7 +34,7 @@ pub fn evacuate(edit coordinator: Coordinator, before_moves: Targets) -> Bool {
 
 // The largest misplaced shard that has somewhere to go, and its best target.
 fn next_evacuation(edit coordinator: Coordinator) -> (ShardId, MachineId)? {
-  claim only_agenda_changed(old coordinator, coordinator)
+  claim same_books(old coordinator, coordinator)
   claim if result is some((id, target)) {
     shard = coordinator.cluster.shards[id]
     can_evacuate(id, coordinator)
@@ -80,7 +80,7 @@ fn next_evacuation(edit coordinator: Coordinator) -> (ShardId, MachineId)? {
   }
 
   for id in search.passed {
-    invariant only_agenda_changed(was, coordinator)
+    invariant same_books(was, coordinator)
 
     coordinator.set_aside(id, awaits_source: false)
   }

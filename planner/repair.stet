@@ -1,6 +1,6 @@
 // Replaces missing copies, starting with the shards that have the fewest left.
 
-import /coordinator { Coordinator, only_agenda_changed }
+import /coordinator { Coordinator, same_books }
 import /core/cluster { Cluster }
 import /core/safety { is_away }
 import /core/shard { ByteCount, MachineId, ShardId }
@@ -31,7 +31,7 @@ pub fn start_repairs(edit coordinator: Coordinator) {
 
 // The most urgent repair that can start at once, and its target.
 fn next_repair(edit coordinator: Coordinator) -> (ShardId, MachineId)? {
-  claim only_agenda_changed(old coordinator, coordinator)
+  claim same_books(old coordinator, coordinator)
   claim if result is some((id, target)) {
     is_ready_for_repair(id, coordinator)
       and is_best_place(target, id, coordinator)
@@ -61,7 +61,7 @@ fn next_repair(edit coordinator: Coordinator) -> (ShardId, MachineId)? {
   }
 
   for id in search.passed {
-    invariant only_agenda_changed(was, coordinator)
+    invariant same_books(was, coordinator)
 
     coordinator.set_aside(id, not has_free_source(id, coordinator))
   }
@@ -219,7 +219,7 @@ fn idle_target_for(id: ShardId, coordinator: Coordinator, idle: Targets) -> Mach
 // Whether any repair is running or waiting its turn. One that has no source or no place isn't, and
 // nor is one that keeps failing.
 pub fn is_repairing(edit coordinator: Coordinator) -> Bool {
-  claim only_agenda_changed(old coordinator, coordinator)
+  claim same_books(old coordinator, coordinator)
   claim result == (has_running_repair(coordinator) or has_possible_repair(coordinator))
 
   coordinator.catch_up()

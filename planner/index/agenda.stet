@@ -10,7 +10,6 @@ import /core/failures { Failures }
 import /core/shard { MachineId, RackId, Replica, Shard, ShardId }
 import /planner/work { is_untidy, next_action }
 import ./backlog { Backlog, Entry, Lane }
-import ./stock { Stocks }
 
 // Each search looks at every lane, so more of them would cost more than they save.
 const max_lanes = 10_000
@@ -22,31 +21,13 @@ pub type Agenda {
   // The shards that need a copy, have a complete one, and don't keep failing.
   pub readonly backlog: Backlog = Backlog.new(),
   pub readonly pending: Set<ShardId> = Set(),  // More of those, which have yet to join it.
-  pub stocks: Stocks = Stocks.new(),
-  // Where in a waiting machine's contents a shard was last found to keep it from being cleared.
-  pub held_at: Map<MachineId, Size> = Map(),
 }
   claim @untidy_short.is_valid() and @untidy_healthy.is_valid()
 
 pub fn Agenda.new() -> Agenda { Agenda {} }
 
-// Puts a shard where it now belongs. That's nowhere if it needs nothing, or has been removed.
-pub fn Agenda.file(edit self, id: ShardId, cluster: Cluster, failures: Failures) {
-  claim @has_noted([id], old self, cluster, failures)
-
-  @note(id, cluster, failures)
-  @catch_up(cluster, failures)
-}
-
-pub fn Agenda.file_all(edit self, ids: Set<ShardId>, cluster: Cluster, failures: Failures) {
-  claim @has_noted(ids.keys(), old self, cluster, failures)
-
-  @note_all(ids, cluster, failures)
-  @catch_up(cluster, failures)
-}
-
-// The same, but the shard only joins the backlog at the next `catch_up`. While a cluster is being
-// reported, nearly every shard is short until the rest of its copies have been.
+// Puts a shard where it now belongs, which is nowhere if it needs nothing or has been removed. One
+// that belongs in the backlog is left pending, until `catch_up`.
 pub fn Agenda.note(edit self, id: ShardId, cluster: Cluster, failures: Failures) {
   claim @has_noted([id], old self, cluster, failures)
 
@@ -58,7 +39,6 @@ pub fn Agenda.note(edit self, id: ShardId, cluster: Cluster, failures: Failures)
     return
   }
 
-  @stocks.note(id, cluster, failures)
   if is_untidy(id, shard, cluster, failures) {
     edit untidy = if shard.is_short() { @untidy_short } else { @untidy_healthy }
     _ = untidy.put(id, ())
@@ -67,12 +47,7 @@ pub fn Agenda.note(edit self, id: ShardId, cluster: Cluster, failures: Failures)
   if lane_for(id, cluster, failures) is none { @pending.swap_remove(id) } else { @pending.add(id) }
 }
 
-pub fn Agenda.note_all(edit self, ids: Set<ShardId>, cluster: Cluster, failures: Failures) {
-  claim @has_noted(ids.keys(), old self, cluster, failures)
-
-  for id in ids { @note(id, cluster, failures) }
-}
-
+// Moves the pending shards into the backlog.
 pub fn Agenda.catch_up(edit self, cluster: Cluster, failures: Failures) {
   claim @has_noted([], old self, cluster, failures) and @pending.is_empty()
 
@@ -89,11 +64,6 @@ pub fn Agenda.catch_up(edit self, cluster: Cluster, failures: Failures) {
     lane = lane_for(id, cluster, failures) else panic("only a shard that needs a copy is pending")
     @backlog.put(id, Entry { lane, size: cluster.shards[id].size })
   }
-}
-
-pub fn Agenda.forget_machine(edit self, machine: MachineId) {
-  @stocks.forget(machine)
-  @held_at.swap_remove(machine)
 }
 
 // Moves a shard of the backlog to the lane of those that can use the same targets, and the same

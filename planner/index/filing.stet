@@ -65,7 +65,7 @@ spec fn has_best_sources(
 }
 
 // The agenda is right for the shards that were noted, and still is for any that it was right for.
-spec fn Agenda.has_noted(
+pub spec fn Agenda.has_noted(
   self,
   ids: [ShardId],
   was: Agenda,

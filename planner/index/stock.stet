@@ -38,7 +38,8 @@ pub fn Stocks.forget(edit self, machine: MachineId) { @by_machine.swap_remove(ma
 
 // Adds a shard that has changed to the stocks of its machines.
 pub fn Stocks.note(edit self, id: ShardId, cluster: Cluster, failures: Failures) {
-  for replica in cluster.shards[id].replicas {
+  shard = cluster.shards.get(id) else return
+  for replica in shard.replicas {
     edit stock = @by_machine.get(replica.machine) else continue
     stock.add(id, cluster, failures)
 

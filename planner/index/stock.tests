@@ -86,12 +86,14 @@ test "a stock gives the shard that a plain search would, whatever it has seen be
     if rng.below(2) == 0 { hosts[at] = any_host(edit rng, machines[at]) }
 
     receivers = hosts.filter(host => host.allowance > 0)
-    coordinator.see_receivers(receivers)
+    coordinator.stocks.see_receivers(receivers)
     for donor in hosts {
       ceiling = donor.fullness() - rng.below(2) * full / 50
       emptier = receivers.filter(host => host.fullness() < ceiling)
       expected = plain_pick(coordinator, donor.id, emptier.map(host => host.held_below(ceiling)))
-      expect coordinator.pick_to_move(donor.id, ceiling, emptier) == expected
+      expect coordinator.stocks.pick(
+        donor.id, ceiling, emptier, coordinator.cluster, coordinator.failures,
+      ) == expected
     }
   }
 }
