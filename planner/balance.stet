@@ -4,7 +4,7 @@
 // of the two always improves, no shard goes back and forth, and the moves come to an end. Once
 // copies fail, that has to hold however the other moves under way end.
 
-import /coordinator { Coordinator, same_books, only_ordered }
+import /coordinator { Coordinator, only_ordered, same_books }
 import /core/shard { MachineId, RackId, ShardId }
 import ./host { Host, full }
 import ./needs { is_short, repaired_nothing }
@@ -67,7 +67,7 @@ fn next_move(edit coordinator: Coordinator, edit exhausted: Set<MachineId>) -> M
 
   ranked = fullest_first(hosts(coordinator, :in_service))
   receivers = ranked.filter(host => host.allowance > 0)
-  coordinator.stocks.see_receivers(receivers)
+  coordinator.stocks.receivers.see(receivers)
   for donor in ranked {
     if exhausted.has(donor.id) { continue }
     ceiling = ceiling_for(donor, coordinator.settings.tolerance_percent)
@@ -76,9 +76,9 @@ fn next_move(edit coordinator: Coordinator, edit exhausted: Set<MachineId>) -> M
     // The other donors' ceilings are lower still.
     if emptier.is_empty() { return none }
 
-    if coordinator.stocks.pick(
-      donor.id, ceiling, emptier, coordinator.cluster, coordinator.failures,
-    ) is some(id) {
+    picked =
+      coordinator.stocks.pick(donor.id, ceiling, emptier, coordinator.cluster, coordinator.failures)
+    if picked is some(id) {
       shard = coordinator.cluster.shards[id]
       leaving: List<RackId> = if shard.is_replaceable_in(donor.rack) { [donor.rack] } else { [] }
       takers = Targets.new(emptier.map(host => host.held_below(ceiling)))

@@ -86,7 +86,7 @@ test "a stock gives the shard that a plain search would, whatever it has seen be
     if rng.below(2) == 0 { hosts[at] = any_host(edit rng, machines[at]) }
 
     receivers = hosts.filter(host => host.allowance > 0)
-    coordinator.stocks.see_receivers(receivers)
+    coordinator.stocks.receivers.see(receivers)
     for donor in hosts {
       ceiling = donor.fullness() - rng.below(2) * full / 50
       emptier = receivers.filter(host => host.fullness() < ceiling)
