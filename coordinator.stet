@@ -25,6 +25,8 @@ import ./core/step {
 import ./core/traffic { Traffic }
 import ./planner/index/agenda { Agenda, stays_right, stays_right_if_cleared }
 import ./planner/index/stock { Stocks }
+import ./planner/targets { has_free_source }
+import ./planner/work { Task }
 
 pub data Settings {
   // The most steps that may be running at once.

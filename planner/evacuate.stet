@@ -2,14 +2,15 @@
 // Once that has arrived, tidy.stet promotes it and drops the one that's then spare.
 
 import /coordinator { Coordinator, same_books }
-import /core/shard { MachineId, Shard, ShardId, is_only_one_in }
-import ./host { is_open }
+import /core/shard { MachineId, Shard, ShardId }
 import ./needs {
-  can_evacuate, finds_least_failed, frees_no_evacuation, is_candidate, is_queued, may_use,
-  pins_agree, has_possible_evacuation, only_evacuated, repaired_nothing,
+  can_evacuate, finds_least_failed, frees_no_evacuation, is_candidate, may_use,
+  has_possible_evacuation, only_evacuated, repaired_nothing,
 }
 import ./room { must_give_way }
+import ./search { first_possible }
 import ./targets { Targets, all_targets, finds_every_place, is_a_place, leaving_racks, start_copy }
+import ./work { Task }
 
 // Gives another replica to each shard that has to leave a machine or has two in a rack, the largest
 // first. Returns false if some of them have to wait.
@@ -45,50 +46,11 @@ fn next_evacuation(edit coordinator: Coordinator) -> (ShardId, MachineId)? {
     not has_possible_evacuation(coordinator)
   }
 
-  coordinator.catch_up()
-  spec was = coordinator
-  targets = all_targets(coordinator, :in_service)
-  search = coordinator.agenda.backlog.search(
-    (lane, _) => targets.limit_for(lane, :evacuation),
-    id => {
-      shard = coordinator.cluster.shards[id]
-      targets.can_take(shard, leaving_racks(shard, coordinator.cluster))
-    },
-  )
-
-  prove every id, shard in was.cluster.shards {
-    can_evacuate(id, was)
-      == (was.agenda.backlog.entries.get(id) is some(entry)
-        and entry.size <= targets.limit_for(entry.lane, :evacuation)
-        and targets.can_take(shard, leaving_racks(shard, was.cluster)))
-  } by {
-    is_queued(id, was)
-    pins_agree(shard, was.cluster)
-    if was.agenda.backlog.entries.get(id) is some(entry) {
-      prove every rack in entry.lane.closed {
-        not is_open(rack, shard, leaving_racks(shard, was.cluster))
-      } by {
-        is_only_one_in(rack, shard)
-      }
-    }
-
-    finds_every_place(targets, shard, leaving_racks(shard, was.cluster), was.cluster, :in_service)
-  }
-
-  prove every id: ShardId {
-    if can_evacuate(id, was) { search.found is not none }
-  }
-
-  for id in search.passed {
-    invariant same_books(was, coordinator)
-
-    coordinator.set_aside(id, awaits_source: false)
-  }
-
-  prove every id: ShardId { can_evacuate(id, coordinator) == can_evacuate(id, was) }
-  id = try search.found
+  targets = all_targets(coordinator, Task.evacuation.pool)
+  id = try first_possible(edit coordinator, :evacuation, targets)
   shard = coordinator.cluster.shards[id]
   leaving = leaving_racks(shard, coordinator.cluster)
+  proof finds_every_place(targets, shard, leaving, coordinator.cluster, :in_service)
   target = try targets.best_for(id, shard, leaving, coordinator.failures)?.id
   proof is_a_place(target, shard, leaving, coordinator.cluster)
   (id, target)

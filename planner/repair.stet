@@ -3,16 +3,15 @@
 import /coordinator { Coordinator, same_books }
 import /core/cluster { Cluster }
 import /core/safety { is_away }
-import /core/shard { ByteCount, MachineId, ShardId }
+import /core/shard { MachineId, ShardId }
 import ./index/backlog { Lane }
 import ./needs {
   has_idle_place, is_best_place, has_running_repair, has_possible_repair, has_ready_repair, blame,
-  can_receive, only_repaired, is_idle, is_queued, is_ready_for_repair, may_be_copied, needs_repair,
-  stays_short, tests_agree,
+  can_receive, only_repaired, is_idle, is_queued, is_ready_for_repair, stays_short, tests_agree,
 }
-import ./targets {
-  Targets, all_targets, finds_every_place, has_free_source, hosts, is_current, start_copy,
-}
+import ./search { first_possible }
+import ./targets { Targets, all_targets, has_free_source, hosts, is_current, start_copy }
+import ./work { Task }
 
 pub fn start_repairs(edit coordinator: Coordinator) {
   claim only_repaired(old coordinator, coordinator)
@@ -44,7 +43,8 @@ fn next_repair(edit coordinator: Coordinator) -> (ShardId, MachineId)? {
   spec was = coordinator
   idle = idle_targets(coordinator)
   search = coordinator.agenda.backlog.search(
-    (lane, size) => ready_limit(lane, size, coordinator, idle),
+    :repair,
+    lane => ready_room(lane, coordinator, idle),
     id => has_free_source(id, coordinator) and idle_target_for(id, coordinator, idle) is not none,
   )
 
@@ -60,36 +60,32 @@ fn next_repair(edit coordinator: Coordinator) -> (ShardId, MachineId)? {
     if is_ready_for_repair(id, was) { finds_its_way(id, was, idle) }
   }
 
-  for id in search.passed {
-    invariant same_books(was, coordinator)
-
-    coordinator.set_aside(id, not has_free_source(id, coordinator))
-  }
-
+  coordinator.set_aside(search.passed, :repair)
   id = try search.found
   (id, try idle_target_for(id, coordinator, idle))
 }
 
-// Of the lane's shards up to this size, none that's larger than the result can be repaired at once.
-fn ready_limit(lane: Lane, size: Int, coordinator: Coordinator, idle: Targets) -> Int {
-  claim (lane.task == :repair and not lane.is_held) or result < 0
-  claim every smaller: ByteCount {
-    if smaller <= size and has_way(lane, smaller, coordinator, idle) { smaller <= result }
+// None of the lane's shards that's larger than this can be repaired at once.
+fn ready_room(lane: Lane, coordinator: Coordinator, idle: Targets) -> Int? {
+  claim every _, entry in coordinator.agenda.backlog.entries {
+    if entry.lane == lane and has_way(lane, entry.size, coordinator, idle) {
+      result is some(room) and entry.size <= room
+    }
   }
 
   if not lane.sources.is_empty() and lane.sources.all(source => coordinator.is_busy(source)) {
-    return -1
+    return none
   }
 
-  limit = idle.limit_for(lane, :repair)
-  if lane.blamed.is_empty() or not 0 <= size <= limit { return limit }
+  room = try idle.room_for(lane)
+  if lane.blamed.is_empty() { return room }
 
-  // They all fit wherever this size does, so they wait for a target that has failed no more.
-  least = least_blame(lane, size, coordinator.cluster) else return limit
+  // They all fit wherever the largest does, so they wait for a target that has failed no more.
+  largest = try coordinator.agenda.backlog.largest_within(lane, room)
+  least = least_blame(lane, largest, coordinator.cluster) else return room
   idle.hosts
-      .filter(host => not lane.closed.has(host.rack) and lane.blame(host.id) <= least)
-      .max_by(host => host.allowance)?.allowance
-    else -1
+    .filter(host => not lane.closed.has(host.rack) and lane.blame(host.id) <= least)
+    .max_by(host => host.allowance)?.allowance
 }
 
 // The fewest failures of any machine, busy or not, that could take the lane's shards of this size.
@@ -222,41 +218,13 @@ pub fn is_repairing(edit coordinator: Coordinator) -> Bool {
   claim same_books(old coordinator, coordinator)
   claim result == (has_running_repair(coordinator) or has_possible_repair(coordinator))
 
-  coordinator.catch_up()
   is_running = coordinator.jobs.any(job => {
     id = job.step.shard
     coordinator.cluster.shards[id].is_short() and not coordinator.failures.is_at_failure_limit(id)
   })
 
-  is_running or can_repair_any(coordinator)
-}
+  if is_running { return true }
 
-fn can_repair_any(coordinator: Coordinator) -> Bool {
-  proved require coordinator.agenda.pending.is_empty()
-  claim result == has_possible_repair(coordinator)
-
-  targets = all_targets(coordinator, :reachable)
-  search = coordinator.agenda.backlog.search(
-    (lane, _) => targets.limit_for(lane, :repair),
-    id => targets.can_take(coordinator.cluster.shards[id], []),
-  )
-
-  prove every id, shard in coordinator.cluster.shards {
-    (needs_repair(shard) and may_be_copied(id, coordinator))
-      == (coordinator.agenda.backlog.entries.get(id) is some(entry)
-        and entry.size <= targets.limit_for(entry.lane, :repair)
-        and targets.can_take(shard, []))
-  } by {
-    is_queued(id, coordinator)
-    tests_agree(shard)
-    if needs_repair(shard) {
-      finds_every_place(targets, shard, [], coordinator.cluster, :reachable)
-    }
-  }
-
-  prove every id, shard in coordinator.cluster.shards {
-    if needs_repair(shard) and may_be_copied(id, coordinator) { search.found is not none }
-  }
-
-  search.found is not none
+  targets = all_targets(coordinator, Task.repair.pool)
+  first_possible(edit coordinator, :repair, targets) is not none
 }

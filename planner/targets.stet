@@ -13,7 +13,6 @@ import ./needs {
   blame, can_be_read, is_candidate, is_in_pool, has_idle_source, has_place, is_idle, is_waiting,
   may_replace_in, may_use,
 }
-import ./work { Task }
 
 // Whether the host is one of the pool's machines, and is allowed all the room that it has.
 pub spec fn is_current(host: Host, cluster: Cluster, pool: Pool) -> Bool {
@@ -180,16 +179,13 @@ pub proof fn is_a_place(id: MachineId, shard: Shard, leaving: [RackId], cluster:
   claim is_candidate(id, shard, cluster)
 }
 
-// The size of the largest shard that might go from the lane to a target. It's negative if the lane
-// isn't for this task, or can't be served.
-pub fn Targets.limit_for(self, lane: Lane, task: Task) -> Int {
-  claim (lane.task == task and not lane.is_held) or result < 0
-  claim if lane.task == task and not lane.is_held {
-    every host in @hosts { lane.closed.has(host.rack) or host.allowance <= result }
+// The largest allowance in any rack that isn't closed to the lane.
+pub fn Targets.room_for(self, lane: Lane) -> Int? {
+  claim every host in @hosts {
+    lane.closed.has(host.rack) or (result is some(room) and host.allowance <= room)
   }
 
-  if lane.task != task or lane.is_held { return -1 }
-  @racks.first_where(((rack, _)) => not lane.closed.has(rack))?.1 else -1
+  @racks.first_where(((rack, _)) => not lane.closed.has(rack))?.1
 }
 
 // The largest allowance in any rack that's open to the shard.

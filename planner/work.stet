@@ -2,11 +2,15 @@
 
 import /core/cluster { Cluster }
 import /core/failures { Failures }
+import /core/maintenance { Pool }
 import /core/shard { Replica, Shard, ShardId }
 import /core/step { Action }
 
 // An evacuation moves a shard off a machine that it has to leave, or out of a shared rack.
-pub type Task = repair | evacuation
+pub table Task | pool: Pool {
+  repair       | :reachable
+  evacuation   | :in_service
+}
 
 // Whether the shard has a promote or a drop to be ordered.
 pub fn is_untidy(id: ShardId, shard: Shard, cluster: Cluster, failures: Failures) -> Bool {

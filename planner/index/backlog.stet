@@ -18,42 +18,51 @@ pub data Lane {
   sources: List<MachineId> = [],  // If there are any, they can only be copied from these.
 }
 
+pub fn Lane.serves(self, task: Task) -> Bool { @task == task and not @is_held }
+
 pub fn Lane.blame(self, target: MachineId) -> Int {
   @blamed.first_where(each => each.0 == target)?.1 else 0
 }
 
 pub data Entry { lane: Lane, size: ByteCount }
 
-// Large shards go before small ones, as they're the hardest to find room for.
-type Queue { places: SortedMap<(Int, ShardId), ()> = SortedMap.new() }
+// A place in a queue. Large shards go first, as they're the hardest to find room for.
+data Place { minus_size: Int, id: ShardId }
+Place is Ordered
+
+fn place_of(size: Int, id: ShardId = ShardId(0)) -> Place { Place { minus_size: -size, id } }
+
+type Queue { places: SortedMap<Place, ()> = SortedMap.new() }
   claim @places.is_valid()
 
-// A lane's count, and a place in its queue. The least is the most urgent.
-type Rank = (Int, (Int, ShardId))
-
-fn place_of(size: Int, id: ShardId = ShardId(0)) -> (Int, ShardId) { (-size, id) }
-
-// The shards that are no larger than the limit, in order.
-fn Queue.up_to(self, limit: Int) -> Iter<(Int, ShardId), ()> {
+// The shards that fit in this much room, in order.
+fn Queue.up_to(self, room: Int) -> Iter<Place, ()> {
   claim result.is_valid() and not result.is_reversed()
-  claim every place in result.entries() { @places.has(place.key) and -place.key.0 <= limit }
-  claim every place in @places.entries() {
-    -place.key.0 > limit or any left in result.entries() { left.key == place.key }
+  claim every each in result.entries() { @places.has(each.key) and -each.key.minus_size <= room }
+  claim every each in @places.entries() {
+    -each.key.minus_size > room or any left in result.entries() { left.key == each.key }
   }
 
-  @places.iter().at_least(place_of(limit))
+  @places.iter().at_least(place_of(room))
 }
+
+// How urgent a shard is. The least is the most urgent.
+data Rank { copy_count: Int, place: Place }
+Rank is Ordered
 
 pub type Backlog {
   pub readonly entries: Map<ShardId, Entry> = Map(),
   pub readonly lanes: Map<Lane, Queue> = Map(),
 }
   claim every id, entry in @entries {
-    @lanes.get(entry.lane) is some(queue) and queue.places.has((-entry.size, id))
+    @lanes.get(entry.lane) is some(queue)
+      and queue.places.has(Place { minus_size: -entry.size, id })
   }
   claim every lane, queue in @lanes {
-    every place in queue.places.entries() {
-      @entries.get(place.key.1) is some(entry) and entry.lane == lane and -entry.size == place.key.0
+    every each in queue.places.entries() {
+      @entries.get(each.key.id) is some(entry)
+        and entry.lane == lane
+        and -entry.size == each.key.minus_size
     }
   }
 
@@ -83,91 +92,90 @@ pub fn Backlog.put(edit self, id: ShardId, take entry: Entry) {
 // `passed` has the shards that were looked at in vain.
 pub data Search { found: ShardId?, passed: List<ShardId> }
 
-// Finds the most urgent shard that `is_ready`, which is one with the fewest copies, and the largest
-// of those. Given a size, `limit_for` says which is the largest up to that size that a shard in the
-// lane might be ready at. The shards between those two sizes aren't looked at.
+// Finds the task's most urgent shard that `is_ready`, which is one with the fewest copies, and the
+// largest of those. It doesn't look at a shard that's larger than the `room_for` its lane, nor at
+// any in a lane that has none.
 pub fn Backlog.search(
   self,
-  limit_for: fn(Lane, Int) -> Int,
+  task: Task,
+  room_for: fn(Lane) -> Int?,
   is_ready: fn(ShardId) -> Bool,
 ) -> Search {
   claim if result.found is some(id) {
-    @entries.get(id) is some(entry)
-      and entry.size <= limit_for(entry.lane, Int.max_value())
-      and is_ready(id)
+    @entries.get(id) is some(entry) and entry.is_sought(task, room_for(entry.lane)) and is_ready(id)
   } else {
     every id, entry in @entries {
-      not is_ready(id) or any size: Int { limit_for(entry.lane, size) < entry.size <= size }
+      not (entry.is_sought(task, room_for(entry.lane)) and is_ready(id))
     }
   }
 
   var best: Rank? = none, passed = List<ShardId>()
   for lane, queue in @lanes {
-    invariant if best is some(rank) {
-      @entries.get(rank.1.1) is some(entry)
-        and entry.size <= limit_for(entry.lane, Int.max_value())
-        and is_ready(rank.1.1)
+    invariant if best?.place.id is some(id) {
+      @entries.get(id) is some(entry)
+        and entry.is_sought(task, room_for(entry.lane))
+        and is_ready(id)
     } else {
       every id, entry in @entries {
-        _rest.has(entry.lane)
-          or not is_ready(id)
-          or any size: Int { limit_for(entry.lane, size) < entry.size <= size }
+        _rest.has(entry.lane) or not (entry.is_sought(task, room_for(entry.lane)) and is_ready(id))
       }
     }
 
-    limit = limit_for(lane, Int.max_value())
-    if limit < 0 { continue }
-
-    largest = largest_size(queue, limit) else continue
-    lower = min(limit, limit_for(lane, largest))
-    if first_ready(queue, lane.count, lower, best, is_ready, edit passed) is some(rank) {
-      best = rank
-    }
+    if not lane.serves(task) { continue }
+    room = room_for(lane) else continue
+    best = first_ready(queue, lane.count, room, best, is_ready, edit passed) else best
   }
 
-  Search { found: best.map(rank => rank.1.1), passed }
+  Search { found: best?.place.id, passed }
 }
 
-// The size of the queue's largest shard that's within the limit.
-fn largest_size(queue: Queue, limit: ByteCount) -> Int? {
-  claim every place in queue.places.entries() {
-    if -place.key.0 <= limit { result is some(size) and -place.key.0 <= size }
-  }
-
-  queue.up_to(limit).next().map(place => -place.key.0)
+pub spec fn Entry.is_sought(self, task: Task, room: Int?) -> Bool {
+  @lane.serves(task) and room is some(bytes) and @size <= bytes
 }
 
-// The queue's first shard that's within the limit and is ready, unless it comes after the best.
+// The queue's first shard that fits in the room and is ready, unless it comes after the best.
 fn first_ready(
   queue: Queue,
-  count: Int,
-  limit: Int,
+  copy_count: Int,
+  room: Int,
   best: Rank?,
   is_ready: fn(ShardId) -> Bool,
   edit passed: List<ShardId>,
 ) -> Rank? {
-  claim if result is some(rank) {
-    queue.places.has(rank.1) and -rank.1.0 <= limit and is_ready(rank.1.1)
+  claim if result?.place is some(place) {
+    queue.places.has(place) and -place.minus_size <= room and is_ready(place.id)
   }
 
   claim if result is none and best is none {
-    every place in queue.places.entries() { -place.key.0 > limit or not is_ready(place.key.1) }
+    every each in queue.places.entries() {
+      -each.key.minus_size > room or not is_ready(each.key.id)
+    }
   }
 
-  for place in queue.up_to(limit) {
+  for next in queue.up_to(room) {
     invariant every each in queue.places.entries() {
-      -each.key.0 > limit
-        or not is_ready(each.key.1)
+      -each.key.minus_size > room
+        or not is_ready(each.key.id)
         or any left in _rest.remaining() { left.key == each.key }
     }
 
-    rank = (count, place.key)
+    rank = Rank { copy_count, place: next.key }
     if best is some(other) and other < rank { return none }
-    if is_ready(place.key.1) { return rank }
-    passed.push(place.key.1)
+    if is_ready(rank.place.id) { return rank }
+    passed.push(rank.place.id)
   }
 
   none
+}
+
+// The size of the lane's largest shard that fits in this much room.
+pub fn Backlog.largest_within(self, lane: Lane, room: Int) -> Int? {
+  claim every _, entry in @entries {
+    if entry.lane == lane and entry.size <= room { result is some(size) and entry.size <= size }
+  }
+
+  queue = try @lanes.get(lane)
+  queue.up_to(room).next().map(first => -first.key.minus_size)
 }
 
 // Whether one of a lane's shards passes the test, of those above one size and up to another.
@@ -181,5 +189,5 @@ pub fn Backlog.any_between(
   @lanes[lane].places.iter()
     .at_least(place_of(high))
     .less_than(place_of(low))
-    .any((key, _) => test(key.1))
+    .any((place, _) => test(place.id))
 }

@@ -42,9 +42,13 @@ pub fn Coordinator.catch_up(edit self) {
   @agenda.catch_up(@cluster, @failures)
 }
 
-// Notes that a plan had to pass over a shard of the backlog. This only makes later plans quicker.
-pub fn Coordinator.set_aside(edit self, id: ShardId, awaits_source: Bool) {
+// Sorts the shards that a search passed over into lanes that the next one can skip.
+pub fn Coordinator.set_aside(edit self, passed: [ShardId], task: Task) {
   claim same_books(old self, self)
 
-  @agenda.set_aside(id, awaits_source, @cluster, @failures)
+  for id in passed {
+    // Only a repair gives way to the next while its source is busy.
+    awaits_source = task == :repair and not has_free_source(id, self)
+    @agenda.set_aside(id, awaits_source, @cluster, @failures)
+  }
 }
