@@ -211,16 +211,24 @@ pub spec fn is_idle(machine: MachineId, coordinator: Coordinator) -> Bool {
   })
 }
 
+// The replica can be read, and no other that can has failed less for the shard.
+pub spec fn is_best_source(
+  replica: Replica,
+  id: ShardId,
+  cluster: Cluster,
+  failures: Failures,
+) -> Bool {
+  can_be_read(replica, cluster) and every other in cluster.shards[id].replicas {
+    not can_be_read(other, cluster)
+      or blame(replica.machine, id, failures) <= blame(other.machine, id, failures)
+  }
+}
+
 // One of the sources that have failed least for the shard is idle.
 pub spec fn has_idle_source(id: ShardId, coordinator: Coordinator) -> Bool {
   coordinator.cluster.shards.get(id) is some(shard) and any replica in shard.replicas {
-    can_be_read(replica, coordinator.cluster)
+    is_best_source(replica, id, coordinator.cluster, coordinator.failures)
       and is_idle(replica.machine, coordinator)
-      and every other in shard.replicas {
-        not can_be_read(other, coordinator.cluster)
-          or blame(replica.machine, id, coordinator.failures)
-            <= blame(other.machine, id, coordinator.failures)
-      }
   }
 }
 

@@ -68,7 +68,9 @@ fn next_repair(edit coordinator: Coordinator) -> (ShardId, MachineId)? {
 // None of the lane's shards that's larger than this can be repaired at once.
 fn ready_room(lane: Lane, coordinator: Coordinator, idle: Targets) -> Int? {
   claim every _, entry in coordinator.agenda.backlog.entries {
-    if entry.lane == lane and has_way(lane, entry.size, coordinator, idle) {
+    if are_idle(idle, coordinator)
+        and entry.lane == lane
+        and has_way(lane, entry.size, coordinator, idle) {
       result is some(room) and entry.size <= room
     }
   }
@@ -82,28 +84,9 @@ fn ready_room(lane: Lane, coordinator: Coordinator, idle: Targets) -> Int? {
 
   // They all fit wherever the largest does, so they wait for a target that has failed no more.
   largest = try coordinator.agenda.backlog.largest_within(lane, room)
-  least = least_blame(lane, largest, coordinator.cluster) else return room
-  idle.hosts
-    .filter(host => not lane.closed.has(host.rack) and lane.blame(host.id) <= least)
+  idle
+    .least_failed(largest, host => not lane.closed.has(host.rack), machine => lane.blame(machine))
     .max_by(host => host.allowance)?.allowance
-}
-
-// The fewest failures of any machine, busy or not, that could take the lane's shards of this size.
-fn least_blame(lane: Lane, size: Int, cluster: Cluster) -> Int? {
-  claim if result is some(least) {
-    any id: MachineId {
-      has_room_for(lane, size, id, cluster) and lane.blame(id) == least
-    }
-  }
-
-  cluster.machines
-    .filter_map((id, machine) => {
-      can_take = machine.room() >= size
-        and not lane.closed.has(machine.rack)
-        and not cluster.maintenance.is_away(id)
-      if can_take { lane.blame(id) } else { none }
-    })
-    .min()
 }
 
 spec fn has_room_for(lane: Lane, size: Int, id: MachineId, cluster: Cluster) -> Bool {
@@ -158,20 +141,25 @@ proof fn finds_its_way(id: ShardId, coordinator: Coordinator, idle: Targets) {
 fn idle_targets(coordinator: Coordinator) -> Targets {
   claim are_idle(result, coordinator)
 
-  Targets.new(hosts(coordinator, :reachable).filter(host => not coordinator.is_busy(host.id)))
+  var idle = hosts(coordinator, :reachable)
+  busy = idle.filter(host => coordinator.is_busy(host.id))
+  idle.retain(host => not coordinator.is_busy(host.id))
+  Targets.new(idle, busy)
 }
 
-// The targets are just the idle machines that may receive anything.
+// The targets are just the idle machines that may receive anything, and the rest are `busy`.
 spec fn are_idle(idle: Targets, coordinator: Coordinator) -> Bool {
-  (every host in idle.hosts {
-    is_current(host, coordinator.cluster, :reachable) and is_idle(host.id, coordinator)
-  })
+  (every host in idle.hosts { is_idle(host.id, coordinator) })
+    and (every host in idle.hosts + idle.busy { is_current(host, coordinator.cluster, :reachable) })
     and every id, machine in coordinator.cluster.machines {
-      if is_idle(id, coordinator)
-          and not is_away(id, coordinator.cluster)
+      if not is_away(id, coordinator.cluster)
           and not machine.is_retiring
           and machine.used <= machine.capacity {
-        any host in idle.hosts { host.id == id }
+        if is_idle(id, coordinator) {
+          any host in idle.hosts { host.id == id }
+        } else {
+          any host in idle.busy { host.id == id }
+        }
       }
     }
 }
@@ -186,30 +174,20 @@ fn idle_target_for(id: ShardId, coordinator: Coordinator, idle: Targets) -> Mach
   }
 
   shard = coordinator.cluster.shards[id]
-  failures = coordinator.failures
-  target = try idle.best_for(id, shard, [], failures)
-  count = failures.count_on(id, target.id)
-  must_wait = count > 0 and hosts(coordinator, :reachable).any(host => {
-    host.can_take(shard, []) and failures.count_on(id, host.id) < count
-  })
+  prove every host in idle.hosts + idle.busy {
+    if is_fresh {
+      host.can_take(shard, []) == can_receive(host.id, shard, coordinator.cluster)
+    }
+  }
 
   prove every host in idle.hosts {
-    failures.count_on(id, host.id) == blame(host.id, id, failures)
-  }
-
-  prove if must_wait {
-    any other: MachineId {
-      can_receive(other, shard, coordinator.cluster) and blame(other, id, failures) < count
+    if is_fresh {
+      idle.is_least_failed(host, id, shard, [], coordinator.failures)
+        == is_best_place(host.id, id, coordinator)
     }
   }
 
-  prove every other: MachineId {
-    if is_fresh and can_receive(other, shard, coordinator.cluster) and is_idle(other, coordinator) {
-      count <= blame(other, id, failures)
-    }
-  }
-
-  if must_wait { none } else { target.id }
+  idle.best_for(id, shard, [], coordinator.failures)?.id
 }
 
 // Whether any repair is running or waiting its turn. One that has no source or no place isn't, and

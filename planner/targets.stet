@@ -10,8 +10,8 @@ import /core/step { Step }
 import ./host { Host, is_open }
 import ./index/backlog { Lane }
 import ./needs {
-  blame, can_be_read, is_candidate, is_in_pool, has_idle_source, has_place, is_idle, is_waiting,
-  may_replace_in, may_use,
+  blame, can_be_read, has_idle_source, has_place, is_best_source, is_candidate, is_idle, is_in_pool,
+  is_waiting, may_replace_in, may_use,
 }
 
 // Whether the host is one of the pool's machines, and is allowed all the room that it has.
@@ -71,6 +71,8 @@ pub fn is_outgoing(shard: Shard, donor: MachineId, cluster: Cluster) -> Bool {
 // The machines that may receive a copy.
 pub type Targets {
   pub readonly hosts: List<Host>,
+  // More that could, but for being busy. A shard waits for one of these if it has failed less.
+  pub readonly busy: List<Host>,
   // Each rack's largest allowance, largest first. This rules a shard out without trying every host.
   racks: List<(RackId, Int)>,
 }
@@ -84,7 +86,8 @@ pub type Targets {
     every i in 0..j { @racks[i].1 >= @racks[j].1 }
   }
 
-pub fn Targets.new(take hosts: List<Host>) -> Targets {
+pub fn Targets.new(take hosts: List<Host>, take busy: List<Host> = []) -> Targets {
+  claim result.busy == old busy
   claim every host in result.hosts { (old hosts).has(host) }
   claim every host in old hosts { host.allowance < 0 or result.hosts.has(host) }
 
@@ -106,7 +109,7 @@ pub fn Targets.new(take hosts: List<Host>) -> Targets {
 
   var racks = largest.into_list()
   racks.sort_by(((_, allowance)) => -allowance)
-  Targets { hosts, racks }
+  Targets { hosts, busy, racks }
 }
 
 // Every machine in the pool, with all the room that it has.
@@ -117,7 +120,8 @@ pub fn all_targets(coordinator: Coordinator, pool: Pool) -> Targets {
 }
 
 pub spec fn Targets.is_complete(self, cluster: Cluster, pool: Pool) -> Bool {
-  (every host in @hosts { is_current(host, cluster, pool) })
+  @busy.is_empty()
+    and (every host in @hosts { is_current(host, cluster, pool) })
     and every id, machine in cluster.machines {
       not is_in_pool(id, pool, cluster)
         or machine.is_retiring
@@ -208,8 +212,34 @@ pub fn Targets.can_take_elsewhere(self, shard: Shard, leaving: [RackId]) -> Bool
   @hosts.any(host => host.can_take(shard, leaving) and shard.state_on(host.id) is none)
 }
 
-// Of the machines that may receive the shard, the one that has failed least for it. A tie goes to a
-// free rack, and then to the machine that would be least full.
+// Of the targets that pass `is_usable`, those that have failed no more than any such machine, busy
+// or not, that has room for this size.
+pub fn Targets.least_failed(
+  self,
+  size: Int,
+  is_usable: fn(Host) -> Bool,
+  failures_of: fn(MachineId) -> Int,
+) -> List<Host> {
+  claim every host in result { @hosts.has(host) }
+  claim every host in @hosts {
+    result.has(host)
+      == (is_usable(host) and every rival in @hosts + @busy {
+        if is_usable(rival) and rival.allowance >= size {
+          failures_of(host.id) <= failures_of(rival.id)
+        }
+      })
+  }
+
+  counts = (@hosts + @busy).filter_map(rival => {
+    if rival.allowance >= size and is_usable(rival) { failures_of(rival.id) } else { none }
+  })
+
+  least = counts.min() else return @hosts.filter(is_usable)
+  @hosts.filter(host => is_usable(host) and failures_of(host.id) <= least)
+}
+
+// Of the targets that have failed least for the shard, one in a free rack if it can be, and then
+// the one that would be least full.
 pub fn Targets.best_for(
   self,
   id: ShardId,
@@ -217,30 +247,68 @@ pub fn Targets.best_for(
   leaving: [RackId],
   failures: Failures,
 ) -> Host? {
-  claim (result is not none) == @can_take(shard, leaving)
+  claim if @busy.is_empty() { (result is not none) == @can_take(shard, leaving) }
   claim if result is some(best) {
-    @hosts.has(best) and best.can_take(shard, leaving) and every host in @hosts {
-      if host.can_take(shard, leaving) {
-        blame(best.id, id, failures) <= blame(host.id, id, failures)
-      }
-    }
+    @hosts.has(best) and @is_least_failed(best, id, shard, leaving, failures)
+  } else {
+    every host in @hosts { not @is_least_failed(host, id, shard, leaving, failures) }
   }
 
   if not @can_take(shard, leaving) { return none }
 
-  @hosts
-    .filter(host => host.can_take(shard, leaving))
-    .min_by(
-      host => (
-        failures.count_on(id, host.id),
-        leaving.has(host.rack),
-        host.fullness(shard.size),
-        host.id,
-      )
+  // Most shards have no failures, and this is asked for every copy.
+  choices = if failures.steps.has(id) {
+    @least_failed(
+      shard.size,
+      host => host.can_take(shard, leaving),
+      machine => failures.count_on(id, machine),
     )
+  } else {
+    @hosts.filter(host => host.can_take(shard, leaving))
+  }
+
+  choices.min_by(host => (leaving.has(host.rack), host.fullness(shard.size), host.id))
 }
 
-// Of the sources that have failed least for the shard, the least busy.
+pub spec fn Targets.is_least_failed(
+  self,
+  host: Host,
+  id: ShardId,
+  shard: Shard,
+  leaving: [RackId],
+  failures: Failures,
+) -> Bool {
+  host.can_take(shard, leaving) and every rival in @hosts + @busy {
+    if rival.can_take(shard, leaving) {
+      blame(host.id, id, failures) <= blame(rival.id, id, failures)
+    }
+  }
+}
+
+// The machines that the shard may be copied from, which are those that have failed least for it.
+pub fn best_sources(id: ShardId, cluster: Cluster, failures: Failures) -> List<MachineId> {
+  spec replicas = cluster.shards[id].replicas
+
+  claim every machine in result {
+    any replica in replicas {
+      replica.machine == machine and is_best_source(replica, id, cluster, failures)
+    }
+  }
+
+  claim every replica in replicas {
+    if is_best_source(replica, id, cluster, failures) { result.has(replica.machine) }
+  }
+
+  sources = cluster.shards[id].replicas.filter_map(
+    replica => if cluster.maintenance.is_source(replica) { replica.machine } else { none }
+  )
+  if not failures.steps.has(id) { return sources }
+
+  least = sources.map(machine => failures.count_on(id, machine)).min()
+  sources.filter(machine => failures.count_on(id, machine) == least)
+}
+
+// Of those, the least busy.
 fn best_source(id: ShardId, coordinator: Coordinator) -> MachineId? {
   claim (result is some(source) and is_idle(source, coordinator))
     == has_idle_source(id, coordinator)
@@ -251,20 +319,11 @@ fn best_source(id: ShardId, coordinator: Coordinator) -> MachineId? {
   }
 
   prove every machine: MachineId {
-    coordinator.failures.count_on(id, machine) == blame(machine, id, coordinator.failures)
-      and coordinator.is_busy(machine) != is_idle(machine, coordinator)
+    coordinator.is_busy(machine) != is_idle(machine, coordinator)
   }
 
-  maintenance = coordinator.cluster.maintenance
-  coordinator.cluster.shards[id].replicas
-    .filter_map(replica => if maintenance.is_source(replica) { replica.machine } else { none })
-    .min_by(
-      machine => (
-        coordinator.failures.count_on(id, machine),
-        coordinator.copies_on(machine),
-        machine,
-      )
-    )
+  best_sources(id, coordinator.cluster, coordinator.failures)
+    .min_by(machine => (coordinator.copies_on(machine), machine))
 }
 
 // Whether a copy of the shard could start without waiting for its source.

@@ -7,7 +7,9 @@ import sorted { SortedMap }
 import /core/changes { only_stage_changed }
 import /core/cluster { Cluster }
 import /core/failures { Failures }
-import /core/shard { MachineId, RackId, Replica, Shard, ShardId }
+import /core/shard { MachineId, RackId, Shard, ShardId }
+import /planner/needs { is_best_source }
+import /planner/targets { best_sources }
 import /planner/work { is_untidy, next_action }
 import ./backlog { Backlog, Entry, Lane }
 
@@ -88,28 +90,13 @@ pub fn Agenda.set_aside(
       .sorted(),
     blamed: failures.blamed_targets(id, shard)
       .map(machine => (machine, failures.count_on(id, machine))),
-    sources: if awaits_source { best_sources(id, cluster, failures) } else { [] },
+    sources: if awaits_source { best_sources(id, cluster, failures).sorted() } else { [] },
   }
 
   prove are_closed(lane.closed, shard, cluster) and has_all_closed(lane.closed, shard, cluster)
   prove is_blamed_by(lane, id, shard, failures)
   prove lane.sources.is_empty() or has_best_sources(lane.sources, id, cluster, failures)
   @backlog.put(id, Entry { lane, size: shard.size })
-}
-
-fn best_sources(id: ShardId, cluster: Cluster, failures: Failures) -> List<MachineId> {
-  cluster.shards[id].replicas
-    .filter(replica => is_best_source(replica, id, cluster, failures))
-    .map(replica => replica.machine)
-    .sorted()
-}
-
-// Whether the replica can be copied from, and no other that can has failed less for the shard.
-fn is_best_source(replica: Replica, id: ShardId, cluster: Cluster, failures: Failures) -> Bool {
-  cluster.maintenance.is_source(replica) and cluster.shards[id].replicas.all(other => {
-    not cluster.maintenance.is_source(other)
-      or failures.count_on(id, replica.machine) <= failures.count_on(id, other.machine)
-  })
 }
 
 // The lane that a shard begins in, if it belongs in the backlog.
