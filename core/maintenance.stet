@@ -107,15 +107,6 @@ pub fn Maintenance.is_whole_elsewhere(self, shard: Shard, machine: MachineId) ->
   })
 }
 
-// Whether a copy that has arrived can't be promoted, as a partial one in its rack can't be dropped.
-pub fn Maintenance.blocks_promote(self, shard: Shard) -> Bool {
-  shard.replicas.any(other => {
-    other.state == :partial
-      and @is_away(other.machine)
-      and shard.replicas.any(replica => replica.state == :copied and replica.rack == other.rack)
-  })
-}
-
 // Whether the shard can do without one of its machines for a while.
 pub fn Maintenance.can_spare_one(self, shard: Shard) -> Bool {
   claim result

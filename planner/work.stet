@@ -12,6 +12,16 @@ pub table Task | pool: Pool {
   evacuation   | :in_service
 }
 
+// Why the shard needs another copy, if it does.
+pub fn task_for(shard: Shard, cluster: Cluster) -> Task? {
+  if shard.lacks_replica() { return :repair }
+
+  is_misplaced = shard.is_exact()
+    and (shard.is_crowded()
+      or shard.replicas.any(replica => cluster.must_leave(shard, replica.machine)))
+  if is_misplaced { :evacuation } else { none }
+}
+
 // Whether the shard has a promote or a drop to be ordered.
 pub fn is_untidy(id: ShardId, shard: Shard, cluster: Cluster, failures: Failures) -> Bool {
   (shard.complete_count() > shard.required and not cluster.maintenance.has_away(shard))

@@ -10,7 +10,7 @@ import /core/failures { Failures }
 import /core/shard { MachineId, RackId, Shard, ShardId }
 import /planner/needs { is_best_source }
 import /planner/targets { best_sources }
-import /planner/work { is_untidy, next_action }
+import /planner/work { is_untidy, next_action, task_for }
 import ./backlog { Backlog, Entry, Lane }
 
 // Each search looks at every lane, so more of them would cost more than they save.
@@ -23,6 +23,8 @@ pub type Agenda {
   // The shards that need a copy, have a complete one, and don't keep failing.
   pub readonly backlog: Backlog = Backlog.new(),
   pub readonly pending: Set<ShardId> = Set(),  // More of those, which have yet to join it.
+  // The shards that need a copy, but keep failing. Only the stuck list reads this.
+  pub readonly given_up: Set<ShardId> = Set(),
 }
   claim @untidy_short.is_valid() and @untidy_healthy.is_valid()
 
@@ -36,6 +38,7 @@ pub fn Agenda.note(edit self, id: ShardId, cluster: Cluster, failures: Failures)
   _ = @untidy_short.remove(id)
   _ = @untidy_healthy.remove(id)
   @backlog.remove(id)
+  if is_given_up(id, cluster, failures) { @given_up.add(id) } else { @given_up.swap_remove(id) }
   shard = cluster.shards.get(id) else {
     @pending.swap_remove(id)
     return
@@ -105,13 +108,18 @@ fn lane_for(id: ShardId, cluster: Cluster, failures: Failures) -> Lane? {
   if shard.complete_count() == 0 or failures.is_at_failure_limit(id) { return none }
 
   maintenance = cluster.maintenance
-  if shard.lacks_replica() {
-    count = shard.expected_count() - maintenance.away_count(shard)
-    return Lane { task: :repair, is_held: not maintenance.has_source(shard), count }
+  match try task_for(shard, cluster) {
+    :repair => Lane {
+      task: :repair,
+      is_held: not maintenance.has_source(shard),
+      count: shard.expected_count() - maintenance.away_count(shard),
+    }
+    :evacuation => Lane { task: :evacuation, is_held: maintenance.pins(shard) }
   }
+}
 
-  is_misplaced = shard.is_exact()
-    and (shard.is_crowded()
-      or shard.replicas.any(replica => cluster.must_leave(shard, replica.machine)))
-  if is_misplaced { Lane { task: :evacuation, is_held: maintenance.pins(shard) } } else { none }
+fn is_given_up(id: ShardId, cluster: Cluster, failures: Failures) -> Bool {
+  failures.is_at_failure_limit(id)
+    and cluster.shards.get(id) is some(shard)
+    and task_for(shard, cluster) is not none
 }

@@ -9,6 +9,7 @@ pub spec fn Agenda.is_right_for(self, id: ShardId, cluster: Cluster, failures: F
   has_chore = cluster.shards.get(id) is some(shard) and is_untidy(id, shard, cluster, failures)
   @untidy_short.has(id) == (has_chore and cluster.shards[id].is_short())
     and @untidy_healthy.has(id) == (has_chore and not cluster.shards[id].is_short())
+    and @given_up.has(id) == is_given_up(id, cluster, failures)
     and (@pending.has(id) or @backlog.entries.has(id))
       == (lane_for(id, cluster, failures) is not none)
     and if @backlog.entries.get(id) is some(entry) { describes(entry, id, cluster, failures) }
@@ -160,6 +161,7 @@ proof fn stays_right_for(
       now.must_leave(shard, replica.machine) == was.must_leave(shard, replica.machine)
     }
 
+    prove task_for(shard, now) == task_for(shard, was)
     prove lane_for(id, now, has)?.task == lane_for(id, was, had)?.task
     prove lane_for(id, now, has)?.is_held == lane_for(id, was, had)?.is_held
   }

@@ -195,12 +195,7 @@ pub proof fn is_queued(id: ShardId, coordinator: Coordinator) {
   if cluster.shards.has(id) {
     tests_agree(shard)
     pins_agree(shard, cluster)
-    prove is_placed(shard, cluster.machines)
-    prove every replica in shard.replicas {
-      cluster.must_leave(shard, replica.machine) == is_leaving(replica.machine, shard, cluster)
-    }
-
-    prove shard.is_settled() == shard.is_in_order()
+    tasks_agree(shard, cluster)
   }
 }
 
@@ -212,11 +207,18 @@ pub proof fn pins_agree(shard: Shard, cluster: Cluster) {
   }
 }
 
-pub proof fn evictions_agree(shard: Shard, cluster: Cluster) {
+// The planner's test of why a shard needs a copy agrees with `needs_repair` and `needs_move`.
+pub proof fn tasks_agree(shard: Shard, cluster: Cluster) {
   require is_placed(shard, cluster.machines)
-  claim has_to_leave(shard, cluster)
-    == (cluster.maintenance.evicts_any(shard)
-      or any replica in shard.replicas { cluster.machines[replica.machine].is_retiring })
+  claim (task_for(shard, cluster) == :repair) == needs_repair(shard)
+  claim (task_for(shard, cluster) == :evacuation) == needs_move(shard, cluster)
+
+  tests_agree(shard)
+  prove every replica in shard.replicas {
+    cluster.must_leave(shard, replica.machine) == is_leaving(replica.machine, shard, cluster)
+  }
+
+  prove shard.is_settled() == shard.is_in_order()
 }
 
 // With no machine in maintenance, any source and any place will do.
