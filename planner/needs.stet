@@ -13,7 +13,7 @@ import /core/safety { is_arrival, is_away, is_spared }
 import /core/shard { MachineId, Pair, RackId, Replica, Shard, ShardId, each_has_its_state }
 import /core/step { Job }
 import ./index/agenda { describes }
-import ./work { is_untidy, task_for }
+import ./work { is_untidy }
 
 // It has too few copies, even counting those on the way. One that's to replace a complete copy
 // in its rack adds nothing until it's promoted.

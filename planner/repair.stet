@@ -6,8 +6,8 @@ import /core/safety { is_away }
 import /core/shard { MachineId, ShardId }
 import ./index/backlog { Lane }
 import ./needs {
-  has_idle_place, is_best_place, has_running_repair, has_possible_repair, has_ready_repair, blame,
-  can_receive, only_repaired, is_idle, is_queued, is_ready_for_repair, stays_short, tests_agree,
+  blame, can_receive, has_idle_place, has_possible_repair, has_ready_repair, has_running_repair,
+  is_best_place, is_idle, is_queued, is_ready_for_repair, only_repaired, stays_short, tests_agree,
 }
 import ./search { first_possible }
 import ./targets { Targets, all_targets, has_free_source, hosts, is_current, start_copy }

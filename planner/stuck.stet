@@ -10,7 +10,7 @@ import /core/shard { RackId, Shard, ShardId }
 import ./host { Host }
 import ./needs {
   can_be_copied, has_blocked_arrival, has_failing_drop, has_place, has_source, is_candidate,
-  is_denied_copy, is_stuck, needs_copy, tasks_agree, tests_agree, uses_any,
+  is_denied_copy, is_stuck, needs_copy, tests_agree, uses_any,
 }
 import ./targets { Targets, are_leaving_racks, all_targets, finds_every_place, leaving_racks }
 import ./work { Task, task_for }
@@ -88,7 +88,6 @@ fn obstacle(id: ShardId, places: Places, coordinator: Coordinator) -> Obstacle? 
   failures = coordinator.failures
   shard = cluster.shards[id]
   proof tests_agree(shard)
-  proof tasks_agree(shard, cluster)
   proof uses_any(shard, cluster)
   prove has_failing_drop(id, failures) == failures.has_undroppable(id, shard)
 
@@ -165,7 +164,7 @@ fn Places.new(coordinator: Coordinator) -> Places {
 
 // Whether a target that doesn't already hold the shard can take it.
 fn has_other_taker(takers: Targets, shard: Shard, leaving: [RackId], cluster: Cluster) -> Bool {
-  proved require every host in takers.hosts { is_receiver(host, cluster) }
+  proved require every host in takers.hosts { host.allowance < 0 or is_receiver(host, cluster) }
   proved require is_placed(shard, cluster.machines) and are_leaving_racks(leaving, shard, cluster)
   claim result == any host in takers.hosts {
     host.can_take(shard, leaving) and shard.is_absent_from(host.id)

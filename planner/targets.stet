@@ -230,12 +230,24 @@ pub fn Targets.least_failed(
       })
   }
 
-  counts = (@hosts + @busy).filter_map(rival => {
-    if rival.allowance >= size and is_usable(rival) { failures_of(rival.id) } else { none }
-  })
+  among_idle =
+    fewest_failures(@hosts, host => host.allowance >= size and is_usable(host), failures_of)
+  among_busy =
+    fewest_failures(@busy, host => host.allowance >= size and is_usable(host), failures_of)
+  @hosts.filter(host => {
+    if not is_usable(host) { return false }
 
-  least = counts.min() else return @hosts.filter(is_usable)
-  @hosts.filter(host => is_usable(host) and failures_of(host.id) <= least)
+    count = failures_of(host.id)
+    count <= (among_idle else count) and count <= (among_busy else count)
+  })
+}
+
+fn fewest_failures(
+  hosts: [Host],
+  fits: fn(Host) -> Bool,
+  failures_of: fn(MachineId) -> Int,
+) -> Int? {
+  hosts.filter_map(host => if fits(host) { failures_of(host.id) } else { none }).min()
 }
 
 // Of the targets that have failed least for the shard, one in a free rack if it can be, and then
@@ -302,10 +314,36 @@ pub fn best_sources(id: ShardId, cluster: Cluster, failures: Failures) -> List<M
   sources = cluster.shards[id].replicas.filter_map(
     replica => if cluster.maintenance.is_source(replica) { replica.machine } else { none }
   )
+  prove every machine: MachineId {
+    failures.count_on(id, machine) == blame(machine, id, failures)
+  }
+
+  prove every replica in replicas {
+    if can_be_read(replica, cluster) { sources.has(replica.machine) }
+  }
+
+  prove every machine in sources {
+    any replica in replicas { replica.machine == machine and can_be_read(replica, cluster) }
+  }
+
   if not failures.steps.has(id) { return sources }
 
-  least = sources.map(machine => failures.count_on(id, machine)).min()
-  sources.filter(machine => failures.count_on(id, machine) == least)
+  least = sources.map(machine => failures.count_on(id, machine)).min() else return sources
+  prove every machine in sources { least <= blame(machine, id, failures) }
+  prove any machine in sources { least == blame(machine, id, failures) }
+  best = sources.filter(machine => failures.count_on(id, machine) <= least)
+  prove every machine in best {
+    sources.has(machine) and blame(machine, id, failures) <= least
+  }
+
+  prove every replica in replicas {
+    if can_be_read(replica, cluster) {
+      is_best_source(replica, id, cluster, failures)
+        == (blame(replica.machine, id, failures) <= least)
+    }
+  }
+
+  best
 }
 
 // Of those, the least busy.

@@ -1,10 +1,11 @@
 // What a shard is to be given next. The agenda files each shard by these answers.
 
-import /core/cluster { Cluster }
+import /core/cluster { Cluster, is_placed }
 import /core/failures { Failures }
 import /core/maintenance { Pool }
 import /core/shard { Replica, Shard, ShardId }
 import /core/step { Action }
+import ./needs { moves_agree, needs_move, needs_repair, tests_agree }
 
 // An evacuation moves a shard off a machine that it has to leave, or out of a shared rack.
 pub table Task | pool: Pool {
@@ -14,6 +15,13 @@ pub table Task | pool: Pool {
 
 // Why the shard needs another copy, if it does.
 pub fn task_for(shard: Shard, cluster: Cluster) -> Task? {
+  proved require is_placed(shard, cluster.machines)
+  claim never panics
+  claim (result == :repair) == needs_repair(shard)
+  claim (result == :evacuation) == needs_move(shard, cluster)
+
+  proof tests_agree(shard)
+  proof moves_agree(shard, cluster)
   if shard.lacks_replica() { return :repair }
 
   is_misplaced = shard.is_exact()

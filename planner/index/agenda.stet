@@ -5,10 +5,10 @@ part filing
 
 import sorted { SortedMap }
 import /core/changes { only_stage_changed }
-import /core/cluster { Cluster }
+import /core/cluster { Cluster, is_placed }
 import /core/failures { Failures }
 import /core/shard { MachineId, RackId, Shard, ShardId }
-import /planner/needs { is_best_source }
+import /planner/needs { is_best_source, needs_move }
 import /planner/targets { best_sources }
 import /planner/work { is_untidy, next_action, task_for }
 import ./backlog { Backlog, Entry, Lane }

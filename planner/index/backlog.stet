@@ -105,7 +105,7 @@ pub fn Backlog.search(
     @entries.get(id) is some(entry) and entry.is_sought(task, room_for(entry.lane)) and is_ready(id)
   } else {
     every id, entry in @entries {
-      not (entry.is_sought(task, room_for(entry.lane)) and is_ready(id))
+      not is_ready(id) or not entry.is_sought(task, room_for(entry.lane))
     }
   }
 
@@ -117,7 +117,7 @@ pub fn Backlog.search(
         and is_ready(id)
     } else {
       every id, entry in @entries {
-        _rest.has(entry.lane) or not (entry.is_sought(task, room_for(entry.lane)) and is_ready(id))
+        _rest.has(entry.lane) or not is_ready(id) or not entry.is_sought(task, room_for(entry.lane))
       }
     }
 

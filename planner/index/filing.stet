@@ -133,6 +133,11 @@ pub proof fn stays_right_if_cleared(
   prove every replica in held.replicas {
     now.must_leave(held, replica.machine) == was.must_leave(held, replica.machine)
   }
+
+  prove is_placed(held, was.machines)
+  prove needs_move(held, now) == needs_move(held, was)
+  prove is_given_up(id, now, failures) == is_given_up(id, was, failures)
+  prove lane_for(id, now, failures) == lane_for(id, was, failures)
 }
 
 proof fn stays_right_for(
@@ -161,7 +166,9 @@ proof fn stays_right_for(
       now.must_leave(shard, replica.machine) == was.must_leave(shard, replica.machine)
     }
 
-    prove task_for(shard, now) == task_for(shard, was)
+    prove is_placed(shard, was.machines) and is_placed(shard, now.machines)
+    prove needs_move(shard, now) == needs_move(shard, was)
+    prove is_given_up(id, now, has) == is_given_up(id, was, had)
     prove lane_for(id, now, has)?.task == lane_for(id, was, had)?.task
     prove lane_for(id, now, has)?.is_held == lane_for(id, was, had)?.is_held
   }

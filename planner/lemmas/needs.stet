@@ -195,7 +195,6 @@ pub proof fn is_queued(id: ShardId, coordinator: Coordinator) {
   if cluster.shards.has(id) {
     tests_agree(shard)
     pins_agree(shard, cluster)
-    tasks_agree(shard, cluster)
   }
 }
 
@@ -207,11 +206,14 @@ pub proof fn pins_agree(shard: Shard, cluster: Cluster) {
   }
 }
 
-// The planner's test of why a shard needs a copy agrees with `needs_repair` and `needs_move`.
-pub proof fn tasks_agree(shard: Shard, cluster: Cluster) {
+// The planner's test of whether a shard has to move agrees with `needs_move`.
+pub proof fn moves_agree(shard: Shard, cluster: Cluster) {
   require is_placed(shard, cluster.machines)
-  claim (task_for(shard, cluster) == :repair) == needs_repair(shard)
-  claim (task_for(shard, cluster) == :evacuation) == needs_move(shard, cluster)
+  claim needs_move(shard, cluster)
+    == (shard.is_exact()
+      and (shard.is_crowded()
+        or any replica in shard.replicas { cluster.must_leave(shard, replica.machine) }))
+  claim not (needs_move(shard, cluster) and needs_repair(shard))
 
   tests_agree(shard)
   prove every replica in shard.replicas {
@@ -219,6 +221,9 @@ pub proof fn tasks_agree(shard: Shard, cluster: Cluster) {
   }
 
   prove shard.is_settled() == shard.is_in_order()
+  prove shard.is_exact()
+    == (shard.replicas.size == shard.required
+      and every replica in shard.replicas { replica.state == :complete })
 }
 
 // With no machine in maintenance, any source and any place will do.

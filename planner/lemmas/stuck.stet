@@ -46,7 +46,6 @@ proof fn misses_no_stuck(id: ShardId, coordinator: Coordinator) {
   prove coordinator.agenda.is_right_for(id, cluster, coordinator.failures)
   if cluster.shards.get(id) is some(shard) {
     tests_agree(shard)
-    tasks_agree(shard, cluster)
     prove if has_failing_drop(id, coordinator.failures) { not shard.is_in_order() }
   }
 }
