@@ -88,8 +88,13 @@ pub fn Failures.blamed_targets(self, id: ShardId, shard: Shard) -> List<MachineI
   ends.filter(machine => shard.state_on(machine) is none).sorted()
 }
 
-// How often a machine has failed for the shard. Either end of a copy may have been to blame.
+// How often a machine has failed for the shard.
 pub fn Failures.count_on(self, shard: ShardId, machine: MachineId) -> Int {
   failed = @steps.get(shard) else return 0
+  count_against(machine, failed)
+}
+
+// Either end of a copy may have been to blame.
+pub fn count_against(machine: MachineId, failed: [Step]) -> Int {
   failed.count(step => step.machine == machine or step.action == :copy_from(machine))
 }

@@ -4,6 +4,7 @@ import /coordinator { Coordinator, same_books }
 import /core/cluster { Cluster }
 import /core/safety { is_away }
 import /core/shard { MachineId, ShardId }
+import ./host { Host }
 import ./index/backlog { Lane }
 import ./needs {
   blame, can_receive, has_idle_place, has_possible_repair, has_ready_repair, has_running_repair,
@@ -141,9 +142,19 @@ proof fn finds_its_way(id: ShardId, coordinator: Coordinator, idle: Targets) {
 fn idle_targets(coordinator: Coordinator) -> Targets {
   claim are_idle(result, coordinator)
 
-  var idle = hosts(coordinator, :reachable)
-  busy = idle.filter(host => coordinator.is_busy(host.id))
-  idle.retain(host => not coordinator.is_busy(host.id))
+  reachable = hosts(coordinator, :reachable)
+  var idle = List<Host>(), busy = List<Host>()
+  idle.reserve(reachable.size)
+  for done, host in reachable {
+    invariant every each in idle { reachable.has(each) and is_idle(each.id, coordinator) }
+    invariant every each in busy { reachable.has(each) }
+    invariant every each in reachable[..done] {
+      if is_idle(each.id, coordinator) { idle.has(each) } else { busy.has(each) }
+    }
+
+    if coordinator.is_busy(host.id) { busy.push(host) } else { idle.push(host) }
+  }
+
   Targets.new(idle, busy)
 }
 

@@ -3,7 +3,7 @@
 import /coordinator { Coordinator, only_ordered }
 import /core/changes { has_hit_failure_limit }
 import /core/cluster { Cluster, is_placed }
-import /core/failures { Failures }
+import /core/failures { Failures, count_against }
 import /core/maintenance { Pool }
 import /core/shard { MachineId, RackId, Shard, ShardId, each_has_its_state, is_only_one_in }
 import /core/step { Step }
@@ -230,24 +230,17 @@ pub fn Targets.least_failed(
       })
   }
 
-  among_idle =
-    fewest_failures(@hosts, host => host.allowance >= size and is_usable(host), failures_of)
-  among_busy =
-    fewest_failures(@busy, host => host.allowance >= size and is_usable(host), failures_of)
-  @hosts.filter(host => {
-    if not is_usable(host) { return false }
-
+  usable = @hosts.filter(is_usable)
+  among_idle = fewest_failures(usable, size, failures_of)
+  among_busy = fewest_failures(@busy.filter(is_usable), size, failures_of)
+  usable.filter(host => {
     count = failures_of(host.id)
     count <= (among_idle else count) and count <= (among_busy else count)
   })
 }
 
-fn fewest_failures(
-  hosts: [Host],
-  fits: fn(Host) -> Bool,
-  failures_of: fn(MachineId) -> Int,
-) -> Int? {
-  hosts.filter_map(host => if fits(host) { failures_of(host.id) } else { none }).min()
+fn fewest_failures(hosts: [Host], size: Int, failures_of: fn(MachineId) -> Int) -> Int? {
+  hosts.filter_map(host => if host.allowance >= size { failures_of(host.id) } else { none }).min()
 }
 
 // Of the targets that have failed least for the shard, one in a free rack if it can be, and then
@@ -269,14 +262,19 @@ pub fn Targets.best_for(
   if not @can_take(shard, leaving) { return none }
 
   // Most shards have no failures, and this is asked for every copy.
-  choices = if failures.steps.has(id) {
+  choices = if failures.steps.get(id) is some(failed) {
     @least_failed(
       shard.size,
       host => host.can_take(shard, leaving),
-      machine => failures.count_on(id, machine),
+      machine => count_against(machine, failed),
     )
   } else {
     @hosts.filter(host => host.can_take(shard, leaving))
+  }
+
+  // This step keeps the proof well within the prover's limits.
+  prove every host in @hosts {
+    choices.has(host) == @is_least_failed(host, id, shard, leaving, failures)
   }
 
   choices.min_by(host => (leaving.has(host.rack), host.fullness(shard.size), host.id))

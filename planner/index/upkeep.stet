@@ -1,4 +1,5 @@
-// Keeps the Coordinator's indexes up to date. Nothing here changes the books.
+// Keeps the Coordinator's indexes up to date. Nothing here changes the books. The Coordinator
+// claims that its agenda is right, so even the planner can only change that through this part.
 
 part of coordinator
 
