@@ -28,7 +28,8 @@
 - A machine may be added as away while a canceled copy from it is still to be finished.
 - A shard can change its size or required count. To change a machine's rack, remove it and add it
   again.
-- A shard may be removed while it has a copy on a machine that's away, which is forgotten too.
+- Removing a shard frees its copies' room, even on a machine that's away. Its id is then unknown,
+  until `SetShard` makes a new shard of it.
 - A copy counts as complete only once its promote is done. A step that fails leaves a partial copy,
   which is dropped, and the copy then starts from the beginning.
 - If a source is reported damaged while it's being copied, the new copy counts as partial, even if
@@ -38,13 +39,13 @@
 - Shards with the fewest copies are repaired first, counting those on the way but not those that are
   away, and the largest among those. Moves off a machine or out of a shared rack go largest first.
   Ties there, and among promotes or drops that are equally urgent, go to the lowest shard id.
+- A short shard's own promotes and drops come before any new copy. Another shard's drop waits its
+  turn, even if a repair needs the room.
 - Moves start in order, so they all wait while the next one's source or best target is busy.
 - A stuck shard doesn't hold up moves, unless the steps under way might clear room for it on a
   move's target. Any move then waits for a repair, and evening out also waits for a shard that has
   to leave a retiring machine or a shared rack. No room is kept for one that's stuck with
   `InMaintenance`.
-- A shard with five failures holds up no move, even while its own steps are running, and holds up
-  the clearing of only the machines that it's on.
 - A retiring machine receives nothing, not even a repair that has nowhere else to go.
 
 ### Evening out
@@ -72,8 +73,9 @@
   then the machine that the move was meant to relieve, and then the fullest.
 - A copy that has arrived is dropped if its rack has another that it doesn't replace, and that's
   complete or can't be dropped. The shard is then repaired elsewhere, if it needs that.
-- A partial copy may be dropped while its shard is short. One that's kept, because it's away or by
-  rule 9, keeps its rack and its space, so its shard can be stuck with `NoFreeRack` or `NoRoom`.
+- A partial copy may be dropped while its shard is short. One that's away, is kept by rule 9 or
+  can't be dropped keeps its rack and its space, so a shard can be stuck with `NoFreeRack` or
+  `NoRoom` for want of those.
 - No copy is dropped while it's being copied from.
 
 ### Canceled steps
@@ -85,19 +87,39 @@
 - A step that's canceled stays canceled, even if a later report would have made it safe again.
 
 ### Failures
-- A shard has one count of failures for each machine, whichever end of the copy that was. It's kept
-  while the machine is down.
-- A shard with a copy that can't be dropped is repaired, but isn't moved, even off a retiring
-  machine, and holds up the clearing of its machines.
+- A copy or promote that ends `Failed`, and wasn't canceled, is one failure of its shard. It counts
+  against the target and a copy's source, and is kept while those machines are down.
+- Of the machines that it may use, a shard takes a source and a target that have failed least for
+  it. It waits if those are busy, and other repairs go ahead. Evening out never sends it to a target
+  that has failed for it.
+- After five failures a shard gets no new copy, though its promotes and drops go on. It holds up no
+  other work, even while its own steps are running, but for the clearing of its own machines. If it
+  needs a copy, `Stuck` lists it, as `KeepsFailing` unless it has no source, rack or room.
+- A shard's failures are forgotten when one of its promotes is `Done`, or a complete copy of it is
+  reported damaged, missing or down.
+- A drop that ends `Failed`, and wasn't canceled, counts against that copy and not its shard. After
+  five, no more are ordered for it, and no other shard's steps wait for that. The shard is still
+  repaired, but isn't moved, even off a retiring machine, and holds up the clearing of its machines.
+  `Stuck` lists it, as `DropFails` unless there's another reason.
+- A copy's failed drops are forgotten when a drop of it is `Done`, when it's reported again, and
+  when its machine or shard is removed.
+- `RetryFailed` forgets every failure and failed drop, and changes nothing else.
 
 ### Maintenance
-- A shard that requires 1 treats a waiting machine just as it does a retiring one: in the order of
-  moves, in moving within a rack, in which spare is dropped, and in why it's stuck. Any other shard
-  stays on a machine in maintenance, even one that's retiring or overfilled.
-- A repair holds up clearing from when it's possible until its promote is done, even while that
+- Machines are cleared after a plan's steps, in the order of asking. One is cleared if no step uses
+  it, and each of its shards has just its required copies, all complete, at least two, and none
+  away. None is cleared from when a repair is possible until its promote is done, even while that
   waits for a slot.
-- A short shard is stuck with `InMaintenance` if its copy has arrived, and can be neither promoted
-  nor dropped until a machine is back. If it needs another copy too, the reason is whatever keeps it
-  from that one.
-- A shard that isn't short, and has a spare or partial copy waiting for a machine that's away, isn't
-  listed by `Stuck` for that, even if it will then have to move.
+- A machine stays away whatever else fails, until its maintenance is ended or it's removed. A loss
+  elsewhere is still repaired.
+- No move begins to a machine that's waiting or away. Moves already begun carry on, and repairs may
+  use a waiting machine.
+- A shard that requires 1 treats a waiting machine just as it does a retiring one: in the order of
+  moves, in moving within a rack, in which spare is dropped, and in why it's stuck. Otherwise no
+  move begins for a shard that's on a machine in maintenance, even one that's retiring or
+  overfilled.
+- A shard that only maintenance keeps from a copy is stuck with `InMaintenance`. So is a short one
+  whose copy has arrived, and can be neither promoted nor dropped until a machine is back, unless it
+  needs another copy too. The reason is then whatever keeps it from that one.
+- A shard's spare complete copies wait while any of it is away. If it isn't short, `Stuck` doesn't
+  list it for a spare or partial copy that waits so, even if it will then have to move.
