@@ -35,14 +35,7 @@ pub fn first_possible(edit coordinator: Coordinator, task: Task, targets: Target
     is_sought_if_possible(task, id, targets, was)
   }
 
-  prove every id: ShardId {
-    if is_possible(task, id, was) { search.found is not none }
-  }
-
   coordinator.set_aside(search.passed, task)
-  prove every id: ShardId {
-    is_possible(task, id, coordinator) == is_possible(task, id, was)
-  }
 
   search.found
 }

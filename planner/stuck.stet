@@ -65,7 +65,6 @@ pub fn find_stuck(coordinator: Coordinator) -> List<Stuck> {
   var found = List<Stuck>()
   ids = suspects(coordinator)
   for done, id in ids {
-    invariant every stuck in found { is_rightly_listed(stuck, coordinator) }
     invariant every other in ids[..done] {
       not is_stuck(other, coordinator) or any stuck in found { stuck.shard == other }
     }

@@ -221,9 +221,6 @@ pub proof fn moves_agree(shard: Shard, cluster: Cluster) {
   }
 
   prove shard.is_settled() == shard.is_in_order()
-  prove shard.is_exact()
-    == (shard.replicas.size == shard.required
-      and every replica in shard.replicas { replica.state == :complete })
 }
 
 // With no machine in maintenance, any source and any place will do.

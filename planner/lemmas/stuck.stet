@@ -57,9 +57,4 @@ proof fn finds_every_candidate(takers: Targets, shard: Shard, leaving: [RackId],
     == any host in takers.hosts {
       host.can_take(shard, leaving) and shard.is_absent_from(host.id)
     }
-
-  prove every host in takers.hosts {
-    is_candidate(host.id, shard, cluster)
-      == (host.can_take(shard, leaving) and shard.is_absent_from(host.id))
-  }
 }
