@@ -88,7 +88,7 @@ type Plan struct {
 
 // Outcome says how a step ended. A Copy or Promote that Failed, and wasn't canceled, counts against
 // its machines. After five of those, its shard gets no new copy. After five such Drops of one
-// copy, no more are ordered for it. README.md has the rules.
+// copy, no more are ordered for it. NOTES.md has the rules.
 type Outcome string
 
 const (
